@@ -1,0 +1,14 @@
+// Why a request was refused. A refused request changes nothing.
+import json { Json }
+
+pub type Reason =
+  | bad_request  // The line isn't a command, or an argument is malformed or out of range.
+  | exists       // The name is taken.
+  | too_large    // The request would pass one of the server's limits.
+
+// This is also the reply. `error` is for programs, and `message` is for people.
+pub data Rejection is Json { error: Reason, message: Text }
+
+pub fn Rejection.new(error: Reason, take message: Text) -> Rejection {
+  Rejection { error, message }
+}

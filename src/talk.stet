@@ -1,0 +1,64 @@
+// Handles one connection. A write gets its reply only once it's safely on disk, and a read sees
+// only what's on disk.
+import error
+import json
+import net
+import server/listener
+import server/rules
+import ./protocol
+import ./rejection { Rejection }
+import ./state { database }
+import ./writes
+
+const max_line_size = 4_096
+
+pub const options: listener.Options = listener.Options {
+  idle_timeout: 2h,  // People read and think between requests.
+  request_read_timeout: 1m,
+  shutdown_timeout: 4s,
+}
+
+pub fn handle_connection(edit connection: listener.Connection) {
+  loop {
+    connection.mark_idle()  // A shutdown doesn't wait for a connection that is between requests.
+    line = connection.read_line(max_line_size)
+    reply = respond(line) catch e {
+      match e {
+        Rejection(refusal) => json.encode(refusal)
+        error.Error(failure) => report_failure(failure)
+      }
+    }
+
+    connection.send("{reply}\n")
+  }
+}
+
+fn respond(line: [u8]) -> Text {
+  match protocol.parse(line) {
+    :write(write) => database.change(rules.no_caller(), (state, _) => writes.run(edit state, write))
+  }
+}
+
+fn report_failure(failure: error.Error) -> Text {
+  Log.line("can't save a change: {failure}")
+  if failure.had_no_effect() {
+    error_reply("not_saved", "nothing was saved: {failure.public_message()}")
+  } else {
+    error_reply("unconfirmed", "the change may have been saved, so check before you repeat it")
+  }
+}
+
+fn error_reply(code: Str, message: Str) -> Text {
+  json.object().put("error", code).put("message", message).finish()
+}
+
+// The listener calls this whenever a connection ends, unless handle_connection returned normally.
+pub fn send_goodbye(socket: net.Conn, reason: listener.EndReason) {
+  reply = match reason {
+    :full => error_reply("busy", "the server is full, so try again later")
+    :too_long => error_reply("too_large", "the line is too long")
+    :draining | :idle | :stopped(_) | :closed | :aborted => return
+  }
+
+  _ = Net.write(socket, "{reply}\n")
+}

@@ -1,0 +1,81 @@
+// Splits a request into words, and reads them in order. A word is a parenthesis, a run of other
+// characters between spaces, or a JSON string. A word in quotes is never taken for a keyword.
+import json
+import ./names { Name }
+import ./rejection { Rejection }
+
+const max_words = 1_000
+const spaces = ascii_set(" \t")
+const word_ends = ascii_set(" \t()\"")
+
+type Word = bare(Text) | quoted(Text)
+
+// The words that haven't been read yet.
+pub type Words { rest: Deque<Word> }
+
+pub fn split(line: [u8]) -> Words {
+  var rest =
+    (line.utf8() else fail Rejection(:bad_request, "the line isn't UTF-8")).trim_start_chars(spaces)
+  var words = Deque<Word>()
+  while not rest.is_empty() {
+    if words.size == max_words {
+      fail Rejection(:too_large, "a request can have {max_words} words")
+    }
+
+    size = first_word_size(rest)
+    words.push_back(parse_word(rest[..size]))
+    rest = rest[size..].trim_start_chars(spaces)
+  }
+
+  Words { rest: words }
+}
+
+fn first_word_size(text: Str) -> Int {
+  if text[0] is '(' | ')' { return 1 }
+  if text[0] != '"' { return text.find_in(word_ends) else text.size }
+
+  var at = 1
+  while at < text.size {
+    if text[at] == '"' { return at + 1 }
+    at += if text[at] == '\\' { 2 } else { 1 }
+  }
+
+  fail Rejection(:bad_request, "a quote isn't closed")
+}
+
+fn parse_word(written: Str) -> Word {
+  if not written.starts_with("\"") { return :bare(written) }
+
+  // Strict decoding refuses half of a surrogate pair, which would otherwise be replaced.
+  text = json.decode_strict<Text>(written) catch _ {
+    fail Rejection(:bad_request, "text in quotes has to be a JSON string")
+  }
+
+  :quoted(text)
+}
+
+// Reads the next word if it's this keyword, and returns whether it was.
+pub fn Words.accept(edit self, keyword: Str) -> Bool {
+  is_next = @rest.first() is some(:bare(word)) and word == keyword
+  if is_next { _ = @rest.pop_front() }
+  is_next
+}
+
+// `what` describes the word, for the message if it's missing.
+pub fn Words.text(edit self, what: Str) -> Text {
+  match @rest.pop_front() {
+    some(:bare("(" | ")")) | none => fail Rejection(:bad_request, "expected {what}")
+    some(:bare(text) | :quoted(text)) => text
+  }
+}
+
+pub fn Words.name(edit self, what: Str) -> Name {
+  names.normalize(@text(what)) else fail Rejection(
+    :bad_request,
+    "a name has 1 to {names.max_name_size} bytes, and no control characters",
+  )
+}
+
+pub fn Words.finish(self) {
+  if not @rest.is_empty() { fail Rejection(:bad_request, "there are words left over") }
+}
