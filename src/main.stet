@@ -1,4 +1,4 @@
-// server --listen HOST:PORT [--data DIR]
+// TOKENS=name:token,name:token server --listen HOST:PORT [--data DIR]
 //
 // A server for coding interviews, with its own line-based protocol. README.md lists the commands.
 
@@ -6,8 +6,10 @@ import cli
 import net
 import system
 import tasks
+import server/config
 import server/listener
 import server/saved_state
+import ./sign_in
 import ./state { database }
 import ./talk
 
@@ -16,13 +18,13 @@ data Options is cli.Cli {
   data: cli.File?,      // the folder that holds the study (data by default)
 }
 
-fn run_listener(address: net.Address) {
+fn run_listener(address: net.Address, tokens: config.Tokens) {
   has_listened = listener.serve(
     address.host,
     address.port,
     talk.options,
     port => Console.line("listening on {address.line_with_port(port)}"),
-    connection => talk.handle_connection(edit connection),
+    connection => talk.handle_connection(edit connection, tokens),
     talk.send_goodbye,
   )
   if not has_listened { tasks.quit(1) }
@@ -33,8 +35,9 @@ fn run_listener(address: net.Address) {
 fn main() {
   system.private_file_modes()  // so that this machine's other users can't read the interviews
   options = cli.read<Options>("server")
+  tokens = sign_in.read_tokens()
   data: Path = options.data?.path() else "data"
   with saved_state.Store = database.open_in(data, saved_state.Options {}) {
-    database.upkeep().run(() => run_listener(options.listen))
+    database.upkeep().run(() => run_listener(options.listen, tokens))
   }
 }

@@ -2,9 +2,10 @@
 import json { Json }
 
 pub type Reason =
-  | bad_request  // The line isn't a command, or an argument is malformed or out of range.
-  | exists       // The name is taken.
-  | too_large    // The request would pass one of the server's limits.
+  | not_signed_in  // The first line has no valid token.
+  | bad_request    // The line isn't a command, or an argument is malformed or out of range.
+  | exists         // The name is taken.
+  | too_large      // The request would pass one of the server's limits.
 
 // This is also the reply. `error` is for programs, and `message` is for people.
 pub data Rejection is Json { error: Reason, message: Text }

@@ -3,10 +3,12 @@
 import error
 import json
 import net
+import server/config
 import server/listener
 import server/rules
 import ./protocol
 import ./rejection { Rejection }
+import ./sign_in { sign_in }
 import ./state { database }
 import ./writes
 
@@ -18,7 +20,13 @@ pub const options: listener.Options = listener.Options {
   shutdown_timeout: 4s,
 }
 
-pub fn handle_connection(edit connection: listener.Connection) {
+pub fn handle_connection(edit connection: listener.Connection, tokens: config.Tokens) {
+  // This closes the connection, since the client may be speaking another protocol.
+  coder = sign_in(edit connection, tokens) catch Rejection(refusal) {
+    return connection.send("{json.encode(refusal)}\n")
+  }
+
+  connection.send("{json.object().put("coder", coder).finish()}\n")
   loop {
     connection.mark_idle()  // A shutdown doesn't wait for a connection that is between requests.
     line = connection.read_line(max_line_size)
