@@ -1,11 +1,21 @@
 // Parses a line into a request. README.md lists the commands.
+import ./interviews { Transcript }
 import ./names { Name }
+import ./pages { Paging }
 import ./rejection { Rejection }
+import ./spans { Position, Span, max_interview_size }
 import ./words { Words }
 
-pub type Request = write(Write)
+const max_phrase_size = 1_000
 
-pub type Write = | add_theme(name: Name)
+pub type Request = write(Write) | read(Read)
+
+pub type Write = add_theme(name: Name) | add_interview(name: Name, text: Transcript)
+
+pub type Read =
+  | interviews
+  | passage(interview: Name, span: Span, context: Position)
+  | find(interview: Name, phrase: Text, paging: Paging)
 
 pub fn parse(line: [u8]) -> Request {
   var input = words.split(line)
@@ -17,6 +27,58 @@ pub fn parse(line: [u8]) -> Request {
 fn parse_command(edit input: Words) -> Request {
   match input.text("a command") {
     "theme" => :write(:add_theme(input.name("a theme")))
+    "interview" => :write(:add_interview(input.name("an interview"), parse_transcript(edit input)))
+    "interviews" => :read(:interviews)
+    "read" => {
+      interview = input.name("an interview")
+      span = parse_span(edit input)
+      context = if input.accept("context") { input.position("context") } else { 0 }
+      :read(:passage(interview, span, context))
+    }
+    "find" =>
+      :read(:find(input.name("an interview"), parse_phrase(edit input), parse_paging(edit input)))
     else => fail Rejection(:bad_request, "there's no such command")
+  }
+}
+
+fn parse_transcript(edit input: Words) -> Transcript {
+  text = input.text("the interview's text")
+  if text.is_empty() { fail Rejection(:bad_request, "an interview can't be empty") }
+  Transcript.of(text)
+    else fail Rejection(:too_large, "an interview can have {max_interview_size} bytes")
+}
+
+fn parse_phrase(edit input: Words) -> Text {
+  phrase = input.text("a phrase")
+  if phrase.is_empty() { fail Rejection(:bad_request, "a phrase can't be empty") }
+  if phrase.size > max_phrase_size {
+    fail Rejection(:too_large, "a phrase can have {max_phrase_size} bytes")
+  }
+
+  phrase
+}
+
+fn parse_span(edit input: Words) -> Span {
+  start = input.position("the start")
+  end = input.position("the end")
+  if start >= end {
+    fail Rejection(:bad_request, "the end has to be after the start")
+  }
+
+  Span { start, end }
+}
+
+fn parse_paging(edit input: Words) -> Paging {
+  var paging = Paging {}
+  loop {
+    if input.accept("from") {
+      paging.from = input.number("from", 0, Size.max_items())
+    } else if input.accept("limit") {
+      paging.limit = input.number("limit", 1, pages.max_limit)
+    } else if input.accept("context") {
+      paging.context = input.position("context")
+    } else {
+      return paging
+    }
   }
 }

@@ -1,14 +1,21 @@
 // The stored data, and the rules that every change to it has to follow.
 import server/saved_state
 import server/store
+import ./interviews { Interview }
 import ./names { Name }
 import ./rejection { Rejection }
+import ./spans { Span }
 
 const max_themes = 1_000
+const max_interviews = 2_000
+const max_text_size = 64 << 20  // For all of the interviews together.
 
 data Theme {}
 
-pub type State { themes: store.Table<Name, Theme> = store.Table() }
+pub type State {
+  pub readonly interviews: store.Table<Name, Frozen<Interview>> = store.Table(),
+  themes: store.Table<Name, Theme> = store.Table(),
+}
 
 pub State is store.Tables
 
@@ -17,7 +24,38 @@ pub const database = saved_state.Database<State>.new()
 pub fn State.new() -> State { State {} }
 
 pub State is saved_state.Stored {
-  fn rules(_before: State, _after: State, edit _tx: saved_state.Tx) {}
+  // This runs after every change, and nothing is saved if a rule is broken.
+  fn rules(before: State, after: State, edit tx: saved_state.Tx) {
+    texts_are_fixed = after.interviews.all_old_rows(before.interviews, _ => false)
+    tx.guard_rule("an interview is never changed or removed", texts_are_fixed)
+  }
+}
+
+// ## Interviews
+
+pub fn State.interview(self, name: Name) -> Frozen<Interview> {
+  @interviews.get(name) else fail Rejection(:not_found, "there's no interview {name}")
+}
+
+pub fn State.check_passage(self, interview: Name, span: Span) {
+  length = @interview(interview).length()
+  if span.end > length { fail Rejection(:bad_request, "{interview} ends at {length}") }
+}
+
+pub fn State.add_interview(edit self, name: Name, take interview: Interview) {
+  if @interviews.has(name) {
+    fail Rejection(:exists, "there's already an interview {name}")
+  }
+
+  text_size = @interviews.all().values().sum(each => each.text.size) + interview.text.size
+  if @interviews.size() >= max_interviews or text_size > max_text_size {
+    fail Rejection(
+      :too_large,
+      "a study can have {max_interviews} interviews, and {max_text_size} bytes of text",
+    )
+  }
+
+  @interviews.insert(name, Frozen.of(interview))
 }
 
 // ## Themes

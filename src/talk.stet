@@ -1,5 +1,6 @@
 // Handles one connection. A write gets its reply only once it's safely on disk, and a read sees
 // only what's on disk.
+import cores
 import error
 import json
 import net
@@ -7,12 +8,14 @@ import server/config
 import server/listener
 import server/rules
 import ./protocol
+import ./reads
 import ./rejection { Rejection }
 import ./sign_in { sign_in }
 import ./state { database }
 import ./writes
 
-const max_line_size = 4_096
+// This has room for the largest interview with every byte escaped.
+const max_line_size = 8 << 20
 
 pub const options: listener.Options = listener.Options {
   idle_timeout: 2h,  // People read and think between requests.
@@ -34,6 +37,7 @@ pub fn handle_connection(edit connection: listener.Connection, tokens: config.To
       match e {
         Rejection(refusal) => json.encode(refusal)
         error.Error(failure) => report_failure(failure)
+        listener.EndReason(reason) => fail reason
       }
     }
 
@@ -43,6 +47,12 @@ pub fn handle_connection(edit connection: listener.Connection, tokens: config.To
 
 fn respond(line: [u8]) -> Text {
   match protocol.parse(line) {
+    :read(request) => {
+      snapshot = database.state()
+
+      // Other connections are served while a long read runs.
+      cores.compute(() => reads.run(snapshot, request)) else fail listener.EndReason.aborted
+    }
     :write(write) => database.change(rules.no_caller(), (state, _) => writes.run(edit state, write))
   }
 }

@@ -3,6 +3,7 @@
 import json
 import ./names { Name }
 import ./rejection { Rejection }
+import ./spans { Position, max_interview_size }
 
 const max_words = 1_000
 const spaces = ascii_set(" \t")
@@ -75,6 +76,15 @@ pub fn Words.name(edit self, what: Str) -> Name {
     "a name has 1 to {names.max_name_size} bytes, and no control characters",
   )
 }
+
+pub fn Words.number(edit self, what: Str, low: Int, high: Int) -> Int {
+  claim if succeeds { low <= result <= high }
+
+  if @text(what).parse_digits(10) is some(number) and low <= number <= high { return number }
+  fail Rejection(:bad_request, "{what} has to be a number from {low} to {high}")
+}
+
+pub fn Words.position(edit self, what: Str) -> Position { @number(what, 0, max_interview_size) }
 
 pub fn Words.finish(self) {
   if not @rest.is_empty() { fail Rejection(:bad_request, "there are words left over") }

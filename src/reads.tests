@@ -1,0 +1,44 @@
+import ./study { study_after }
+
+test "an interview is read back exactly, with context" {
+  var study = study_after([])
+  expect study.send("sara", `interview one "مَن می\u200cروم.\nI go."`)
+    == `{"interview":"one","characters":15}`
+  expect study.send("omid", "interviews") == `{"items":[{"interview":"one","characters":15}]}`
+  expect study.send("omid", "read one 1 5 context 1")
+    == "\{\"interview\":\"one\",\"start\":1,\"end\":5,\"before\":\"مَ\",\"text\":\"ن می\u{200c}\",\"after\":\"ر\"}"
+}
+
+test "a phrase's matches come in pages" {
+  var study = study_after([`interview one "no, no, no"`])
+  expect study.column("sara", "find one no", "start") == "0 4 8"
+  expect study.send("sara", "find one no limit 2").ends_with(`"next":8}`)
+  expect study.send("sara", "find one no from 8 context 2")
+    == `{"items":[{"interview":"one","start":8,"end":10,"before":", ","text":"no","after":""}],"next":null}`
+}
+
+test "a large page ends early, and its quotations stay whole" {
+  var study = study_after(["interview one {"a".repeat(600_000)}"])
+  reply = json.parse(study.send("sara", "find one a context 600000"))
+  expect reply.at("next").int() == 2
+  expect reply.at("items").item(1).at("after").text().size == 599_998
+}
+
+test "a bad request about an interview is told why" {
+  var study = study_after(["interview one abc"])
+  for (line, reason) in [
+    ("interview one other", "exists"),
+    (`interview two ""`, "bad_request"),
+    ("interview two two words", "bad_request"),
+    ("read two 0 1", "not_found"),
+    ("read one 0 4", "bad_request"),
+    ("read one 2 2", "bad_request"),
+    ("read one -1 2", "bad_request"),
+    ("read one 0 99999999999999999999", "bad_request"),
+    (`find one ""`, "bad_request"),
+    ("find one a limit 0", "bad_request"),
+    ("find one a limit 201", "bad_request"),
+  ] {
+    expect study.refusal("sara", line) == reason
+  }
+}

@@ -1,0 +1,51 @@
+// A study for tests to send requests to, as talk.stet does but without a network or a disk.
+import json
+import server/saved_state
+import ./protocol
+import ./reads
+import ./rejection { Rejection }
+import ./state { State }
+import ./writes
+
+pub type Study { pub state: State = State.new() }
+
+// Returns a study in which Sara has sent these requests.
+pub fn study_after(lines: [Str]) -> Study {
+  var study = Study {}
+  for line in lines { study.ok("sara", line) }
+  study
+}
+
+pub fn Study.send(edit self, coder: Str, line: Str) -> Text {
+  @respond(coder, line) catch Rejection(refusal) { json.encode(refusal) }
+}
+
+// Sends a request that has to succeed.
+pub fn Study.ok(edit self, coder: Str, line: Str) {
+  expect not @send(coder, line).starts_with(`{"error"`)
+}
+
+// Sends a request that has to be refused, and returns why.
+pub fn Study.refusal(edit self, coder: Str, line: Str) -> Text {
+  json.parse(@send(coder, line)).at("error").text()
+}
+
+// Sends a request, and returns one field of each item in the reply, separated by spaces.
+pub fn Study.column(edit self, coder: Str, line: Str, field: Str) -> Text {
+  reply = json.parse(@send(coder, line))
+  reply.at("items").items().map(item => "{item.at(field).json().replace("\"", "")}").join(" ")
+}
+
+fn Study.respond(edit self, _coder: Str, line: Str) -> Text {
+  match protocol.parse(line) {
+    :read(request) => reads.run(@state, request)
+    :write(write) => {
+      var after = copy @state, tx = saved_state.fake_tx("", Moment.epoch())
+      reply = writes.run(edit after, write)
+      saved_state.run_rules(@state, after, edit tx)
+      expect tx.broken_rule is none
+      @state = after
+      reply
+    }
+  }
+}
