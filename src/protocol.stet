@@ -1,5 +1,6 @@
 // Parses a line into a request. README.md lists the commands.
 import ./interviews { Transcript }
+import ./labels { LabelId }
 import ./names { Name }
 import ./pages { Paging }
 import ./rejection { Rejection }
@@ -10,12 +11,17 @@ const max_phrase_size = 1_000
 
 pub type Request = write(Write) | read(Read)
 
-pub type Write = add_theme(name: Name) | add_interview(name: Name, text: Transcript)
+pub type Write =
+  | add_theme(name: Name)
+  | add_interview(name: Name, text: Transcript)
+  | label(interview: Name, span: Span, theme: Name)
+  | unlabel(LabelId)
 
 pub type Read =
   | interviews
   | passage(interview: Name, span: Span, context: Position)
   | find(interview: Name, phrase: Text, paging: Paging)
+  | labels(interview: Name?, paging: Paging)
 
 pub fn parse(line: [u8]) -> Request {
   var input = words.split(line)
@@ -37,6 +43,13 @@ fn parse_command(edit input: Words) -> Request {
     }
     "find" =>
       :read(:find(input.name("an interview"), parse_phrase(edit input), parse_paging(edit input)))
+    "label" =>
+      :write(:label(input.name("an interview"), parse_span(edit input), input.name("a theme")))
+    "unlabel" => :write(:unlabel(parse_label_id(edit input)))
+    "labels" => {
+      interview = if input.accept("in") { some(input.name("an interview")) } else { none }
+      :read(:labels(interview, parse_paging(edit input)))
+    }
     else => fail Rejection(:bad_request, "there's no such command")
   }
 }
@@ -57,6 +70,8 @@ fn parse_phrase(edit input: Words) -> Text {
 
   phrase
 }
+
+fn parse_label_id(edit input: Words) -> LabelId { input.number("a label", 1, Int.max_value()) }
 
 fn parse_span(edit input: Words) -> Span {
   start = input.position("the start")

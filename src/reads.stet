@@ -1,5 +1,6 @@
 // The commands that only read. Each one sees the State at a single moment.
 import json
+import ./labels { Label, LabelId }
 import ./names { Name }
 import ./pages { Paging, add_page }
 import ./protocol { Read }
@@ -13,6 +14,10 @@ pub fn run(state: State, request: Read) -> Text {
     :passage(interview, span, context) =>
       add_quotation(json.object(), state, interview, span, context).finish()
     :find(interview, phrase, paging) => find(state, interview, phrase, paging)
+    :labels(interview, paging) => {
+      if interview is some(name) { _ = state.interview(name) }
+      list_labels(state, paging, label => interview is none or interview == label.interview)
+    }
   }
 }
 
@@ -35,7 +40,24 @@ fn find(state: State, interview: Name, phrase: Str, paging: Paging) -> Text {
   ).finish()
 }
 
-// Every quotation that's sent is written here.
+// A page starts at a label's number, so labels that come or go meanwhile don't shift the rest.
+fn list_labels(state: State, paging: Paging, is_wanted: fn(Label) -> Bool) -> Text {
+  rest =
+    state.labels.all().to_list().filter(((id, label)) => id >= paging.from and is_wanted(label))
+  add_page(
+    json.object(),
+    rest,
+    paging,
+    index => rest[index].0,
+    ((id, label)) => describe_label(state, id, label, paging.context),
+  ).finish()
+}
+
+fn describe_label(state: State, id: LabelId, label: Label, context: Position) -> Text {
+  item = json.object().put("label", id).put("coder", label.coder).put("theme", label.theme)
+  add_quotation(item, state, label.interview, label.span, context).finish()
+}
+
 fn add_quotation(
   take item: json.Writer,
   state: State,

@@ -5,6 +5,7 @@ pub type Reason =
   | not_signed_in  // The first line has no valid token.
   | bad_request    // The line isn't a command, or an argument is malformed or out of range.
   | not_found      // Nothing has that name or number.
+  | not_yours      // The label is another coder's.
   | exists         // The name is taken.
   | too_large      // The request would pass one of the server's limits.
 

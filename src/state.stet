@@ -2,19 +2,31 @@
 import server/saved_state
 import server/store
 import ./interviews { Interview }
+import ./labels { Label, LabelId }
 import ./names { Name }
 import ./rejection { Rejection }
 import ./spans { Span }
 
 const max_themes = 1_000
+const max_labels = 100_000
 const max_interviews = 2_000
 const max_text_size = 64 << 20  // For all of the interviews together.
 
 data Theme {}
 
+data LabelIndexes { passage: store.Index<(Name, Int, Int)> }
+
+LabelIndexes is store.Indexes<LabelId, Label> {
+  fn add_keys(edit self, _id: LabelId, label: Label) {
+    @passage.add((label.interview, label.span.start, label.span.end))
+  }
+}
+
 pub type State {
   pub readonly interviews: store.Table<Name, Frozen<Interview>> = store.Table(),
   themes: store.Table<Name, Theme> = store.Table(),
+  pub readonly labels: store.Table<LabelId, Label, store.InMemory, LabelIndexes> = store.Table(),
+  labels_made: Size = 0,
 }
 
 pub State is store.Tables
@@ -28,6 +40,13 @@ pub State is saved_state.Stored {
   fn rules(before: State, after: State, edit tx: saved_state.Tx) {
     texts_are_fixed = after.interviews.all_old_rows(before.interviews, _ => false)
     tx.guard_rule("an interview is never changed or removed", texts_are_fixed)
+
+    labels_stay = after.labels.all_changes(before.labels, (_, was, now) => {
+      (was, now) is not (some(a), some(b))
+        or (a.coder, a.interview, a.span) == (b.coder, b.interview, b.span)
+    })
+
+    tx.guard_rule("a label keeps its coder and its passage", labels_stay)
   }
 }
 
@@ -67,4 +86,39 @@ pub fn State.add_theme(edit self, name: Name) {
   }
 
   @themes.insert(name, Theme {})
+}
+
+// ## Labels
+
+// Returns the label's number. If the coder already has the same label, that's returned instead, so
+// a request whose reply was lost is safe to repeat.
+pub fn State.add_label(
+  edit self,
+  coder: Name,
+  interview: Name,
+  span: Span,
+  theme: Name,
+) -> LabelId {
+  @check_passage(interview, span)
+  if not @themes.has(theme) { fail Rejection(:not_found, "there's no theme {theme}") }
+  for row in @labels.all_with_key(it => it.passage, (interview, span.start, span.end)) {
+    if row.value().coder == coder and row.value().theme == theme { return row.key() }
+  }
+
+  if @labels.size() >= max_labels {
+    fail Rejection(:too_large, "a study can have {max_labels} labels")
+  }
+
+  @labels_made += 1
+  @labels.insert(@labels_made, Label { coder, interview, span, theme })
+  @labels_made
+}
+
+pub fn State.remove_label(edit self, coder: Name, id: LabelId) {
+  label = @labels.get(id) else fail Rejection(:not_found, "there's no label {id}")
+  if label.coder != coder {
+    fail Rejection(:not_yours, "label {id} was made by {label.coder}")
+  }
+
+  @labels.remove(id)
 }

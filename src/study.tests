@@ -36,12 +36,12 @@ pub fn Study.column(edit self, coder: Str, line: Str, field: Str) -> Text {
   reply.at("items").items().map(item => "{item.at(field).json().replace("\"", "")}").join(" ")
 }
 
-fn Study.respond(edit self, _coder: Str, line: Str) -> Text {
+fn Study.respond(edit self, coder: Str, line: Str) -> Text {
   match protocol.parse(line) {
     :read(request) => reads.run(@state, request)
     :write(write) => {
       var after = copy @state, tx = saved_state.fake_tx("", Moment.epoch())
-      reply = writes.run(edit after, write)
+      reply = writes.run(edit after, coder, write)
       saved_state.run_rules(@state, after, edit tx)
       expect tx.broken_rule is none
       @state = after

@@ -7,6 +7,7 @@ import net
 import server/config
 import server/listener
 import server/rules
+import ./names { Name }
 import ./protocol
 import ./reads
 import ./rejection { Rejection }
@@ -33,7 +34,7 @@ pub fn handle_connection(edit connection: listener.Connection, tokens: config.To
   loop {
     connection.mark_idle()  // A shutdown doesn't wait for a connection that is between requests.
     line = connection.read_line(max_line_size)
-    reply = respond(line) catch e {
+    reply = respond(coder, line) catch e {
       match e {
         Rejection(refusal) => json.encode(refusal)
         error.Error(failure) => report_failure(failure)
@@ -45,7 +46,7 @@ pub fn handle_connection(edit connection: listener.Connection, tokens: config.To
   }
 }
 
-fn respond(line: [u8]) -> Text {
+fn respond(coder: Name, line: [u8]) -> Text {
   match protocol.parse(line) {
     :read(request) => {
       snapshot = database.state()
@@ -53,7 +54,8 @@ fn respond(line: [u8]) -> Text {
       // Other connections are served while a long read runs.
       cores.compute(() => reads.run(snapshot, request)) else fail listener.EndReason.aborted
     }
-    :write(write) => database.change(rules.no_caller(), (state, _) => writes.run(edit state, write))
+    :write(write) =>
+      database.change(rules.no_caller(), (state, _) => writes.run(edit state, coder, write))
   }
 }
 

@@ -2,11 +2,12 @@
 // command is refused, so a command doesn't have to undo its earlier edits.
 import json
 import ./interviews { Interview }
+import ./names { Name }
 import ./protocol { Write }
 import ./state { State }
 
 // Returns the reply.
-pub fn run(edit state: State, write: Write) -> Text {
+pub fn run(edit state: State, coder: Name, write: Write) -> Text {
   match write {
     :add_theme(name) => {
       state.add_theme(name)
@@ -18,6 +19,17 @@ pub fn run(edit state: State, write: Write) -> Text {
         .put("interview", name)
         .put("characters", state.interview(name).length())
         .finish()
+    }
+    :label(interview, span, theme) => {
+      id = state.add_label(coder, interview, span, theme)
+
+      // The words are sent back, so that the coder can see if her positions were off.
+      quotation = state.interview(interview).quote(span, 0)
+      json.object().put("label", id).put("text", quotation.text).finish()
+    }
+    :unlabel(id) => {
+      state.remove_label(coder, id)
+      json.object().put("removed", id).finish()
     }
   }
 }

@@ -1,0 +1,45 @@
+import ./study { Study, study_after }
+
+fn new_study() -> Study {
+  study_after([`interview one "I trust my mother"`, `interview two "به مادرم"`, "theme trust"])
+}
+
+test "labels are listed in the order that they were made" {
+  var study = new_study()
+  expect study.send("sara", "label two 3 8 trust") == `{"label":1,"text":"مادرم"}`
+  expect study.send("omid", "label one 2 7 trust") == `{"label":2,"text":"trust"}`
+  expect study.column("sara", "labels", "coder") == "sara omid"
+  expect study.column("sara", "labels in one", "label") == "2"
+  expect study.send("sara", "labels limit 1").ends_with(`"next":2}`)
+  expect study.send("sara", "labels from 2 context 2")
+    == `{"items":[{"label":2,"coder":"omid","theme":"trust","interview":"one","start":2,"end":7,"before":"I ","text":"trust","after":" m"}],"next":null}`
+}
+
+test "repeating a label doesn't make a second one" {
+  var study = new_study()
+  for coder in ["sara", "omid", "sara"] { study.ok(coder, "label one 2 7 trust") }
+  expect study.column("sara", "labels", "coder") == "sara omid"
+}
+
+test "only its coder can remove a label, and its number isn't used again" {
+  var study = new_study()
+  study.ok("sara", "label one 2 7 trust")
+  expect study.refusal("omid", "unlabel 1") == "not_yours"
+  expect study.send("sara", "unlabel 1") == `{"removed":1}`
+  expect study.refusal("sara", "unlabel 1") == "not_found"
+  expect study.send("sara", "label one 2 7 trust") == `{"label":2,"text":"trust"}`
+}
+
+test "a label needs a real passage and a real theme" {
+  var study = new_study()
+  expect study.refusal("sara", "label two 3 9 trust") == "bad_request"
+  expect study.refusal("sara", "label three 0 1 trust") == "not_found"
+  expect study.refusal("sara", "label one 0 1 turst") == "not_found"
+  expect study.refusal("sara", "labels in three") == "not_found"
+}
+
+test "a scheme has at most 1,000 themes" {
+  var study = study_after([])
+  for number in 0..1_000 { study.ok("sara", "theme t{number}") }
+  expect study.refusal("sara", "theme another") == "too_large"
+}
