@@ -1,0 +1,137 @@
+// A set of characters in one interview, kept as its unbroken runs, which are called passages.
+import ./spans { Position, Span, max_interview_size }
+
+pub spec fn covers(spans: [Span], at: Int) -> Bool {
+  any span in spans { span.start <= at < span.end }
+}
+
+// The number of characters before `end` that at least one of the spans covers.
+spec fn covered_before(spans: [Span], end: Int) -> Int {
+  range_list(0, end).count(at => covers(spans, at))
+}
+
+spec fn are_apart(spans: [Span]) -> Bool {
+  every j in 0..spans.size {
+    every i in 0..j { spans[i].end < spans[j].start }
+  }
+}
+
+pub type Passages { pub readonly spans: List<Span> }
+  // The passages are in order, and no two overlap or touch.
+  claim are_apart(@spans)
+
+// Joins the spans that overlap or touch.
+pub fn Passages.new(spans: [Span]) -> Passages {
+  claim every at: Int { covers(result.spans, at) == covers(spans, at) }
+
+  sorted = spans.sorted_by(span => span.start)
+  var joined = List<Span>()
+  for index, span in sorted {
+    invariant are_apart(joined)
+    invariant every at: Int { covers(joined, at) == covers(sorted[..index], at) }
+    invariant if joined.size > 0 {
+      index > 0 and joined[joined.size - 1].start <= sorted[index - 1].start
+    }
+
+    join_last(edit joined, span)
+  }
+
+  Passages { spans: joined }
+}
+
+fn join_last(edit joined: List<Span>, span: Span) {
+  proved require are_apart(joined)
+  proved require if joined.size > 0 { joined[joined.size - 1].start <= span.start }
+  claim are_apart(joined), joined.size > 0 and joined[joined.size - 1].start <= span.start
+  claim every at: Int {
+    covers(joined, at) == (covers(old joined, at) or span.start <= at < span.end)
+  }
+
+  if joined.last() is some(last) and span.start <= last.end {
+    joined[joined.size - 1] = Span { start: last.start, end: max(last.end, span.end) }
+  } else {
+    joined.push(span)
+  }
+}
+
+pub fn Passages.characters(self) -> Int {
+  claim result == covered_before(@spans, max_interview_size)
+
+  var total = 0
+  spec var counted_to = 0
+  for index, span in @spans {
+    invariant counted_to == if index == 0 { 0 } else { @spans[index - 1].end }
+    invariant total == covered_before(@spans, counted_to)
+
+    proof count_run(@spans, counted_to, span.start, false)
+    proof count_run(@spans, span.start, span.end, true)
+    total += span.end - span.start
+    spec counted_to = span.end
+  }
+
+  proof count_run(@spans, counted_to, max_interview_size, false)
+  total
+}
+
+// A run that's all covered adds its length to the count, and a gap adds nothing.
+proof fn count_run(spans: [Span], start: Int, end: Int, is_covered: Bool) {
+  require 0 <= start <= end, every at in start..end { covers(spans, at) == is_covered }
+  claim covered_before(spans, end)
+    == covered_before(spans, start) + if is_covered { end - start } else { 0 }
+  decreases end - start
+
+  if start < end { count_run(spans, start, end - 1, is_covered) }
+}
+
+// **Each character counts once,** however many of the labeled spans it's in.
+pub proof fn counts_each_character_once(labeled: [Span]) {
+  claim Passages(labeled).characters() == covered_before(labeled, max_interview_size)
+}
+
+// ## Combining
+
+pub fn Passages.union(self, other: Passages) -> Passages {
+  claim every at: Int {
+    covers(result.spans, at) == (covers(@spans, at) or covers(other.spans, at))
+  }
+
+  Passages(@spans + other.spans)
+}
+
+pub fn Passages.intersection(self, other: Passages) -> Passages {
+  claim every at: Int {
+    covers(result.spans, at) == (covers(@spans, at) and covers(other.spans, at))
+  }
+
+  @difference(other.gaps())
+}
+
+pub fn Passages.difference(self, other: Passages) -> Passages {
+  claim every at: Int {
+    covers(result.spans, at) == (covers(@spans, at) and not covers(other.spans, at))
+  }
+
+  @gaps().union(other).gaps()
+}
+
+// Every position that isn't in a passage, including those past the end of the interview.
+fn Passages.gaps(self) -> Passages {
+  claim every at: Int {
+    covers(result.spans, at) == (0 <= at < max_interview_size and not covers(@spans, at))
+  }
+
+  var gaps = List<Span>(), start: Position = 0
+  for index, span in @spans {
+    invariant start == if index == 0 { 0 } else { @spans[index - 1].end }
+    invariant are_apart(gaps), every gap in gaps { gap.end < start }
+    invariant every at: Int {
+      covers(gaps, at) == (0 <= at < start and not covers(@spans, at))
+    }
+
+    if start < span.start { gaps.push(Span { start, end: span.start }) }
+    start = span.end
+  }
+
+  if start < max_interview_size { gaps.push(Span { start, end: max_interview_size }) }
+  Passages { spans: gaps }
+}
