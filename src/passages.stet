@@ -88,6 +88,10 @@ pub proof fn counts_each_character_once(labeled: [Span]) {
   claim Passages(labeled).characters() == covered_before(labeled, max_interview_size)
 }
 
+pub inline fn Passages.filter(self, is_kept: fn(Span) -> Bool) -> Passages {
+  Passages { spans: @spans.filter(is_kept) }
+}
+
 // ## Combining
 
 pub fn Passages.union(self, other: Passages) -> Passages {
