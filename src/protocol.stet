@@ -3,6 +3,7 @@ import ./interviews { Transcript }
 import ./labels { LabelId }
 import ./names { Name }
 import ./pages { Paging }
+import ./queries { Query }
 import ./rejection { Rejection }
 import ./spans { Position, Span, max_interview_size }
 import ./words { Words }
@@ -22,6 +23,8 @@ pub type Read =
   | passage(interview: Name, span: Span, context: Position)
   | find(interview: Name, phrase: Text, paging: Paging)
   | labels(interview: Name?, paging: Paging)
+  | query(Query)
+  | quotes(Paging)
 
 pub fn parse(line: [u8]) -> Request {
   var input = words.split(line)
@@ -50,6 +53,8 @@ fn parse_command(edit input: Words) -> Request {
       interview = if input.accept("in") { some(input.name("an interview")) } else { none }
       :read(:labels(interview, parse_paging(edit input)))
     }
+    "query" => :read(:query(queries.parse(edit input)))
+    "quotes" => :read(:quotes(parse_paging(edit input)))
     else => fail Rejection(:bad_request, "there's no such command")
   }
 }

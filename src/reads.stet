@@ -1,24 +1,49 @@
 // The commands that only read. Each one sees the State at a single moment.
 import json
+import ./codebook { Codebook }
 import ./labels { Label, LabelId }
 import ./names { Name }
 import ./pages { Paging, add_page }
 import ./protocol { Read }
+import ./queries { Hit, Query }
+import ./rejection { Rejection }
 import ./spans { Position, Span }
 import ./state { State }
 
+// What a connection remembers. `hits` are from its last query, and stay as they are while others
+// go on labeling, so that paging never skips or repeats one.
+pub data Session { coder: Name, hits: List<Hit>? = none }
+
+// `hits` are for the session to keep, if the request was a query.
+pub data Answer { reply: Text, hits: List<Hit>? = none }
+
 // Returns the reply.
-pub fn run(state: State, request: Read) -> Text {
-  match request {
+pub fn Session.keep(edit self, take answer: Answer) -> Text {
+  Answer { reply, hits } = take answer
+  if hits is not none { @hits = hits }
+  reply
+}
+
+pub fn run(state: State, session: Session, request: Read) -> Answer {
+  reply = match request {
     :interviews => list_interviews(state)
     :passage(interview, span, context) =>
       add_quotation(json.object(), state, interview, span, context).finish()
     :find(interview, phrase, paging) => find(state, interview, phrase, paging)
     :labels(interview, paging) => {
       if interview is some(name) { _ = state.interview(name) }
-      list_labels(state, paging, label => interview is none or interview == label.interview)
+      list_labels(
+        state,
+        state.codebook(),
+        paging,
+        label => interview is none or interview == label.interview,
+      )
     }
+    :query(query) => return run_query(state, state.codebook(), query)
+    :quotes(paging) => list_hits(state, session, paging)
   }
+
+  Answer { reply }
 }
 
 fn list_interviews(state: State) -> Text {
@@ -41,9 +66,13 @@ fn find(state: State, interview: Name, phrase: Str, paging: Paging) -> Text {
 }
 
 // A page starts at a label's number, so labels that come or go meanwhile don't shift the rest.
-fn list_labels(state: State, paging: Paging, is_wanted: fn(Label) -> Bool) -> Text {
-  rest =
-    state.labels.all().to_list().filter(((id, label)) => id >= paging.from and is_wanted(label))
+fn list_labels(state: State, book: Codebook, paging: Paging, is_wanted: fn(Label) -> Bool) -> Text {
+  rest = book.labels.filter_map((id, label) => if id >= paging.from and is_wanted(label) {
+    (id, label)
+  } else {
+    none
+  })
+
   add_page(
     json.object(),
     rest,
@@ -56,6 +85,27 @@ fn list_labels(state: State, paging: Paging, is_wanted: fn(Label) -> Bool) -> Te
 fn describe_label(state: State, id: LabelId, label: Label, context: Position) -> Text {
   item = json.object().put("label", id).put("coder", label.coder).put("theme", label.theme)
   add_quotation(item, state, label.interview, label.span, context).finish()
+}
+
+fn run_query(state: State, book: Codebook, query: Query) -> Answer {
+  for name in query.interviews() { _ = state.interview(name) }
+  hits = query.run(book)
+  reply = json.object()
+    .put("passages", hits.size)
+    .put("characters", hits.sum(hit => Int(hit.span.end - hit.span.start)))
+    .put("interviews", Set.of(hits.map(hit => hit.interview)).size)
+  Answer { reply: reply.finish(), hits }
+}
+
+fn list_hits(state: State, session: Session, paging: Paging) -> Text {
+  hits = session.hits else fail Rejection(:not_found, "run a query first")
+  add_page(
+    json.object(),
+    hits[min(paging.from, hits.size)..],
+    paging,
+    index => paging.from + index,
+    hit => add_quotation(json.object(), state, hit.interview, hit.span, paging.context).finish(),
+  ).finish()
 }
 
 fn add_quotation(

@@ -1,6 +1,7 @@
 // The stored data, and the rules that every change to it has to follow.
 import server/saved_state
 import server/store
+import ./codebook { Codebook }
 import ./interviews { Interview }
 import ./labels { Label, LabelId }
 import ./names { Name }
@@ -25,7 +26,7 @@ LabelIndexes is store.Indexes<LabelId, Label> {
 pub type State {
   pub readonly interviews: store.Table<Name, Frozen<Interview>> = store.Table(),
   themes: store.Table<Name, Theme> = store.Table(),
-  pub readonly labels: store.Table<LabelId, Label, store.InMemory, LabelIndexes> = store.Table(),
+  labels: store.Table<LabelId, Label, store.InMemory, LabelIndexes> = store.Table(),
   labels_made: Size = 0,
 }
 
@@ -48,6 +49,10 @@ pub State is saved_state.Stored {
 
     tx.guard_rule("a label keeps its coder and its passage", labels_stay)
   }
+}
+
+pub fn State.codebook(self) -> Codebook {
+  Codebook(Set.of(@themes.all().keys()), @labels.all().to_map())
 }
 
 // ## Interviews

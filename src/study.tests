@@ -2,12 +2,13 @@
 import json
 import server/saved_state
 import ./protocol
-import ./reads
+import ./reads { Session }
 import ./rejection { Rejection }
 import ./state { State }
 import ./writes
 
-pub type Study { pub state: State = State.new() }
+// Each coder has one session.
+pub type Study { state: State = State.new(), sessions: Map<Text, Session> = Map() }
 
 // Returns a study in which Sara has sent these requests.
 pub fn study_after(lines: [Str]) -> Study {
@@ -38,7 +39,10 @@ pub fn Study.column(edit self, coder: Str, line: Str, field: Str) -> Text {
 
 fn Study.respond(edit self, coder: Str, line: Str) -> Text {
   match protocol.parse(line) {
-    :read(request) => reads.run(@state, request)
+    :read(request) => {
+      edit session = @sessions.get_or_insert(coder, Session { coder })
+      session.keep(reads.run(@state, session, request))
+    }
     :write(write) => {
       var after = copy @state, tx = saved_state.fake_tx("", Moment.epoch())
       reply = writes.run(edit after, coder, write)

@@ -7,9 +7,8 @@ import net
 import server/config
 import server/listener
 import server/rules
-import ./names { Name }
 import ./protocol
-import ./reads
+import ./reads { Session }
 import ./rejection { Rejection }
 import ./sign_in { sign_in }
 import ./state { database }
@@ -31,10 +30,11 @@ pub fn handle_connection(edit connection: listener.Connection, tokens: config.To
   }
 
   connection.send("{json.object().put("coder", coder).finish()}\n")
+  var session = Session { coder }
   loop {
     connection.mark_idle()  // A shutdown doesn't wait for a connection that is between requests.
     line = connection.read_line(max_line_size)
-    reply = respond(coder, line) catch e {
+    reply = respond(edit session, line) catch e {
       match e {
         Rejection(refusal) => json.encode(refusal)
         error.Error(failure) => report_failure(failure)
@@ -46,16 +46,17 @@ pub fn handle_connection(edit connection: listener.Connection, tokens: config.To
   }
 }
 
-fn respond(coder: Name, line: [u8]) -> Text {
+fn respond(edit session: Session, line: [u8]) -> Text {
   match protocol.parse(line) {
     :read(request) => {
       snapshot = database.state()
 
       // Other connections are served while a long read runs.
-      cores.compute(() => reads.run(snapshot, request)) else fail listener.EndReason.aborted
+      answer = cores.compute(() => reads.run(snapshot, session, request))
+      session.keep(answer else fail listener.EndReason.aborted)
     }
     :write(write) =>
-      database.change(rules.no_caller(), (state, _) => writes.run(edit state, coder, write))
+      database.change(rules.no_caller(), (state, _) => writes.run(edit state, session.coder, write))
   }
 }
 

@@ -62,6 +62,10 @@ pub fn Words.accept(edit self, keyword: Str) -> Bool {
   is_next
 }
 
+pub fn Words.skip_keyword(edit self, keyword: Str) {
+  if not @accept(keyword) { fail Rejection(:bad_request, "expected {keyword}") }
+}
+
 // `what` describes the word, for the message if it's missing.
 pub fn Words.text(edit self, what: Str) -> Text {
   match @rest.pop_front() {

@@ -1,0 +1,92 @@
+import json
+import ./study { Study, study_after }
+
+// In interview one, trust is 0-12, 20-24 and 30-34, and family is 2-4, 10-14 and 26-28.
+// In interview two, trust is 0-4.
+fn new_study() -> Study {
+  var study = study_after([
+    "interview two {"ب".repeat(40)}",
+    "interview one {"a".repeat(40)}",
+    "theme trust",
+    `theme "family life"`,
+    "label two 0 4 trust",
+    "label one 30 34 trust",
+    "label one 0 8 trust",
+    `label one 2 4 "family life"`,
+    `label one 10 14 "family life"`,
+    `label one 26 28 "family life"`,
+  ])
+  for span in ["6 12", "20 24"] { study.ok("omid", "label one {span} trust") }
+  study
+}
+
+fn hits(edit study: Study, query: Str) -> Text {
+  study.ok("sara", "query {query.replace("family", `"family life"`)}")
+  reply = json.parse(study.send("sara", "quotes"))
+  reply.at("items")
+    .items()
+    .map(item => {
+      "{item.at("interview").text()}:{item.at("start").int()}-{item.at("end").int()}"
+    })
+    .join(" ")
+}
+
+test "each operator finds its passages, and never looks across interviews" {
+  var study = new_study()
+  for (query, expected) in [
+    ("trust", "one:0-12 one:20-24 one:30-34 two:0-4"),
+    ("trust by omid", "one:6-12 one:20-24"),
+    ("trust in two", "two:0-4"),
+    ("trust or family in one", "one:0-14 one:20-24 one:26-28 one:30-34"),
+    ("trust by sara and trust by omid", "one:6-8"),
+    ("family minus trust", "one:12-14 one:26-28"),
+    ("trust containing family", "one:0-12"),
+    ("family inside trust", "one:2-4"),
+    ("family not inside trust", "one:10-14 one:26-28"),
+    ("family overlapping trust", "one:2-4 one:10-14"),
+    ("trust excluding family", "one:20-24 one:30-34 two:0-4"),
+    ("trust following family", "one:20-24 one:30-34"),
+    ("trust preceding family", "one:0-12 one:20-24"),
+    ("trust within 5 after family", "one:30-34"),
+    ("trust within 2 before family", "one:20-24"),
+    ("trust not within 1 of family", "one:20-24 one:30-34 two:0-4"),
+    ("trust minus trust or family", "one:2-4 one:10-14 one:26-28"),
+    ("trust minus (trust or family)", ""),
+  ] {
+    expect hits(edit study, query) == expected
+  }
+}
+
+test "a query's totals count each character once" {
+  var study = new_study()
+  expect study.send("sara", "query trust") == `{"passages":4,"characters":24,"interviews":2}`
+}
+
+test "pages stay as they were when the query ran, and belong to one session" {
+  var study = new_study()
+  study.ok("sara", "query trust in one")
+  expect study.column("sara", "quotes limit 2", "start") == "0 20"
+  expect study.send("sara", "quotes limit 2").ends_with(`"next":2}`)
+  study.ok("omid", "label one 15 16 trust")
+  expect study.refusal("omid", "quotes") == "not_found"
+  expect study.column("sara", "quotes from 2 limit 2", "start") == "30"
+  expect study.send("sara", "quotes from 9") == `{"items":[],"next":null}`
+}
+
+test "a misspelled query is refused, and doesn't just find nothing" {
+  var study = new_study()
+  for query in ["turst", "trust by nobody", "trust in three"] {
+    expect study.refusal("sara", "query {query}") == "not_found"
+  }
+
+  for query in ["", "(trust", "trust)", "trust not trust", "trust within 5 trust", "trust or"] {
+    expect study.refusal("sara", "query {query}") == "bad_request"
+  }
+}
+
+test "a query can name 100 themes, and nest as deeply as its words allow" {
+  var study = new_study()
+  study.ok("sara", "query trust{" or trust".repeat(99)}")
+  expect study.refusal("sara", "query trust{" or trust".repeat(100)}") == "too_large"
+  study.ok("sara", "query {"(".repeat(499)}trust{")".repeat(499)}")
+}
