@@ -29,6 +29,12 @@ pub fn Codebook.by_interview(self) -> List<(Name, List<Label>)> {
     .map(name => (name, groups.swap_remove(name) else panic("it's one of the keys")))
 }
 
+pub fn by_theme(labels: [Label]) -> Map<Name, List<Label>> {
+  var groups = Map<Name, List<Label>>()
+  for label in labels { groups.get_or_insert(label.theme, []).push(label) }
+  groups
+}
+
 // The passages that one interview's labels give to a theme, by one coder or by all of them.
 pub fn passages_of(labels: [Label], theme: Name, coder: Name?) -> Passages {
   Passages(labels.filter_map(label => {

@@ -1,4 +1,5 @@
 // Parses a line into a request. README.md lists the commands.
+import ./agreement { Coders }
 import ./interviews { Transcript }
 import ./labels { LabelId }
 import ./names { Name }
@@ -25,6 +26,8 @@ pub type Read =
   | labels(interview: Name?, paging: Paging)
   | query(Query)
   | quotes(Paging)
+  | themes
+  | agreement(Coders)
 
 pub fn parse(line: [u8]) -> Request {
   var input = words.split(line)
@@ -55,6 +58,8 @@ fn parse_command(edit input: Words) -> Request {
     }
     "query" => :read(:query(queries.parse(edit input)))
     "quotes" => :read(:quotes(parse_paging(edit input)))
+    "themes" => :read(:themes)
+    "agreement" => :read(:agreement(parse_coders(edit input)))
     else => fail Rejection(:bad_request, "there's no such command")
   }
 }
@@ -77,6 +82,10 @@ fn parse_phrase(edit input: Words) -> Text {
 }
 
 fn parse_label_id(edit input: Words) -> LabelId { input.number("a label", 1, Int.max_value()) }
+
+fn parse_coders(edit input: Words) -> Coders {
+  Coders { first: input.name("a coder"), second: input.name("a second coder") }
+}
 
 fn parse_span(edit input: Words) -> Span {
   start = input.position("the start")

@@ -1,5 +1,6 @@
 // The commands that only read. Each one sees the State at a single moment.
 import json
+import ./agreement
 import ./codebook { Codebook }
 import ./labels { Label, LabelId }
 import ./names { Name }
@@ -7,6 +8,7 @@ import ./pages { Paging, add_page }
 import ./protocol { Read }
 import ./queries { Hit, Query }
 import ./rejection { Rejection }
+import ./reports
 import ./spans { Position, Span }
 import ./state { State }
 
@@ -41,6 +43,9 @@ pub fn run(state: State, session: Session, request: Read) -> Answer {
     }
     :query(query) => return run_query(state, state.codebook(), query)
     :quotes(paging) => list_hits(state, session, paging)
+    :themes => reports.themes(state.codebook())
+    :agreement(coders) =>
+      reports.agreement_of(agreement.measure(state.codebook(), coders, state.interview_lengths()))
   }
 
   Answer { reply }

@@ -61,6 +61,10 @@ pub fn State.interview(self, name: Name) -> Frozen<Interview> {
   @interviews.get(name) else fail Rejection(:not_found, "there's no interview {name}")
 }
 
+pub fn State.interview_lengths(self) -> Map<Name, Int> {
+  Map.of_pairs(@interviews.all().map(row => (row.key(), Int(row.value().length()))))
+}
+
 pub fn State.check_passage(self, interview: Name, span: Span) {
   length = @interview(interview).length()
   if span.end > length { fail Rejection(:bad_request, "{interview} ends at {length}") }

@@ -1,0 +1,75 @@
+// How far two coders agree, character by character.
+import json { Json }
+import ./codebook { Codebook, by_theme, passages_of }
+import ./labels { Label }
+import ./names { Name }
+
+pub data Coders { first: Name, second: Name }
+
+// The characters, by which of the two coders gave them a theme.
+pub data Tally is Json { both: Int = 0, only_first: Int = 0, only_second: Int = 0, neither: Int }
+
+pub data Agreement { interviews: Size, tallies: Map<Name, Tally> }
+
+// An interview counts only once both coders have labeled something in it, since one that a coder
+// hasn't begun isn't a disagreement. `lengths` has each interview's number of characters.
+pub fn measure(book: Codebook, coders: Coders, lengths: Map<Name, Int>) -> Agreement {
+  book.check_coder(coders.first)
+  book.check_coder(coders.second)
+  shared = book.by_interview().filter(((_, labels)) => {
+    labels.any(label => label.coder == coders.first)
+      and labels.any(label => label.coder == coders.second)
+  })
+
+  length =
+    shared.sum(((interview, _)) => lengths.get(interview) else panic("a label's interview exists"))
+  var tallies = Map.of(book.themes.keys().sorted(), theme => (theme, Tally { neither: length }))
+  for (_, labels) in shared {
+    for theme, of_theme in by_theme(labels) {
+      edit tally = tallies.get(theme) else panic("a label's theme is in the scheme")
+      tally.add(of_theme, theme, coders)
+    }
+  }
+
+  Agreement { interviews: shared.size, tallies }
+}
+
+// Moves the characters that one interview's labels cover out of `neither`.
+fn Tally.add(edit self, labels: [Label], theme: Name, coders: Coders) {
+  first = passages_of(labels, theme, coders.first)
+  second = passages_of(labels, theme, coders.second)
+  @both += first.intersection(second).characters()
+  @only_first += first.difference(second).characters()
+  @only_second += second.difference(first).characters()
+  @neither -= first.union(second).characters()
+}
+
+// A score is none where it would be 0 / 0, as for a theme that neither coder used.
+pub data Scores { kappa: F64?, overlap: F64? }
+
+pub Scores is Json { writes_null = true }
+
+// For one theme this is Cohen's kappa, and for several it's the pooled kappa. `overlap` is the
+// share of the labeled characters that both coders labeled.
+pub fn score(tallies: [Tally]) -> Scores {
+  disagreed = F64(tallies.sum(tally => tally.only_first + tally.only_second))
+  agreed = F64(tallies.sum(tally => tally.both))
+  by_chance = tallies.sum(tally => tally.disagreement_by_chance())
+  Scores {
+    kappa: ratio(by_chance - disagreed, by_chance),
+    overlap: ratio(agreed, agreed + disagreed),
+  }
+}
+
+// How many characters the coders would disagree on, if each labeled as much but at random.
+fn Tally.disagreement_by_chance(self) -> F64 {
+  (first, second) = (@both + @only_first, @both + @only_second)
+  total = first + @only_second + @neither
+  if total == 0 { return 0.0 }
+  F64(first * (total - second) + second * (total - first)) / F64(total)
+}
+
+// Rounds to four places. Adding zero turns -0 into 0.
+fn ratio(part: F64, whole: F64) -> F64? {
+  if whole == 0.0 { none } else { (part / whole * 10_000.0).round() / 10_000.0 + 0.0 }
+}
