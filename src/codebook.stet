@@ -1,14 +1,70 @@
 // A coding scheme with its labels, as a plain value that queries and counts work on.
-import ./labels { Label, LabelId }
+import ./labels { Label, LabelId, Revision }
 import ./names { Name }
 import ./passages { Passages }
 import ./rejection { Rejection }
 
 pub type Codebook { pub readonly themes: Set<Name>, pub readonly labels: Map<LabelId, Label> }
+  // **No label is stranded.** Its theme, or each one that it awaits a choice among, is in the
+  // scheme.
+  claim every _, label in @labels {
+    every theme in label.themes { @themes.has(theme) }
+  }
 
 pub fn Codebook.new(take themes: Set<Name>, take labels: Map<LabelId, Label>) -> Codebook {
+  require labels.all((_, label) => label.themes.all(theme => themes.has(theme)))
+
   Codebook { themes, labels }
 }
+
+// ## Changing the scheme
+
+// Replaces the sources with the targets, which may be new themes or existing ones. A merge has one
+// target, and a split has one source.
+pub fn Codebook.reshape(edit self, sources: [Name], targets: [Name]) {
+  require not targets.is_empty()
+
+  claim every theme: Name {
+    @themes.has(theme)
+      == (targets.has(theme) or ((old @themes).has(theme) and not sources.has(theme)))
+  }
+
+  // No label is lost, added or moved, and one that has none of the sources is left alone.
+  claim every id: LabelId { @labels.has(id) == (old @labels).has(id) }
+  claim every id, was in old @labels {
+    @labels.get(id) is some(now)
+      and now.has_place_of(was)
+      and (now == was or any theme in was.themes { sources.has(theme) })
+  }
+
+  // Any other label gets every target, so a split never chooses for the coders.
+  claim every id, was in old @labels {
+    if any theme in was.themes { sources.has(theme) } {
+      @labels.get(id) is some(now) and every target in targets { now.themes.has(target) }
+    }
+  }
+
+  for _, edit label in @labels { label.reshape(sources, targets) }
+  @themes.retain(theme => not sources.has(theme))
+  @themes.extend(targets)
+}
+
+// Applies a choice that was made at `seen_at`. A label that has been removed since stays removed.
+pub fn Codebook.assign(edit self, ids: [LabelId], theme: Name, seen_at: Revision) {
+  require @themes.has(theme)
+
+  claim @themes == old @themes
+  claim every id: LabelId { @labels.has(id) == (old @labels).has(id) }
+  claim every id, was in old @labels {
+    @labels.get(id) is some(now) and now.has_place_of(was) and (ids.has(id) or now == was)
+  }
+
+  for id in ids {
+    if edit @labels.get(id) is some(label) { label.assign(theme, seen_at) }
+  }
+}
+
+// ## Reading
 
 pub fn Codebook.check_theme(self, theme: Name) {
   if not @themes.has(theme) { fail Rejection(:not_found, "there's no theme {theme}") }
@@ -29,15 +85,23 @@ pub fn Codebook.by_interview(self) -> List<(Name, List<Label>)> {
     .map(name => (name, groups.swap_remove(name) else panic("it's one of the keys")))
 }
 
+// A label that's awaiting review is listed under each of its themes.
 pub fn by_theme(labels: [Label]) -> Map<Name, List<Label>> {
   var groups = Map<Name, List<Label>>()
-  for label in labels { groups.get_or_insert(label.theme, []).push(label) }
+  for label in labels {
+    for theme in label.themes { groups.get_or_insert(theme, []).push(label) }
+  }
+
   groups
 }
 
 // The passages that one interview's labels give to a theme, by one coder or by all of them.
 pub fn passages_of(labels: [Label], theme: Name, coder: Name?) -> Passages {
   Passages(labels.filter_map(label => {
-    if label.theme == theme and (coder is none or coder == label.coder) { label.span } else { none }
+    if label.is_assigned_to(theme) and (coder is none or coder == label.coder) {
+      label.span
+    } else {
+      none
+    }
   }))
 }

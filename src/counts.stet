@@ -12,7 +12,7 @@ pub fn count_themes(book: Codebook) -> Map<Name, Count> {
     for theme, of_theme in by_theme(labels) {
       edit count = counts.get(theme) else panic("a label's theme is in the scheme")
       passages = passages_of(of_theme, theme, none)
-      count.labels += of_theme.size
+      count.labels += of_theme.count(label => not label.is_awaiting_review())
       count.passages += passages.spans.size
       count.characters += passages.characters()
     }

@@ -1,7 +1,73 @@
 // One coder's label on one passage.
+import server/store
 import ./names { Name }
 import ./spans { Span }
 
 pub type LabelId = Int where it >= 1
 
-pub data Label { coder: Name, interview: Name, span: Span, theme: Name }
+// Counts the changes to the adopted labels and scheme, so that a draft can tell what came later.
+pub type Revision = Size
+
+// With one theme, a label is assigned to it. With several, it's awaiting review, and counts toward
+// none of them until someone chooses.
+pub type Label {
+  pub readonly coder: Name,
+  pub readonly interview: Name,
+  pub readonly span: Span,
+  pub readonly themes: List<Name>,
+  pub changed_at: Revision,
+}
+  claim @themes.size >= 1
+  // allow(slow-guard): a label has few themes, and is only read from the server's own store.
+  claim every j in 0..@themes.size {
+    every i in 0..j { @themes[i] != @themes[j] }
+  }
+
+pub Label is store.Row, Equal
+
+pub fn Label.new(coder: Name, interview: Name, span: Span, theme: Name, now: Revision) -> Label {
+  Label { coder, interview, span, themes: [theme], changed_at: now }
+}
+
+pub fn Label.is_awaiting_review(self) -> Bool { @themes.size > 1 }
+
+pub fn Label.is_assigned_to(self, theme: Name) -> Bool { @themes.size == 1 and @themes[0] == theme }
+
+pub fn Label.has_place_of(self, other: Label) -> Bool {
+  @coder == other.coder and @interview == other.interview and @span == other.span
+}
+
+// Replaces the sources with the targets, if the label has any of the sources.
+pub fn Label.reshape(edit self, sources: [Name], targets: [Name]) {
+  require not targets.is_empty()
+
+  spec is_affected = any theme in old @themes { sources.has(theme) }
+  claim @has_place_of(old self), @changed_at == old @changed_at
+  claim if not is_affected { self == old self }
+  claim if is_affected {
+    every theme: Name {
+      @themes.has(theme)
+        == (targets.has(theme) or ((old @themes).has(theme) and not sources.has(theme)))
+    }
+  }
+
+  if not @themes.any(theme => sources.has(theme)) { return }
+  var themes = @themes.filter(theme => not sources.has(theme))
+  for target in targets { themes.push_unique(target) }
+  @themes = themes
+}
+
+// Applies a choice of theme, which was made by someone who saw the label as it was at `seen_at`.
+pub fn Label.assign(edit self, theme: Name, seen_at: Revision) {
+  claim @has_place_of(old self), @changed_at == old @changed_at
+  claim if @changed_at <= seen_at { @is_assigned_to(theme) }
+
+  // **Nobody is overruled unseen.** If the label has changed since, it keeps all of its themes.
+  claim if @changed_at > seen_at {
+    every other: Name {
+      @themes.has(other) == (other == theme or (old @themes).has(other))
+    }
+  }
+
+  if @changed_at <= seen_at { @themes = [theme] } else { @themes.push_unique(theme) }
+}

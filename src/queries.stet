@@ -47,7 +47,8 @@ pub fn parse(edit input: Words) -> Query {
   query
 }
 
-// Operators apply from left to right. The limit on a request's words also limits the nesting.
+// Operators apply from left to right.
+// allow(may-not-terminate): each level of nesting reads a word, and a request has at most 1,000.
 fn parse_chain(edit input: Words) -> Query {
   var query = parse_operand(edit input)
   loop {

@@ -88,7 +88,13 @@ fn list_labels(state: State, book: Codebook, paging: Paging, is_wanted: fn(Label
 }
 
 fn describe_label(state: State, id: LabelId, label: Label, context: Position) -> Text {
-  item = json.object().put("label", id).put("coder", label.coder).put("theme", label.theme)
+  about = json.object().put("label", id).put("coder", label.coder)
+  item = if label.is_awaiting_review() {
+    about.put("awaiting_review", label.themes)
+  } else {
+    about.put("theme", label.themes[0])
+  }
+
   add_quotation(item, state, label.interview, label.span, context).finish()
 }
 

@@ -3,7 +3,7 @@ import server/saved_state
 import server/store
 import ./codebook { Codebook }
 import ./interviews { Interview }
-import ./labels { Label, LabelId }
+import ./labels { Label, LabelId, Revision }
 import ./names { Name }
 import ./rejection { Rejection }
 import ./spans { Span }
@@ -28,6 +28,7 @@ pub type State {
   themes: store.Table<Name, Theme> = store.Table(),
   labels: store.Table<LabelId, Label, store.InMemory, LabelIndexes> = store.Table(),
   labels_made: Size = 0,
+  revision: Revision = 0,
 }
 
 pub State is store.Tables
@@ -43,8 +44,7 @@ pub State is saved_state.Stored {
     tx.guard_rule("an interview is never changed or removed", texts_are_fixed)
 
     labels_stay = after.labels.all_changes(before.labels, (_, was, now) => {
-      (was, now) is not (some(a), some(b))
-        or (a.coder, a.interview, a.span) == (b.coder, b.interview, b.span)
+      (was, now) is not (some(a), some(b)) or a.has_place_of(b)
     })
 
     tx.guard_rule("a label keeps its coder and its passage", labels_stay)
@@ -111,7 +111,7 @@ pub fn State.add_label(
   @check_passage(interview, span)
   if not @themes.has(theme) { fail Rejection(:not_found, "there's no theme {theme}") }
   for row in @labels.all_with_key(it => it.passage, (interview, span.start, span.end)) {
-    if row.value().coder == coder and row.value().theme == theme { return row.key() }
+    if row.value().coder == coder and row.value().is_assigned_to(theme) { return row.key() }
   }
 
   if @labels.size() >= max_labels {
@@ -119,7 +119,8 @@ pub fn State.add_label(
   }
 
   @labels_made += 1
-  @labels.insert(@labels_made, Label { coder, interview, span, theme })
+  @revision += 1
+  @labels.insert(@labels_made, Label(coder, interview, span, theme, @revision))
   @labels_made
 }
 
