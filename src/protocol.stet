@@ -1,5 +1,6 @@
 // Parses a line into a request. README.md lists the commands.
 import ./agreement { Coders }
+import ./drafts { Action, max_choices }
 import ./interviews { Transcript }
 import ./labels { LabelId }
 import ./names { Name }
@@ -18,14 +19,23 @@ pub type Write =
   | add_interview(name: Name, text: Transcript)
   | label(interview: Name, span: Span, theme: Name)
   | unlabel(LabelId)
+  | add_step(Action)
+  | discard
 
 pub type Read =
   | interviews
   | passage(interview: Name, span: Span, context: Position)
   | find(interview: Name, phrase: Text, paging: Paging)
-  | labels(interview: Name?, paging: Paging)
-  | query(Query)
   | quotes(Paging)
+  | steps
+  | view(scheme: Scheme, view: View)
+
+pub type Scheme = adopted | draft
+
+// The reads that can look at either scheme.
+pub type View =
+  | labels(only_awaiting: Bool, interview: Name?, paging: Paging)
+  | query(Query)
   | themes
   | agreement(Coders)
 
@@ -37,7 +47,8 @@ pub fn parse(line: [u8]) -> Request {
 }
 
 fn parse_command(edit input: Words) -> Request {
-  match input.text("a command") {
+  command = input.text("a command")
+  match command {
     "theme" => :write(:add_theme(input.name("a theme")))
     "interview" => :write(:add_interview(input.name("an interview"), parse_transcript(edit input)))
     "interviews" => :read(:interviews)
@@ -52,16 +63,73 @@ fn parse_command(edit input: Words) -> Request {
     "label" =>
       :write(:label(input.name("an interview"), parse_span(edit input), input.name("a theme")))
     "unlabel" => :write(:unlabel(parse_label_id(edit input)))
-    "labels" => {
-      interview = if input.accept("in") { some(input.name("an interview")) } else { none }
-      :read(:labels(interview, parse_paging(edit input)))
-    }
-    "query" => :read(:query(queries.parse(edit input)))
     "quotes" => :read(:quotes(parse_paging(edit input)))
-    "themes" => :read(:themes)
-    "agreement" => :read(:agreement(parse_coders(edit input)))
+    "draft" => parse_draft_command(edit input)
+    "discard" => :write(:discard)
+    "merge" | "split" => fail Rejection(:bad_request, "write draft {command}, and commit it later")
+    else => :read(:view(:adopted, parse_view(command, edit input)))
+  }
+}
+
+fn parse_draft_command(edit input: Words) -> Request {
+  if input.is_empty() { return :read(:steps) }
+  command = input.text("a command")
+  match command {
+    "merge" => :write(:add_step(parse_merge(edit input)))
+    "split" => :write(:add_step(parse_split(edit input)))
+    "assign" => :write(:add_step(:assign(input.name("a theme"), parse_label_ids(edit input))))
+    else => :read(:view(:draft, parse_view(command, edit input)))
+  }
+}
+
+fn parse_view(command: Str, edit input: Words) -> View {
+  match command {
+    "labels" | "review" => {
+      interview = if input.accept("in") { some(input.name("an interview")) } else { none }
+      :labels(command == "review", interview, parse_paging(edit input))
+    }
+    "query" => :query(queries.parse(edit input))
+    "themes" => :themes
+    "agreement" => :agreement(parse_coders(edit input))
     else => fail Rejection(:bad_request, "there's no such command")
   }
+}
+
+fn parse_merge(edit input: Words) -> Action {
+  var sources = List<Name>()
+  while not input.accept("into") { sources.push(input.name("a theme, or into")) }
+  target = input.name("the merged theme")
+  if has_repeats(sources) or sources.all(source => source == target) {
+    fail Rejection(:bad_request, "a merge names each theme once, and one that isn't its result")
+  }
+
+  :merge(sources, target)
+}
+
+// No part keeps the old name. Otherwise a label that was sent just after the commit, by a coder
+// who meant the old theme, would land in that part without review.
+fn parse_split(edit input: Words) -> Action {
+  source = input.name("a theme")
+  input.skip_keyword("into")
+  var parts = List<Name>()
+  while not input.is_empty() { parts.push(input.name("a theme")) }
+  if parts.size > max_choices {
+    fail Rejection(:too_large, "a split can have {max_choices} parts")
+  }
+
+  if parts.size < 2 or has_repeats(parts) or parts.has(source) {
+    fail Rejection(:bad_request, "a split needs two or more different parts, none named {source}")
+  }
+
+  :split(source, parts)
+}
+
+fn has_repeats(themes: [Name]) -> Bool { Set.of(themes).size < themes.size }
+
+fn parse_label_ids(edit input: Words) -> List<LabelId> {
+  var ids: List<LabelId> = [parse_label_id(edit input)]
+  while not input.is_empty() { ids.push(parse_label_id(edit input)) }
+  ids
 }
 
 fn parse_transcript(edit input: Words) -> Transcript {

@@ -5,7 +5,7 @@ import ./codebook { Codebook }
 import ./labels { Label, LabelId }
 import ./names { Name }
 import ./pages { Paging, add_page }
-import ./protocol { Read }
+import ./protocol { Read, View }
 import ./queries { Hit, Query }
 import ./rejection { Rejection }
 import ./reports
@@ -32,20 +32,28 @@ pub fn run(state: State, session: Session, request: Read) -> Answer {
     :passage(interview, span, context) =>
       add_quotation(json.object(), state, interview, span, context).finish()
     :find(interview, phrase, paging) => find(state, interview, phrase, paging)
-    :labels(interview, paging) => {
-      if interview is some(name) { _ = state.interview(name) }
-      list_labels(
-        state,
-        state.codebook(),
-        paging,
-        label => interview is none or interview == label.interview,
-      )
-    }
-    :query(query) => return run_query(state, state.codebook(), query)
     :quotes(paging) => list_hits(state, session, paging)
-    :themes => reports.themes(state.codebook())
+    :steps => state.draft(session.coder).describe()
+    :view(:adopted, view) => return run_view(state, state.codebook(), view)
+    :view(:draft, view) => return run_view(state, state.draft_codebook(session.coder), view)
+  }
+
+  Answer { reply }
+}
+
+fn run_view(state: State, book: Codebook, view: View) -> Answer {
+  reply = match view {
+    :labels(only_awaiting, interview, paging) => {
+      if interview is some(name) { _ = state.interview(name) }
+      list_labels(state, book, paging, label => {
+        (interview is none or interview == label.interview)
+          and (label.is_awaiting_review() or not only_awaiting)
+      })
+    }
+    :query(query) => return run_query(state, book, query)
+    :themes => reports.themes(book)
     :agreement(coders) =>
-      reports.agreement_of(agreement.measure(state.codebook(), coders, state.interview_lengths()))
+      reports.agreement_of(agreement.measure(book, coders, state.interview_lengths()))
   }
 
   Answer { reply }

@@ -7,6 +7,7 @@ pub type Reason =
   | not_found      // Nothing has that name or number.
   | not_yours      // The label is another coder's.
   | exists         // The name is taken.
+  | conflict       // The request contradicts a decision that has been made.
   | too_large      // The request would pass one of the server's limits.
 
 // This is also the reply. `error` is for programs, and `message` is for people.

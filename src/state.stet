@@ -2,13 +2,13 @@
 import server/saved_state
 import server/store
 import ./codebook { Codebook }
+import ./drafts { Action, Draft, Step, max_themes }
 import ./interviews { Interview }
 import ./labels { Label, LabelId, Revision }
 import ./names { Name }
 import ./rejection { Rejection }
 import ./spans { Span }
 
-const max_themes = 1_000
 const max_labels = 100_000
 const max_interviews = 2_000
 const max_text_size = 64 << 20  // For all of the interviews together.
@@ -29,6 +29,7 @@ pub type State {
   labels: store.Table<LabelId, Label, store.InMemory, LabelIndexes> = store.Table(),
   labels_made: Size = 0,
   revision: Revision = 0,
+  steps: store.Table<(Name, Int), Step> = store.Table(),  // The drafts, by coder and step number.
 }
 
 pub State is store.Tables
@@ -53,6 +54,11 @@ pub State is saved_state.Stored {
 
 pub fn State.codebook(self) -> Codebook {
   Codebook(Set.of(@themes.all().keys()), @labels.all().to_map())
+}
+
+// The whole scheme, with just these labels. It's quick to make however many others there are.
+fn State.codebook_with(self, ids: [LabelId]) -> Codebook {
+  Codebook(Set.of(@themes.all().keys()), Map.of_pairs(@labels.get_all(ids)))
 }
 
 // ## Interviews
@@ -131,4 +137,35 @@ pub fn State.remove_label(edit self, coder: Name, id: LabelId) {
   }
 
   @labels.remove(id)
+}
+
+// ## Drafts
+
+pub fn State.draft(self, coder: Name) -> Draft {
+  Draft { steps: Map.of_pairs(@steps.all().under(coder).map(row => (row.key().1, row.value()))) }
+}
+
+// The codebook as this coder's draft would leave it.
+pub fn State.draft_codebook(self, coder: Name) -> Codebook {
+  var book = @codebook()
+  @draft(coder).apply(edit book)
+  book
+}
+
+// Returns the step's number.
+pub fn State.add_step(edit self, coder: Name, action: Action) -> Int {
+  draft = @draft(coder)
+  step = Step { action, made_at: @revision }
+  draft.check_next(if action is :assign(_, ids) { @codebook_with(ids) } else { @codebook() }, step)
+
+  number = (draft.steps.keys().last() else 0) + 1
+  @steps.insert((coder, number), step)
+  number
+}
+
+// Returns the number of steps that it had.
+pub fn State.discard_draft(edit self, coder: Name) -> Size {
+  keys = @steps.all().under(coder).keys()
+  for key in keys { @steps.remove(key) }
+  keys.size
 }

@@ -90,6 +90,8 @@ pub fn Words.number(edit self, what: Str, low: Int, high: Int) -> Int {
 
 pub fn Words.position(edit self, what: Str) -> Position { @number(what, 0, max_interview_size) }
 
+pub fn Words.is_empty(self) -> Bool { @rest.is_empty() }
+
 pub fn Words.finish(self) {
-  if not @rest.is_empty() { fail Rejection(:bad_request, "there are words left over") }
+  if not @is_empty() { fail Rejection(:bad_request, "there are words left over") }
 }

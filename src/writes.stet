@@ -31,5 +31,7 @@ pub fn run(edit state: State, coder: Name, write: Write) -> Text {
       state.remove_label(coder, id)
       json.object().put("removed", id).finish()
     }
+    :add_step(action) => json.object().put("step", state.add_step(coder, action)).finish()
+    :discard => json.object().put("discarded", state.discard_draft(coder)).finish()
   }
 }

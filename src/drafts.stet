@@ -1,0 +1,95 @@
+// A draft is a list of steps, and not a copy of the labels. It's applied to the adopted labels
+// whenever it's looked at, so it always shows what a commit would adopt at that moment.
+import json
+import ./codebook { Codebook }
+import ./labels { LabelId, Revision }
+import ./names { Name }
+import ./rejection { Rejection }
+
+pub const max_themes = 1_000
+pub const max_choices = 10  // The most themes that a split can leave a label to choose among.
+const max_steps = 10_000
+const max_reshapes = 100  // Each merge or split takes a pass over the labels.
+
+pub type Action =
+  | merge(sources: List<Name>, target: Name)
+  | split(source: Name, parts: List<Name>)
+  | assign(theme: Name, labels: List<LabelId>)
+
+// `made_at` is the revision of the labels that the coder was looking at.
+pub data Step { action: Action, made_at: Revision }
+
+// The steps are in order, by their numbers.
+pub data Draft { steps: Map<Int, Step> }
+
+pub fn Draft.apply(self, edit book: Codebook) {
+  for _, step in @steps { step.apply(edit book) }
+}
+
+// If this fails, discard the codebook.
+pub fn Step.apply(self, edit book: Codebook) {
+  match @action {
+    :merge(sources, target) => reshape(edit book, sources, [target])
+    :split(source, parts) => reshape(edit book, [source], parts)
+    :assign(theme, ids) => book.assign(ids, theme, @made_at)
+  }
+}
+
+fn reshape(edit book: Codebook, sources: [Name], targets: [Name]) {
+  for source in sources { book.check_theme(source) }
+  book.reshape(sources, targets)
+  if book.themes.size > max_themes {
+    fail Rejection(:too_large, "a scheme can have {max_themes} themes")
+  }
+
+  for id, label in book.labels {
+    if label.themes.size > max_choices {
+      fail Rejection(
+        :too_large,
+        "label {id} would await a choice among over {max_choices} themes, so assign it first",
+      )
+    }
+  }
+}
+
+// Checks a new step against the codebook as the draft leaves it.
+pub fn Draft.check_next(self, take book: Codebook, step: Step) {
+  reshapes = @steps.count((_, each) => each.action is not :assign(_, _))
+  if @steps.size >= max_steps or (reshapes >= max_reshapes and step.action is not :assign(_, _)) {
+    fail Rejection(
+      :too_large,
+      "a draft can have {max_steps} steps, and {max_reshapes} merges and splits",
+    )
+  }
+
+  @apply(edit book)
+  if step.action is :assign(theme, ids) { check_choice(book, theme, ids) }
+  step.apply(edit book)
+}
+
+// A label can only be assigned to a theme that it awaits, so nobody can recode a colleague's work.
+pub fn check_choice(book: Codebook, theme: Name, ids: [LabelId]) {
+  book.check_theme(theme)
+  for id in ids {
+    label = book.labels.get(id) else fail Rejection(:not_found, "there's no label {id}")
+    if not label.themes.has(theme) {
+      fail Rejection(
+        :conflict,
+        "label {id} is {label.themes.join(" or ")}, and can't become {theme}",
+      )
+    }
+  }
+}
+
+pub fn Draft.describe(self) -> Text {
+  items = @steps.map((number, step) => {
+    item = json.object().put("step", number)
+    match step.action {
+      :merge(sources, target) => item.put("merge", sources).put("into", target).finish()
+      :split(source, parts) => item.put("split", source).put("into", parts).finish()
+      :assign(theme, ids) => item.put("assign", theme).put("labels", ids).finish()
+    }
+  })
+
+  json.object().raw_list("items", items).finish()
+}
