@@ -16,6 +16,23 @@ pub type Action =
   | split(source: Name, parts: List<Name>)
   | assign(theme: Name, labels: List<LabelId>)
 
+pub fn Action.themes(self) -> List<Name> {
+  match self {
+    :merge(sources, target) => sources + [target]
+    :split(source, parts) => [source] + parts
+    :assign(theme, _) => [theme]
+  }
+}
+
+// The themes that it takes out of the scheme.
+pub fn Action.retired_themes(self) -> List<Name> {
+  match self {
+    :merge(sources, target) => sources.filter(source => source != target)
+    :split(source, _) => [source]
+    :assign(_, _) => []
+  }
+}
+
 // `made_at` is the revision of the labels that the coder was looking at.
 pub data Step { action: Action, made_at: Revision }
 
@@ -50,6 +67,24 @@ fn reshape(edit book: Codebook, sources: [Name], targets: [Name]) {
       )
     }
   }
+}
+
+// Returns the labels that were made or changed since the draft began, and that it leaves awaiting
+// review. `book` is the codebook after the draft.
+pub fn Draft.needing_decision(self, book: Codebook) -> List<LabelId> {
+  claim every id: LabelId {
+    result.has(id)
+      == (book.labels.get(id) is some(label)
+        and label.themes.size != 1
+        and any _, step in @steps { step.made_at < label.changed_at })
+  }
+
+  began = @steps.values().min_by(step => step.made_at)?.made_at else return []
+  book.labels.filter_map((id, label) => if label.is_awaiting_review() and label.changed_at > began {
+    id
+  } else {
+    none
+  })
 }
 
 // Checks a new step against the codebook as the draft leaves it.

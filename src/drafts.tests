@@ -87,3 +87,75 @@ test "a draft has at most 100 merges and splits" {
   for number in 0..100 { study.ok("sara", "draft merge t{number} into t{number + 1}") }
   expect study.refusal("sara", "draft merge t100 into last") == "too_large"
 }
+
+// ## Committing
+
+fn Study.all_ok(edit self, coder: Str, lines: [Str]) {
+  for line in lines { @ok(coder, line) }
+}
+
+test "a commit adopts what the draft showed, and reports the labeling that it hadn't decided" {
+  var study = new_study()
+  study.all_ok("sara", [
+    "draft split trust into kin state",
+    "draft assign kin 1 4",
+    "draft merge faith into belief",
+  ])
+  study.all_ok("omid", ["label one 50 60 trust", "label one 70 80 faith", "unlabel 4"])
+  preview = study.send("sara", "draft labels")
+
+  expect study.send("sara", "commit") == `{"changed":5,"awaiting_review":2,"needs_decision":[5]}`
+  expect study.send("omid", "labels") == preview
+  expect study.column("omid", "labels", "theme") == "kin null belief null belief"
+  expect study.column("omid", "themes", "theme") == "belief kin state"
+  expect study.refusal("sara", "commit") == "not_found"
+}
+
+test "a label on a theme that has just been split is refused" {
+  var study = new_study()
+  study.all_ok("sara", ["draft split trust into kin state", "commit"])
+  expect study.send("omid", "label one 50 60 trust")
+    == `{"error":"conflict","message":"sara has merged or split trust"}`
+}
+
+test "the first decision on a label stands, and a refused one decides none of its labels" {
+  var study = new_study()
+  study.all_ok("sara", ["draft split trust into kin state", "commit"])
+  expect study.send("omid", "assign kin 4") == `{"assigned":[4]}`
+  expect study.refusal("sara", "assign state 1 4") == "conflict"
+  expect study.column("sara", "review", "label") == "1 2"
+}
+
+test "a draft's decision doesn't overrule one that was made meanwhile" {
+  var study = new_study()
+  study.all_ok("sara", ["draft split trust into kin state", "commit", "draft assign kin 1 2 4"])
+  study.all_ok("omid", ["assign state 4", "assign kin 2"])
+  expect study.send("sara", "commit") == `{"changed":2,"awaiting_review":1,"needs_decision":[4]}`
+  expect study.column("sara", "review", "awaiting_review") == "[state,kin]"
+}
+
+test "two drafts about different themes can both be committed" {
+  var study = new_study()
+  study.ok("sara", "draft split trust into kin state")
+  study.all_ok("omid", ["draft merge faith into belief", "commit"])
+  expect study.send("sara", "commit") == `{"changed":3,"awaiting_review":3,"needs_decision":[]}`
+  expect study.column("sara", "themes", "theme") == "belief kin state"
+}
+
+test "labels that were merged into a theme meanwhile need a decision when it's split" {
+  var study = new_study()
+  study.ok("sara", "draft split trust into kin state")
+  study.all_ok("omid", ["draft merge faith trust into trust", "commit"])
+  expect study.send("sara", "commit").ends_with(`"needs_decision":[3]}`)
+}
+
+test "a draft can't be used once a theme that it names is retired, even if the name comes back" {
+  var study = new_study()
+  study.ok("sara", each("draft split trust into kin state", "draft merge faith into trust"))
+  study.all_ok("omid", ["draft merge trust into reliance", "commit", "theme trust"])
+  for request in ["commit", "draft themes", "draft merge faith into belief"] {
+    expect study.refusal("sara", request) == "conflict"
+  }
+
+  expect study.column("sara", "draft", "step") == "1"
+}

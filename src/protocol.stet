@@ -19,7 +19,9 @@ pub type Write =
   | add_interview(name: Name, text: Transcript)
   | label(interview: Name, span: Span, theme: Name)
   | unlabel(LabelId)
+  | assign(theme: Name, labels: List<LabelId>)
   | add_step(Action)
+  | commit
   | discard
 
 pub type Read =
@@ -63,8 +65,10 @@ fn parse_command(edit input: Words) -> Request {
     "label" =>
       :write(:label(input.name("an interview"), parse_span(edit input), input.name("a theme")))
     "unlabel" => :write(:unlabel(parse_label_id(edit input)))
+    "assign" => :write(:assign(input.name("a theme"), parse_label_ids(edit input)))
     "quotes" => :read(:quotes(parse_paging(edit input)))
     "draft" => parse_draft_command(edit input)
+    "commit" => :write(:commit)
     "discard" => :write(:discard)
     "merge" | "split" => fail Rejection(:bad_request, "write draft {command}, and commit it later")
     else => :read(:view(:adopted, parse_view(command, edit input)))

@@ -1,4 +1,5 @@
 // The stored data, and the rules that every change to it has to follow.
+import json { Json }
 import server/saved_state
 import server/store
 import ./codebook { Codebook }
@@ -15,6 +16,9 @@ const max_text_size = 64 << 20  // For all of the interviews together.
 
 data Theme {}
 
+// The last commit that took a name out of the scheme.
+data Retirement { coder: Name, revision: Revision }
+
 data LabelIndexes { passage: store.Index<(Name, Int, Int)> }
 
 LabelIndexes is store.Indexes<LabelId, Label> {
@@ -26,6 +30,7 @@ LabelIndexes is store.Indexes<LabelId, Label> {
 pub type State {
   pub readonly interviews: store.Table<Name, Frozen<Interview>> = store.Table(),
   themes: store.Table<Name, Theme> = store.Table(),
+  retirements: store.Table<Name, Retirement> = store.Table(),
   labels: store.Table<LabelId, Label, store.InMemory, LabelIndexes> = store.Table(),
   labels_made: Size = 0,
   revision: Revision = 0,
@@ -49,6 +54,16 @@ pub State is saved_state.Stored {
     })
 
     tx.guard_rule("a label keeps its coder and its passage", labels_stay)
+
+    themes_exist = after.labels.all_new_values(
+      before.labels,
+      label => label.themes,
+      themes => after.has_themes(themes),
+    )
+    none_removed = after.themes.all_old_rows(before.themes, _ => false)
+    none_stranded =
+      none_removed or after.labels.all().all(row => after.has_themes(row.value().themes))
+    tx.guard_rule("a label's themes are in the scheme", themes_exist and none_stranded)
   }
 }
 
@@ -103,6 +118,14 @@ pub fn State.add_theme(edit self, name: Name) {
   @themes.insert(name, Theme {})
 }
 
+fn State.has_themes(self, themes: [Name]) -> Bool { themes.all(theme => @themes.has(theme)) }
+
+fn State.check_theme(self, theme: Name) {
+  if @themes.has(theme) { return }
+  retirement = @retirements.get(theme) else fail Rejection(:not_found, "there's no theme {theme}")
+  fail Rejection(:conflict, "{retirement.coder} has merged or split {theme}")
+}
+
 // ## Labels
 
 // Returns the label's number. If the coder already has the same label, that's returned instead, so
@@ -115,7 +138,7 @@ pub fn State.add_label(
   theme: Name,
 ) -> LabelId {
   @check_passage(interview, span)
-  if not @themes.has(theme) { fail Rejection(:not_found, "there's no theme {theme}") }
+  @check_theme(theme)
   for row in @labels.all_with_key(it => it.passage, (interview, span.start, span.end)) {
     if row.value().coder == coder and row.value().is_assigned_to(theme) { return row.key() }
   }
@@ -139,22 +162,64 @@ pub fn State.remove_label(edit self, coder: Name, id: LabelId) {
   @labels.remove(id)
 }
 
+// Decides labels that are awaiting review in the adopted scheme.
+pub fn State.assign(edit self, theme: Name, ids: [LabelId]) {
+  @check_theme(theme)
+  var book = @codebook_with(ids)
+  drafts.check_choice(book, theme, ids)
+  book.assign(ids, theme, @revision)
+  _ = @save_labels(book)
+}
+
+// Saves the labels that differ as a new revision, and returns how many did.
+fn State.save_labels(edit self, book: Codebook) -> Size {
+  @revision += 1
+  var changed = 0
+  for id, label in book.labels {
+    if @labels.get(id) == label { continue }
+    var saved = label
+    saved.changed_at = @revision
+    @labels.put(id, saved)
+    changed += 1
+  }
+
+  changed
+}
+
 // ## Drafts
 
 pub fn State.draft(self, coder: Name) -> Draft {
   Draft { steps: Map.of_pairs(@steps.all().under(coder).map(row => (row.key().1, row.value()))) }
 }
 
+// Returns the draft, unless a commit has since retired a theme that one of its steps names. That
+// step no longer means what its coder meant, even if the name has come back.
+fn State.usable_draft(self, coder: Name) -> Draft {
+  draft = @draft(coder)
+  for number, step in draft.steps {
+    for theme in step.action.themes() {
+      if @retirements.get(theme) is some(retirement) and retirement.revision > step.made_at {
+        fail Rejection(
+          :conflict,
+          "step {number} names {theme}, which {retirement.coder} has since merged or split",
+        )
+      }
+    }
+  }
+
+  draft
+}
+
 // The codebook as this coder's draft would leave it.
 pub fn State.draft_codebook(self, coder: Name) -> Codebook {
   var book = @codebook()
-  @draft(coder).apply(edit book)
+  @usable_draft(coder).apply(edit book)
   book
 }
 
 // Returns the step's number.
 pub fn State.add_step(edit self, coder: Name, action: Action) -> Int {
-  draft = @draft(coder)
+  draft = @usable_draft(coder)
   step = Step { action, made_at: @revision }
   draft.check_next(if action is :assign(_, ids) { @codebook_with(ids) } else { @codebook() }, step)
 
@@ -168,4 +233,30 @@ pub fn State.discard_draft(edit self, coder: Name) -> Size {
   keys = @steps.all().under(coder).keys()
   for key in keys { @steps.remove(key) }
   keys.size
+}
+
+pub data Adoption is Json { changed: Size, awaiting_review: Size, needs_decision: List<LabelId> }
+
+// Adopts exactly what `draft_codebook` shows, and ends the draft.
+pub fn State.commit(edit self, coder: Name) -> Adoption {
+  draft = @draft(coder)
+  if draft.steps.is_empty() { fail Rejection(:not_found, "there's no draft to commit") }
+  book = @draft_codebook(coder)
+
+  changed = @save_labels(book)
+  for _, step in draft.steps {
+    for theme in step.action.retired_themes() {
+      if not @themes.has(theme) { continue }  // It was only ever in the draft.
+      @themes.remove(theme)
+      @retirements.put(theme, Retirement { coder, revision: @revision })
+    }
+  }
+
+  for theme in book.themes { @themes.put(theme, Theme {}) }
+  _ = @discard_draft(coder)
+  Adoption {
+    changed,
+    awaiting_review: book.labels.count((_, label) => label.is_awaiting_review()),
+    needs_decision: draft.needing_decision(book),
+  }
 }

@@ -31,7 +31,12 @@ pub fn run(edit state: State, coder: Name, write: Write) -> Text {
       state.remove_label(coder, id)
       json.object().put("removed", id).finish()
     }
+    :assign(theme, ids) => {
+      state.assign(theme, ids)
+      json.object().put("assigned", ids).finish()
+    }
     :add_step(action) => json.object().put("step", state.add_step(coder, action)).finish()
+    :commit => json.encode(state.commit(coder))
     :discard => json.object().put("discarded", state.discard_draft(coder)).finish()
   }
 }
