@@ -102,6 +102,21 @@ pub fn Draft.check_next(self, take book: Codebook, step: Step) {
   step.apply(edit book)
 }
 
+// Returns the later steps that may rely on this one, because they share a theme with a merge or a
+// split that would be undone.
+pub fn Draft.dependents(self, undone: Int) -> List<Int> {
+  var dependents = List<Int>(), unsettled = Set<Name>()
+  for number, step in @steps {
+    is_dependent = step.action.themes().any(theme => unsettled.has(theme))
+    if is_dependent { dependents.push(number) }
+    if (is_dependent or number == undone) and step.action is not :assign(_, _) {
+      unsettled.extend(step.action.themes())
+    }
+  }
+
+  dependents
+}
+
 // A label can only be assigned to a theme that it awaits, so nobody can recode a colleague's work.
 pub fn check_choice(book: Codebook, theme: Name, ids: [LabelId]) {
   book.check_theme(theme)

@@ -159,3 +159,43 @@ test "a draft can't be used once a theme that it names is retired, even if the n
 
   expect study.column("sara", "draft", "step") == "1"
 }
+
+// ## Undoing
+
+test "undoing a choice puts its labels back in review" {
+  var study = new_study()
+  study.all_ok("sara", [
+    "draft split trust into kin state",
+    "draft assign kin 1",
+    "draft assign kin 2",
+  ])
+  expect study.refusal("omid", "undo 2") == "not_found"
+  expect study.send("sara", "undo 2") == `{"undone":[2]}`
+  expect study.column("sara", "draft review", "label") == "1 4"
+}
+
+test "the steps that build on a split go with it, but only when that's asked for" {
+  var study = new_study()
+  study.all_ok("sara", [
+    "draft split trust into kin state",
+    "draft merge faith into belief",
+    "draft merge kin into family",
+    "draft assign family 1",
+  ])
+  expect study.refusal("sara", "undo 1") == "conflict"
+  expect study.send("sara", "undo 1 cascade") == `{"undone":[1,3,4]}`
+  expect study.column("sara", "draft labels", "theme") == "trust trust belief trust"
+}
+
+test "undoing a step that conflicts with a commit saves the rest of the draft" {
+  var study = new_study()
+  study.all_ok("sara", [
+    "draft merge faith into belief",
+    "draft split trust into kin state",
+    "draft assign kin 1 2 4",
+  ])
+  study.all_ok("omid", ["draft merge faith into religion", "commit"])
+  expect study.refusal("sara", "commit") == "conflict"
+  study.all_ok("sara", ["undo 1", "commit"])
+  expect study.column("sara", "labels", "theme") == "kin kin religion kin"
+}

@@ -21,6 +21,7 @@ pub type Write =
   | unlabel(LabelId)
   | assign(theme: Name, labels: List<LabelId>)
   | add_step(Action)
+  | undo(step: Int, cascades: Bool)
   | commit
   | discard
 
@@ -68,6 +69,7 @@ fn parse_command(edit input: Words) -> Request {
     "assign" => :write(:assign(input.name("a theme"), parse_label_ids(edit input)))
     "quotes" => :read(:quotes(parse_paging(edit input)))
     "draft" => parse_draft_command(edit input)
+    "undo" => :write(:undo(input.number("a step", 1, Int.max_value()), input.accept("cascade")))
     "commit" => :write(:commit)
     "discard" => :write(:discard)
     "merge" | "split" => fail Rejection(:bad_request, "write draft {command}, and commit it later")

@@ -228,6 +228,22 @@ pub fn State.add_step(edit self, coder: Name, action: Action) -> Int {
   number
 }
 
+// Returns the numbers of the steps that were removed.
+pub fn State.undo(edit self, coder: Name, number: Int, cascades: Bool) -> List<Int> {
+  if not @steps.has((coder, number)) { fail Rejection(:not_found, "there's no step {number}") }
+  dependents = @draft(coder).dependents(number)
+  if not dependents.is_empty() and not cascades {
+    fail Rejection(
+      :conflict,
+      "steps {dependents} build on step {number}; to undo them too, add cascade",
+    )
+  }
+
+  undone = [number] + dependents
+  for each in undone { @steps.remove((coder, each)) }
+  undone
+}
+
 // Returns the number of steps that it had.
 pub fn State.discard_draft(edit self, coder: Name) -> Size {
   keys = @steps.all().under(coder).keys()
