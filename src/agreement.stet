@@ -1,13 +1,20 @@
 // How far two coders agree, character by character.
 import json { Json }
-import ./codebook { Codebook, by_theme, passages_of }
+import ./codebook { Codebook, by_theme, passages_of, undecided_passages_of }
 import ./labels { Label }
 import ./names { Name }
 
 pub data Coders { first: Name, second: Name }
 
-// The characters, by which of the two coders gave them a theme.
-pub data Tally is Json { both: Int = 0, only_first: Int = 0, only_second: Int = 0, neither: Int }
+// The characters, by which of the two coders gave them a theme. Those that are `undecided`
+// for either coder are left out of the scores, since a review could make them agree or disagree.
+pub data Tally is Json {
+  both: Int = 0,
+  only_first: Int = 0,
+  only_second: Int = 0,
+  neither: Int,
+  undecided: Int = 0,
+}
 
 pub data Agreement { interviews: Size, tallies: Map<Name, Tally> }
 
@@ -36,12 +43,15 @@ pub fn measure(book: Codebook, coders: Coders, lengths: Map<Name, Int>) -> Agree
 
 // Moves the characters that one interview's labels cover out of `neither`.
 fn Tally.add(edit self, labels: [Label], theme: Name, coders: Coders) {
-  first = passages_of(labels, theme, coders.first)
-  second = passages_of(labels, theme, coders.second)
+  undecided = undecided_passages_of(labels, theme, coders.first)
+    .union(undecided_passages_of(labels, theme, coders.second))
+  first = passages_of(labels, theme, coders.first).difference(undecided)
+  second = passages_of(labels, theme, coders.second).difference(undecided)
+  @undecided += undecided.characters()
   @both += first.intersection(second).characters()
   @only_first += first.difference(second).characters()
   @only_second += second.difference(first).characters()
-  @neither -= first.union(second).characters()
+  @neither -= first.union(second).union(undecided).characters()
 }
 
 // A score is none where it would be 0 / 0, as for a theme that neither coder used.

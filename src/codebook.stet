@@ -105,3 +105,11 @@ pub fn passages_of(labels: [Label], theme: Name, coder: Name?) -> Passages {
     }
   }))
 }
+
+// The passages that a review may yet give to a theme, among those that this coder labeled.
+pub fn undecided_passages_of(labels: [Label], theme: Name, coder: Name) -> Passages {
+  awaiting = labels.filter(
+    label => label.is_awaiting_review() and label.themes.has(theme) and label.coder == coder
+  )
+  Passages(awaiting.map(label => label.span)).difference(passages_of(labels, theme, coder))
+}

@@ -18,7 +18,8 @@ test "a draft's merge counts overlapping passages once" {
   var study = new_study()
   expect study.send("sara", "draft merge trust faith into belief") == `{"step":1}`
   expect study.column("sara", "draft themes", "theme") == "belief"
-  expect study.send("sara", "draft query belief") == `{"passages":2,"characters":30,"interviews":1}`
+  expect study.send("sara", "draft query belief")
+    == `{"passages":2,"characters":30,"interviews":1,"awaiting_review":0}`
   expect study.column("sara", "themes", "characters") == "15 20"
 }
 

@@ -116,6 +116,14 @@ pub fn Query.run(self, book: Codebook) -> List<Hit> {
   })
 }
 
+// The number of labels that await review among the query's themes, and so may change its answer.
+pub fn Query.awaiting_review(self, book: Codebook) -> Int {
+  themes = Set.of(@terms().map(term => term.theme))
+  book.labels.count(
+    (_, label) => label.is_awaiting_review() and label.themes.any(theme => themes.has(theme))
+  )
+}
+
 fn Query.passages_in(self, interview: Name, labels: [Label]) -> Passages {
   match self {
     :term(term) => passages_of(labels, term.theme, term.coder)

@@ -59,7 +59,8 @@ test "each operator finds its passages, and never looks across interviews" {
 
 test "a query's totals count each character once" {
   var study = new_study()
-  expect study.send("sara", "query trust") == `{"passages":4,"characters":24,"interviews":2}`
+  expect study.send("sara", "query trust")
+    == `{"passages":4,"characters":24,"interviews":2,"awaiting_review":0}`
 }
 
 test "pages stay as they were when the query ran, and belong to one session" {

@@ -113,6 +113,7 @@ fn run_query(state: State, book: Codebook, query: Query) -> Answer {
     .put("passages", hits.size)
     .put("characters", hits.sum(hit => Int(hit.span.end - hit.span.start)))
     .put("interviews", Set.of(hits.map(hit => hit.interview)).size)
+    .put("awaiting_review", query.awaiting_review(book))
   Answer { reply: reply.finish(), hits }
 }
 

@@ -29,7 +29,22 @@ test "agreement is measured in the interviews that both coders have labeled" {
   expect reply.at("interviews").int() == 1
   expect reply.at("overall").json() == `{"kappa":0.4,"overlap":0.5714}`
   expect reply.at("items").item(1).json()
-    == `{"theme":"trust","both":20,"only_first":5,"only_second":10,"neither":15,"kappa":0.4,"overlap":0.5714}`
+    == `{"theme":"trust","both":20,"only_first":5,"only_second":10,"neither":15,"undecided":0,"kappa":0.4,"overlap":0.5714}`
   expect study.column("sara", "agreement omid sara", "kappa") == "null 0.4"
   expect study.refusal("sara", "agreement sara nobody") == "not_found"
+}
+
+test "what awaits review is shown apart, and counts as neither agreement nor disagreement" {
+  var study = new_study()
+  study.ok("sara", "draft split trust into kin state")
+  study.ok("sara", "draft assign kin 1 4")
+
+  // Label 2 is undecided from 10 to 25, but label 1 settles kin for Sara up to 20.
+  expect study.column("sara", "draft themes", "theme") == "faith kin state"
+  expect study.column("sara", "draft themes", "awaiting_review") == "0 2 2"
+  expect study.column("sara", "draft agreement sara omid", "undecided") == "0 5 15"
+  expect study.column("sara", "draft agreement sara omid", "both") == "0 15 0"
+  expect study.column("sara", "draft agreement sara omid", "only_second") == "0 10 0"
+  expect study.column("sara", "draft agreement sara omid", "neither") == "50 15 35"
+  expect study.send("sara", "draft query kin").ends_with(`"awaiting_review":2}`)
 }
