@@ -31,6 +31,7 @@ pub type Read =
   | find(interview: Name, phrase: Text, paging: Paging)
   | quotes(Paging)
   | steps
+  | compare(Coders?)
   | view(scheme: Scheme, view: View)
 
 pub type Scheme = adopted | draft
@@ -70,6 +71,7 @@ fn parse_command(edit input: Words) -> Request {
     "quotes" => :read(:quotes(parse_paging(edit input)))
     "draft" => parse_draft_command(edit input)
     "undo" => :write(:undo(input.number("a step", 1, Int.max_value()), input.accept("cascade")))
+    "compare" => :read(:compare(if input.is_empty() { none } else { parse_coders(edit input) }))
     "commit" => :write(:commit)
     "discard" => :write(:discard)
     "merge" | "split" => fail Rejection(:bad_request, "write draft {command}, and commit it later")

@@ -1,6 +1,6 @@
 // The commands that only read. Each one sees the State at a single moment.
 import json
-import ./agreement
+import ./agreement { Coders }
 import ./codebook { Codebook }
 import ./labels { Label, LabelId }
 import ./names { Name }
@@ -34,6 +34,10 @@ pub fn run(state: State, session: Session, request: Read) -> Answer {
     :find(interview, phrase, paging) => find(state, interview, phrase, paging)
     :quotes(paging) => list_hits(state, session, paging)
     :steps => state.draft(session.coder).describe()
+    :compare(coders) => reports.compare(
+      summarize(state, state.codebook(), coders),
+      summarize(state, state.draft_codebook(session.coder), coders),
+    )
     :view(:adopted, view) => return run_view(state, state.codebook(), view)
     :view(:draft, view) => return run_view(state, state.draft_codebook(session.coder), view)
   }
@@ -57,6 +61,11 @@ fn run_view(state: State, book: Codebook, view: View) -> Answer {
   }
 
   Answer { reply }
+}
+
+fn summarize(state: State, book: Codebook, coders: Coders?) -> reports.Summary {
+  pair = coders else return reports.summarize(book, none)
+  reports.summarize(book, agreement.measure(book, pair, state.interview_lengths()))
 }
 
 fn list_interviews(state: State) -> Text {

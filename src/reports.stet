@@ -1,18 +1,14 @@
 // The replies that sum up a codebook.
 import format { Flat }
-import json
-import ./agreement { Agreement, score }
+import json { Json }
+import ./agreement { Agreement, Scores, score }
 import ./codebook { Codebook }
-import ./counts { count_themes }
+import ./counts { Count, count_themes }
 import ./names { Name }
 
-data CountRow is json.Json { theme: Name, count: Flat<counts.Count> }
+data CountRow is Json { theme: Name, count: Flat<Count> }
 
-data AgreementRow is json.Json {
-  theme: Name,
-  tally: Flat<agreement.Tally>,
-  scores: Flat<agreement.Scores>,
-}
+data AgreementRow is Json { theme: Name, tally: Flat<agreement.Tally>, scores: Flat<Scores> }
 
 pub fn themes(book: Codebook) -> Text {
   rows = count_themes(book).map((theme, count) => CountRow { theme, count: Flat(count) })
@@ -29,4 +25,28 @@ pub fn agreement_of(measured: Agreement) -> Text {
     .put("overall", score(measured.tallies.values()))
     .put("items", rows)
     .finish()
+}
+
+// ## Comparing two schemes
+
+data ThemeSummary is Json { theme: Name, count: Flat<Count>, agreement: Scores? }
+
+pub data Summary is Json { overall: Scores?, themes: List<ThemeSummary> }
+
+pub fn summarize(book: Codebook, measured: Agreement?) -> Summary {
+  themes = count_themes(book).map((theme, count) => {
+    tally = measured?.tallies.get(theme)
+    ThemeSummary { theme, count: Flat(count), agreement: tally.map(each => score([each])) }
+  })
+
+  Summary { overall: measured.map(each => score(each.tallies.values())), themes }
+}
+
+// Leaves out the themes whose figures are the same in both.
+pub fn compare(adopted: Summary, draft: Summary) -> Text {
+  json.object().put("adopted", adopted.without(draft)).put("draft", draft.without(adopted)).finish()
+}
+
+fn Summary.without(self, other: Summary) -> Summary {
+  Summary { overall: @overall, themes: @themes.filter(row => not other.themes.has(row)) }
 }

@@ -48,3 +48,23 @@ test "what awaits review is shown apart, and counts as neither agreement nor dis
   expect study.column("sara", "draft agreement sara omid", "neither") == "50 15 35"
   expect study.send("sara", "draft query kin").ends_with(`"awaiting_review":2}`)
 }
+
+test "a comparison shows how a merge changes the counts and the agreement" {
+  var study = study_after([
+    "interview one {"a".repeat(20)}",
+    "theme trust",
+    "theme faith",
+    "theme home",
+    "label one 0 10 trust",
+  ])
+  study.ok("omid", "label one 0 10 faith")
+  study.ok("sara", "draft merge faith into trust")
+
+  reply = json.parse(study.send("sara", "compare sara omid"))
+  expect reply.at("adopted").at("overall").json() == `{"kappa":0,"overlap":0}`
+  expect reply.at("adopted").at("themes").list(f: row => row.at("theme").text())
+    == ["faith", "trust"]
+  expect reply.at("draft").json()
+    == `{"overall":{"kappa":1,"overlap":1},"themes":[{"theme":"trust","labels":2,"passages":1,"characters":10,"awaiting_review":0,"agreement":{"kappa":1,"overlap":1}}]}`
+  expect study.send("omid", "compare") == `{"adopted":{"themes":[]},"draft":{"themes":[]}}`
+}
