@@ -1,4 +1,5 @@
 // These tests run the real main on a simulated network, disk and clock.
+import tasks
 import server/scenarios { checkpoint, power_loss, send_sigterm, set_disk_fault, start, write_bytes }
 
 with scenarios
@@ -69,5 +70,105 @@ test "a shutdown doesn't wait for an idle client" {
     expect since.exit_codes() == [0]
     elapsed_ms = checkpoint().at - since.at
     expect elapsed_ms < 1000
+  })
+}
+
+// Sara has labeled "trust" in one interview, and has a draft that splits that theme.
+fn prepare_split() {
+  for request in [
+    `interview one "I trust my mother"`,
+    "theme trust",
+    "label one 2 7 trust",
+    "draft split trust into kin state",
+  ] {
+    expect not send("sara", request).starts_with(`{"error"`)
+  }
+}
+
+test "a draft outlasts a restart, and belongs to its coder on any connection" {
+  with_server(() => {
+    prepare_split()
+    power_loss()
+    start([])
+    connect("laptop", "sara")
+    connect("office", "omid")
+    expect send("office", "draft") == `{"items":[]}`
+    expect send("laptop", "draft review").contains(`"awaiting_review":["kin","state"]`)
+  })
+}
+
+test "each connection pages through its own query" {
+  with_server(() => {
+    prepare_split()
+    connect("laptop", "sara")
+    expect send("sara", "query trust").starts_with(`{"passages":1,`)
+    expect send("laptop", "draft query kin").starts_with(`{"passages":0,`)
+    expect send("laptop", "commit").starts_with(`{"changed":1,`)
+    expect send("sara", "quotes").contains(`"before":"I ","text":"trust","after":" my mother"`)
+  })
+}
+
+test "a label that races a commit is either reported or refused" {
+  with_server(() => {
+    prepare_split()
+    (committed, labeled) = simulate(only: [], () => {
+      tasks.all(() => send("sara", "commit"), () => send("omid", "label one 11 17 trust"))
+    })
+
+    if is_error(labeled, "conflict") {
+      expect committed == `{"changed":1,"awaiting_review":1,"needs_decision":[]}`
+    } else {
+      expect labeled == `{"label":2,"text":"mother"}`
+      expect committed == `{"changed":2,"awaiting_review":2,"needs_decision":[2]}`
+    }
+  })
+}
+
+test "when two coders split the same theme at once, only one commit succeeds" {
+  with_server(() => {
+    prepare_split()
+    expect send("omid", "draft split trust into near far") == `{"step":1}`
+    replies = simulate(only: [], () => tasks.map(["sara", "omid"], coder => send(coder, "commit")))
+    expect replies.count(reply => is_error(reply, "conflict")) == 1
+    winner = if is_error(replies[0], "conflict") { `["near","far"]` } else { `["kin","state"]` }
+    expect send("sara", "review").contains(winner)
+  })
+}
+
+test "when two coders decide the same label at once, one is told" {
+  with_server(() => {
+    prepare_split()
+    _ = send("sara", "commit")
+    (first, second) = simulate(only: [], () => {
+      tasks.all(() => send("sara", "assign kin 1"), () => send("omid", "assign state 1"))
+    })
+
+    expect is_error(first, "conflict") != is_error(second, "conflict")
+    winner = if is_error(first, "conflict") { "state" } else { "kin" }
+    expect send("sara", "labels").contains("\"theme\":\"{winner}\"")
+  })
+}
+
+// This runs many times, each with a different fault inside `simulate`: a crash, a power loss, a
+// full disk or a failed sync, at each write and sync in turn.
+test "whatever fails, a commit happens whole or not at all, and a confirmed one is kept" {
+  with_server(() => {
+    prepare_split()
+    (old_labels, new_labels) = (send("sara", "labels"), send("sara", "draft labels"))
+    old_draft = send("sara", "draft")
+    reply = simulate(() => send("sara", "commit"))
+
+    connect("after", "sara")
+    outcome = (send("after", "labels"), send("after", "draft"))
+    was_saved = outcome == (new_labels, `{"items":[]}`)
+    was_dropped = outcome == (old_labels, old_draft)
+    expect was_saved or (was_dropped and not reply.starts_with(`{"changed"`))
+  })
+}
+
+test "a line over the limit is refused, and none of it is run" {
+  with_server(() => {
+    expect is_error(send("sara", "theme a{" ".repeat(8 << 20)}"), "too_large")
+    expect send("omid", "themes") == `{"items":[]}`
   })
 }
