@@ -1,0 +1,135 @@
+#!/usr/bin/env python3
+"""Runs the built server at its limits, over real sockets, and prints how long each request took."""
+import json
+import os
+import socket
+import subprocess
+import time
+from concurrent.futures import ThreadPoolExecutor
+
+PORT = int(os.environ["PORT"])
+TOKENS = {"sara": "sara-0123456789abcdef", "omid": "omid-0123456789abcdef"}
+LABELS = 100_000
+INTERVIEW_BYTES = 1 << 20
+
+
+def start_server():
+    server = subprocess.Popen(
+        [os.environ["PROGRAM"], "--listen", f"127.0.0.1:{PORT}"],
+        env={**os.environ, "TOKENS": ",".join(f"{name}:{token}" for name, token in TOKENS.items())},
+        stdout=subprocess.PIPE,
+    )
+    assert server.stdout.readline().startswith(b"listening"), "the server didn't start"
+    return server
+
+
+class Client:
+    def __init__(self, coder):
+        self.stream = socket.create_connection(("127.0.0.1", PORT), timeout=120).makefile("rwb")
+        assert self.send(f"login {TOKENS[coder]}") == {"coder": coder}
+
+    def send(self, line):
+        self.stream.write(line.encode() + b"\n")
+        self.stream.flush()
+        return json.loads(self.stream.readline())
+
+    def ok(self, line):
+        reply = self.send(line)
+        assert "error" not in reply, (line[:80], reply)
+        return reply
+
+    def timed(self, line):
+        began = time.monotonic()
+        reply = self.ok(line)
+        print(f"{time.monotonic() - began:6.2f} s  {line[:60]}", flush=True)
+        return reply
+
+    def is_too_large(self, line):
+        return self.send(line).get("error") == "too_large"
+
+
+def check_largest_interviews(sara):
+    # Each byte of the first is escaped, and the last is a single character.
+    texts = {
+        "escaped": ("\x01" * INTERVIEW_BYTES, INTERVIEW_BYTES),
+        "flags": ("🇮🇷" * (INTERVIEW_BYTES // 8), INTERVIEW_BYTES // 8),
+        "marks": ("م" + "\u064e" * (INTERVIEW_BYTES // 2 - 1), 1),
+    }
+    for name, (text, length) in texts.items():
+        assert sara.timed(f"interview {name} {json.dumps(text)}")["characters"] == length
+        assert sara.timed(f"read {name} 0 {length}")["text"] == text
+
+    assert sara.timed("find flags " + "🇷🇮" * 125)["items"] == []
+    assert sara.timed("find marks " + "\u064e" * 500)["items"] == []
+    assert sara.is_too_large("interview over " + "a" * (INTERVIEW_BYTES + 1))
+
+    # This fills the study to exactly 64 MiB.
+    for number in range(61):
+        sara.ok(f"interview i{number} " + json.dumps("مَ ab " * (INTERVIEW_BYTES // 8)))
+    assert sara.is_too_large("interview over a")
+
+
+def add_labels(count, workers=50):
+    """Each coder labels every tenth character of one interview, Omid two characters later."""
+
+    def work(worker):
+        client = Client(["sara", "omid"][worker % 2])
+        for number in range(worker, count, workers):
+            start = number // 2 * 10 + number % 2 * 2
+            client.ok(f"label i0 {start} {start + 4} trust")
+
+    with ThreadPoolExecutor(workers) as pool:
+        list(pool.map(work, range(workers)))
+
+
+def check_reads(sara):
+    assert sara.is_too_large("label i1 0 1 trust")
+    assert sara.timed("themes")["items"][0]["characters"] == LABELS * 3
+    assert sara.timed("agreement sara omid")["items"][0]["both"] == LABELS
+    assert sara.timed("query trust" + " and trust" * 99)["passages"] == LABELS // 2
+
+    starts, page = [], {"next": 0}
+    while page["next"] is not None:
+        page = sara.ok(f"quotes from {page['next']} limit 200")
+        assert all(item["text"] == "مَ ab مَ" for item in page["items"])
+        starts += [item["start"] for item in page["items"]]
+    assert starts == list(range(0, LABELS * 5, 10))
+    assert len(sara.timed(f"labels limit 200 context {INTERVIEW_BYTES}")["items"]) == 1
+
+
+def check_draft(sara, omid):
+    sara.timed("draft split trust into " + " ".join(f"part{number}" for number in range(10)))
+    sara.timed("draft assign part0 " + " ".join(str(number) for number in range(1, 998)))
+    assert len(sara.timed("compare sara omid")["draft"]["themes"]) == 10
+
+    # Omid makes room for a label that the draft hasn't seen.
+    items = omid.ok("labels from 50000 limit 200")["items"]
+    omid.ok(f"unlabel {next(item['label'] for item in items if item['coder'] == 'omid')}")
+    late = omid.ok("label i1 0 1 trust")["label"]
+    report = sara.timed("commit")
+    assert report == {"changed": LABELS, "awaiting_review": LABELS - 997, "needs_decision": [late]}
+
+
+def main():
+    server = start_server()
+    try:
+        sara, omid = Client("sara"), Client("omid")
+        check_largest_interviews(sara)
+        sara.ok("theme trust")
+        add_labels(LABELS)
+        check_reads(sara)
+        check_draft(sara, omid)
+        counts = sara.timed("themes")
+
+        server.kill()
+        server.wait()
+        server = start_server()
+        assert Client("omid").ok("themes") == counts
+        server.terminate()
+        assert server.wait(30) == 0
+    finally:
+        server.kill()
+
+
+if __name__ == "__main__":
+    main()
