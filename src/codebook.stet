@@ -21,7 +21,7 @@ pub fn Codebook.new(take themes: Set<Name>, take labels: Map<LabelId, Label>) ->
 
 // Replaces the sources with the targets, which may be new themes or existing ones. A merge has one
 // target, and a split has one source.
-pub fn Codebook.reshape(edit self, sources: [Name], targets: [Name]) {
+pub fn Codebook.reshape(edit self, sources: Set<Name>, targets: [Name]) {
   require not targets.is_empty()
 
   claim every theme: Name {

@@ -15,18 +15,18 @@ fn Codebook.summary(self) -> Text { @labels.map((_, label) => label.themes.join(
 
 test "a merge moves its themes' labels, and retires their names" {
   var book = new_codebook()
-  book.reshape(["trust", "faith"], ["belief"])
+  book.reshape(Set.of(["trust", "faith"]), ["belief"])
   expect book.summary() == "belief belief home"
   expect book.themes == Set.of(["belief", "home"])
-  book.reshape(["belief"], ["home"])
+  book.reshape(Set.of(["belief"]), ["home"])
   expect book.summary() == "home home home"
 }
 
 test "a split leaves its labels awaiting review until they're assigned" {
   var book = new_codebook()
-  book.reshape(["trust"], ["hope", "faith"])
+  book.reshape(Set.of(["trust"]), ["hope", "faith"])
   expect book.summary() == "hope|faith faith home"
-  book.reshape(["hope"], ["wish", "plan"])
+  book.reshape(Set.of(["hope"]), ["wish", "plan"])
   expect book.summary() == "faith|wish|plan faith home"
   book.assign([1], "wish", 5)
   expect book.summary() == "wish faith home"
@@ -34,8 +34,8 @@ test "a split leaves its labels awaiting review until they're assigned" {
 
 test "merging the parts of a split leaves nothing to review" {
   var book = new_codebook()
-  book.reshape(["trust"], ["a", "b"])
-  book.reshape(["a", "b"], ["c"])
+  book.reshape(Set.of(["trust"]), ["a", "b"])
+  book.reshape(Set.of(["a", "b"]), ["c"])
   expect book.summary() == "c faith home"
 }
 

@@ -54,7 +54,7 @@ pub fn Step.apply(self, edit book: Codebook) {
 
 fn reshape(edit book: Codebook, sources: [Name], targets: [Name]) {
   for source in sources { book.check_theme(source) }
-  book.reshape(sources, targets)
+  book.reshape(Set.of(sources), targets)
   if book.themes.size > max_themes {
     fail Rejection(:too_large, "a scheme can have {max_themes} themes")
   }

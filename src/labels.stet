@@ -38,7 +38,7 @@ pub fn Label.has_place_of(self, other: Label) -> Bool {
 }
 
 // Replaces the sources with the targets, if the label has any of the sources.
-pub fn Label.reshape(edit self, sources: [Name], targets: [Name]) {
+pub fn Label.reshape(edit self, sources: Set<Name>, targets: [Name]) {
   require not targets.is_empty()
 
   spec is_affected = any theme in old @themes { sources.has(theme) }
@@ -52,9 +52,8 @@ pub fn Label.reshape(edit self, sources: [Name], targets: [Name]) {
   }
 
   if not @themes.any(theme => sources.has(theme)) { return }
-  var themes = @themes.filter(theme => not sources.has(theme))
-  for target in targets { themes.push_unique(target) }
-  @themes = themes
+  @themes.retain(theme => not sources.has(theme))
+  for target in targets { @themes.push_unique(target) }
 }
 
 // Applies a choice of theme, which was made by someone who saw the label as it was at `seen_at`.

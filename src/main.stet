@@ -18,6 +18,9 @@ data Options is cli.Cli {
   data: cli.File?,      // the folder that holds the study (data by default)
 }
 
+// A commit is one change, which may give every label ten themes with the longest names.
+const store_options = saved_state.Options { max_change_bytes: 256 << 20 }
+
 fn run_listener(address: net.Address, tokens: config.Tokens) {
   has_listened = listener.serve(
     address.host,
@@ -37,7 +40,7 @@ fn main() {
   options = cli.read<Options>("server")
   tokens = sign_in.read_tokens()
   data: Path = options.data?.path() else "data"
-  with saved_state.Store = database.open_in(data, saved_state.Options {}) {
+  with saved_state.Store = database.open_in(data, store_options) {
     database.upkeep().run(() => run_listener(options.listen, tokens))
   }
 }

@@ -221,7 +221,15 @@ pub fn State.draft_codebook(self, coder: Name) -> Codebook {
 pub fn State.add_step(edit self, coder: Name, action: Action) -> Int {
   draft = @usable_draft(coder)
   step = Step { action, made_at: @revision }
-  draft.check_next(if action is :assign(_, ids) { @codebook_with(ids) } else { @codebook() }, step)
+
+  // Other writers wait for this, so it only tries the step on the labels that could refuse it.
+  book = match action {
+    :merge(_, _) => @codebook_with([])
+    :split(_, _) => @codebook()
+    :assign(_, ids) => @codebook_with(ids)
+  }
+
+  draft.check_next(book, step)
 
   number = (draft.steps.keys().last() else 0) + 1
   @steps.insert((coder, number), step)
