@@ -44,6 +44,17 @@ pub fn Codebook.reshape(edit self, sources: Set<Name>, targets: [Name]) {
     }
   }
 
+  // **Splits.** With two different targets, it's awaiting review, and not under a retired name.
+  claim every id, was in old @labels {
+    if targets.size >= 2
+        and targets[0] != targets[1]
+        and any theme in was.themes { sources.has(theme) } {
+      @labels.get(id) is some(now)
+        and now.is_awaiting_review()
+        and every theme in now.themes { targets.has(theme) or not sources.has(theme) }
+    }
+  }
+
   for _, edit label in @labels { label.reshape(sources, targets) }
   @themes.retain(theme => not sources.has(theme))
   @themes.extend(targets)
@@ -97,6 +108,14 @@ pub fn by_theme(labels: [Label]) -> Map<Name, List<Label>> {
 
 // The passages that one interview's labels give to a theme, by one coder or by all of them.
 pub fn passages_of(labels: [Label], theme: Name, coder: Name?) -> Passages {
+  claim every at: Int {
+    passages.covers(result.spans, at) == any label in labels {
+      label.themes == [theme]
+        and (coder is none or coder == label.coder)
+        and label.span.start <= at < label.span.end
+    }
+  }
+
   Passages(labels.filter_map(label => {
     if label.is_assigned_to(theme) and (coder is none or coder == label.coder) {
       label.span
