@@ -13,6 +13,7 @@ SPEC.md is a brief, so these were decided without the owner.
 - **Which concurrent labeling needs a decision?** A label that was made or changed since the draft
   began, and is awaiting review after the commit. A new label on a merged theme just follows the
   merge.
+- **Can an interview be withdrawn?** Not yet. The brief has no removal, but a participant may ask.
 - **How is agreement measured?** By character, as Cohen's kappa and as plain overlap, in the
   interviews where both coders have at least one label.
 
@@ -26,3 +27,28 @@ SPEC.md is a brief, so these were decided without the owner.
 6. A commit never silently overrules what someone else labeled meanwhile. It reports what needs a
    decision.
 7. What the server confirmed is still there after a crash, and a commit happens whole or not at all.
+
+## Other rules
+- An interview is kept byte for byte, and can't be changed or removed.
+- Names are case-sensitive. They're trimmed and put in Unicode's NFC, and Arabic yeh and kaf become
+  the Persian letters. None of that is done to an interview's text, or to a phrase for `find`.
+- Sending the same label again returns the first one's number. A label's number is never reused.
+- A query that names an unknown theme or interview, or a coder with no labels, is refused.
+- A query's pages stay as they were when it ran. A refused query leaves the previous one in place.
+- A page ends early once it passes 1 MiB. A quotation is never shortened.
+- A label that awaits review counts toward no theme. Counts and queries say how many there are, and
+  agreement leaves out the characters that they could still change, as `undecided`.
+- A label can only be assigned to one of the themes that it awaits. The first decision stands.
+- Each coder has one draft, which is saved and is the same on all of her connections. It's applied to
+  the labels as they are now, so it shows other people's new labels too.
+- A merge's result or a split's part may be a theme that exists, even one that's added while the draft
+  is open. Their labels are then pooled.
+- No part of a split can keep the old name. A label for a name that a commit has retired is refused,
+  until someone brings that name back.
+- If someone changes a label after my draft decided it, the label keeps its themes and gains mine. So
+  unless we chose the same, it awaits review.
+- If another commit retires a theme that my draft names, the draft can't be viewed, added to or
+  committed until I undo that step.
+- Undoing a merge or a split also undoes the later steps that share a theme with it, and those that
+  share one with them. It's refused if there are any, unless I add `cascade`.
+- A score is rounded to four places, and is null where it would be 0 / 0.

@@ -1,4 +1,131 @@
 # Interview coding query server
 
-A research server for labeling interview passages with themes, querying them, and trying a new
-coding scheme before adopting it. SPEC.md has the brief, and NOTES.md has the rules.
+A TCP server on which researchers label passages of Persian and English interviews with themes,
+query them by overlap, containment and distance, and try a new coding scheme in private before they
+adopt it. NOTES.md has the open questions and the finer rules.
+
+## Running it
+
+    stet build
+    export TOKENS="sara:$(openssl rand -hex 16),omid:$(openssl rand -hex 16)"
+    echo "$TOKENS"
+    tmp/main --listen 127.0.0.1:7070 --data data
+
+Give each coder her token, and keep TOKENS for the next start. Traffic isn't encrypted, so reach the
+server from another machine through an SSH tunnel. Everything is saved in the data folder.
+
+Connect with any client that sends lines, such as netcat. Sara and Omid each have a connection here,
+which began with `login TOKEN`:
+
+    sara> interview mina "به مادرم اعتماد دارم. I don't trust the bank."
+    {"interview":"mina","characters":45}
+    sara> theme trust
+    {"theme":"trust"}
+    sara> theme family
+    {"theme":"family"}
+    sara> find mina مادرم context 3
+    {"items":[{"interview":"mina","start":3,"end":8,"before":"به ","text":"مادرم","after":" اع"}],"next":null}
+    sara> label mina 3 8 family
+    {"label":1,"text":"مادرم"}
+    sara> label mina 0 20 trust
+    {"label":2,"text":"به مادرم اعتماد دارم"}
+    sara> query trust containing family
+    {"passages":1,"characters":20,"interviews":1,"awaiting_review":0}
+    sara> quotes context 9
+    {"items":[{"interview":"mina","start":0,"end":20,"before":"","text":"به مادرم اعتماد دارم","after":". I don't"}],"next":null}
+    sara> draft split trust into personal institutional
+    {"step":1}
+    sara> draft assign personal 2
+    {"step":2}
+    omid> label mina 22 44 trust
+    {"label":3,"text":"I don't trust the bank"}
+    sara> commit
+    {"changed":2,"awaiting_review":1,"needs_decision":[3]}
+    omid> review context 0
+    {"items":[{"label":3,"coder":"omid","awaiting_review":["personal","institutional"],"interview":"mina","start":22,"end":44,"before":"","text":"I don't trust the bank","after":""}],"next":null}
+    omid> assign institutional 3
+    {"assigned":[3]}
+
+## The protocol
+A request is one line of UTF-8 words, and its reply is one line of JSON. Write a word as a JSON
+string if it has spaces, quotes or parentheses, or could be taken for a keyword.
+
+Positions count characters as a reader sees them, from 0, and a passage includes START but not END.
+A letter with its vowel marks is one character, so get positions from `find`, and not from the
+length of a string in your own program.
+
+| Request | What it does |
+|-|-|
+| `login TOKEN` | Has to come first, within a minute |
+| `interview NAME TEXT`, `interviews` | Adds an interview, or lists them |
+| `read INTERVIEW START END [context N]` | Quotes a passage |
+| `find INTERVIEW PHRASE [PAGE]` | Lists the places where a phrase occurs, spelled exactly so |
+| `theme NAME` | Adds a theme |
+| `label INTERVIEW START END THEME`, `unlabel LABEL` | Adds a label, or removes one of your own |
+| `labels [in INTERVIEW] [PAGE]` | Lists the labels, with their quotations |
+| `review [in INTERVIEW] [PAGE]` | Lists those that await review, with the themes to choose among |
+| `assign THEME LABEL…` | Decides labels that await review |
+| `query QUERY`, `quotes [PAGE]` | Runs a query, and pages through this connection's last one |
+| `themes` | Counts each theme's labels, passages and characters |
+| `agreement CODER CODER` | Gives Cohen's kappa and the overlap, for each theme and pooled |
+| `draft merge THEME… into THEME` | Merges themes in your draft. With one, it renames it |
+| `draft split THEME into THEME THEME…` | Splits a theme in your draft, so that its labels await review |
+| `draft` and then `assign`, `labels`, `review`, `query`, `themes` or `agreement` | Does that in your draft, instead of the adopted scheme |
+| `compare [CODER CODER]` | Shows the counts, and the agreement, that your draft changes |
+| `draft`, `undo STEP [cascade]`, `discard` | Lists your draft's steps, removes one, or removes them all |
+| `commit` | Adopts your draft. `needs_decision` has the labels that were made or changed since it began, and now await review |
+
+PAGE is any of `from N`, `limit N` (20 by default, 200 at most) and `context N` (40 characters by
+default). For the following page, pass the reply's `next` as `from`, until it's null.
+
+A refusal is `{"error":…,"message":…}`, and changes nothing. The error is `bad_request`,
+`not_signed_in`, `not_found`, `not_yours`, `exists`, `conflict`, `too_large`, `not_saved` or `busy`.
+After `unconfirmed`, or no reply, a write may or may not have happened.
+
+### Queries
+A theme's *passages* are the unbroken runs of characters that have it, so labels that overlap or
+touch make one passage. Operators apply from left to right, unless there are parentheses, as in
+`trust by sara within 200 after (migration or exile) excluding family`.
+
+| Query | Finds |
+|-|-|
+| `THEME`, `THEME by CODER` | The theme's passages, from everyone's labels or from one coder's |
+| `A in INTERVIEW` | A's passages in that interview |
+| `A or B`, `A and B`, `A minus B` | The characters in either, in both, or only in A |
+| `A containing B`, `A inside B`, `A overlapping B` | A's whole passages that have that relation to one of B's |
+| `A following B`, `A preceding B` | Those that are wholly after or before one of B's, in the same interview |
+| `A within N after B`, `A within N before B` | The same, with at most N characters between them |
+| `A within N of B` | Those that overlap one of B's, or are that close on either side |
+| `A not containing B`, and so on | Those that have that relation to none of B's |
+| `A excluding B` | The same as `A not overlapping B` |
+
+### Limits
+A study has up to 2,000 interviews of 1 MiB each and 64 MiB in all, 1,000 themes and 100,000 labels.
+A draft has up to 10,000 steps, of which 100 may be merges or splits, and a split leaves a label at
+most 10 themes to choose among. A name has up to 100 bytes, a phrase 1,000 bytes, a query 100 themes,
+and a request 1,000 words and 8 MiB. A connection is closed after two idle hours.
+
+## What's proved, and what's tested
+**Proved:**
+- A quotation, alone or with its context, is one unbroken stretch of the original's bytes, which
+  starts and ends at the interview's saved character boundaries. Finding those boundaries, and
+  writing the reply, are only tested.
+- In an interview, a theme's passages cover exactly the characters of the labels that are assigned
+  to it, and their count has each character once. Adding up the interviews is only tested.
+- `or`, `and`, `minus` and each relation give exactly the characters or passages described above.
+  Parsing a query, and putting its parts together, are only tested.
+- Applying a split leaves each of the theme's labels awaiting review among all of the parts. Applying
+  a merge, a split or a draft's decision never loses or moves a label, or leaves it without a theme of
+  the scheme. Loading the labels, going through a draft's steps and saving the result are only
+  tested.
+- A draft's decision takes no theme from a label that is marked as changed since, and the labels
+  picked for `needs_decision` are exactly those that await review and are marked as changed since the
+  draft began. The marking, and the rest of a commit, are only tested.
+
+**Checked on every write,** which isn't saved otherwise: an interview never changes, a label keeps
+its coder and passage, and its themes are in the scheme.
+
+**Only tested:** everything else, including sign-in, the privacy of drafts, agreement, paging, `find`,
+`undo`, conflicts between drafts, and that a commit is whole and survives a crash. Queries and counts
+are compared with a plain model, and test/largest.py runs the built server with the most text and
+labels that it allows.
