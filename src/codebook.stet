@@ -70,6 +70,13 @@ pub fn Codebook.assign(edit self, ids: [LabelId], theme: Name, seen_at: Revision
     @labels.get(id) is some(now) and now.has_place_of(was) and (ids.has(id) or now == was)
   }
 
+  // A label that has changed since the choice was made loses none of its themes.
+  claim every id, was in old @labels {
+    if was.changed_at > seen_at {
+      @labels.get(id) is some(now) and every kept in was.themes { now.themes.has(kept) }
+    }
+  }
+
   for id in ids {
     if edit @labels.get(id) is some(label) { label.assign(theme, seen_at) }
   }
