@@ -21,6 +21,7 @@ pub const options: listener.Options = listener.Options {
   idle_timeout: 2h,  // People read and think between requests.
   request_read_timeout: 1m,
   shutdown_timeout: 4s,
+  memory_per_connection: 16 << 20,  // for a long line, or a large query's hits
 }
 
 pub fn handle_connection(edit connection: listener.Connection, tokens: config.Tokens) {
