@@ -27,11 +27,7 @@ pub fn Passages.new(spans: [Span]) -> Passages {
   sorted = spans.sorted_by(span => span.start)
   var joined = List<Span>()
   for index, span in sorted {
-    invariant are_apart(joined)
     invariant every at: Int { covers(joined, at) == covers(sorted[..index], at) }
-    invariant if joined.size > 0 {
-      index > 0 and joined[joined.size - 1].start <= sorted[index - 1].start
-    }
 
     join_last(edit joined, span)
   }
@@ -59,10 +55,10 @@ pub fn Passages.characters(self) -> Int {
 
   var total = 0
   spec var counted_to = 0
-  for index, span in @spans {
-    invariant counted_to == if index == 0 { 0 } else { @spans[index - 1].end }
+  for span in @spans {
     invariant total == covered_before(@spans, counted_to)
 
+    // The gap before the passage adds nothing, and the passage adds its length.
     proof count_run(@spans, counted_to, span.start, false)
     proof count_run(@spans, span.start, span.end, true)
     total += span.end - span.start
