@@ -43,6 +43,25 @@ test "a client has a minute to sign in, and can then stay quiet for longer" {
   })
 }
 
+test "a coder whose name in TOKENS has an Arabic yeh owns her work under the Persian spelling" {
+  settings = ["TOKENS=ل\u{64a}لا:leila-0123456789abcdef", "--listen", "127.0.0.1:8090"]
+  scenarios.run(main, settings: settings, () => {
+    expect send("sara", "login leila-0123456789abcdef") == `{"coder":"لیلا"}`
+    prepare_split()
+    expect send("sara", "query trust by لیلا").starts_with(`{"passages":1,`)
+    expect send("sara", "unlabel 1") == `{"removed":1}`
+  })
+}
+
+test "a connection can still write after a day's work" {
+  with_server(() => {
+    for hour in 0..24 {
+      expect not write_bytes("sara", "", 1h).is_closed()
+      expect send("sara", "theme t{hour}") == "\{\"theme\":\"t{hour}\"}"
+    }
+  })
+}
+
 test "a confirmed theme survives a power failure" {
   with_server(() => {
     expect send("sara", "theme اعتماد") == `{"theme":"اعتماد"}`

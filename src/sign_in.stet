@@ -1,5 +1,6 @@
 // A connection's first line says who the coder is. Nothing else is read until that's checked.
 import tasks
+import server/auth
 import server/auth_throttle
 import server/config
 import server/listener
@@ -19,15 +20,24 @@ pub fn read_tokens() -> config.Tokens {
   tokens
 }
 
-// Returns the coder's name.
-pub fn sign_in(edit connection: listener.Connection, tokens: config.Tokens) -> Name {
+// Returns the name of the coder who signed in as this user, which is spelled as in TOKENS.
+pub fn coder_of(user: Str) -> Name {
+  names.normalize(user) else panic("the names were checked at startup")
+}
+
+// Returns the token's owner, in the form that the store accepts as the author of a change.
+pub fn sign_in(edit connection: listener.Connection, tokens: config.Tokens) -> auth.VerifiedUser {
   connection.mark_idle()
   line = tasks.limit_waits(time_to_sign_in, () => connection.read_line(max_line_size))
-  token = line.utf8()?.strip_prefix("login ")
+  token = line.utf8()?.strip_prefix("login ")?.trim()
     else fail Rejection(:not_signed_in, "begin with: login TOKEN")
 
-  match auth_throttle.verify_token_text(connection.socket, token.trim(), tokens) {
-    :valid(name) => names.normalize(name) else panic("the names were checked at startup")
+  match auth_throttle.verify_token_text(connection.socket, token, tokens) {
+    :valid(_) => {
+      // The throttle only gives a name, and the store takes nothing less than a proof.
+      verified = auth.verify_token_text(token, tokens) else panic("it has just been accepted")
+      verified.with_stamp("")
+    }
     :invalid => fail Rejection(:not_signed_in, "that token isn't known")
     :try_later => fail Rejection(:not_signed_in, "there were too many tries, so try again later")
   }

@@ -64,6 +64,17 @@ pub State is saved_state.Stored {
     none_stranded =
       none_removed or after.labels.all().all(row => after.has_themes(row.value().themes))
     tx.guard_rule("a label's themes are in the scheme", themes_exist and none_stranded)
+
+    author = names.normalize(tx.user_id)
+    own_labels = after.labels.all_changes(before.labels, (_, was, now) => match (was, now) {
+      (some(label), none) | (none, some(label)) => author == label.coder
+      else => true
+    })
+
+    tx.guard_rule("only its coder can add or remove a label", own_labels)
+
+    own_draft = after.steps.all_changes(before.steps, (key, _, _) => author == key.0)
+    tx.guard_rule("only its coder can change a draft", own_draft)
   }
 }
 

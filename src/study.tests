@@ -44,7 +44,7 @@ fn Study.respond(edit self, coder: Str, line: Str) -> Text {
       session.keep(reads.run(@state, session, request))
     }
     :write(write) => {
-      var after = copy @state, tx = saved_state.fake_tx("", Moment.epoch())
+      var after = copy @state, tx = saved_state.fake_tx(coder, Moment.epoch())
       reply = writes.run(edit after, coder, write)
       saved_state.run_rules(@state, after, edit tx)
       expect tx.broken_rule is none

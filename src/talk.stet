@@ -4,13 +4,14 @@ import cores
 import error
 import json
 import net
+import server/auth
 import server/config
 import server/listener
 import server/rules
 import ./protocol
 import ./reads { Session }
 import ./rejection { Rejection }
-import ./sign_in { sign_in }
+import ./sign_in { coder_of, sign_in }
 import ./state { database }
 import ./writes
 
@@ -26,16 +27,17 @@ pub const options: listener.Options = listener.Options {
 
 pub fn handle_connection(edit connection: listener.Connection, tokens: config.Tokens) {
   // This closes the connection, since the client may be speaking another protocol.
-  coder = sign_in(edit connection, tokens) catch Rejection(refusal) {
+  user = sign_in(edit connection, tokens) catch Rejection(refusal) {
     return connection.send("{json.encode(refusal)}\n")
   }
 
+  coder = coder_of(user.user)
   connection.send("{json.object().put("coder", coder).finish()}\n")
   var session = Session { coder }
   loop {
     connection.mark_idle()  // A shutdown doesn't wait for a connection that is between requests.
     line = connection.read_line(max_line_size)
-    reply = respond(edit session, line) catch e {
+    reply = respond(edit session, user, line) catch e {
       match e {
         Rejection(refusal) => json.encode(refusal)
         error.Error(failure) => report_failure(failure)
@@ -47,7 +49,7 @@ pub fn handle_connection(edit connection: listener.Connection, tokens: config.To
   }
 }
 
-fn respond(edit session: Session, line: [u8]) -> Text {
+fn respond(edit session: Session, user: auth.VerifiedUser, line: [u8]) -> Text {
   match protocol.parse(line) {
     :read(request) => {
       snapshot = database.state()
@@ -56,8 +58,9 @@ fn respond(edit session: Session, line: [u8]) -> Text {
       answer = cores.compute(() => reads.run(snapshot, session, request))
       session.keep(answer else fail listener.EndReason.aborted)
     }
-    :write(write) =>
-      database.change(rules.no_caller(), (state, _) => writes.run(edit state, session.coder, write))
+    :write(write) => database.change(rules.verified_user(user), (state, tx) => {
+      writes.run(edit state, coder_of(tx.user_id), write)
+    })
   }
 }
 
