@@ -1,4 +1,6 @@
-// The stored data, and the rules that every change to it has to follow.
+// The stored data, and the changes that commands make to it.
+part state_rules
+
 import json { Json }
 import server/saved_state
 import server/store
@@ -42,41 +44,6 @@ pub State is store.Tables
 pub const database = saved_state.Database<State>.new()
 
 pub fn State.new() -> State { State {} }
-
-pub State is saved_state.Stored {
-  // This runs after every change, and nothing is saved if a rule is broken.
-  fn rules(before: State, after: State, edit tx: saved_state.Tx) {
-    texts_are_fixed = after.interviews.all_old_rows(before.interviews, _ => false)
-    tx.guard_rule("an interview is never changed or removed", texts_are_fixed)
-
-    labels_stay = after.labels.all_changes(before.labels, (_, was, now) => {
-      (was, now) is not (some(a), some(b)) or a.has_place_of(b)
-    })
-
-    tx.guard_rule("a label keeps its coder and its passage", labels_stay)
-
-    themes_exist = after.labels.all_new_values(
-      before.labels,
-      label => label.themes,
-      themes => after.has_themes(themes),
-    )
-    none_removed = after.themes.all_old_rows(before.themes, _ => false)
-    none_stranded =
-      none_removed or after.labels.all().all(row => after.has_themes(row.value().themes))
-    tx.guard_rule("a label's themes are in the scheme", themes_exist and none_stranded)
-
-    author = names.normalize(tx.user_id)
-    own_labels = after.labels.all_changes(before.labels, (_, was, now) => match (was, now) {
-      (some(label), none) | (none, some(label)) => author == label.coder
-      else => true
-    })
-
-    tx.guard_rule("only its coder can add or remove a label", own_labels)
-
-    own_draft = after.steps.all_changes(before.steps, (key, _, _) => author == key.0)
-    tx.guard_rule("only its coder can change a draft", own_draft)
-  }
-}
 
 pub fn State.codebook(self) -> Codebook {
   Codebook(Set.of(@themes.all().keys()), @labels.all().to_map())
