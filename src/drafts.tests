@@ -135,6 +135,16 @@ test "a draft's decision doesn't overrule one that was made meanwhile" {
   expect study.column("sara", "review", "awaiting_review") == "[state,kin]"
 }
 
+test "a commit that only reorders a label's choices doesn't undo a colleague's decision on it" {
+  var study = new_study()
+  study.all_ok("sara", ["draft split trust into kin state", "commit", "draft assign kin 1"])
+  study.ok("omid", "draft merge kin faith into kin")
+  preview = study.send("omid", "draft labels")
+  expect study.send("omid", "commit") == `{"changed":1,"awaiting_review":3,"needs_decision":[]}`
+  expect study.send("omid", "labels") == preview
+  expect study.send("sara", "commit") == `{"changed":1,"awaiting_review":2,"needs_decision":[]}`
+}
+
 test "two drafts about different themes can both be committed" {
   var study = new_study()
   study.ok("sara", "draft split trust into kin state")

@@ -37,6 +37,13 @@ pub fn Label.has_place_of(self, other: Label) -> Bool {
   @coder == other.coder and @interview == other.interview and @span == other.span
 }
 
+// The order of the themes doesn't matter.
+pub fn Label.has_themes_of(self, other: Label) -> Bool {
+  claim result == every theme: Name { @themes.has(theme) == other.themes.has(theme) }
+
+  @themes.all(theme => other.themes.has(theme)) and other.themes.all(theme => @themes.has(theme))
+}
+
 // Replaces the sources with the targets, if the label has any of the sources.
 pub fn Label.reshape(edit self, sources: Set<Name>, targets: [Name]) {
   require not targets.is_empty()

@@ -149,16 +149,21 @@ pub fn State.assign(edit self, theme: Name, ids: [LabelId]) {
   _ = @save_labels(book)
 }
 
-// Saves the labels that differ as a new revision, and returns how many did.
+// Saves the labels as a new revision, and returns how many have different themes. Only those are
+// marked as changed, since the mark stops other drafts' decisions on a label from settling it.
 fn State.save_labels(edit self, book: Codebook) -> Size {
   @revision += 1
   var changed = 0
   for id, label in book.labels {
-    if @labels.get(id) == label { continue }
+    was = @labels.get(id) else panic("the codebook's labels are from this State")
+    if was == label { continue }
     var saved = label
-    saved.changed_at = @revision
+    if not label.has_themes_of(was) {
+      saved.changed_at = @revision
+      changed += 1
+    }
+
     @labels.put(id, saved)
-    changed += 1
   }
 
   changed

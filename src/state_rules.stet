@@ -64,9 +64,10 @@ pub State is saved_state.Stored {
     // ## What a draft relies on, to tell what has happened since it began
 
     changes_are_marked = after.revision >= before.revision
-      and after.labels.all_changes(before.labels, (_, was, now) => {
-        now is not some(label)
-          or (before.revision < label.changed_at <= after.revision and was?.themes != label.themes)
+      and after.labels.all_changes(before.labels, (_, was, now) => match (was, now) {
+        (some(a), some(b)) if a.has_themes_of(b) => a.changed_at == b.changed_at
+        (_, some(label)) => before.revision < label.changed_at <= after.revision
+        (_, none) => true
       })
 
     tx.guard_rule("a label is marked as changed just when its themes change", changes_are_marked)

@@ -1,0 +1,250 @@
+// A slow, plain study, which says what each write should do. It's written from README.md and
+// NOTES.md, and calls none of the server's code. In place of revisions, each step of a draft lists
+// what has happened since it was made.
+import json
+
+// With several themes, it awaits review.
+pub data Mark { coder: Text, interview: Text, start: Int, end: Int, themes: Set<Text> }
+
+pub data Scheme { themes: Set<Text> = Set(), marks: Map<Int, Mark> = Map() }
+
+pub type Action =
+  | merge(sources: List<Text>, target: Text)
+  | split(source: Text, parts: List<Text>)
+  | assign(theme: Text, ids: List<Int>)
+
+pub type Request =
+  | theme(Text)
+  | label(interview: Text, start: Int, end: Int, theme: Text)
+  | unlabel(Int)
+  | assign(theme: Text, ids: List<Int>)
+  | step(Action)
+  | undo(number: Int, cascades: Bool)
+  | discard
+  | commit
+
+pub fn Request.line(self) -> Text {
+  match self {
+    :theme(name) => "theme {name}"
+    :label(interview, start, end, theme) => "label {interview} {start} {end} {theme}"
+    :unlabel(id) => "unlabel {id}"
+    :assign(theme, ids) => "assign {theme} {ids.map(id => "{id}").join(" ")}"
+    :step(:merge(sources, target)) => "draft merge {sources.join(" ")} into {target}"
+    :step(:split(source, parts)) => "draft split {source} into {parts.join(" ")}"
+    :step(:assign(theme, ids)) => "draft assign {theme} {ids.map(id => "{id}").join(" ")}"
+    :undo(number, cascades) => "undo {number}{if cascades { " cascade" } else { "" }}"
+    :discard => "discard"
+    :commit => "commit"
+  }
+}
+
+pub data Refusal { error: Text }
+
+data Step {
+  coder: Text,
+  number: Int,
+  action: Action,
+  changed_since: Set<Int> = Set(),
+  retired_since: Set<Text> = Set(),
+}
+
+pub type Plain {
+  pub readonly adopted: Scheme = Scheme {},
+  retired: Set<Text> = Set(),
+  labels_made: Int = 0,
+  steps: List<Step> = [],
+}
+
+pub fn Plain.new() -> Plain { Plain {} }
+
+// Returns the reply, or for a refusal just its error. A new label's reply leaves out its text.
+pub fn Plain.send(edit self, coder: Str, request: Request) -> Text {
+  var after = copy self
+  reply = after.run(coder, request) catch Refusal(refusal) { return refusal.error }
+  self = after
+  reply
+}
+
+// The scheme as this coder's draft leaves it.
+pub fn Plain.drafted(self, coder: Str) -> Scheme {
+  var scheme = @adopted
+  for step in @steps_of(coder) {
+    if step.retired_since.has_any(Set.of(step.action.names())) {
+      fail Refusal { error: "conflict" }
+    }
+
+    match step.action {
+      :merge(sources, target) => scheme.replace(sources, [target])
+      :split(source, parts) => scheme.replace([source], parts)
+      :assign(theme, ids) => for id, edit mark in scheme.marks {
+        if ids.has(id) and not step.changed_since.has(id) { mark.themes = Set() }
+        if ids.has(id) { mark.themes.add(theme) }
+      }
+    }
+  }
+
+  scheme
+}
+
+fn Plain.run(edit self, coder: Str, request: Request) -> Text {
+  match request {
+    :theme(name) => {
+      if not @adopted.themes.add(name) { fail Refusal { error: "exists" } }
+      json.object().put("theme", name).finish()
+    }
+    :label(interview, start, end, theme) => {
+      @check_not_retired(theme)
+      @adopted.check_themes([theme])
+      id = @add(Mark { coder, interview, start, end, themes: Set.of([theme]) })
+      json.object().put("label", id).finish()
+    }
+    :unlabel(id) => {
+      if @adopted.mark(id).coder != coder { fail Refusal { error: "not_yours" } }
+      @adopted.marks.retain((each, _) => each != id)
+      json.object().put("removed", id).finish()
+    }
+    :assign(theme, ids) => {
+      @check_not_retired(theme)
+      @adopted.check_choice(theme, ids)
+      for id in ids {
+        _ = @save(id, Mark { ..@adopted.mark(id), themes: Set.of([theme]) })
+      }
+
+      json.object().put("assigned", ids).finish()
+    }
+    :step(action) => json.object().put("step", @add_step(coder, action)).finish()
+    :undo(number, cascades) => json.object().put("undone", @undo(coder, number, cascades)).finish()
+    :discard => json.object().put("discarded", @discard(coder)).finish()
+    :commit => @commit(coder)
+  }
+}
+
+fn Plain.add(edit self, mark: Mark) -> Int {
+  for id, other in @adopted.marks {
+    if other == mark { return id }
+  }
+
+  @labels_made += 1
+  _ = @save(@labels_made, mark)
+  @labels_made
+}
+
+// Returns whether that changed the label.
+fn Plain.save(edit self, id: Int, mark: Mark) -> Bool {
+  if @adopted.marks.get(id) == mark { return false }
+  @adopted.marks[id] = mark
+  for edit step in @steps { step.changed_since.add(id) }
+  true
+}
+
+fn Plain.add_step(edit self, coder: Str, action: Action) -> Int {
+  is_senseless = match action {
+    :merge(sources, target) => Set.of(sources).size < sources.size or sources == [target]
+    :split(source, parts) => Set.of(parts + [source]).size <= parts.size
+    :assign(_, _) => false
+  }
+
+  if is_senseless { fail Refusal { error: "bad_request" } }
+  scheme = @drafted(coder)
+  match action {
+    :merge(sources, _) => scheme.check_themes(sources)
+    :split(source, _) => scheme.check_themes([source])
+    :assign(theme, ids) => scheme.check_choice(theme, ids)
+  }
+
+  number = 1 + (@steps_of(coder).last()?.number else 0)
+  @steps.push(Step { coder, number, action })
+  number
+}
+
+fn Plain.undo(edit self, coder: Str, number: Int, cascades: Bool) -> List<Int> {
+  steps = @steps_of(coder)
+  first = steps.first_where(step => step.number == number) else fail Refusal { error: "not_found" }
+  var undone: List<Step> = [first]
+  for step in steps {
+    if first.action is :assign(_, _) or step.number <= number { continue }
+    names = step.action.names()
+    if undone.any(earlier => earlier.action.names().any(name => names.has(name))) {
+      undone.push(step)
+    }
+  }
+
+  if undone.size > 1 and not cascades { fail Refusal { error: "conflict" } }
+  @steps.retain(step => not undone.has(step))
+  undone.map(step => step.number)
+}
+
+fn Plain.discard(edit self, coder: Str) -> Int {
+  count = @steps_of(coder).size
+  @steps.retain(step => step.coder != coder)
+  count
+}
+
+fn Plain.commit(edit self, coder: Str) -> Text {
+  steps = @steps_of(coder)
+  first = steps.first() else fail Refusal { error: "not_found" }
+  scheme = @drafted(coder)
+  _ = @discard(coder)
+  for step in steps {
+    for theme in step.action.retired_names() {
+      if not @adopted.themes.has(theme) { continue }
+      @retired.add(theme)
+      for edit other in @steps { other.retired_since.add(theme) }
+    }
+  }
+
+  var changed = 0
+  for id, mark in scheme.marks {
+    if @save(id, mark) { changed += 1 }
+  }
+
+  @adopted.themes = scheme.themes
+  awaiting = scheme.marks.filter_map((id, mark) => if mark.themes.size > 1 { id } else { none })
+  json.object()
+    .put("changed", changed)
+    .put("awaiting_review", awaiting.size)
+    .put("needs_decision", awaiting.filter(id => first.changed_since.has(id)))
+    .finish()
+}
+
+fn Plain.steps_of(self, coder: Str) -> List<Step> { @steps.filter(step => step.coder == coder) }
+
+fn Plain.check_not_retired(self, theme: Text) {
+  if @retired.has(theme) and not @adopted.themes.has(theme) { fail Refusal { error: "conflict" } }
+}
+
+fn Action.names(self) -> List<Text> {
+  match self {
+    :merge(names, name) | :split(name, names) => names + [name]
+    :assign(theme, _) => [theme]
+  }
+}
+
+fn Action.retired_names(self) -> List<Text> {
+  match self {
+    :merge(sources, target) => sources.filter(source => source != target)
+    :split(source, _) => [source]
+    :assign(_, _) => []
+  }
+}
+
+fn Scheme.replace(edit self, sources: [Text], targets: [Text]) {
+  (gone, come) = (Set.of(sources), Set.of(targets))
+  @themes = @themes.difference(gone).union(come)
+  for _, edit mark in @marks {
+    if mark.themes.has_any(gone) { mark.themes = mark.themes.difference(gone).union(come) }
+  }
+}
+
+fn Scheme.mark(self, id: Int) -> Mark { @marks.get(id) else fail Refusal { error: "not_found" } }
+
+fn Scheme.check_themes(self, themes: [Text]) {
+  if not @themes.has_all(Set.of(themes)) { fail Refusal { error: "not_found" } }
+}
+
+fn Scheme.check_choice(self, theme: Text, ids: [Int]) {
+  @check_themes([theme])
+  for id in ids {
+    if not @mark(id).themes.has(theme) { fail Refusal { error: "conflict" } }
+  }
+}

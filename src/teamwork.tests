@@ -1,0 +1,136 @@
+// Several coders work at random, on both the server's study and the plain one.
+import json
+import sim
+import ./plain { Mark, Plain, Request, Scheme }
+import ./study { Study, study_after }
+
+// One name begins with another, since the drafts are stored under them.
+pub const coders: List<Text> = ["sara", "omid", "sarah"]
+pub const theme_names: List<Text> = ["a", "b", "c", "d", "e", "f"]
+
+// The interviews and their lengths, in the order of their names.
+pub const interviews: List<(Text, Int)> = [("one", 24), ("three", 6), ("two", 12)]
+
+pub data Team { study: Study, plain: Plain = Plain.new() }
+
+// Starts with three themes and a few labels.
+pub fn Team.new() -> Team {
+  var team = Team { study: study_after([]) }
+  for (name, length) in interviews.reversed() {
+    team.study.ok("sara", "interview {name} {"بَa".repeat(length / 2)}")
+  }
+
+  for theme in theme_names[..3] { team.send("sara", :theme(theme)) }
+  for _ in 0..2 + Sim.below(12) {
+    team.send(random_coder(), random_label(sim.one_of(theme_names[..3])))
+  }
+
+  team
+}
+
+// Sends a request to both studies, which have to give the same reply.
+pub fn Team.send(edit self, coder: Str, request: Request) {
+  reply = @study.send(coder, request.line())
+  gist = json.parse(reply).at("error").opt_text() else {
+    if reply.cut_text(`,"text":`) is (start, some(_)) { start + "}" } else { reply }
+  }
+
+  expect (request.line(), gist) == (request.line(), @plain.send(coder, request))
+}
+
+pub fn random_coder() -> Text { coders[[0, 0, 1, 1, 2][Sim.below(5)]] }
+
+// It usually names real labels and their themes, so that few requests are refused.
+pub fn random_request(plain: Plain, coder: Str) -> Request {
+  drafted = plain.drafted(coder) catch _ {
+    if Sim.below(2) == 0 { return :undo(1 + Sim.below(3), true) }
+    plain.adopted
+  }
+
+  (theme, ids) = random_choice(plain.adopted)
+  (draft_theme, draft_ids) = random_choice(drafted)
+  (name, other_name) = (sim.one_of(theme_names), sim.one_of(theme_names))
+  match Sim.below(24) {
+    0 => :theme(name)
+    1..=3 => random_label(theme)
+    4 => :unlabel(ids[0])
+    5..=7 => :assign(theme, ids)
+    8 => :step(:merge([draft_theme], name))
+    9 => :step(:merge([draft_theme, name], sim.one_of([draft_theme, other_name])))
+    10..=13 => :step(:split(draft_theme, [name, other_name]))
+    14..=17 => :step(:assign(draft_theme, draft_ids))
+    18 => :undo(1 + Sim.below(3), Sim.below(2) == 0)
+    19 => :discard
+    else => :commit
+  }
+}
+
+fn random_label(theme: Text) -> Request {
+  (interview, length) = interviews[[0, 0, 1, 2][Sim.below(4)]]
+  start = Sim.below(length)
+  :label(interview, start, start + 1 + Sim.below(min(6, length - start)), theme)
+}
+
+// Returns a theme, and some labels that usually have it.
+fn random_choice(scheme: Scheme) -> (Text, List<Int>) {
+  if scheme.marks.is_empty() or Sim.below(10) == 0 {
+    return (sim.one_of(theme_names), [1 + Sim.below(9), 1 + Sim.below(20)])
+  }
+
+  id = sim.one_of(scheme.marks.keys())
+  theme = sim.one_of(scheme.marks[id].themes.keys())
+  others = scheme.marks.keys().filter(each => scheme.marks[each].themes.has(theme))
+  (theme, [id] + others.filter(_ => Sim.below(3) == 0))
+}
+
+// Pages through a list of labels, each of which has to come once, and in order.
+fn listed_marks(edit study: Study, coder: Str, request: Str) -> Map<Int, Mark> {
+  var marks = Map<Int, Mark>(), from = 0
+  loop {
+    page = json.parse(study.send(coder, "{request} from {from} limit 7 context 0"))
+    for item in page.at("items").items() {
+      choices = item.at("awaiting_review").opt_list(min_items: 2, f: theme => theme.text())
+      id = item.at("label").int()
+      expect marks.all((earlier, _) => earlier < id)
+      marks[id] = Mark {
+        coder: item.at("coder").text(),
+        interview: item.at("interview").text(),
+        start: item.at("start").int(),
+        end: item.at("end").int(),
+        themes: Set.of(choices else [item.at("theme").text()]),
+      }
+    }
+
+    from = page.at("next").opt_int() else return marks
+  }
+}
+
+// `prefix` is "draft" for the coder's draft, and empty for the adopted scheme.
+fn check_scheme(edit study: Study, coder: Str, prefix: Str, scheme: Scheme) {
+  expect study.column(coder, "{prefix} themes", "theme") == scheme.themes.keys().sorted().join(" ")
+  expect listed_marks(edit study, coder, "{prefix} labels") == scheme.marks
+
+  (interview, _) = sim.one_of(interviews)
+  var awaiting = copy scheme.marks
+  awaiting.retain((_, mark) => mark.themes.size > 1 and mark.interview == interview)
+  expect listed_marks(edit study, coder, "{prefix} review in {interview}") == awaiting
+}
+
+test "each write has the plain study's reply, and its effect on the labels and the drafts" {
+  simulate(() => {
+    var team = Team()
+    for _ in 0..60 {
+      coder = random_coder()
+      team.send(coder, random_request(team.plain, coder))
+
+      viewer = random_coder()
+      check_scheme(edit team.study, viewer, "", team.plain.adopted)
+      drafted = team.plain.drafted(viewer) catch _ {
+        expect team.study.refusal(viewer, "draft labels") == "conflict"
+        continue
+      }
+
+      check_scheme(edit team.study, viewer, "draft", drafted)
+    }
+  })
+}
