@@ -47,7 +47,10 @@ pub fn Draft.apply(self, edit book: Codebook) {
 pub fn Step.apply(self, edit book: Codebook) {
   match @action {
     :merge(sources, target) => reshape(edit book, sources, [target])
-    :split(source, parts) => reshape(edit book, [source], parts)
+    :split(source, parts) => {
+      check_room_to_split(book, source, parts)
+      reshape(edit book, [source], parts)
+    }
     :assign(theme, ids) => book.assign(ids, theme, @made_at)
   }
 }
@@ -58,9 +61,14 @@ fn reshape(edit book: Codebook, sources: [Name], targets: [Name]) {
   if book.themes.size > max_themes {
     fail Rejection(:too_large, "a scheme can have {max_themes} themes")
   }
+}
 
+// A late decision can add one choice too many, so this only looks at the labels that are split.
+fn check_room_to_split(book: Codebook, source: Name, parts: [Name]) {
   for id, label in book.labels {
-    if label.themes.size > max_choices {
+    if not label.themes.has(source) { continue }
+    others = label.themes.count(theme => theme != source and not parts.has(theme))
+    if others + parts.size > max_choices {
       fail Rejection(
         :too_large,
         "label {id} would await a choice among over {max_choices} themes, so assign it first",

@@ -83,6 +83,17 @@ test "a step that makes no sense is refused, and isn't kept" {
   expect study.column("sara", "draft", "step") == "1"
 }
 
+test "a split can leave a label ten choices, and a part that it already awaits counts once" {
+  var study = new_study()
+  study.ok("sara", "draft split trust into kin state")
+  study.ok(
+    "sara",
+    each("draft split kin into a b c d e f g h i", "draft split kin into state a b c d e f g h i"),
+  )
+  expect study.column("sara", "draft review limit 1", "awaiting_review")
+    == "[state,a,b,c,d,e,f,g,h,i]"
+}
+
 test "a draft has at most 100 merges and splits" {
   var study = study_after(["theme t0"])
   for number in 0..100 { study.ok("sara", "draft merge t{number} into t{number + 1}") }
@@ -133,6 +144,22 @@ test "a draft's decision doesn't overrule one that was made meanwhile" {
   study.all_ok("omid", ["assign state 4", "assign kin 2"])
   expect study.send("sara", "commit") == `{"changed":2,"awaiting_review":1,"needs_decision":[4]}`
   expect study.column("sara", "review", "awaiting_review") == "[state,kin]"
+}
+
+test "a label that a late decision leaves with 11 choices only holds up a split of one of them" {
+  var study = new_study()
+  study.all_ok("sara", ["draft split trust into kin state", "commit", "draft assign kin 1"])
+  study.all_ok("omid", [
+    "assign state 1",
+    "assign kin 2 4",
+    "draft split state into a b c d e f g h i j",
+    "commit",
+  ])
+  expect study.send("sara", "commit").ends_with(`"needs_decision":[1]}`)
+  expect study.column("sara", "review", "awaiting_review") == "[a,b,c,d,e,f,g,h,i,j,kin]"
+
+  study.all_ok("omid", ["draft merge faith into belief", "commit", "draft split belief into x y"])
+  expect study.refusal("omid", "draft split a into p q") == "too_large"
 }
 
 test "a commit that only reorders a label's choices doesn't undo a colleague's decision on it" {
