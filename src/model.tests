@@ -2,7 +2,9 @@
 // written from README.md, and calls none of the server's code.
 import json
 import sim
+import ./plain { Scheme }
 import ./study { Study, study_after }
+import ./teamwork { Team, interviews, random_coder }
 
 const length = 24
 const coders: List<Text> = ["sara", "omid"]
@@ -67,57 +69,252 @@ fn relates(run: [Int], relation: Str, other: [Int]) -> Bool {
   }
 }
 
+const set_operators: List<Text> = ["or", "and", "minus"]
+
 const relations: List<Text> = [
   "containing", "inside", "overlapping", "following", "preceding", "within 2 after",
   "within 0 before", "within 1 of",
 ]
 
-// Returns a random query, and the characters that it should find.
-fn random_query(marks: [Mark], depth: Int) -> (Text, Set<Int>) {
-  if depth <= 0 {
-    (theme, coder) = (sim.one_of(themes), sim.one_of(coders))
-    if Sim.below(2) == 0 { return (theme, marked(marks, theme, none)) }
-    return ("{theme} by {coder}", marked(marks, theme, coder))
+// The characters of one interview that have the theme, from one coder or from any.
+fn assigned(scheme: Scheme, interview: Str, theme: Text, coder: Text?) -> Set<Int> {
+  characters_of(scheme, mark => {
+    mark.interview == interview
+      and mark.themes == Set.of([theme])
+      and (coder is none or coder == mark.coder)
+  })
+}
+
+fn characters_of(scheme: Scheme, is_wanted: fn(plain.Mark) -> Bool) -> Set<Int> {
+  var characters = Set<Int>()
+  for _, mark in scheme.marks {
+    if is_wanted(mark) {
+      characters.extend(List.filled_by(mark.end - mark.start, i => mark.start + i))
+    }
   }
 
-  (left_text, left) = random_query(marks, depth - 1)
-  (right_text, right) = random_query(marks, Sim.below(depth))
-  match Sim.below(8) {
-    0 => ("{left_text} or ({right_text})", left.union(right))
-    1 => ("{left_text} and ({right_text})", left.intersection(right))
-    2 => ("{left_text} minus ({right_text})", left.difference(right))
+  characters
+}
+
+// `found` has the characters that the query should find in each of the interviews.
+data Asked { text: Text, themes: Set<Text>, found: List<Set<Int>> }
+
+fn random_query(scheme: Scheme, depth: Int) -> Asked {
+  if depth <= 0 { return random_term(scheme) }
+
+  left = random_query(scheme, depth - 1)
+  if Sim.below(8) == 0 {
+    only = Sim.below(interviews.size)
+    found = List.filled_by(interviews.size, i => if i == only { left.found[i] } else { Set<Int>() })
+    return Asked { text: "{left.text} in {interviews[only].0}", themes: left.themes, found }
+  }
+
+  right = random_query(scheme, Sim.below(depth))
+  operator = if Sim.below(8) < 3 {
+    sim.one_of(set_operators)
+  } else {
+    "{sim.one_of(["", "not "])}{sim.one_of(relations)}"
+  }
+
+  Asked {
+    text: "{left.text} {operator} ({right.text})",
+    themes: left.themes.union(right.themes),
+    found: List.filled_by(interviews.size, i => combine(left.found[i], operator, right.found[i])),
+  }
+}
+
+fn random_term(scheme: Scheme) -> Asked {
+  theme = sim.one_of(scheme.themes.keys())
+  has_coder = not scheme.marks.is_empty() and Sim.below(2) == 0
+  coder = if has_coder { some(sim.one_of(scheme.marks.values()).coder) } else { none }
+  Asked {
+    text: if coder is some(name) { "{theme} by {name}" } else { theme },
+    themes: Set.of([theme]),
+    found: interviews.map(((interview, _)) => assigned(scheme, interview, theme, coder)),
+  }
+}
+
+fn combine(left: Set<Int>, operator: Str, right: Set<Int>) -> Set<Int> {
+  match operator {
+    "or" => left.union(right)
+    "and" => left.intersection(right)
+    "minus" => left.difference(right)
     else => {
-      (relation, prefix) = (sim.one_of(relations), sim.one_of(["", "not"]))
-      kept = runs(left)
-        .filter(run => runs(right).any(other => relates(run, relation, other)) == prefix.is_empty())
-      ("{left_text} {prefix} {relation} ({right_text})", Set.of(kept.flat_map(run => run)))
+      relation = operator.trim_prefix("not ")
+      kept = runs(left).filter(run => {
+        runs(right).any(other => relates(run, relation, other)) == (relation == operator)
+      })
+
+      Set.of(kept.flat_map(run => run))
     }
   }
 }
 
-// Pages through the last query's quotations, and returns each one's start and text.
-fn all_quotations(edit study: Study) -> List<(Int, Text)> {
-  var found = List<(Int, Text)>(), from = 0
+// Pages through the last query's quotations, and returns each one's interview, start and text.
+fn all_quotations(edit study: Study) -> List<(Text, Int, Text)> {
+  var found = List<(Text, Int, Text)>(), from = 0
   loop {
     page = json.parse(study.send("sara", "quotes from {from} limit 2"))
     for item in page.at("items").items() {
-      found.push((item.at("start").int(), item.at("text").text()))
+      found.push((item.at("interview").text(), item.at("start").int(), item.at("text").text()))
     }
 
     from = page.at("next").opt_int() else return found
   }
 }
 
-test "a query's pages have exactly the passages that the model finds" {
+// Has the coders work for a while, or not at all. Returns one of the schemes that Sara can then
+// see, and the word that asks for it.
+fn work_at_random(edit team: Team) -> (Text, Scheme) {
+  for _ in 0..Sim.below(3) * 10 {
+    coder = random_coder()
+    team.send(coder, teamwork.random_request(team.plain, coder))
+  }
+
+  if Sim.below(2) == 0 { return ("", team.plain.adopted) }
+  ("draft", team.plain.drafted("sara") catch _ { return ("", team.plain.adopted) })
+}
+
+test "a query's totals and pages have exactly the passages that the model finds" {
   simulate(() => {
-    var study = new_study()
-    marks = label_at_random(edit study)
+    var team = Team()
+    (prefix, scheme) = work_at_random(edit team)
     for _ in 0..30 {
-      (query, expected) = random_query(marks, Sim.below(4))
-      expect json.parse(study.send("sara", "query {query}")).at("characters").int() == expected.size
-      expect all_quotations(edit study)
-        == runs(expected).map(run => (run[0], run.map(at => ["بَ", "a"][at % 2]).join("")))
+      query = random_query(scheme, Sim.below(4))
+      var expected = List<(Text, Int, Text)>()
+      for index, characters in query.found {
+        for run in runs(characters) {
+          expected.push((interviews[index].0, run[0], run.map(at => ["بَ", "a"][at % 2]).join("")))
+        }
+      }
+
+      totals = json.object()
+        .put("passages", expected.size)
+        .put("characters", query.found.sum(characters => characters.size))
+        .put("interviews", query.found.count(characters => not characters.is_empty()))
+        .put("awaiting_review", awaiting_review(scheme, query.themes))
+      expect team.study.send("sara", "{prefix} query {query.text}") == totals.finish()
+      expect all_quotations(edit team.study) == expected
     }
+  })
+}
+
+fn awaiting_review(scheme: Scheme, among: Set<Text>) -> Int {
+  scheme.marks.count((_, mark) => mark.themes.size > 1 and mark.themes.has_any(among))
+}
+
+// ## Counts and agreement
+
+test "each theme's figures are the model's" {
+  simulate(() => {
+    var team = Team()
+    (prefix, scheme) = work_at_random(edit team)
+    items = scheme.themes.keys().sorted().map(theme => {
+      found = interviews.map(((interview, _)) => assigned(scheme, interview, theme, none))
+      json.object()
+        .put("theme", theme)
+        .put("labels", scheme.marks.count((_, mark) => mark.themes == Set.of([theme])))
+        .put("passages", found.sum(characters => runs(characters).size))
+        .put("characters", found.sum(characters => characters.size))
+        .put("awaiting_review", awaiting_review(scheme, Set.of([theme])))
+        .finish()
+    })
+
+    expect team.study.send("sara", "{prefix} themes")
+      == json.object().raw_list("items", items).finish()
+  })
+}
+
+// Whether the coder gave the character this theme, or none if a review could still go either way.
+fn verdict(scheme: Scheme, interview: Str, at: Int, theme: Text, coder: Str) -> Bool? {
+  marks = scheme.marks.values().filter(mark => {
+    mark.coder == coder
+      and mark.interview == interview
+      and mark.start <= at < mark.end
+      and mark.themes.has(theme)
+  })
+
+  if marks.is_empty() {
+    false
+  } else if marks.any(mark => mark.themes.size == 1) {
+    true
+  } else {
+    none
+  }
+}
+
+fn has_begun(scheme: Scheme, coder: Str, interview: Str) -> Bool {
+  scheme.marks.any((_, mark) => mark.coder == coder and mark.interview == interview)
+}
+
+// Kappa is (observed - chance) / (1 - chance). Each theme weighs as much as it has characters that
+// both coders have decided.
+fn check_scores(scores: json.Node, themes_verdicts: [List<(Bool, Bool)>]) {
+  var total = 0.0, observed = 0.0, chance = 0.0, both = 0.0, either = 0.0
+  for pairs in themes_verdicts {
+    if pairs.is_empty() { continue }
+    size = F64(pairs.size)
+    (first, second) =
+      (F64(pairs.count(pair => pair.0)) / size, F64(pairs.count(pair => pair.1)) / size)
+    total += size
+    observed += F64(pairs.count(pair => pair.0 == pair.1))
+    chance += size * (first * second + (1.0 - first) * (1.0 - second))
+    both += F64(pairs.count(pair => pair.0 and pair.1))
+    either += F64(pairs.count(pair => pair.0 or pair.1))
+  }
+
+  expect is_rounded(scores.at("kappa").json(), observed - chance, total - chance)
+  expect is_rounded(scores.at("overlap").json(), both, either)
+}
+
+fn is_rounded(score: Str, part: F64, whole: F64) -> Bool {
+  if whole == 0.0 { return score == "null" }
+  score.to_float() is some(number) and (number - part / whole).abs() < 0.000_050_001
+}
+
+test "agreement is the model's, also where labels await review" {
+  simulate(() => {
+    var team = Team()
+    (prefix, scheme) = work_at_random(edit team)
+    (first, second) = sim.one_of([("sara", "omid"), ("omid", "sara"), ("sarah", "sara")])
+    reply = json.parse(team.study.send("sara", "{prefix} agreement {first} {second}"))
+    if not [first, second].all(coder => scheme.marks.any((_, mark) => mark.coder == coder)) {
+      expect reply.at("error").text() == "not_found"
+      return
+    }
+
+    shared = interviews.filter(
+      ((name, _)) => has_begun(scheme, first, name) and has_begun(scheme, second, name)
+    )
+    expect reply.at("interviews").int() == shared.size
+    expect reply.at("items").list(f: row => row.at("theme").text()) == scheme.themes.keys().sorted()
+
+    var all_decided = List<List<(Bool, Bool)>>()
+    for row in reply.at("items").items() {
+      theme = row.at("theme").text()
+      var decided = List<(Bool, Bool)>(), undecided = 0
+      for (name, size) in shared {
+        for at in 0..size {
+          match (
+            verdict(scheme, name, at, theme, first),
+            verdict(scheme, name, at, theme, second),
+          ) {
+            (some(a), some(b)) => decided.push((a, b))
+            else => undecided += 1
+          }
+        }
+      }
+
+      expect row.at("both").int() == decided.count(pair => pair == (true, true))
+      expect row.at("only_first").int() == decided.count(pair => pair == (true, false))
+      expect row.at("only_second").int() == decided.count(pair => pair == (false, true))
+      expect row.at("neither").int() == decided.count(pair => pair == (false, false))
+      expect row.at("undecided").int() == undecided
+      check_scores(row, [decided])
+      all_decided.push(decided)
+    }
+
+    check_scores(reply.at("overall"), all_decided)
   })
 }
 
