@@ -28,14 +28,15 @@ pub fn Team.new() -> Team {
   team
 }
 
-// Sends a request to both studies, which have to give the same reply.
-pub fn Team.send(edit self, coder: Str, request: Request) {
+// Sends a request to both studies, which have to agree. Returns the server's reply.
+pub fn Team.send(edit self, coder: Str, request: Request) -> ignorable Text {
   reply = @study.send(coder, request.line())
   gist = json.parse(reply).at("error").opt_text() else {
     if reply.cut_text(`,"text":`) is (start, some(_)) { start + "}" } else { reply }
   }
 
   expect (request.line(), gist) == (request.line(), @plain.send(coder, request))
+  reply
 }
 
 pub fn random_coder() -> Text { coders[[0, 0, 1, 1, 2][Sim.below(5)]] }
