@@ -94,20 +94,61 @@ pub fn Codebook.check_coder(self, coder: Name) {
   }
 }
 
+pub spec fn Codebook.labels_in(self, interview: Name) -> [Label] {
+  @labels.values().filter(label => label.interview == interview)
+}
+
 // Returns the labels of each interview that has any, in the order of the interviews' names.
 pub fn Codebook.by_interview(self) -> List<(Name, List<Label>)> {
+  claim every group in result { group.1 == @labels_in(group.0) }
+  claim every _, label in @labels { any group in result { group.0 == label.interview } }
+  claim every j in 0..result.size {
+    every i in 0..j { result[i].0 < result[j].0 }
+  }
+
   var groups = Map<Name, List<Label>>()
-  for _, label in @labels { groups.get_or_insert(label.interview, []).push(label) }
-  groups.keys()
-    .sorted()
-    .map(name => (name, groups.swap_remove(name) else panic("it's one of the keys")))
+  for index in 0..@labels.size {
+    invariant every name: Name {
+      (groups.get(name) else []) == @labels.values()[..index].filter(each => each.interview == name)
+    }
+    invariant every i in 0..index { groups.has(@labels.value_at(i).interview) }
+
+    label = @labels.value_at(index)
+    groups.get_or_insert(label.interview, []).push(label)
+  }
+
+  names = groups.keys().sorted()
+  var sorted = List<(Name, List<Label>)>()
+  for done, name in names {
+    invariant every other, group in groups { group == @labels_in(other) }
+    invariant sorted.size == done
+    invariant every i in 0..done { sorted[i].0 == names[i] and sorted[i].1 == @labels_in(names[i]) }
+
+    sorted.push((name, groups.swap_remove(name) else panic("it's one of the keys")))
+  }
+
+  sorted
 }
 
 // A label that's awaiting review is listed under each of its themes.
 pub fn by_theme(labels: [Label]) -> Map<Name, List<Label>> {
+  claim every theme: Name {
+    (result.get(theme) else []) == labels.filter(label => label.themes.has(theme))
+  }
+
   var groups = Map<Name, List<Label>>()
-  for label in labels {
-    for theme in label.themes { groups.get_or_insert(theme, []).push(label) }
+  for index, label in labels {
+    invariant every name: Name {
+      (groups.get(name) else []) == labels[..index].filter(each => each.themes.has(name))
+    }
+
+    for done, theme in label.themes {
+      invariant every name: Name {
+        (groups.get(name) else []) == labels[..if label.themes[..done].has(name) { index + 1 } else { index }].filter(each => each.themes.has(name))
+      }
+
+      groups.get_or_insert(theme, []).push(label)
+    }
   }
 
   groups
