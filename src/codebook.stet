@@ -101,7 +101,10 @@ pub spec fn Codebook.labels_in(self, interview: Name) -> [Label] {
 // Returns the labels of each interview that has any, in the order of the interviews' names.
 pub fn Codebook.by_interview(self) -> List<(Name, List<Label>)> {
   claim every group in result { group.1 == @labels_in(group.0) }
-  claim every _, label in @labels { any group in result { group.0 == label.interview } }
+  claim every _, label in @labels {
+    any group in result { group.0 == label.interview }
+  }
+
   claim every j in 0..result.size {
     every i in 0..j { result[i].0 < result[j].0 }
   }
@@ -111,6 +114,7 @@ pub fn Codebook.by_interview(self) -> List<(Name, List<Label>)> {
     invariant every name: Name {
       (groups.get(name) else []) == @labels.values()[..index].filter(each => each.interview == name)
     }
+
     invariant every i in 0..index { groups.has(@labels.value_at(i).interview) }
 
     label = @labels.value_at(index)
@@ -122,7 +126,9 @@ pub fn Codebook.by_interview(self) -> List<(Name, List<Label>)> {
   for done, name in names {
     invariant every other, group in groups { group == @labels_in(other) }
     invariant sorted.size == done
-    invariant every i in 0..done { sorted[i].0 == names[i] and sorted[i].1 == @labels_in(names[i]) }
+    invariant every i in 0..done {
+      sorted[i].0 == names[i] and sorted[i].1 == @labels_in(names[i])
+    }
 
     sorted.push((name, groups.swap_remove(name) else panic("it's one of the keys")))
   }
@@ -144,7 +150,10 @@ pub fn by_theme(labels: [Label]) -> Map<Name, List<Label>> {
 
     for done, theme in label.themes {
       invariant every name: Name {
-        (groups.get(name) else []) == labels[..if label.themes[..done].has(name) { index + 1 } else { index }].filter(each => each.themes.has(name))
+        (groups.get(name) else [])
+          == labels[..if label.themes[..done].has(name) { index + 1 } else { index }].filter(
+            each => each.themes.has(name)
+          )
       }
 
       groups.get_or_insert(theme, []).push(label)
@@ -154,14 +163,19 @@ pub fn by_theme(labels: [Label]) -> Map<Name, List<Label>> {
   groups
 }
 
+// Whether one interview's labels give this character the theme, by one coder or by any of them.
+pub spec fn has_theme(labels: [Label], theme: Name, coder: Name?, at: Int) -> Bool {
+  any label in labels {
+    label.themes == [theme]
+      and (coder is none or coder == label.coder)
+      and label.span.start <= at < label.span.end
+  }
+}
+
 // The passages that one interview's labels give to a theme, by one coder or by all of them.
 pub fn passages_of(labels: [Label], theme: Name, coder: Name?) -> Passages {
   claim every at: Int {
-    passages.covers(result.spans, at) == any label in labels {
-      label.themes == [theme]
-        and (coder is none or coder == label.coder)
-        and label.span.start <= at < label.span.end
-    }
+    passages.covers(result.spans, at) == has_theme(labels, theme, coder, at)
   }
 
   Passages(labels.filter_map(label => {

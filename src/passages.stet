@@ -84,6 +84,19 @@ pub proof fn counts_each_character_once(labeled: [Span]) {
   claim Passages(labeled).characters() == covered_before(labeled, max_interview_size)
 }
 
+// The passages are exactly the unbroken runs of covered characters.
+pub proof fn spans_are_runs(passages: Passages, span: Span) {
+  claim passages.spans.has(span)
+    == (not covers(passages.spans, span.start - 1)
+      and not covers(passages.spans, span.end)
+      and every at in span.start..span.end { covers(passages.spans, at) })
+
+  if passages.spans.first_where(run => run.start <= span.start < run.end) is some(run) {
+    prove not covers(passages.spans, run.start - 1), not covers(passages.spans, run.end)
+    prove covers(passages.spans, run.end - 1)
+  }
+}
+
 pub inline fn Passages.filter(self, is_kept: fn(Span) -> Bool) -> Passages {
   Passages { spans: @spans.filter(is_kept) }
 }

@@ -1,10 +1,10 @@
 // The query language, which README.md describes.
-import ./codebook { Codebook, passages_of }
+import ./codebook { Codebook, has_theme, passages_of }
 import ./labels { Label }
 import ./names { Name }
-import ./passages { Passages }
+import ./passages { Passages, covers }
 import ./rejection { Rejection }
-import ./relations { Relation }
+import ./relations { Relation, is_related }
 import ./spans { Position, Span, max_interview_size }
 import ./words { Words }
 
@@ -100,20 +100,117 @@ fn parse_relation(edit input: Words) -> Relation? {
   fail Rejection(:bad_request, "a distance is followed by after, before or of")
 }
 
+// ## What a query means
+
+// Whether the query finds this character of an interview, which has these labels.
+spec fn Query.finds(self, interview: Name, labels: [Label], at: Int) -> Bool {
+  decreases (@depth(), 0)
+
+  match self {
+    :term(term) => has_theme(labels, term.theme, term.coder, at)
+    :only_in(query, wanted) => interview == wanted and query.finds(interview, labels, at)
+    :combine(left, :union, right) =>
+      left.finds(interview, labels, at) or right.finds(interview, labels, at)
+    :combine(left, :intersection, right) =>
+      left.finds(interview, labels, at) and right.finds(interview, labels, at)
+    :combine(left, :difference, right) =>
+      left.finds(interview, labels, at) and not right.finds(interview, labels, at)
+    :combine(left, :select(relation, is_negated), right) => any span: Span {
+      span.start <= at < span.end
+        and left.has_passage(interview, labels, span)
+        and is_negated != any other: Span {
+          right.has_passage(interview, labels, other) and is_related(span, relation, other)
+        }
+    }
+  }
+}
+
+// A query's passages are the unbroken runs of the characters that it finds.
+spec fn Query.has_passage(self, interview: Name, labels: [Label], span: Span) -> Bool {
+  decreases (@depth(), 1)
+
+  not @finds(interview, labels, span.start - 1)
+    and not @finds(interview, labels, span.end)
+    and every at in span.start..span.end { @finds(interview, labels, at) }
+}
+
+spec fn Query.depth(self) -> Int {
+  claim result >= 0
+
+  match self {
+    :term(_) => 0
+    :only_in(query, _) => 1 + query.depth()
+    :combine(left, _, right) => 1 + max(left.depth(), right.depth())
+  }
+}
+
 // ## Running
 
 pub data Hit { interview: Name, span: Span }
 
+spec fn are_in_order(hits: [Hit]) -> Bool {
+  every j in 0..hits.size {
+    every i in 0..j {
+      hits[i].interview < hits[j].interview
+        or (hits[i].interview == hits[j].interview and hits[i].span.end < hits[j].span.start)
+    }
+  }
+}
+
 // Returns the passages that match, by interview and then by position.
 pub fn Query.run(self, book: Codebook) -> List<Hit> {
+  // **A query finds all of the passages that match, and no others,** each of them once.
+  claim if succeeds {
+    every hit: Hit {
+      result.has(hit) == @has_passage(hit.interview, book.labels_in(hit.interview), hit.span)
+    }
+  }
+
+  claim if succeeds { are_in_order(result) }
+
+  // It's only refused if it names a theme that isn't in the scheme, or a coder with no labels.
+  claim succeeds == every term in @terms() {
+    book.themes.has(term.theme)
+      and (term.coder is none or any _, label in book.labels { term.coder == label.coder })
+  }
+
   for term in @terms() {
     book.check_theme(term.theme)
     if term.coder is some(coder) { book.check_coder(coder) }
   }
 
-  book.by_interview().flat_map(((interview, labels)) => {
-    @passages_in(interview, labels).spans.map(span => Hit { interview, span })
-  })
+  groups = book.by_interview()
+  var hits = List<Hit>()
+  for done, group in groups {
+    invariant are_in_order(hits)
+    invariant every hit: Hit {
+      hits.has(hit)
+        == ((any i in 0..done { groups[i].0 == hit.interview })
+          and @has_passage(hit.interview, book.labels_in(hit.interview), hit.span))
+    }
+
+    (interview, labels) = group
+    hits.append(@passages_in(interview, labels).spans.map(span => Hit { interview, span }))
+  }
+
+  prove every hit: Hit { not @has_passage(hit.interview, [], hit.span) } by {
+    finds_nothing_unlabeled(self, hit.interview)
+  }
+
+  hits
+}
+
+proof fn finds_nothing_unlabeled(query: Query, interview: Name) {
+  claim every at: Int { not query.finds(interview, [], at) }
+
+  match query {
+    :term(_) => {}
+    :only_in(inner, _) => finds_nothing_unlabeled(inner, interview)
+    :combine(left, _, right) => {
+      finds_nothing_unlabeled(left, interview)
+      finds_nothing_unlabeled(right, interview)
+    }
+  }
 }
 
 // The number of labels that await review among the query's themes, and so may change its answer.
@@ -125,6 +222,13 @@ pub fn Query.awaiting_review(self, book: Codebook) -> Int {
 }
 
 fn Query.passages_in(self, interview: Name, labels: [Label]) -> Passages {
+  claim every at: Int { covers(result.spans, at) == @finds(interview, labels, at) }
+  claim every span: Span {
+    result.spans.has(span) == @has_passage(interview, labels, span)
+  } by {
+    passages.spans_are_runs(result, span)
+  }
+
   match self {
     :term(term) => passages_of(labels, term.theme, term.coder)
     :only_in(query, wanted) => if interview == wanted {

@@ -12,7 +12,7 @@ pub type Relation =
   | near(distance: Position)
 
 // What each relation means, as in "`span` is inside `other`".
-spec fn is_related(span: Span, relation: Relation, other: Span) -> Bool {
+pub spec fn is_related(span: Span, relation: Relation, other: Span) -> Bool {
   match relation {
     :containing => span.start <= other.start and other.end <= span.end
     :inside => other.start <= span.start and span.end <= other.end
