@@ -6,7 +6,7 @@ pub spec fn covers(spans: [Span], at: Int) -> Bool {
 }
 
 // The number of characters before `end` that at least one of the spans covers.
-spec fn covered_before(spans: [Span], end: Int) -> Int {
+pub spec fn covered_before(spans: [Span], end: Int) -> Int {
   range_list(0, end).count(at => covers(spans, at))
 }
 
@@ -82,6 +82,29 @@ proof fn count_run(spans: [Span], start: Int, end: Int, is_covered: Bool) {
 // **Each character counts once,** however many of the labeled spans it's in.
 pub proof fn counts_each_character_once(labeled: [Span]) {
   claim Passages(labeled).characters() == covered_before(labeled, max_interview_size)
+}
+
+// There are as many passages as there are characters at which a run begins.
+pub proof fn counts_each_run_once(passages: Passages) {
+  claim passages.spans.size == starts_before(passages.spans, max_interview_size)
+
+  count_starts(passages.spans, passages.spans.size, max_interview_size)
+}
+
+pub spec fn starts_before(spans: [Span], end: Int) -> Int {
+  range_list(0, end).count(at => covers(spans, at) and not covers(spans, at - 1))
+}
+
+proof fn count_starts(spans: [Span], count: Int, end: Int) {
+  require are_apart(spans), 0 <= count <= spans.size, end >= 0
+  require every i in 0..spans.size { (spans[i].start < end) == (i < count) }
+  claim starts_before(spans, end) == count
+  decreases end
+
+  if end == 0 { return }
+  is_start = count > 0 and spans[count - 1].start == end - 1
+  prove is_start == (covers(spans, end - 1) and not covers(spans, end - 2))
+  count_starts(spans, if is_start { count - 1 } else { count }, end - 1)
 }
 
 // The passages are exactly the unbroken runs of covered characters.
