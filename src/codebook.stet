@@ -1,4 +1,6 @@
 // A coding scheme with its labels, as a plain value that queries and counts work on.
+part reshaping
+
 import ./labels { Label, LabelId, Revision }
 import ./names { Name }
 import ./passages { Passages }
@@ -55,7 +57,18 @@ pub fn Codebook.reshape(edit self, sources: Set<Name>, targets: [Name]) {
     }
   }
 
+  // Each label keeps its mark and its other themes, and gains none but the targets.
+  claim @is_reshaped(old self, sources, targets)
+
   for _, edit label in @labels { label.reshape(sources, targets) }
+
+  // This keeps the proof that no label is stranded short.
+  prove every _, label in @labels {
+    every theme in label.themes {
+      targets.has(theme) or (@themes.has(theme) and not sources.has(theme))
+    }
+  }
+
   @themes.retain(theme => not sources.has(theme))
   @themes.extend(targets)
 }
@@ -64,7 +77,7 @@ pub fn Codebook.reshape(edit self, sources: Set<Name>, targets: [Name]) {
 pub fn Codebook.assign(edit self, ids: [LabelId], theme: Name, seen_at: Revision) {
   require @themes.has(theme)
 
-  claim @themes == old @themes
+  claim @themes == old @themes, @keeps_labels_of(old self)
   claim every id: LabelId { @labels.has(id) == (old @labels).has(id) }
   claim every id, was in old @labels {
     @labels.get(id) is some(now) and now.has_place_of(was) and (ids.has(id) or now == was)

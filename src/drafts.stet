@@ -24,13 +24,28 @@ pub fn Action.themes(self) -> List<Name> {
   }
 }
 
+pub spec fn Action.retires(self, theme: Name) -> Bool {
+  match self {
+    :merge(sources, target) => sources.has(theme) and theme != target
+    :split(source, _) => theme == source
+    :assign(_, _) => false
+  }
+}
+
 // The themes that it takes out of the scheme.
 pub fn Action.retired_themes(self) -> List<Name> {
+  claim every theme: Name { result.has(theme) == @retires(theme) }
+
   match self {
     :merge(sources, target) => sources.filter(source => source != target)
     :split(source, _) => [source]
     :assign(_, _) => []
   }
+}
+
+// A request can only split a theme into such parts.
+pub spec fn are_parts_of(parts: [Name], source: Name) -> Bool {
+  parts.size >= 2 and parts[0] != parts[1] and not parts.has(source)
 }
 
 // `made_at` is the revision of the labels that the coder was looking at.
@@ -39,17 +54,82 @@ pub data Step { action: Action, made_at: Revision }
 // The steps are in order, by their numbers.
 pub data Draft { steps: Map<Int, Step> }
 
+pub spec fn Draft.retires(self, theme: Name) -> Bool {
+  any _, step in @steps { step.action.retires(theme) }
+}
+
 pub fn Draft.apply(self, edit book: Codebook) {
+  claim if succeeds { book.keeps_labels_of(old book) }
+
+  // A theme only leaves the scheme if a step retires it.
+  claim if succeeds {
+    every theme in old book.themes { book.themes.has(theme) or @retires(theme) }
+  }
+
+  // **Nobody is overruled unseen.** A label that has changed since the last step was made keeps
+  // each theme that isn't merged or split.
+  claim if succeeds {
+    every id, was in old book.labels {
+      if every _, step in @steps { step.made_at < was.changed_at } {
+        book.labels.get(id) is some(now)
+          and every theme in was.themes { now.themes.has(theme) or @retires(theme) }
+      }
+    }
+  }
+
   for _, step in @steps { step.apply(edit book) }
 }
 
 // If this fails, discard the codebook.
 pub fn Step.apply(self, edit book: Codebook) {
+  claim if succeeds { book.keeps_labels_of(old book) }
+  claim if succeeds {
+    every theme in old book.themes { book.themes.has(theme) or @action.retires(theme) }
+  }
+
+  claim if succeeds {
+    every id, was in old book.labels {
+      if @made_at < was.changed_at {
+        book.labels.get(id) is some(now)
+          and every theme in was.themes { now.themes.has(theme) or @action.retires(theme) }
+      }
+    }
+  }
+
+  claim if succeeds and @action is :merge(sources, target) {
+    book.is_merged(old book, sources, target) and book.differs_only_in(old book, sources + [target])
+  }
+
+  // **A split leaves each of the theme's labels awaiting review,** among all of the parts.
+  claim if succeeds and @action is :split(source, parts) and are_parts_of(parts, source) {
+    book.differs_only_in(old book, [source]) and every id, was in old book.labels {
+      if was.themes.has(source) {
+        book.labels.get(id) is some(now)
+          and now.themes.size > 1
+          and not now.themes.has(source)
+          and every part in parts { now.themes.has(part) }
+      }
+    }
+  }
+
   match @action {
-    :merge(sources, target) => reshape(edit book, sources, [target])
+    :merge(sources, target) => {
+      reshape(edit book, sources, [target])
+      proof codebook.merge_pools_characters(book, old book, sources, Set.of(sources), target)
+      proof codebook.reshape_spares_others(
+        book,
+        old book,
+        Set.of(sources),
+        [target],
+        sources + [target],
+      )
+    }
     :split(source, parts) => {
       check_room_to_split(book, source, parts)
       reshape(edit book, [source], parts)
+      proof if are_parts_of(parts, source) {
+        codebook.reshape_spares_others(book, old book, Set.of([source]), parts, [source])
+      }
     }
     :assign(theme, ids) => book.assign(ids, theme, @made_at)
   }

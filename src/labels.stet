@@ -44,6 +44,15 @@ pub fn Label.has_themes_of(self, other: Label) -> Bool {
   @themes.all(theme => other.themes.has(theme)) and other.themes.all(theme => @themes.has(theme))
 }
 
+pub spec fn Label.is_reshaped(self, was: Label, sources: Set<Name>, targets: [Name]) -> Bool {
+  is_affected = any theme in was.themes { sources.has(theme) }
+  every theme: Name {
+    @themes.has(theme)
+      == ((is_affected and targets.has(theme))
+        or (was.themes.has(theme) and not sources.has(theme)))
+  }
+}
+
 // Replaces the sources with the targets, if the label has any of the sources.
 pub fn Label.reshape(edit self, sources: Set<Name>, targets: [Name]) {
   require not targets.is_empty()

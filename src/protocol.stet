@@ -44,6 +44,10 @@ pub type View =
   | agreement(Coders)
 
 pub fn parse(line: [u8]) -> Request {
+  claim if succeeds and result is :write(:add_step(:split(source, parts))) {
+    drafts.are_parts_of(parts, source)
+  }
+
   var input = words.split(line)
   request = parse_command(edit input)
   input.finish()
