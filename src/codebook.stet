@@ -83,6 +83,13 @@ pub fn Codebook.assign(edit self, ids: [LabelId], theme: Name, seen_at: Revision
     @labels.get(id) is some(now) and now.has_place_of(was) and (ids.has(id) or now == was)
   }
 
+  // One that hasn't changed since the choice was made is settled by it.
+  claim every id, was in old @labels {
+    if ids.has(id) and was.changed_at <= seen_at {
+      @labels.get(id) is some(now) and now.is_assigned_to(theme)
+    }
+  }
+
   // A label that has changed since the choice was made loses none of its themes.
   claim every id, was in old @labels {
     if was.changed_at > seen_at {

@@ -58,6 +58,12 @@ pub spec fn Draft.retires(self, theme: Name) -> Bool {
   any _, step in @steps { step.action.retires(theme) }
 }
 
+pub fn Draft.retired_themes(self) -> List<Name> {
+  claim every theme: Name { result.has(theme) == @retires(theme) }
+
+  @steps.values().flat_map(step => step.action.retired_themes())
+}
+
 pub fn Draft.apply(self, edit book: Codebook) {
   claim if succeeds { book.keeps_labels_of(old book) }
 
@@ -207,6 +213,11 @@ pub fn Draft.dependents(self, undone: Int) -> List<Int> {
 
 // A label can only be assigned to a theme that it awaits, so nobody can recode a colleague's work.
 pub fn check_choice(book: Codebook, theme: Name, ids: [LabelId]) {
+  claim succeeds
+    == (book.themes.has(theme) and every id in ids {
+      book.labels.get(id) is some(label) and label.themes.has(theme)
+    })
+
   book.check_theme(theme)
   for id in ids {
     label = book.labels.get(id) else fail Rejection(:not_found, "there's no label {id}")

@@ -46,11 +46,20 @@ pub const database = saved_state.Database<State>.new()
 pub fn State.new() -> State { State {} }
 
 pub fn State.codebook(self) -> Codebook {
+  claim every id: LabelId { result.labels.get(id) == @labels.row(id) }
+  claim every theme: Name { result.themes.has(theme) == (@themes.row(theme) is not none) }
+
   Codebook(Set.of(@themes.all().keys()), @labels.all().to_map())
 }
 
 // The whole scheme, with just these labels. It's quick to make however many others there are.
 fn State.codebook_with(self, ids: [LabelId]) -> Codebook {
+  claim every id: LabelId {
+    result.labels.get(id) == if ids.has(id) { @labels.row(id) } else { none }
+  }
+
+  claim every theme: Name { result.themes.has(theme) == (@themes.row(theme) is not none) }
+
   Codebook(Set.of(@themes.all().keys()), Map.of_pairs(@labels.get_all(ids)))
 }
 
@@ -142,6 +151,20 @@ pub fn State.remove_label(edit self, coder: Name, id: LabelId) {
 
 // Decides labels that are awaiting review in the adopted scheme.
 pub fn State.assign(edit self, theme: Name, ids: [LabelId]) {
+  // **The first decision stands.** Nobody can give a label a theme that it no longer awaits.
+  claim if succeeds {
+    every id: LabelId {
+      match ((old @labels).row(id), @labels.row(id)) {
+        (some(was), some(now)) => if ids.has(id) {
+          was.themes.has(theme) and now.themes.has(theme)
+        } else {
+          now == was
+        }
+        (was, now) => was == now
+      }
+    }
+  }
+
   @check_theme(theme)
   var book = @codebook_with(ids)
   drafts.check_choice(book, theme, ids)
@@ -152,9 +175,25 @@ pub fn State.assign(edit self, theme: Name, ids: [LabelId]) {
 // Saves the labels as a new revision, and returns how many have different themes. Only those are
 // marked as changed, since the mark stops other drafts' decisions on a label from settling it.
 fn State.save_labels(edit self, book: Codebook) -> Size {
+  proved require every id, label in book.labels {
+    @labels.row(id) is some(was) and label.has_place_of(was) and label.changed_at == was.changed_at
+  }
+
+  claim identical(self, State { ..old self, labels: @labels, revision: @revision })
+  claim @revision == old @revision + 1
+  claim every id: LabelId { @has_saved(old self, id, book.labels.get(id)) }
+  claim result == (old self).count_changes(book.labels.entry_list())
+
   @revision += 1
   var changed = 0
   for id, label in book.labels {
+    invariant every each: LabelId {
+      @has_saved(old self, each, if _rest.has(each) { none } else { book.labels.get(each) })
+    }
+
+    invariant changed
+      == (old self).count_changes(book.labels.entry_list()[..book.labels.size - _rest.size()])
+
     was = @labels.get(id) else panic("the codebook's labels are from this State")
     if was == label { continue }
     var saved = label
@@ -169,10 +208,30 @@ fn State.save_labels(edit self, book: Codebook) -> Size {
   changed
 }
 
+spec fn State.count_changes(self, labels: [MapEntry<LabelId, Label>]) -> Int {
+  labels.count(entry => @labels.row(entry.key) is some(was) and not entry.value.has_themes_of(was))
+}
+
+// Whether the row has the wanted themes, and is marked as changed just if they're different. If
+// nothing is wanted, it has to be as it was.
+spec fn State.has_saved(self, before: State, id: LabelId, wanted: Label?) -> Bool {
+  label = wanted else return identical(@labels.row(id), before.labels.row(id))
+  (before.labels.row(id), @labels.row(id)) is (some(was), some(now))
+    and now.has_place_of(was)
+    and now.themes == label.themes
+    and now.changed_at == if now.has_themes_of(was) { was.changed_at } else { @revision }
+}
+
 // ## Drafts
 
 pub fn State.draft(self, coder: Name) -> Draft {
-  Draft { steps: Map.of_pairs(@steps.all().under(coder).map(row => (row.key().1, row.value()))) }
+  claim every number: Int {
+    identical(result.steps.get(number), @steps.row((coder, number)))
+  }
+
+  claim result.steps.keys().strictly_sorted((a, b) => a < b)
+
+  Draft { steps: Map.of(@steps.all().under(coder).to_list(), ((key, step)) => (key.1, step)) }
 }
 
 // Returns the draft, unless a commit has since retired a theme that one of its steps names. That
@@ -195,6 +254,21 @@ fn State.usable_draft(self, coder: Name) -> Draft {
 
 // The codebook as this coder's draft would leave it.
 pub fn State.draft_codebook(self, coder: Name) -> Codebook {
+  claim if succeeds { result.keeps_labels_of(@codebook()) }
+
+  // It's refused if a step names a theme that has been marked as retired since.
+  claim if succeeds {
+    every _, step in @draft(coder).steps {
+      every theme in step.action.themes() {
+        @retirements.row(theme) is not some(retired) or retired.revision <= step.made_at
+      }
+    }
+  }
+
+  claim if succeeds {
+    every theme in @codebook().themes { result.themes.has(theme) or @draft(coder).retires(theme) }
+  }
+
   var book = @codebook()
   @usable_draft(coder).apply(edit book)
   book
@@ -237,8 +311,23 @@ pub fn State.undo(edit self, coder: Name, number: Int, cascades: Bool) -> List<I
 
 // Returns the number of steps that it had.
 pub fn State.discard_draft(edit self, coder: Name) -> Size {
+  claim identical(self, State { ..old self, steps: @steps })
+  claim every key: (Name, Int) {
+    identical(@steps.row(key), if key.0 == coder { none } else { (old @steps).row(key) })
+  }
+
   keys = @steps.all().under(coder).keys()
-  for key in keys { @steps.remove(key) }
+  for done, key in keys {
+    invariant every each: (Name, Int) {
+      identical(
+        @steps.row(each),
+        if keys[..done].has(each) { none } else { (old @steps).row(each) },
+      )
+    }
+
+    @steps.remove(key)
+  }
+
   keys.size
 }
 
@@ -246,24 +335,84 @@ pub data Adoption is Json { changed: Size, awaiting_review: Size, needs_decision
 
 // Adopts exactly what `draft_codebook` shows, and ends the draft.
 pub fn State.commit(edit self, coder: Name) -> Adoption {
+  // **A commit loses no label.** Each has the themes that the draft showed, and so has the scheme.
+  spec shown = (old self).draft_codebook(coder)
+  claim if succeeds {
+    every id: LabelId {
+      shown.labels.has(id) == ((old @labels).row(id) is not none)
+        and @has_saved(old self, id, shown.labels.get(id))
+    }
+  }
+
+  claim if succeeds {
+    every theme: Name { (@themes.row(theme) is not none) == shown.themes.has(theme) }
+  }
+
+  // **It reports what needs a decision,** and nothing that it alone has changed.
+  claim if succeeds {
+    every id: LabelId {
+      result.needs_decision.has(id)
+        == (((old @labels).row(id), @labels.row(id)) is (some(was), some(now))
+          and now.themes.size > 1
+          and any _, step in (old self).draft(coder).steps { step.made_at < was.changed_at })
+    }
+  }
+
+  claim if succeeds {
+    result.changed == (old self).count_changes(shown.labels.entry_list())
+      and result.awaiting_review == shown.labels.count((_, label) => label.themes.size > 1)
+  }
+
   draft = @draft(coder)
   if draft.steps.is_empty() { fail Rejection(:not_found, "there's no draft to commit") }
   book = @draft_codebook(coder)
 
   changed = @save_labels(book)
-  for _, step in draft.steps {
-    for theme in step.action.retired_themes() {
-      if not @themes.has(theme) { continue }  // It was only ever in the draft.
-      @themes.remove(theme)
-      @retirements.put(theme, Retirement { coder, revision: @revision })
-    }
-  }
-
-  for theme in book.themes { @themes.put(theme, Theme {}) }
+  @save_scheme(coder, draft.retired_themes(), book.themes)
   _ = @discard_draft(coder)
   Adoption {
     changed,
     awaiting_review: book.labels.count((_, label) => label.is_awaiting_review()),
     needs_decision: draft.needing_decision(book),
   }
+}
+
+// A theme can be both retired and in the scheme, if the draft brought its name back.
+fn State.save_scheme(edit self, coder: Name, retired: [Name], scheme: Set<Name>) {
+  claim identical(self, State { ..old self, themes: @themes, retirements: @retirements })
+  claim every theme: Name {
+    (@themes.row(theme) is not none)
+      == (scheme.has(theme) or ((old @themes).row(theme) is not none and not retired.has(theme)))
+  }
+
+  claim every theme: Name {
+    @retirements.row(theme)
+      == if (old @themes).row(theme) is not none and retired.has(theme) {
+        some(Retirement { coder, revision: @revision })
+      } else {
+        (old @retirements).row(theme)
+      }
+  }
+
+  for done, theme in retired {
+    invariant every each: Name {
+      (@themes.row(each) is not none)
+        == ((old @themes).row(each) is not none and not retired[..done].has(each))
+    }
+
+    invariant every each: Name {
+      @retirements.row(each)
+        == if (old @themes).row(each) is not none and retired[..done].has(each) {
+          some(Retirement { coder, revision: @revision })
+        } else {
+          (old @retirements).row(each)
+        }
+    }
+
+    if not @themes.has(theme) { continue }  // It was only ever in the draft.
+    @themes.remove(theme)
+    @retirements.put(theme, Retirement { coder, revision: @revision })
+  }
+
+  for theme in scheme { @themes.put(theme, Theme {}) }
 }
