@@ -276,6 +276,13 @@ pub fn State.draft_codebook(self, coder: Name) -> Codebook {
 
 // Returns the step's number.
 pub fn State.add_step(edit self, coder: Name, action: Action) -> Int {
+  claim identical(self, State { ..old self, steps: @steps })
+  claim if succeeds { @steps.differs_only_at(old @steps, (coder, result)) }
+  claim if succeeds {
+    (old @steps).row((coder, result)) is none
+      and @steps.row((coder, result)) == Step { action, made_at: @revision }
+  }
+
   draft = @usable_draft(coder)
   step = Step { action, made_at: @revision }
 
@@ -295,6 +302,12 @@ pub fn State.add_step(edit self, coder: Name, action: Action) -> Int {
 
 // Returns the numbers of the steps that were removed.
 pub fn State.undo(edit self, coder: Name, number: Int, cascades: Bool) -> List<Int> {
+  claim identical(self, State { ..old self, steps: @steps })
+  claim every key: (Name, Int) {
+    identical(@steps.row(key), (old @steps).row(key))
+      or (key.0 == coder and @steps.row(key) is none)
+  }
+
   if not @steps.has((coder, number)) { fail Rejection(:not_found, "there's no step {number}") }
   dependents = @draft(coder).dependents(number)
   if not dependents.is_empty() and not cascades {
@@ -312,9 +325,7 @@ pub fn State.undo(edit self, coder: Name, number: Int, cascades: Bool) -> List<I
 // Returns the number of steps that it had.
 pub fn State.discard_draft(edit self, coder: Name) -> Size {
   claim identical(self, State { ..old self, steps: @steps })
-  claim every key: (Name, Int) {
-    identical(@steps.row(key), if key.0 == coder { none } else { (old @steps).row(key) })
-  }
+  claim @has_ended_draft(old self, coder)
 
   keys = @steps.all().under(coder).keys()
   for done, key in keys {
@@ -329,6 +340,12 @@ pub fn State.discard_draft(edit self, coder: Name) -> Size {
   }
 
   keys.size
+}
+
+spec fn State.has_ended_draft(self, before: State, coder: Name) -> Bool {
+  every key: (Name, Int) {
+    identical(@steps.row(key), if key.0 == coder { none } else { before.steps.row(key) })
+  }
 }
 
 pub data Adoption is Json { changed: Size, awaiting_review: Size, needs_decision: List<LabelId> }
@@ -347,6 +364,9 @@ pub fn State.commit(edit self, coder: Name) -> Adoption {
   claim if succeeds {
     every theme: Name { (@themes.row(theme) is not none) == shown.themes.has(theme) }
   }
+
+  // It ends this coder's draft, and no other.
+  claim if succeeds { @has_ended_draft(old self, coder) }
 
   // **It reports what needs a decision,** and nothing that it alone has changed.
   claim if succeeds {

@@ -9,13 +9,16 @@ pub State is saved_state.Stored {
     // ## Interviews and labels
 
     texts_are_fixed = after.interviews.all_old_rows(before.interviews, _ => false)
-    tx.guard_rule("an interview is never changed or removed", texts_are_fixed)
+    kept_texts_are_fixed =
+      tx.keeps_rule("an interview is never changed or removed", texts_are_fixed)
+    proved require kept_texts_are_fixed
 
     labels_stay = after.labels.all_changes(before.labels, (_, was, now) => {
       (was, now) is not (some(a), some(b)) or a.has_place_of(b)
     })
 
-    tx.guard_rule("a label keeps its coder and its passage", labels_stay)
+    kept_labels_stay = tx.keeps_rule("a label keeps its coder and its passage", labels_stay)
+    proved require kept_labels_stay
 
     passages_exist = after.labels.all_changes(before.labels, (_, was, now) => match (was, now) {
       (none, some(label)) =>
@@ -23,31 +26,34 @@ pub State is saved_state.Stored {
       else => true
     })
 
-    tx.guard_rule("a label is on a passage of an interview", passages_exist)
+    kept_passages_exist = tx.keeps_rule("a label is on a passage of an interview", passages_exist)
+    proved require kept_passages_exist
 
     own_labels = after.labels.all_changes(before.labels, (_, was, now) => match (was, now) {
       (some(label), none) | (none, some(label)) => author == label.coder
       else => true
     })
 
-    tx.guard_rule("only its coder can add or remove a label", own_labels)
+    kept_own_labels = tx.keeps_rule("only its coder can add or remove a label", own_labels)
+    proved require kept_own_labels
 
     // A commit ends a draft, and a decision makes a revision, so neither can lose a label.
     labels_are_kept = after.labels.all_changes(before.labels, (_, _, now) => now is not none)
     same_drafts = after.steps.all_changes(before.steps, (_, _, _) => false)
     same_scheme = after.themes.all_changes(before.themes, (_, _, _) => false)
     same_revision = after.revision == before.revision
-    tx.guard_rule(
-      "a label is only removed by a change that does nothing else",
-      labels_are_kept or (same_drafts and same_scheme and same_revision),
-    )
+    none_lost = labels_are_kept or (same_drafts and same_scheme and same_revision)
+    kept_none_lost =
+      tx.keeps_rule("a label is only removed by a change that does nothing else", none_lost)
+    proved require kept_none_lost
 
     numbers_are_new = after.labels_made >= before.labels_made
       and after.labels.all_changes(before.labels, (id, was, _) => {
         was is not none or before.labels_made < id <= after.labels_made
       })
 
-    tx.guard_rule("a label's number is never reused", numbers_are_new)
+    kept_numbers_are_new = tx.keeps_rule("a label's number is never reused", numbers_are_new)
+    proved require kept_numbers_are_new
 
     // ## The scheme
 
@@ -59,7 +65,9 @@ pub State is saved_state.Stored {
     none_removed = after.themes.all_old_rows(before.themes, _ => false)
     none_stranded =
       none_removed or after.labels.all().all(row => after.has_themes(row.value().themes))
-    tx.guard_rule("a label's themes are in the scheme", themes_exist and none_stranded)
+    in_scheme = themes_exist and none_stranded
+    kept_in_scheme = tx.keeps_rule("a label's themes are in the scheme", in_scheme)
+    proved require kept_in_scheme
 
     // ## What a draft relies on, to tell what has happened since it began
 
@@ -70,25 +78,32 @@ pub State is saved_state.Stored {
         (_, none) => true
       })
 
-    tx.guard_rule("a label is marked as changed just when its themes change", changes_are_marked)
+    kept_changes_are_marked =
+      tx.keeps_rule("a label is marked as changed just when its themes change", changes_are_marked)
+    proved require kept_changes_are_marked
 
     retirements_are_marked = after.themes.all_changes(before.themes, (theme, _, now) => {
       now is not none
         or (after.retirements.get(theme) is some(retired) and retired.revision > before.revision)
     })
 
-    tx.guard_rule("a theme that leaves the scheme is marked as retired", retirements_are_marked)
+    kept_retirements_are_marked =
+      tx.keeps_rule("a theme that leaves the scheme is marked as retired", retirements_are_marked)
+    proved require kept_retirements_are_marked
 
     steps_are_dated = after.steps.all_changes(before.steps, (_, was, now) => {
       now is not some(step) or (was is none and step.made_at == before.revision)
     })
 
-    tx.guard_rule("a step keeps the revision that it was made at", steps_are_dated)
+    kept_steps_are_dated =
+      tx.keeps_rule("a step keeps the revision that it was made at", steps_are_dated)
+    proved require kept_steps_are_dated
 
     // ## Drafts are private
 
     own_draft = after.steps.all_changes(before.steps, (key, _, _) => author == key.0)
-    tx.guard_rule("only its coder can change a draft", own_draft)
+    kept_own_draft = tx.keeps_rule("only its coder can change a draft", own_draft)
+    proved require kept_own_draft
 
     adds_no_step = after.steps.all_changes(before.steps, (_, _, now) => now is none)
     shares_nothing = same_scheme
@@ -97,6 +112,9 @@ pub State is saved_state.Stored {
       and after.labels.all_changes(before.labels, (_, _, _) => false)
       and after.retirements.all_changes(before.retirements, (_, _, _) => false)
       and after.interviews.all_changes(before.interviews, (_, _, _) => false)
-    tx.guard_rule("adding a step changes nothing that others see", adds_no_step or shares_nothing)
+    steps_are_private = adds_no_step or shares_nothing
+    kept_steps_are_private =
+      tx.keeps_rule("adding a step changes nothing that others see", steps_are_private)
+    proved require kept_steps_are_private
   }
 }
