@@ -2,6 +2,7 @@
 import json
 import ./agreement { Coders }
 import ./codebook { Codebook }
+import ./corpus { Corpus }
 import ./labels { Label, LabelId }
 import ./names { Name }
 import ./pages { Paging, add_page }
@@ -26,69 +27,86 @@ pub fn Session.keep(edit self, take answer: Answer) -> Text {
   reply
 }
 
+// Only this function is given the State, which keeps other coders' drafts out of the rest's reach.
 pub fn run(state: State, session: Session, request: Read) -> Answer {
+  // A query's hits and the themes' figures come from the scheme that was asked for.
+  claim if succeeds and request is :view(scheme, view) {
+    book = if scheme is :draft { state.draft_codebook(session.coder) } else { state.codebook() }
+    match view {
+      :query(query) => result.hits == query.run(book)
+      :themes => result.reply == reports.themes(book)
+      else => true
+    }
+  }
+
+  texts = state.interviews
   reply = match request {
-    :interviews => list_interviews(state)
+    :interviews => list_interviews(texts)
     :passage(interview, span, context) =>
-      add_quotation(json.object(), state, interview, span, context).finish()
-    :find(interview, phrase, paging) => find(state, interview, phrase, paging)
-    :quotes(paging) => list_hits(state, session, paging)
+      add_quotation(json.object(), texts, interview, span, context).finish()
+    :find(interview, phrase, paging) => find(texts, interview, phrase, paging)
+    :quotes(paging) => list_hits(texts, session, paging)
     :steps => state.draft(session.coder).describe()
     :compare(coders) => reports.compare(
-      summarize(state, state.codebook(), coders),
-      summarize(state, state.draft_codebook(session.coder), coders),
+      summarize(texts, state.codebook(), coders),
+      summarize(texts, state.draft_codebook(session.coder), coders),
     )
-    :view(:adopted, view) => return run_view(state, state.codebook(), view)
-    :view(:draft, view) => return run_view(state, state.draft_codebook(session.coder), view)
+    :view(:adopted, view) => return run_view(texts, state.codebook(), view)
+    :view(:draft, view) => return run_view(texts, state.draft_codebook(session.coder), view)
   }
 
   Answer { reply }
 }
 
-fn run_view(state: State, book: Codebook, view: View) -> Answer {
+fn run_view(texts: Corpus, book: Codebook, view: View) -> Answer {
   reply = match view {
     :labels(only_awaiting, interview, paging) => {
-      if interview is some(name) { _ = state.interview(name) }
-      list_labels(state, book, paging, label => {
+      if interview is some(name) { _ = corpus.interview(texts, name) }
+      list_labels(texts, book, paging, label => {
         (interview is none or interview == label.interview)
           and (label.is_awaiting_review() or not only_awaiting)
       })
     }
-    :query(query) => return run_query(state, book, query)
+    :query(query) => return run_query(texts, book, query)
     :themes => reports.themes(book)
     :agreement(coders) =>
-      reports.agreement_of(agreement.measure(book, coders, state.interview_lengths()))
+      reports.agreement_of(agreement.measure(book, coders, corpus.lengths(texts)))
   }
 
   Answer { reply }
 }
 
-fn summarize(state: State, book: Codebook, coders: Coders?) -> reports.Summary {
+fn summarize(texts: Corpus, book: Codebook, coders: Coders?) -> reports.Summary {
   pair = coders else return reports.summarize(book, none)
-  reports.summarize(book, agreement.measure(book, pair, state.interview_lengths()))
+  reports.summarize(book, agreement.measure(book, pair, corpus.lengths(texts)))
 }
 
-fn list_interviews(state: State) -> Text {
-  items = state.interviews.all().map(row => {
+fn list_interviews(texts: Corpus) -> Text {
+  items = texts.all().map(row => {
     json.object().put("interview", row.key()).put("characters", row.value().length()).finish()
   })
 
   json.object().raw_list("items", items).finish()
 }
 
-fn find(state: State, interview: Name, phrase: Str, paging: Paging) -> Text {
-  matches = state.interview(interview).find(phrase, paging.from, paging.limit + 1)
+fn find(texts: Corpus, interview: Name, phrase: Str, paging: Paging) -> Text {
+  matches = corpus.interview(texts, interview).find(phrase, paging.from, paging.limit + 1)
   add_page(
     json.object(),
     matches,
     paging,
     index => matches[index].start,
-    span => add_quotation(json.object(), state, interview, span, paging.context).finish(),
+    span => add_quotation(json.object(), texts, interview, span, paging.context).finish(),
   ).finish()
 }
 
 // A page starts at a label's number, so labels that come or go meanwhile don't shift the rest.
-fn list_labels(state: State, book: Codebook, paging: Paging, is_wanted: fn(Label) -> Bool) -> Text {
+fn list_labels(
+  texts: Corpus,
+  book: Codebook,
+  paging: Paging,
+  is_wanted: fn(Label) -> Bool,
+) -> Text {
   rest = book.labels.filter_map((id, label) => if id >= paging.from and is_wanted(label) {
     (id, label)
   } else {
@@ -100,11 +118,11 @@ fn list_labels(state: State, book: Codebook, paging: Paging, is_wanted: fn(Label
     rest,
     paging,
     index => rest[index].0,
-    ((id, label)) => describe_label(state, id, label, paging.context),
+    ((id, label)) => describe_label(texts, id, label, paging.context),
   ).finish()
 }
 
-fn describe_label(state: State, id: LabelId, label: Label, context: Position) -> Text {
+fn describe_label(texts: Corpus, id: LabelId, label: Label, context: Position) -> Text {
   about = json.object().put("label", id).put("coder", label.coder)
   item = if label.is_awaiting_review() {
     about.put("awaiting_review", label.themes)
@@ -112,11 +130,11 @@ fn describe_label(state: State, id: LabelId, label: Label, context: Position) ->
     about.put("theme", label.themes[0])
   }
 
-  add_quotation(item, state, label.interview, label.span, context).finish()
+  add_quotation(item, texts, label.interview, label.span, context).finish()
 }
 
-fn run_query(state: State, book: Codebook, query: Query) -> Answer {
-  for name in query.interviews() { _ = state.interview(name) }
+fn run_query(texts: Corpus, book: Codebook, query: Query) -> Answer {
+  for name in query.interviews() { _ = corpus.interview(texts, name) }
   hits = query.run(book)
   reply = json.object()
     .put("passages", hits.size)
@@ -126,26 +144,26 @@ fn run_query(state: State, book: Codebook, query: Query) -> Answer {
   Answer { reply: reply.finish(), hits }
 }
 
-fn list_hits(state: State, session: Session, paging: Paging) -> Text {
+fn list_hits(texts: Corpus, session: Session, paging: Paging) -> Text {
   hits = session.hits else fail Rejection(:not_found, "run a query first")
   add_page(
     json.object(),
     hits[min(paging.from, hits.size)..],
     paging,
     index => paging.from + index,
-    hit => add_quotation(json.object(), state, hit.interview, hit.span, paging.context).finish(),
+    hit => add_quotation(json.object(), texts, hit.interview, hit.span, paging.context).finish(),
   ).finish()
 }
 
 fn add_quotation(
   take item: json.Writer,
-  state: State,
+  texts: Corpus,
   interview: Name,
   span: Span,
   context: Position,
 ) -> json.Writer {
-  state.check_passage(interview, span)
-  quotation = state.interview(interview).quote(span, context)
+  corpus.check_passage(texts, interview, span)
+  quotation = corpus.interview(texts, interview).quote(span, context)
   item
     .put("interview", interview)
     .put("start", span.start)

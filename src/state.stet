@@ -1,10 +1,11 @@
 // The stored data, and the changes that commands make to it.
-part state_rules
+part state_rules, privacy_proofs
 
 import json { Json }
 import server/saved_state
 import server/store
 import ./codebook { Codebook }
+import ./corpus
 import ./drafts { Action, Draft, Step, max_themes }
 import ./interviews { Interview }
 import ./labels { Label, LabelId, Revision }
@@ -65,19 +66,6 @@ fn State.codebook_with(self, ids: [LabelId]) -> Codebook {
 
 // ## Interviews
 
-pub fn State.interview(self, name: Name) -> Frozen<Interview> {
-  @interviews.get(name) else fail Rejection(:not_found, "there's no interview {name}")
-}
-
-pub fn State.interview_lengths(self) -> Map<Name, Int> {
-  Map.of_pairs(@interviews.all().map(row => (row.key(), Int(row.value().length()))))
-}
-
-pub fn State.check_passage(self, interview: Name, span: Span) {
-  length = @interview(interview).length()
-  if span.end > length { fail Rejection(:bad_request, "{interview} ends at {length}") }
-}
-
 pub fn State.add_interview(edit self, name: Name, take interview: Interview) {
   if @interviews.has(name) {
     fail Rejection(:exists, "there's already an interview {name}")
@@ -124,12 +112,9 @@ pub fn State.add_label(
   span: Span,
   theme: Name,
 ) -> LabelId {
-  @check_passage(interview, span)
+  corpus.check_passage(@interviews, interview, span)
   @check_theme(theme)
-  for row in @labels.all_with_key(it => it.passage, (interview, span.start, span.end)) {
-    if row.value().coder == coder and row.value().is_assigned_to(theme) { return row.key() }
-  }
-
+  if find_label(@labels, coder, interview, span, theme) is some(id) { return id }
   if @labels.size() >= max_labels {
     fail Rejection(:too_large, "a study can have {max_labels} labels")
   }
@@ -138,6 +123,20 @@ pub fn State.add_label(
   @revision += 1
   @labels.insert(@labels_made, Label(coder, interview, span, theme, @revision))
   @labels_made
+}
+
+fn find_label(
+  labels: store.Table<LabelId, Label, store.InMemory, LabelIndexes>,
+  coder: Name,
+  interview: Name,
+  span: Span,
+  theme: Name,
+) -> LabelId? {
+  for row in labels.all_with_key(it => it.passage, (interview, span.start, span.end)) {
+    if row.value().coder == coder and row.value().is_assigned_to(theme) { return row.key() }
+  }
+
+  none
 }
 
 pub fn State.remove_label(edit self, coder: Name, id: LabelId) {
@@ -238,9 +237,20 @@ pub fn State.draft(self, coder: Name) -> Draft {
 // step no longer means what its coder meant, even if the name has come back.
 fn State.usable_draft(self, coder: Name) -> Draft {
   draft = @draft(coder)
+  check_retirements(draft, @retirements)
+  draft
+}
+
+fn check_retirements(draft: Draft, retirements: store.Table<Name, Retirement>) {
+  claim succeeds == every _, step in draft.steps {
+    every theme in step.action.themes() {
+      retirements.row(theme) is not some(retired) or retired.revision <= step.made_at
+    }
+  }
+
   for number, step in draft.steps {
     for theme in step.action.themes() {
-      if @retirements.get(theme) is some(retirement) and retirement.revision > step.made_at {
+      if retirements.get(theme) is some(retirement) and retirement.revision > step.made_at {
         fail Rejection(
           :conflict,
           "step {number} names {theme}, which {retirement.coder} has since merged or split",
@@ -248,8 +258,6 @@ fn State.usable_draft(self, coder: Name) -> Draft {
       }
     }
   }
-
-  draft
 }
 
 // The codebook as this coder's draft would leave it.
@@ -302,49 +310,35 @@ pub fn State.add_step(edit self, coder: Name, action: Action) -> Int {
 
 // Returns the numbers of the steps that were removed.
 pub fn State.undo(edit self, coder: Name, number: Int, cascades: Bool) -> List<Int> {
-  claim identical(self, State { ..old self, steps: @steps })
-  claim every key: (Name, Int) {
-    identical(@steps.row(key), (old @steps).row(key))
-      or (key.0 == coder and @steps.row(key) is none)
-  }
-
-  if not @steps.has((coder, number)) { fail Rejection(:not_found, "there's no step {number}") }
-  dependents = @draft(coder).dependents(number)
-  if not dependents.is_empty() and not cascades {
-    fail Rejection(
-      :conflict,
-      "steps {dependents} build on step {number}; to undo them too, add cascade",
-    )
-  }
-
-  undone = [number] + dependents
-  for each in undone { @steps.remove((coder, each)) }
+  undone = @draft(coder).steps_to_undo(number, cascades)
+  @remove_steps(coder, undone)
   undone
 }
 
 // Returns the number of steps that it had.
 pub fn State.discard_draft(edit self, coder: Name) -> Size {
-  claim identical(self, State { ..old self, steps: @steps })
-  claim @has_ended_draft(old self, coder)
-
-  keys = @steps.all().under(coder).keys()
-  for done, key in keys {
-    invariant every each: (Name, Int) {
-      identical(
-        @steps.row(each),
-        if keys[..done].has(each) { none } else { (old @steps).row(each) },
-      )
-    }
-
-    @steps.remove(key)
-  }
-
-  keys.size
+  numbers = @draft(coder).steps.keys()
+  @remove_steps(coder, numbers)
+  numbers.size
 }
 
-spec fn State.has_ended_draft(self, before: State, coder: Name) -> Bool {
+fn State.remove_steps(edit self, coder: Name, numbers: [Int]) {
+  claim identical(self, State { ..old self, steps: @steps })
+  claim @has_removed_steps(old self, coder, numbers)
+
+  for done, number in numbers {
+    invariant @has_removed_steps(old self, coder, numbers[..done])
+
+    @steps.remove((coder, number))
+  }
+}
+
+spec fn State.has_removed_steps(self, before: State, coder: Name, numbers: [Int]) -> Bool {
   every key: (Name, Int) {
-    identical(@steps.row(key), if key.0 == coder { none } else { before.steps.row(key) })
+    identical(
+      @steps.row(key),
+      if key.0 == coder and numbers.has(key.1) { none } else { before.steps.row(key) },
+    )
   }
 }
 
@@ -366,7 +360,11 @@ pub fn State.commit(edit self, coder: Name) -> Adoption {
   }
 
   // It ends this coder's draft, and no other.
-  claim if succeeds { @has_ended_draft(old self, coder) }
+  claim if succeeds {
+    every key: (Name, Int) {
+      identical(@steps.row(key), if key.0 == coder { none } else { (old @steps).row(key) })
+    }
+  }
 
   // **It reports what needs a decision,** and nothing that it alone has changed.
   claim if succeeds {

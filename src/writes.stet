@@ -1,6 +1,7 @@
 // The commands that write. Each one is a single change to the store, which is discarded if the
 // command is refused, so a command doesn't have to undo its earlier edits.
 import json
+import ./corpus
 import ./interviews { Interview }
 import ./names { Name }
 import ./protocol { Write }
@@ -17,14 +18,14 @@ pub fn run(edit state: State, coder: Name, write: Write) -> Text {
       state.add_interview(name, Interview(text))
       json.object()
         .put("interview", name)
-        .put("characters", state.interview(name).length())
+        .put("characters", corpus.interview(state.interviews, name).length())
         .finish()
     }
     :label(interview, span, theme) => {
       id = state.add_label(coder, interview, span, theme)
 
       // The words are sent back, so that the coder can see if her positions were off.
-      quotation = state.interview(interview).quote(span, 0)
+      quotation = corpus.interview(state.interviews, interview).quote(span, 0)
       json.object().put("label", id).put("text", quotation.text).finish()
     }
     :unlabel(id) => {
