@@ -65,6 +65,10 @@ pub fn Draft.retired_themes(self) -> List<Name> {
 }
 
 pub fn Draft.apply(self, edit book: Codebook) {
+  // It applies each step once, in order.
+  claim before Step.apply(step, _) { @steps.values().get(Step.apply.calls.size) == step }
+  claim if succeeds { Step.apply.calls.size == @steps.size }
+
   claim if succeeds { book.keeps_labels_of(old book) }
 
   // A theme only leaves the scheme if a step retires it.
