@@ -185,6 +185,66 @@ test "whatever fails, a commit happens whole or not at all, and a confirmed one 
   })
 }
 
+fn everything_on(connection: Str) -> List<Text> {
+  ["interviews", "themes", "labels", "draft"].map(request => send(connection, request))
+}
+
+test "whatever fails, any other write that's confirmed is kept, and one that's refused isn't" {
+  with_server(() => {
+    prepare_split()
+    before = everything_on("sara")
+    request = each(
+      "interview two text",
+      "label one 11 17 trust",
+      "unlabel 1",
+      "draft assign kin 1",
+      "discard",
+    )
+    reply = simulate(() => send("sara", request))
+
+    connect("after", "sara")
+    if reply.is_empty() or is_error(reply, "unconfirmed") { return }
+    expect (everything_on("after") == before) == is_error(reply, "not_saved")
+  })
+}
+
+test "after a restart, a commit still knows what happened since its draft began" {
+  with_server(() => {
+    prepare_split()
+    for request in [
+      "label one 11 17 trust",
+      "label one 0 1 trust",
+      "unlabel 3",
+      "draft merge trust into faith",
+    ] {
+      expect not send("omid", request).starts_with(`{"error"`)
+    }
+
+    power_loss()
+    start([])
+    connect("laptop", "sara")
+    expect send("laptop", "commit") == `{"changed":2,"awaiting_review":2,"needs_decision":[2]}`
+
+    power_loss()
+    start([])
+    connect("office", "omid")
+    expect send("office", "theme trust") == `{"theme":"trust"}`
+    expect is_error(send("office", "commit"), "conflict")
+    expect send("office", "label one 0 1 trust") == `{"label":4,"text":"I"}`
+  })
+}
+
+test "a connection acts as the coder who signed in on it" {
+  with_server(() => {
+    prepare_split()
+    expect is_error(send("omid", "unlabel 1"), "not_yours")
+    expect is_error(send("omid", "commit"), "not_found")
+    expect send("omid", "discard") == `{"discarded":0}`
+    expect send("omid", "draft themes") == send("omid", "themes")
+    expect send("sara", "discard") == `{"discarded":1}`
+  })
+}
+
 test "a line over the limit is refused, and none of it is run" {
   with_server(() => {
     expect is_error(send("sara", "theme a{" ".repeat(8 << 20)}"), "too_large")

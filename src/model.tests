@@ -225,6 +225,30 @@ test "each theme's figures are the model's" {
   })
 }
 
+test "a comparison has just the themes whose figures the draft changes" {
+  simulate(() => {
+    var team = Team()
+    _ = work_at_random(edit team)
+    _ = team.plain.drafted("sara") catch _ { return }
+    (adopted, drafted) =
+      (rows_of(edit team.study, "themes"), rows_of(edit team.study, "draft themes"))
+    expected = json.object()
+      .raw(
+        "adopted",
+        json.object().raw_list("themes", adopted.filter(row => not drafted.has(row))).finish(),
+      )
+      .raw(
+        "draft",
+        json.object().raw_list("themes", drafted.filter(row => not adopted.has(row))).finish(),
+      )
+    expect team.study.send("sara", "compare") == expected.finish()
+  })
+}
+
+fn rows_of(edit study: Study, request: Str) -> List<Text> {
+  json.parse(study.send("sara", request)).at("items").list(f: row => "{row.json()}")
+}
+
 // Whether the coder gave the character this theme, or none if a review could still go either way.
 fn verdict(scheme: Scheme, interview: Str, at: Int, theme: Text, coder: Str) -> Bool? {
   marks = scheme.marks.values().filter(mark => {

@@ -74,6 +74,13 @@ test "pages stay as they were when the query ran, and belong to one session" {
   expect study.send("sara", "quotes from 9") == `{"items":[],"next":null}`
 }
 
+test "a refused query, or any other read, leaves the last query's pages in place" {
+  var study = new_study()
+  study.ok("sara", "query trust in one")
+  _ = study.send("sara", each("query turst", "query trust or", "themes"))
+  expect study.column("sara", "quotes", "start") == "0 20 30"
+}
+
 test "a misspelled query is refused, and doesn't just find nothing" {
   var study = new_study()
   for query in ["turst", "trust by nobody", "trust in three"] {

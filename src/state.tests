@@ -44,6 +44,10 @@ test "an interview can't be changed" {
 test "a label can change its theme, but not its coder or its passage" {
   expect is_allowed(state => state.put_label(1, "sara", span, "faith"))
   expect breaks("keeps its coder", state => state.put_label(1, "omid", span, "faith"))
+  expect breaks(
+    "keeps its coder",
+    state => state.labels.put(1, Label("sara", "two", span, "trust", 1)),
+  )
   shorter = Span { start: 0, end: 1 }
   expect breaks("keeps its coder", state => state.put_label(1, "sara", shorter, "faith"))
 }

@@ -42,4 +42,12 @@ test "a scheme has at most 1,000 themes" {
   var study = study_after([])
   for number in 0..1_000 { study.ok("sara", "theme t{number}") }
   expect study.refusal("sara", "theme another") == "too_large"
+  expect study.refusal("sara", "draft split t0 into a b") == "too_large"
+  study.ok("sara", "draft split t0 into a t1")
+}
+
+test "a study has at most 2,000 interviews" {
+  var study = study_after([])
+  for number in 0..2_000 { study.ok("sara", "interview i{number} a") }
+  expect study.refusal("sara", "interview another a") == "too_large"
 }
