@@ -83,7 +83,13 @@ test "a refused query, or any other read, leaves the last query's pages in place
 
 test "a misspelled query is refused, and doesn't just find nothing" {
   var study = new_study()
-  for query in ["turst", "trust by nobody", "trust in three"] {
+  for query in [
+    "turst",
+    "trust by nobody",
+    "trust in three",
+    "trust or (trust in three)",
+    "trust or turst",
+  ] {
     expect study.refusal("sara", "query {query}") == "not_found"
   }
 

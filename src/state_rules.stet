@@ -13,32 +13,40 @@ pub State is saved_state.Stored {
       tx.keeps_rule("an interview is never changed or removed", texts_are_fixed)
     proved require kept_texts_are_fixed
 
-    labels_stay = after.labels.all_changes(before.labels, (_, was, now) => {
+    // A commit may edit every label, so one pass settles the next five rules for it.
+    all_in_place = after.labels.all_changes(before.labels, (_, was, now) => {
+      (was, now) is (some(a), some(b)) and a.has_place_of(b)
+    })
+
+    labels_stay = all_in_place or after.labels.all_changes(before.labels, (_, was, now) => {
       (was, now) is not (some(a), some(b)) or a.has_place_of(b)
     })
 
     kept_labels_stay = tx.keeps_rule("a label keeps its coder and its passage", labels_stay)
     proved require kept_labels_stay
 
-    passages_exist = after.labels.all_changes(before.labels, (_, was, now) => match (was, now) {
-      (none, some(label)) =>
-        after.interviews.get(label.interview) is some(text) and label.span.end <= text.length()
-      else => true
-    })
+    passages_exist = all_in_place
+      or after.labels.all_changes(before.labels, (_, was, now) => match (was, now) {
+        (none, some(label)) =>
+          after.interviews.get(label.interview) is some(text) and label.span.end <= text.length()
+        else => true
+      })
 
     kept_passages_exist = tx.keeps_rule("a label is on a passage of an interview", passages_exist)
     proved require kept_passages_exist
 
-    own_labels = after.labels.all_changes(before.labels, (_, was, now) => match (was, now) {
-      (some(label), none) | (none, some(label)) => author == label.coder
-      else => true
-    })
+    own_labels = all_in_place
+      or after.labels.all_changes(before.labels, (_, was, now) => match (was, now) {
+        (some(label), none) | (none, some(label)) => author == label.coder
+        else => true
+      })
 
     kept_own_labels = tx.keeps_rule("only its coder can add or remove a label", own_labels)
     proved require kept_own_labels
 
     // A commit ends a draft, and a decision makes a revision, so neither can lose a label.
-    labels_are_kept = after.labels.all_changes(before.labels, (_, _, now) => now is not none)
+    labels_are_kept =
+      all_in_place or after.labels.all_changes(before.labels, (_, _, now) => now is not none)
     same_drafts = after.steps.all_changes(before.steps, (_, _, _) => false)
     same_scheme = after.themes.all_changes(before.themes, (_, _, _) => false)
     same_revision = after.revision == before.revision
@@ -48,9 +56,9 @@ pub State is saved_state.Stored {
     proved require kept_none_lost
 
     numbers_are_new = after.labels_made >= before.labels_made
-      and after.labels.all_changes(before.labels, (id, was, _) => {
+      and (all_in_place or after.labels.all_changes(before.labels, (id, was, _) => {
         was is not none or before.labels_made < id <= after.labels_made
-      })
+      }))
 
     kept_numbers_are_new = tx.keeps_rule("a label's number is never reused", numbers_are_new)
     proved require kept_numbers_are_new
