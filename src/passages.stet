@@ -58,8 +58,9 @@ pub fn Passages.characters(self) -> Int {
   for span in @spans {
     invariant total == covered_before(@spans, counted_to)
 
-    // The gap before the passage adds nothing, and the passage adds its length.
+    // The gap before the passage adds nothing.
     proof count_run(@spans, counted_to, span.start, false)
+    // The passage adds its length.
     proof count_run(@spans, span.start, span.end, true)
     total += span.end - span.start
     spec counted_to = span.end
@@ -103,7 +104,6 @@ proof fn count_starts(spans: [Span], count: Int, end: Int) {
 
   if end == 0 { return }
   is_start = count > 0 and spans[count - 1].start == end - 1
-  prove is_start == (covers(spans, end - 1) and not covers(spans, end - 2))
   count_starts(spans, if is_start { count - 1 } else { count }, end - 1)
 }
 
@@ -116,7 +116,6 @@ pub proof fn spans_are_runs(passages: Passages, span: Span) {
 
   if passages.spans.first_where(run => run.start <= span.start < run.end) is some(run) {
     prove not covers(passages.spans, run.start - 1), not covers(passages.spans, run.end)
-    prove covers(passages.spans, run.end - 1)
   }
 }
 

@@ -56,7 +56,6 @@ pub fn reads_ignore_other_drafts(
   proved require one.looks_like(other, session.coder)
   claim result
 
-  proof maps_go_by_entries()
   (own, same) = (one.draft(session.coder), other.draft(session.coder))
   proof drafts_are_identical(own, same)
   first = outcome(() => reads.run(one, session, request))

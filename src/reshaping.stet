@@ -143,7 +143,4 @@ proof fn gives_by_a_label(book: Codebook, theme: Name, character: Character) {
 proof fn has_only(label: Label, theme: Name) {
   claim (label.themes == [theme])
     == every other: Name { label.themes.has(other) == (other == theme) }
-
-  prove label.themes.has(label.themes[0])
-  prove if label.themes.size > 1 { label.themes.has(label.themes[1]) }
 }

@@ -326,11 +326,7 @@ fn State.remove_steps(edit self, coder: Name, numbers: [Int]) {
   claim identical(self, State { ..old self, steps: @steps })
   claim @has_removed_steps(old self, coder, numbers)
 
-  for done, number in numbers {
-    invariant @has_removed_steps(old self, coder, numbers[..done])
-
-    @steps.remove((coder, number))
-  }
+  for number in numbers { @steps.remove((coder, number)) }
 }
 
 spec fn State.has_removed_steps(self, before: State, coder: Name, numbers: [Int]) -> Bool {
@@ -416,15 +412,6 @@ fn State.save_scheme(edit self, coder: Name, retired: [Name], scheme: Set<Name>)
     invariant every each: Name {
       (@themes.row(each) is not none)
         == ((old @themes).row(each) is not none and not retired[..done].has(each))
-    }
-
-    invariant every each: Name {
-      @retirements.row(each)
-        == if (old @themes).row(each) is not none and retired[..done].has(each) {
-          some(Retirement { coder, revision: @revision })
-        } else {
-          (old @retirements).row(each)
-        }
     }
 
     if not @themes.has(theme) { continue }  // It was only ever in the draft.
