@@ -13,6 +13,9 @@ SPEC.md is a brief, so these were decided without the owner.
 - **Which concurrent labeling needs a decision?** A label that was made or changed since the draft
   began, and is awaiting review after the commit. A new label on a merged theme just follows the
   merge.
+- **May a draft settle a disagreement?** Yes. If a colleague decides a label after my draft did, it
+  awaits both themes, and a second `draft assign` then settles it without a report. The server can't
+  tell that from a request that's repeated because its reply was lost.
 - **Can an interview be withdrawn?** Not yet. The brief has no removal, but a participant may ask.
 - **How is agreement measured?** By character, as Cohen's kappa and as plain overlap, in the
   interviews where both coders have at least one label.
@@ -26,7 +29,8 @@ SPEC.md is a brief, so these were decided without the owner.
 5. Nobody else sees my draft, or any effect of it, until I commit it.
 6. A commit never silently overrules what someone else labeled meanwhile. It reports what needs a
    decision.
-7. What the server confirmed is still there after a crash, and a commit happens whole or not at all.
+7. Only its coder can remove a label or change a draft.
+8. What the server confirmed is still there after a crash, and a commit happens whole or not at all.
 
 ## Other rules
 - An interview is kept byte for byte, and can't be changed or removed.
@@ -46,7 +50,10 @@ SPEC.md is a brief, so these were decided without the owner.
 - No part of a split can keep the old name. A label for a name that a commit has retired is refused,
   until someone brings that name back.
 - If someone changes a label after my draft decided it, the label keeps its themes and gains mine. So
-  unless we chose the same, it awaits review.
+  unless we chose the same, it awaits review, even if that makes more than ten choices.
+- A label has changed if its themes have. The order of its choices doesn't count.
+- A draft began when the earliest of its remaining steps was made, so undoing that step makes it begin
+  later.
 - If another commit retires a theme that my draft names, the draft can't be viewed, added to or
   committed until I undo that step.
 - Undoing a merge or a split also undoes the later steps that share a theme with it, and those that

@@ -106,26 +106,51 @@ most 10 themes to choose among. A name has up to 100 bytes, a phrase 1,000 bytes
 and a request 1,000 words and 8 MiB. A connection is closed after two idle hours.
 
 ## What's proved, and what's tested
+The proofs take the store's word for its tables. They stop short of parsing a request and writing
+its JSON, and say nothing of a request that panics or of how long one takes.
+
 **Proved:**
-- A quotation, alone or with its context, is one unbroken stretch of the original's bytes, which
-  starts and ends at the interview's saved character boundaries. Finding those boundaries, and
-  writing the reply, are only tested.
-- In an interview, a theme's passages cover exactly the characters of the labels that are assigned
-  to it, and their count has each character once. Adding up the interviews is only tested.
-- `or`, `and`, `minus` and each relation give exactly the characters or passages described above.
-  Parsing a query, and putting its parts together, are only tested.
-- Applying a split leaves each of the theme's labels awaiting review among all of the parts. Applying
-  a merge, a split or a draft's decision never loses or moves a label, or leaves it without a theme of
-  the scheme. Loading the labels, going through a draft's steps and saving the result are only
-  tested.
-- A draft's decision takes no theme from a label that is marked as changed since, and the labels
-  picked for `needs_decision` are exactly those that await review and are marked as changed since the
-  draft began. The marking, and the rest of a commit, are only tested.
+- **Quotations.** A quotation, alone or with its context, is one unbroken stretch of the original's
+  bytes, which starts and ends at the interview's saved character boundaries. Finding those
+  boundaries is only tested.
+- **Counts.** The four figures that `themes` works out for each theme are exact over all of the
+  interviews, and count each character once however many labels overlap on it.
+- **Queries.** A whole query finds exactly the passages described above, each once and in order, in
+  the scheme that was asked for. Its totals and its pages are only tested.
+- **Merges.** A merged theme has exactly the characters of its sources and its own, for each coder.
+  That includes any label that awaited a choice among just those themes. No other theme's characters
+  change.
+- **Splits.** A split leaves each of the theme's labels awaiting review among all of the parts, and
+  changes no other theme's characters.
+- **Drafts.** Applying a draft runs each step once, in order, and never loses or moves a label. A
+  label that changed after the draft's last step keeps each theme that the draft doesn't merge or
+  split. A draft can't be viewed or committed if a step names a theme that has been marked as retired
+  since. That a draft's view is the result of applying it is only tested.
+- **Commits.** A commit saves exactly the labels and the scheme of the draft's view, and ends that
+  draft and no other. `changed` and `awaiting_review` are exact. `needs_decision` has exactly the
+  labels that now await review and were marked as changed after the draft's earliest step, and the
+  rules below say when a label is marked.
+- **Decisions.** `assign` only accepts a theme that each of its labels has or awaits, and changes no
+  other label.
+- **Privacy.** Adding a step, `undo` and `discard` change nothing but the coder's own draft. Whatever
+  the other coders' drafts hold, each request gets the same reply or refusal, and saves the same
+  rows. That a connection acts as the coder who signed in on it is only tested.
 
-**Checked on every write,** which isn't saved otherwise: an interview never changes, a label keeps
-its coder and passage, and its themes are in the scheme.
+**Proved for every command, and checked again on every write,** which isn't saved otherwise:
+- An interview never changes.
+- A label is on a passage of an interview, keeps its coder and its passage, and has themes that are
+  in the scheme. Its number is never reused.
+- Only its coder can add or remove a label. A change that removes one touches no draft and no theme,
+  and marks no label, so a commit or a decision can't lose one.
+- A label is marked as changed just when it's made or its themes change. A theme that leaves the
+  scheme is marked as retired, and a step keeps the revision that it was made at.
+- Only its coder can change a draft, and adding a step changes nothing that others see.
 
-**Only tested:** everything else, including sign-in, the privacy of drafts, agreement, paging, `find`,
-`undo`, conflicts between drafts, and that a commit is whole and survives a crash. Queries and counts
-are compared with a plain model, and test/largest.py runs the built server with the most text and
-labels that it allows.
+**Only tested:** everything else, including that a valid request is accepted, sign-in, agreement,
+`compare`, paging, `find`, which steps `undo` removes, the limits, races, and that a write is whole
+and survives a crash.
+- Three coders work at random on three interviews, and the replies to their writes, their labels,
+  queries, counts and agreement are compared with a plain model (src/plain.tests, src/model.tests).
+- Two studies that differ only in one coder's draft have to give the others the same replies
+  (src/privacy.tests).
+- test/largest.py runs the built server with the most text and labels that it allows.

@@ -60,6 +60,7 @@ pub fn Passages.characters(self) -> Int {
 
     // The gap before the passage adds nothing.
     proof count_run(@spans, counted_to, span.start, false)
+
     // The passage adds its length.
     proof count_run(@spans, span.start, span.end, true)
     total += span.end - span.start

@@ -264,6 +264,17 @@ fn check_retirements(draft: Draft, retirements: store.Table<Name, Retirement>) {
 pub fn State.draft_codebook(self, coder: Name) -> Codebook {
   claim if succeeds { result.keeps_labels_of(@codebook()) }
 
+  // **Nobody is overruled unseen.** A label that changed after the draft's last step keeps each
+  // theme that the draft doesn't merge or split.
+  claim if succeeds {
+    every id, was in @codebook().labels {
+      if every _, step in @draft(coder).steps { step.made_at < was.changed_at } {
+        result.labels.get(id) is some(now)
+          and every theme in was.themes { now.themes.has(theme) or @draft(coder).retires(theme) }
+      }
+    }
+  }
+
   // It's refused if a step names a theme that has been marked as retired since.
   claim if succeeds {
     every _, step in @draft(coder).steps {
