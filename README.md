@@ -80,7 +80,8 @@ default). For the following page, pass the reply's `next` as `from`, until it's 
 
 A refusal is `{"error":…,"message":…}`, and changes nothing. The error is `bad_request`,
 `not_signed_in`, `not_found`, `not_yours`, `exists`, `conflict`, `too_large`, `not_saved` or `busy`.
-After `unconfirmed`, or no reply, a write may or may not have happened.
+After `unconfirmed`, or no reply, a write may or may not have happened, and may still be on its way
+to the disk.
 
 ### Queries
 A theme's *passages* are the unbroken runs of characters that have it, so labels that overlap or

@@ -168,21 +168,36 @@ test "when two coders decide the same label at once, one is told" {
   })
 }
 
+fn expect_whole_commit(commit: fn() -> Text) {
+  prepare_split()
+  (old_labels, new_labels) = (send("sara", "labels"), send("sara", "draft labels"))
+  old_draft = send("sara", "draft")
+  reply = commit()
+
+  // A commit that got no reply may still be on its way to the disk, and land between the two reads.
+  if reply.is_empty() { scenarios.wait(10s) }
+  connect("after", "sara")
+  outcome = (send("after", "labels"), send("after", "draft"))
+  was_saved = outcome == (new_labels, `{"items":[]}`)
+  was_dropped = outcome == (old_labels, old_draft)
+  expect was_saved or (was_dropped and not reply.starts_with(`{"changed"`))
+}
+
 // This runs many times, each with a different fault inside `simulate`: a crash, a power loss, a
 // full disk or a failed sync, at each write and sync in turn.
 test "whatever fails, a commit happens whole or not at all, and a confirmed one is kept" {
-  with_server(() => {
-    prepare_split()
-    (old_labels, new_labels) = (send("sara", "labels"), send("sara", "draft labels"))
-    old_draft = send("sara", "draft")
-    reply = simulate(() => send("sara", "commit"))
+  with_server(() => expect_whole_commit(() => simulate(() => send("sara", "commit"))))
+}
 
-    connect("after", "sara")
-    outcome = (send("after", "labels"), send("after", "draft"))
-    was_saved = outcome == (new_labels, `{"items":[]}`)
-    was_dropped = outcome == (old_labels, old_draft)
-    expect was_saved or (was_dropped and not reply.starts_with(`{"changed"`))
-  })
+test "a commit is whole if its connection is reset during a slow flush" {
+  with_server(
+    () => expect_whole_commit(
+      () => simulate(
+        replay: "random_fault(step, 1), random_fault(step, 2), random_fault(step, 5), order(3341913824), dice(567043)",
+        () => send("sara", "commit"),
+      )
+    )
+  )
 }
 
 fn everything_on(connection: Str) -> List<Text> {
