@@ -146,6 +146,15 @@ test "a draft's decision doesn't overrule one that was made meanwhile" {
   expect study.column("sara", "review", "awaiting_review") == "[state,kin]"
 }
 
+test "repeating a draft's decision doesn't overrule one that was made meanwhile" {
+  var study = new_study()
+  study.all_ok("sara", ["draft split trust into kin state", "commit", "draft assign kin 4"])
+  study.ok("omid", "assign state 4")
+  expect study.refusal("sara", each("draft assign kin 4", "draft assign kin 1 4")) == "conflict"
+  expect study.send("sara", "commit").ends_with(`"needs_decision":[4]}`)
+  study.ok("sara", "assign kin 4")
+}
+
 test "a label that a late decision leaves with 11 choices only holds up a split of one of them" {
   var study = new_study()
   study.all_ok("sara", ["draft split trust into kin state", "commit", "draft assign kin 1"])
