@@ -302,6 +302,15 @@ pub fn State.add_step(edit self, coder: Name, action: Action) -> Int {
       and @steps.row((coder, result)) == Step { action, made_at: @revision }
   }
 
+  // **A draft can't recode a label.** It can only choose a theme that the label has or awaits in
+  // the adopted scheme, unless it merges or splits one of those.
+  claim if succeeds and action is :assign(theme, ids) {
+    every id in ids {
+      @labels.row(id) is some(label)
+        and any had in label.themes { had == theme or (old self).draft(coder).retires(had) }
+    }
+  }
+
   draft = @usable_draft(coder)
   step = Step { action, made_at: @revision }
 

@@ -1,0 +1,63 @@
+// What a draft and a colleague's labeling must never do to each other. These tests go by the
+// replies alone, since a model of the rules would share the rules' mistakes.
+import json
+import sim
+import ./study { Study, study_after }
+
+// There are few labels, so that the coders often decide the same one.
+fn new_study() -> Study {
+  var study = study_after(["interview one {"a".repeat(100)}", "theme t", "label one 0 1 t"])
+  study.ok("omid", "label one 0 2 t")
+  study
+}
+
+// Returns each label's theme, or the themes that it awaits. `prefix` is "draft" or empty.
+fn Study.choices(edit self, coder: Str, prefix: Str) -> Map<Int, List<Text>> {
+  page = json.parse(@send(coder, "{prefix} labels limit 200 context 0"))
+  Map.of_pairs(page.at("items").list(f: item => {
+    awaited = item.at("awaiting_review").opt_list(f: theme => theme.text())
+    (item.at("label").int(), awaited else [item.at("theme").text()])
+  }))
+}
+
+// Chooses one of the themes that a label is shown with. The server may refuse it.
+fn Study.decide_at_random(edit self, coder: Str, prefix: Str) {
+  choices = @choices(coder, prefix)
+  id = sim.one_of(choices.keys())
+  _ = @send(coder, "{prefix} assign {sim.one_of(choices[id])} {id}")
+}
+
+fn Study.random_theme(edit self, coder: Str, prefix: Str) -> Text {
+  sim.one_of(sim.one_of(@choices(coder, prefix).values()))
+}
+
+// A new theme's name begins with that of the theme that it came from.
+fn split_request(theme: Str, parts: Size) -> Text {
+  "draft split {theme} into {List.filled_by(parts, part => "{theme}{part}").join(" ")}"
+}
+
+test "a commit that would recode a label keeps what the label had, and reports it" {
+  simulate(() => {
+    var study = new_study()
+    for request in [split_request("t", 2), "commit"] { study.ok("sara", request) }
+    for _ in 0..12 {
+      theme = study.random_theme("sara", "draft")
+      match Sim.below(10) {
+        0 => _ = study.send("sara", split_request(theme, 2))
+        1 => study.ok("sara", "draft merge {theme} into {theme}x")
+        2 => _ = study.send("sara", "undo {1 + Sim.below(3)} cascade")
+        3 | 4 => study.decide_at_random("omid", "")
+        else => study.decide_at_random("sara", "draft")
+      }
+    }
+
+    if study.column("sara", "draft", "step").is_empty() { return }
+    before = study.choices("omid", "")
+    reported = json.parse(study.send("sara", "commit")).at("needs_decision").list(f: id => id.int())
+    for id, themes in study.choices("omid", "") {
+      inherited = themes.filter(theme => before[id].any(had => theme.starts_with(had)))
+      expect not inherited.is_empty()
+      expect inherited == themes or reported.has(id)
+    }
+  })
+}
