@@ -13,9 +13,6 @@ SPEC.md is a brief, so these were decided without the owner.
 - **Which concurrent labeling needs a decision?** A label that was made or changed since the draft
   began, and is awaiting review after the commit. A new label on a merged theme just follows the
   merge.
-- **May a draft settle a disagreement?** Yes. If a colleague decides a label after my draft did, it
-  awaits both themes, and a second `draft assign` then settles it without a report. The server can't
-  tell that from a request that's repeated because its reply was lost.
 - **Can an interview be withdrawn?** Not yet. The brief has no removal, but a participant may ask.
 - **How is agreement measured?** By character, as Cohen's kappa and as plain overlap, in the
   interviews where both coders have at least one label.
@@ -50,7 +47,8 @@ SPEC.md is a brief, so these were decided without the owner.
 - No part of a split can keep the old name. A label for a name that a commit has retired is refused,
   until someone brings that name back.
 - If someone changes a label after my draft decided it, the label keeps its themes and gains mine. So
-  unless we chose the same, it awaits review, even if that makes more than ten choices.
+  unless we chose the same, it awaits review, even if that makes more than ten choices. My draft can
+  then accept their decision, but repeating mine is refused until the commit has reported it.
 - A label has changed if its themes have. The order of its choices doesn't count.
 - A draft began when the earliest of its remaining steps was made, so undoing that step makes it begin
   later.

@@ -195,9 +195,46 @@ pub fn Draft.check_next(self, take book: Codebook, step: Step) {
     )
   }
 
+  if step.action is :assign(theme, ids) { return @check_decision(book, theme, ids) }
   @apply(edit book)
-  if step.action is :assign(theme, ids) { check_choice(book, theme, ids) }
   step.apply(edit book)
+}
+
+// A label may await a theme only because this draft chose it before someone else decided otherwise.
+// Choosing it again would overrule them, so that's left for the commit to report.
+fn Draft.check_decision(self, adopted: Codebook, theme: Name, ids: [LabelId]) {
+  var drafted = copy adopted
+  @apply(edit drafted)
+  check_choice(drafted, theme, ids)
+
+  origins = @origins_of(theme)
+  for id in ids {
+    label = adopted.labels.get(id) else panic("a draft adds no label")
+    if not label.themes.any(had => origins.has(had)) {
+      fail Rejection(
+        :conflict,
+        "label {id} has since become {label.themes.join(" or ")}, so commit and then review it",
+      )
+    }
+  }
+}
+
+// Returns the adopted themes whose labels the merges and splits leave with this theme, or awaiting
+// it.
+fn Draft.origins_of(self, theme: Name) -> Set<Name> {
+  claim every origin in result { origin == theme or @retires(origin) }
+
+  var origins = Set.of([theme])
+  for index in reverse 0..@steps.size {
+    action = @steps.value_at(index).action
+    retired = action.retired_themes()
+    leads_there = action.themes().any(each => origins.has(each) and not retired.has(each))
+    for source in retired {
+      if leads_there { origins.add(source) } else { origins.swap_remove(source) }
+    }
+  }
+
+  origins
 }
 
 // Returns the numbers of this step and of those that have to go with it.

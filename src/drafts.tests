@@ -155,6 +155,28 @@ test "repeating a draft's decision doesn't overrule one that was made meanwhile"
   study.ok("sara", "assign kin 4")
 }
 
+test "a draft can accept a decision that was made meanwhile, even if the themes have swapped names" {
+  var study = new_study()
+  study.all_ok("sara", ["draft split trust into kin state", "commit", "draft assign kin 4"])
+  study.ok("omid", "assign state 4")
+  study.all_ok("sara", [
+    "draft merge kin into spare",
+    "draft merge state into kin",
+    "draft merge spare into state",
+  ])
+  expect study.refusal("sara", "draft assign state 4") == "conflict"
+  study.ok("sara", "draft assign kin 4")
+  expect study.send("sara", "commit").ends_with(`"needs_decision":[]}`)
+}
+
+test "a draft can repeat its decision if the label has changed, but still awaits that theme" {
+  var study = new_study()
+  study.all_ok("sara", ["draft split trust into kin state", "commit", "draft assign kin 4"])
+  study.all_ok("omid", ["draft merge state into nation", "commit"])
+  study.all_ok("sara", ["draft assign kin 4", "commit"])
+  expect study.column("sara", "labels from 4", "theme") == "kin"
+}
+
 test "a label that a late decision leaves with 11 choices only holds up a split of one of them" {
   var study = new_study()
   study.all_ok("sara", ["draft split trust into kin state", "commit", "draft assign kin 1"])

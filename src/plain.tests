@@ -149,7 +149,12 @@ fn Plain.add_step(edit self, coder: Str, action: Action) -> Int {
   match action {
     :merge(sources, _) => scheme.check_themes(sources)
     :split(source, _) => scheme.check_themes([source])
-    :assign(theme, ids) => scheme.check_choice(theme, ids)
+    :assign(theme, ids) => {
+      scheme.check_choice(theme, ids)
+      var undecided = copy self
+      undecided.steps.retain(step => step.action is not :assign(_, _))
+      undecided.drafted(coder).check_choice(theme, ids)
+    }
   }
 
   number = 1 + (@steps_of(coder).last()?.number else 0)
