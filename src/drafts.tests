@@ -193,6 +193,32 @@ test "a label that a late decision leaves with 11 choices only holds up a split 
   expect study.refusal("omid", "draft split a into p q") == "too_large"
 }
 
+test "a late label that two splits leave with 11 choices can be decided, or else is reported" {
+  var study = new_study()
+  study.all_ok("sara", [
+    "draft split trust into a b c d e f",
+    "draft assign a 1 2 4",
+    "draft split a into g h i j k l",
+  ])
+  study.all_ok("omid", ["label one 50 60 trust", "label one 70 80 trust"])
+  study.ok("sara", "draft assign b 5")
+  expect study.send("sara", "commit") == `{"changed":5,"awaiting_review":4,"needs_decision":[6]}`
+  expect study.column("omid", "review from 6", "awaiting_review") == "[b,c,d,e,f,g,h,i,j,k,l]"
+}
+
+test "a draft that a colleague's themes take past 1,000 can be committed once it merges some" {
+  var study = study_after([])
+  for number in 0..998 { study.ok("sara", "theme t{number}") }
+  study.ok("sara", "draft split t0 into a b c")
+  study.all_ok("omid", ["theme late", "theme later"])
+  for merge in ["draft merge t1 into a", "draft merge t2 into a"] {
+    expect study.refusal("sara", "commit") == "too_large"
+    study.all_ok("sara", ["draft themes", merge])
+  }
+
+  study.ok("sara", "commit")
+}
+
 test "a commit that only reorders a label's choices doesn't undo a colleague's decision on it" {
   var study = new_study()
   study.all_ok("sara", ["draft split trust into kin state", "commit", "draft assign kin 1"])
