@@ -61,3 +61,32 @@ test "a commit that would recode a label keeps what the label had, and reports i
     }
   })
 }
+
+test "whatever a colleague adds, a draft can be viewed, decided and, if its themes fit, committed" {
+  var start = new_study()
+  for number in 0..each(0, 985) { start.ok("omid", "theme other{number}") }
+  simulate(() => {
+    var study = copy start
+    study.ok("sara", split_request("t", 2 + Sim.below(9)))
+    for turn in 0..12 {
+      theme = study.random_theme("sara", "draft")
+      match Sim.below(7) {
+        0 => study.ok("omid", "label one {turn} 50 t")
+        1 => study.ok("omid", "theme late{turn}")
+        2 => _ = study.send("sara", "undo {2 + Sim.below(3)} cascade")
+        3 | 4 => _ = study.send("sara", split_request(theme, 2 + Sim.below(9)))
+        else => for id, themes in study.choices("sara", "draft") {
+          study.ok("sara", "draft assign {sim.one_of(themes)} {id}")
+        }
+      }
+
+      study.ok("sara", "draft review")
+    }
+
+    if json.parse(study.send("sara", "draft themes")).at("items").items().count() <= 1_000 {
+      study.ok("sara", "commit")
+    } else {
+      expect study.refusal("sara", "commit") == "too_large"
+    }
+  })
+}
