@@ -49,6 +49,8 @@ SPEC.md is a brief, so these were decided without the owner.
 - If someone changes a label after my draft decided it, the label keeps its themes and gains mine. So
   unless we chose the same, it awaits review, even if that makes more than ten choices. My draft can
   then accept their decision, but repeating mine is refused until the commit has reported it.
+- If a colleague's new themes take my draft past 1,000, it can't be committed until I merge some. If
+  new labels take it past 2,000,000 choices, it can't be viewed or committed until I undo a split.
 - A label has changed if its themes have. The order of its choices doesn't count.
 - A draft began when the earliest of its remaining steps was made, so undoing that step makes it begin
   later.

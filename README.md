@@ -102,9 +102,10 @@ touch make one passage. Operators apply from left to right, unless there are par
 
 ### Limits
 A study has up to 2,000 interviews of 1 MiB each and 64 MiB in all, 1,000 themes and 100,000 labels.
-A draft has up to 10,000 steps, of which 100 may be merges or splits, and a split leaves a label at
-most 10 themes to choose among. A name has up to 100 bytes, a phrase 1,000 bytes, a query 100 themes,
-and a request 1,000 words and 8 MiB. A connection is closed after two idle hours.
+A draft has up to 10,000 steps, of which 100 may be merges or splits, and a new split leaves a label
+at most 10 themes to choose among. A label that's made later can have more, until the labels have
+2,000,000 in all. A name has up to 100 bytes, a phrase 1,000 bytes, a query 100 themes, and a request
+1,000 words and 8 MiB. A connection is closed after two idle hours.
 
 ## What's proved, and what's tested
 The proofs take the store's word for its tables. They stop short of parsing a request and writing

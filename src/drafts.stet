@@ -7,9 +7,13 @@ import ./names { Name }
 import ./rejection { Rejection }
 
 pub const max_themes = 1_000
-pub const max_choices = 10  // The most themes that a split can leave a label to choose among.
+pub const max_choices = 10  // The most themes that a new split can leave a label to choose among.
 const max_steps = 10_000
 const max_reshapes = 100  // Each merge or split takes a pass over the labels.
+
+// A label that's made after a draft's splits awaits all of their parts, however many there are.
+// This bounds the memory that such labels take, and the size of a commit.
+const max_choices_in_all = 2_000_000
 
 pub type Action =
   | merge(sources: List<Name>, target: Name)
@@ -135,8 +139,8 @@ pub fn Step.apply(self, edit book: Codebook) {
       )
     }
     :split(source, parts) => {
-      check_room_to_split(book, source, parts)
       reshape(edit book, [source], parts)
+      check_choices_fit(book)
       proof if are_parts_of(parts, source) {
         codebook.reshape_spares_others(book, old book, Set.of([source]), parts, [source])
       }
@@ -148,12 +152,26 @@ pub fn Step.apply(self, edit book: Codebook) {
 fn reshape(edit book: Codebook, sources: [Name], targets: [Name]) {
   for source in sources { book.check_theme(source) }
   book.reshape(Set.of(sources), targets)
+}
+
+fn check_choices_fit(book: Codebook) {
+  var choices = 0
+  for _, label in book.labels { choices += label.themes.size }
+  if choices > max_choices_in_all {
+    fail Rejection(
+      :too_large,
+      "a draft's splits can leave the labels {max_choices_in_all} choices in all",
+    )
+  }
+}
+
+pub fn check_themes_fit(book: Codebook) {
   if book.themes.size > max_themes {
     fail Rejection(:too_large, "a scheme can have {max_themes} themes")
   }
 }
 
-// A late decision can add one choice too many, so this only looks at the labels that are split.
+// Late work can leave a label with more choices, so this only looks at the labels that are split.
 fn check_room_to_split(book: Codebook, source: Name, parts: [Name]) {
   for id, label in book.labels {
     if not label.themes.has(source) { continue }
@@ -185,7 +203,8 @@ pub fn Draft.needing_decision(self, book: Codebook) -> List<LabelId> {
   })
 }
 
-// Checks a new step against the codebook as the draft leaves it.
+// Checks a new step against the codebook as the draft leaves it. The limits on a split are checked
+// here and not whenever it's applied, or a colleague's later work could make the draft unusable.
 pub fn Draft.check_next(self, take book: Codebook, step: Step) {
   reshapes = @steps.count((_, each) => each.action is not :assign(_, _))
   if @steps.size >= max_steps or (reshapes >= max_reshapes and step.action is not :assign(_, _)) {
@@ -197,7 +216,10 @@ pub fn Draft.check_next(self, take book: Codebook, step: Step) {
 
   if step.action is :assign(theme, ids) { return @check_decision(book, theme, ids) }
   @apply(edit book)
+  :split(source, parts) = step.action else return step.apply(edit book)
+  check_room_to_split(book, source, parts)
   step.apply(edit book)
+  check_themes_fit(book)
 }
 
 // A label may await a theme only because this draft chose it before someone else decided otherwise.

@@ -18,7 +18,7 @@ data Options is cli.Cli {
   data: cli.File?,      // the folder that holds the study (data by default)
 }
 
-// A commit is one change, which may give every label ten themes with the longest names.
+// A commit is one change, which may give every label twenty themes with the longest names.
 const store_options = saved_state.Options { max_change_bytes: 256 << 20 }
 
 fn run_listener(address: net.Address, tokens: config.Tokens) {

@@ -62,11 +62,9 @@ test "a commit that would recode a label keeps what the label had, and reports i
   })
 }
 
-test "whatever a colleague adds, a draft can be viewed, decided and, if its themes fit, committed" {
-  var start = new_study()
-  for number in 0..each(0, 985) { start.ok("omid", "theme other{number}") }
+test "whatever a colleague labels, a draft can still be viewed, decided and committed" {
   simulate(() => {
-    var study = copy start
+    var study = new_study()
     study.ok("sara", split_request("t", 2 + Sim.below(9)))
     for turn in 0..12 {
       theme = study.random_theme("sara", "draft")
@@ -83,10 +81,24 @@ test "whatever a colleague adds, a draft can be viewed, decided and, if its them
       study.ok("sara", "draft review")
     }
 
-    if json.parse(study.send("sara", "draft themes")).at("items").items().count() <= 1_000 {
-      study.ok("sara", "commit")
-    } else {
-      expect study.refusal("sara", "commit") == "too_large"
-    }
+    study.ok("sara", "commit")
   })
+}
+
+test "whatever themes a colleague adds, a draft can be viewed, and committed just if they all fit" {
+  var nearly_full = new_study()
+  for number in 0..996 { nearly_full.ok("omid", "theme other{number}") }
+  for parts in 2..=4 {
+    for added in 0..=3 {
+      var study = copy nearly_full
+      study.ok("sara", split_request("t", parts))
+      for number in 0..added { study.ok("omid", "theme late{number}") }
+      for request in ["draft review", "draft assign t0 1"] { study.ok("sara", request) }
+      if 996 + parts + added <= 1_000 {
+        study.ok("sara", "commit")
+      } else {
+        expect study.refusal("sara", "commit") == "too_large"
+      }
+    }
+  }
 }

@@ -400,6 +400,7 @@ pub fn State.commit(edit self, coder: Name) -> Adoption {
   draft = @draft(coder)
   if draft.steps.is_empty() { fail Rejection(:not_found, "there's no draft to commit") }
   book = @draft_codebook(coder)
+  drafts.check_themes_fit(book)
 
   changed = @save_labels(book)
   @save_scheme(coder, draft.retired_themes(), book.themes)

@@ -97,6 +97,19 @@ def check_reads(sara):
     assert len(sara.timed(f"labels limit 200 context {INTERVIEW_BYTES}")["items"]) == 1
 
 
+def split_before_labeling(omid):
+    """A later label has 20 choices after three of these steps, and 21 after the fourth."""
+    for source, prefix, parts in [("trust", "a", 10), ("a0", "b", 10), ("b0", "c", 2), ("c0", "d", 2)]:
+        omid.ok(f"draft split {source} into " + " ".join(f"{prefix}{part}" for part in range(parts)))
+
+
+def check_most_choices(omid):
+    assert omid.is_too_large("draft review") and omid.is_too_large("commit")
+    omid.ok("undo 4")
+    assert len(omid.timed("draft review")["items"][0]["awaiting_review"]) == 20
+    omid.ok("discard")
+
+
 def check_draft(sara, omid):
     sara.timed("draft split trust into " + " ".join(f"part{number}" for number in range(10)))
     sara.timed("draft assign part0 " + " ".join(str(number) for number in range(1, 998)))
@@ -116,7 +129,9 @@ def main():
         sara, omid = Client("sara"), Client("omid")
         check_largest_interviews(sara)
         sara.ok("theme trust")
+        split_before_labeling(omid)
         add_labels(LABELS)
+        check_most_choices(omid)
         check_reads(sara)
         check_draft(sara, omid)
         counts = sara.timed("themes")
