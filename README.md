@@ -125,15 +125,18 @@ its JSON, and say nothing of a request that panics or of how long one takes.
 - **Splits.** A split leaves each of the theme's labels awaiting review among all of the parts, and
   changes no other theme's characters.
 - **Drafts.** Applying a draft runs each step once, in order, and never loses or moves a label. A
-  label that changed after the draft's last step keeps each theme that the draft doesn't merge or
-  split. A draft can't be viewed or committed if a step names a theme that has been marked as retired
-  since. That a draft's view is the result of applying it is only tested.
+  decision settles each of its labels that hasn't been marked as changed since, and touches no other
+  label. A label that no decision settles keeps each theme that the draft doesn't merge or split. A
+  draft can't be viewed or committed if a step names a theme that has been marked as retired since.
+  That it otherwise can be, and that its view is the result of applying it, are only tested.
 - **Commits.** A commit saves exactly the labels and the scheme of the draft's view, and ends that
   draft and no other. `changed` and `awaiting_review` are exact. `needs_decision` has exactly the
   labels that now await review and were marked as changed after the draft's earliest step, and the
   rules below say when a label is marked.
 - **Decisions.** `assign` only accepts a theme that each of its labels has or awaits, and changes no
-  other label.
+  other label. It settles each of them, given that no label is marked with a future revision.
+  `draft assign` only accepts a theme that each label has or awaits in the adopted scheme, unless the
+  draft merges or splits one of that label's themes. What it accepts then is only tested.
 - **Privacy.** Adding a step, `undo` and `discard` change nothing but the coder's own draft. Whatever
   the other coders' drafts hold, each request gets the same reply or refusal, and saves the same
   rows. That a connection acts as the coder who signed in on it is only tested.
@@ -153,6 +156,8 @@ its JSON, and say nothing of a request that panics or of how long one takes.
 and survives a crash.
 - Three coders work at random on three interviews, and the replies to their writes, their labels,
   queries, counts and agreement are compared with a plain model (src/plain.tests, src/model.tests).
+- While a colleague labels and decides at random, a draft has to stay usable, and its commit has to
+  report any label on which they disagree (src/meanwhile.tests).
 - Two studies that differ only in one coder's draft have to give the others the same replies
   (src/privacy.tests).
 - test/largest.py runs the built server with the most text and labels that it allows.

@@ -36,6 +36,8 @@ pub spec fn Action.retires(self, theme: Name) -> Bool {
   }
 }
 
+pub spec fn Action.decides(self, id: LabelId) -> Bool { self is :assign(_, ids) and ids.has(id) }
+
 // The themes that it takes out of the scheme.
 pub fn Action.retired_themes(self) -> List<Name> {
   claim every theme: Name { result.has(theme) == @retires(theme) }
@@ -62,6 +64,11 @@ pub spec fn Draft.retires(self, theme: Name) -> Bool {
   any _, step in @steps { step.action.retires(theme) }
 }
 
+// Whether a step decides this label, and was made after the label last changed.
+pub spec fn Draft.settles(self, id: LabelId, changed_at: Revision) -> Bool {
+  any _, step in @steps { step.action.decides(id) and changed_at <= step.made_at }
+}
+
 pub fn Draft.retired_themes(self) -> List<Name> {
   claim every theme: Name { result.has(theme) == @retires(theme) }
 
@@ -80,11 +87,11 @@ pub fn Draft.apply(self, edit book: Codebook) {
     every theme in old book.themes { book.themes.has(theme) or @retires(theme) }
   }
 
-  // **Nobody is overruled unseen.** A label that has changed since the last step was made keeps
-  // each theme that isn't merged or split.
+  // **Nobody is overruled unseen.** Unless a step has decided a label since it last changed, it
+  // keeps each theme that isn't merged or split.
   claim if succeeds {
     every id, was in old book.labels {
-      if every _, step in @steps { step.made_at < was.changed_at } {
+      if not @settles(id, was.changed_at) {
         book.labels.get(id) is some(now)
           and every theme in was.themes { now.themes.has(theme) or @retires(theme) }
       }
@@ -103,10 +110,22 @@ pub fn Step.apply(self, edit book: Codebook) {
 
   claim if succeeds {
     every id, was in old book.labels {
-      if @made_at < was.changed_at {
+      if @made_at < was.changed_at or not @action.decides(id) {
         book.labels.get(id) is some(now)
           and every theme in was.themes { now.themes.has(theme) or @action.retires(theme) }
       }
+    }
+  }
+
+  // A decision settles each of its labels that hasn't changed since, and touches no other label.
+  claim if succeeds and @action is :assign(theme, ids) {
+    every id, was in old book.labels {
+      book.labels.get(id) is some(now)
+        and if ids.has(id) {
+          @made_at < was.changed_at or now.themes == [theme]
+        } else {
+          now == was
+        }
     }
   }
 

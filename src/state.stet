@@ -155,7 +155,9 @@ pub fn State.assign(edit self, theme: Name, ids: [LabelId]) {
     every id: LabelId {
       match ((old @labels).row(id), @labels.row(id)) {
         (some(was), some(now)) => if ids.has(id) {
-          was.themes.has(theme) and now.themes.has(theme)
+          was.themes.has(theme)
+            and now.themes.has(theme)
+            and (now.themes.size == 1 or was.changed_at > old @revision)
         } else {
           now == was
         }
@@ -264,11 +266,11 @@ fn check_retirements(draft: Draft, retirements: store.Table<Name, Retirement>) {
 pub fn State.draft_codebook(self, coder: Name) -> Codebook {
   claim if succeeds { result.keeps_labels_of(@codebook()) }
 
-  // **Nobody is overruled unseen.** A label that changed after the draft's last step keeps each
-  // theme that the draft doesn't merge or split.
+  // **Nobody is overruled unseen.** Unless the draft has decided a label since it last changed, it
+  // keeps each theme that the draft doesn't merge or split.
   claim if succeeds {
     every id, was in @codebook().labels {
-      if every _, step in @draft(coder).steps { step.made_at < was.changed_at } {
+      if not @draft(coder).settles(id, was.changed_at) {
         result.labels.get(id) is some(now)
           and every theme in was.themes { now.themes.has(theme) or @draft(coder).retires(theme) }
       }
