@@ -6,6 +6,12 @@ SPEC.md is a brief, so these were decided without the owner.
 - **What is a character?** What a reader sees as one (a Unicode grapheme cluster). A Persian letter
   with its vowel marks is one, and a zero-width non-joiner belongs to the letter before it. Every
   position, distance and count is in these.
+- **Should `find` match part of a character?** It doesn't, so it misses کتاب in کتاب‌ها, where a
+  non-joiner follows, and in کتابِ, where a vowel mark does. It could instead widen such a match to
+  whole characters.
+- **Should names that look the same be one name?** Only the differences under "Other rules" are
+  removed. A stray non-joiner or direction mark, or ى for ی, makes a second theme that looks like the
+  first, until someone merges them. Removing those too would mean renaming what's saved.
 - **Who may decide another coder's passage after a split?** Anyone, since otherwise nobody could try
   a split in private. But agreement then reflects one person's decisions, so for a figure to publish
   each coder should review her own passages after the commit.
@@ -13,6 +19,14 @@ SPEC.md is a brief, so these were decided without the owner.
 - **Which concurrent labeling needs a decision?** A label that was made or changed since the draft
   began, and is awaiting review after the commit. A new label on a merged theme just follows the
   merge.
+- **What if a colleague adds a theme with a name that my draft made up?** My commit pools their labels
+  with mine, or merges them on if a later step does, and doesn't report it. That can't be undone. It
+  could instead refuse the commit, or put their labels in review.
+- **May a draft bring back a name that it retires?** Yes, as by renaming a split's part. A label that's
+  sent just after the commit then gets the name's new meaning without review. Refusing that would also
+  stop a draft from swapping two names.
+- **Should a draft follow a colleague's rename?** It doesn't. I have to undo the step that names the
+  old theme, and lose the decisions that build on it.
 - **Can an interview be withdrawn?** Not yet. The brief has no removal, but a participant may ask.
 - **How is agreement measured?** By character, as Cohen's kappa and as plain overlap, in the
   interviews where both coders have at least one label.
@@ -33,17 +47,19 @@ SPEC.md is a brief, so these were decided without the owner.
 - An interview is kept byte for byte, and can't be changed or removed.
 - Names are case-sensitive. They're trimmed and put in Unicode's NFC, and Arabic yeh and kaf become
   the Persian letters. None of that is done to an interview's text, or to a phrase for `find`.
+- Two names in TOKENS that this makes the same are one coder, with one draft.
 - Sending the same label again returns the first one's number. A label's number is never reused.
 - A query that names an unknown theme or interview, or a coder with no labels, is refused.
 - A query's pages stay as they were when it ran. A refused query leaves the previous one in place.
 - A page ends early once it passes 1 MiB. A quotation is never shortened.
 - A label that awaits review counts toward no theme. Counts and queries say how many there are, and
   agreement leaves out the characters that they could still change, as `undecided`.
+- A query's `awaiting_review` counts every label that awaits one of its themes, even those that `in`
+  or `by` leaves out.
 - A label can only be assigned to one of the themes that it awaits. The first decision stands.
 - Each coder has one draft, which is saved and is the same on all of her connections. It's applied to
   the labels as they are now, so it shows other people's new labels too.
-- A merge's result or a split's part may be a theme that exists, even one that's added while the draft
-  is open. Their labels are then pooled.
+- A merge's result or a split's part may be a theme that exists. Their labels are then pooled.
 - No part of a split can keep the old name. A label for a name that a commit has retired is refused,
   until someone brings that name back.
 - If someone changes a label after my draft decided it, the label keeps its themes and gains mine. So
@@ -51,6 +67,8 @@ SPEC.md is a brief, so these were decided without the owner.
   then accept their decision, but repeating mine is refused until the commit has reported it.
 - If a colleague's new themes take my draft past 1,000, it can't be committed until I merge some. If
   new labels take it past 2,000,000 choices, it can't be viewed or committed until I undo a split.
+- `needs_decision` is only in the commit's reply. If that's lost, `review` has those labels among the
+  others that await review.
 - A label has changed if its themes have. The order of its choices doesn't count.
 - A draft began when the earliest of its remaining steps was made, so undoing that step makes it begin
   later.

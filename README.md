@@ -59,7 +59,7 @@ length of a string in your own program.
 | `login TOKEN` | Has to come first, within a minute |
 | `interview NAME TEXT`, `interviews` | Adds an interview, or lists them |
 | `read INTERVIEW START END [context N]` | Quotes a passage |
-| `find INTERVIEW PHRASE [PAGE]` | Lists the places where a phrase occurs, spelled exactly so |
+| `find INTERVIEW PHRASE [PAGE]` | Lists the places where whole characters spell the phrase exactly |
 | `theme NAME` | Adds a theme |
 | `label INTERVIEW START END THEME`, `unlabel LABEL` | Adds a label, or removes one of your own |
 | `labels [in INTERVIEW] [PAGE]` | Lists the labels, with their quotations |
