@@ -255,6 +255,89 @@ test "a draft can't be used once a theme that it names is retired, even if the n
   expect study.column("sara", "draft", "step") == "1"
 }
 
+// ## Names that a draft made up
+
+fn Study.split_trust(edit self) {
+  @all_ok("sara", [
+    `interview m "I trust my mother. I don't trust the bank. I keep a diary."`,
+    "theme trust",
+    "label m 0 17 trust",
+    "draft split trust into personal institutional",
+    "draft assign personal 1",
+  ])
+}
+
+fn study_with_split() -> Study {
+  var study = study_after([])
+  study.split_trust()
+  study
+}
+
+// Sara's request has to be refused, with a message that has each of the names.
+fn Study.expect_clash(edit self, line: Str, names: [Str]) {
+  reply = @send("sara", line)
+  expect reply.starts_with(`{"error":"conflict"`) and names.all(name => reply.contains(name))
+}
+
+const adopts_one = `{"changed":1,"awaiting_review":0,"needs_decision":[]}`
+
+test "a commit only pools a colleague's new theme with the draft's if it's told to" {
+  var study = study_with_split()
+  study.all_ok("omid", ["theme personal", "label m 43 57 personal"])
+  study.expect_clash("commit", ["personal"])
+  expect study.send("sara", "draft themes")
+    .contains(`{"theme":"personal","labels":2,"passages":2,"characters":31,`)
+  expect study.refusal("sara", "commit pooling") == "bad_request"
+  expect study.send("sara", "commit pooling personal") == adopts_one
+}
+
+test "a commit doesn't merge away a colleague's new theme" {
+  var study = study_with_split()
+  study.ok("sara", "draft merge personal into kin")
+  study.all_ok("omid", ["theme personal", "label m 43 57 personal"])
+  for request in ["commit", "commit pooling kin"] { study.expect_clash(request, ["personal"]) }
+  study.all_ok("sara", ["undo 1 cascade", "draft split trust into close institutional"])
+  expect study.send("sara", "commit") == `{"changed":1,"awaiting_review":1,"needs_decision":[]}`
+  expect study.column("sara", "labels from 2", "theme") == "personal"
+}
+
+test "a name clashes however it was added, and a commit has to list every one that does" {
+  var study = study_with_split()
+  study.all_ok("omid", [
+    "theme diary",
+    "label m 43 57 diary",
+    "draft merge diary into personal",
+    "commit",
+    "theme institutional",
+  ])
+  for request in ["commit", "commit pooling personal"] {
+    study.expect_clash(request, ["personal", "institutional"])
+  }
+
+  expect study.send("sara", "commit pooling institutional personal trust") == adopts_one
+}
+
+test "a theme that was there before the step doesn't clash" {
+  var study = study_after([])
+  study.ok("omid", "theme personal")
+  study.split_trust()
+  expect study.send("sara", "commit") == adopts_one
+}
+
+test "a draft with a clash can be extended, and using the name again doesn't end the clash" {
+  var study = study_with_split()
+  study.ok(each("sara", "omid"), "theme personal")
+  study.all_ok("sara", ["draft merge institutional into personal", "compare"])
+  study.expect_clash("commit", ["personal"])
+}
+
+test "a clash is named even if the draft also has a theme that's been retired" {
+  var study = study_with_split()
+  study.all_ok("omid", ["draft merge trust into personal", "commit"])
+  study.expect_clash("commit", ["personal"])
+  study.expect_clash("commit pooling personal", ["trust"])
+}
+
 // ## Undoing
 
 test "undoing a choice puts its labels back in review" {

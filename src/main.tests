@@ -143,6 +143,17 @@ test "a label that races a commit is either reported or refused" {
   })
 }
 
+test "when a new theme races a commit that made up its name, one of them is refused" {
+  with_server(() => {
+    prepare_split()
+    (committed, added) = simulate(only: [], () => {
+      tasks.all(() => send("sara", "commit"), () => send("omid", "theme kin"))
+    })
+
+    expect is_error(committed, "conflict") != is_error(added, "exists")
+  })
+}
+
 test "when two coders split the same theme at once, only one commit succeeds" {
   with_server(() => {
     prepare_split()
@@ -246,6 +257,19 @@ test "after a restart, a commit still knows what happened since its draft began"
     expect send("office", "theme trust") == `{"theme":"trust"}`
     expect is_error(send("office", "commit"), "conflict")
     expect send("office", "label one 0 1 trust") == `{"label":4,"text":"I"}`
+  })
+}
+
+test "after a restart, a commit still knows which names its draft made up" {
+  with_server(() => {
+    prepare_split()
+    expect send("omid", "theme kin") == `{"theme":"kin"}`
+    power_loss()
+    start([])
+    connect("laptop", "sara")
+    refusal = send("laptop", "commit")
+    expect is_error(refusal, "conflict") and refusal.contains("kin")
+    expect send("laptop", "commit pooling kin").starts_with(`{"changed":1,`)
   })
 }
 
