@@ -62,6 +62,54 @@ test "a commit that would recode a label keeps what the label had, and reports i
   })
 }
 
+// The labels that have the theme or await it, or none if it isn't in the adopted scheme.
+fn Study.labels_with(edit self, theme: Text) -> List<Int>? {
+  if not @column("omid", "themes", "theme").split(' ').has(theme) { return none }
+  @choices("omid", "").filter_map((id, themes) => if themes.has(theme) { id } else { none })
+}
+
+test "a commit leaves alone each theme that was added after its draft, unless it lists that theme" {
+  simulate(() => {
+    names: List<Text> = ["a", "b", "c", "d"]
+    var study = new_study()
+    for _ in 0..1 + Sim.below(4) {
+      (theme, name) = (study.random_theme("sara", "draft"), sim.one_of(names))
+      _ = study.send("sara", sim.one_of([
+        "draft merge {theme} into {name}",
+        "draft split {theme} into {name} {sim.one_of(names)}",
+        "draft split {theme} into {name} {theme}x",
+        "undo {2 + Sim.below(2)} cascade",
+      ]))
+    }
+
+    added = names.filter(_ => Sim.below(2) == 0)
+    for at, name in added {
+      requests: List<Text> = if Sim.below(2) == 0 {
+        ["theme {name}"]
+      } else {
+        ["theme own", "draft merge own into {name}", "commit"]
+      }
+
+      for request in requests { study.ok("omid", request) }
+      if Sim.below(3) > 0 { study.ok("omid", "label one {at} 50 {name}") }
+    }
+
+    listed = names.filter(_ => Sim.below(3) == 0)
+    unlisted = added.filter(name => not listed.has(name))
+    var before = List<List<Int>?>()
+    for name in unlisted { before.push(study.labels_with(name)) }
+    _ = study.send(
+      "sara",
+      if listed.is_empty() { "commit" } else { "commit pooling {listed.join(" ")}" },
+    )
+    for at, name in unlisted { expect study.labels_with(name) == before[at] }
+
+    // She's never locked out.
+    if study.column("sara", "draft", "step").is_empty() { return }
+    study.ok("sara", "commit pooling {names.join(" ")}")
+  })
+}
+
 test "whatever a colleague labels, a draft can still be viewed, decided and committed" {
   simulate(() => {
     var study = new_study()

@@ -21,7 +21,7 @@ pub type Request =
   | step(Action)
   | undo(number: Int, cascades: Bool)
   | discard
-  | commit
+  | commit(pooling: List<Text>)
 
 pub fn Request.line(self) -> Text {
   match self {
@@ -34,7 +34,11 @@ pub fn Request.line(self) -> Text {
     :step(:assign(theme, ids)) => "draft assign {theme} {ids.map(id => "{id}").join(" ")}"
     :undo(number, cascades) => "undo {number}{if cascades { " cascade" } else { "" }}"
     :discard => "discard"
-    :commit => "commit"
+    :commit(pooling) => if pooling.is_empty() {
+      "commit"
+    } else {
+      "commit pooling {pooling.join(" ")}"
+    }
   }
 }
 
@@ -44,6 +48,7 @@ data Step {
   coder: Text,
   number: Int,
   action: Action,
+  themes_then: Set<Text>,
   changed_since: Set<Int> = Set(),
   retired_since: Set<Text> = Set(),
 }
@@ -115,7 +120,7 @@ fn Plain.run(edit self, coder: Str, request: Request) -> Text {
     :step(action) => json.object().put("step", @add_step(coder, action)).finish()
     :undo(number, cascades) => json.object().put("undone", @undo(coder, number, cascades)).finish()
     :discard => json.object().put("discarded", @discard(coder)).finish()
-    :commit => @commit(coder)
+    :commit(pooling) => @commit(coder, pooling)
   }
 }
 
@@ -158,7 +163,7 @@ fn Plain.add_step(edit self, coder: Str, action: Action) -> Int {
   }
 
   number = 1 + (@steps_of(coder).last()?.number else 0)
-  @steps.push(Step { coder, number, action })
+  @steps.push(Step { coder, number, action, themes_then: @adopted.themes })
   number
 }
 
@@ -185,9 +190,17 @@ fn Plain.discard(edit self, coder: Str) -> Int {
   count
 }
 
-fn Plain.commit(edit self, coder: Str) -> Text {
+fn Plain.commit(edit self, coder: Str, pooling: [Text]) -> Text {
   steps = @steps_of(coder)
   first = steps.first() else fail Refusal { error: "not_found" }
+  for step in steps {
+    for theme in @adopted.themes.difference(step.themes_then) {
+      if step.action.leads_to(theme) and not pooling.has(theme) {
+        fail Refusal { error: "conflict" }
+      }
+    }
+  }
+
   scheme = @drafted(coder)
   _ = @discard(coder)
   for step in steps {
@@ -222,6 +235,14 @@ fn Action.names(self) -> List<Text> {
   match self {
     :merge(names, name) | :split(name, names) => names + [name]
     :assign(theme, _) => [theme]
+  }
+}
+
+fn Action.leads_to(self, theme: Text) -> Bool {
+  match self {
+    :merge(_, target) => target == theme
+    :split(_, parts) => parts.has(theme)
+    :assign(_, _) => false
   }
 }
 

@@ -62,7 +62,8 @@ pub fn random_request(plain: Plain, coder: Str) -> Request {
     14..=17 => :step(:assign(draft_theme, draft_ids))
     18 => :undo(1 + Sim.below(3), Sim.below(2) == 0)
     19 => :discard
-    else => :commit
+    20 | 21 => :commit([])
+    else => :commit(theme_names.filter(_ => Sim.below(2) == 0))
   }
 }
 
