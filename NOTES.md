@@ -19,9 +19,6 @@ SPEC.md is a brief, so these were decided without the owner.
 - **Which concurrent labeling needs a decision?** A label that was made or changed since the draft
   began, and is awaiting review after the commit. A new label on a merged theme just follows the
   merge.
-- **What if a colleague adds a theme with a name that my draft made up?** My commit pools their labels
-  with mine, or merges them on if a later step does, and doesn't report it. That can't be undone. It
-  could instead refuse the commit, or put their labels in review.
 - **May a draft bring back a name that it retires?** Yes, as by renaming a split's part. A label that's
   sent just after the commit then gets the name's new meaning without review. Refusing that would also
   stop a draft from swapping two names.
@@ -37,11 +34,14 @@ SPEC.md is a brief, so these were decided without the owner.
 3. Splitting a theme leaves every affected passage assigned or explicitly awaiting review. No merge
    or split loses a label, or moves it to other words or another coder.
 4. A query finds all of the passages that match, and no others, and paging shows each of them once.
-5. Nobody else sees my draft, or any effect of it, until I commit it.
+5. Nobody else sees my draft, or any effect of it, until I commit it. A colleague's `theme` or
+   commit is answered as if I had none, even if it takes a name that I made up.
 6. A commit never silently overrules what someone else labeled meanwhile. It reports what needs a
    decision.
 7. Only its coder can remove a label or change a draft.
 8. What the server confirmed is still there after a crash, and a commit happens whole or not at all.
+9. A commit never pools or merges away a theme that was added under a name my draft made up, unless I
+   listed that name.
 
 ## Other rules
 - An interview is kept byte for byte, and can't be changed or removed.
@@ -60,6 +60,9 @@ SPEC.md is a brief, so these were decided without the owner.
 - Each coder has one draft, which is saved and is the same on all of her connections. It's applied to
   the labels as they are now, so it shows other people's new labels too.
 - A merge's result or a split's part may be a theme that exists. Their labels are then pooled.
+- A name clashes whoever added it, even me, by `theme` or by a commit, with or without labels. That
+  stops nothing but the commit. Names after `commit pooling` that don't clash are ignored.
+- A step that was saved without a note of the names that it made up never clashes.
 - No part of a split can keep the old name. A label for a name that a commit has retired is refused,
   until someone brings that name back.
 - If someone changes a label after my draft decided it, the label keeps its themes and gains mine. So

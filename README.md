@@ -74,6 +74,12 @@ length of a string in your own program.
 | `compare [CODER CODER]` | Shows the counts, and the agreement, that your draft changes |
 | `draft`, `undo STEP [cascade]`, `discard` | Lists your draft's steps, removes one, or removes them all |
 | `commit` | Adopts your draft. `needs_decision` has the labels that were made or changed since it began, and now await review |
+| `commit pooling THEME…` | Does the same, and agrees to pool these themes if they clash |
+
+A merge or a split *makes up* each result or part that the adopted scheme lacks when you add the step.
+If someone has since added a theme with that name, it *clashes*, and your draft shows that theme's
+labels pooled with its own. `commit` is then refused as `conflict`, and names each clash. Either undo
+the step and choose another name, or list all of them after `commit pooling`.
 
 PAGE is any of `from N`, `limit N` (20 by default, 200 at most) and `context N` (40 characters by
 default). For the following page, pass the reply's `next` as `from`, until it's null.

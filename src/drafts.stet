@@ -28,6 +28,15 @@ pub fn Action.themes(self) -> List<Name> {
   }
 }
 
+// A merge's result, or a split's parts.
+pub fn Action.targets(self) -> List<Name> {
+  match self {
+    :merge(_, target) => [target]
+    :split(_, parts) => parts
+    :assign(_, _) => []
+  }
+}
+
 pub spec fn Action.retires(self, theme: Name) -> Bool {
   match self {
     :merge(sources, target) => sources.has(theme) and theme != target
@@ -54,8 +63,11 @@ pub spec fn are_parts_of(parts: [Name], source: Name) -> Bool {
   parts.size >= 2 and parts[0] != parts[1] and not parts.has(source)
 }
 
-// `made_at` is the revision of the labels that the coder was looking at.
-pub data Step { action: Action, made_at: Revision }
+pub data Step {
+  action: Action,
+  made_at: Revision,         // The revision of the labels that the coder was looking at.
+  made_up: List<Name> = [],  // Its targets that the adopted scheme then lacked.
+}
 
 // The steps are in order, by their numbers.
 pub data Draft { steps: Map<Int, Step> }

@@ -88,7 +88,7 @@ pub fn writes_ignore_other_drafts(
   prove if first is :replied(_) and write is :assign(_, _) { one.has_rows_of(other, coder) }
   prove if first is :replied(_) and write is :add_step(_) { one.has_rows_of(other, coder) }
   prove if first is :replied(_) and write is :undo(_, _) { one.has_rows_of(other, coder) }
-  prove if first is :replied(_) and write is :commit { one.has_rows_of(other, coder) }
+  prove if first is :replied(_) and write is :commit(_) { one.has_rows_of(other, coder) }
   prove if first is :replied(_) and write is :discard { one.has_rows_of(other, coder) }
   proof_only(identical(first, second) and (first is :refused(_) or one.has_rows_of(other, coder)))
 }

@@ -22,7 +22,7 @@ pub type Write =
   | assign(theme: Name, labels: List<LabelId>)
   | add_step(Action)
   | undo(step: Int, cascades: Bool)
-  | commit
+  | commit(pooling: List<Name>)
   | discard
 
 pub type Read =
@@ -76,7 +76,7 @@ fn parse_command(edit input: Words) -> Request {
     "draft" => parse_draft_command(edit input)
     "undo" => :write(:undo(input.number("a step", 1, Int.max_value()), input.accept("cascade")))
     "compare" => :read(:compare(if input.is_empty() { none } else { parse_coders(edit input) }))
-    "commit" => :write(:commit)
+    "commit" => :write(:commit(parse_pooling(edit input)))
     "discard" => :write(:discard)
     "merge" | "split" => fail Rejection(:bad_request, "write draft {command}, and commit it later")
     else => :read(:view(:adopted, parse_view(command, edit input)))
@@ -134,6 +134,13 @@ fn parse_split(edit input: Words) -> Action {
   }
 
   :split(source, parts)
+}
+
+fn parse_pooling(edit input: Words) -> List<Name> {
+  if not input.accept("pooling") { return [] }
+  var themes: List<Name> = [input.name("a theme")]
+  while not input.is_empty() { themes.push(input.name("a theme")) }
+  themes
 }
 
 fn has_repeats(themes: [Name]) -> Bool { Set.of(themes).size < themes.size }

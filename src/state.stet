@@ -301,7 +301,12 @@ pub fn State.add_step(edit self, coder: Name, action: Action) -> Int {
   claim if succeeds { @steps.differs_only_at(old @steps, (coder, result)) }
   claim if succeeds {
     (old @steps).row((coder, result)) is none
-      and @steps.row((coder, result)) == Step { action, made_at: @revision }
+      and @steps.row((coder, result)) is some(step)
+      and step.action == action
+      and step.made_at == @revision
+      and every theme: Name {
+        step.made_up.has(theme) == (action.targets().has(theme) and @themes.row(theme) is none)
+      }
   }
 
   // **A draft can't recode a label.** It can only choose a theme that the label has or awaits in
@@ -314,7 +319,8 @@ pub fn State.add_step(edit self, coder: Name, action: Action) -> Int {
   }
 
   draft = @usable_draft(coder)
-  step = Step { action, made_at: @revision }
+  made_up = action.targets().filter(theme => not @themes.has(theme))
+  step = Step { action, made_at: @revision, made_up }
 
   // Other writers wait for this, so it only tries the step on the labels that could refuse it.
   book = match action {
@@ -362,8 +368,9 @@ spec fn State.has_removed_steps(self, before: State, coder: Name, numbers: [Int]
 
 pub data Adoption is Json { changed: Size, awaiting_review: Size, needs_decision: List<LabelId> }
 
-// Adopts exactly what `draft_codebook` shows, and ends the draft.
-pub fn State.commit(edit self, coder: Name) -> Adoption {
+// Adopts exactly what `draft_codebook` shows, and ends the draft. `pooling` has the names that the
+// coder agrees to share with a theme that was added after her draft made them up.
+pub fn State.commit(edit self, coder: Name, pooling: [Name]) -> Adoption {
   // **A commit loses no label.** Each has the themes that the draft showed, and so has the scheme.
   spec shown = (old self).draft_codebook(coder)
   claim if succeeds {
@@ -375,6 +382,13 @@ pub fn State.commit(edit self, coder: Name) -> Adoption {
 
   claim if succeeds {
     every theme: Name { (@themes.row(theme) is not none) == shown.themes.has(theme) }
+  }
+
+  // **It swallows no new theme.** A name that the draft made up is still free, or else is listed.
+  claim if succeeds {
+    every _, step in (old self).draft(coder).steps {
+      every theme in step.made_up { (old @themes).row(theme) is none or pooling.has(theme) }
+    }
   }
 
   // It ends this coder's draft, and no other.
@@ -401,6 +415,7 @@ pub fn State.commit(edit self, coder: Name) -> Adoption {
 
   draft = @draft(coder)
   if draft.steps.is_empty() { fail Rejection(:not_found, "there's no draft to commit") }
+  check_clashes(draft, @themes, pooling)
   book = @draft_codebook(coder)
   drafts.check_themes_fit(book)
 
@@ -412,6 +427,20 @@ pub fn State.commit(edit self, coder: Name) -> Adoption {
     awaiting_review: book.labels.count((_, label) => label.is_awaiting_review()),
     needs_decision: draft.needing_decision(book),
   }
+}
+
+fn check_clashes(draft: Draft, themes: store.Table<Name, Theme>, pooling: [Name]) {
+  claim succeeds == every _, step in draft.steps {
+    every theme in step.made_up { themes.row(theme) is none or pooling.has(theme) }
+  }
+
+  clashes = draft.steps.values().flat_map(step => step.made_up).filter(theme => themes.has(theme))
+  if clashes.all(theme => pooling.has(theme)) { return }
+  listed = Set.of(clashes).keys().join(", ")
+  fail Rejection(
+    :conflict,
+    "the scheme now has {listed}, which your draft made up; to pool their labels, list each after commit pooling",
+  )
 }
 
 // A theme can be both retired and in the scheme, if the draft brought its name back.

@@ -78,7 +78,7 @@ test "only its coder can add or remove a label" {
 
 test "a commit or a decision can't lose a label, even its own coder's" {
   expect breaks("only removed", state => {
-    _ = state.commit("sara")
+    _ = state.commit("sara", [])
     state.labels.remove(1)
   })
 
@@ -112,6 +112,12 @@ test "a step can't seem to be newer than it is" {
   number = each(1, 2)
   step = Step { action: :merge(["trust"], "faith"), made_at: 2 }
   expect breaks("made at", state => state.steps.put(("sara", number), step))
+}
+
+test "a step has to note each name that it makes up, and no other" {
+  made_up: List<Name> = each([], ["hope"], ["faith", "hope"])
+  step = Step { action: :split("trust", ["faith", "hope"]), made_at: 1, made_up }
+  expect (made_up != ["hope"]) == breaks("makes up", state => state.steps.put(("sara", 2), step))
 }
 
 test "only its coder can add to a draft, or take from it" {

@@ -107,6 +107,15 @@ pub State is saved_state.Stored {
       tx.keeps_rule("a step keeps the revision that it was made at", steps_are_dated)
     proved require kept_steps_are_dated
 
+    made_up_is_noted = after.steps.all_changes(before.steps, (_, _, now) => {
+      now is not some(step)
+        or step.made_up == step.action.targets().filter(theme => not before.themes.has(theme))
+    })
+
+    kept_made_up_is_noted =
+      tx.keeps_rule("a step notes the names that it makes up", made_up_is_noted)
+    proved require kept_made_up_is_noted
+
     // ## Drafts are private
 
     own_draft = after.steps.all_changes(before.steps, (key, _, _) => author == key.0)

@@ -38,7 +38,7 @@ pub fn run(edit state: State, coder: Name, write: Write) -> Text {
     }
     :add_step(action) => json.object().put("step", state.add_step(coder, action)).finish()
     :undo(step, cascades) => json.object().put("undone", state.undo(coder, step, cascades)).finish()
-    :commit => json.encode(state.commit(coder))
+    :commit(pooling) => json.encode(state.commit(coder, pooling))
     :discard => json.object().put("discarded", state.discard_draft(coder)).finish()
   }
 }
