@@ -17,6 +17,18 @@ test "a phrase's matches come in pages" {
     == `{"items":[{"interview":"one","start":8,"end":10,"before":", ","text":"no","after":""}],"next":null}`
 }
 
+test "a word is found before a non-joiner or under a vowel mark, as whole characters" {
+  var study = study_after([])
+  expect study.send("sara", `interview k "کتاب\u200cها و کتاب\u0650 من و کتاب"`)
+    == `{"interview":"k","characters":23}`
+  expect study.column("sara", "find k کتاب", "start") == "0 9 19"
+  expect study.column("sara", "find k کتاب", "end") == "4 13 23"
+  expect study.column("sara", "find k کتاب", "text") == "کتاب\u{200c} کتاب\u{650} کتاب"
+  expect study.column("sara", `find k "\u0650"`, "start") == "12"
+  expect study.column("sara", `find k "\u0650"`, "end") == "13"
+  expect study.send("sara", "find k \u{643}تاب") == `{"items":[],"next":null}`
+}
+
 test "a large page ends early, and its quotations stay whole" {
   var study = study_after(["interview one {"a".repeat(600_000)}"])
   reply = json.parse(study.send("sara", "find one a context 600000"))
