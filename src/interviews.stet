@@ -55,9 +55,31 @@ fn Interview.between(self, start: Position, end: Position) -> Str {
   @text[@cuts[start]..@cuts[end]]
 }
 
+// Whether the text has the phrase somewhere that touches just these characters.
+spec fn Interview.has_phrase(self, phrase: Str, span: Span) -> Bool {
+  span.end < @cuts.size and any offset: Int {
+    appears_at(@text.bytes, phrase.bytes, offset)
+      and @cuts[span.start] <= offset < @cuts[span.start + 1]
+      and @cuts[span.end - 1] < offset + phrase.size <= @cuts[span.end]
+  }
+}
+
 // Returns the first `count` places, starting at `from`, where whole characters spell the phrase.
 pub fn Interview.find(self, phrase: Str, from: Size, count: Size) -> List<Span> {
   require not phrase.is_empty()
+
+  // Each place is whole characters that have the phrase, and comes once, in order.
+  claim every span in result { from <= span.start and @has_phrase(phrase, span) }
+  claim every j in 0..result.size {
+    every i in 0..j { (result[i].start, result[i].end) < (result[j].start, result[j].end) }
+  }
+
+  // **No place is missed.** Any that's left out starts after `count` others, and after all of them.
+  claim every span: Span {
+    if from <= span.start and @has_phrase(phrase, span) and not result.has(span) {
+      result.size >= count and every listed in result { listed.start < span.start }
+    }
+  }
 
   var found = List<Span>(), next = from
   while next < @length() and found.size < count {

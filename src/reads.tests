@@ -1,4 +1,6 @@
-import ./study { study_after }
+import sim
+import unicode
+import ./study { Study, study_after }
 
 test "an interview is read back exactly, with context" {
   var study = study_after([])
@@ -27,6 +29,49 @@ test "a word is found before a non-joiner or under a vowel mark, as whole charac
   expect study.column("sara", `find k "\u0650"`, "start") == "12"
   expect study.column("sara", `find k "\u0650"`, "end") == "13"
   expect study.send("sara", "find k \u{643}تاب") == `{"items":[],"next":null}`
+}
+
+// The start, end and text of each place, worked out one code point at a time.
+fn places_of(phrase: [Char], text: Str) -> List<(Int, Int, Text)> {
+  (characters, points) = (unicode.graphemes(text).list(), text.char_list())
+  var positions = List<Int>(), places = Set<(Int, Int, Text)>()
+  for position, character in characters { positions.grow_by(character.char_count(), position) }
+  for at in 0..=points.size - phrase.size {
+    if points[at..at + phrase.size] != phrase { continue }
+    (start, end) = (positions[at], positions[at + phrase.size - 1] + 1)
+    places.add((start, end, characters[start..end].join("")))
+  }
+
+  places.keys().sorted()
+}
+
+// Follows `next` to the last page.
+fn all_places(edit study: Study, request: Str) -> List<(Int, Int, Text)> {
+  var places = List<(Int, Int, Text)>(), from = 0
+  loop {
+    page = json.parse(study.send("sara", "{request} from {from}"))
+    for item in page.at("items").items() {
+      places.push((item.at("start").int(), item.at("end").int(), item.at("text").text()))
+    }
+
+    next = page.at("next").opt_int() else return places
+    expect next > from
+    from = next
+  }
+}
+
+fn spell(points: [Char]) -> Text { points.map(point => "{point}").join("") }
+
+test "the pages have each place of any run of code points once, however it cuts the characters" {
+  simulate(() => {
+    kinds = "aب\u{650}\u{200c}\u{200d}\r\n🇮👩".char_list()
+    alphabet = List.filled_by(1 + Sim.below(3), _ => sim.one_of(kinds))
+    points = List.filled_by(1 + Sim.below(16), _ => sim.one_of(alphabet))
+    phrase = points[Sim.below(points.size)..].first_items(1 + Sim.below(4))
+    var study = study_after(["interview one {json.quote(spell(points))}"])
+    request = "find one {json.quote(spell(phrase))} limit {1 + Sim.below(4)}"
+    expect all_places(edit study, request) == places_of(phrase, spell(points))
+  })
 }
 
 test "a large page ends early, and its quotations stay whole" {
