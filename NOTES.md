@@ -6,9 +6,6 @@ SPEC.md is a brief, so these were decided without the owner.
 - **What is a character?** What a reader sees as one (a Unicode grapheme cluster). A Persian letter
   with its vowel marks is one, and a zero-width non-joiner belongs to the letter before it. Every
   position, distance and count is in these.
-- **Should `find` match part of a character?** It doesn't, so it misses کتاب in کتاب‌ها, where a
-  non-joiner follows, and in کتابِ, where a vowel mark does. It could instead widen such a match to
-  whole characters.
 - **Should names that look the same be one name?** Only the differences under "Other rules" are
   removed. A stray non-joiner or direction mark, or ى for ی, makes a second theme that looks like the
   first, until someone merges them. Removing those too would mean renaming what's saved.
@@ -42,6 +39,7 @@ SPEC.md is a brief, so these were decided without the owner.
 8. What the server confirmed is still there after a crash, and a commit happens whole or not at all.
 9. A commit never pools or merges away a theme that was added under a name my draft made up, unless I
    listed that name.
+10. Every place that `find` gives is an exact stretch of whole characters.
 
 ## Other rules
 - An interview is kept byte for byte, and can't be changed or removed.

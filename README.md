@@ -59,7 +59,7 @@ length of a string in your own program.
 | `login TOKEN` | Has to come first, within a minute |
 | `interview NAME TEXT`, `interviews` | Adds an interview, or lists them |
 | `read INTERVIEW START END [context N]` | Quotes a passage |
-| `find INTERVIEW PHRASE [PAGE]` | Lists the places where whole characters spell the phrase exactly |
+| `find INTERVIEW PHRASE [PAGE]` | Lists the places that have the phrase, code point for code point, each widened to the whole characters that it touches. They come once each, in order of start and then end |
 | `theme NAME` | Adds a theme |
 | `label INTERVIEW START END THEME`, `unlabel LABEL` | Adds a label, or removes one of your own |
 | `labels [in INTERVIEW] [PAGE]` | Lists the labels, with their quotations |
@@ -82,7 +82,8 @@ labels pooled with its own. `commit` is then refused as `conflict`, and names ea
 the step and choose another name, or list all of them after `commit pooling`.
 
 PAGE is any of `from N`, `limit N` (20 by default, 200 at most) and `context N` (40 characters by
-default). For the following page, pass the reply's `next` as `from`, until it's null.
+default). For the following page, pass the reply's `next` as `from`, until it's null. Places from
+`find` that start at the same character share a page, even if that takes it past `limit`.
 
 A refusal is `{"error":…,"message":…}`, and changes nothing. The error is `bad_request`,
 `not_signed_in`, `not_found`, `not_yours`, `exists`, `conflict`, `too_large`, `not_saved` or `busy`.
@@ -121,6 +122,8 @@ its JSON, and say nothing of a request that panics or of how long one takes.
 - **Quotations.** A quotation, alone or with its context, is one unbroken stretch of the original's
   bytes, which starts and ends at the interview's saved character boundaries. Finding those
   boundaries is only tested.
+- **Finding a phrase.** Each place is the whole characters that a match touches, and comes once, in
+  order. None is missed before the search stops for a full page. Making pages of them is only tested.
 - **Counts.** The four figures that `themes` works out for each theme are exact over all of the
   interviews, and count each character once however many labels overlap on it.
 - **Queries.** A whole query finds exactly the passages described above, each once and in order, in
@@ -158,7 +161,7 @@ its JSON, and say nothing of a request that panics or of how long one takes.
 - Only its coder can change a draft, and adding a step changes nothing that others see.
 
 **Only tested:** everything else, including that a valid request is accepted, sign-in, agreement,
-`compare`, paging, `find`, which steps `undo` removes, the limits, races, and that a write is whole
+`compare`, paging, which steps `undo` removes, the limits, races, and that a write is whole
 and survives a crash.
 - Three coders work at random on three interviews, and the replies to their writes, their labels,
   queries, counts and agreement are compared with a plain model (src/plain.tests, src/model.tests).

@@ -55,23 +55,29 @@ fn Interview.between(self, start: Position, end: Position) -> Str {
   @text[@cuts[start]..@cuts[end]]
 }
 
-// Whether the text has the phrase somewhere that touches just these characters.
-spec fn Interview.has_phrase(self, phrase: Str, span: Span) -> Bool {
-  span.end < @cuts.size and any offset: Int {
-    appears_at(@text.bytes, phrase.bytes, offset)
-      and @cuts[span.start] <= offset < @cuts[span.start + 1]
-      and @cuts[span.end - 1] < offset + phrase.size <= @cuts[span.end]
-  }
+// Whether the text has the phrase at this byte, where it touches just the span's characters.
+spec fn Interview.has_match(self, phrase: Str, offset: Int, span: Span) -> Bool {
+  appears_at(@text.bytes, phrase.bytes, offset)
+    and span.end < @cuts.size
+    and @cuts[span.start] <= offset < @cuts[span.start + 1]
+    and @cuts[span.end - 1] < offset + phrase.size <= @cuts[span.end]
 }
 
-// Returns the first `count` places, starting at `from`, where whole characters spell the phrase.
+spec fn Interview.has_phrase(self, phrase: Str, span: Span) -> Bool {
+  any offset: Int { @has_match(phrase, offset, span) }
+}
+
+// Returns the places that have the phrase, each widened to whole characters. Two may start at the
+// same position, and it stops after `count` such positions, of which none is before `from`.
 pub fn Interview.find(self, phrase: Str, from: Size, count: Size) -> List<Span> {
   require not phrase.is_empty()
 
   // Each place is whole characters that have the phrase, and comes once, in order.
   claim every span in result { from <= span.start and @has_phrase(phrase, span) }
   claim every j in 0..result.size {
-    every i in 0..j { (result[i].start, result[i].end) < (result[j].start, result[j].end) }
+    every i in 0..j {
+      (result[i].start, result[i].end) < (result[j].start, result[j].end)
+    }
   }
 
   // **No place is missed.** Any that's left out starts after `count` others, and after all of them.
@@ -81,23 +87,50 @@ pub fn Interview.find(self, phrase: Str, from: Size, count: Size) -> List<Span> 
     }
   }
 
-  var found = List<Span>(), next = from
-  while next < @length() and found.size < count {
-    skipped = @text.bytes[@cuts[next]..].find_bytes(phrase) else break
-    offset = @cuts[next] + skipped
-    start = @character_at(offset)
-    end = @character_at(offset + phrase.size)
-    if @cuts[start] == offset and @cuts[end] == offset + phrase.size {
-      found.push(Span { start, end })
+  proof cuts_increase(self, @cuts.size - 1)
+  var found = List<Span>(), starts = 0, next = Int(@cuts[min(from, @length())])
+  loop {
+    invariant @cuts[min(from, @length())] <= next, starts <= found.size
+    invariant every span in found { from <= span.start and @has_phrase(phrase, span) }
+    invariant every j in 0..found.size {
+      every i in 0..j {
+        (found[i].start, found[i].end) < (found[j].start, found[j].end)
+      }
     }
 
-    next = start + 1
-  }
+    invariant every span: Span {
+      every at: Int {
+        if from <= span.start and @has_match(phrase, at, span) { found.has(span) == (at < next) }
+      }
+    }
 
-  found
+    skipped = @text.bytes[next..].find_bytes(phrase) else return found
+    offset = next + skipped
+    span = Span { start: @character_at(offset), end: @character_at(offset + phrase.size - 1) + 1 }
+    prove from <= span.start and @has_match(phrase, offset, span)
+    prove every listed in found { (listed.start, listed.end) < (span.start, span.end) }
+    if found.last()?.start != span.start {
+      if starts == count { return found }
+      starts += 1
+    }
+
+    found.push(span)
+
+    // A later match widens alike until one of its ends reaches another character.
+    next = min(Int(@cuts[span.start + 1]), @cuts[span.end] - phrase.size + 1)
+  }
 }
 
-// The position of the character that holds this byte, or the length for the end of the text.
+// The position of the character that holds this byte.
 fn Interview.character_at(self, offset: Int) -> Position {
   @cuts.partition_point(cut => cut <= offset) - 1
+}
+
+proof fn cuts_increase(interview: Interview, last: Int) {
+  require 0 <= last < interview.cuts.size
+  claim every j in 0..=last {
+    every i in 0..j { interview.cuts[i] < interview.cuts[j] }
+  }
+
+  if last > 0 { cuts_increase(interview, last - 1) }
 }

@@ -31,21 +31,21 @@ test "a quotation and its context are whole characters of the original" (
     }
 }
 
-test "a phrase is found wherever whole characters spell it" (
+test "a phrase is found in each character that has it" (
   characters: List<Character>,
   sought: Character,
 ) {
   all = characters + [sought]
   var expected = List<Span>()
   for start, character in all {
-    if character == sought { expected.push(Span { start, end: start + 1 }) }
+    if character.written.contains(sought.written) { expected.push(Span { start, end: start + 1 }) }
   }
 
   expect Interview(spell(all)).find(sought.written, 0, all.size) == expected
 }
 
-test "matches may overlap, and a lone vowel mark isn't one" {
+test "matches may overlap, and one that starts at a vowel mark includes its letter" {
   expect Interview("aaaaa").find("aa", 1, 2)
     == [Span { start: 1, end: 3 }, Span { start: 2, end: 4 }]
-  expect Interview("م\u{64e}ن").find("\u{64e}ن", 0, 9).is_empty()
+  expect Interview("م\u{64e}ن").find("\u{64e}ن", 0, 9) == [Span { start: 0, end: 2 }]
 }

@@ -14,7 +14,8 @@ pub data Paging {
 } where 1 <= limit <= max_limit
 
 // Adds `items` and `next` to a reply. `rest` starts at this page's first item, and `from_of` gives
-// the `from` that would start a page at one of its indexes.
+// the `from` that would start a page at one of its indexes. Items with the same `from` stay on one
+// page, since `next` couldn't point between them.
 pub fn add_page<T, E>(
   take reply: json.Writer,
   rest: [T],
@@ -23,8 +24,9 @@ pub fn add_page<T, E>(
   render: fn(T) -> Text fails E,
 ) -> json.Writer {
   var items = List<Text>(), size = 0
-  for item in rest.first_items(paging.limit) {
-    if size >= full_page_size { break }
+  for index, item in rest {
+    is_full = index >= paging.limit or size >= full_page_size
+    if is_full and from_of(index) != from_of(index - 1) { break }
     rendered = render(item)
     size += rendered.size
     items.push(rendered)

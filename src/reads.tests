@@ -31,6 +31,18 @@ test "a word is found before a non-joiner or under a vowel mark, as whole charac
   expect study.send("sara", "find k \u{643}تاب") == `{"items":[],"next":null}`
 }
 
+test "places that start at the same character share a page, even past its limit" {
+  var study = study_after(["interview one {"🇪🇪".repeat(3)}"])
+  expect study.column("sara", "find one 🇪🇪 limit 1", "end") == "1 2"
+  expect all_places(edit study, "find one 🇪🇪 limit {each(1..=5)}").map(place => (place.0, place.1))
+    == [(0, 1), (0, 2), (1, 2), (1, 3), (2, 3)]
+}
+
+test "places that start at the same character share a page, even a large one" {
+  var study = study_after(["interview one 🇪🇪🇪🇪{"a".repeat((1 << 20) - 16)}"])
+  expect study.column("sara", "find one 🇪🇪 context {1 << 20}", "end") == "1 2"
+}
+
 // The start, end and text of each place, worked out one code point at a time.
 fn places_of(phrase: [Char], text: Str) -> List<(Int, Int, Text)> {
   (characters, points) = (unicode.graphemes(text).list(), text.char_list())

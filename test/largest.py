@@ -59,8 +59,11 @@ def check_largest_interviews(sara):
         assert sara.timed(f"interview {name} {json.dumps(text)}")["characters"] == length
         assert sara.timed(f"read {name} 0 {length}")["text"] == text
 
-    assert sara.timed("find flags " + "🇷🇮" * 125)["items"] == []
-    assert sara.timed("find marks " + "\u064e" * 500)["items"] == []
+    def places(request):
+        return [(item["start"], item["end"]) for item in sara.timed(request)["items"]]
+
+    assert places("find flags " + "🇷🇮" * 125 + " limit 200") == [(at, at + 126) for at in range(200)]
+    assert places("find marks " + "\u064e" * 500) == [(0, 1)]
     assert sara.is_too_large("interview over " + "a" * (INTERVIEW_BYTES + 1))
 
     # This fills the study to exactly 64 MiB.
