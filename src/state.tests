@@ -1,4 +1,6 @@
-// These tests break each rule in `State.rules` on purpose, which the commands never do.
+// These tests break each rule in `State.rules` on purpose, or start from data that an earlier
+// release saved. The commands can do neither.
+import ./study { Study, study_with }
 
 const span = Span { start: 0, end: 2 }
 
@@ -141,4 +143,49 @@ test "a step can't take effect before its commit" {
       else => state.revision += 1
     }
   })
+}
+
+// ## Names that were saved with hidden marks
+
+const twin = `"اعتماد\u200f"`
+
+// It has the twin beside اعتماد, an interview with a mark, and a part with one in Sara's draft.
+fn earlier_study() -> Study {
+  var state = State.new()
+  state.interviews.put("\u{feff}m", Frozen.of(Interview("abc")))
+  for theme in ["اعتماد", "اعتماد\u{200f}", "trust"] { state.themes.put(theme, Theme {}) }
+  state.steps.put(("sara", 1), Step { action: :split("trust", ["a", "b\u{200e}"]), made_at: 0 })
+  study_with(state)
+}
+
+test "a saved twin can be labeled with, queried and merged away, but not brought back" {
+  var study = earlier_study()
+  study.ok("omid", "label \u{feff}m 0 2 {twin}")
+  expect study.send("omid", "query {twin} in \u{feff}m").starts_with(`{"passages":1,`)
+  for line in ["theme {twin}", "interview \u{feff}m x"] {
+    expect study.refusal("omid", line) == "exists"
+  }
+
+  for line in ["draft merge {twin} into اعتماد", "commit"] { study.ok("omid", line) }
+  expect study.column("omid", "labels", "theme") == "اعتماد"
+  for line in ["theme {twin}", "draft merge trust into {twin}"] {
+    expect study.refusal("omid", line) == "bad_request"
+  }
+}
+
+test "a saved twin can be a merge's result or a split's part" {
+  var study = earlier_study()
+  study.ok("omid", each("draft merge trust into {twin}", "draft split trust into a {twin}"))
+  study.ok("omid", "commit")
+}
+
+test "a name that's saved in a draft keeps working there, and is new to everyone else" {
+  var study = earlier_study()
+  for line in [`theme "b\u200e"`, `draft merge trust into "b\u200e"`] {
+    expect study.refusal("omid", line) == "bad_request"
+  }
+
+  for line in [`draft merge a into "b\u200e"`, "commit", `label "\ufeffm" 0 1 "b\u200e"`] {
+    study.ok("sara", line)
+  }
 }

@@ -10,6 +10,8 @@ import ./writes
 // Each coder has one session.
 pub type Study { state: State = State.new(), sessions: Map<Text, Session> = Map() }
 
+pub fn study_with(take state: State) -> Study { Study { state } }
+
 // Returns a study in which Sara has sent these requests.
 pub fn study_after(lines: [Str]) -> Study {
   var study = Study {}

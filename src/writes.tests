@@ -38,6 +38,26 @@ test "a label needs a real passage and a real theme" {
   expect study.refusal("sara", "labels in three") == "not_found"
 }
 
+test "a new name can't hide a mark, and the refusal gives its code point" {
+  var study =
+    study_after(["theme اعتماد", `theme "بی\u200cاعتمادی"`, `theme "بی\u200cخوابی\u200cها"`])
+  for (line, code_point) in [
+    (`theme "اعتماد\u200f"`, "U+200F"),
+    (`theme "اعتماد\u200c"`, "U+200C"),
+    (`theme "\u200c"`, "U+200C"),
+    (`theme "بی\u200c\u200cاعتمادی"`, "U+200C"),
+    (`theme "بی\u200c اعتمادی"`, "U+200C"),
+    (`theme "بی\u00a0\u200cاعتمادی"`, "U+200C"),
+    (`theme "کودک\u0649"`, "U+0649"),
+    (`interview "\ufeffمینا" x`, "U+FEFF"),
+    (`draft split اعتماد into a "b\u200e"`, "U+200E"),
+    (`draft merge اعتماد into "اعتماد\u061c"`, "U+061C"),
+  ] {
+    reply = study.send("sara", line)
+    expect reply.starts_with(`{"error":"bad_request"`) and reply.contains(code_point)
+  }
+}
+
 test "a scheme has at most 1,000 themes" {
   var study = study_after([])
   for number in 0..1_000 { study.ok("sara", "theme t{number}") }
