@@ -87,6 +87,10 @@ pub fn Draft.retired_themes(self) -> List<Name> {
   @steps.values().flat_map(step => step.action.retired_themes())
 }
 
+pub fn Draft.has_target(self, theme: Name) -> Bool {
+  @steps.any((_, step) => step.action.targets().has(theme))
+}
+
 pub fn Draft.apply(self, edit book: Codebook) {
   // It applies each step once, in order.
   claim before Step.apply(step, _) { @steps.values().get(Step.apply.calls.size) == step }

@@ -19,3 +19,26 @@ expect normalize(" cafe\u{301} ") == "caf\u{e9}"
 expect normalize(" ") is none
 expect normalize("a\nb") is none
 expect normalize("x".repeat(101)) is none
+
+// Returns the first code point that could make the name a twin of another, since a reader can't see
+// it, or takes it for the Persian yeh.
+pub fn hidden_mark(name: Name) -> Char? {
+  points = name.char_list()
+  for at, point in points {
+    is_hidden = match point {
+      // Persian spelling has this non-joiner inside words.
+      '\u{200c}' => not (is_in_word(points.get(at - 1)) and is_in_word(points.get(at + 1)))
+      '\u{200b}'..='\u{200f}' | '\u{202a}'..='\u{202e}' | '\u{2060}'..='\u{2069}' => true
+      '\u{61c}' | '\u{feff}' | '\u{649}' => true
+      else => false
+    }
+
+    if is_hidden { return point }
+  }
+
+  none
+}
+
+fn is_in_word(neighbor: Char?) -> Bool {
+  neighbor is some(point) and not point.is_space() and point != '\u{200c}'
+}

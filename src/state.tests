@@ -158,6 +158,14 @@ fn earlier_study() -> Study {
   study_with(state)
 }
 
+test "no change can save a new name that has a hidden mark" {
+  name = "hope\u{200f}"
+  step = Step { action: :merge(["faith"], name), made_at: 1, made_up: [name] }
+  expect breaks("hidden mark", state => state.steps.put(("sara", 2), step))
+  expect breaks("hidden mark", state => state.themes.put(name, Theme {}))
+  expect breaks("hidden mark", state => state.interviews.put(name, Frozen.of(Interview("x"))))
+}
+
 test "a saved twin can be labeled with, queried and merged away, but not brought back" {
   var study = earlier_study()
   study.ok("omid", "label \u{feff}m 0 2 {twin}")

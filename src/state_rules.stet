@@ -77,6 +77,20 @@ pub State is saved_state.Stored {
     kept_in_scheme = tx.keeps_rule("a label's themes are in the scheme", in_scheme)
     proved require kept_in_scheme
 
+    // ## Names
+
+    // An earlier release saved any name, and one that's in a draft can still be committed.
+    names_are_plain = after.interviews.all_changes(before.interviews, (name, was, _) => {
+      was is not none or names.hidden_mark(name) is none
+    })
+      and after.themes.all_changes(before.themes, (theme, _, _) => before.admits(theme, author))
+      and after.steps.all_changes(before.steps, (_, _, now) => {
+        now is not some(step) or step.action.targets().all(theme => before.admits(theme, author))
+      })
+
+    kept_names_are_plain = tx.keeps_rule("a new name has no hidden mark", names_are_plain)
+    proved require kept_names_are_plain
+
     // ## What a draft relies on, to tell what has happened since it began
 
     changes_are_marked = after.revision >= before.revision
@@ -134,4 +148,11 @@ pub State is saved_state.Stored {
       tx.keeps_rule("adding a step changes nothing that others see", steps_are_private)
     proved require kept_steps_are_private
   }
+}
+
+// Whether the name has no hidden mark, or is already in the scheme or in the author's draft.
+fn State.admits(self, theme: Name, author: Name?) -> Bool {
+  names.hidden_mark(theme) is none
+    or @themes.has(theme)
+    or (author is some(coder) and @draft(coder).has_target(theme))
 }

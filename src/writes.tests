@@ -1,3 +1,4 @@
+import sim
 import ./study { Study, study_after }
 
 fn new_study() -> Study {
@@ -56,6 +57,45 @@ test "a new name can't hide a mark, and the refusal gives its code point" {
     reply = study.send("sara", line)
     expect reply.starts_with(`{"error":"bad_request"`) and reply.contains(code_point)
   }
+}
+
+const hidden_marks: List<Int> = [
+  0x61c, 0x649, 0x200b, 0x200c, 0x200d, 0x200e, 0x200f, 0x202a, 0x202b, 0x202c, 0x202d, 0x202e,
+  0x2060, 0x2061, 0x2062, 0x2063, 0x2064, 0x2065, 0x2066, 0x2067, 0x2068, 0x2069, 0xfeff,
+]
+
+test "just the listed code points are hidden marks" {
+  var found = List<Int>()
+  for code in 0..=0x10ffff {
+    point = Char.of(u32(code)) else continue
+    if names.hidden_mark("a{point}") is some(mark) { found.push(Int(mark)) }
+  }
+
+  expect found == hidden_marks
+}
+
+test "each way to make a name takes it just if its only marks are non-joiners between letters" {
+  simulate(() => {
+    mark = Char.of(u32(sim.one_of(hidden_marks))) else panic("it's a code point")
+    pieces: List<Text> = ["ی", "b", "\u{200c}", "ب\u{200c}ه", " ی", "ی ", "{mark}"]
+    name = List.filled_by(1 + Sim.below(4), _ => sim.one_of(pieces)).join("")
+    is_plain = name.words().all(word => {
+      word.split_text("\u{200c}").all(part => not part.is_empty() and not part.contains("{mark}"))
+    })
+
+    line = sim.one_of([
+      "theme {json.quote(name)}",
+      "interview {json.quote(name)} text",
+      "draft merge trust into {json.quote(name)}",
+      "draft split trust into kin {json.quote(name)}",
+    ])
+    var study = new_study()
+    if is_plain {
+      study.ok("sara", line)
+    } else {
+      expect study.refusal("sara", line) == "bad_request"
+    }
+  })
 }
 
 test "a scheme has at most 1,000 themes" {
