@@ -6,9 +6,6 @@ SPEC.md is a brief, so these were decided without the owner.
 - **What is a character?** What a reader sees as one (a Unicode grapheme cluster). A Persian letter
   with its vowel marks is one, and a zero-width non-joiner belongs to the letter before it. Every
   position, distance and count is in these.
-- **Should names that look the same be one name?** Only the differences under "Other rules" are
-  removed. A stray non-joiner or direction mark, or ى for ی, makes a second theme that looks like the
-  first, until someone merges them. Removing those too would mean renaming what's saved.
 - **Who may decide another coder's passage after a split?** Anyone, since otherwise nobody could try
   a split in private. But agreement then reflects one person's decisions, so for a figure to publish
   each coder should review her own passages after the commit.
@@ -45,6 +42,9 @@ SPEC.md is a brief, so these were decided without the owner.
 - An interview is kept byte for byte, and can't be changed or removed.
 - Names are case-sensitive. They're trimmed and put in Unicode's NFC, and Arabic yeh and kaf become
   the Persian letters. None of that is done to an interview's text, or to a phrase for `find`.
+- A name with a hidden mark can be a merge's result or a split's part if the adopted scheme has it, or
+  if an earlier release saved it as one in my own draft. Once a commit retires it, it's new again, and
+  is refused. Coders' names aren't checked for such marks.
 - Two names in TOKENS that this makes the same are one coder, with one draft.
 - Sending the same label again returns the first one's number. A label's number is never reused.
 - A query that names an unknown theme or interview, or a coder with no labels, is refused.

@@ -90,6 +90,14 @@ A refusal is `{"error":…,"message":…}`, and changes nothing. The error is `b
 After `unconfirmed`, or no reply, a write may or may not have happened, and may still be on its way
 to the disk.
 
+### Names
+Pasted Persian often has hidden marks, which would make two names that look the same. So a new theme,
+interview, merge's result or split's part is refused as `bad_request`, with the code point, if it has
+U+061C, U+200B to U+200F, U+202A to U+202E, U+2060 to U+2069, U+FEFF, or U+0649 (which looks like ی).
+A non-joiner, U+200C, is allowed inside a word: not first, last, or beside a space or another one.
+Names that are already saved keep working. Other lookalikes remain possible, such as a Cyrillic а for
+a Latin a. If two themes turn out to be twins, merge them.
+
 ### Queries
 A theme's *passages* are the unbroken runs of characters that have it, so labels that overlap or
 touch make one passage. Operators apply from left to right, unless there are parentheses, as in
@@ -158,6 +166,8 @@ its JSON, and say nothing of a request that panics or of how long one takes.
   and marks no label, so a commit or a decision can't lose one.
 - A label is marked as changed just when it's made or its themes change. A theme that leaves the
   scheme is marked as retired, and a step keeps the revision that it was made at.
+- A new interview, theme, merge's result or split's part has no hidden mark, unless the scheme or its
+  coder's draft already had that name. Spotting such a mark is only tested.
 - Only its coder can change a draft, and adding a step changes nothing that others see.
 
 **Only tested:** everything else, including that a valid request is accepted, sign-in, agreement,

@@ -241,6 +241,10 @@ pub fn Draft.needing_decision(self, book: Codebook) -> List<LabelId> {
 // Checks a new step against the codebook as the draft leaves it. The limits on a split are checked
 // here and not whenever it's applied, or a colleague's later work could make the draft unusable.
 pub fn Draft.check_next(self, take book: Codebook, step: Step) {
+  for theme in step.made_up {
+    if not @has_target(theme) { names.check_new(theme) }
+  }
+
   reshapes = @steps.count((_, each) => each.action is not :assign(_, _))
   if @steps.size >= max_steps or (reshapes >= max_reshapes and step.action is not :assign(_, _)) {
     fail Rejection(

@@ -1,5 +1,6 @@
 // The names of themes, interviews and coders.
 import unicode
+import ./rejection { Rejection }
 
 pub const max_name_size = 100
 
@@ -19,6 +20,15 @@ expect normalize(" cafe\u{301} ") == "caf\u{e9}"
 expect normalize(" ") is none
 expect normalize("a\nb") is none
 expect normalize("x".repeat(101)) is none
+
+// This isn't part of `normalize`, since a name that's already saved may have a hidden mark.
+pub fn check_new(name: Name) {
+  mark = hidden_mark(name) else return
+  fail Rejection(
+    :bad_request,
+    "the new name {name} has U+{Int(mark).hex(4).upper_ascii()}, so it could look just like another",
+  )
+}
 
 // Returns the first code point that could make the name a twin of another, since a reader can't see
 // it, or takes it for the Persian yeh.

@@ -71,6 +71,7 @@ pub fn State.add_interview(edit self, name: Name, take interview: Interview) {
     fail Rejection(:exists, "there's already an interview {name}")
   }
 
+  names.check_new(name)
   text_size = @interviews.all().values().sum(each => each.text.size) + interview.text.size
   if @interviews.size() >= max_interviews or text_size > max_text_size {
     fail Rejection(
@@ -86,6 +87,7 @@ pub fn State.add_interview(edit self, name: Name, take interview: Interview) {
 
 pub fn State.add_theme(edit self, name: Name) {
   if @themes.has(name) { fail Rejection(:exists, "there's already a theme {name}") }
+  names.check_new(name)
   if @themes.size() >= max_themes {
     fail Rejection(:too_large, "a scheme can have {max_themes} themes")
   }
