@@ -63,6 +63,33 @@ test "a query's totals count each character once" {
     == `{"passages":4,"characters":24,"interviews":2,"awaiting_review":0}`
 }
 
+test "a query only warns of the waiting labels that its `by` and `in` admit" {
+  var study = study_after([
+    `interview m "I trust my mother. I don't trust the bank. I keep a diary."`,
+    "theme trust",
+    "label m 0 17 trust",
+    "draft split trust into personal institutional",
+    "draft assign personal 1",
+  ])
+  for line in [`interview n "I trust nobody."`, "label n 0 14 trust"] { study.ok("omid", line) }
+  expect study.send("sara", "commit") == `{"changed":2,"awaiting_review":1,"needs_decision":[2]}`
+  for (query, awaiting) in [
+    ("personal in m", 0),
+    ("personal by sara", 0),
+    ("personal or institutional in m", 0),
+    ("personal in m in n", 0),
+    ("personal by omid in m or (personal by sara in n)", 0),
+    ("personal", 1),
+    ("personal in n", 1),
+    ("personal or institutional", 1),
+    ("personal in m or institutional by omid", 1),
+    ("personal by sara minus institutional", 1),
+  ] {
+    reply = json.parse(study.send("sara", "query {query}"))
+    expect (query, reply.at("awaiting_review").int()) == (query, awaiting)
+  }
+}
+
 test "pages stay as they were when the query ran, and belong to one session" {
   var study = new_study()
   study.ok("sara", "query trust in one")
