@@ -96,8 +96,9 @@ fn characters_of(scheme: Scheme, is_wanted: fn(plain.Mark) -> Bool) -> Set<Int> 
   characters
 }
 
-// `found` has the characters that the query should find in each of the interviews.
-data Asked { text: Text, themes: Set<Text>, found: List<Set<Int>> }
+// `found` has the characters that the query should find in each of the interviews, and `awaiting`
+// has the numbers of the labels that it should warn of.
+data Asked { text: Text, awaiting: Set<Int>, found: List<Set<Int>> }
 
 fn random_query(scheme: Scheme, depth: Int) -> Asked {
   if depth <= 0 { return random_term(scheme) }
@@ -106,7 +107,9 @@ fn random_query(scheme: Scheme, depth: Int) -> Asked {
   if Sim.below(8) == 0 {
     only = Sim.below(interviews.size)
     found = List.filled_by(interviews.size, i => if i == only { left.found[i] } else { Set<Int>() })
-    return Asked { text: "{left.text} in {interviews[only].0}", themes: left.themes, found }
+    awaiting =
+      Set.of(left.awaiting.keys().filter(id => scheme.marks[id].interview == interviews[only].0))
+    return Asked { text: "{left.text} in {interviews[only].0}", awaiting, found }
   }
 
   right = random_query(scheme, Sim.below(depth))
@@ -118,7 +121,7 @@ fn random_query(scheme: Scheme, depth: Int) -> Asked {
 
   Asked {
     text: "{left.text} {operator} ({right.text})",
-    themes: left.themes.union(right.themes),
+    awaiting: left.awaiting.union(right.awaiting),
     found: List.filled_by(interviews.size, i => combine(left.found[i], operator, right.found[i])),
   }
 }
@@ -129,7 +132,7 @@ fn random_term(scheme: Scheme) -> Asked {
   coder = if has_coder { some(sim.one_of(scheme.marks.values()).coder) } else { none }
   Asked {
     text: if coder is some(name) { "{theme} by {name}" } else { theme },
-    themes: Set.of([theme]),
+    awaiting: awaiting_review(scheme, theme, coder),
     found: interviews.map(((interview, _)) => assigned(scheme, interview, theme, coder)),
   }
 }
@@ -192,15 +195,18 @@ test "a query's totals and pages have exactly the passages that the model finds"
         .put("passages", expected.size)
         .put("characters", query.found.sum(characters => characters.size))
         .put("interviews", query.found.count(characters => not characters.is_empty()))
-        .put("awaiting_review", awaiting_review(scheme, query.themes))
+        .put("awaiting_review", query.awaiting.size)
       expect team.study.send("sara", "{prefix} query {query.text}") == totals.finish()
       expect all_quotations(edit team.study) == expected
     }
   })
 }
 
-fn awaiting_review(scheme: Scheme, among: Set<Text>) -> Int {
-  scheme.marks.count((_, mark) => mark.themes.size > 1 and mark.themes.has_any(among))
+fn awaiting_review(scheme: Scheme, theme: Text, coder: Text?) -> Set<Int> {
+  Set.of(scheme.marks.keys().filter(id => {
+    mark = scheme.marks[id]
+    mark.themes.size > 1 and mark.themes.has(theme) and (coder is none or coder == mark.coder)
+  }))
 }
 
 // ## Counts and agreement
@@ -216,7 +222,7 @@ test "each theme's figures are the model's" {
         .put("labels", scheme.marks.count((_, mark) => mark.themes == Set.of([theme])))
         .put("passages", found.sum(characters => runs(characters).size))
         .put("characters", found.sum(characters => characters.size))
-        .put("awaiting_review", awaiting_review(scheme, Set.of([theme])))
+        .put("awaiting_review", awaiting_review(scheme, theme, none).size)
         .finish()
     })
 
