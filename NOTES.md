@@ -52,8 +52,6 @@ SPEC.md is a brief, so these were decided without the owner.
 - A page ends early once it passes 1 MiB. A quotation is never shortened.
 - A label that awaits review counts toward no theme. Counts and queries say how many there are, and
   agreement leaves out the characters that they could still change, as `undecided`.
-- A query's `awaiting_review` counts every label that awaits one of its themes, even those that `in`
-  or `by` leaves out.
 - A label can only be assigned to one of the themes that it awaits. The first decision stands.
 - Each coder has one draft, which is saved and is the same on all of her connections. It's applied to
   the labels as they are now, so it shows other people's new labels too.

@@ -115,6 +115,9 @@ touch make one passage. Operators apply from left to right, unless there are par
 | `A not containing B`, and so on | Those that have that relation to none of B's |
 | `A excluding B` | The same as `A not overlapping B` |
 
+A query's `awaiting_review` counts a waiting label, once, if the query mentions one of its choices at
+a place where that mention's `by`, and every `in` that applies to it, admit the label.
+
 ### Limits
 A study has up to 2,000 interviews of 1 MiB each and 64 MiB in all, 1,000 themes and 100,000 labels.
 A draft has up to 10,000 steps, of which 100 may be merges or splits, and a new split leaves a label

@@ -213,12 +213,34 @@ proof fn finds_nothing_unlabeled(query: Query, interview: Name) {
   }
 }
 
-// The number of labels that await review among the query's themes, and so may change its answer.
+// The number of labels that await review where the query looks, and so may change its answer.
 pub fn Query.awaiting_review(self, book: Codebook) -> Int {
-  themes = Set.of(@terms().map(term => term.theme))
-  book.labels.count(
-    (_, label) => label.is_awaiting_review() and label.themes.any(theme => themes.has(theme))
-  )
+  by_theme = @mentions().group_by(mention => mention.term.theme)
+  book.labels.count((_, label) => {
+    label.is_awaiting_review() and label.themes.any(theme => {
+      by_theme.get(theme) is some(mentions) and mentions.any(mention => mention.admits(label))
+    })
+  })
+}
+
+// A term, with the interview of each `in` that applies to it.
+data Mention { term: Term, interviews: Set<Name> = Set() }
+
+fn Query.mentions(self) -> List<Mention> {
+  match self {
+    :term(term) => [Mention { term }]
+    :only_in(query, interview) => {
+      var mentions = query.mentions()
+      for edit mention in mentions { mention.interviews.add(interview) }
+      mentions
+    }
+    :combine(left, _, right) => left.mentions() + right.mentions()
+  }
+}
+
+fn Mention.admits(self, label: Label) -> Bool {
+  (@term.coder is none or @term.coder == label.coder)
+    and @interviews.all(interview => interview == label.interview)
 }
 
 fn Query.passages_in(self, interview: Name, labels: [Label]) -> Passages {

@@ -125,6 +125,9 @@ def check_draft(sara, omid):
     report = sara.timed("commit")
     assert report == {"changed": LABELS, "awaiting_review": LABELS - 997, "needs_decision": [late]}
 
+    mentions = " or ".join(f"part{number % 10} by omid" for number in range(100))
+    assert sara.timed(f"query {mentions}" + " in i1" * 300)["awaiting_review"] == 1
+
 
 def main():
     server = start_server()
