@@ -1,26 +1,9 @@
 # Notes
 
 ## Open questions
-SPEC.md is a brief, so these were decided without the owner.
-
-- **What is a character?** What a reader sees as one (a Unicode grapheme cluster). A Persian letter
-  with its vowel marks is one, and a zero-width non-joiner belongs to the letter before it. Every
-  position, distance and count is in these.
-- **Who may decide another coder's passage after a split?** Anyone, since otherwise nobody could try
-  a split in private. But agreement then reflects one person's decisions, so for a figure to publish
-  each coder should review her own passages after the commit.
-- **Who may commit?** Any coder. The student and the assistant have the same rights.
-- **Which concurrent labeling needs a decision?** A label that was made or changed since the draft
-  began, and is awaiting review after the commit. A new label on a merged theme just follows the
-  merge.
-- **May a draft bring back a name that it retires?** Yes, as by renaming a split's part. A label that's
-  sent just after the commit then gets the name's new meaning without review. Refusing that would also
-  stop a draft from swapping two names.
-- **Should a draft follow a colleague's rename?** It doesn't. I have to undo the step that names the
-  old theme, and lose the decisions that build on it.
 - **Can an interview be withdrawn?** Not yet. The brief has no removal, but a participant may ask.
-- **How is agreement measured?** By character, as Cohen's kappa and as plain overlap, in the
-  interviews where both coders have at least one label.
+- **May a page of `find` pass its `limit`?** It does when its last places start at the same character,
+  as can happen in a run of flags. `next` is a position, so it can't point between them.
 
 ## Rules that must always hold
 1. Every quotation is an exact stretch of the original, and never cuts through a character.
@@ -39,6 +22,8 @@ SPEC.md is a brief, so these were decided without the owner.
 10. Every place that `find` gives is an exact stretch of whole characters.
 
 ## Other rules
+- A character is a Unicode grapheme cluster, so a zero-width non-joiner belongs to the letter before
+  it. Every position, distance and count is in these.
 - An interview is kept byte for byte, and can't be changed or removed.
 - Names are case-sensitive. They're trimmed and put in Unicode's NFC, and Arabic yeh and kaf become
   the Persian letters. None of that is done to an interview's text, or to a phrase for `find`.
@@ -52,6 +37,8 @@ SPEC.md is a brief, so these were decided without the owner.
 - A page ends early once it passes 1 MiB. A quotation is never shortened.
 - A label that awaits review counts toward no theme. Counts and queries say how many there are, and
   agreement leaves out the characters that they could still change, as `undecided`.
+- Any coder may commit, and may decide another's passage after a split. Agreement then reflects one
+  person's decisions, so for a figure to publish each coder should review her own after the commit.
 - A label can only be assigned to one of the themes that it awaits. The first decision stands.
 - Each coder has one draft, which is saved and is the same on all of her connections. It's applied to
   the labels as they are now, so it shows other people's new labels too.
@@ -61,6 +48,10 @@ SPEC.md is a brief, so these were decided without the owner.
 - A step that was saved without a note of the names that it made up never clashes.
 - No part of a split can keep the old name. A label for a name that a commit has retired is refused,
   until someone brings that name back.
+- A draft may bring back a name that it retires, as by renaming a split's part. A label that's sent
+  just after the commit then gets the name's new meaning without review.
+- A label needs a decision if it was made or changed since the draft began, and awaits review after
+  the commit. A new label on a merged theme just follows the merge.
 - If someone changes a label after my draft decided it, the label keeps its themes and gains mine. So
   unless we chose the same, it awaits review, even if that makes more than ten choices. My draft can
   then accept their decision, but repeating mine is refused until the commit has reported it.
@@ -72,7 +63,8 @@ SPEC.md is a brief, so these were decided without the owner.
 - A draft began when the earliest of its remaining steps was made, so undoing that step makes it begin
   later.
 - If another commit retires a theme that my draft names, the draft can't be viewed, added to or
-  committed until I undo that step.
+  committed until I undo that step. It doesn't follow a colleague's rename.
 - Undoing a merge or a split also undoes the later steps that share a theme with it, and those that
   share one with them. It's refused if there are any, unless I add `cascade`.
+- Agreement is measured by character, in the interviews where both coders have at least one label.
 - A score is rounded to four places, and is null where it would be 0 / 0.
