@@ -153,6 +153,8 @@ its JSON, and say nothing of a request that panics or of how long one takes.
   draft and no other. `changed` and `awaiting_review` are exact. `needs_decision` has exactly the
   labels that now await review and were marked as changed after the draft's earliest step, and the
   rules below say when a label is marked.
+- **Clashes.** A commit is refused if the scheme has a name that one of its steps noted as made up,
+  unless it lists that name. That it's otherwise accepted, and the message, are only tested.
 - **Decisions.** `assign` only accepts a theme that each of its labels has or awaits, and changes no
   other label. It settles each of them, given that no label is marked with a future revision.
   `draft assign` only accepts a theme that each label has or awaits in the adopted scheme, unless the
@@ -169,6 +171,7 @@ its JSON, and say nothing of a request that panics or of how long one takes.
   and marks no label, so a commit or a decision can't lose one.
 - A label is marked as changed just when it's made or its themes change. A theme that leaves the
   scheme is marked as retired, and a step keeps the revision that it was made at.
+- A new step notes exactly the names that it makes up.
 - A new interview, theme, merge's result or split's part has no hidden mark, unless the scheme or its
   coder's draft already had that name. Spotting such a mark is only tested.
 - Only its coder can change a draft, and adding a step changes nothing that others see.

@@ -98,9 +98,13 @@ pub fn Draft.apply(self, edit book: Codebook) {
 
   claim if succeeds { book.keeps_labels_of(old book) }
 
-  // A theme only leaves the scheme if a step retires it.
+  // A theme only leaves the scheme if a step retires it, and only joins it as a step's target.
   claim if succeeds {
     every theme in old book.themes { book.themes.has(theme) or @retires(theme) }
+  }
+
+  claim if succeeds {
+    every theme in book.themes { (old book.themes).has(theme) or @has_target(theme) }
   }
 
   // **Nobody is overruled unseen.** Unless a step has decided a label since it last changed, it
@@ -122,6 +126,10 @@ pub fn Step.apply(self, edit book: Codebook) {
   claim if succeeds { book.keeps_labels_of(old book) }
   claim if succeeds {
     every theme in old book.themes { book.themes.has(theme) or @action.retires(theme) }
+  }
+
+  claim if succeeds {
+    every theme in book.themes { (old book.themes).has(theme) or @action.targets().has(theme) }
   }
 
   claim if succeeds {

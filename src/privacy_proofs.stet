@@ -78,6 +78,15 @@ pub fn writes_ignore_other_drafts(
   proof drafts_are_identical(own, same)
   first = outcome(() => writes.run(edit one, coder, write))
   second = outcome(() => writes.run(edit other, coder, write))
+  prove if write is :add_theme(_) { identical(first, second) }
+  prove if write is :add_interview(_, _) { identical(first, second) }
+  prove if write is :label(_, _, _) { identical(first, second) }
+  prove if write is :unlabel(_) { identical(first, second) }
+  prove if write is :assign(_, _) { identical(first, second) }
+  prove if write is :undo(_, _) { identical(first, second) }
+  prove if write is :discard { identical(first, second) }
+  prove if write is :add_step(_) { identical(first, second) }
+  prove if write is :commit(_) { identical(first, second) }
   prove identical(first, second) by { cases write }
 
   // The search is too long unless it takes the commands one at a time.

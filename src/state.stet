@@ -292,6 +292,12 @@ pub fn State.draft_codebook(self, coder: Name) -> Codebook {
     every theme in @codebook().themes { result.themes.has(theme) or @draft(coder).retires(theme) }
   }
 
+  claim if succeeds {
+    every theme in result.themes {
+      @themes.row(theme) is not none or @draft(coder).has_target(theme)
+    }
+  }
+
   var book = @codebook()
   @usable_draft(coder).apply(edit book)
   book
@@ -309,6 +315,10 @@ pub fn State.add_step(edit self, coder: Name, action: Action) -> Int {
       and every theme: Name {
         step.made_up.has(theme) == (action.targets().has(theme) and @themes.row(theme) is none)
       }
+  }
+
+  claim if succeeds {
+    every theme in action.targets() { (old self).admits(theme, coder) }
   }
 
   // **A draft can't recode a label.** It can only choose a theme that the label has or awaits in
@@ -384,6 +394,10 @@ pub fn State.commit(edit self, coder: Name, pooling: [Name]) -> Adoption {
 
   claim if succeeds {
     every theme: Name { (@themes.row(theme) is not none) == shown.themes.has(theme) }
+  }
+
+  claim if succeeds {
+    every theme in shown.themes { (old self).admits(theme, coder) }
   }
 
   // **It swallows no new theme.** A name that the draft made up is still free, or else is listed.
