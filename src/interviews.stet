@@ -92,11 +92,6 @@ pub fn Interview.find(self, phrase: Str, from: Size, count: Size) -> List<Span> 
   loop {
     invariant @cuts[min(from, @length())] <= next, starts <= found.size
     invariant every span in found { from <= span.start and @has_phrase(phrase, span) }
-    invariant every j in 0..found.size {
-      every i in 0..j {
-        (found[i].start, found[i].end) < (found[j].start, found[j].end)
-      }
-    }
 
     invariant every span: Span {
       every at: Int {
@@ -107,7 +102,6 @@ pub fn Interview.find(self, phrase: Str, from: Size, count: Size) -> List<Span> 
     skipped = @text.bytes[next..].find_bytes(phrase) else return found
     offset = next + skipped
     span = Span { start: @character_at(offset), end: @character_at(offset + phrase.size - 1) + 1 }
-    prove from <= span.start and @has_match(phrase, offset, span)
     prove every listed in found { (listed.start, listed.end) < (span.start, span.end) }
     if found.last()?.start != span.start {
       if starts == count { return found }

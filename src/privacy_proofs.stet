@@ -78,6 +78,8 @@ pub fn writes_ignore_other_drafts(
   proof drafts_are_identical(own, same)
   first = outcome(() => writes.run(edit one, coder, write))
   second = outcome(() => writes.run(edit other, coder, write))
+
+  // The search is too long unless it takes the commands one at a time.
   prove if write is :add_theme(_) { identical(first, second) }
   prove if write is :add_interview(_, _) { identical(first, second) }
   prove if write is :label(_, _, _) { identical(first, second) }
@@ -89,7 +91,6 @@ pub fn writes_ignore_other_drafts(
   prove if write is :commit(_) { identical(first, second) }
   prove identical(first, second) by { cases write }
 
-  // The search is too long unless it takes the commands one at a time.
   prove if first is :replied(_) and write is :add_theme(_) { one.has_rows_of(other, coder) }
   prove if first is :replied(_) and write is :add_interview(_, _) { one.has_rows_of(other, coder) }
   prove if first is :replied(_) and write is :label(_, _, _) { one.has_rows_of(other, coder) }
