@@ -2,8 +2,6 @@
 
 ## Open questions
 - **Can an interview be withdrawn?** Not yet. The brief has no removal, but a participant may ask.
-- **May a page of `find` pass its `limit`?** It does when its last places start at the same character,
-  as can happen in a run of flags. `next` is a position, so it can't point between them.
 
 ## Rules that must always hold
 1. Every quotation is an exact stretch of the original, and never cuts through a character.
@@ -20,6 +18,12 @@
 9. A commit never pools or merges away a theme that was added under a name my draft made up, unless I
    listed that name.
 10. Every place that `find` gives is an exact stretch of whole characters.
+11. A query's phrase finds every place that matches it and no other, and each is quoted as the
+    original spells it, in whole characters.
+12. `autocode` and a range's `unlabel` each happen whole or not at all, even in a crash, and touch no
+    other label.
+13. After `autocode`, every passage of that query has my label with that theme, and repeating it adds
+    nothing.
 
 ## Other rules
 - A character is a Unicode grapheme cluster, so a zero-width non-joiner belongs to the letter before
@@ -35,6 +39,16 @@
 - A query that names an unknown theme or interview, or a coder with no labels, is refused.
 - A query's pages stay as they were when it ran. A refused query leaves the previous one in place.
 - A page ends early once it passes 1 MiB. A quotation is never shortened.
+- A page of `find` passes its `limit` when its last places start at the same character, as can happen
+  in a run of flags. `next` is a position, so it can't point between them.
+- In folding, white space is Unicode's White_Space. For `word`, a letter is of category L, and a digit
+  of Nd.
+- A phrase's non-joiner is inside a word unless, once the phrase is folded, its place is first, last
+  or beside a space. Several in one place count as one.
+- `autocode` labels the passages as they were when the query ran. It checks the query, then the theme,
+  even if there are no passages, and then the limit. A label of mine that awaits review, or that only
+  overlaps a passage, doesn't make it skip that passage.
+- The ends of a range for `unlabel` are numbers from 0 to 2^63 - 1.
 - A label that awaits review counts toward no theme. Counts and queries say how many there are, and
   agreement leaves out the characters that they could still change, as `undecided`.
 - Any coder may commit, and may decide another's passage after a split. Agreement then reflects one
