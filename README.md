@@ -62,6 +62,7 @@ length of a string in your own program.
 | `find INTERVIEW PHRASE [PAGE]` | Lists the places that have the phrase, code point for code point, each widened to the whole characters that it touches. They come once each, in order of start and then end |
 | `theme NAME` | Adds a theme |
 | `label INTERVIEW START END THEME`, `unlabel LABEL` | Adds a label, or removes one of your own |
+| `unlabel FIRST to LAST` | Removes every label with a number in that range, ends included. There has to be one, and all have to be yours |
 | `labels [in INTERVIEW] [PAGE]` | Lists the labels, with their quotations |
 | `review [in INTERVIEW] [PAGE]` | Lists those that await review, with the themes to choose among |
 | `assign THEME LABEL…` | Decides labels that await review |

@@ -17,6 +17,7 @@ pub type Request =
   | theme(Text)
   | label(interview: Text, start: Int, end: Int, theme: Text)
   | unlabel(Int)
+  | unlabel_range(first: Int, last: Int)
   | assign(theme: Text, ids: List<Int>)
   | step(Action)
   | undo(number: Int, cascades: Bool)
@@ -28,6 +29,7 @@ pub fn Request.line(self) -> Text {
     :theme(name) => "theme {name}"
     :label(interview, start, end, theme) => "label {interview} {start} {end} {theme}"
     :unlabel(id) => "unlabel {id}"
+    :unlabel_range(first, last) => "unlabel {first} to {last}"
     :assign(theme, ids) => "assign {theme} {ids.map(id => "{id}").join(" ")}"
     :step(:merge(sources, target)) => "draft merge {sources.join(" ")} into {target}"
     :step(:split(source, parts)) => "draft split {source} into {parts.join(" ")}"
@@ -108,6 +110,8 @@ fn Plain.run(edit self, coder: Str, request: Request) -> Text {
       @adopted.marks.retain((each, _) => each != id)
       json.object().put("removed", id).finish()
     }
+    :unlabel_range(first, last) =>
+      json.object().put("labels_removed", @remove_range(coder, first, last)).finish()
     :assign(theme, ids) => {
       @check_not_retired(theme)
       @adopted.check_choice(theme, ids)
@@ -132,6 +136,15 @@ fn Plain.add(edit self, mark: Mark) -> Int {
   @labels_made += 1
   _ = @save(@labels_made, mark)
   @labels_made
+}
+
+fn Plain.remove_range(edit self, coder: Str, first: Int, last: Int) -> Int {
+  if first > last { fail Refusal { error: "bad_request" } }
+  removed = @adopted.marks.filter_map((id, mark) => if first <= id <= last { mark } else { none })
+  if removed.any(mark => mark.coder != coder) { fail Refusal { error: "not_yours" } }
+  if removed.is_empty() { fail Refusal { error: "not_found" } }
+  @adopted.marks.retain((id, _) => id < first or id > last)
+  removed.size
 }
 
 // Returns whether that changed the label.

@@ -19,6 +19,7 @@ pub type Write =
   | add_interview(name: Name, text: Transcript)
   | label(interview: Name, span: Span, theme: Name)
   | unlabel(LabelId)
+  | unlabel_range(first: Int, last: Int)
   | assign(theme: Name, labels: List<LabelId>)
   | add_step(Action)
   | undo(step: Int, cascades: Bool)
@@ -70,7 +71,7 @@ fn parse_command(edit input: Words) -> Request {
       :read(:find(input.name("an interview"), parse_phrase(edit input), parse_paging(edit input)))
     "label" =>
       :write(:label(input.name("an interview"), parse_span(edit input), input.name("a theme")))
-    "unlabel" => :write(:unlabel(parse_label_id(edit input)))
+    "unlabel" => :write(parse_unlabel(edit input))
     "assign" => :write(:assign(input.name("a theme"), parse_label_ids(edit input)))
     "quotes" => :read(:quotes(parse_paging(edit input)))
     "draft" => parse_draft_command(edit input)
@@ -105,6 +106,13 @@ fn parse_view(command: Str, edit input: Words) -> View {
     "agreement" => :agreement(parse_coders(edit input))
     else => fail Rejection(:bad_request, "there's no such command")
   }
+}
+
+fn parse_unlabel(edit input: Words) -> Write {
+  if not input.has_keyword("to") { return :unlabel(parse_label_id(edit input)) }
+  first = input.number("the first label", 0, Int.max_value())
+  input.skip_keyword("to")
+  :unlabel_range(first, input.number("the last label", first, Int.max_value()))
 }
 
 fn parse_merge(edit input: Words) -> Action {

@@ -150,6 +150,17 @@ pub fn State.remove_label(edit self, coder: Name, id: LabelId) {
   @labels.remove(id)
 }
 
+// Removes the labels numbered from `first` through `last`, and returns how many there were.
+pub fn State.remove_labels(edit self, coder: Name, first: Int, last: Int) -> Size {
+  ids = @labels.all().keys().filter(id => first <= id <= last)
+  if ids.is_empty() {
+    fail Rejection(:not_found, "there are no labels from {first} to {last}")
+  }
+
+  for id in ids { @remove_label(coder, id) }
+  ids.size
+}
+
 // Decides labels that are awaiting review in the adopted scheme.
 pub fn State.assign(edit self, theme: Name, ids: [LabelId]) {
   // **The first decision stands.** Nobody can give a label a theme that it no longer awaits.

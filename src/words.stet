@@ -66,6 +66,11 @@ pub fn Words.skip_keyword(edit self, keyword: Str) {
   if not @accept(keyword) { fail Rejection(:bad_request, "expected {keyword}") }
 }
 
+// Whether any of the words that are left is this keyword.
+pub fn Words.has_keyword(self, keyword: Str) -> Bool {
+  @rest.any(word => word is :bare(text) and text == keyword)
+}
+
 // `what` describes the word, for the message if it's missing.
 pub fn Words.text(edit self, what: Str) -> Text {
   match @rest.pop_front() {

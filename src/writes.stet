@@ -32,6 +32,8 @@ pub fn run(edit state: State, coder: Name, write: Write) -> Text {
       state.remove_label(coder, id)
       json.object().put("removed", id).finish()
     }
+    :unlabel_range(first, last) =>
+      json.object().put("labels_removed", state.remove_labels(coder, first, last)).finish()
     :assign(theme, ids) => {
       state.assign(theme, ids)
       json.object().put("assigned", ids).finish()

@@ -31,6 +31,33 @@ test "only its coder can remove a label, and its number isn't used again" {
   expect study.send("sara", "label one 2 7 trust") == `{"label":2,"text":"trust"}`
 }
 
+test "a range of labels is removed whole or not at all, and its gaps are skipped" {
+  var study = new_study()
+  for start, coder in ["sara", "omid", "sara", "sara", "sara", "sara"] {
+    study.ok(coder, "label one {start} 9 trust")
+  }
+
+  study.ok("sara", "unlabel 4")
+  for (range, reason) in [
+    ("1 to 3", "not_yours"),
+    ("4 to 4", "not_found"),
+    ("7 to 9", "not_found"),
+    ("5 to 3", "bad_request"),
+    ("3 to", "bad_request"),
+    ("3 5", "bad_request"),
+    ("3 to 5 6", "bad_request"),
+    ("0", "bad_request"),
+  ] {
+    expect study.refusal("sara", "unlabel {range}") == reason
+  }
+
+  expect study.send("sara", "unlabel 3 to 5") == `{"labels_removed":2}`
+  expect study.column("sara", "labels", "label") == "1 2 6"
+  for range in ["0 to 1", "3 to {Int.max_value()}"] {
+    expect study.send("sara", "unlabel {range}") == `{"labels_removed":1}`
+  }
+}
+
 test "a label needs a real passage and a real theme" {
   var study = new_study()
   expect study.refusal("sara", "label two 3 9 trust") == "bad_request"
