@@ -67,6 +67,7 @@ length of a string in your own program.
 | `review [in INTERVIEW] [PAGE]` | Lists those that await review, with the themes to choose among |
 | `assign THEME LABEL…` | Decides labels that await review |
 | `query QUERY`, `quotes [PAGE]` | Runs a query, and pages through this connection's last one |
+| `autocode THEME` | Gives you a label on each passage of this connection's last query |
 | `themes` | Counts each theme's labels, passages and characters |
 | `agreement CODER CODER` | Gives Cohen's kappa and the overlap, for each theme and pooled |
 | `draft merge THEME… into THEME` | Merges themes in your draft. With one, it renames it |
@@ -118,6 +119,16 @@ touch make one passage. Operators apply from left to right, unless there are par
 
 A query's `awaiting_review` counts a waiting label, once, if the query mentions one of its choices at
 a place where that mention's `by`, and every `in` that applies to it, admit the label.
+
+### Coding the results
+`autocode THEME` labels the passages that `quotes` shows, in that order, apart from any on which you
+already have that very label. It replies `{"added":2,"already":1,"first":3,"last":4}`, where `first`
+and `last` are the new labels' numbers, or null if there are none. `unlabel 3 to 4` takes them back.
+The query stays in place. It's refused as `conflict` after a `draft query`, and as `too_large` if the
+new labels would pass the study's limit.
+
+**These labels count as yours in `agreement` too,** just like those that you made by hand. If two
+coders autocode the same query, they agree on it without having read a word.
 
 ### Limits
 A study has up to 2,000 interviews of 1 MiB each and 64 MiB in all, 1,000 themes and 100,000 labels.

@@ -202,6 +202,30 @@ test "a query's totals and pages have exactly the passages that the model finds"
   })
 }
 
+test "autocode labels what its query found, and those labels then act as any others do" {
+  simulate(() => {
+    var team = Team()
+    for _ in 0..3 {
+      query = random_query(team.plain.adopted, Sim.below(3))
+      var passages = List<(Text, Int, Int)>()
+      for index, characters in query.found {
+        for run in runs(characters) {
+          passages.push((interviews[index].0, run[0], run[0] + run.size))
+        }
+      }
+
+      coder = random_coder()
+      team.study.ok(coder, "query {query.text}")
+      (prefix, scheme) = work_at_random(edit team)
+      teamwork.check_scheme(edit team.study, "sara", prefix, scheme)
+
+      theme = sim.one_of(team.plain.adopted.themes.keys() + ["a", "f"])
+      for _ in 0..2 { team.send(coder, :autocode(theme, passages)) }
+      teamwork.check_scheme(edit team.study, coder, "", team.plain.adopted)
+    }
+  })
+}
+
 fn awaiting_review(scheme: Scheme, theme: Text, coder: Text?) -> Set<Int> {
   Set.of(scheme.marks.keys().filter(id => {
     mark = scheme.marks[id]

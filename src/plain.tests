@@ -16,6 +16,7 @@ pub type Action =
 pub type Request =
   | theme(Text)
   | label(interview: Text, start: Int, end: Int, theme: Text)
+  | autocode(theme: Text, passages: List<(Text, Int, Int)>)  // The passages are the last query's.
   | unlabel(Int)
   | unlabel_range(first: Int, last: Int)
   | assign(theme: Text, ids: List<Int>)
@@ -28,6 +29,7 @@ pub fn Request.line(self) -> Text {
   match self {
     :theme(name) => "theme {name}"
     :label(interview, start, end, theme) => "label {interview} {start} {end} {theme}"
+    :autocode(theme, _) => "autocode {theme}"
     :unlabel(id) => "unlabel {id}"
     :unlabel_range(first, last) => "unlabel {first} to {last}"
     :assign(theme, ids) => "assign {theme} {ids.map(id => "{id}").join(" ")}"
@@ -105,6 +107,7 @@ fn Plain.run(edit self, coder: Str, request: Request) -> Text {
       id = @add(Mark { coder, interview, start, end, themes: Set.of([theme]) })
       json.object().put("label", id).finish()
     }
+    :autocode(theme, passages) => @autocode(coder, theme, passages)
     :unlabel(id) => {
       if @adopted.mark(id).coder != coder { fail Refusal { error: "not_yours" } }
       @adopted.marks.retain((each, _) => each != id)
@@ -136,6 +139,23 @@ fn Plain.add(edit self, mark: Mark) -> Int {
   @labels_made += 1
   _ = @save(@labels_made, mark)
   @labels_made
+}
+
+fn Plain.autocode(edit self, coder: Str, theme: Text, passages: [(Text, Int, Int)]) -> Text {
+  @check_not_retired(theme)
+  @adopted.check_themes([theme])
+  var ids = List<Int>()
+  for (interview, start, end) in passages {
+    mark = Mark { coder, interview, start, end, themes: Set.of([theme]) }
+    if not @adopted.marks.values().has(mark) { ids.push(@add(mark)) }
+  }
+
+  json.object()
+    .put("added", ids.size)
+    .put("already", passages.size - ids.size)
+    .int("first", ids.min())
+    .int("last", ids.max())
+    .finish()
 }
 
 fn Plain.remove_range(edit self, coder: Str, first: Int, last: Int) -> Int {

@@ -2,7 +2,7 @@
 part of state
 
 import ./protocol { Read, Write }
-import ./reads { Session }
+import ./reads { Results, Session }
 import ./writes
 
 type Outcome<T> = replied(T) | refused(Rejection)
@@ -36,13 +36,15 @@ spec fn State.has_rows_of(self, other: State, coder: Name) -> Bool {
 pub fn drafting_is_unseen(
   edit state: State,
   coder: Name,
+  results: Results?,
   write: Write,
   viewer: Name,
 ) -> ProofOnly<Bool> fails nothing {
   proved require viewer != coder, write is :add_step(_) | :undo(_, _) | :discard
   claim result
 
-  _ = writes.run(edit state, coder, write) catch _ { return proof_only(true) }  // Nothing is saved.
+  // Nothing is saved.
+  _ = writes.run(edit state, coder, results, write) catch _ { return proof_only(true) }
   proof_only(state.looks_like(old state, viewer))
 }
 
@@ -68,6 +70,7 @@ pub fn writes_ignore_other_drafts(
   edit one: State,
   edit other: State,
   coder: Name,
+  results: Results?,
   write: Write,
 ) -> ProofOnly<Bool> fails nothing {
   proved require one.looks_like(other, coder)
@@ -76,8 +79,8 @@ pub fn writes_ignore_other_drafts(
   proof maps_go_by_entries()
   (own, same) = (one.draft(coder), other.draft(coder))
   proof drafts_are_identical(own, same)
-  first = outcome(() => writes.run(edit one, coder, write))
-  second = outcome(() => writes.run(edit other, coder, write))
+  first = outcome(() => writes.run(edit one, coder, results, write))
+  second = outcome(() => writes.run(edit other, coder, results, write))
 
   // The search is too long unless it takes the commands one at a time.
   prove if write is :add_theme(_) { identical(first, second) }

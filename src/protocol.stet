@@ -18,6 +18,7 @@ pub type Write =
   | add_theme(name: Name)
   | add_interview(name: Name, text: Transcript)
   | label(interview: Name, span: Span, theme: Name)
+  | autocode(theme: Name)
   | unlabel(LabelId)
   | unlabel_range(first: Int, last: Int)
   | assign(theme: Name, labels: List<LabelId>)
@@ -71,6 +72,7 @@ fn parse_command(edit input: Words) -> Request {
       :read(:find(input.name("an interview"), parse_phrase(edit input), parse_paging(edit input)))
     "label" =>
       :write(:label(input.name("an interview"), parse_span(edit input), input.name("a theme")))
+    "autocode" => :write(:autocode(input.name("a theme")))
     "unlabel" => :write(parse_unlabel(edit input))
     "assign" => :write(:assign(input.name("a theme"), parse_label_ids(edit input)))
     "quotes" => :read(:quotes(parse_paging(edit input)))

@@ -6,24 +6,27 @@ import ./corpus { Corpus }
 import ./labels { Label, LabelId }
 import ./names { Name }
 import ./pages { Paging, add_page }
-import ./protocol { Read, View }
+import ./protocol { Read, Scheme, View }
 import ./queries { Hit, Query }
 import ./rejection { Rejection }
 import ./reports
 import ./spans { Position, Span }
 import ./state { State }
 
-// What a connection remembers. `hits` are from its last query, and stay as they are while others
-// go on labeling, so that paging never skips or repeats one.
-pub data Session { coder: Name, hits: List<Hit>? = none }
+// What a query found, and in which scheme. The hits stay as they are while others go on labeling,
+// so that paging never skips or repeats one.
+pub data Results { scheme: Scheme, hits: List<Hit> }
 
-// `hits` are for the session to keep, if the request was a query.
-pub data Answer { reply: Text, hits: List<Hit>? = none }
+// What a connection remembers. `results` are from its last query.
+pub data Session { coder: Name, results: Results? = none }
+
+// `results` are for the session to keep, if the request was a query.
+pub data Answer { reply: Text, results: Results? = none }
 
 // Returns the reply.
 pub fn Session.keep(edit self, take answer: Answer) -> Text {
-  Answer { reply, hits } = take answer
-  if hits is not none { @hits = hits }
+  Answer { reply, results } = take answer
+  if results is not none { @results = results }
   reply
 }
 
@@ -33,7 +36,8 @@ pub fn run(state: State, session: Session, request: Read) -> Answer {
   claim if succeeds and request is :view(scheme, view) {
     book = if scheme is :draft { state.draft_codebook(session.coder) } else { state.codebook() }
     match view {
-      :query(query) => result.hits == query.run(book)
+      :query(query) =>
+        result.results is some(found) and found.scheme == scheme and found.hits == query.run(book)
       :themes => result.reply == reports.themes(book)
       else => true
     }
@@ -51,14 +55,14 @@ pub fn run(state: State, session: Session, request: Read) -> Answer {
       summarize(texts, state.codebook(), coders),
       summarize(texts, state.draft_codebook(session.coder), coders),
     )
-    :view(:adopted, view) => return run_view(texts, state.codebook(), view)
-    :view(:draft, view) => return run_view(texts, state.draft_codebook(session.coder), view)
+    :view(:adopted, view) => return run_view(texts, :adopted, state.codebook(), view)
+    :view(:draft, view) => return run_view(texts, :draft, state.draft_codebook(session.coder), view)
   }
 
   Answer { reply }
 }
 
-fn run_view(texts: Corpus, book: Codebook, view: View) -> Answer {
+fn run_view(texts: Corpus, scheme: Scheme, book: Codebook, view: View) -> Answer {
   reply = match view {
     :labels(only_awaiting, interview, paging) => {
       if interview is some(name) { _ = corpus.interview(texts, name) }
@@ -67,7 +71,7 @@ fn run_view(texts: Corpus, book: Codebook, view: View) -> Answer {
           and (label.is_awaiting_review() or not only_awaiting)
       })
     }
-    :query(query) => return run_query(texts, book, query)
+    :query(query) => return run_query(texts, scheme, book, query)
     :themes => reports.themes(book)
     :agreement(coders) =>
       reports.agreement_of(agreement.measure(book, coders, corpus.lengths(texts)))
@@ -133,7 +137,7 @@ fn describe_label(texts: Corpus, id: LabelId, label: Label, context: Position) -
   add_quotation(item, texts, label.interview, label.span, context).finish()
 }
 
-fn run_query(texts: Corpus, book: Codebook, query: Query) -> Answer {
+fn run_query(texts: Corpus, scheme: Scheme, book: Codebook, query: Query) -> Answer {
   for name in query.interviews() { _ = corpus.interview(texts, name) }
   hits = query.run(book)
   reply = json.object()
@@ -141,11 +145,11 @@ fn run_query(texts: Corpus, book: Codebook, query: Query) -> Answer {
     .put("characters", hits.sum(hit => Int(hit.span.end - hit.span.start)))
     .put("interviews", Set.of(hits.map(hit => hit.interview)).size)
     .put("awaiting_review", query.awaiting_review(book))
-  Answer { reply: reply.finish(), hits }
+  Answer { reply: reply.finish(), results: Results { scheme, hits } }
 }
 
 fn list_hits(texts: Corpus, session: Session, paging: Paging) -> Text {
-  hits = session.hits else fail Rejection(:not_found, "run a query first")
+  Results { hits, .. } = session.results else fail Rejection(:not_found, "run a query first")
   add_page(
     json.object(),
     hits[min(paging.from, hits.size)..],

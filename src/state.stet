@@ -10,6 +10,7 @@ import ./drafts { Action, Draft, Step, max_themes }
 import ./interviews { Interview }
 import ./labels { Label, LabelId, Revision }
 import ./names { Name }
+import ./queries { Hit }
 import ./rejection { Rejection }
 import ./spans { Span }
 
@@ -125,6 +126,24 @@ pub fn State.add_label(
   @revision += 1
   @labels.insert(@labels_made, Label(coder, interview, span, theme, @revision))
   @labels_made
+}
+
+// `first` and `last` are the numbers of the new labels, if there are any.
+pub data Coding { added: Size, already: Size, first: LabelId?, last: LabelId? }
+
+// Labels each hit in turn, just as `add_label` does.
+pub fn State.add_labels(edit self, coder: Name, hits: [Hit], theme: Name) -> Coding {
+  @check_theme(theme)
+  made_before = @labels_made
+  for hit in hits { _ = @add_label(coder, hit.interview, hit.span, theme) }
+
+  added = @labels_made - made_before
+  Coding {
+    added,
+    already: hits.size - added,
+    first: if added > 0 { made_before + 1 } else { none },
+    last: if added > 0 { @labels_made } else { none },
+  }
 }
 
 fn find_label(

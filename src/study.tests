@@ -40,14 +40,12 @@ pub fn Study.column(edit self, coder: Str, line: Str, field: Str) -> Text {
 }
 
 fn Study.respond(edit self, coder: Str, line: Str) -> Text {
+  edit session = @sessions.get_or_insert(coder, Session { coder })
   match protocol.parse(line) {
-    :read(request) => {
-      edit session = @sessions.get_or_insert(coder, Session { coder })
-      session.keep(reads.run(@state, session, request))
-    }
+    :read(request) => session.keep(reads.run(@state, session, request))
     :write(write) => {
       var after = copy @state, tx = saved_state.fake_tx(coder, Moment.epoch())
-      reply = writes.run(edit after, coder, write)
+      reply = writes.run(edit after, coder, session.results, write)
       saved_state.run_rules(@state, after, edit tx)
       expect tx.broken_rule is none
       @state = after

@@ -59,7 +59,7 @@ fn respond(edit session: Session, user: auth.VerifiedUser, line: [u8]) -> Text {
       session.keep(answer else fail listener.EndReason.aborted)
     }
     :write(write) => database.change(rules.verified_user(user), (state, tx) => {
-      writes.run(edit state, coder_of(tx.user_id), write)
+      writes.run(edit state, coder_of(tx.user_id), session.results, write)
     })
   }
 }

@@ -109,7 +109,7 @@ fn listed_marks(edit study: Study, coder: Str, request: Str) -> Map<Int, Mark> {
 }
 
 // `prefix` is "draft" for the coder's draft, and empty for the adopted scheme.
-fn check_scheme(edit study: Study, coder: Str, prefix: Str, scheme: Scheme) {
+pub fn check_scheme(edit study: Study, coder: Str, prefix: Str, scheme: Scheme) {
   expect study.column(coder, "{prefix} themes", "theme") == scheme.themes.keys().sorted().join(" ")
   expect listed_marks(edit study, coder, "{prefix} labels") == scheme.marks
 

@@ -5,10 +5,12 @@ import ./corpus
 import ./interviews { Interview }
 import ./names { Name }
 import ./protocol { Write }
+import ./reads { Results }
+import ./rejection { Rejection }
 import ./state { State }
 
-// Returns the reply.
-pub fn run(edit state: State, coder: Name, write: Write) -> Text {
+// Returns the reply. `results` are from the connection's last query.
+pub fn run(edit state: State, coder: Name, results: Results?, write: Write) -> Text {
   match write {
     :add_theme(name) => {
       state.add_theme(name)
@@ -27,6 +29,20 @@ pub fn run(edit state: State, coder: Name, write: Write) -> Text {
       // The words are sent back, so that the coder can see if her positions were off.
       quotation = corpus.interview(state.interviews, interview).quote(span, 0)
       json.object().put("label", id).put("text", quotation.text).finish()
+    }
+    :autocode(theme) => {
+      found = results else fail Rejection(:not_found, "run a query first")
+      if found.scheme is :draft {
+        fail Rejection(:conflict, "the last query was of your draft, and labels aren't private")
+      }
+
+      coding = state.add_labels(coder, found.hits, theme)
+      json.object()
+        .put("added", coding.added)
+        .put("already", coding.already)
+        .int("first", coding.first)
+        .int("last", coding.last)
+        .finish()
     }
     :unlabel(id) => {
       state.remove_label(coder, id)

@@ -58,6 +58,20 @@ test "a range of labels is removed whole or not at all, and its gaps are skipped
   }
 }
 
+test "autocode needs a query of the adopted scheme, and a theme even if it found nothing" {
+  var study = new_study()
+  study.ok("omid", "query trust")
+  expect study.refusal("sara", "autocode trust") == "not_found"
+  study.ok("sara", "draft query trust")
+  expect study.refusal("sara", "query turst") == "not_found"
+  expect study.refusal("sara", "autocode trust") == "conflict"
+
+  study.ok("sara", "query trust")
+  expect study.refusal("sara", "draft query turst") == "not_found"
+  expect study.refusal("sara", "autocode turst") == "not_found"
+  expect study.send("sara", "autocode trust") == `{"added":0,"already":0,"first":null,"last":null}`
+}
+
 test "a label needs a real passage and a real theme" {
   var study = new_study()
   expect study.refusal("sara", "label two 3 9 trust") == "bad_request"
