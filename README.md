@@ -109,6 +109,7 @@ touch make one passage. Operators apply from left to right, unless there are par
 |-|-|
 | `THEME`, `THEME by CODER` | The theme's passages, from everyone's labels or from one coder's |
 | `A in INTERVIEW` | A's passages in that interview |
+| `A as paragraphs` | A's characters, and the rest of each paragraph that has one. A paragraph is a run of characters other than LF, CR and CRLF |
 | `A or B`, `A and B`, `A minus B` | The characters in either, in both, or only in A |
 | `A containing B`, `A inside B`, `A overlapping B` | A's whole passages that have that relation to one of B's |
 | `A following B`, `A preceding B` | Those that are wholly after or before one of B's, in the same interview |

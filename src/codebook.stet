@@ -118,16 +118,9 @@ pub spec fn Codebook.labels_in(self, interview: Name) -> [Label] {
   @labels.values().filter(label => label.interview == interview)
 }
 
-// Returns the labels of each interview that has any, in the order of the interviews' names.
-pub fn Codebook.by_interview(self) -> List<(Name, List<Label>)> {
-  claim every group in result { group.1 == @labels_in(group.0) }
-  claim every _, label in @labels {
-    any group in result { group.0 == label.interview }
-  }
-
-  claim every j in 0..result.size {
-    every i in 0..j { result[i].0 < result[j].0 }
-  }
+pub fn Codebook.labels_by_interview(self) -> Map<Name, List<Label>> {
+  claim every name: Name { (result.get(name) else []) == @labels_in(name) }
+  claim every _, label in @labels { result.has(label.interview) }
 
   var groups = Map<Name, List<Label>>()
   for index in 0..@labels.size {
@@ -141,6 +134,21 @@ pub fn Codebook.by_interview(self) -> List<(Name, List<Label>)> {
     groups.get_or_insert(label.interview, []).push(label)
   }
 
+  groups
+}
+
+// Returns the labels of each interview that has any, in the order of the interviews' names.
+pub fn Codebook.by_interview(self) -> List<(Name, List<Label>)> {
+  claim every group in result { group.1 == @labels_in(group.0) }
+  claim every _, label in @labels {
+    any group in result { group.0 == label.interview }
+  }
+
+  claim every j in 0..result.size {
+    every i in 0..j { result[i].0 < result[j].0 }
+  }
+
+  var groups = @labels_by_interview()
   names = groups.keys().sorted()
   var sorted = List<(Name, List<Label>)>()
   for done, name in names {

@@ -1,6 +1,7 @@
 // An interview's text, and the one way to quote from it.
 import bytes { Bytes }
 import unicode
+import ./passages { Passages }
 import ./spans { Position, Span, max_interview_size }
 
 pub type Transcript = Text where 1 <= it.size <= max_interview_size
@@ -53,6 +54,23 @@ pub fn Interview.quote(self, span: Span, context: Position) -> Quotation {
 
 fn Interview.between(self, start: Position, end: Position) -> Str {
   @text[@cuts[start]..@cuts[end]]
+}
+
+// A character that begins with LF or CR is just that, or is CRLF.
+fn Interview.is_line_break(self, at: Int) -> Bool { @text[@cuts[at]] is '\n' | '\r' }
+
+// Whether both are characters of the text, with no line break at or between them.
+pub spec fn Interview.share_paragraph(self, one: Int, other: Int) -> Bool {
+  every at in min(one, other)..=max(one, other) { 0 <= at < @length() and not @is_line_break(at) }
+}
+
+pub fn Interview.paragraphs(self) -> Passages {
+  var breaks = List<Span>()
+  for at in 0..@length() {
+    if @is_line_break(at) { breaks.push(Span { start: at, end: at + 1 }) }
+  }
+
+  Passages([Span { start: 0, end: @length() }]).difference(Passages(breaks))
 }
 
 // Whether the text has the phrase at this byte, where it touches just the span's characters.

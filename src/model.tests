@@ -4,7 +4,7 @@ import json
 import sim
 import ./plain { Scheme }
 import ./study { Study, study_after }
-import ./teamwork { Team, interviews, random_coder }
+import ./teamwork { Team, character_at, interviews, random_coder }
 
 const length = 24
 const coders: List<Text> = ["sara", "omid"]
@@ -112,6 +112,11 @@ fn random_query(scheme: Scheme, depth: Int) -> Asked {
     return Asked { text: "{left.text} in {interviews[only].0}", awaiting, found }
   }
 
+  if Sim.below(8) == 0 {
+    found = List.filled_by(interviews.size, i => with_paragraphs(left.found[i], interviews[i].1))
+    return Asked { text: "{left.text} as paragraphs", awaiting: left.awaiting, found }
+  }
+
   right = random_query(scheme, Sim.below(depth))
   operator = if Sim.below(8) < 3 {
     sim.one_of(set_operators)
@@ -135,6 +140,12 @@ fn random_term(scheme: Scheme) -> Asked {
     awaiting: awaiting_review(scheme, theme, coder),
     found: interviews.map(((interview, _)) => assigned(scheme, interview, theme, coder)),
   }
+}
+
+fn with_paragraphs(found: Set<Int>, size: Int) -> Set<Int> {
+  text = List.filled_by(size, at => at).filter(at => character_at(at) is not ("\n" | "\r" | "\r\n"))
+  touched = runs(Set.of(text)).filter(paragraph => paragraph.any(at => found.has(at)))
+  found.union(Set.of(touched.flat_map(paragraph => paragraph)))
 }
 
 fn combine(left: Set<Int>, operator: Str, right: Set<Int>) -> Set<Int> {
@@ -187,7 +198,7 @@ test "a query's totals and pages have exactly the passages that the model finds"
       var expected = List<(Text, Int, Text)>()
       for index, characters in query.found {
         for run in runs(characters) {
-          expected.push((interviews[index].0, run[0], run.map(at => ["بَ", "a"][at % 2]).join("")))
+          expected.push((interviews[index].0, run[0], run.map(at => character_at(at)).join("")))
         }
       }
 

@@ -1,5 +1,7 @@
 // The query language, which README.md describes.
 import ./codebook { Codebook, has_theme, passages_of }
+import ./corpus { Corpus }
+import ./interviews { Interview }
 import ./labels { Label }
 import ./names { Name }
 import ./passages { Passages, covers }
@@ -18,12 +20,13 @@ pub type Operator = union | intersection | difference | select(relation: Relatio
 pub type Query =
   | term(Term)
   | only_in(query: Query, interview: Name)
+  | as_paragraphs(Query)
   | combine(left: Query, operator: Operator, right: Query)
 
 pub fn Query.terms(self) -> List<Term> {
   match self {
     :term(term) => [term]
-    :only_in(query, _) => query.terms()
+    :only_in(query, _) | :as_paragraphs(query) => query.terms()
     :combine(left, _, right) => left.terms() + right.terms()
   }
 }
@@ -32,6 +35,7 @@ pub fn Query.interviews(self) -> List<Name> {
   match self {
     :term(_) => []
     :only_in(query, interview) => query.interviews() + [interview]
+    :as_paragraphs(query) => query.interviews()
     :combine(left, _, right) => left.interviews() + right.interviews()
   }
 }
@@ -54,6 +58,9 @@ fn parse_chain(edit input: Words) -> Query {
   loop {
     if input.accept("in") {
       query = :only_in(query, input.name("an interview"))
+    } else if input.accept("as") {
+      input.skip_keyword("paragraphs")
+      query = :as_paragraphs(query)
     } else {
       operator = parse_operator(edit input) else return query
       right = parse_operand(edit input)
@@ -102,36 +109,39 @@ fn parse_relation(edit input: Words) -> Relation? {
 
 // ## What a query means
 
-// Whether the query finds this character of an interview, which has these labels.
-spec fn Query.finds(self, interview: Name, labels: [Label], at: Int) -> Bool {
+// One interview, with its labels.
+data Source { name: Name, text: Frozen<Interview>, labels: List<Label> }
+
+// Whether the query finds this character of the interview.
+spec fn Query.finds(self, source: Source, at: Int) -> Bool {
   decreases (@depth(), 0)
 
   match self {
-    :term(term) => has_theme(labels, term.theme, term.coder, at)
-    :only_in(query, wanted) => interview == wanted and query.finds(interview, labels, at)
-    :combine(left, :union, right) =>
-      left.finds(interview, labels, at) or right.finds(interview, labels, at)
-    :combine(left, :intersection, right) =>
-      left.finds(interview, labels, at) and right.finds(interview, labels, at)
-    :combine(left, :difference, right) =>
-      left.finds(interview, labels, at) and not right.finds(interview, labels, at)
+    :term(term) => has_theme(source.labels, term.theme, term.coder, at)
+    :only_in(query, wanted) => source.name == wanted and query.finds(source, at)
+    :as_paragraphs(query) => query.finds(source, at) or any found: Int {
+      query.finds(source, found) and source.text.share_paragraph(at, found)
+    }
+    :combine(left, :union, right) => left.finds(source, at) or right.finds(source, at)
+    :combine(left, :intersection, right) => left.finds(source, at) and right.finds(source, at)
+    :combine(left, :difference, right) => left.finds(source, at) and not right.finds(source, at)
     :combine(left, :select(relation, is_negated), right) => any span: Span {
       span.start <= at < span.end
-        and left.has_passage(interview, labels, span)
+        and left.has_passage(source, span)
         and is_negated != any other: Span {
-          right.has_passage(interview, labels, other) and is_related(span, relation, other)
+          right.has_passage(source, other) and is_related(span, relation, other)
         }
     }
   }
 }
 
 // A query's passages are the unbroken runs of the characters that it finds.
-spec fn Query.has_passage(self, interview: Name, labels: [Label], span: Span) -> Bool {
+spec fn Query.has_passage(self, source: Source, span: Span) -> Bool {
   decreases (@depth(), 1)
 
-  not @finds(interview, labels, span.start - 1)
-    and not @finds(interview, labels, span.end)
-    and every at in span.start..span.end { @finds(interview, labels, at) }
+  not @finds(source, span.start - 1)
+    and not @finds(source, span.end)
+    and every at in span.start..span.end { @finds(source, at) }
 }
 
 spec fn Query.depth(self) -> Int {
@@ -139,7 +149,7 @@ spec fn Query.depth(self) -> Int {
 
   match self {
     :term(_) => 0
-    :only_in(query, _) => 1 + query.depth()
+    :only_in(query, _) | :as_paragraphs(query) => 1 + query.depth()
     :combine(left, _, right) => 1 + max(left.depth(), right.depth())
   }
 }
@@ -147,6 +157,14 @@ spec fn Query.depth(self) -> Int {
 // ## Running
 
 pub data Hit { interview: Name, span: Span }
+
+spec fn Query.has_hit(self, texts: Corpus, book: Codebook, hit: Hit) -> Bool {
+  text = texts.row(hit.interview) else return false
+  @has_passage(
+    Source { name: hit.interview, text, labels: book.labels_in(hit.interview) },
+    hit.span,
+  )
+}
 
 spec fn are_in_order(hits: [Hit]) -> Bool {
   every j in 0..hits.size {
@@ -158,12 +176,10 @@ spec fn are_in_order(hits: [Hit]) -> Bool {
 }
 
 // Returns the passages that match, by interview and then by position.
-pub fn Query.run(self, book: Codebook) -> List<Hit> {
+pub fn Query.run(self, texts: Corpus, book: Codebook) -> List<Hit> {
   // **A query finds all of the passages that match, and no others,** each of them once.
   claim if succeeds {
-    every hit: Hit {
-      result.has(hit) == @has_passage(hit.interview, book.labels_in(hit.interview), hit.span)
-    }
+    every hit: Hit { result.has(hit) == @has_hit(texts, book, hit) }
   }
 
   claim if succeeds { are_in_order(result) }
@@ -179,38 +195,13 @@ pub fn Query.run(self, book: Codebook) -> List<Hit> {
     if term.coder is some(coder) { book.check_coder(coder) }
   }
 
-  groups = book.by_interview()
-  var hits = List<Hit>()
-  for done, group in groups {
-    invariant are_in_order(hits)
-    invariant every hit: Hit {
-      hits.has(hit)
-        == ((any i in 0..done { groups[i].0 == hit.interview })
-          and @has_passage(hit.interview, book.labels_in(hit.interview), hit.span))
-    }
-
-    (interview, labels) = group
-    hits.append(@passages_in(interview, labels).spans.map(span => Hit { interview, span }))
-  }
-
-  prove every hit: Hit { not @has_passage(hit.interview, [], hit.span) } by {
-    finds_nothing_unlabeled(self, hit.interview)
+  var labeled = book.labels_by_interview(), hits = List<Hit>()
+  for (name, text) in texts.all().to_list() {
+    source = Source { name, text, labels: labeled.swap_remove(name) else [] }
+    hits.append(@passages_in(source).spans.map(span => Hit { interview: name, span }))
   }
 
   hits
-}
-
-proof fn finds_nothing_unlabeled(query: Query, interview: Name) {
-  claim every at: Int { not query.finds(interview, [], at) }
-
-  match query {
-    :term(_) => {}
-    :only_in(inner, _) => finds_nothing_unlabeled(inner, interview)
-    :combine(left, _, right) => {
-      finds_nothing_unlabeled(left, interview)
-      finds_nothing_unlabeled(right, interview)
-    }
-  }
 }
 
 // The number of labels that await review where the query looks, and so may change its answer.
@@ -234,6 +225,7 @@ fn Query.mentions(self) -> List<Mention> {
       for edit mention in mentions { mention.interviews.add(interview) }
       mentions
     }
+    :as_paragraphs(query) => query.mentions()
     :combine(left, _, right) => left.mentions() + right.mentions()
   }
 }
@@ -243,24 +235,28 @@ fn Mention.admits(self, label: Label) -> Bool {
     and @interviews.all(interview => interview == label.interview)
 }
 
-fn Query.passages_in(self, interview: Name, labels: [Label]) -> Passages {
-  claim every at: Int { covers(result.spans, at) == @finds(interview, labels, at) }
-  claim every span: Span {
-    result.spans.has(span) == @has_passage(interview, labels, span)
-  } by {
+fn Query.passages_in(self, source: Source) -> Passages {
+  claim every at: Int { covers(result.spans, at) == @finds(source, at) }
+  claim every span: Span { result.spans.has(span) == @has_passage(source, span) } by {
     passages.spans_are_runs(result, span)
   }
 
   match self {
-    :term(term) => passages_of(labels, term.theme, term.coder)
-    :only_in(query, wanted) => if interview == wanted {
-      query.passages_in(interview, labels)
+    :term(term) => passages_of(source.labels, term.theme, term.coder)
+    :only_in(query, wanted) => if source.name == wanted {
+      query.passages_in(source)
     } else {
       Passages([])
     }
+    :as_paragraphs(query) => with_paragraphs(query.passages_in(source), source.text.value)
     :combine(left, operator, right) =>
-      operator.apply(left.passages_in(interview, labels), right.passages_in(interview, labels))
+      operator.apply(left.passages_in(source), right.passages_in(source))
   }
+}
+
+fn with_paragraphs(found: Passages, text: Interview) -> Passages {
+  if found.spans.is_empty() { return found }  // This saves a pass over the text.
+  found.union(relations.select(text.paragraphs(), :overlapping, false, found))
 }
 
 fn Operator.apply(self, left: Passages, right: Passages) -> Passages {

@@ -57,6 +57,34 @@ test "each operator finds its passages, and never looks across interviews" {
   }
 }
 
+test "`as paragraphs` adds the rest of each paragraph that's touched, and keeps what was found" {
+  // The paragraphs are 0-2, 3-5, 6-8 and 10-13, and the last has a separator that isn't LF or CR.
+  var study = study_after([`interview p "ab\ncd\r\nef\r\rg\u2028h"`, "interview q abc", "theme t"])
+  (span, expected) = each(
+    ("1 2", "p:0-2"),
+    ("2 3", "p:2-3"),
+    ("2 4", "p:2-5"),
+    ("4 6", "p:3-6"),
+    ("4 7", "p:3-8"),
+    ("6 8", "p:6-8"),
+    ("8 9", "p:8-9"),
+    ("12 13", "p:10-13"),
+  )
+  study.ok("sara", "label p {span} t")
+  expect hits(edit study, "t as paragraphs") == expected
+  expect hits(edit study, "t as paragraphs as paragraphs") == expected
+}
+
+test "`as paragraphs` applies to all that comes before it" {
+  var study = new_study()
+  expect hits(edit study, "trust in two or family as paragraphs") == "one:0-40 two:0-40"
+  expect hits(edit study, "trust in two or (family as paragraphs)") == "one:0-40 two:0-4"
+  expect study.refusal("sara", "query trust as") == "bad_request"
+  for query in ["turst", "trust in three"] {
+    expect study.refusal("sara", "query {query} as paragraphs") == "not_found"
+  }
+}
+
 test "a query's totals count each character once" {
   var study = new_study()
   expect study.send("sara", "query trust")

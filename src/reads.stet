@@ -36,8 +36,9 @@ pub fn run(state: State, session: Session, request: Read) -> Answer {
   claim if succeeds and request is :view(scheme, view) {
     book = if scheme is :draft { state.draft_codebook(session.coder) } else { state.codebook() }
     match view {
-      :query(query) =>
-        result.results is some(found) and found.scheme == scheme and found.hits == query.run(book)
+      :query(query) => result.results is some(found)
+        and found.scheme == scheme
+        and found.hits == query.run(state.interviews, book)
       :themes => result.reply == reports.themes(book)
       else => true
     }
@@ -139,7 +140,7 @@ fn describe_label(texts: Corpus, id: LabelId, label: Label, context: Position) -
 
 fn run_query(texts: Corpus, scheme: Scheme, book: Codebook, query: Query) -> Answer {
   for name in query.interviews() { _ = corpus.interview(texts, name) }
-  hits = query.run(book)
+  hits = query.run(texts, book)
   reply = json.object()
     .put("passages", hits.size)
     .put("characters", hits.sum(hit => Int(hit.span.end - hit.span.start)))

@@ -11,13 +11,20 @@ pub const theme_names: List<Text> = ["a", "b", "c", "d", "e", "f"]
 // The interviews and their lengths, in the order of their names.
 pub const interviews: List<(Text, Int)> = [("one", 24), ("three", 6), ("two", 12)]
 
+// Each interview has this character at this position.
+pub fn character_at(at: Int) -> Text {
+  ["بَ", "a", " ", "A", "\n", "a", "بَ", "a", "\r\n", "\r", "a"][at % 11]
+}
+
+pub fn text_of(length: Int) -> Text { List.filled_by(length, at => character_at(at)).join("") }
+
 pub data Team { study: Study, plain: Plain = Plain.new() }
 
 // Starts with three themes and a few labels.
 pub fn Team.new() -> Team {
   var team = Team { study: study_after([]) }
   for (name, length) in interviews.reversed() {
-    team.study.ok("sara", "interview {name} {"بَa".repeat(length / 2)}")
+    team.study.ok("sara", "interview {name} {json.quote(text_of(length))}")
   }
 
   for theme in theme_names[..3] { team.send("sara", :theme(theme)) }
