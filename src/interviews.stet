@@ -52,7 +52,7 @@ pub fn Interview.quote(self, span: Span, context: Position) -> Quotation {
   }
 }
 
-fn Interview.between(self, start: Position, end: Position) -> Str {
+pub fn Interview.between(self, start: Position, end: Position) -> Str {
   @text[@cuts[start]..@cuts[end]]
 }
 
