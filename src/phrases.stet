@@ -1,0 +1,55 @@
+// The search behind a query's `text` and `word`.
+import unicode
+import ./folding { Folded, Gap }
+import ./passages { Passages }
+import ./rejection { Rejection }
+import ./spans { Span }
+
+pub type Phrase { folded: Folded, is_word: Bool }
+  claim not @folded.points.is_empty()
+
+pub fn Phrase.new(typed: Str, is_word: Bool) -> Phrase {
+  folded = folding.fold_phrase(typed)
+  if folded.points.is_empty() {
+    fail Rejection(:bad_request, "a phrase needs more than marks and spaces")
+  }
+
+  Phrase { folded, is_word }
+}
+
+// The whole characters that the phrase's matches cover.
+pub fn Phrase.passages_in(self, text: Folded) -> Passages {
+  size = @folded.points.size
+  var matches = List<Span>()
+  for first in 0..text.points.size - size + 1 {
+    if @matches_at(text, first) {
+      matches.push(Span { start: text.origins[first], end: text.origins[first + size - 1] + 1 })
+    }
+  }
+
+  Passages(matches)
+}
+
+// The gaps at the phrase's two ends aren't compared, which is what trims it.
+fn Phrase.matches_at(self, text: Folded, first: Int) -> Bool {
+  end = first + @folded.points.size
+  text.points[first] == @folded.points[0]
+    and not (@is_word and (joins(text, first, first - 1) or joins(text, end, end)))
+    and text.points[first..end] == @folded.points
+    and gaps_fit(@folded.gaps[1..end - first], text.gaps[first + 1..end])
+}
+
+// Whether `neighbor` is a letter or a digit, with no space in the gap beside it.
+fn joins(text: Folded, gap: Int, neighbor: Int) -> Bool {
+  text.gaps[gap] is not :space
+    and text.points.get(neighbor) is some(point)
+    and (unicode.is_letter(point) or unicode.is_digit(point))
+}
+
+fn gaps_fit(wanted: [Gap], found: [Gap]) -> Bool {
+  for at, gap in wanted {
+    if gap is not :non_joiner and (gap is :space) != (found[at] is :space) { return false }
+  }
+
+  true
+}
