@@ -108,6 +108,8 @@ touch make one passage. Operators apply from left to right, unless there are par
 | Query | Finds |
 |-|-|
 | `THEME`, `THEME by CODER` | The theme's passages, from everyone's labels or from one coder's |
+| `text PHRASE` | Every match of the phrase, in any interview. Matches that overlap or touch make one passage |
+| `word PHRASE` | Only the matches with no letter or digit just before or after them, once the text is folded |
 | `A in INTERVIEW` | A's passages in that interview |
 | `A as paragraphs` | A's characters, and the rest of each paragraph that has one. A paragraph is a run of characters other than LF, CR and CRLF |
 | `A or B`, `A and B`, `A minus B` | The characters in either, in both, or only in A |
@@ -120,6 +122,23 @@ touch make one passage. Operators apply from left to right, unless there are par
 
 A query's `awaiting_review` counts a waiting label, once, if the query mentions one of its choices at
 a place where that mention's `by`, and every `in` that applies to it, admit the label.
+
+### Phrases
+`word trust excluding trust as paragraphs` shows where people say "trust" and nobody has coded it.
+Unlike `find`, `text` and `word` compare the text and the phrase after *folding* both:
+1. Apply Unicode's NFKD.
+2. Drop nonspacing marks (Mn), format characters (Cf) and the tatweel, U+0640.
+3. Apply Unicode's full case folding.
+4. Read U+064A and U+0649 as ی, U+0643 as ک, U+0629 and U+06D5 as ه, Persian and Arabic digits as 0
+   to 9, and ’ as '.
+5. Read each run of white space as one space, and trim the phrase.
+
+Where the phrase has a non-joiner, U+200C, inside a word, the text may also have a space. So type a
+Persian compound with one to find all three of its spellings. A match covers the original's whole
+characters, from the one that gave its first code point to the one that gave its last.
+
+A phrase adds nothing to `awaiting_review`, can't take `by`, and is refused if it folds to nothing.
+In a query, a theme named `text` or `word` needs quotes.
 
 ### Coding the results
 `autocode THEME` labels the passages that `quotes` shows, in that order, apart from any on which you
@@ -135,8 +154,8 @@ coders autocode the same query, they agree on it without having read a word.
 A study has up to 2,000 interviews of 1 MiB each and 64 MiB in all, 1,000 themes and 100,000 labels.
 A draft has up to 10,000 steps, of which 100 may be merges or splits, and a new split leaves a label
 at most 10 themes to choose among. A label that's made later can have more, until the labels have
-2,000,000 in all. A name has up to 100 bytes, a phrase 1,000 bytes, a query 100 themes, and a request
-1,000 words and 8 MiB. A connection is closed after two idle hours.
+2,000,000 in all. A name has up to 100 bytes, a phrase 1,000 bytes as typed, a query 100 themes and
+phrases, and a request 1,000 words and 8 MiB. A connection is closed after two idle hours.
 
 ## What's proved, and what's tested
 The proofs take the store's word for its tables. They stop short of parsing a request and writing

@@ -3,6 +3,7 @@
 import json
 import sim
 import ./plain { Scheme }
+import ./spelling
 import ./study { Study, study_after }
 import ./teamwork { Team, character_at, interviews, random_coder }
 
@@ -101,7 +102,9 @@ fn characters_of(scheme: Scheme, is_wanted: fn(plain.Mark) -> Bool) -> Set<Int> 
 data Asked { text: Text, awaiting: Set<Int>, found: List<Set<Int>> }
 
 fn random_query(scheme: Scheme, depth: Int) -> Asked {
-  if depth <= 0 { return random_term(scheme) }
+  if depth <= 0 {
+    return if Sim.below(4) == 0 { random_phrase() } else { random_term(scheme) }
+  }
 
   left = random_query(scheme, depth - 1)
   if Sim.below(8) == 0 {
@@ -139,6 +142,17 @@ fn random_term(scheme: Scheme) -> Asked {
     text: if coder is some(name) { "{theme} by {name}" } else { theme },
     awaiting: awaiting_review(scheme, theme, coder),
     found: interviews.map(((interview, _)) => assigned(scheme, interview, theme, coder)),
+  }
+}
+
+fn random_phrase() -> Asked {
+  (kind, phrase) = (sim.one_of(["text", "word"]), sim.one_of(["A", "بa", "a a", "a\u{200c}ب", "z"]))
+  Asked {
+    text: "{kind} {json.quote(phrase)}",
+    awaiting: Set(),
+    found: interviews.map(
+      ((_, size)) => spelling.search(teamwork.text_of(size), phrase, kind == "word")
+    ),
   }
 }
 

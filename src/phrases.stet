@@ -17,6 +17,37 @@ pub fn Phrase.new(typed: Str, is_word: Bool) -> Phrase {
   Phrase { folded, is_word }
 }
 
+// Whether the phrase matches the text's points from `first` on.
+spec fn Phrase.is_at(self, text: Folded, first: Int) -> Bool {
+  end = first + @folded.points.size
+  0 <= first
+    and end <= text.points.size
+    and text.points[first..end] == @folded.points
+    and (every at in 1..@folded.points.size {
+      match @folded.gaps[at] {
+        :closed => text.gaps[first + at] is not :space
+        :space => text.gaps[first + at] is :space
+        :non_joiner => true
+      }
+    })
+    and if @is_word {
+      (first == 0 or text.gaps[first] is :space or not is_letter_or_digit(text.points[first - 1]))
+        and (end == text.points.size
+          or text.gaps[end] is :space
+          or not is_letter_or_digit(text.points[end]))
+    } else {
+      true
+    }
+}
+
+// Whether a match covers this character of the original.
+pub spec fn Phrase.finds(self, text: Folded, at: Int) -> Bool {
+  any first in 0..text.points.size {
+    @is_at(text, first)
+      and text.origins[first] <= at <= text.origins[first + @folded.points.size - 1]
+  }
+}
+
 // The whole characters that the phrase's matches cover.
 pub fn Phrase.passages_in(self, text: Folded) -> Passages {
   size = @folded.points.size
@@ -43,8 +74,10 @@ fn Phrase.matches_at(self, text: Folded, first: Int) -> Bool {
 fn joins(text: Folded, gap: Int, neighbor: Int) -> Bool {
   text.gaps[gap] is not :space
     and text.points.get(neighbor) is some(point)
-    and (unicode.is_letter(point) or unicode.is_digit(point))
+    and is_letter_or_digit(point)
 }
+
+fn is_letter_or_digit(point: Char) -> Bool { unicode.is_letter(point) or unicode.is_digit(point) }
 
 fn gaps_fit(wanted: [Gap], found: [Gap]) -> Bool {
   for at, gap in wanted {

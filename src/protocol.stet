@@ -10,8 +10,6 @@ import ./rejection { Rejection }
 import ./spans { Position, Span, max_interview_size }
 import ./words { Words }
 
-const max_phrase_size = 1_000
-
 pub type Request = write(Write) | read(Read)
 
 pub type Write =
@@ -68,8 +66,7 @@ fn parse_command(edit input: Words) -> Request {
       context = if input.accept("context") { input.position("context") } else { 0 }
       :read(:passage(interview, span, context))
     }
-    "find" =>
-      :read(:find(input.name("an interview"), parse_phrase(edit input), parse_paging(edit input)))
+    "find" => :read(:find(input.name("an interview"), input.phrase(), parse_paging(edit input)))
     "label" =>
       :write(:label(input.name("an interview"), parse_span(edit input), input.name("a theme")))
     "autocode" => :write(:autocode(input.name("a theme")))
@@ -166,16 +163,6 @@ fn parse_transcript(edit input: Words) -> Transcript {
   if text.is_empty() { fail Rejection(:bad_request, "an interview can't be empty") }
   Transcript.of(text)
     else fail Rejection(:too_large, "an interview can have {max_interview_size} bytes")
-}
-
-fn parse_phrase(edit input: Words) -> Text {
-  phrase = input.text("a phrase")
-  if phrase.is_empty() { fail Rejection(:bad_request, "a phrase can't be empty") }
-  if phrase.size > max_phrase_size {
-    fail Rejection(:too_large, "a phrase can have {max_phrase_size} bytes")
-  }
-
-  phrase
 }
 
 fn parse_label_id(edit input: Words) -> LabelId { input.number("a label", 1, Int.max_value()) }

@@ -1,17 +1,19 @@
 // The query language, which README.md describes.
 import ./codebook { Codebook, has_theme, passages_of }
 import ./corpus { Corpus }
+import ./folding { Folded }
 import ./interviews { Interview }
 import ./labels { Label }
 import ./names { Name }
 import ./passages { Passages, covers }
+import ./phrases { Phrase }
 import ./rejection { Rejection }
 import ./relations { Relation, is_related }
 import ./spans { Position, Span, max_interview_size }
 import ./words { Words }
 
-// Each one takes a pass over the labels.
-const max_terms = 100
+// Each theme takes a pass over the labels, and each phrase a pass over the text.
+const max_operands = 100
 
 pub data Term { theme: Name, coder: Name? }
 
@@ -19,6 +21,7 @@ pub type Operator = union | intersection | difference | select(relation: Relatio
 
 pub type Query =
   | term(Term)
+  | phrase(Phrase)
   | only_in(query: Query, interview: Name)
   | as_paragraphs(Query)
   | combine(left: Query, operator: Operator, right: Query)
@@ -26,6 +29,7 @@ pub type Query =
 pub fn Query.terms(self) -> List<Term> {
   match self {
     :term(term) => [term]
+    :phrase(_) => []
     :only_in(query, _) | :as_paragraphs(query) => query.terms()
     :combine(left, _, right) => left.terms() + right.terms()
   }
@@ -33,10 +37,18 @@ pub fn Query.terms(self) -> List<Term> {
 
 pub fn Query.interviews(self) -> List<Name> {
   match self {
-    :term(_) => []
+    :term(_) | :phrase(_) => []
     :only_in(query, interview) => query.interviews() + [interview]
     :as_paragraphs(query) => query.interviews()
     :combine(left, _, right) => left.interviews() + right.interviews()
+  }
+}
+
+fn Query.count_operands(self) -> Int {
+  match self {
+    :term(_) | :phrase(_) => 1
+    :only_in(query, _) | :as_paragraphs(query) => query.count_operands()
+    :combine(left, _, right) => left.count_operands() + right.count_operands()
   }
 }
 
@@ -44,8 +56,8 @@ pub fn Query.interviews(self) -> List<Name> {
 
 pub fn parse(edit input: Words) -> Query {
   query = parse_chain(edit input)
-  if query.terms().size > max_terms {
-    fail Rejection(:too_large, "a query can name {max_terms} themes")
+  if query.count_operands() > max_operands {
+    fail Rejection(:too_large, "a query can name {max_operands} themes and phrases")
   }
 
   query
@@ -76,8 +88,19 @@ fn parse_operand(edit input: Words) -> Query {
     return query
   }
 
+  if input.accept("text") { return parse_phrase(edit input, false) }
+  if input.accept("word") { return parse_phrase(edit input, true) }
   theme = input.name("a theme")
   :term(Term { theme, coder: if input.accept("by") { input.name("a coder") } else { none } })
+}
+
+fn parse_phrase(edit input: Words, is_word: Bool) -> Query {
+  phrase = Phrase(input.phrase(), is_word)
+  if input.accept("by") {
+    fail Rejection(:bad_request, "a phrase has no coder, so it can't take by")
+  }
+
+  :phrase(phrase)
 }
 
 fn parse_operator(edit input: Words) -> Operator? {
@@ -118,6 +141,7 @@ spec fn Query.finds(self, source: Source, at: Int) -> Bool {
 
   match self {
     :term(term) => has_theme(source.labels, term.theme, term.coder, at)
+    :phrase(phrase) => phrase.finds(folding.fold_interview(source.text.value), at)
     :only_in(query, wanted) => source.name == wanted and query.finds(source, at)
     :as_paragraphs(query) => query.finds(source, at) or any found: Int {
       query.finds(source, found) and source.text.share_paragraph(at, found)
@@ -148,7 +172,7 @@ spec fn Query.depth(self) -> Int {
   claim result >= 0
 
   match self {
-    :term(_) => 0
+    :term(_) | :phrase(_) => 0
     :only_in(query, _) | :as_paragraphs(query) => 1 + query.depth()
     :combine(left, _, right) => 1 + max(left.depth(), right.depth())
   }
@@ -198,7 +222,8 @@ pub fn Query.run(self, texts: Corpus, book: Codebook) -> List<Hit> {
   var labeled = book.labels_by_interview(), hits = List<Hit>()
   for (name, text) in texts.all().to_list() {
     source = Source { name, text, labels: labeled.swap_remove(name) else [] }
-    hits.append(@passages_in(source).spans.map(span => Hit { interview: name, span }))
+    var folded: Folded? = none
+    hits.append(@passages_in(source, edit folded).spans.map(span => Hit { interview: name, span }))
   }
 
   hits
@@ -220,6 +245,7 @@ data Mention { term: Term, interviews: Set<Name> = Set() }
 fn Query.mentions(self) -> List<Mention> {
   match self {
     :term(term) => [Mention { term }]
+    :phrase(_) => []
     :only_in(query, interview) => {
       var mentions = query.mentions()
       for edit mention in mentions { mention.interviews.add(interview) }
@@ -235,7 +261,8 @@ fn Mention.admits(self, label: Label) -> Bool {
     and @interviews.all(interview => interview == label.interview)
 }
 
-fn Query.passages_in(self, source: Source) -> Passages {
+// The text is only folded once a phrase needs it, and is then kept in `folded` for the others.
+fn Query.passages_in(self, source: Source, edit folded: Folded?) -> Passages {
   claim every at: Int { covers(result.spans, at) == @finds(source, at) }
   claim every span: Span { result.spans.has(span) == @has_passage(source, span) } by {
     passages.spans_are_runs(result, span)
@@ -243,14 +270,21 @@ fn Query.passages_in(self, source: Source) -> Passages {
 
   match self {
     :term(term) => passages_of(source.labels, term.theme, term.coder)
+    :phrase(phrase) => {
+      text = folded.take() else folding.fold_interview(source.text.value)
+      found = phrase.passages_in(text)
+      folded = text
+      found
+    }
     :only_in(query, wanted) => if source.name == wanted {
-      query.passages_in(source)
+      query.passages_in(source, edit folded)
     } else {
       Passages([])
     }
-    :as_paragraphs(query) => with_paragraphs(query.passages_in(source), source.text.value)
+    :as_paragraphs(query) =>
+      with_paragraphs(query.passages_in(source, edit folded), source.text.value)
     :combine(left, operator, right) =>
-      operator.apply(left.passages_in(source), right.passages_in(source))
+      operator.apply(left.passages_in(source, edit folded), right.passages_in(source, edit folded))
   }
 }
 

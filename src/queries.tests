@@ -159,3 +159,84 @@ test "a query can name 100 themes, and nest as deeply as its words allow" {
   expect study.refusal("sara", "query trust{" or trust".repeat(100)}") == "too_large"
   study.ok("sara", "query {"(".repeat(499)}trust{")".repeat(499)}")
 }
+
+// ## Phrases
+
+fn english_study() -> Study {
+  study_after([
+    `interview e "Trust is hard.\nI don\u2019t trust  the bank. I distrust it.\r\nMy mother\u2019s caf\u00e9."`,
+    "theme trust",
+  ])
+}
+
+test "a phrase ignores case, accents and the kind of apostrophe, but `find` stays exact" {
+  var study = english_study()
+  expect study.send("sara", "query word TRUST")
+    == `{"passages":2,"characters":10,"interviews":1,"awaiting_review":0}`
+  expect study.column("sara", "quotes", "text") == "Trust trust"
+  expect hits(edit study, "word TRUST") == "e:0-5 e:23-28"
+  expect hits(edit study, "text trust") == "e:0-5 e:23-28 e:45-50"
+  expect hits(edit study, `word "don't trust the"`) == "e:17-33"
+  expect study.column("sara", "quotes", "text") == "don’t trust  the"
+  expect hits(edit study, "word mother or word cafe") == "e:58-64 e:67-71"
+  expect study.column("sara", "find e trust", "start") == "23 45"
+  expect study.column("sara", "find e trust", "end") == "28 50"
+}
+
+test "a Persian word is found however it's typed, and quoted as the interview spells it" {
+  var study = study_after([`interview p "عل\u064a و ع\u064eلی و عل\u0640\u0640ی در تعلیم ۱۳۵۷"`])
+  expect hits(edit study, "word علی") == "p:0-3 p:6-9 p:12-17"
+  expect study.column("sara", "quotes", "text") == "عل\u{64a} ع\u{64e}لی عل\u{640}\u{640}ی"
+  expect hits(edit study, "text علی") == "p:0-3 p:6-9 p:12-17 p:22-25"
+  expect hits(edit study, "word 1357") == "p:27-31"
+  expect hits(edit study, "word 135") == ""
+}
+
+test "the text may have a space for a phrase's non-joiner, and nowhere else" {
+  var study = study_after([`interview r "می\u200cروم، میروم، می روم. ما در خانه با مادرم"`])
+  expect hits(edit study, `word "می\u200cروم"`) == "r:0-5 r:7-12 r:14-20"
+  expect hits(edit study, "word میروم") == "r:0-5 r:7-12"
+  expect hits(edit study, `word "می روم"`) == "r:14-20"
+  expect hits(edit study, "text مادر") == "r:36-40"
+  expect hits(edit study, "word مادر") == ""
+}
+
+test "matches that overlap make one passage" {
+  var study = study_after([`interview h "hahaha ha"`])
+  expect hits(edit study, "text haha") == "h:0-6"
+  expect hits(edit study, "word ha") == "h:7-9"
+}
+
+test "phrases combine with themes, and search interviews that have no labels" {
+  var study = english_study()
+  for line in ["label e 15 38 trust", `interview a "No trust."`] { study.ok("sara", line) }
+  expect study.send("sara", "{each("", "draft")} query word trust excluding trust")
+    == `{"passages":2,"characters":10,"interviews":2,"awaiting_review":0}`
+  expect hits(edit study, "word trust excluding trust") == "a:3-8 e:0-5"
+  expect hits(edit study, "trust containing word bank") == "e:15-38"
+}
+
+test "a phrase can't be blank or have a coder, and a theme with its keyword's name needs quotes" {
+  var study = english_study()
+  keyword = each("word", "text")
+  for line in ["theme {keyword}", "label e 0 5 {keyword}"] { study.ok("sara", line) }
+  expect hits(edit study, json.quote(keyword)) == "e:0-5"
+  for rest in ["", `""`, `"\u064e "`, `"\u200c"`, "trust by sara", "(trust)"] {
+    expect study.refusal("sara", "query {keyword} {rest}") == "bad_request"
+  }
+}
+
+test "a phrase can cross a line break, and be widened to paragraphs" {
+  var study = english_study()
+  expect hits(edit study, "text trust as paragraphs") == "e:0-14 e:15-54"
+  expect hits(edit study, `word "hard. i"`) == "e:9-16"
+  expect hits(edit study, `word "hard. i" as paragraphs`) == "e:0-54"
+}
+
+test "a phrase has up to 1,000 bytes as typed, and counts toward a query's 100 themes" {
+  var study = english_study()
+  study.ok("sara", "query text a{"\u{fdfa}".repeat(333)}")
+  expect study.refusal("sara", "query text a{"\u{64e}".repeat(500)}") == "too_large"
+  study.ok("sara", "query trust{" or word a".repeat(99)} as paragraphs")
+  expect study.refusal("sara", "query trust{" or word a".repeat(100)} as paragraphs") == "too_large"
+}

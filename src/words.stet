@@ -6,6 +6,7 @@ import ./rejection { Rejection }
 import ./spans { Position, max_interview_size }
 
 const max_words = 1_000
+const max_phrase_size = 1_000
 const spaces = ascii_set(" \t")
 const word_ends = ascii_set(" \t()\"")
 
@@ -84,6 +85,16 @@ pub fn Words.name(edit self, what: Str) -> Name {
     :bad_request,
     "a name has 1 to {names.max_name_size} bytes, and no control characters",
   )
+}
+
+pub fn Words.phrase(edit self) -> Text {
+  phrase = @text("a phrase")
+  if phrase.is_empty() { fail Rejection(:bad_request, "a phrase can't be empty") }
+  if phrase.size > max_phrase_size {
+    fail Rejection(:too_large, "a phrase can have {max_phrase_size} bytes")
+  }
+
+  phrase
 }
 
 pub fn Words.number(edit self, what: Str, low: Int, high: Int) -> Int {
