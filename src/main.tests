@@ -1,4 +1,5 @@
 // These tests run the real main on a simulated network, disk and clock.
+import json
 import tasks
 import server/scenarios { checkpoint, power_loss, send_sigterm, set_disk_fault, start, write_bytes }
 
@@ -288,5 +289,111 @@ test "a line over the limit is refused, and none of it is run" {
   with_server(() => {
     expect is_error(send("sara", "theme a{" ".repeat(8 << 20)}"), "too_large")
     expect send("omid", "themes") == `{"items":[]}`
+  })
+}
+
+// ## Coding what a query finds
+
+// The interview has "trust" at 0, 23 and 45.
+fn prepare_search() {
+  interview = `interview e "Trust is hard.\nI don\u2019t trust  the bank. I distrust it.\r\nMy mother\u2019s caf\u00e9."`
+  expect send("sara", interview) == `{"interview":"e","characters":72}`
+  expect send("sara", "theme trust") == `{"theme":"trust"}`
+}
+
+test "autocode skips only my own labels, outlasts a restart, and can be taken back" {
+  with_server(() => {
+    prepare_search()
+    _ = send("sara", "label e 0 5 trust")
+    _ = send("omid", "label e 23 28 trust")
+    expect is_error(send("sara", "autocode trust"), "not_found")
+    _ = send("sara", "query text trust")
+    quotes = send("sara", "quotes")
+    expect send("sara", "autocode trust") == `{"added":2,"already":1,"first":3,"last":4}`
+    expect send("sara", "autocode trust") == `{"added":0,"already":3,"first":null,"last":null}`
+    expect send("sara", "quotes") == quotes
+    connect("phone", "sara")
+    expect is_error(send("phone", "autocode trust"), "not_found")
+
+    power_loss()
+    start([])
+    connect("laptop", "sara")
+    expect send("laptop", "themes").contains(`"labels":4,"passages":3,"characters":15,`)
+    expect is_error(send("laptop", "unlabel 1 to 4"), "not_yours")
+    expect is_error(send("laptop", "unlabel 4 to 3"), "bad_request")
+    expect send("laptop", "unlabel 3 to 9000000000000") == `{"labels_removed":2}`
+    expect is_error(send("laptop", "unlabel 3 to 9000000000000"), "not_found")
+    _ = send("laptop", "query text trust")
+    expect send("laptop", "autocode trust") == `{"added":2,"already":1,"first":5,"last":6}`
+  })
+}
+
+test "a commit reports the labels that a colleague autocoded meanwhile" {
+  with_server(() => {
+    prepare_search()
+    _ = send("omid", "draft split trust into personal institutional")
+    _ = send("omid", "draft query word trust")
+    expect is_error(send("omid", "autocode trust"), "conflict")
+    _ = send("sara", "query word trust as paragraphs")
+    expect send("sara", "autocode trust") == `{"added":2,"already":0,"first":1,"last":2}`
+    expect send("omid", "commit") == `{"changed":2,"awaiting_review":2,"needs_decision":[1,2]}`
+    expect is_error(send("sara", "autocode trust"), "conflict")
+    expect is_error(send("sara", "autocode nothing"), "not_found")
+    expect send("sara", "query word trust").ends_with(`"awaiting_review":0}`)
+    expect send("sara", "query personal as paragraphs containing word bank")
+      .ends_with(`"awaiting_review":2}`)
+  })
+}
+
+test "autocodes that race get runs of numbers of their own, and make no label twice" {
+  with_server(() => {
+    prepare_search()
+    connect("laptop", "sara")
+    connections = ["sara", "laptop", "omid"]
+    for connection in connections { _ = send(connection, "query text trust") }
+    replies = simulate(only: [], () => tasks.map(connections, each => send(each, "autocode trust")))
+    expect replies.sorted() == [
+      `{"added":0,"already":3,"first":null,"last":null}`,
+      `{"added":3,"already":0,"first":1,"last":3}`,
+      `{"added":3,"already":0,"first":4,"last":6}`,
+    ]
+  })
+}
+
+test "an autocode that races a commit is either reported whole or refused" {
+  with_server(() => {
+    prepare_search()
+    _ = send("omid", "draft split trust into kin state")
+    _ = send("sara", "query text trust")
+    (committed, coded) = simulate(only: [], () => {
+      tasks.all(() => send("omid", "commit"), () => send("sara", "autocode trust"))
+    })
+
+    if is_error(coded, "conflict") {
+      expect committed == `{"changed":0,"awaiting_review":0,"needs_decision":[]}`
+    } else {
+      expect committed == `{"changed":3,"awaiting_review":3,"needs_decision":[1,2,3]}`
+    }
+  })
+}
+
+fn label_numbers(connection: Str) -> List<Int> {
+  json.parse(send(connection, "labels")).at("items").list(f: item => item.at("label").int())
+}
+
+test "whatever fails, autocode and a range's unlabel happen whole or not at all" {
+  with_server(() => {
+    prepare_search()
+    for at in 0..4 { _ = send("sara", "label e {at} 5 trust") }
+    _ = send("sara", "query text trust")
+    request = each("autocode trust", "unlabel 2 to 4")
+    if_saved: List<Int> = if request == "autocode trust" { [1, 2, 3, 4, 5, 6] } else { [1] }
+    reply = simulate(() => send("sara", request))
+
+    connect("after", "sara")
+    numbers = label_numbers("after")
+    expect numbers == if_saved or numbers == [1, 2, 3, 4]
+    if reply.is_empty() or is_error(reply, "unconfirmed") { return }
+    expect (numbers == if_saved) != is_error(reply, "not_saved")
   })
 }
