@@ -180,30 +180,34 @@ spec fn Query.depth(self) -> Int {
 
 // ## Running
 
-pub data Hit { interview: Name, span: Span }
+// The passages that a query found in one interview. A phrase can find millions, so they share the
+// interview's name.
+pub data Hits { interview: Name, passages: Passages }
 
-spec fn Query.has_hit(self, texts: Corpus, book: Codebook, hit: Hit) -> Bool {
-  text = texts.row(hit.interview) else return false
-  @has_passage(
-    Source { name: hit.interview, text, labels: book.labels_in(hit.interview) },
-    hit.span,
-  )
+spec fn Query.has_hit(self, texts: Corpus, book: Codebook, name: Name, span: Span) -> Bool {
+  text = texts.row(name) else return false
+  @has_passage(Source { name, text, labels: book.labels_in(name) }, span)
 }
 
-spec fn are_in_order(hits: [Hit]) -> Bool {
-  every j in 0..hits.size {
-    every i in 0..j {
-      hits[i].interview < hits[j].interview
-        or (hits[i].interview == hits[j].interview and hits[i].span.end < hits[j].span.start)
-    }
+spec fn is_listed(found: [Hits], name: Name, span: Span) -> Bool {
+  any hits in found { hits.interview == name and hits.passages.spans.has(span) }
+}
+
+spec fn are_in_order(found: [Hits]) -> Bool {
+  every j in 0..found.size {
+    every i in 0..j { found[i].interview < found[j].interview }
   }
 }
 
-// Returns the passages that match, by interview and then by position.
-pub fn Query.run(self, texts: Corpus, book: Codebook) -> List<Hit> {
+// Returns the passages that match, for each interview that has any, in the order of their names.
+pub fn Query.run(self, texts: Corpus, book: Codebook) -> List<Hits> {
   // **A query finds all of the passages that match, and no others,** each of them once.
   claim if succeeds {
-    every hit: Hit { result.has(hit) == @has_hit(texts, book, hit) }
+    every name: Name {
+      every span: Span {
+        is_listed(result, name, span) == @has_hit(texts, book, name, span)
+      }
+    }
   }
 
   claim if succeeds { are_in_order(result) }
@@ -219,14 +223,15 @@ pub fn Query.run(self, texts: Corpus, book: Codebook) -> List<Hit> {
     if term.coder is some(coder) { book.check_coder(coder) }
   }
 
-  var labeled = book.labels_by_interview(), hits = List<Hit>()
+  var labeled = book.labels_by_interview(), found = List<Hits>()
   for (name, text) in texts.all().to_list() {
     source = Source { name, text, labels: labeled.swap_remove(name) else [] }
     var folded: Folded? = none
-    hits.append(@passages_in(source, edit folded).spans.map(span => Hit { interview: name, span }))
+    hits = Hits { interview: name, passages: @passages_in(source, edit folded) }
+    if not hits.passages.spans.is_empty() { found.push(hits) }
   }
 
-  hits
+  found
 }
 
 // The number of labels that await review where the query looks, and so may change its answer.

@@ -7,7 +7,7 @@ import ./labels { Label, LabelId }
 import ./names { Name }
 import ./pages { Paging, add_page }
 import ./protocol { Read, Scheme, View }
-import ./queries { Hit, Query }
+import ./queries { Hits, Query }
 import ./rejection { Rejection }
 import ./reports
 import ./spans { Position, Span }
@@ -15,7 +15,7 @@ import ./state { State }
 
 // What a query found, and in which scheme. The hits stay as they are while others go on labeling,
 // so that paging never skips or repeats one.
-pub data Results { scheme: Scheme, hits: List<Hit> }
+pub data Results { scheme: Scheme, hits: Frozen<List<Hits>> }
 
 // What a connection remembers. `results` are from its last query.
 pub data Session { coder: Name, results: Results? = none }
@@ -38,7 +38,7 @@ pub fn run(state: State, session: Session, request: Read) -> Answer {
     match view {
       :query(query) => result.results is some(found)
         and found.scheme == scheme
-        and found.hits == query.run(state.interviews, book)
+        and found.hits.value == query.run(state.interviews, book)
       :themes => result.reply == reports.themes(book)
       else => true
     }
@@ -142,22 +142,36 @@ fn run_query(texts: Corpus, scheme: Scheme, book: Codebook, query: Query) -> Ans
   for name in query.interviews() { _ = corpus.interview(texts, name) }
   hits = query.run(texts, book)
   reply = json.object()
-    .put("passages", hits.size)
-    .put("characters", hits.sum(hit => Int(hit.span.end - hit.span.start)))
-    .put("interviews", Set.of(hits.map(hit => hit.interview)).size)
+    .put("passages", hits.sum(each => each.passages.spans.size))
+    .put("characters", hits.sum(each => each.passages.characters()))
+    .put("interviews", hits.size)
     .put("awaiting_review", query.awaiting_review(book))
-  Answer { reply: reply.finish(), results: Results { scheme, hits } }
+  Answer { reply: reply.finish(), results: Results { scheme, hits: Frozen.of(hits) } }
 }
 
 fn list_hits(texts: Corpus, session: Session, paging: Paging) -> Text {
-  Results { hits, .. } = session.results else fail Rejection(:not_found, "run a query first")
+  results = session.results else fail Rejection(:not_found, "run a query first")
   add_page(
     json.object(),
-    hits[min(paging.from, hits.size)..],
+    hits_from(results.hits.value, paging.from, paging.limit + 1),
     paging,
     index => paging.from + index,
-    hit => add_quotation(json.object(), texts, hit.interview, hit.span, paging.context).finish(),
+    ((name, span)) => add_quotation(json.object(), texts, name, span, paging.context).finish(),
   ).finish()
+}
+
+// Skips `from` passages, and returns up to `count` of the next ones, each with its interview.
+fn hits_from(found: [Hits], from: Size, count: Size) -> List<(Name, Span)> {
+  var listed = List<(Name, Span)>(), to_skip = from
+  for hits in found {
+    skipped = min(to_skip, hits.passages.spans.size)
+    to_skip -= skipped
+    for span in hits.passages.spans[skipped..].first_items(count - listed.size) {
+      listed.push((hits.interview, span))
+    }
+  }
+
+  listed
 }
 
 fn add_quotation(

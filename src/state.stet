@@ -10,7 +10,7 @@ import ./drafts { Action, Draft, Step, max_themes }
 import ./interviews { Interview }
 import ./labels { Label, LabelId, Revision }
 import ./names { Name }
-import ./queries { Hit }
+import ./queries { Hits }
 import ./rejection { Rejection }
 import ./spans { Span }
 
@@ -131,16 +131,18 @@ pub fn State.add_label(
 // `first` and `last` are the numbers of the new labels, if there are any.
 pub data Coding { added: Size, already: Size, first: LabelId?, last: LabelId? }
 
-// Labels each hit in turn, just as `add_label` does.
-pub fn State.add_labels(edit self, coder: Name, hits: [Hit], theme: Name) -> Coding {
+// Labels each passage in turn, just as `add_label` does.
+pub fn State.add_labels(edit self, coder: Name, found: [Hits], theme: Name) -> Coding {
   @check_theme(theme)
   made_before = @labels_made
-  for hit in hits { _ = @add_label(coder, hit.interview, hit.span, theme) }
+  for hits in found {
+    for span in hits.passages.spans { _ = @add_label(coder, hits.interview, span, theme) }
+  }
 
   added = @labels_made - made_before
   Coding {
     added,
-    already: hits.size - added,
+    already: found.sum(hits => hits.passages.spans.size) - added,
     first: if added > 0 { made_before + 1 } else { none },
     last: if added > 0 { @labels_made } else { none },
   }

@@ -36,7 +36,7 @@ pub fn run(edit state: State, coder: Name, results: Results?, write: Write) -> T
         fail Rejection(:conflict, "the last query was of your draft, and labels aren't private")
       }
 
-      coding = state.add_labels(coder, found.hits, theme)
+      coding = state.add_labels(coder, found.hits.value, theme)
       json.object()
         .put("added", coding.added)
         .put("already", coding.already)
