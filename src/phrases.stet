@@ -79,10 +79,16 @@ fn joins(text: Folded, gap: Int, neighbor: Int) -> Bool {
 
 fn is_letter_or_digit(point: Char) -> Bool { unicode.is_letter(point) or unicode.is_digit(point) }
 
+// A repetitive text can match a long phrase at every point. With no early return, this loop can
+// compare many gaps at once.
 fn gaps_fit(wanted: [Gap], found: [Gap]) -> Bool {
+  require wanted.size == found.size
+
+  var all_fit = true
   for at, gap in wanted {
-    if gap is not :non_joiner and (gap is :space) != (found[at] is :space) { return false }
+    differs = (gap is :space) != (found[at] is :space)
+    if differs and gap is not :non_joiner { all_fit = false }
   }
 
-  true
+  all_fit
 }
