@@ -13,9 +13,9 @@ LABELS = 100_000
 INTERVIEW_BYTES = 1 << 20
 
 
-def start_server():
+def start_server(data="data"):
     server = subprocess.Popen(
-        [os.environ["PROGRAM"], "--listen", f"127.0.0.1:{PORT}"],
+        [os.environ["PROGRAM"], "--listen", f"127.0.0.1:{PORT}", "--data", data],
         env={**os.environ, "TOKENS": ",".join(f"{name}:{token}" for name, token in TOKENS.items())},
         stdout=subprocess.PIPE,
     )
@@ -70,6 +70,42 @@ def check_largest_interviews(sara):
     for number in range(61):
         sara.ok(f"interview i{number} " + json.dumps("مَ ab " * (INTERVIEW_BYTES // 8)))
     assert sara.is_too_large("interview over a")
+
+
+def check_largest_searches(sara):
+    words = 61 * INTERVIEW_BYTES // 8
+    assert sara.timed("query word AB")["passages"] == words
+    last = sara.timed(f"quotes from {words - 1}")
+    assert [(item["interview"], item["text"]) for item in last["items"]] == [("i9", "ab")]
+    assert sara.is_too_large("autocode trust")
+    assert sara.timed("query word ab as paragraphs")["passages"] == 61
+    assert sara.timed("query text " + json.dumps("\x01" * 1000))["characters"] == INTERVIEW_BYTES
+
+
+def check_five_phrases(sara):
+    for number in range(60):
+        sara.ok(f"interview s{number} " + json.dumps("عل\u064a به مادرم اعتماد می\u200cکند. I don’t trust the Bank.\n" * 1000))
+
+    # The ticket allows a second. The best of three tries leaves out a busy machine's pauses.
+    def seconds():
+        began = time.monotonic()
+        reply = sara.timed("query word علی or text مادر or word می\u200cکند or word trust or word bank")
+        assert reply["passages"] == 300_000
+        return time.monotonic() - began
+
+    assert min(seconds() for _ in range(3)) < 1
+
+
+def check_largest_autocode(sara):
+    sara.ok("theme t")
+    sara.ok("interview big " + json.dumps("a " * LABELS + "b"))
+    assert sara.ok("query word a or word b")["passages"] == LABELS + 1
+    assert sara.is_too_large("autocode t")
+    assert sara.ok("themes")["items"][0]["labels"] == 0
+    sara.ok("query word a")
+    assert sara.timed("autocode t") == {"added": LABELS, "already": 0, "first": 1, "last": LABELS}
+    assert sara.timed("autocode t") == {"added": 0, "already": LABELS, "first": None, "last": None}
+    assert sara.timed(f"unlabel 1 to {LABELS}") == {"labels_removed": LABELS}
 
 
 def add_labels(count, workers=50):
@@ -135,6 +171,7 @@ def main():
         sara, omid = Client("sara"), Client("omid")
         check_largest_interviews(sara)
         sara.ok("theme trust")
+        check_largest_searches(sara)
         split_before_labeling(omid)
         add_labels(LABELS)
         check_most_choices(omid)
@@ -148,6 +185,11 @@ def main():
         assert Client("omid").ok("themes") == counts
         server.terminate()
         assert server.wait(30) == 0
+
+        server = start_server("searched")
+        sara = Client("sara")
+        check_largest_autocode(sara)
+        check_five_phrases(sara)
     finally:
         server.kill()
 
