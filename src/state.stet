@@ -5,7 +5,7 @@ import json { Json }
 import server/saved_state
 import server/store
 import ./codebook { Codebook }
-import ./corpus
+import ./corpus { Corpus }
 import ./drafts { Action, Draft, Step, max_themes }
 import ./interviews { Interview }
 import ./labels { Label, LabelId, Revision }
@@ -31,11 +31,13 @@ LabelIndexes is store.Indexes<LabelId, Label> {
   }
 }
 
+type Labels = store.Table<LabelId, Label, store.InMemory, LabelIndexes>
+
 pub type State {
   pub readonly interviews: store.Table<Name, Frozen<Interview>> = store.Table(),
   themes: store.Table<Name, Theme> = store.Table(),
   retirements: store.Table<Name, Retirement> = store.Table(),
-  labels: store.Table<LabelId, Label, store.InMemory, LabelIndexes> = store.Table(),
+  labels: Labels = store.Table(),
   labels_made: Size = 0,
   revision: Revision = 0,
   steps: store.Table<(Name, Int), Step> = store.Table(),  // The drafts, by coder and step number.
@@ -118,43 +120,65 @@ pub fn State.add_label(
   corpus.check_passage(@interviews, interview, span)
   @check_theme(theme)
   if find_label(@labels, coder, interview, span, theme) is some(id) { return id }
-  if @labels.size() >= max_labels {
-    fail Rejection(:too_large, "a study can have {max_labels} labels")
-  }
-
-  @labels_made += 1
-  @revision += 1
-  @labels.insert(@labels_made, Label(coder, interview, span, theme, @revision))
+  check_room(@labels, 1)
+  @insert_labels(coder, [(interview, span)], theme)
   @labels_made
 }
 
 // `first` and `last` are the numbers of the new labels, if there are any.
 pub data Coding { added: Size, already: Size, first: LabelId?, last: LabelId? }
 
-// Labels each passage in turn, just as `add_label` does.
+// Labels each of a query's passages, unless the coder already has that label.
 pub fn State.add_labels(edit self, coder: Name, found: [Hits], theme: Name) -> Coding {
   @check_theme(theme)
-  made_before = @labels_made
-  for hits in found {
-    for span in hits.passages.spans { _ = @add_label(coder, hits.interview, span, theme) }
-  }
-
-  added = @labels_made - made_before
+  places = places_to_label(@labels, @interviews, coder, found, theme)
+  first = @labels_made + 1
+  @insert_labels(coder, places, theme)
   Coding {
-    added,
-    already: found.sum(hits => hits.passages.spans.size) - added,
-    first: if added > 0 { made_before + 1 } else { none },
-    last: if added > 0 { @labels_made } else { none },
+    added: places.size,
+    already: found.sum(hits => hits.passages.spans.size) - places.size,
+    first: if places.is_empty() { none } else { first },
+    last: if places.is_empty() { none } else { @labels_made },
   }
 }
 
-fn find_label(
-  labels: store.Table<LabelId, Label, store.InMemory, LabelIndexes>,
+// This fails as soon as there are too many, since a query may have found millions.
+fn places_to_label(
+  labels: Labels,
+  texts: Corpus,
   coder: Name,
-  interview: Name,
-  span: Span,
+  found: [Hits],
   theme: Name,
-) -> LabelId? {
+) -> List<(Name, Span)> {
+  var places = List<(Name, Span)>()
+  for hits in found {
+    for span in hits.passages.spans {
+      if find_label(labels, coder, hits.interview, span, theme) is not none { continue }
+      corpus.check_passage(texts, hits.interview, span)
+      places.push((hits.interview, span))
+      check_room(labels, places.size)
+    }
+  }
+
+  places
+}
+
+fn check_room(labels: Labels, count: Size) {
+  if labels.size() + count > max_labels {
+    fail Rejection(:too_large, "a study can have {max_labels} labels")
+  }
+}
+
+// Gives the new labels the next numbers, and marks them with a new revision.
+fn State.insert_labels(edit self, coder: Name, places: [(Name, Span)], theme: Name) {
+  @revision += 1
+  for (interview, span) in places {
+    @labels_made += 1
+    @labels.insert(@labels_made, Label(coder, interview, span, theme, @revision))
+  }
+}
+
+fn find_label(labels: Labels, coder: Name, interview: Name, span: Span, theme: Name) -> LabelId? {
   for row in labels.all_with_key(it => it.passage, (interview, span.start, span.end)) {
     if row.value().coder == coder and row.value().is_assigned_to(theme) { return row.key() }
   }
@@ -163,23 +187,33 @@ fn find_label(
 }
 
 pub fn State.remove_label(edit self, coder: Name, id: LabelId) {
-  label = @labels.get(id) else fail Rejection(:not_found, "there's no label {id}")
-  if label.coder != coder {
-    fail Rejection(:not_yours, "label {id} was made by {label.coder}")
-  }
-
+  check_own(@labels, coder, [id])
   @labels.remove(id)
 }
 
 // Removes the labels numbered from `first` through `last`, and returns how many there were.
 pub fn State.remove_labels(edit self, coder: Name, first: Int, last: Int) -> Size {
-  ids = @labels.all().keys().filter(id => first <= id <= last)
+  ids = ids_between(@labels, first, last)
   if ids.is_empty() {
     fail Rejection(:not_found, "there are no labels from {first} to {last}")
   }
 
-  for id in ids { @remove_label(coder, id) }
+  check_own(@labels, coder, ids)
+  for id in ids { @labels.remove(id) }
   ids.size
+}
+
+fn ids_between(labels: Labels, first: Int, last: Int) -> List<LabelId> {
+  labels.all().keys().filter(id => first <= id <= last)
+}
+
+fn check_own(labels: Labels, coder: Name, ids: [LabelId]) {
+  for id in ids {
+    label = labels.get(id) else fail Rejection(:not_found, "there's no label {id}")
+    if label.coder != coder {
+      fail Rejection(:not_yours, "label {id} was made by {label.coder}")
+    }
+  }
 }
 
 // Decides labels that are awaiting review in the adopted scheme.
