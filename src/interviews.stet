@@ -65,8 +65,26 @@ pub spec fn Interview.share_paragraph(self, one: Int, other: Int) -> Bool {
 }
 
 pub fn Interview.paragraphs(self) -> Passages {
+  claim every at: Int {
+    passages.covers(result.spans, at) == (0 <= at < @length() and not @is_line_break(at))
+  }
+
+  claim every one: Int {
+    every other: Int {
+      @share_paragraph(one, other) == any span in result.spans {
+        span.start <= one < span.end and span.start <= other < span.end
+      }
+    }
+  } by {
+    passages.share_run(result, one, other)
+  }
+
   var breaks = List<Span>()
   for at in 0..@length() {
+    invariant every each: Int {
+      passages.covers(breaks, each) == (0 <= each < at and @is_line_break(each))
+    }
+
     if @is_line_break(at) { breaks.push(Span { start: at, end: at + 1 }) }
   }
 

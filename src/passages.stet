@@ -120,6 +120,20 @@ pub proof fn spans_are_runs(passages: Passages, span: Span) {
   }
 }
 
+// Two characters are in the same passage just if they and all between them are covered.
+pub proof fn share_run(passages: Passages, one: Int, other: Int) {
+  claim (every at in min(one, other)..=max(one, other) { covers(passages.spans, at) })
+    == any span in passages.spans {
+      span.start <= one < span.end and span.start <= other < span.end
+    }
+
+  if passages.spans.first_where(run => run.start <= one < run.end) is some(run) {
+    prove not covers(passages.spans, run.start - 1), not covers(passages.spans, run.end)
+  } else {
+    prove not covers(passages.spans, one)
+  }
+}
+
 pub inline fn Passages.filter(self, is_kept: fn(Span) -> Bool) -> Passages {
   Passages { spans: @spans.filter(is_kept) }
 }

@@ -1,7 +1,7 @@
 // The search behind a query's `text` and `word`.
 import unicode
 import ./folding { Folded, Gap }
-import ./passages { Passages }
+import ./passages { Passages, covers }
 import ./rejection { Rejection }
 import ./spans { Span }
 
@@ -50,9 +50,18 @@ pub spec fn Phrase.finds(self, text: Folded, at: Int) -> Bool {
 
 // The whole characters that the phrase's matches cover.
 pub fn Phrase.passages_in(self, text: Folded) -> Passages {
+  // **A phrase finds every place that matches it, and no other.**
+  claim every at: Int { covers(result.spans, at) == @finds(text, at) }
+
   size = @folded.points.size
   var matches = List<Span>()
   for first in 0..text.points.size - size + 1 {
+    invariant every at: Int {
+      covers(matches, at) == any start in 0..first {
+        @is_at(text, start) and text.origins[start] <= at <= text.origins[start + size - 1]
+      }
+    }
+
     if @matches_at(text, first) {
       matches.push(Span { start: text.origins[first], end: text.origins[first + size - 1] + 1 })
     }
@@ -63,6 +72,9 @@ pub fn Phrase.passages_in(self, text: Folded) -> Passages {
 
 // The gaps at the phrase's two ends aren't compared, which is what trims it.
 fn Phrase.matches_at(self, text: Folded, first: Int) -> Bool {
+  proved require 0 <= first <= text.points.size - @folded.points.size
+  claim result == @is_at(text, first)
+
   end = first + @folded.points.size
   text.points[first] == @folded.points[0]
     and not (@is_word and (joins(text, first, first - 1) or joins(text, end, end)))

@@ -76,6 +76,10 @@ pub fn writes_ignore_other_drafts(
   proved require one.looks_like(other, coder)
   claim result
 
+  if write is :commit(pooling) {
+    return commits_ignore_other_drafts(edit one, edit other, coder, results, pooling)
+  }
+
   proof maps_go_by_entries()
   (own, same) = (one.draft(coder), other.draft(coder))
   proof drafts_are_identical(own, same)
@@ -86,23 +90,46 @@ pub fn writes_ignore_other_drafts(
   prove if write is :add_theme(_) { identical(first, second) }
   prove if write is :add_interview(_, _) { identical(first, second) }
   prove if write is :label(_, _, _) { identical(first, second) }
+  prove if write is :autocode(_) { identical(first, second) }
   prove if write is :unlabel(_) { identical(first, second) }
+  prove if write is :unlabel_range(_, _) { identical(first, second) }
   prove if write is :assign(_, _) { identical(first, second) }
   prove if write is :undo(_, _) { identical(first, second) }
   prove if write is :discard { identical(first, second) }
   prove if write is :add_step(_) { identical(first, second) }
-  prove if write is :commit(_) { identical(first, second) }
   prove identical(first, second) by { cases write }
 
   prove if first is :replied(_) and write is :add_theme(_) { one.has_rows_of(other, coder) }
   prove if first is :replied(_) and write is :add_interview(_, _) { one.has_rows_of(other, coder) }
   prove if first is :replied(_) and write is :label(_, _, _) { one.has_rows_of(other, coder) }
+  prove if first is :replied(_) and write is :autocode(_) { one.has_rows_of(other, coder) }
   prove if first is :replied(_) and write is :unlabel(_) { one.has_rows_of(other, coder) }
+  prove if first is :replied(_) and write is :unlabel_range(_, _) { one.has_rows_of(other, coder) }
   prove if first is :replied(_) and write is :assign(_, _) { one.has_rows_of(other, coder) }
   prove if first is :replied(_) and write is :add_step(_) { one.has_rows_of(other, coder) }
   prove if first is :replied(_) and write is :undo(_, _) { one.has_rows_of(other, coder) }
-  prove if first is :replied(_) and write is :commit(_) { one.has_rows_of(other, coder) }
   prove if first is :replied(_) and write is :discard { one.has_rows_of(other, coder) }
+  proof_only(identical(first, second) and (first is :refused(_) or one.has_rows_of(other, coder)))
+}
+
+// This case is only proved apart from the others.
+fn commits_ignore_other_drafts(
+  edit one: State,
+  edit other: State,
+  coder: Name,
+  results: Results?,
+  pooling: List<Name>,
+) -> ProofOnly<Bool> fails nothing {
+  proved require one.looks_like(other, coder)
+  claim result
+
+  proof maps_go_by_entries()
+  (own, same) = (one.draft(coder), other.draft(coder))
+  proof drafts_are_identical(own, same)
+  write = Write.commit(pooling)
+  first = outcome(() => writes.run(edit one, coder, results, write))
+  second = outcome(() => writes.run(edit other, coder, results, write))
+  prove identical(first, second)
   proof_only(identical(first, second) and (first is :refused(_) or one.has_rows_of(other, coder)))
 }
 

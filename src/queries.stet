@@ -135,13 +135,16 @@ fn parse_relation(edit input: Words) -> Relation? {
 // One interview, with its labels.
 data Source { name: Name, text: Frozen<Interview>, labels: List<Label> }
 
+// This is for claims, where it's none if folding panics.
+fn Source.folded(self) -> Folded? { folding.fold_interview(@text.value) }
+
 // Whether the query finds this character of the interview.
 spec fn Query.finds(self, source: Source, at: Int) -> Bool {
   decreases (@depth(), 0)
 
   match self {
     :term(term) => has_theme(source.labels, term.theme, term.coder, at)
-    :phrase(phrase) => phrase.finds(folding.fold_interview(source.text.value), at)
+    :phrase(phrase) => source.folded() is some(text) and phrase.finds(text, at)
     :only_in(query, wanted) => source.name == wanted and query.finds(source, at)
     :as_paragraphs(query) => query.finds(source, at) or any found: Int {
       query.finds(source, found) and source.text.share_paragraph(at, found)
@@ -189,7 +192,7 @@ spec fn Query.has_hit(self, texts: Corpus, book: Codebook, name: Name, span: Spa
   @has_passage(Source { name, text, labels: book.labels_in(name) }, span)
 }
 
-spec fn is_listed(found: [Hits], name: Name, span: Span) -> Bool {
+pub spec fn is_listed(found: [Hits], name: Name, span: Span) -> Bool {
   any hits in found { hits.interview == name and hits.passages.spans.has(span) }
 }
 
@@ -224,8 +227,26 @@ pub fn Query.run(self, texts: Corpus, book: Codebook) -> List<Hits> {
   }
 
   var labeled = book.labels_by_interview(), found = List<Hits>()
-  for (name, text) in texts.all().to_list() {
+  interviews = texts.all().to_list()
+  for done, (name, text) in interviews {
+    invariant every i in done..interviews.size {
+      (labeled.get(interviews[i].0) else []) == book.labels_in(interviews[i].0)
+    }
+
+    invariant are_in_order(found)
+    invariant every hits in found {
+      any i in 0..done { interviews[i].0 == hits.interview }
+    }
+
+    invariant every each: Name {
+      every span: Span {
+        is_listed(found, each, span)
+          == ((any i in 0..done { interviews[i].0 == each }) and @has_hit(texts, book, each, span))
+      }
+    }
+
     source = Source { name, text, labels: labeled.swap_remove(name) else [] }
+    prove identical(source, Source { name, text, labels: book.labels_in(name) })
     var folded: Folded? = none
     hits = Hits { interview: name, passages: @passages_in(source, edit folded) }
     if not hits.passages.spans.is_empty() { found.push(hits) }
@@ -268,6 +289,8 @@ fn Mention.admits(self, label: Label) -> Bool {
 
 // The text is only folded once a phrase needs it, and is then kept in `folded` for the others.
 fn Query.passages_in(self, source: Source, edit folded: Folded?) -> Passages {
+  proved require folded is none or identical(folded, source.folded())
+  claim folded is none or identical(folded, source.folded())
   claim every at: Int { covers(result.spans, at) == @finds(source, at) }
   claim every span: Span { result.spans.has(span) == @has_passage(source, span) } by {
     passages.spans_are_runs(result, span)
@@ -294,8 +317,28 @@ fn Query.passages_in(self, source: Source, edit folded: Folded?) -> Passages {
 }
 
 fn with_paragraphs(found: Passages, text: Interview) -> Passages {
+  claim every at: Int {
+    covers(result.spans, at)
+      == (covers(found.spans, at) or any other: Int {
+        covers(found.spans, other) and text.share_paragraph(at, other)
+      })
+  }
+
   if found.spans.is_empty() { return found }  // This saves a pass over the text.
-  found.union(relations.select(text.paragraphs(), :overlapping, false, found))
+  paragraphs = text.paragraphs()
+
+  // A paragraph that overlaps a passage has the character at which the later of them starts.
+  prove every paragraph in paragraphs.spans {
+    every span in found.spans {
+      if is_related(paragraph, :overlapping, span) {
+        first = max(paragraph.start, span.start)
+        covers(found.spans, first)
+          and every at in paragraph.start..paragraph.end { text.share_paragraph(at, first) }
+      }
+    }
+  }
+
+  found.union(relations.select(paragraphs, :overlapping, false, found))
 }
 
 fn Operator.apply(self, left: Passages, right: Passages) -> Passages {

@@ -37,7 +37,7 @@ pub type State {
   pub readonly interviews: store.Table<Name, Frozen<Interview>> = store.Table(),
   themes: store.Table<Name, Theme> = store.Table(),
   retirements: store.Table<Name, Retirement> = store.Table(),
-  labels: Labels = store.Table(),
+  labels: store.Table<LabelId, Label, store.InMemory, LabelIndexes> = store.Table(),
   labels_made: Size = 0,
   revision: Revision = 0,
   steps: store.Table<(Name, Int), Step> = store.Table(),  // The drafts, by coder and step number.
@@ -130,6 +130,37 @@ pub data Coding { added: Size, already: Size, first: LabelId?, last: LabelId? }
 
 // Labels each of a query's passages, unless the coder already has that label.
 pub fn State.add_labels(edit self, coder: Name, found: [Hits], theme: Name) -> Coding {
+  // **Every passage has the coder's label with that theme.**
+  claim if succeeds { are_labeled(@labels, coder, found, theme) }
+
+  // So repeating it adds nothing, and is accepted even if the study is full.
+  claim if @themes.row(theme) is not none and are_labeled(old @labels, coder, found, theme) {
+    succeeds and result.added == 0
+  }
+
+  // **It touches no other label.** The new ones have the next numbers, and are on those passages.
+  claim if succeeds { @labels_made == old @labels_made + result.added }
+  claim every id: LabelId {
+    if old @labels_made < id <= @labels_made {
+      (old @labels).row(id) is none
+        and @labels.row(id) is some(label)
+        and label.coder == coder
+        and label.themes == [theme]
+        and queries.is_listed(found, label.interview, label.span)
+    } else {
+      identical(@labels.row(id), (old @labels).row(id))
+    }
+  }
+
+  claim if succeeds {
+    @has_inserted(
+      old self,
+      coder,
+      places_to_label(old @labels, @interviews, coder, found, theme),
+      theme,
+    )
+  }
+
   @check_theme(theme)
   places = places_to_label(@labels, @interviews, coder, found, theme)
   first = @labels_made + 1
@@ -142,6 +173,22 @@ pub fn State.add_labels(edit self, coder: Name, found: [Hits], theme: Name) -> C
   }
 }
 
+spec fn is_labeled(labels: Labels, coder: Name, interview: Name, span: Span, theme: Name) -> Bool {
+  any id: LabelId {
+    labels.row(id) is some(label)
+      and label.coder == coder
+      and label.interview == interview
+      and label.span == span
+      and label.themes == [theme]
+  }
+}
+
+spec fn are_labeled(labels: Labels, coder: Name, found: [Hits], theme: Name) -> Bool {
+  every hits in found {
+    every span in hits.passages.spans { is_labeled(labels, coder, hits.interview, span, theme) }
+  }
+}
+
 // This fails as soon as there are too many, since a query may have found millions.
 fn places_to_label(
   labels: Labels,
@@ -150,6 +197,24 @@ fn places_to_label(
   found: [Hits],
   theme: Name,
 ) -> List<(Name, Span)> {
+  claim if succeeds {
+    every hits in found {
+      every span in hits.passages.spans {
+        result.has((hits.interview, span)) or is_labeled(labels, coder, hits.interview, span, theme)
+      }
+    }
+  }
+
+  claim if succeeds {
+    every place in result {
+      queries.is_listed(found, place.0, place.1)
+        and texts.row(place.0) is some(text)
+        and place.1.end <= text.length()
+    }
+  }
+
+  claim if are_labeled(labels, coder, found, theme) { succeeds and result.is_empty() }
+
   var places = List<(Name, Span)>()
   for hits in found {
     for span in hits.passages.spans {
@@ -171,14 +236,50 @@ fn check_room(labels: Labels, count: Size) {
 
 // Gives the new labels the next numbers, and marks them with a new revision.
 fn State.insert_labels(edit self, coder: Name, places: [(Name, Span)], theme: Name) {
+  claim identical(self, State {
+    ..old self,
+    labels: @labels,
+    labels_made: @labels_made,
+    revision: @revision,
+  })
+
+  claim @revision == old @revision + 1, @has_inserted(old self, coder, places, theme)
+
   @revision += 1
-  for (interview, span) in places {
+  for done, (interview, span) in places {
+    invariant @has_inserted(old self, coder, places[..done], theme)
+
     @labels_made += 1
     @labels.insert(@labels_made, Label(coder, interview, span, theme, @revision))
   }
 }
 
+spec fn State.has_inserted(
+  self,
+  before: State,
+  coder: Name,
+  places: [(Name, Span)],
+  theme: Name,
+) -> Bool {
+  @labels_made == before.labels_made + places.size
+    and (every place in places { is_labeled(@labels, coder, place.0, place.1, theme) })
+    and every id: LabelId {
+      if before.labels_made < id <= @labels_made {
+        before.labels.row(id) is none
+          and @labels.row(id) is some(label)
+          and (label.interview, label.span) == places[id - before.labels_made - 1]
+          and label.coder == coder
+          and label.themes == [theme]
+          and label.changed_at == @revision
+      } else {
+        identical(@labels.row(id), before.labels.row(id))
+      }
+    }
+}
+
 fn find_label(labels: Labels, coder: Name, interview: Name, span: Span, theme: Name) -> LabelId? {
+  claim (result is not none) == is_labeled(labels, coder, interview, span, theme)
+
   for row in labels.all_with_key(it => it.passage, (interview, span.start, span.end)) {
     if row.value().coder == coder and row.value().is_assigned_to(theme) { return row.key() }
   }
@@ -193,21 +294,42 @@ pub fn State.remove_label(edit self, coder: Name, id: LabelId) {
 
 // Removes the labels numbered from `first` through `last`, and returns how many there were.
 pub fn State.remove_labels(edit self, coder: Name, first: Int, last: Int) -> Size {
-  ids = ids_between(@labels, first, last)
+  remove_between(edit @labels, coder, first, last)
+}
+
+// It's given only the labels, which shows that it can't depend on anyone's draft.
+fn remove_between(edit labels: Labels, coder: Name, first: Int, last: Int) -> Size {
+  // **It removes the whole range and nothing else,** and never another coder's label.
+  claim if succeeds {
+    every id: LabelId {
+      if first <= id <= last {
+        labels.row(id) is none and ((old labels).row(id) is not some(was) or was.coder == coder)
+      } else {
+        identical(labels.row(id), (old labels).row(id))
+      }
+    }
+  }
+
+  ids = labels.all().keys().filter(id => first <= id <= last)
   if ids.is_empty() {
     fail Rejection(:not_found, "there are no labels from {first} to {last}")
   }
 
-  check_own(@labels, coder, ids)
-  for id in ids { @labels.remove(id) }
+  check_own(labels, coder, ids)
+  for done, id in ids {
+    invariant every each: LabelId {
+      identical(labels.row(each), if ids[..done].has(each) { none } else { (old labels).row(each) })
+    }
+
+    labels.remove(id)
+  }
+
   ids.size
 }
 
-fn ids_between(labels: Labels, first: Int, last: Int) -> List<LabelId> {
-  labels.all().keys().filter(id => first <= id <= last)
-}
-
 fn check_own(labels: Labels, coder: Name, ids: [LabelId]) {
+  claim succeeds == every id in ids { labels.row(id) is some(label) and label.coder == coder }
+
   for id in ids {
     label = labels.get(id) else fail Rejection(:not_found, "there's no label {id}")
     if label.coder != coder {
