@@ -157,6 +157,9 @@ at most 10 themes to choose among. A label that's made later can have more, unti
 2,000,000 in all. A name has up to 100 bytes, a phrase 1,000 bytes as typed, a query 100 themes and
 phrases, and a request 1,000 words and 8 MiB. A connection is closed after two idle hours.
 
+A connection keeps all of its last query's passages. A phrase that's found at every other character of
+the largest study makes 33 million, which takes about 1 GB.
+
 ## What's proved, and what's tested
 The proofs take the store's word for its tables. They stop short of parsing a request and writing
 its JSON, and say nothing of a request that panics or of how long one takes.
@@ -170,7 +173,16 @@ its JSON, and say nothing of a request that panics or of how long one takes.
 - **Counts.** The four figures that `themes` works out for each theme are exact over all of the
   interviews, and count each character once however many labels overlap on it.
 - **Queries.** A whole query finds exactly the passages described above, each once and in order, in
-  the scheme that was asked for. Its totals and its pages are only tested.
+  the scheme that was asked for. Its totals, its pages and spotting a line break are only tested.
+- **Phrases in queries.** Given the folded text and phrase, `text` and `word` find every match and no
+  other. Folding, tracing it back to the original's characters, and spotting a letter or a digit are
+  only tested.
+- **Coding the results.** After `autocode`, each passage that it was given has the coder's label with
+  that theme. It adds only such labels, under the next numbers, and changes no other. `added` is exact.
+  If every passage already has the label, it's accepted and adds nothing. That it's given the last
+  query's passages, the order of the numbers, and the rest of the reply are only tested.
+- **Removing a range.** If `unlabel FIRST to LAST` is accepted, every label in the range was the
+  coder's and is gone, and no other has changed. Its count is only tested.
 - **Merges.** A merged theme has exactly the characters of its sources and its own, for each coder.
   That includes any label that awaited a choice among just those themes. No other theme's characters
   change.
@@ -213,6 +225,8 @@ its JSON, and say nothing of a request that panics or of how long one takes.
 and survives a crash.
 - Three coders work at random on three interviews, and the replies to their writes, their labels,
   queries, counts and agreement are compared with a plain model (src/plain.tests, src/model.tests).
+- Random phrases and texts, full of marks, ligatures and non-joiners, are compared with a plain search
+  (src/spelling.tests, src/phrases.tests).
 - While a colleague labels and decides at random, a draft has to stay usable, and its commit has to
   report any label on which they disagree (src/meanwhile.tests).
 - Two studies that differ only in one coder's draft have to give the others the same replies
