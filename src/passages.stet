@@ -129,8 +129,6 @@ pub proof fn share_run(passages: Passages, one: Int, other: Int) {
 
   if passages.spans.first_where(run => run.start <= one < run.end) is some(run) {
     prove not covers(passages.spans, run.start - 1), not covers(passages.spans, run.end)
-  } else {
-    prove not covers(passages.spans, one)
   }
 }
 

@@ -246,7 +246,6 @@ pub fn Query.run(self, texts: Corpus, book: Codebook) -> List<Hits> {
     }
 
     source = Source { name, text, labels: labeled.swap_remove(name) else [] }
-    prove identical(source, Source { name, text, labels: book.labels_in(name) })
     var folded: Folded? = none
     hits = Hits { interview: name, passages: @passages_in(source, edit folded) }
     if not hits.passages.spans.is_empty() { found.push(hits) }

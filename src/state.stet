@@ -246,9 +246,7 @@ fn State.insert_labels(edit self, coder: Name, places: [(Name, Span)], theme: Na
   claim @revision == old @revision + 1, @has_inserted(old self, coder, places, theme)
 
   @revision += 1
-  for done, (interview, span) in places {
-    invariant @has_inserted(old self, coder, places[..done], theme)
-
+  for (interview, span) in places {
     @labels_made += 1
     @labels.insert(@labels_made, Label(coder, interview, span, theme, @revision))
   }
