@@ -1,7 +1,9 @@
 # Notes
 
 ## Open questions
-- **Can an interview be withdrawn?** Not yet. The brief has no removal, but a participant may ask.
+- **Should `commit otherwise` also decide what a colleague labeled meanwhile?** The ticket makes no
+  exception, but rule 6 outranks it. So a label that someone else made or changed since the draft
+  began goes on waiting, and is in `needs_decision`. `assign` then settles it.
 
 ## Rules that must always hold
 1. Every quotation is an exact stretch of the original, and never cuts through a character.
@@ -24,6 +26,9 @@
     other label.
 13. After `autocode`, every passage of that query has my label with that theme, and repeating it adds
     nothing.
+14. `commit otherwise` only gives a label a theme that was among its choices, and changes no label
+    that the draft leaves assigned.
+15. A commit and the assignments of its `otherwise` happen together or not at all, even in a crash.
 
 ## Other rules
 - A character is a Unicode grapheme cluster, so a zero-width non-joiner belongs to the letter before
@@ -69,6 +74,9 @@
 - If someone changes a label after my draft decided it, the label keeps its themes and gains mine. So
   unless we chose the same, it awaits review, even if that makes more than ten choices. My draft can
   then accept their decision, but repeating mine is refused until the commit has reported it.
+- `otherwise` does assign a label that changed since my draft began if I made the last change, unless
+  it awaits that theme only because my draft chose it before the change. A change that an earlier
+  release saved counts as someone else's.
 - If a colleague's new themes take my draft past 1,000, it can't be committed until I merge some. If
   new labels take it past 2,000,000 choices, it can't be viewed or committed until I undo a split.
 - `needs_decision` is only in the commit's reply. If that's lost, `review` has those labels among the

@@ -14,6 +14,8 @@ adopt it. NOTES.md has the open questions and the finer rules.
 Give each coder her token, and keep TOKENS for the next start. Traffic isn't encrypted, so reach the
 server from another machine through an SSH tunnel. Everything is saved in the data folder.
 
+**An interview can't be withdrawn** or changed, so remove identifying details before you add one.
+
 Connect with any client that sends lines, such as netcat. Sara and Omid each have a connection here,
 which began with `login TOKEN`:
 
@@ -157,8 +159,8 @@ at most 10 themes to choose among. A label that's made later can have more, unti
 2,000,000 in all. A name has up to 100 bytes, a phrase 1,000 bytes as typed, a query 100 themes and
 phrases, and a request 1,000 words and 8 MiB. A connection is closed after two idle hours.
 
-A connection keeps all of its last query's passages. A phrase that's found at every other character of
-the largest study makes 33 million, which takes about 1 GB.
+A query's passages have no limit, and a connection keeps all of its last query's. A phrase that's found
+at every other character of the largest study makes 33 million, which takes about 1 GB.
 
 ## What's proved, and what's tested
 The proofs take the store's word for its tables. They stop short of parsing a request and writing
