@@ -269,6 +269,7 @@ spec fn State.has_inserted(
           and label.coder == coder
           and label.themes == [theme]
           and label.changed_at == @revision
+          and label.changed_by == coder
       } else {
         identical(@labels.row(id), before.labels.row(id))
       }
@@ -337,7 +338,7 @@ fn check_own(labels: Labels, coder: Name, ids: [LabelId]) {
 }
 
 // Decides labels that are awaiting review in the adopted scheme.
-pub fn State.assign(edit self, theme: Name, ids: [LabelId]) {
+pub fn State.assign(edit self, coder: Name, theme: Name, ids: [LabelId]) {
   // **The first decision stands.** Nobody can give a label a theme that it no longer awaits.
   claim if succeeds {
     every id: LabelId {
@@ -358,26 +359,26 @@ pub fn State.assign(edit self, theme: Name, ids: [LabelId]) {
   var book = @codebook_with(ids)
   drafts.check_choice(book, theme, ids)
   book.assign(ids, theme, @revision)
-  _ = @save_labels(book)
+  _ = @save_labels(coder, book)
 }
 
 // Saves the labels as a new revision, and returns how many have different themes. Only those are
 // marked as changed, since the mark stops other drafts' decisions on a label from settling it.
-fn State.save_labels(edit self, book: Codebook) -> Size {
+fn State.save_labels(edit self, coder: Name, book: Codebook) -> Size {
   proved require every id, label in book.labels {
-    @labels.row(id) is some(was) and label.has_place_of(was) and label.changed_at == was.changed_at
+    @labels.row(id) is some(was) and label.has_place_of(was) and label.has_mark_of(was)
   }
 
   claim identical(self, State { ..old self, labels: @labels, revision: @revision })
   claim @revision == old @revision + 1
-  claim every id: LabelId { @has_saved(old self, id, book.labels.get(id)) }
+  claim every id: LabelId { @has_saved(old self, coder, id, book.labels.get(id)) }
   claim result == (old self).count_changes(book.labels.entry_list())
 
   @revision += 1
   var changed = 0
   for id, label in book.labels {
     invariant every each: LabelId {
-      @has_saved(old self, each, if _rest.has(each) { none } else { book.labels.get(each) })
+      @has_saved(old self, coder, each, if _rest.has(each) { none } else { book.labels.get(each) })
     }
 
     invariant changed
@@ -388,6 +389,7 @@ fn State.save_labels(edit self, book: Codebook) -> Size {
     var saved = label
     if not label.has_themes_of(was) {
       saved.changed_at = @revision
+      saved.changed_by = coder
       changed += 1
     }
 
@@ -403,12 +405,13 @@ spec fn State.count_changes(self, labels: [MapEntry<LabelId, Label>]) -> Int {
 
 // Whether the row has the wanted themes, and is marked as changed just if they're different. If
 // nothing is wanted, it has to be as it was.
-spec fn State.has_saved(self, before: State, id: LabelId, wanted: Label?) -> Bool {
+spec fn State.has_saved(self, before: State, coder: Name, id: LabelId, wanted: Label?) -> Bool {
   label = wanted else return identical(@labels.row(id), before.labels.row(id))
   (before.labels.row(id), @labels.row(id)) is (some(was), some(now))
     and now.has_place_of(was)
     and now.themes == label.themes
     and now.changed_at == if now.has_themes_of(was) { was.changed_at } else { @revision }
+    and now.changed_by == if now.has_themes_of(was) { was.changed_by } else { some(coder) }
 }
 
 // ## Drafts
@@ -574,7 +577,7 @@ pub fn State.commit(edit self, coder: Name, pooling: [Name]) -> Adoption {
   claim if succeeds {
     every id: LabelId {
       shown.labels.has(id) == ((old @labels).row(id) is not none)
-        and @has_saved(old self, id, shown.labels.get(id))
+        and @has_saved(old self, coder, id, shown.labels.get(id))
     }
   }
 
@@ -621,7 +624,7 @@ pub fn State.commit(edit self, coder: Name, pooling: [Name]) -> Adoption {
   book = @draft_codebook(coder)
   drafts.check_themes_fit(book)
 
-  changed = @save_labels(book)
+  changed = @save_labels(coder, book)
   @save_scheme(coder, draft.retired_themes(), book.themes)
   _ = @discard_draft(coder)
   Adoption {

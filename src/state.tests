@@ -85,7 +85,7 @@ test "a commit or a decision can't lose a label, even its own coder's" {
   })
 
   expect breaks("only removed", state => {
-    state.assign("trust", [1])
+    state.assign("sara", "trust", [1])
     state.labels.remove(1)
   })
 }
@@ -104,6 +104,12 @@ test "a label can't change without being marked, or be marked without changing" 
 
   expect breaks("marked as changed", state => state.put_label(1, "sara", span, "trust"))
   expect breaks("marked as changed", state => { state.revision = 0 })
+}
+
+test "a label's change can't be put down to another coder" {
+  user = each("sara", "omid")
+  broken = broken_rule(user, state => state.put_label(1, "sara", span, "faith"))
+  expect if user == "sara" { broken is none } else { broken?.contains("marked as changed") == true }
 }
 
 test "a theme can't leave the scheme without being marked" {

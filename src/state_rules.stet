@@ -95,8 +95,9 @@ pub State is saved_state.Stored {
 
     changes_are_marked = after.revision >= before.revision
       and after.labels.all_changes(before.labels, (_, was, now) => match (was, now) {
-        (some(a), some(b)) if a.has_themes_of(b) => a.changed_at == b.changed_at
-        (_, some(label)) => before.revision < label.changed_at <= after.revision
+        (some(a), some(b)) if a.has_themes_of(b) => a.has_mark_of(b)
+        (_, some(label)) =>
+          before.revision < label.changed_at <= after.revision and label.changed_by == author
         (_, none) => true
       })
 

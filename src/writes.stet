@@ -51,7 +51,7 @@ pub fn run(edit state: State, coder: Name, results: Results?, write: Write) -> T
     :unlabel_range(first, last) =>
       json.object().put("labels_removed", state.remove_labels(coder, first, last)).finish()
     :assign(theme, ids) => {
-      state.assign(theme, ids)
+      state.assign(coder, theme, ids)
       json.object().put("assigned", ids).finish()
     }
     :add_step(action) => json.object().put("step", state.add_step(coder, action)).finish()
