@@ -238,11 +238,35 @@ pub fn Draft.needing_decision(self, book: Codebook) -> List<LabelId> {
         and any _, step in @steps { step.made_at < label.changed_at })
   }
 
-  began = @steps.values().min_by(step => step.made_at)?.made_at else return []
+  began = @began_at() else return []
   book.labels.filter_map((id, label) => if label.is_awaiting_review() and label.changed_at > began {
     id
   } else {
     none
+  })
+}
+
+fn Draft.began_at(self) -> Revision? { @steps.values().min_by(step => step.made_at)?.made_at }
+
+// Returns the labels to which this coder's `commit otherwise` gives the theme. `drafted` is what
+// the draft makes of `adopted`.
+pub fn Draft.labels_to_default(
+  self,
+  adopted: Codebook,
+  drafted: Codebook,
+  coder: Name,
+  theme: Name,
+) -> List<LabelId> {
+  began = @began_at() else return []
+  origins = @origins_of(theme)
+  drafted.labels.filter_map((id, label) => {
+    if not label.is_awaiting_review() or not label.themes.has(theme) { return none }
+    if label.changed_at <= began { return id }
+
+    // A colleague's later work is left for the commit to report. So is a later decision of the
+    // coder's own that this theme would overrule, as in `check_decision`.
+    was = adopted.labels.get(id) else panic("a draft adds no label")
+    if label.changed_by == coder and was.themes.any(had => origins.has(had)) { id } else { none }
   })
 }
 

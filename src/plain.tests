@@ -23,7 +23,7 @@ pub type Request =
   | step(Action)
   | undo(number: Int, cascades: Bool)
   | discard
-  | commit(pooling: List<Text>)
+  | commit(pooling: List<Text>, otherwise: Text?)
 
 pub fn Request.line(self) -> Text {
   match self {
@@ -38,10 +38,11 @@ pub fn Request.line(self) -> Text {
     :step(:assign(theme, ids)) => "draft assign {theme} {ids.map(id => "{id}").join(" ")}"
     :undo(number, cascades) => "undo {number}{if cascades { " cascade" } else { "" }}"
     :discard => "discard"
-    :commit(pooling) => if pooling.is_empty() {
-      "commit"
-    } else {
-      "commit pooling {pooling.join(" ")}"
+    :commit(pooling, otherwise) => {
+      var line = "commit"
+      if not pooling.is_empty() { line.add(" pooling {pooling.join(" ")}") }
+      if otherwise is some(theme) { line.add(" otherwise {theme}") }
+      line
     }
   }
 }
@@ -61,6 +62,7 @@ pub type Plain {
   pub readonly adopted: Scheme = Scheme {},
   retired: Set<Text> = Set(),
   labels_made: Int = 0,
+  last_changed_by: Map<Int, Text> = Map(),
   steps: List<Step> = [],
 }
 
@@ -70,6 +72,10 @@ pub fn Plain.new() -> Plain { Plain {} }
 pub fn Plain.send(edit self, coder: Str, request: Request) -> Text {
   var after = copy self
   reply = after.run(coder, request) catch Refusal(refusal) { return refusal.error }
+  for id, mark in after.adopted.marks {
+    if @adopted.marks.get(id) != mark { after.last_changed_by[id] = coder }
+  }
+
   self = after
   reply
 }
@@ -93,6 +99,13 @@ pub fn Plain.drafted(self, coder: Str) -> Scheme {
   }
 
   scheme
+}
+
+// The scheme as just the merges and splits of this coder's draft leave it.
+fn Plain.reshaped(self, coder: Str) -> Scheme {
+  var undecided = copy self
+  undecided.steps.retain(step => step.action is not :assign(_, _))
+  undecided.drafted(coder)
 }
 
 fn Plain.run(edit self, coder: Str, request: Request) -> Text {
@@ -127,7 +140,7 @@ fn Plain.run(edit self, coder: Str, request: Request) -> Text {
     :step(action) => json.object().put("step", @add_step(coder, action)).finish()
     :undo(number, cascades) => json.object().put("undone", @undo(coder, number, cascades)).finish()
     :discard => json.object().put("discarded", @discard(coder)).finish()
-    :commit(pooling) => @commit(coder, pooling)
+    :commit(pooling, otherwise) => @commit(coder, pooling, otherwise)
   }
 }
 
@@ -189,9 +202,7 @@ fn Plain.add_step(edit self, coder: Str, action: Action) -> Int {
     :split(source, _) => scheme.check_themes([source])
     :assign(theme, ids) => {
       scheme.check_choice(theme, ids)
-      var undecided = copy self
-      undecided.steps.retain(step => step.action is not :assign(_, _))
-      undecided.drafted(coder).check_choice(theme, ids)
+      @reshaped(coder).check_choice(theme, ids)
     }
   }
 
@@ -223,7 +234,7 @@ fn Plain.discard(edit self, coder: Str) -> Int {
   count
 }
 
-fn Plain.commit(edit self, coder: Str, pooling: [Text]) -> Text {
+fn Plain.commit(edit self, coder: Str, pooling: [Text], otherwise: Text?) -> Text {
   steps = @steps_of(coder)
   first = steps.first() else fail Refusal { error: "not_found" }
   for step in steps {
@@ -234,7 +245,20 @@ fn Plain.commit(edit self, coder: Str, pooling: [Text]) -> Text {
     }
   }
 
-  scheme = @drafted(coder)
+  var scheme = @drafted(coder), defaulted = 0
+  if otherwise is some(theme) {
+    scheme.check_themes([theme])
+    reshaped = @reshaped(coder)
+    for id, edit mark in scheme.marks {
+      is_held_back = first.changed_since.has(id)
+        and (@last_changed_by[id] != coder or not reshaped.marks[id].themes.has(theme))
+      if mark.themes.size > 1 and mark.themes.has(theme) and not is_held_back {
+        mark.themes = Set.of([theme])
+        defaulted += 1
+      }
+    }
+  }
+
   _ = @discard(coder)
   for step in steps {
     for theme in step.action.retired_names() {
@@ -251,11 +275,11 @@ fn Plain.commit(edit self, coder: Str, pooling: [Text]) -> Text {
 
   @adopted.themes = scheme.themes
   awaiting = scheme.marks.filter_map((id, mark) => if mark.themes.size > 1 { id } else { none })
-  json.object()
+  reply = json.object()
     .put("changed", changed)
     .put("awaiting_review", awaiting.size)
     .put("needs_decision", awaiting.filter(id => first.changed_since.has(id)))
-    .finish()
+  if otherwise is none { reply.finish() } else { reply.put("defaulted", defaulted).finish() }
 }
 
 fn Plain.steps_of(self, coder: Str) -> List<Step> { @steps.filter(step => step.coder == coder) }

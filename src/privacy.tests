@@ -40,7 +40,7 @@ test "no reply to another coder depends on Sara's draft" {
       request = random_request(team.plain, "sara")
       match request {
         :step(_) | :undo(_, _) | :discard => _ = team.send("sara", request)
-        :commit(_) => {}
+        :commit(_, _) => {}
         else => expect team.send("sara", request) == without_draft.send("sara", request.line())
       }
 

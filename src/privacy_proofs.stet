@@ -76,8 +76,8 @@ pub fn writes_ignore_other_drafts(
   proved require one.looks_like(other, coder)
   claim result
 
-  if write is :commit(pooling) {
-    return commits_ignore_other_drafts(edit one, edit other, coder, results, pooling)
+  if write is :commit(pooling, otherwise) {
+    return commits_ignore_other_drafts(edit one, edit other, coder, results, pooling, otherwise)
   }
 
   proof maps_go_by_entries()
@@ -119,6 +119,7 @@ fn commits_ignore_other_drafts(
   coder: Name,
   results: Results?,
   pooling: List<Name>,
+  otherwise: Name?,
 ) -> ProofOnly<Bool> fails nothing {
   proved require one.looks_like(other, coder)
   claim result
@@ -126,7 +127,7 @@ fn commits_ignore_other_drafts(
   proof maps_go_by_entries()
   (own, same) = (one.draft(coder), other.draft(coder))
   proof drafts_are_identical(own, same)
-  write = Write.commit(pooling)
+  write = Write.commit(pooling, otherwise)
   first = outcome(() => writes.run(edit one, coder, results, write))
   second = outcome(() => writes.run(edit other, coder, results, write))
   prove identical(first, second)

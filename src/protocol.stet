@@ -22,7 +22,7 @@ pub type Write =
   | assign(theme: Name, labels: List<LabelId>)
   | add_step(Action)
   | undo(step: Int, cascades: Bool)
-  | commit(pooling: List<Name>)
+  | commit(pooling: List<Name>, otherwise: Name?)
   | discard
 
 pub type Read =
@@ -76,7 +76,7 @@ fn parse_command(edit input: Words) -> Request {
     "draft" => parse_draft_command(edit input)
     "undo" => :write(:undo(input.number("a step", 1, Int.max_value()), input.accept("cascade")))
     "compare" => :read(:compare(if input.is_empty() { none } else { parse_coders(edit input) }))
-    "commit" => :write(:commit(parse_pooling(edit input)))
+    "commit" => :write(parse_commit(edit input))
     "discard" => :write(:discard)
     "merge" | "split" => fail Rejection(:bad_request, "write draft {command}, and commit it later")
     else => :read(:view(:adopted, parse_view(command, edit input)))
@@ -143,10 +143,19 @@ fn parse_split(edit input: Words) -> Action {
   :split(source, parts)
 }
 
+fn parse_commit(edit input: Words) -> Write {
+  pooling = parse_pooling(edit input)
+  :commit(pooling, if input.accept("otherwise") { some(input.name("a theme")) } else { none })
+}
+
 fn parse_pooling(edit input: Words) -> List<Name> {
   if not input.accept("pooling") { return [] }
-  var themes: List<Name> = [input.name("a theme")]
-  while not input.is_empty() { themes.push(input.name("a theme")) }
+  var themes = List<Name>()
+  while not input.is_empty() and not input.is_next("otherwise") {
+    themes.push(input.name("a theme"))
+  }
+
+  if themes.is_empty() { fail Rejection(:bad_request, "expected a theme") }
   themes
 }
 

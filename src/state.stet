@@ -567,11 +567,17 @@ spec fn State.has_removed_steps(self, before: State, coder: Name, numbers: [Int]
   }
 }
 
-pub data Adoption is Json { changed: Size, awaiting_review: Size, needs_decision: List<LabelId> }
+pub data Adoption is Json {
+  changed: Size,
+  awaiting_review: Size,
+  needs_decision: List<LabelId>,
+  defaulted: Size?,  // Without `otherwise`, it's left out of the reply.
+}
 
-// Adopts exactly what `draft_codebook` shows, and ends the draft. `pooling` has the names that the
-// coder agrees to share with a theme that was added after her draft made them up.
-pub fn State.commit(edit self, coder: Name, pooling: [Name]) -> Adoption {
+// Adopts what `draft_codebook` shows, and ends the draft. `pooling` has the names that the coder
+// agrees to share with a theme that was added after her draft made them up. `otherwise` is a theme
+// for the labels that would be left awaiting it.
+pub fn State.commit(edit self, coder: Name, pooling: [Name], otherwise: Name?) -> Adoption {
   // **A commit loses no label.** Each has the themes that the draft showed, and so has the scheme.
   spec shown = (old self).draft_codebook(coder)
   claim if succeeds {
@@ -621,8 +627,16 @@ pub fn State.commit(edit self, coder: Name, pooling: [Name]) -> Adoption {
   draft = @draft(coder)
   if draft.steps.is_empty() { fail Rejection(:not_found, "there's no draft to commit") }
   check_clashes(draft, @themes, pooling)
-  book = @draft_codebook(coder)
+  var book = @draft_codebook(coder)
   drafts.check_themes_fit(book)
+
+  var defaulted: Size? = none
+  if otherwise is some(theme) {
+    book.check_theme(theme)
+    ids = draft.labels_to_default(@codebook(), book, coder, theme)
+    book.assign(ids, theme, @revision)
+    defaulted = ids.size
+  }
 
   changed = @save_labels(coder, book)
   @save_scheme(coder, draft.retired_themes(), book.themes)
@@ -631,6 +645,7 @@ pub fn State.commit(edit self, coder: Name, pooling: [Name]) -> Adoption {
     changed,
     awaiting_review: book.labels.count((_, label) => label.is_awaiting_review()),
     needs_decision: draft.needing_decision(book),
+    defaulted,
   }
 }
 

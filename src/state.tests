@@ -80,7 +80,7 @@ test "only its coder can add or remove a label" {
 
 test "a commit or a decision can't lose a label, even its own coder's" {
   expect breaks("only removed", state => {
-    _ = state.commit("sara", [])
+    _ = state.commit("sara", [], none)
     state.labels.remove(1)
   })
 

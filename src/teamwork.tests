@@ -58,7 +58,7 @@ pub fn random_request(plain: Plain, coder: Str) -> Request {
   (theme, ids) = random_choice(plain.adopted)
   (draft_theme, draft_ids) = random_choice(drafted)
   (name, other_name) = (sim.one_of(theme_names), sim.one_of(theme_names))
-  match Sim.below(25) {
+  match Sim.below(27) {
     0 => :theme(name)
     1..=3 => random_label(theme)
     4 => :unlabel(ids[0])
@@ -69,9 +69,10 @@ pub fn random_request(plain: Plain, coder: Str) -> Request {
     14..=17 => :step(:assign(draft_theme, draft_ids))
     18 => :undo(1 + Sim.below(3), Sim.below(2) == 0)
     19 => :discard
-    20 | 21 => :commit([])
+    20 | 21 => :commit([], none)
     22 => :unlabel_range(ids[0] - Sim.below(2), ids[0] - 1 + Sim.below(4))
-    else => :commit(theme_names.filter(_ => Sim.below(2) == 0))
+    23 | 24 => :commit(theme_names.filter(_ => Sim.below(2) == 0), none)
+    else => :commit(theme_names.filter(_ => Sim.below(4) == 0), draft_theme)
   }
 }
 

@@ -56,9 +56,13 @@ fn parse_word(written: Str) -> Word {
   :quoted(text)
 }
 
+pub fn Words.is_next(self, keyword: Str) -> Bool {
+  @rest.first() is some(:bare(word)) and word == keyword
+}
+
 // Reads the next word if it's this keyword, and returns whether it was.
 pub fn Words.accept(edit self, keyword: Str) -> Bool {
-  is_next = @rest.first() is some(:bare(word)) and word == keyword
+  is_next = @is_next(keyword)
   if is_next { _ = @rest.pop_front() }
   is_next
 }

@@ -56,7 +56,7 @@ pub fn run(edit state: State, coder: Name, results: Results?, write: Write) -> T
     }
     :add_step(action) => json.object().put("step", state.add_step(coder, action)).finish()
     :undo(step, cascades) => json.object().put("undone", state.undo(coder, step, cascades)).finish()
-    :commit(pooling) => json.encode(state.commit(coder, pooling))
+    :commit(pooling, otherwise) => json.encode(state.commit(coder, pooling, otherwise))
     :discard => json.object().put("discarded", state.discard_draft(coder)).finish()
   }
 }

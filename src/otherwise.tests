@@ -1,0 +1,154 @@
+// `commit otherwise THEME`. Its restarts, races and faults are in main.tests.
+import ./study { Study, study_after }
+
+const split = "draft split trust into personal institutional"
+
+// Sara made labels 1 and 3 on trust, and Omid made label 2. She has then sent these requests.
+fn trust_study(lines: [Str]) -> Study {
+  var study = study_after([
+    `interview m "I trust my mother. I trust my sister. I don't trust the bank."`,
+    "theme trust",
+    "label m 0 17 trust",
+  ])
+  study.ok("omid", "label m 19 36 trust")
+  study.ok("sara", "label m 38 60 trust")
+  for line in lines { study.ok("sara", line) }
+  study
+}
+
+test "otherwise can't decide what an earlier commit left, without a draft" {
+  var study = trust_study([split, "draft assign institutional 3"])
+  expect study.send("sara", "commit") == `{"changed":3,"awaiting_review":2,"needs_decision":[]}`
+  expect study.refusal("sara", "commit otherwise personal") == "not_found"
+  expect study.column("sara", "review", "label") == "1 2"
+}
+
+test "with any draft, otherwise also decides what an earlier commit left" {
+  var study = trust_study([split, "commit", "draft assign institutional 3"])
+  expect study.send("sara", "commit otherwise personal")
+    == `{"changed":3,"awaiting_review":0,"needs_decision":[],"defaulted":2}`
+}
+
+test "otherwise takes one theme of the draft's scheme and comes last, or nothing is committed" {
+  var study = trust_study([split])
+  for (line, reason) in [
+    ("commit otherwise trust", "not_found"),
+    ("commit otherwise nothing", "not_found"),
+    ("commit otherwise", "bad_request"),
+    ("commit otherwise personal institutional", "bad_request"),
+    ("commit otherwise personal pooling personal", "bad_request"),
+    ("commit otherwise personal otherwise personal", "bad_request"),
+    ("commit pooling otherwise personal", "bad_request"),
+    ("commit pooling personal otherwise", "bad_request"),
+    (`commit "otherwise" personal`, "bad_request"),
+  ] {
+    expect study.refusal("sara", line) == reason
+  }
+
+  expect study.column("sara", "draft", "step") == "1"
+  expect study.send("sara", "themes").starts_with(`{"items":[{"theme":"trust","labels":3,`)
+}
+
+test "labels that don't have that choice go on waiting" {
+  var study = trust_study([
+    "theme family",
+    "label m 11 17 family",
+    split,
+    "draft split family into parents siblings",
+  ])
+  expect study.send("sara", "commit otherwise personal")
+    == `{"changed":4,"awaiting_review":1,"needs_decision":[],"defaulted":3}`
+  expect study.column("sara", "review", "label") == "4"
+}
+
+test "otherwise may assign no label" {
+  var study = trust_study(["theme money", split])
+  expect study.send("sara", "commit otherwise money")
+    == `{"changed":3,"awaiting_review":3,"needs_decision":[],"defaulted":0}`
+}
+
+test "a clash refuses the commit before its theme is looked up" {
+  var study = trust_study([split])
+  study.ok("omid", "theme personal")
+  for theme in ["personal", "nothing"] {
+    expect study.refusal("sara", "commit otherwise {theme}") == "conflict"
+  }
+
+  expect study.send("sara", "commit pooling personal otherwise personal")
+    == `{"changed":3,"awaiting_review":0,"needs_decision":[],"defaulted":3}`
+}
+
+test "too many themes, or a retired one, refuse the commit before its theme is looked up" {
+  var study = trust_study([split])
+  for number in 0..999 { study.ok("omid", "theme t{number}") }
+  expect study.refusal("sara", "commit otherwise nothing") == "too_large"
+  for line in ["draft merge trust into t0", "commit"] { study.ok("omid", line) }
+  expect study.refusal("sara", "commit otherwise nothing") == "conflict"
+}
+
+test "a label that ends with the theme that it had is defaulted, but not changed" {
+  var study =
+    trust_study([split, "draft assign institutional 3", "draft merge personal into trust"])
+  expect study.refusal("sara", "commit otherwise personal") == "not_found"
+  expect study.send("sara", "commit otherwise trust")
+    == `{"changed":1,"awaiting_review":0,"needs_decision":[],"defaulted":2}`
+}
+
+test "after pooling, a theme named otherwise needs quotes" {
+  var study = trust_study(["draft split trust into otherwise personal", "theme otherwise"])
+  expect study.refusal("sara", "commit pooling otherwise") == "bad_request"
+  expect study.send("sara", `commit pooling "otherwise" otherwise otherwise`)
+    == `{"changed":3,"awaiting_review":0,"needs_decision":[],"defaulted":3}`
+}
+
+// ## Labels that were made or changed since the draft began
+
+test "a colleague's new label is reported, and the coder's own is assigned" {
+  var study = trust_study([split, "label m 2 7 trust"])
+  study.ok("omid", "label m 38 60 trust")
+  expect study.send("sara", "commit otherwise personal")
+    == `{"changed":5,"awaiting_review":1,"needs_decision":[5],"defaulted":4}`
+  study.ok("omid", "assign institutional 5")
+}
+
+test "a colleague's contrary decision is reported, whoever's label it is" {
+  id = each(1, 2)
+  var study = trust_study([split, "commit", "draft assign personal {id}"])
+  study.ok("omid", "assign institutional {id}")
+  expect study.send("sara", "commit otherwise {each("personal", "institutional")}")
+    == "\{\"changed\":3,\"awaiting_review\":1,\"needs_decision\":[{id}],\"defaulted\":2}"
+  expect study.column("sara", "review", "awaiting_review") == "[institutional,personal]"
+}
+
+test "what counts is who changed the label, and not who made it" {
+  var study =
+    trust_study([split, "commit", "draft split personal into kin friends", "assign personal 2"])
+  study.ok("omid", "assign personal 1")
+  expect study.send("sara", "commit otherwise kin")
+    == `{"changed":3,"awaiting_review":1,"needs_decision":[1],"defaulted":2}`
+}
+
+test "a label that a colleague merged into the split theme is reported" {
+  var study = trust_study(["theme family", "label m 11 17 family", split])
+  for line in ["draft merge family into trust", "commit"] { study.ok("omid", line) }
+  expect study.send("sara", "commit otherwise personal")
+    == `{"changed":4,"awaiting_review":1,"needs_decision":[4],"defaulted":3}`
+}
+
+test "a colleague's contrary decision isn't overruled once the coder has refined it" {
+  var study = trust_study([split, "commit", "draft assign personal 3"])
+  for line in ["assign institutional 3", "draft split institutional into bank state", "commit"] {
+    study.ok("omid", line)
+  }
+
+  for line in ["assign bank 3", "assign personal 1 2"] { study.ok("sara", line) }
+  expect study.send("sara", "commit otherwise personal")
+    == `{"changed":1,"awaiting_review":1,"needs_decision":[3],"defaulted":0}`
+}
+
+test "another draft's earlier decision doesn't overrule what otherwise assigned" {
+  var study = trust_study([split, "commit", "draft assign institutional 3"])
+  study.ok("omid", "draft assign institutional 2")
+  study.ok("sara", "commit otherwise personal")
+  expect study.send("omid", "commit") == `{"changed":1,"awaiting_review":1,"needs_decision":[2]}`
+}
