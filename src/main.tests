@@ -292,6 +292,90 @@ test "a line over the limit is refused, and none of it is run" {
   })
 }
 
+// ## Giving the rest of a split one theme
+
+// Sara's draft splits trust, and decides the last of its three labels.
+fn prepare_exception() {
+  for (coder, request) in [
+    ("sara", `interview m "I trust my mother. I trust my sister. I don't trust the bank."`),
+    ("sara", "theme trust"),
+    ("sara", "label m 0 17 trust"),
+    ("omid", "label m 19 36 trust"),
+    ("sara", "label m 38 60 trust"),
+    ("sara", "draft split trust into personal institutional"),
+    ("sara", "draft assign institutional 3"),
+  ] {
+    expect not send(coder, request).starts_with(`{"error"`)
+  }
+}
+
+const defaults_two = `{"changed":3,"awaiting_review":0,"needs_decision":[],"defaulted":2}`
+
+// The replies to `themes`, `review` and `draft` once that has been committed.
+const after_defaults: List<Text> = [
+  `{"items":[{"theme":"institutional","labels":1,"passages":1,"characters":22,"awaiting_review":0},{"theme":"personal","labels":2,"passages":2,"characters":34,"awaiting_review":0}]}`,
+  `{"items":[],"next":null}`,
+  `{"items":[]}`,
+]
+
+fn split_as_seen_on(connection: Str) -> List<Text> {
+  ["themes", "review", "draft"].map(request => send(connection, request))
+}
+
+test "what otherwise assigned outlasts a restart" {
+  with_server(() => {
+    prepare_exception()
+    expect send("sara", "commit otherwise personal") == defaults_two
+    power_loss()
+    start([])
+    connect("laptop", "sara")
+    expect split_as_seen_on("laptop") == after_defaults
+  })
+}
+
+test "after a restart, otherwise still knows who labeled meanwhile" {
+  with_server(() => {
+    prepare_exception()
+    for coder in ["sara", "omid"] { _ = send(coder, "label m 2 7 trust") }
+    power_loss()
+    start([])
+    connect("laptop", "sara")
+    expect send("laptop", "commit otherwise personal")
+      == `{"changed":5,"awaiting_review":1,"needs_decision":[5],"defaulted":3}`
+  })
+}
+
+test "whatever fails, a commit and what its otherwise assigns happen together or not at all" {
+  with_server(() => {
+    prepare_exception()
+    before = split_as_seen_on("sara")
+    reply = simulate(() => send("sara", "commit otherwise personal"))
+    if reply.is_empty() { scenarios.wait(10s) }  // It may still be on its way to the disk.
+    connect("after", "sara")
+    seen = split_as_seen_on("after")
+    expect (seen == after_defaults and not is_error(reply, "not_saved"))
+      or (seen == before and reply != defaults_two)
+  })
+}
+
+test "a label that races a commit with otherwise is either reported or refused" {
+  with_server(() => {
+    prepare_exception()
+    (committed, labeled) = simulate(only: [], () => {
+      tasks.all(
+        () => send("sara", "commit otherwise personal"),
+        () => send("omid", "label m 38 60 trust"),
+      )
+    })
+
+    if is_error(labeled, "conflict") {
+      expect committed == defaults_two
+    } else {
+      expect committed == `{"changed":4,"awaiting_review":1,"needs_decision":[4],"defaulted":2}`
+    }
+  })
+}
+
 // ## Coding what a query finds
 
 // The interview has "trust" at 0, 23 and 45.

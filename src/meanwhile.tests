@@ -62,6 +62,36 @@ test "a commit that would recode a label keeps what the label had, and reports i
   })
 }
 
+test "otherwise only picks among a label's choices, and hides nothing that a colleague did" {
+  simulate(() => {
+    var study = new_study()
+    for request in [split_request("t", 2), "commit"] { study.ok("sara", request) }
+    study.decide_at_random("sara", "draft")
+    for turn in 0..Sim.below(8) {
+      (drafted, adopted) = (study.random_theme("sara", "draft"), study.random_theme("omid", ""))
+      match Sim.below(6) {
+        0 | 1 => _ = study.send("sara", split_request(drafted, 2))
+        2 => study.ok("omid", "label one {turn} 50 {adopted}")
+        3 | 4 => study.decide_at_random("omid", "")
+        else => study.decide_at_random("sara", "draft")
+      }
+    }
+
+    var without = copy study
+    theme = study.random_theme("sara", "draft")
+    reported =
+      json.parse(without.send("sara", "commit")).at("needs_decision").list(f: id => id.int())
+    reply = json.parse(study.send("sara", "commit otherwise {theme}"))
+    expect reply.at("needs_decision").list(f: id => id.int()) == reported
+
+    after = study.choices("omid", "")
+    for id, choices in without.choices("omid", "") {
+      expect after[id]
+        == if choices.has(theme) and not reported.has(id) { [theme] } else { choices }
+    }
+  })
+}
+
 // The labels that have the theme or await it, or none if it isn't in the adopted scheme.
 fn Study.labels_with(edit self, theme: Text) -> List<Int>? {
   if not @column("omid", "themes", "theme").split(' ').has(theme) { return none }

@@ -151,6 +151,16 @@ test "a step can't take effect before its commit" {
   })
 }
 
+test "a late change that an earlier release saved may be a colleague's, so otherwise reports it" {
+  var state = State.new(), label = Label("sara", "one", span, "trust", 1)
+  state.add_theme("trust")
+  _ = state.add_step("sara", :split("trust", ["kin", "state"]))
+  label.changed_by = none
+  state.revision = 1
+  state.labels.put(1, label)
+  expect state.commit("sara", [], "kin").needs_decision == [1]
+}
+
 // ## Names that were saved with hidden marks
 
 const twin = `"اعتماد\u200f"`

@@ -108,6 +108,16 @@ def check_largest_autocode(sara):
     assert sara.timed(f"unlabel 1 to {LABELS}") == {"labels_removed": LABELS}
 
 
+def check_largest_default(sara):
+    sara.ok("query word a")
+    first = sara.ok("autocode t")["first"]
+    sara.ok("draft split t into " + " ".join(f"part{number}" for number in range(10)))
+    sara.ok("draft assign part0 " + " ".join(str(first + number) for number in range(997)))
+    report = sara.timed("commit pooling" + " part0" * 996 + " otherwise part9")
+    assert report == {"changed": LABELS, "awaiting_review": 0, "needs_decision": [], "defaulted": LABELS - 997}
+    assert [item["labels"] for item in sara.ok("themes")["items"]] == [997] + [0] * 8 + [LABELS - 997]
+
+
 def add_labels(count, workers=50):
     """Each coder labels every tenth character of one interview, Omid two characters later."""
 
@@ -189,6 +199,7 @@ def main():
         server = start_server("searched")
         sara = Client("sara")
         check_largest_autocode(sara)
+        check_largest_default(sara)
         check_five_phrases(sara)
     finally:
         server.kill()
