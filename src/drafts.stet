@@ -248,6 +248,35 @@ pub fn Draft.needing_decision(self, book: Codebook) -> List<LabelId> {
 
 fn Draft.began_at(self) -> Revision? { @steps.values().min_by(step => step.made_at)?.made_at }
 
+// Whether this coder's `commit otherwise` gives the label this theme.
+pub spec fn Draft.defaults(
+  self,
+  adopted: Codebook,
+  drafted: Codebook,
+  coder: Name,
+  theme: Name,
+  id: LabelId,
+) -> Bool {
+  not @steps.is_empty()
+    and drafted.labels.get(id) is some(label)
+    and label.themes.size > 1
+    and label.themes.has(theme)
+    and ((every _, step in @steps { label.changed_at <= step.made_at })
+      or (label.changed_by == coder
+        and adopted.labels.get(id) is some(was)
+        and any had in was.themes { @origins_of(theme).has(had) }))
+}
+
+pub spec fn Draft.count_defaults(
+  self,
+  adopted: Codebook,
+  drafted: Codebook,
+  coder: Name,
+  theme: Name,
+) -> Int {
+  drafted.labels.keys().count(id => @defaults(adopted, drafted, coder, theme, id))
+}
+
 // Returns the labels to which this coder's `commit otherwise` gives the theme. `drafted` is what
 // the draft makes of `adopted`.
 pub fn Draft.labels_to_default(
@@ -257,16 +286,24 @@ pub fn Draft.labels_to_default(
   coder: Name,
   theme: Name,
 ) -> List<LabelId> {
+  claim every id: LabelId {
+    result.has(id) == @defaults(adopted, drafted, coder, theme, id)
+  }
+
+  claim result.size == @count_defaults(adopted, drafted, coder, theme)
+
   began = @began_at() else return []
   origins = @origins_of(theme)
-  drafted.labels.filter_map((id, label) => {
-    if not label.is_awaiting_review() or not label.themes.has(theme) { return none }
-    if label.changed_at <= began { return id }
+  drafted.labels.keys().filter(id => {
+    label = drafted.labels[id]
+    if not label.is_awaiting_review() or not label.themes.has(theme) { return false }
 
     // A colleague's later work is left for the commit to report. So is a later decision of the
     // coder's own that this theme would overrule, as in `check_decision`.
-    was = adopted.labels.get(id) else panic("a draft adds no label")
-    if label.changed_by == coder and was.themes.any(had => origins.has(had)) { id } else { none }
+    label.changed_at <= began
+      or (label.changed_by == coder
+        and adopted.labels.get(id) is some(was)
+        and was.themes.any(had => origins.has(had)))
   })
 }
 

@@ -127,10 +127,19 @@ fn commits_ignore_other_drafts(
   proof maps_go_by_entries()
   (own, same) = (one.draft(coder), other.draft(coder))
   proof drafts_are_identical(own, same)
+  book = outcome(() => one.codebook_to_commit(coder, otherwise))
+  other_book = outcome(() => other.codebook_to_commit(coder, otherwise))
+  prove identical(book, other_book)
+
   write = Write.commit(pooling, otherwise)
   first = outcome(() => writes.run(edit one, coder, results, write))
   second = outcome(() => writes.run(edit other, coder, results, write))
   prove identical(first, second)
+  prove if first is :replied(_) {
+    every id: LabelId { one.labels.row(id) == other.labels.row(id) }
+  }
+
+  prove if first is :replied(_) { one.has_rows_of(other, coder) }
   proof_only(identical(first, second) and (first is :refused(_) or one.has_rows_of(other, coder)))
 }
 

@@ -578,12 +578,52 @@ pub data Adoption is Json {
 // agrees to share with a theme that was added after her draft made them up. `otherwise` is a theme
 // for the labels that would be left awaiting it.
 pub fn State.commit(edit self, coder: Name, pooling: [Name], otherwise: Name?) -> Adoption {
-  // **A commit loses no label.** Each has the themes that the draft showed, and so has the scheme.
+  spec own = (old self).draft(coder)
+  spec before = (old self).codebook()
   spec shown = (old self).draft_codebook(coder)
+  spec adopted = (old self).codebook_to_commit(coder, otherwise).0
+
+  // **A commit loses no label.** Each has the themes that the draft showed, unless `otherwise`
+  // decides it, and so has the scheme.
   claim if succeeds {
     every id: LabelId {
       shown.labels.has(id) == ((old @labels).row(id) is not none)
-        and @has_saved(old self, coder, id, shown.labels.get(id))
+        and @has_saved(old self, coder, id, adopted.labels.get(id))
+    }
+  }
+
+  claim if succeeds and otherwise is none { identical(adopted, shown) and result.defaulted is none }
+  claim if succeeds and otherwise is some(theme) {
+    every id, label in shown.labels {
+      @labels.row(id) is some(now)
+        and now.themes
+          == if own.defaults(before, shown, coder, theme, id) { [theme] } else { label.themes }
+    }
+  }
+
+  claim if succeeds and otherwise is some(theme) {
+    shown.themes.has(theme)
+      and result.defaulted is some(count)
+      and count == own.count_defaults(before, shown, coder, theme)
+  }
+
+  // **`otherwise` only picks among a label's choices,** so one that's assigned stays as it is.
+  claim if succeeds {
+    every id, label in shown.labels {
+      @labels.row(id) is some(now)
+        and (every theme in now.themes { label.themes.has(theme) })
+        and (label.themes.size > 1 or now.themes == label.themes)
+    }
+  }
+
+  // **It never decides what someone else labeled meanwhile.**
+  claim if succeeds {
+    every id, label in shown.labels {
+      if (old @labels).row(id) is some(was)
+          and was.changed_by != coder
+          and any _, step in own.steps { step.made_at < was.changed_at } {
+        @labels.row(id) is some(now) and now.themes == label.themes
+      }
     }
   }
 
@@ -597,7 +637,7 @@ pub fn State.commit(edit self, coder: Name, pooling: [Name], otherwise: Name?) -
 
   // **It swallows no new theme.** A name that the draft made up is still free, or else is listed.
   claim if succeeds {
-    every _, step in (old self).draft(coder).steps {
+    every _, step in own.steps {
       every theme in step.made_up { (old @themes).row(theme) is none or pooling.has(theme) }
     }
   }
@@ -615,28 +655,19 @@ pub fn State.commit(edit self, coder: Name, pooling: [Name], otherwise: Name?) -
       result.needs_decision.has(id)
         == (((old @labels).row(id), @labels.row(id)) is (some(was), some(now))
           and now.themes.size > 1
-          and any _, step in (old self).draft(coder).steps { step.made_at < was.changed_at })
+          and any _, step in own.steps { step.made_at < was.changed_at })
     }
   }
 
   claim if succeeds {
-    result.changed == (old self).count_changes(shown.labels.entry_list())
-      and result.awaiting_review == shown.labels.count((_, label) => label.themes.size > 1)
+    result.changed == (old self).count_changes(adopted.labels.entry_list())
+      and result.awaiting_review == adopted.labels.count((_, label) => label.themes.size > 1)
   }
 
   draft = @draft(coder)
   if draft.steps.is_empty() { fail Rejection(:not_found, "there's no draft to commit") }
   check_clashes(draft, @themes, pooling)
-  var book = @draft_codebook(coder)
-  drafts.check_themes_fit(book)
-
-  var defaulted: Size? = none
-  if otherwise is some(theme) {
-    book.check_theme(theme)
-    ids = draft.labels_to_default(@codebook(), book, coder, theme)
-    book.assign(ids, theme, @revision)
-    defaulted = ids.size
-  }
+  (book, defaulted) = @codebook_to_commit(coder, otherwise)
 
   changed = @save_labels(coder, book)
   @save_scheme(coder, draft.retired_themes(), book.themes)
@@ -647,6 +678,34 @@ pub fn State.commit(edit self, coder: Name, pooling: [Name], otherwise: Name?) -
     needs_decision: draft.needing_decision(book),
     defaulted,
   }
+}
+
+// Also returns how many labels `otherwise` assigned, if there is one.
+fn State.codebook_to_commit(self, coder: Name, otherwise: Name?) -> (Codebook, Size?) {
+  spec shown = @draft_codebook(coder)
+  claim if succeeds {
+    result.0.keeps_labels_of(@codebook()) and identical(result.0.themes, shown.themes)
+  }
+
+  claim if succeeds and otherwise is some(theme) {
+    every id, label in shown.labels {
+      result.0.labels.get(id) is some(now)
+        and now.themes
+          == if @draft(coder).defaults(@codebook(), shown, coder, theme, id) {
+            [theme]
+          } else {
+            label.themes
+          }
+    }
+  }
+
+  var book = @draft_codebook(coder)
+  drafts.check_themes_fit(book)
+  theme = otherwise else return (book, none)
+  book.check_theme(theme)
+  ids = @draft(coder).labels_to_default(@codebook(), book, coder, theme)
+  book.assign(ids, theme, Size.largest())  // No change is later than this choice.
+  (book, ids.size)
 }
 
 fn check_clashes(draft: Draft, themes: store.Table<Name, Theme>, pooling: [Name]) {
