@@ -79,6 +79,7 @@ length of a string in your own program.
 | `draft`, `undo STEP [cascade]`, `discard` | Lists your draft's steps, removes one, or removes them all |
 | `commit` | Adopts your draft. `needs_decision` has the labels that were made or changed since it began, and now await review |
 | `commit pooling THEME…` | Does the same, and agrees to pool these themes if they clash |
+| `commit [pooling THEME…] otherwise THEME` | Also assigns to that theme the labels that would be left awaiting it |
 
 A merge or a split *makes up* each result or part that the adopted scheme lacks when you add the step.
 If someone has since added a theme with that name, it *clashes*, and your draft shows that theme's
@@ -93,6 +94,19 @@ A refusal is `{"error":…,"message":…}`, and changes nothing. The error is `b
 `not_signed_in`, `not_found`, `not_yours`, `exists`, `conflict`, `too_large`, `not_saved` or `busy`.
 After `unconfirmed`, or no reply, a write may or may not have happened, and may still be on its way
 to the disk.
+
+### Naming the rest of a split
+Decide the exceptions with `draft assign`, and then send `commit otherwise personal`. The labels that
+would be left awaiting review with `personal` among their choices get that theme, even those from an
+earlier split, and the others go on waiting. The reply describes the result, and `defaulted` counts
+those labels: `{"changed":3,"awaiting_review":0,"needs_decision":[],"defaulted":2}`.
+
+**A label that someone else made or changed since your draft began isn't assigned this way,** since
+you may not have seen it. It's in `needs_decision`, as after any commit, and `assign` settles it.
+
+The theme has to be in the scheme that the draft leaves, or it's `not_found`, though whatever else
+would refuse the commit comes first. In the list after `pooling`, a theme named `otherwise` needs
+quotes.
 
 ### Names
 Pasted Persian often has hidden marks, which would make two names that look the same. So a new theme,
@@ -195,10 +209,14 @@ its JSON, and say nothing of a request that panics or of how long one takes.
   label. A label that no decision settles keeps each theme that the draft doesn't merge or split. A
   draft can't be viewed or committed if a step names a theme that has been marked as retired since.
   That it otherwise can be, and that its view is the result of applying it, are only tested.
-- **Commits.** A commit saves exactly the labels and the scheme of the draft's view, and ends that
-  draft and no other. `changed` and `awaiting_review` are exact. `needs_decision` has exactly the
-  labels that now await review and were marked as changed after the draft's earliest step, and the
-  rules below say when a label is marked.
+- **Commits.** A commit saves exactly the labels and the scheme of the draft's view, apart from what
+  `otherwise` assigns, and ends that draft and no other. `changed` and `awaiting_review` are exact.
+  `needs_decision` has exactly the labels that now await review and were marked as changed after the
+  draft's earliest step, and the rules below say when a label is marked.
+- **Naming the rest.** `otherwise` only gives a label a theme that was among its choices. It changes no
+  label that the draft leaves assigned, and none that's marked as changed by someone else since the
+  draft began. It assigns every label that awaits its theme and hasn't been marked since then, and
+  `defaulted` is exact. Which of the coder's own later changes it assigns is only tested.
 - **Clashes.** A commit is refused if the scheme has a name that one of its steps noted as made up,
   unless it lists that name. That it's otherwise accepted, and the message, are only tested.
 - **Decisions.** `assign` only accepts a theme that each of its labels has or awaits, and changes no
@@ -215,8 +233,8 @@ its JSON, and say nothing of a request that panics or of how long one takes.
   in the scheme. Its number is never reused.
 - Only its coder can add or remove a label. A change that removes one touches no draft and no theme,
   and marks no label, so a commit or a decision can't lose one.
-- A label is marked as changed just when it's made or its themes change. A theme that leaves the
-  scheme is marked as retired, and a step keeps the revision that it was made at.
+- A label is marked as changed, and by whom, just when it's made or its themes change. A theme that
+  leaves the scheme is marked as retired, and a step keeps the revision that it was made at.
 - A new step notes exactly the names that it makes up.
 - A new interview, theme, merge's result or split's part has no hidden mark, unless the scheme or its
   coder's draft already had that name. Spotting such a mark is only tested.
