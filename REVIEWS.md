@@ -1,0 +1,52 @@
+# Reviews
+
+## 2027-01-08, of e5f5ba5
+**No bug found.** All of this was tried on the built server, over sockets:
+- 19,500 paged `find`, `text` and `word` searches on odd Persian and English text, against a separate
+  search written from README.md.
+- 24,000 random write requests by three coders, with 662 commits and 60 kills. Each commit was checked
+  against its draft's view and who had changed what, and agreement against Cohen's formula.
+- Eight connections labeling during `commit otherwise`, and kills at twelve moments around one of
+  100,000 labels.
+- A stranger, repeats, extreme numbers, 499 parentheses, bad UTF-8, CRLF, a line cut short, and
+  requests sent without waiting for replies.
+- 64 MiB of text, 33 million passages and 2,000,000 choices. The slowest request took 14 s, for 100
+  common words, each `as paragraphs`.
+- A data folder reached by a link, opened twice, damaged, cut short, or replaced while in use. Each
+  worked, or was refused or reported. A journal that's cut short after a kill opens without the lost
+  writes, and only the log hints at it. After a clean stop, that's refused.
+
+### For the owner to decide
+Each of these follows from README.md or NOTES.md, but could hurt a user. All were seen, and the worst
+are first. Each starts with an interview `m`, in which Sara's labels 1 and 3 and Omid's label 2 are on
+`trust`. Sara sends the requests unless it says that Omid does. *The split* is
+`draft split trust into personal institutional`.
+
+1. **Should `otherwise` override the coder's own exception?** Send `draft split trust into reliance
+   doubt`, `commit`, `draft split reliance into personal institutional`, `draft assign institutional 3`,
+   `assign reliance 1 2 3` and `commit otherwise personal`. Label 3 ends as `personal`, with
+   `"needs_decision":[],"defaulted":3`. She chose `institutional`, and her `assign` didn't contradict
+   that. She'd expect it to keep that theme, or to be reported.
+2. **Should an unrelated `undo` let `otherwise` decide a colleague's new label?** Send `theme famly`,
+   `draft merge famly into family`, Omid's `label m 52 60 trust`, the split, `undo 1` and
+   `commit otherwise personal`. His new label becomes `personal`, with `"needs_decision":[]`, though
+   her draft was open throughout. The same happens if she undoes a mistyped split and sends it again.
+   NOTES.md says that the draft then begins later, but README.md's promise in bold has no such warning.
+3. **Should a wrong assignment be correctable?** After the split and `commit otherwise personal`,
+   `assign institutional 3` and `draft assign institutional 3` are `conflict`. Its coder has to label
+   it again, or the whole theme has to be split again. The reach can also surprise: after the split
+   and a plain `commit`, splitting another theme into `personal` and `kin` and sending
+   `commit otherwise personal` also decides labels 1 to 3, which were left for their coders to review.
+4. **Should `otherwise` count as agreement?** If both coders have labeled the same passages, the split
+   and `commit otherwise personal` give `personal` a kappa of 1, though Omid chose nothing. README.md
+   warns of this for `autocode` alone.
+5. **Should a colleague's rename cost a draft all of its decisions?** It can in two ways:
+   - After the split and `draft assign institutional 3`, Omid adds `personal`, renames it and commits.
+     Her draft is then `conflict`, even with `pooling`, and `undo 1 cascade` drops her decisions too.
+   - A committed split leaves the labels among `personal`, `institutional` and `other`. Her draft gives
+     each one of the first two, and Omid renames `other` and commits. Her `commit` ends the draft and
+     settles none: `{"changed":0,"awaiting_review":3,"needs_decision":[1,2,3]}`.
+6. **Should `autocode` work after a refused query?** `theme x`, `query trust`, the mistyped
+   `query wrod bank` and `autocode x` label the passages of `trust`. A piped script wouldn't notice.
+7. **Should names refuse a soft hyphen or a no-break space?** Pasted text can have either.
+   `theme "tr\u00adust"` makes a twin of `trust`, and `"a\u00a0b"` one of `"a b"`.
