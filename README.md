@@ -177,8 +177,16 @@ A query's passages have no limit, and a connection keeps all of its last query's
 at every other character of the largest study makes 33 million, which takes about 1 GB.
 
 ## What's proved, and what's tested
-The proofs take the store's word for its tables. They stop short of parsing a request and writing
-its JSON, and say nothing of a request that panics or of how long one takes.
+The proofs assume that Stet's store works, and say nothing of a request that panics or of how long one
+takes. Several rules share these gaps, which are only tested:
+- Parsing a request, and writing its reply.
+- That a write is given what you typed, such as its range, its theme or its `otherwise`, and that
+  `autocode` is given the last query's passages.
+- That the draft that you see and commit is the result of running its steps.
+
+The server notes when each label was made or its themes last changed, and by whom. Below, a label is
+*late* if that was after the draft's earliest remaining step. So undoing that step can make a
+colleague's label no longer late.
 
 **Proved:**
 - **Quotations.** A quotation, alone or with its context, is one unbroken stretch of the original's
@@ -193,36 +201,36 @@ its JSON, and say nothing of a request that panics or of how long one takes.
 - **Phrases in queries.** Given the folded text and phrase, `text` and `word` find every match and no
   other. Folding, tracing it back to the original's characters, and spotting a letter or a digit are
   only tested.
-- **Coding the results.** After `autocode`, each passage that it was given has the coder's label with
-  that theme. It adds only such labels, under the next numbers, and changes no other. `added` is exact.
-  If every passage already has the label, it's accepted and adds nothing. That it's given the last
-  query's passages, the order of the numbers, and the rest of the reply are only tested.
-- **Removing a range.** If `unlabel FIRST to LAST` is accepted, every label in the range was the
-  coder's and is gone, and no other has changed. Its count is only tested.
+- **Coding the results.** After `autocode`, each passage has your label with that theme. It adds only
+  such labels, under the next numbers, and changes no other. `added` is exact, and repeating it adds
+  nothing. Skipping your labels when just some passages have one, the order of the numbers, and the
+  rest of the reply are only tested.
+- **Removing a range.** If `unlabel FIRST to LAST` is accepted, every label in the range was yours
+  and is gone, and no other has changed. Its count is only tested.
 - **Merges.** A merged theme has exactly the characters of its sources and its own, for each coder.
   That includes any label that awaited a choice among just those themes. No other theme's characters
   change.
 - **Splits.** A split leaves each of the theme's labels awaiting review among all of the parts, and
   changes no other theme's characters.
-- **Drafts.** Applying a draft runs each step once, in order, and never loses or moves a label. A
-  decision settles each of its labels that hasn't been marked as changed since, and touches no other
-  label. A label that no decision settles keeps each theme that the draft doesn't merge or split. A
-  draft can't be viewed or committed if a step names a theme that has been marked as retired since.
-  That it otherwise can be, and that its view is the result of applying it, are only tested.
-- **Commits.** A commit saves exactly the labels and the scheme of the draft's view, apart from what
+- **Drafts.** A draft's steps run once each, in order, and never lose or move a label. A `draft assign`
+  step settles each of its labels that hasn't changed since that step, and touches no other. A label
+  that no step settles keeps each theme that the draft doesn't merge or split.
+- **Outdated drafts.** A draft can't be viewed or committed if the server has a note that a theme in
+  one of its steps has since left the scheme. That the note stays, even if the name is brought back, is
+  only tested.
+- **Commits.** A commit saves exactly the labels and the scheme that the draft shows, apart from what
   `otherwise` assigns, and ends that draft and no other. `changed` and `awaiting_review` are exact.
-  `needs_decision` has exactly the labels that now await review and were marked as changed after the
-  draft's earliest step, and the rules below say when a label is marked.
-- **Naming the rest.** `otherwise` only gives a label a theme that was among its choices. It changes no
-  label that the draft leaves assigned, and none that's marked as changed by someone else since the
-  draft began. It assigns every label that awaits its theme and hasn't been marked since then, and
-  `defaulted` is exact. Which of the coder's own later changes it assigns is only tested.
-- **Clashes.** A commit is refused if the scheme has a name that one of its steps noted as made up,
-  unless it lists that name. That it's otherwise accepted, and the message, are only tested.
+  `needs_decision` has exactly the late labels that now await review.
+- **Naming the rest.** `otherwise` only gives a label a theme that was among its choices. It assigns
+  every label that awaits its theme and isn't late, and `defaulted` is exact. It changes no label that
+  the draft leaves assigned, and no late one that someone else changed last. What it does with a late
+  one that you changed last is only tested, and it can override your earlier `draft assign` there.
+- **Clashes.** A commit is refused if the scheme now has a name that the draft made up, unless that name
+  is listed after `pooling`.
 - **Decisions.** `assign` only accepts a theme that each of its labels has or awaits, and changes no
-  other label. It settles each of them, given that no label is marked with a future revision.
-  `draft assign` only accepts a theme that each label has or awaits in the adopted scheme, unless the
-  draft merges or splits one of that label's themes. What it accepts then is only tested.
+  other label. It settles each of them, unless one's last change is dated in the future, which no write
+  can cause. `draft assign` also only accepts a theme that the label has or awaits. Where the draft
+  merges or splits one of that label's themes, this is only tested.
 - **Privacy.** Adding a step, `undo` and `discard` change nothing but the coder's own draft. Whatever
   the other coders' drafts hold, each request gets the same reply or refusal, and saves the same
   rows. That a connection acts as the coder who signed in on it is only tested.
@@ -231,10 +239,9 @@ its JSON, and say nothing of a request that panics or of how long one takes.
 - An interview never changes.
 - A label is on a passage of an interview, keeps its coder and its passage, and has themes that are
   in the scheme. Its number is never reused.
-- Only its coder can add or remove a label. A change that removes one touches no draft and no theme,
-  and marks no label, so a commit or a decision can't lose one.
-- A label is marked as changed, and by whom, just when it's made or its themes change. A theme that
-  leaves the scheme is marked as retired, and a step keeps the revision that it was made at.
+- Only its coder can add or remove a label. A commit or a decision never removes one.
+- The server notes a change to a label, and whose it is, just when the label is made or its themes
+  change. It also notes when a theme leaves the scheme, and when each step was made.
 - A new step notes exactly the names that it makes up.
 - A new interview, theme, merge's result or split's part has no hidden mark, unless the scheme or its
   coder's draft already had that name. Spotting such a mark is only tested.
