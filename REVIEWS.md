@@ -50,3 +50,48 @@ are first. Each starts with an interview `m`, in which Sara's labels 1 and 3 and
    `query wrod bank` and `autocode x` label the passages of `trust`. A piped script wouldn't notice.
 7. **Should names refuse a soft hyphen or a no-break space?** Pasted text can have either.
    `theme "tr\u00adust"` makes a twin of `trust`, and `"a\u00a0b"` one of `"a b"`.
+
+## 2027-01-08, of 0806517
+**No bug found.** This looked where the review above didn't, again on the built server, over sockets:
+- Studies saved by three earlier releases, with open drafts, after a stop or a kill. Each gave the same
+  replies afterwards. Going back to the earlier release was refused, and lost nothing.
+- 36,000 random steps by three coders, against a separate model of what a draft's steps do, with themes
+  named like keywords. That checked 65,000 nested queries with their pages and `awaiting_review`,
+  32,000 `compare` replies and 1,568 commits.
+- Every code point, stored and read back. Folding and `word` on the assigned ones, and character
+  boundaries, against Python's libraries. Only U+1171E differed, whose category changed after Unicode 14.
+- A disk write that fails during a commit, 25 kills or stops while a study grew to 64 MiB, and a second
+  process taking over the port.
+- 300 races of three commits, two of them by one coder, and of one coder's two `autocode` requests.
+- Odd names and tokens in TOKENS. Clients that idle, half-close, stop reading, never sign in or abandon
+  a long query. A colleague could label and commit during a query that took 29 s.
+- A draft of 10,000 steps, and one of 100 merges and splits over 100,000 labels with the longest names.
+  The slowest commit took 8 s.
+
+### For the owner to decide
+These also follow from the written rules, but could hurt a user. All were seen, and the worst are first.
+Sara sends the requests unless it says that Omid does. Cases 2, 3 and 5 start as those above do.
+
+1. **Should `autocode` bring unread interviews into `agreement`?** Both coders label 0 to 17 of
+   `"I trust my mother. She is old."` as `trust`, and Sara alone labels 0 to 15 of
+   `"I trust no bank. Never."`. The kappa for `trust` is 1. After Omid's `query word bank` and
+   `autocode money` it's 0.4732, since the second interview now counts as one that he has coded.
+   README.md only warns that `autocode` can make coders agree.
+2. **Should a draft's merge carry along a colleague's later merge?** Omid has a label on `doubt`. Send
+   `draft merge trust into confidence`, Omid's `draft merge doubt into trust` and `commit`, and her
+   `commit`. His label ends as `confidence`, which neither chose for it, with `"needs_decision":[]`.
+3. **Should a label be accepted under a name whose meaning has just changed?** She swaps `trust` and
+   `doubt` by three renames, and commits. Omid repeats `label m 19 36 trust`, as after a lost reply.
+   He gets a new label with no warning, and his passage now has both themes.
+4. **Should `word` find a Persian word before a suffix?** In `"کتاب\u200cها"`, `query word کتاب` finds
+   nothing, though it does where the plural is typed with a space. So counts depend on the typist.
+5. **Should one decision in a draft be correctable alone?** After the split and
+   `draft assign personal 1 2 3`, `draft assign institutional 3` is `conflict`. She has to undo the
+   whole step, and type the others again. A step's number is also reused, so a repeated `undo 2` removes
+   whichever step has taken that number since.
+6. **Should خانۀ (U+06C0) and خانهٔ (U+0647 U+0654) be one name?** Both are ordinary Persian typing, and
+   `theme` accepts them as two themes that look the same.
+7. **Should the limits mention the memory that counts take?** With 100,000 waiting labels in one
+   interview, `themes` took the server to 1 GB for ten choices of 30 bytes, and to 7 GB for twenty of
+   100 bytes. README.md only warns of queries. One of those that passes `STET_MEMORY` loses its
+   connection with no reply, while the others go on.
