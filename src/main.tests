@@ -27,6 +27,10 @@ fn send(connection: Str, request: Str) -> Text {
 
 fn is_error(reply: Str, code: Str) -> Bool { reply.starts_with("\{\"error\":\"{code}\"") }
 
+fn all_ok(connection: Str, requests: [Str]) {
+  for request in requests { expect not send(connection, request).starts_with(`{"error"`) }
+}
+
 test "without a valid token, the connection is closed and nothing runs" {
   with_server(() => {
     first_line = each("theme a", "login", "login ", "login sara", "")
@@ -409,6 +413,40 @@ test "autocode skips only my own labels, outlasts a restart, and can be taken ba
     expect is_error(send("laptop", "unlabel 3 to 9000000000000"), "not_found")
     _ = send("laptop", "query text trust")
     expect send("laptop", "autocode trust") == `{"added":2,"already":1,"first":5,"last":6}`
+  })
+}
+
+test "autocode doesn't make an interview count as read, even if its label is sent again" {
+  with_server(() => {
+    all_ok("sara", [
+      `interview a "I trust my mother. She is old."`,
+      `interview b "I trust no bank. Never."`,
+      "theme trust",
+      "theme money",
+      "label a 0 17 trust",
+    ])
+    all_ok("omid", ["label a 0 17 trust"])
+    all_ok("sara", ["label b 0 15 trust"])
+    all_ok("omid", ["query word bank", "autocode money"])
+    power_loss()
+    start([])
+    connect("office", "omid")
+    unread = send("office", "agreement sara omid")
+    expect unread.starts_with(`{"interviews":1,`)
+    expect json.parse(unread).at("items").item(1).at("kappa").int() == 1
+
+    expect send("office", "label b 11 15 money") == `{"label":4,"text":"bank"}`
+    for prefix in ["", "draft"] {
+      expect send("office", "{prefix} agreement sara omid") == unread
+    }
+
+    expect send("office", "compare sara omid").count(`"overall":{"kappa":1,`) == 2
+
+    all_ok("office", ["label b 0 15 trust"])
+    reply = json.parse(send("office", "agreement sara omid"))
+    (money, trust) = (reply.at("items").item(0), reply.at("items").item(1))
+    expect reply.at("interviews").int() == 2 and trust.at("kappa").int() == 1
+    expect money.at("kappa").int() == 0 and money.at("only_second").int() == 4
   })
 }
 
