@@ -101,6 +101,17 @@ fn characters_of(scheme: Scheme, is_wanted: fn(plain.Mark) -> Bool) -> Set<Int> 
 // has the numbers of the labels that it should warn of.
 data Asked { text: Text, awaiting: Set<Int>, found: List<Set<Int>> }
 
+fn Asked.passages(self) -> List<(Text, Int, Int)> {
+  var passages = List<(Text, Int, Int)>()
+  for index, characters in @found {
+    for run in runs(characters) {
+      passages.push((interviews[index].0, run[0], run[0] + run.size))
+    }
+  }
+
+  passages
+}
+
 fn random_query(scheme: Scheme, depth: Int) -> Asked {
   if depth <= 0 {
     return if Sim.below(4) == 0 { random_phrase() } else { random_term(scheme) }
@@ -232,20 +243,13 @@ test "autocode labels what its query found, and those labels then act as any oth
     var team = Team()
     for _ in 0..3 {
       query = random_query(team.plain.adopted, Sim.below(3))
-      var passages = List<(Text, Int, Int)>()
-      for index, characters in query.found {
-        for run in runs(characters) {
-          passages.push((interviews[index].0, run[0], run[0] + run.size))
-        }
-      }
-
       coder = random_coder()
       team.study.ok(coder, "query {query.text}")
       (prefix, scheme) = work_at_random(edit team)
       teamwork.check_scheme(edit team.study, "sara", prefix, scheme)
 
       theme = sim.one_of(team.plain.adopted.themes.keys() + ["a", "f"])
-      for _ in 0..2 { team.send(coder, :autocode(theme, passages)) }
+      for _ in 0..2 { team.send(coder, :autocode(theme, query.passages())) }
       teamwork.check_scheme(edit team.study, coder, "", team.plain.adopted)
     }
   })
@@ -323,7 +327,15 @@ fn verdict(scheme: Scheme, interview: Str, at: Int, theme: Text, coder: Str) -> 
 }
 
 fn has_begun(scheme: Scheme, coder: Str, interview: Str) -> Bool {
-  scheme.marks.any((_, mark) => mark.coder == coder and mark.interview == interview)
+  scheme.marks.any((id, mark) => {
+    mark.coder == coder and mark.interview == interview and not scheme.autocoded.has(id)
+  })
+}
+
+fn autocode_at_random(edit team: Team, theme: Text) {
+  (coder, query) = (random_coder(), random_query(team.plain.adopted, Sim.below(2)))
+  team.study.ok(coder, "query {query.text}")
+  team.send(coder, :autocode(theme, query.passages()))
 }
 
 // Kappa is (observed - chance) / (1 - chance). Each theme weighs as much as it has characters that
@@ -351,9 +363,10 @@ fn is_rounded(score: Str, part: F64, whole: F64) -> Bool {
   score.to_float() is some(number) and (number - part / whole).abs() < 0.000_050_001
 }
 
-test "agreement is the model's, also where labels await review" {
+test "agreement is the model's, also where labels await review or were autocoded" {
   simulate(() => {
     var team = Team()
+    for _ in 0..Sim.below(3) { autocode_at_random(edit team, sim.one_of(themes)) }
     (prefix, scheme) = work_at_random(edit team)
     (first, second) = sim.one_of([("sara", "omid"), ("omid", "sara"), ("sarah", "sara")])
     reply = json.parse(team.study.send("sara", "{prefix} agreement {first} {second}"))
@@ -394,6 +407,26 @@ test "agreement is the model's, also where labels await review" {
     }
 
     check_scores(reply.at("overall"), all_decided)
+  })
+}
+
+test "autocode changes neither the interviews that are measured nor another theme's agreement" {
+  simulate(() => {
+    var team = Team()
+    _ = work_at_random(edit team)
+    for _ in 0..4 {
+      before = json.parse(team.study.send("sara", "agreement sara omid"))
+      measured = before.at("interviews").opt_int() else return  // One of them has no labels.
+      theme = sim.one_of(team.plain.adopted.themes.keys())
+      autocode_at_random(edit team, theme)
+
+      after = json.parse(team.study.send("sara", "agreement sara omid"))
+      expect after.at("interviews").int() == measured
+      for index in 0..team.plain.adopted.themes.size {
+        (was, now) = (before.at("items").item(index), after.at("items").item(index))
+        if was.at("theme").text() != theme { expect now.json() == was.json() }
+      }
+    }
   })
 }
 

@@ -6,7 +6,11 @@ import json
 // With several themes, it awaits review.
 pub data Mark { coder: Text, interview: Text, start: Int, end: Int, themes: Set<Text> }
 
-pub data Scheme { themes: Set<Text> = Set(), marks: Map<Int, Mark> = Map() }
+pub data Scheme {
+  themes: Set<Text> = Set(),
+  marks: Map<Int, Mark> = Map(),
+  autocoded: Set<Int> = Set(),
+}
 
 pub type Action =
   | merge(sources: List<Text>, target: Text)
@@ -163,6 +167,7 @@ fn Plain.autocode(edit self, coder: Str, theme: Text, passages: [(Text, Int, Int
     if not @adopted.marks.values().has(mark) { ids.push(@add(mark)) }
   }
 
+  @adopted.autocoded.extend(ids)
   json.object()
     .put("added", ids.size)
     .put("already", passages.size - ids.size)
