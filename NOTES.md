@@ -29,6 +29,8 @@
 14. `commit otherwise` only gives a label a theme that was among its choices, and changes no label
     that the draft leaves assigned.
 15. A commit and the assignments of its `otherwise` happen together or not at all, even in a crash.
+16. `autocode` never changes which interviews agreement measures, or another theme's kappa in the
+    adopted scheme.
 
 ## Other rules
 - A character is a Unicode grapheme cluster, so a zero-width non-joiner belongs to the letter before
@@ -88,5 +90,7 @@
   committed until I undo that step. It doesn't follow a colleague's rename.
 - Undoing a merge or a split also undoes the later steps that share a theme with it, and those that
   share one with them. It's refused if there are any, unless I add `cascade`.
-- Agreement is measured by character, in the interviews where both coders have at least one label.
+- Agreement is measured by character.
+- Nothing changes how a label was added. One that was saved without a note of that counts as made by
+  hand.
 - A score is rounded to four places, and is null where it would be 0 / 0.

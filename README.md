@@ -163,8 +163,12 @@ and `last` are the new labels' numbers, or null if there are none. `unlabel 3 to
 The query stays in place. It's refused as `conflict` after a `draft query`, and as `too_large` if the
 new labels would pass the study's limit.
 
-**These labels count as yours in `agreement` too,** just like those that you made by hand. If two
-coders autocode the same query, they agree on it without having read a word.
+`agreement`, `draft agreement` and `compare` only measure an interview if each of the two coders has a
+label there that `autocode` didn't add. **One such label makes the whole interview count as read** by
+its coder. Sending an autocoded label again with `label` doesn't make it one.
+
+**In those interviews, autocoded labels count as yours too,** just like those that you made by hand. If
+two coders autocode the same query, they agree on it without having looked at its passages.
 
 ### Limits
 A study has up to 2,000 interviews of 1 MiB each and 64 MiB in all, 1,000 themes and 100,000 labels.

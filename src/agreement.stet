@@ -18,14 +18,13 @@ pub data Tally is Json {
 
 pub data Agreement { interviews: Size, tallies: Map<Name, Tally> }
 
-// An interview counts only once both coders have labeled something in it, since one that a coder
-// hasn't begun isn't a disagreement. `lengths` has each interview's number of characters.
+// An interview counts only once both coders have read it, since one that a coder hasn't begun isn't
+// a disagreement. `lengths` has each interview's number of characters.
 pub fn measure(book: Codebook, coders: Coders, lengths: Map<Name, Int>) -> Agreement {
   book.check_coder(coders.first)
   book.check_coder(coders.second)
   shared = book.by_interview().filter(((_, labels)) => {
-    labels.any(label => label.coder == coders.first)
-      and labels.any(label => label.coder == coders.second)
+    has_read(coders.first, labels) and has_read(coders.second, labels)
   })
 
   length =
@@ -39,6 +38,11 @@ pub fn measure(book: Codebook, coders: Coders, lengths: Map<Name, Int>) -> Agree
   }
 
   Agreement { interviews: shared.size, tallies }
+}
+
+// Goes by one interview's labels. `autocode` adds them to interviews that nobody has opened.
+fn has_read(coder: Name, labels: [Label]) -> Bool {
+  labels.any(label => label.coder == coder and not label.is_autocoded)
 }
 
 // Moves the characters that one interview's labels cover out of `neither`.

@@ -35,7 +35,7 @@ pub fn Codebook.reshape(edit self, sources: Set<Name>, targets: [Name]) {
   claim every id: LabelId { @labels.has(id) == (old @labels).has(id) }
   claim every id, was in old @labels {
     @labels.get(id) is some(now)
-      and now.has_place_of(was)
+      and now.is_version_of(was)
       and (now == was or any theme in was.themes { sources.has(theme) })
   }
 
@@ -80,7 +80,7 @@ pub fn Codebook.assign(edit self, ids: [LabelId], theme: Name, seen_at: Revision
   claim @themes == old @themes, @keeps_labels_of(old self)
   claim every id: LabelId { @labels.has(id) == (old @labels).has(id) }
   claim every id, was in old @labels {
-    @labels.get(id) is some(now) and now.has_place_of(was) and (ids.has(id) or now == was)
+    @labels.get(id) is some(now) and now.is_version_of(was) and (ids.has(id) or now == was)
   }
 
   // One that hasn't changed since the choice was made is settled by it.

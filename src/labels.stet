@@ -17,6 +17,7 @@ pub type Label {
   pub readonly themes: List<Name>,
   pub changed_at: Revision,
   pub changed_by: Name? = none,  // It's none if an earlier release made that change.
+  pub readonly is_autocoded: Bool = false,
 }
   claim @themes.size >= 1
   // allow(slow-guard): a label has few themes, and is only read from the server's own store.
@@ -26,16 +27,35 @@ pub type Label {
 
 pub Label is store.Row, Equal
 
-pub fn Label.new(coder: Name, interview: Name, span: Span, theme: Name, now: Revision) -> Label {
-  Label { coder, interview, span, themes: [theme], changed_at: now, changed_by: coder }
+pub fn Label.new(
+  coder: Name,
+  interview: Name,
+  span: Span,
+  theme: Name,
+  now: Revision,
+  is_autocoded: Bool = false,
+) -> Label {
+  Label {
+    coder,
+    interview,
+    span,
+    themes: [theme],
+    changed_at: now,
+    changed_by: coder,
+    is_autocoded,
+  }
 }
 
 pub fn Label.is_awaiting_review(self) -> Bool { @themes.size > 1 }
 
 pub fn Label.is_assigned_to(self, theme: Name) -> Bool { @themes.size == 1 and @themes[0] == theme }
 
-pub fn Label.has_place_of(self, other: Label) -> Bool {
-  @coder == other.coder and @interview == other.interview and @span == other.span
+// Whether the two agree in all that never changes once a label is made.
+pub fn Label.is_version_of(self, other: Label) -> Bool {
+  @coder == other.coder
+    and @interview == other.interview
+    and @span == other.span
+    and @is_autocoded == other.is_autocoded
 }
 
 pub fn Label.has_mark_of(self, other: Label) -> Bool {
@@ -63,7 +83,7 @@ pub fn Label.reshape(edit self, sources: Set<Name>, targets: [Name]) {
   require not targets.is_empty()
 
   spec is_affected = any theme in old @themes { sources.has(theme) }
-  claim @has_place_of(old self), @has_mark_of(old self)
+  claim @is_version_of(old self), @has_mark_of(old self)
   claim if not is_affected { self == old self }
   claim if is_affected {
     every theme: Name {
@@ -79,7 +99,7 @@ pub fn Label.reshape(edit self, sources: Set<Name>, targets: [Name]) {
 
 // Applies a choice of theme, which was made by someone who saw the label as it was at `seen_at`.
 pub fn Label.assign(edit self, theme: Name, seen_at: Revision) {
-  claim @has_place_of(old self), @has_mark_of(old self)
+  claim @is_version_of(old self), @has_mark_of(old self)
   claim if @changed_at <= seen_at { @is_assigned_to(theme) }
 
   // **Nobody is overruled unseen.** If the label has changed since, it keeps all of its themes.

@@ -38,7 +38,7 @@ pub spec fn Codebook.differs_only_in(self, before: Codebook, named: [Name]) -> B
 pub spec fn Codebook.keeps_labels_of(self, before: Codebook) -> Bool {
   (every id: LabelId { @labels.has(id) == before.labels.has(id) })
     and every id, was in before.labels {
-      @labels.get(id) is some(now) and now.has_place_of(was) and now.has_mark_of(was)
+      @labels.get(id) is some(now) and now.is_version_of(was) and now.has_mark_of(was)
     }
 }
 

@@ -121,7 +121,7 @@ pub fn State.add_label(
   @check_theme(theme)
   if find_label(@labels, coder, interview, span, theme) is some(id) { return id }
   check_room(@labels, 1)
-  @insert_labels(coder, [(interview, span)], theme)
+  @insert_labels(coder, [(interview, span)], theme, is_autocoded: false)
   @labels_made
 }
 
@@ -146,6 +146,7 @@ pub fn State.add_labels(edit self, coder: Name, found: [Hits], theme: Name) -> C
         and @labels.row(id) is some(label)
         and label.coder == coder
         and label.themes == [theme]
+        and label.is_autocoded
         and queries.is_listed(found, label.interview, label.span)
     } else {
       identical(@labels.row(id), (old @labels).row(id))
@@ -158,13 +159,14 @@ pub fn State.add_labels(edit self, coder: Name, found: [Hits], theme: Name) -> C
       coder,
       places_to_label(old @labels, @interviews, coder, found, theme),
       theme,
+      is_autocoded: true,
     )
   }
 
   @check_theme(theme)
   places = places_to_label(@labels, @interviews, coder, found, theme)
   first = @labels_made + 1
-  @insert_labels(coder, places, theme)
+  @insert_labels(coder, places, theme, is_autocoded: true)
   Coding {
     added: places.size,
     already: found.sum(hits => hits.passages.spans.size) - places.size,
@@ -235,7 +237,13 @@ fn check_room(labels: Labels, count: Size) {
 }
 
 // Gives the new labels the next numbers, and marks them with a new revision.
-fn State.insert_labels(edit self, coder: Name, places: [(Name, Span)], theme: Name) {
+fn State.insert_labels(
+  edit self,
+  coder: Name,
+  places: [(Name, Span)],
+  theme: Name,
+  is_autocoded: Bool,
+) {
   claim identical(self, State {
     ..old self,
     labels: @labels,
@@ -243,12 +251,12 @@ fn State.insert_labels(edit self, coder: Name, places: [(Name, Span)], theme: Na
     revision: @revision,
   })
 
-  claim @revision == old @revision + 1, @has_inserted(old self, coder, places, theme)
+  claim @revision == old @revision + 1, @has_inserted(old self, coder, places, theme, is_autocoded)
 
   @revision += 1
   for (interview, span) in places {
     @labels_made += 1
-    @labels.insert(@labels_made, Label(coder, interview, span, theme, @revision))
+    @labels.insert(@labels_made, Label(coder, interview, span, theme, @revision, is_autocoded))
   }
 }
 
@@ -258,6 +266,7 @@ spec fn State.has_inserted(
   coder: Name,
   places: [(Name, Span)],
   theme: Name,
+  is_autocoded: Bool,
 ) -> Bool {
   @labels_made == before.labels_made + places.size
     and (every place in places { is_labeled(@labels, coder, place.0, place.1, theme) })
@@ -270,6 +279,7 @@ spec fn State.has_inserted(
           and label.themes == [theme]
           and label.changed_at == @revision
           and label.changed_by == coder
+          and label.is_autocoded == is_autocoded
       } else {
         identical(@labels.row(id), before.labels.row(id))
       }
@@ -366,7 +376,7 @@ pub fn State.assign(edit self, coder: Name, theme: Name, ids: [LabelId]) {
 // marked as changed, since the mark stops other drafts' decisions on a label from settling it.
 fn State.save_labels(edit self, coder: Name, book: Codebook) -> Size {
   proved require every id, label in book.labels {
-    @labels.row(id) is some(was) and label.has_place_of(was) and label.has_mark_of(was)
+    @labels.row(id) is some(was) and label.is_version_of(was) and label.has_mark_of(was)
   }
 
   claim identical(self, State { ..old self, labels: @labels, revision: @revision })
@@ -408,7 +418,7 @@ spec fn State.count_changes(self, labels: [MapEntry<LabelId, Label>]) -> Int {
 spec fn State.has_saved(self, before: State, coder: Name, id: LabelId, wanted: Label?) -> Bool {
   label = wanted else return identical(@labels.row(id), before.labels.row(id))
   (before.labels.row(id), @labels.row(id)) is (some(was), some(now))
-    and now.has_place_of(was)
+    and now.is_version_of(was)
     and now.themes == label.themes
     and now.changed_at == if now.has_themes_of(was) { was.changed_at } else { @revision }
     and now.changed_by == if now.has_themes_of(was) { was.changed_by } else { some(coder) }

@@ -43,7 +43,7 @@ test "an interview can't be changed" {
   expect breaks("an interview is", state => state.interviews.remove("one"))
 }
 
-test "a label can change its theme, but not its coder or its passage" {
+test "a label can change its theme, but not its coder, its passage or how it was added" {
   expect is_allowed(state => state.put_label(1, "sara", span, "faith"))
   expect breaks("keeps its coder", state => state.put_label(1, "omid", span, "faith"))
   expect breaks(
@@ -52,6 +52,8 @@ test "a label can change its theme, but not its coder or its passage" {
   )
   shorter = Span { start: 0, end: 1 }
   expect breaks("keeps its coder", state => state.put_label(1, "sara", shorter, "faith"))
+  autocoded = Label("sara", "one", span, "trust", 1, is_autocoded: true)
+  expect breaks("how it was added", state => state.labels.put(1, autocoded))
 }
 
 test "a label can't run past the end of its interview" {

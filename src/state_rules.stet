@@ -15,14 +15,15 @@ pub State is saved_state.Stored {
 
     // A commit may edit every label, so one pass settles the next five rules for it.
     all_in_place = after.labels.all_changes(before.labels, (_, was, now) => {
-      (was, now) is (some(a), some(b)) and a.has_place_of(b)
+      (was, now) is (some(a), some(b)) and a.is_version_of(b)
     })
 
     labels_stay = all_in_place or after.labels.all_changes(before.labels, (_, was, now) => {
-      (was, now) is not (some(a), some(b)) or a.has_place_of(b)
+      (was, now) is not (some(a), some(b)) or a.is_version_of(b)
     })
 
-    kept_labels_stay = tx.keeps_rule("a label keeps its coder and its passage", labels_stay)
+    kept_labels_stay =
+      tx.keeps_rule("a label keeps its coder, its passage and how it was added", labels_stay)
     proved require kept_labels_stay
 
     passages_exist = all_in_place
