@@ -349,6 +349,28 @@ test "after a restart, otherwise still knows who labeled meanwhile" {
   })
 }
 
+test "a draft whose steps are all undone keeps its beginning, even through a restart" {
+  with_server(() => {
+    all_ok("sara", [
+      `interview m "I trust my mother. I trust no bank. I trust the state. I trust you."`,
+      "theme trust",
+      "label m 0 17 trust",
+    ])
+    all_ok("omid", ["label m 19 34 trust"])
+    all_ok("sara", ["label m 36 53 trust", "draft split trust into persnal institutional"])
+    all_ok("omid", ["label m 55 66 trust"])
+    all_ok("sara", ["undo 1"])
+    power_loss()
+    start([])
+    connect("laptop", "sara")
+    expect send("laptop", "draft") == `{"items":[]}`
+    expect is_error(send("laptop", "commit"), "not_found")
+    expect send("laptop", "draft split trust into personal institutional") == `{"step":1}`
+    expect send("laptop", "commit otherwise personal")
+      == `{"changed":4,"awaiting_review":1,"needs_decision":[4],"defaulted":3}`
+  })
+}
+
 test "whatever fails, a commit and what its otherwise assigns happen together or not at all" {
   with_server(() => {
     prepare_exception()

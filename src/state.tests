@@ -163,6 +163,19 @@ test "a late change that an earlier release saved may be a colleague's, so other
   expect state.commit("sara", [], "kin").needs_decision == [1]
 }
 
+test "a draft that an earlier release saved began at its earliest step, even once that's undone" {
+  var state = State.new()
+  state.add_theme("trust")
+  state.put_label(1, "omid", span, "trust")
+  state.steps.put(("sara", 2), Step { action: :merge(["trust"], "faith"), made_at: 1 })
+  state.put_label(2, "omid", span, "trust")
+
+  if each(false, true) { _ = state.add_step("sara", :merge(["faith"], "hope")) }
+  _ = state.undo("sara", 2, true)
+  _ = state.add_step("sara", :split("trust", ["kin", "state"]))
+  expect state.commit("sara", [], "kin").needs_decision == [2]
+}
+
 // ## Names that were saved with hidden marks
 
 const twin = `"اعتماد\u200f"`

@@ -1,0 +1,50 @@
+// What a draft and its commit make of labels that were made or changed while it was open.
+import ./study { Study, study_after }
+
+const split = "draft split trust into personal institutional"
+
+// Sara made labels 1 and 3 on trust, and Omid made label 2. She has then sent these requests.
+fn trust_study(lines: [Str]) -> Study {
+  var study = study_after([
+    `interview m "I trust my mother. I trust no bank. I trust the state. I trust you."`,
+    "theme trust",
+    "label m 0 17 trust",
+  ])
+  study.ok("omid", "label m 19 34 trust")
+  study.ok("sara", "label m 36 53 trust")
+  for line in lines { study.ok("sara", line) }
+  study
+}
+
+// ## When a draft began
+
+const reports_fourth = `{"changed":4,"awaiting_review":1,"needs_decision":[4],"defaulted":3}`
+const defaults_all = `{"changed":4,"awaiting_review":0,"needs_decision":[],"defaulted":4}`
+
+test "a colleague's label is still reported once the step before it is undone" {
+  var study = trust_study(["theme famly", "draft merge famly into family"])
+  study.ok("omid", "label m 55 66 trust")
+  for line in [split, "undo 1"] { study.ok("sara", line) }
+  expect study.send("sara", "commit otherwise personal") == reports_fourth
+}
+
+test "discard ends a draft, even one that has no steps left" {
+  var study = trust_study(["draft split trust into persnal institutional"])
+  study.ok("omid", "label m 55 66 trust")
+  study.ok("sara", "undo 1")
+  expect study.send("sara", "discard") == `{"discarded":0}`
+  study.ok("sara", split)
+  expect study.send("sara", "commit otherwise personal") == defaults_all
+}
+
+test "a commit ends a draft in which a step was undone, and a refused request begins none" {
+  var study =
+    trust_study([split, "undo 1", "theme famly", "draft merge famly into family", "commit"])
+  for line in ["undo 1", "draft merge nothing into family"] {
+    expect study.refusal("sara", line) == "not_found"
+  }
+
+  study.ok("omid", "label m 55 66 trust")
+  study.ok("sara", split)
+  expect study.send("sara", "commit otherwise personal") == defaults_all
+}
