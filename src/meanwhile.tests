@@ -92,6 +92,45 @@ test "otherwise only picks among a label's choices, and hides nothing that a col
   })
 }
 
+test "whatever is undone, otherwise spares just what a colleague did while the draft was open" {
+  simulate(() => {
+    var study = new_study(), is_open = false, his = Set<Int>()
+    for request in [split_request("t", 2), "commit"] { study.ok("sara", request) }
+    for turn in 0..Sim.below(16) {
+      (drafted, adopted) = (study.random_theme("sara", "draft"), study.random_theme("omid", ""))
+      before = study.choices("omid", "")
+      match Sim.below(12) {
+        0..=2 => _ = study.send("sara", split_request(drafted, 2))
+        3 => study.decide_at_random("sara", "draft")
+        4..=6 => _ = study.send("sara", "undo {1 + Sim.below(2)} cascade")
+        7..=9 => study.ok("omid", "label one {turn} 50 {adopted}")
+        10 => study.decide_at_random("omid", "")
+        else => {
+          study.ok("sara", "discard")
+          is_open = false
+          his = Set()
+        }
+      }
+
+      if not study.column("sara", "draft", "step").is_empty() { is_open = true }
+      for id, themes in study.choices("omid", "") {
+        if is_open and before.get(id) != themes { his.add(id) }
+      }
+    }
+
+    theme = study.random_theme("sara", "draft")
+    study.decide_at_random("sara", "draft")
+    _ = study.send("sara", split_request(theme, 2))
+    (shown, rest) = (study.choices("sara", "draft"), study.random_theme("sara", "draft"))
+    reply = json.parse(study.send("sara", "commit otherwise {rest}"))
+    expect reply.at("needs_decision").list(f: id => id.int())
+      == shown.keys().filter(id => his.has(id) and shown[id].size > 1)
+    for id, themes in study.choices("omid", "") {
+      expect themes == if shown[id].has(rest) and not his.has(id) { [rest] } else { shown[id] }
+    }
+  })
+}
+
 // The labels that have the theme or await it, or none if it isn't in the adopted scheme.
 fn Study.labels_with(edit self, theme: Text) -> List<Int>? {
   if not @column("omid", "themes", "theme").split(' ').has(theme) { return none }

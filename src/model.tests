@@ -539,9 +539,7 @@ test "whatever two coders do, drafts stay private and commits lose nothing" {
         check_commit(reply, at_start.get(coder) else before, before, after)
       }
 
-      // Undoing a draft's first step makes it begin later.
-      if reply == `{"step":1}` { at_start[coder] = before }
-      if reply.starts_with(`{"undone":[1`) { _ = at_start.swap_remove(coder) }
+      if reply == `{"step":1}` and not at_start.has(coder) { at_start[coder] = before }
       if request == "commit" and reply.starts_with(`{"changed"`) { _ = at_start.swap_remove(coder) }
     }
   })

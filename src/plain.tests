@@ -1,6 +1,6 @@
 // A slow, plain study, which says what each write should do. It's written from README.md and
-// NOTES.md, and calls none of the server's code. In place of revisions, each step of a draft lists
-// what has happened since it was made.
+// NOTES.md, and calls none of the server's code. In place of revisions, each draft and each of its
+// steps lists what has happened since it was made.
 import json
 
 // With several themes, it awaits review.
@@ -68,6 +68,7 @@ pub type Plain {
   labels_made: Int = 0,
   last_changed_by: Map<Int, Text> = Map(),
   steps: List<Step> = [],
+  changed_during_draft: Map<Text, Set<Int>> = Map(),
 }
 
 pub fn Plain.new() -> Plain { Plain {} }
@@ -190,6 +191,7 @@ fn Plain.save(edit self, id: Int, mark: Mark) -> Bool {
   if @adopted.marks.get(id) == mark { return false }
   @adopted.marks[id] = mark
   for edit step in @steps { step.changed_since.add(id) }
+  for _, edit changed in @changed_during_draft { changed.add(id) }
   true
 }
 
@@ -213,6 +215,7 @@ fn Plain.add_step(edit self, coder: Str, action: Action) -> Int {
 
   number = 1 + (@steps_of(coder).last()?.number else 0)
   @steps.push(Step { coder, number, action, themes_then: @adopted.themes })
+  if not @changed_during_draft.has(coder) { @changed_during_draft[coder] = Set() }
   number
 }
 
@@ -236,12 +239,14 @@ fn Plain.undo(edit self, coder: Str, number: Int, cascades: Bool) -> List<Int> {
 fn Plain.discard(edit self, coder: Str) -> Int {
   count = @steps_of(coder).size
   @steps.retain(step => step.coder != coder)
+  _ = @changed_during_draft.swap_remove(coder)
   count
 }
 
 fn Plain.commit(edit self, coder: Str, pooling: [Text], otherwise: Text?) -> Text {
   steps = @steps_of(coder)
-  first = steps.first() else fail Refusal { error: "not_found" }
+  if steps.is_empty() { fail Refusal { error: "not_found" } }
+  late = @changed_during_draft[coder]
   for step in steps {
     for theme in @adopted.themes.difference(step.themes_then) {
       if step.action.leads_to(theme) and not pooling.has(theme) {
@@ -255,8 +260,8 @@ fn Plain.commit(edit self, coder: Str, pooling: [Text], otherwise: Text?) -> Tex
     scheme.check_themes([theme])
     reshaped = @reshaped(coder)
     for id, edit mark in scheme.marks {
-      is_held_back = first.changed_since.has(id)
-        and (@last_changed_by[id] != coder or not reshaped.marks[id].themes.has(theme))
+      is_held_back =
+        late.has(id) and (@last_changed_by[id] != coder or not reshaped.marks[id].themes.has(theme))
       if mark.themes.size > 1 and mark.themes.has(theme) and not is_held_back {
         mark.themes = Set.of([theme])
         defaulted += 1
@@ -283,7 +288,7 @@ fn Plain.commit(edit self, coder: Str, pooling: [Text], otherwise: Text?) -> Tex
   reply = json.object()
     .put("changed", changed)
     .put("awaiting_review", awaiting.size)
-    .put("needs_decision", awaiting.filter(id => first.changed_since.has(id)))
+    .put("needs_decision", awaiting.filter(id => late.has(id)))
   if otherwise is none { reply.finish() } else { reply.put("defaulted", defaulted).finish() }
 }
 
