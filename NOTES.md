@@ -31,6 +31,8 @@
 15. A commit and the assignments of its `otherwise` happen together or not at all, even in a crash.
 16. `autocode` never changes which interviews agreement measures, or another theme's kappa in the
     adopted scheme.
+17. `otherwise` never decides a label that someone else last made or changed while my draft was open,
+    whatever I've undone.
 
 ## Other rules
 - A character is a Unicode grapheme cluster, so a zero-width non-joiner belongs to the letter before
@@ -84,8 +86,8 @@
 - `needs_decision` is only in the commit's reply. If that's lost, `review` has those labels among the
   others that await review.
 - A label has changed if its themes have. The order of its choices doesn't count.
-- A draft began when the earliest of its remaining steps was made, so undoing that step makes it begin
-  later.
+- A draft whose steps are all undone lists nothing, and its commit is `not_found`, which doesn't end it.
+- A draft that an earlier release saved began at the earliest step that it then had.
 - If another commit retires a theme that my draft names, the draft can't be viewed, added to or
   committed until I undo that step. It doesn't follow a colleague's rename.
 - Undoing a merge or a split also undoes the later steps that share a theme with it, and those that

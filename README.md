@@ -81,6 +81,9 @@ length of a string in your own program.
 | `commit pooling THEME…` | Does the same, and agrees to pool these themes if they clash |
 | `commit [pooling THEME…] otherwise THEME` | Also assigns to that theme the labels that would be left awaiting it |
 
+A draft begins with its first step, and only a commit or `discard` ends it. `undo` never moves that
+beginning, even when it removes every step.
+
 A merge or a split *makes up* each result or part that the adopted scheme lacks when you add the step.
 If someone has since added a theme with that name, it *clashes*, and your draft shows that theme's
 labels pooled with its own. `commit` is then refused as `conflict`, and names each clash. Either undo

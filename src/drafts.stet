@@ -69,8 +69,26 @@ pub data Step {
   made_up: List<Name> = [],  // Its targets that the adopted scheme then lacked.
 }
 
-// The steps are in order, by their numbers.
-pub data Draft { steps: Map<Int, Step> }
+pub data Draft {
+  steps: Map<Int, Step>,  // They're in order, by their numbers.
+  beginning: Revision?,   // `undo` notes this, since the steps that are left may not show it.
+}
+
+pub spec fn Draft.began_before(self, revision: Revision) -> Bool {
+  (@beginning is some(began) and began < revision)
+    or any _, step in @steps { step.made_at < revision }
+}
+
+// It's none if the coder has no draft.
+pub fn Draft.began_at(self) -> Revision? {
+  claim every revision: Revision {
+    @began_before(revision) == (result is some(began) and began < revision)
+  }
+
+  var times = @steps.map((_, step) => step.made_at)
+  if @beginning is some(began) { times.push(began) }
+  times.min()
+}
 
 pub spec fn Draft.retires(self, theme: Name) -> Bool {
   any _, step in @steps { step.action.retires(theme) }
@@ -235,7 +253,7 @@ pub fn Draft.needing_decision(self, book: Codebook) -> List<LabelId> {
     result.has(id)
       == (book.labels.get(id) is some(label)
         and label.themes.size != 1
-        and any _, step in @steps { step.made_at < label.changed_at })
+        and @began_before(label.changed_at))
   }
 
   began = @began_at() else return []
@@ -246,8 +264,6 @@ pub fn Draft.needing_decision(self, book: Codebook) -> List<LabelId> {
   })
 }
 
-fn Draft.began_at(self) -> Revision? { @steps.values().min_by(step => step.made_at)?.made_at }
-
 // Whether this coder's `commit otherwise` gives the label this theme.
 pub spec fn Draft.defaults(
   self,
@@ -257,11 +273,11 @@ pub spec fn Draft.defaults(
   theme: Name,
   id: LabelId,
 ) -> Bool {
-  not @steps.is_empty()
+  @began_at() is not none
     and drafted.labels.get(id) is some(label)
     and label.themes.size > 1
     and label.themes.has(theme)
-    and ((every _, step in @steps { label.changed_at <= step.made_at })
+    and (not @began_before(label.changed_at)
       or (label.changed_by == coder
         and adopted.labels.get(id) is some(was)
         and any had in was.themes { @origins_of(theme).has(had) }))

@@ -13,9 +13,11 @@ fn outcome<T>(respond: fn() -> T fails Rejection) -> Outcome<T> {
 
 // Whether the two differ at most in the drafts of other coders.
 spec fn State.looks_like(self, other: State, coder: Name) -> Bool {
-  identical(self, State { ..other, steps: @steps }) and every number: Int {
-    identical(@steps.row((coder, number)), other.steps.row((coder, number)))
-  }
+  identical(self, State { ..other, steps: @steps, beginnings: @beginnings })
+    and @beginnings.row(coder) == other.beginnings.row(coder)
+    and every number: Int {
+      identical(@steps.row((coder, number)), other.steps.row((coder, number)))
+    }
 }
 
 // Whether the two have the same rows, apart from the drafts of other coders.
@@ -27,6 +29,7 @@ spec fn State.has_rows_of(self, other: State, coder: Name) -> Bool {
         and @themes.row(name) == other.themes.row(name)
         and @retirements.row(name) == other.retirements.row(name)
     })
+    and @beginnings.row(coder) == other.beginnings.row(coder)
     and every number: Int {
       @steps.row((coder, number)) == other.steps.row((coder, number))
     }

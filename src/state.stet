@@ -23,6 +23,9 @@ data Theme {}
 // The last commit that took a name out of the scheme.
 data Retirement { coder: Name, revision: Revision }
 
+// When a draft's first step was made. It's only saved once a step is undone.
+data Beginning { revision: Revision }
+
 data LabelIndexes { passage: store.Index<(Name, Int, Int)> }
 
 LabelIndexes is store.Indexes<LabelId, Label> {
@@ -41,6 +44,7 @@ pub type State {
   labels_made: Size = 0,
   revision: Revision = 0,
   steps: store.Table<(Name, Int), Step> = store.Table(),  // The drafts, by coder and step number.
+  beginnings: store.Table<Name, Beginning> = store.Table(),  // By coder.
 }
 
 pub State is store.Tables
@@ -432,8 +436,12 @@ pub fn State.draft(self, coder: Name) -> Draft {
   }
 
   claim result.steps.keys().strictly_sorted((a, b) => a < b)
+  claim result.beginning == @beginnings.row(coder)?.revision
 
-  Draft { steps: Map.of(@steps.all().under(coder).to_list(), ((key, step)) => (key.1, step)) }
+  Draft {
+    steps: Map.of(@steps.all().under(coder).to_list(), ((key, step)) => (key.1, step)),
+    beginning: @beginnings.get(coder)?.revision,
+  }
 }
 
 // Returns the draft, unless a commit has since retired a theme that one of its steps names. That
@@ -549,7 +557,10 @@ pub fn State.add_step(edit self, coder: Name, action: Action) -> Int {
 
 // Returns the numbers of the steps that were removed.
 pub fn State.undo(edit self, coder: Name, number: Int, cascades: Bool) -> List<Int> {
-  undone = @draft(coder).steps_to_undo(number, cascades)
+  draft = @draft(coder)
+  undone = draft.steps_to_undo(number, cascades)
+  revision = draft.began_at() else panic("it has a step to undo")
+  @beginnings.put(coder, Beginning { revision })
   @remove_steps(coder, undone)
   undone
 }
@@ -558,6 +569,7 @@ pub fn State.undo(edit self, coder: Name, number: Int, cascades: Bool) -> List<I
 pub fn State.discard_draft(edit self, coder: Name) -> Size {
   numbers = @draft(coder).steps.keys()
   @remove_steps(coder, numbers)
+  @beginnings.remove(coder)
   numbers.size
 }
 
@@ -631,7 +643,7 @@ pub fn State.commit(edit self, coder: Name, pooling: [Name], otherwise: Name?) -
     every id, label in shown.labels {
       if (old @labels).row(id) is some(was)
           and was.changed_by != coder
-          and any _, step in own.steps { step.made_at < was.changed_at } {
+          and own.began_before(was.changed_at) {
         @labels.row(id) is some(now) and now.themes == label.themes
       }
     }
@@ -665,7 +677,7 @@ pub fn State.commit(edit self, coder: Name, pooling: [Name], otherwise: Name?) -
       result.needs_decision.has(id)
         == (((old @labels).row(id), @labels.row(id)) is (some(was), some(now))
           and now.themes.size > 1
-          and any _, step in own.steps { step.made_at < was.changed_at })
+          and own.began_before(was.changed_at))
     }
   }
 

@@ -135,6 +135,7 @@ test "only its coder can add to a draft, or take from it" {
   for broken in [
     broken_rule(user, state => { _ = state.discard_draft("sara") }),
     broken_rule(user, state => { _ = state.add_step("sara", :merge(["faith"], "hope")) }),
+    broken_rule(user, state => state.beginnings.put("sara", Beginning { revision: 1 })),
   ] {
     expect if user == "sara" { broken is none } else { broken?.contains("change a draft") == true }
   }

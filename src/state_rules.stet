@@ -49,6 +49,7 @@ pub State is saved_state.Stored {
     labels_are_kept =
       all_in_place or after.labels.all_changes(before.labels, (_, _, now) => now is not none)
     same_drafts = after.steps.all_changes(before.steps, (_, _, _) => false)
+      and after.beginnings.all_changes(before.beginnings, (_, _, _) => false)
     same_scheme = after.themes.all_changes(before.themes, (_, _, _) => false)
     same_revision = after.revision == before.revision
     none_lost = labels_are_kept or (same_drafts and same_scheme and same_revision)
@@ -135,6 +136,7 @@ pub State is saved_state.Stored {
     // ## Drafts are private
 
     own_draft = after.steps.all_changes(before.steps, (key, _, _) => author == key.0)
+      and after.beginnings.all_changes(before.beginnings, (coder, _, _) => author == coder)
     kept_own_draft = tx.keeps_rule("only its coder can change a draft", own_draft)
     proved require kept_own_draft
 
