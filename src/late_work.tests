@@ -48,3 +48,39 @@ test "a commit ends a draft in which a step was undone, and a refused request be
   study.ok("sara", split)
   expect study.send("sara", "commit otherwise personal") == defaults_all
 }
+
+// ## Whether a decision stands
+
+// The labels await reliance or doubt. Sara's draft splits reliance, and decides label 3.
+fn study_with_exception() -> Study {
+  trust_study([
+    "draft split trust into reliance doubt",
+    "commit",
+    "draft split reliance into personal institutional",
+    "draft assign institutional 3",
+  ])
+}
+
+test "a decision stands after its coder's own assign agrees with it" {
+  var study = study_with_exception()
+  study.ok("sara", "assign reliance 1 2 3")
+  expect study.column("sara", "draft review", "label") == "1 2"
+  expect study.send("sara", "commit otherwise personal")
+    == `{"changed":3,"awaiting_review":0,"needs_decision":[],"defaulted":2}`
+  expect study.column("sara", "labels", "theme") == "personal personal institutional"
+}
+
+test "a colleague's assign is reported, even if the decision would fit it" {
+  var study = study_with_exception()
+  study.ok("omid", "assign reliance 1 2 3")
+  expect study.send("sara", "commit otherwise personal")
+    == `{"changed":3,"awaiting_review":3,"needs_decision":[1,2,3],"defaulted":0}`
+}
+
+test "a decision that its own coder has contradicted is reported" {
+  var study = study_with_exception()
+  study.ok("sara", "assign doubt 1 2 3")
+  expect study.send("sara", "commit otherwise personal")
+    == `{"changed":1,"awaiting_review":1,"needs_decision":[3],"defaulted":0}`
+  expect study.column("sara", "review", "awaiting_review") == "[doubt,institutional]"
+}
