@@ -84,3 +84,45 @@ test "a decision that its own coder has contradicted is reported" {
     == `{"changed":1,"awaiting_review":1,"needs_decision":[3],"defaulted":0}`
   expect study.column("sara", "review", "awaiting_review") == "[doubt,institutional]"
 }
+
+// The labels await personal, institutional or other, and Sara's draft decides all three.
+fn study_with_decisions() -> Study {
+  trust_study([
+    "draft split trust into personal institutional other",
+    "commit",
+    "draft assign personal 1",
+    "draft assign institutional 2 3",
+  ])
+}
+
+test "decisions stand after a colleague renames a choice that they didn't take" {
+  var study = study_with_decisions()
+  for line in ["draft merge other into misc", "commit"] { study.ok("omid", line) }
+  expect study.send("sara", "commit") == `{"changed":3,"awaiting_review":0,"needs_decision":[]}`
+  expect study.column("sara", "labels", "theme") == "personal institutional institutional"
+}
+
+test "a decision that a colleague has ruled out is reported, even if the draft has it twice" {
+  var study = study_with_decisions()
+  if each(false, true) { study.ok("sara", "draft assign institutional 2 3") }
+  for line in ["assign other 2", "draft split other into misc unsure", "commit"] {
+    study.ok("omid", line)
+  }
+
+  expect study.send("sara", "commit") == `{"changed":3,"awaiting_review":1,"needs_decision":[2]}`
+  expect study.column("sara", "review", "awaiting_review") == "[misc,unsure,institutional]"
+}
+
+test "only the merges and splits before a decision say whether it stands" {
+  var study = study_with_decisions()
+  for line in ["assign other 2", "draft split other into misc unsure", "commit"] {
+    study.ok("omid", line)
+  }
+
+  for line in ["draft merge misc into institutional", "draft merge personal into kin"] {
+    study.ok("sara", line)
+  }
+
+  expect study.send("sara", "commit").ends_with(`"needs_decision":[2]}`)
+  expect study.column("sara", "labels", "theme") == "kin null institutional"
+}
