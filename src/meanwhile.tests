@@ -131,6 +131,52 @@ test "whatever is undone, otherwise spares just what a colleague did while the d
   })
 }
 
+test "a decision is adopted unless it's been ruled out or a colleague has settled its label" {
+  simulate(() => {
+    var study = new_study(), chosen = Map<Int, Text>(), settled_by_omid = Set<Int>()
+    for request in [split_request("t", 4), "commit"] { study.ok("sara", request) }
+    study.ok("sara", split_request("t0", 2))
+    for id in [1, 2] {
+      chosen[id] = sim.one_of(study.choices("sara", "draft")[id])
+      for _ in 0..=Sim.below(2) { study.ok("sara", "draft assign {chosen[id]} {id}") }
+    }
+
+    for _ in 0..Sim.below(5) {
+      (coder, theme) = (sim.one_of(["sara", "omid"]), study.random_theme("omid", ""))
+      before = study.choices("omid", "")
+      is_in_her_draft = theme == "t0" or chosen.values().has(theme)
+      if coder == "sara" or is_in_her_draft {
+        study.decide_at_random(coder, "")
+      } else {
+        study.ok("omid", sim.one_of([split_request(theme, 2), "draft merge {theme} into {theme}x"]))
+        study.ok("omid", "commit")
+      }
+
+      for id, themes in study.choices("omid", "") {
+        if themes == before[id] { continue }
+        if coder == "omid" and themes.size == 1 {
+          settled_by_omid.add(id)
+        } else {
+          settled_by_omid.swap_remove(id)
+        }
+      }
+    }
+
+    (adopted, shown) = (study.choices("omid", ""), study.choices("sara", "draft"))
+    var with_rest = copy study
+    with_rest.ok("sara", "commit otherwise {study.random_theme("sara", "draft")}")
+    reported = json.parse(study.send("sara", "commit")).at("needs_decision").list(f: id => id.int())
+    expect study.choices("omid", "") == shown
+    for id, theme in chosen {
+      if adopted[id].any(had => theme.starts_with(had)) and not settled_by_omid.has(id) {
+        expect shown[id] == [theme] and with_rest.choices("omid", "")[id] == [theme]
+      } else {
+        expect shown[id].has(theme) and reported.has(id)
+      }
+    }
+  })
+}
+
 // The labels that have the theme or await it, or none if it isn't in the adopted scheme.
 fn Study.labels_with(edit self, theme: Text) -> List<Int>? {
   if not @column("omid", "themes", "theme").split(' ').has(theme) { return none }

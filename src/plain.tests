@@ -87,19 +87,21 @@ pub fn Plain.send(edit self, coder: Str, request: Request) -> Text {
 
 // The scheme as this coder's draft leaves it.
 pub fn Plain.drafted(self, coder: Str) -> Scheme {
-  var scheme = @adopted
+  var scheme = @adopted, undecided = @adopted
   for step in @steps_of(coder) {
     if step.retired_since.has_any(Set.of(step.action.names())) {
       fail Refusal { error: "conflict" }
     }
 
-    match step.action {
-      :merge(sources, target) => scheme.replace(sources, [target])
-      :split(source, parts) => scheme.replace([source], parts)
-      :assign(theme, ids) => for id, edit mark in scheme.marks {
-        if ids.has(id) and not step.changed_since.has(id) { mark.themes = Set() }
-        if ids.has(id) { mark.themes.add(theme) }
-      }
+    scheme.reshape(step.action)
+    undecided.reshape(step.action)
+    :assign(theme, ids) = step.action else continue
+    for id, edit mark in scheme.marks {
+      if not ids.has(id) { continue }
+      still_stands = (@adopted.marks[id].themes.size > 1 or @last_changed_by[id] == coder)
+        and undecided.marks[id].themes.has(theme)
+      if still_stands or not step.changed_since.has(id) { mark.themes = Set() }
+      mark.themes.add(theme)
     }
   }
 
@@ -318,6 +320,14 @@ fn Action.retired_names(self) -> List<Text> {
     :merge(sources, target) => sources.filter(source => source != target)
     :split(source, _) => [source]
     :assign(_, _) => []
+  }
+}
+
+fn Scheme.reshape(edit self, action: Action) {
+  match action {
+    :merge(sources, target) => @replace(sources, [target])
+    :split(source, parts) => @replace([source], parts)
+    :assign(_, _) => {}
   }
 }
 
