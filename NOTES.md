@@ -33,6 +33,8 @@
     adopted scheme.
 17. `otherwise` never decides a label that someone else last made or changed while my draft was open,
     whatever I've undone.
+18. A decision that stands is adopted as my draft shows it, and one that a colleague has since
+    contradicted is reported.
 
 ## Other rules
 - A character is a Unicode grapheme cluster, so a zero-width non-joiner belongs to the letter before
@@ -75,9 +77,8 @@
   just after the commit then gets the name's new meaning without review.
 - A label needs a decision if it was made or changed since the draft began, and awaits review after
   the commit. A new label on a merged theme just follows the merge.
-- If someone changes a label after my draft decided it, the label keeps its themes and gains mine. So
-  unless we chose the same, it awaits review, even if that makes more than ten choices. My draft can
-  then accept their decision, but repeating mine is refused until the commit has reported it.
+- A decision that no longer stands can leave its label more than ten choices. My draft can then accept
+  the later decision. If that ruled mine out, repeating mine is refused until the commit has reported it.
 - `otherwise` does assign a label that changed since my draft began if I made the last change, unless
   it awaits that theme only because my draft chose it before the change. A change that an earlier
   release saved counts as someone else's.

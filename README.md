@@ -98,6 +98,15 @@ A refusal is `{"error":…,"message":…}`, and changes nothing. The error is `b
 After `unconfirmed`, or no reply, a write may or may not have happened, and may still be on its way
 to the disk.
 
+### When a label changes after your draft decided it
+Your `draft assign` still *stands*, in the draft's views and its commit, if both of these are true:
+- In the adopted scheme, the label awaits review, or you made its last change.
+- The label as it is now, put through just the merges and splits before that step, has or awaits the
+  theme that you chose.
+
+Otherwise the label keeps its themes and gains yours. If that leaves it more than one, it awaits
+review, and is in `needs_decision`.
+
 ### Naming the rest of a split
 Decide the exceptions with `draft assign`, and then send `commit otherwise personal`. The labels that
 would be left awaiting review with `personal` among their choices get that theme, even those from an

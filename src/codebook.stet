@@ -1,7 +1,7 @@
 // A coding scheme with its labels, as a plain value that queries and counts work on.
 part reshaping
 
-import ./labels { Label, LabelId, Revision }
+import ./labels { Label, LabelId }
 import ./names { Name }
 import ./passages { Passages }
 import ./rejection { Rejection }
@@ -73,8 +73,8 @@ pub fn Codebook.reshape(edit self, sources: Set<Name>, targets: [Name]) {
   @themes.extend(targets)
 }
 
-// Applies a choice that was made at `seen_at`. A label that has been removed since stays removed.
-pub fn Codebook.assign(edit self, ids: [LabelId], theme: Name, seen_at: Revision) {
+// Applies a choice of theme. A label that has been removed since stays removed.
+pub fn Codebook.assign(edit self, ids: [LabelId], theme: Name, disputed: Set<LabelId> = Set()) {
   require @themes.has(theme)
 
   claim @themes == old @themes, @keeps_labels_of(old self)
@@ -83,22 +83,22 @@ pub fn Codebook.assign(edit self, ids: [LabelId], theme: Name, seen_at: Revision
     @labels.get(id) is some(now) and now.is_version_of(was) and (ids.has(id) or now == was)
   }
 
-  // One that hasn't changed since the choice was made is settled by it.
-  claim every id, was in old @labels {
-    if ids.has(id) and was.changed_at <= seen_at {
+  // The choice settles each label on which it isn't disputed.
+  claim every id, _ in old @labels {
+    if ids.has(id) and not disputed.has(id) {
       @labels.get(id) is some(now) and now.is_assigned_to(theme)
     }
   }
 
-  // A label that has changed since the choice was made loses none of its themes.
+  // A label on which it's disputed loses none of its themes.
   claim every id, was in old @labels {
-    if was.changed_at > seen_at {
+    if disputed.has(id) {
       @labels.get(id) is some(now) and every kept in was.themes { now.themes.has(kept) }
     }
   }
 
   for id in ids {
-    if edit @labels.get(id) is some(label) { label.assign(theme, seen_at) }
+    if edit @labels.get(id) is some(label) { label.assign(theme, disputed.has(id)) }
   }
 }
 

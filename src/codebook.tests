@@ -28,7 +28,7 @@ test "a split leaves its labels awaiting review until they're assigned" {
   expect book.summary() == "hope|faith faith home"
   book.reshape(Set.of(["hope"]), ["wish", "plan"])
   expect book.summary() == "faith|wish|plan faith home"
-  book.assign([1], "wish", 5)
+  book.assign([1], "wish")
   expect book.summary() == "wish faith home"
 }
 
@@ -39,8 +39,8 @@ test "merging the parts of a split leaves nothing to review" {
   expect book.summary() == "c faith home"
 }
 
-test "a choice that's older than the label only adds to its themes" {
+test "a disputed choice only adds to a label's themes" {
   var book = new_codebook()
-  book.assign([1, 2, 9], "faith", 4)
+  book.assign([1, 2, 9], "faith", disputed: Set.of([1, 2, 9]))
   expect book.summary() == "trust|faith faith home"
 }

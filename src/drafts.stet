@@ -2,7 +2,7 @@
 // whenever it's looked at, so it always shows what a commit would adopt at that moment.
 import json
 import ./codebook { Codebook }
-import ./labels { LabelId, Revision }
+import ./labels { Label, LabelId, Revision }
 import ./names { Name }
 import ./rejection { Rejection }
 
@@ -69,7 +69,28 @@ pub data Step {
   made_up: List<Name> = [],  // Its targets that the adopted scheme then lacked.
 }
 
+// Whether the merges and splits among these steps leave a label of one theme with the other, or
+// awaiting it.
+spec fn leads_to(steps: [Step], origin: Name, theme: Name) -> Bool {
+  first = steps.first() else return origin == theme
+  if first.action.retires(origin) {
+    any target in first.action.targets() { leads_to(steps[1..], target, theme) }
+  } else {
+    leads_to(steps[1..], origin, theme)
+  }
+}
+
+// Whether this step's decision stands on an adopted label. `reshapes` are the merges and splits
+// before it in the coder's draft.
+spec fn Step.stands_on(self, label: Label, coder: Name, reshapes: [Step]) -> Bool {
+  label.changed_at <= @made_at
+    or ((label.themes.size > 1 or label.changed_by == coder)
+      and @action is :assign(theme, _)
+      and any had in label.themes { leads_to(reshapes, had, theme) })
+}
+
 pub data Draft {
+  coder: Name,
   steps: Map<Int, Step>,  // They're in order, by their numbers.
   beginning: Revision?,   // `undo` notes this, since the steps that are left may not show it.
 }
@@ -94,9 +115,19 @@ pub spec fn Draft.retires(self, theme: Name) -> Bool {
   any _, step in @steps { step.action.retires(theme) }
 }
 
-// Whether a step decides this label, and was made after the label last changed.
-pub spec fn Draft.settles(self, id: LabelId, changed_at: Revision) -> Bool {
-  any _, step in @steps { step.action.decides(id) and changed_at <= step.made_at }
+spec fn reshapes_in(steps: [Step]) -> [Step] {
+  steps.filter(step => step.action is not :assign(_, _))
+}
+
+// Whether the step at this index decides this adopted label, and its decision stands.
+spec fn Draft.settles_at(self, index: Int, id: LabelId, label: Label) -> Bool {
+  @steps.values().get(index) is some(step)
+    and step.action.decides(id)
+    and step.stands_on(label, @coder, reshapes_in(@steps.values()[..index]))
+}
+
+pub spec fn Draft.settles(self, id: LabelId, label: Label) -> Bool {
+  any index in 0..@steps.size { @settles_at(index, id, label) }
 }
 
 pub fn Draft.retired_themes(self) -> List<Name> {
@@ -111,7 +142,7 @@ pub fn Draft.has_target(self, theme: Name) -> Bool {
 
 pub fn Draft.apply(self, edit book: Codebook) {
   // It applies each step once, in order.
-  claim before Step.apply(step, _) { @steps.values().get(Step.apply.calls.size) == step }
+  claim before Step.apply(step, _, _) { @steps.values().get(Step.apply.calls.size) == step }
   claim if succeeds { Step.apply.calls.size == @steps.size }
 
   claim if succeeds { book.keeps_labels_of(old book) }
@@ -125,22 +156,54 @@ pub fn Draft.apply(self, edit book: Codebook) {
     every theme in book.themes { (old book.themes).has(theme) or @has_target(theme) }
   }
 
-  // **Nobody is overruled unseen.** Unless a step has decided a label since it last changed, it
-  // keeps each theme that isn't merged or split.
+  // **Nobody is overruled unseen.** Unless a step's decision on a label stands, it keeps each
+  // theme that isn't merged or split.
   claim if succeeds {
     every id, was in old book.labels {
-      if not @settles(id, was.changed_at) {
+      if not @settles(id, was) {
         book.labels.get(id) is some(now)
           and every theme in was.themes { now.themes.has(theme) or @retires(theme) }
       }
     }
   }
 
-  for _, step in @steps { step.apply(edit book) }
+  // A decision is judged by the adopted label, and not by what earlier decisions made of it.
+  began = @began_at() else return
+  late = book.labels.filter((_, label) => label.changed_at > began)
+  var reshapes = List<Step>()
+  for _, step in @steps {
+    step.apply(edit book, step.disputed_labels(late, @coder, reshapes))
+    if step.action is not :assign(_, _) { reshapes.push(step) }
+  }
+}
+
+// Returns those of the adopted labels on which this step's decision no longer stands.
+fn Step.disputed_labels(
+  self,
+  adopted: Map<LabelId, Label>,
+  coder: Name,
+  reshapes: [Step],
+) -> Set<LabelId> {
+  claim every id: LabelId {
+    result.has(id)
+      == (@action.decides(id)
+        and adopted.get(id) is some(label)
+        and not @stands_on(label, coder, reshapes))
+  }
+
+  :assign(theme, ids) = @action else return Set()
+  changed = ids.filter(id => adopted.get(id) is some(label) and label.changed_at > @made_at)
+  if changed.is_empty() { return Set() }
+  origins = origins_of(theme, reshapes)
+  Set.of(changed.filter(id => {
+    label = adopted[id]
+    is_settled_by_colleague = not label.is_awaiting_review() and label.changed_by != coder
+    is_settled_by_colleague or not label.themes.any(had => origins.has(had))
+  }))
 }
 
 // If this fails, discard the codebook.
-pub fn Step.apply(self, edit book: Codebook) {
+pub fn Step.apply(self, edit book: Codebook, disputed: Set<LabelId> = Set()) {
   claim if succeeds { book.keeps_labels_of(old book) }
   claim if succeeds {
     every theme in old book.themes { book.themes.has(theme) or @action.retires(theme) }
@@ -152,22 +215,18 @@ pub fn Step.apply(self, edit book: Codebook) {
 
   claim if succeeds {
     every id, was in old book.labels {
-      if @made_at < was.changed_at or not @action.decides(id) {
+      if disputed.has(id) or not @action.decides(id) {
         book.labels.get(id) is some(now)
           and every theme in was.themes { now.themes.has(theme) or @action.retires(theme) }
       }
     }
   }
 
-  // A decision settles each of its labels that hasn't changed since, and touches no other label.
+  // A decision settles each of its labels that isn't disputed, and touches no other label.
   claim if succeeds and @action is :assign(theme, ids) {
     every id, was in old book.labels {
       book.labels.get(id) is some(now)
-        and if ids.has(id) {
-          @made_at < was.changed_at or now.themes == [theme]
-        } else {
-          now == was
-        }
+        and if ids.has(id) { disputed.has(id) or now.themes == [theme] } else { now == was }
     }
   }
 
@@ -206,7 +265,7 @@ pub fn Step.apply(self, edit book: Codebook) {
         codebook.reshape_spares_others(book, old book, Set.of([source]), parts, [source])
       }
     }
-    :assign(theme, ids) => book.assign(ids, theme, @made_at)
+    :assign(theme, ids) => book.assign(ids, theme, disputed)
   }
 }
 
@@ -264,12 +323,11 @@ pub fn Draft.needing_decision(self, book: Codebook) -> List<LabelId> {
   })
 }
 
-// Whether this coder's `commit otherwise` gives the label this theme.
+// Whether `commit otherwise` gives the label this theme.
 pub spec fn Draft.defaults(
   self,
   adopted: Codebook,
   drafted: Codebook,
-  coder: Name,
   theme: Name,
   id: LabelId,
 ) -> Bool {
@@ -278,35 +336,26 @@ pub spec fn Draft.defaults(
     and label.themes.size > 1
     and label.themes.has(theme)
     and (not @began_before(label.changed_at)
-      or (label.changed_by == coder
+      or (label.changed_by == @coder
         and adopted.labels.get(id) is some(was)
         and any had in was.themes { @origins_of(theme).has(had) }))
 }
 
-pub spec fn Draft.count_defaults(
-  self,
-  adopted: Codebook,
-  drafted: Codebook,
-  coder: Name,
-  theme: Name,
-) -> Int {
-  drafted.labels.keys().count(id => @defaults(adopted, drafted, coder, theme, id))
+pub spec fn Draft.count_defaults(self, adopted: Codebook, drafted: Codebook, theme: Name) -> Int {
+  drafted.labels.keys().count(id => @defaults(adopted, drafted, theme, id))
 }
 
-// Returns the labels to which this coder's `commit otherwise` gives the theme. `drafted` is what
+// Returns the labels to which `commit otherwise` gives the theme. `drafted` is what
 // the draft makes of `adopted`.
 pub fn Draft.labels_to_default(
   self,
   adopted: Codebook,
   drafted: Codebook,
-  coder: Name,
   theme: Name,
 ) -> List<LabelId> {
-  claim every id: LabelId {
-    result.has(id) == @defaults(adopted, drafted, coder, theme, id)
-  }
+  claim every id: LabelId { result.has(id) == @defaults(adopted, drafted, theme, id) }
 
-  claim result.size == @count_defaults(adopted, drafted, coder, theme)
+  claim result.size == @count_defaults(adopted, drafted, theme)
 
   began = @began_at() else return []
   origins = @origins_of(theme)
@@ -317,7 +366,7 @@ pub fn Draft.labels_to_default(
     // A colleague's later work is left for the commit to report. So is a later decision of the
     // coder's own that this theme would overrule, as in `check_decision`.
     label.changed_at <= began
-      or (label.changed_by == coder
+      or (label.changed_by == @coder
         and adopted.labels.get(id) is some(was)
         and was.themes.any(had => origins.has(had)))
   })
@@ -370,12 +419,20 @@ fn Draft.check_decision(self, adopted: Codebook, theme: Name, ids: [LabelId]) {
 fn Draft.origins_of(self, theme: Name) -> Set<Name> {
   claim every origin in result { origin == theme or @retires(origin) }
 
+  origins_of(theme, @steps.filter((_, step) => step.action is not :assign(_, _)).values())
+}
+
+fn origins_of(theme: Name, reshapes: [Step]) -> Set<Name> {
+  claim every origin: Name { result.has(origin) == leads_to(reshapes, origin, theme) }
+
   var origins = Set.of([theme])
-  for index in reverse 0..@steps.size {
-    action = @steps.value_at(index).action
-    retired = action.retired_themes()
-    leads_there = action.themes().any(each => origins.has(each) and not retired.has(each))
-    for source in retired {
+  for index, step in reverse reshapes {
+    invariant every origin: Name {
+      origins.has(origin) == leads_to(reshapes[index..], origin, theme)
+    }
+
+    leads_there = step.action.targets().any(target => origins.has(target))
+    for source in step.action.retired_themes() {
       if leads_there { origins.add(source) } else { origins.swap_remove(source) }
     }
   }

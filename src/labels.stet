@@ -97,17 +97,17 @@ pub fn Label.reshape(edit self, sources: Set<Name>, targets: [Name]) {
   for target in targets { @themes.push_unique(target) }
 }
 
-// Applies a choice of theme, which was made by someone who saw the label as it was at `seen_at`.
-pub fn Label.assign(edit self, theme: Name, seen_at: Revision) {
+// Applies a choice of theme. It's disputed if a later change to the label keeps it from standing.
+pub fn Label.assign(edit self, theme: Name, is_disputed: Bool) {
   claim @is_version_of(old self), @has_mark_of(old self)
-  claim if @changed_at <= seen_at { @is_assigned_to(theme) }
+  claim if not is_disputed { @is_assigned_to(theme) }
 
-  // **Nobody is overruled unseen.** If the label has changed since, it keeps all of its themes.
-  claim if @changed_at > seen_at {
+  // **Nobody is overruled unseen.** If the choice is disputed, the label keeps all of its themes.
+  claim if is_disputed {
     every other: Name {
       @themes.has(other) == (other == theme or (old @themes).has(other))
     }
   }
 
-  if @changed_at <= seen_at { @themes = [theme] } else { @themes.push_unique(theme) }
+  if is_disputed { @themes.push_unique(theme) } else { @themes = [theme] }
 }

@@ -168,7 +168,8 @@ test "a decision is adopted unless it's been ruled out or a colleague has settle
     reported = json.parse(study.send("sara", "commit")).at("needs_decision").list(f: id => id.int())
     expect study.choices("omid", "") == shown
     for id, theme in chosen {
-      if adopted[id].any(had => theme.starts_with(had)) and not settled_by_omid.has(id) {
+      is_possible = adopted[id].any(had => theme.starts_with(had))
+      if adopted[id] == [theme] or (is_possible and not settled_by_omid.has(id)) {
         expect shown[id] == [theme] and with_rest.choices("omid", "")[id] == [theme]
       } else {
         expect shown[id].has(theme) and reported.has(id)

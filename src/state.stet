@@ -358,9 +358,7 @@ pub fn State.assign(edit self, coder: Name, theme: Name, ids: [LabelId]) {
     every id: LabelId {
       match ((old @labels).row(id), @labels.row(id)) {
         (some(was), some(now)) => if ids.has(id) {
-          was.themes.has(theme)
-            and now.themes.has(theme)
-            and (now.themes.size == 1 or was.changed_at > old @revision)
+          was.themes.has(theme) and now.themes == [theme]
         } else {
           now == was
         }
@@ -372,7 +370,7 @@ pub fn State.assign(edit self, coder: Name, theme: Name, ids: [LabelId]) {
   @check_theme(theme)
   var book = @codebook_with(ids)
   drafts.check_choice(book, theme, ids)
-  book.assign(ids, theme, @revision)
+  book.assign(ids, theme)
   _ = @save_labels(coder, book)
 }
 
@@ -436,9 +434,10 @@ pub fn State.draft(self, coder: Name) -> Draft {
   }
 
   claim result.steps.keys().strictly_sorted((a, b) => a < b)
-  claim result.beginning == @beginnings.row(coder)?.revision
+  claim result.coder == coder, result.beginning == @beginnings.row(coder)?.revision
 
   Draft {
+    coder,
     steps: Map.of(@steps.all().under(coder).to_list(), ((key, step)) => (key.1, step)),
     beginning: @beginnings.get(coder)?.revision,
   }
@@ -475,11 +474,11 @@ fn check_retirements(draft: Draft, retirements: store.Table<Name, Retirement>) {
 pub fn State.draft_codebook(self, coder: Name) -> Codebook {
   claim if succeeds { result.keeps_labels_of(@codebook()) }
 
-  // **Nobody is overruled unseen.** Unless the draft has decided a label since it last changed, it
+  // **Nobody is overruled unseen.** Unless one of the draft's decisions on a label stands, it
   // keeps each theme that the draft doesn't merge or split.
   claim if succeeds {
     every id, was in @codebook().labels {
-      if not @draft(coder).settles(id, was.changed_at) {
+      if not @draft(coder).settles(id, was) {
         result.labels.get(id) is some(now)
           and every theme in was.themes { now.themes.has(theme) or @draft(coder).retires(theme) }
       }
@@ -619,14 +618,14 @@ pub fn State.commit(edit self, coder: Name, pooling: [Name], otherwise: Name?) -
     every id, label in shown.labels {
       @labels.row(id) is some(now)
         and now.themes
-          == if own.defaults(before, shown, coder, theme, id) { [theme] } else { label.themes }
+          == if own.defaults(before, shown, theme, id) { [theme] } else { label.themes }
     }
   }
 
   claim if succeeds and otherwise is some(theme) {
     shown.themes.has(theme)
       and result.defaulted is some(count)
-      and count == own.count_defaults(before, shown, coder, theme)
+      and count == own.count_defaults(before, shown, theme)
   }
 
   // **`otherwise` only picks among a label's choices,** so one that's assigned stays as it is.
@@ -713,7 +712,7 @@ fn State.codebook_to_commit(self, coder: Name, otherwise: Name?) -> (Codebook, S
     every id, label in shown.labels {
       result.0.labels.get(id) is some(now)
         and now.themes
-          == if @draft(coder).defaults(@codebook(), shown, coder, theme, id) {
+          == if @draft(coder).defaults(@codebook(), shown, theme, id) {
             [theme]
           } else {
             label.themes
@@ -725,8 +724,8 @@ fn State.codebook_to_commit(self, coder: Name, otherwise: Name?) -> (Codebook, S
   drafts.check_themes_fit(book)
   theme = otherwise else return (book, none)
   book.check_theme(theme)
-  ids = @draft(coder).labels_to_default(@codebook(), book, coder, theme)
-  book.assign(ids, theme, Size.largest())  // No change is later than this choice.
+  ids = @draft(coder).labels_to_default(@codebook(), book, theme)
+  book.assign(ids, theme)
   (book, ids.size)
 }
 
