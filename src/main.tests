@@ -349,15 +349,20 @@ test "after a restart, otherwise still knows who labeled meanwhile" {
   })
 }
 
+fn prepare_three_labels() {
+  all_ok("sara", [
+    `interview m "I trust my mother. I trust no bank. I trust the state. I trust you."`,
+    "theme trust",
+    "label m 0 17 trust",
+  ])
+  all_ok("omid", ["label m 19 34 trust"])
+  all_ok("sara", ["label m 36 53 trust"])
+}
+
 test "a draft whose steps are all undone keeps its beginning, even through a restart" {
   with_server(() => {
-    all_ok("sara", [
-      `interview m "I trust my mother. I trust no bank. I trust the state. I trust you."`,
-      "theme trust",
-      "label m 0 17 trust",
-    ])
-    all_ok("omid", ["label m 19 34 trust"])
-    all_ok("sara", ["label m 36 53 trust", "draft split trust into persnal institutional"])
+    prepare_three_labels()
+    all_ok("sara", ["draft split trust into persnal institutional"])
     all_ok("omid", ["label m 55 66 trust"])
     all_ok("sara", ["undo 1"])
     power_loss()
@@ -469,6 +474,28 @@ test "autocode doesn't make an interview count as read, even if its label is sen
     (money, trust) = (reply.at("items").item(0), reply.at("items").item(1))
     expect reply.at("interviews").int() == 2 and trust.at("kappa").int() == 1
     expect money.at("kappa").int() == 0 and money.at("only_second").int() == 4
+  })
+}
+
+test "after a refused query, autocode waits for one that's accepted on that connection" {
+  with_server(() => {
+    prepare_three_labels()
+    all_ok("sara", ["theme x"])
+    expect is_error(send("sara", "query wrod bank"), "bad_request")
+    expect is_error(send("sara", "autocode x"), "not_found")
+
+    connect("laptop", "sara")
+    for connection in ["sara", "laptop"] { all_ok(connection, ["query trust"]) }
+    refused = each("query wrod bank", `query word "bank`, "query nothing", "draft query nothing")
+    expect send("sara", refused).starts_with(`{"error"`)
+    for _ in 0..2 {
+      expect is_error(send("sara", "autocode x"), "conflict")
+      expect send("sara", "quotes").count(`"text":"I trust`) == 3
+    }
+
+    all_ok("sara", ["query word bank"])
+    expect send("sara", "autocode x") == `{"added":1,"already":0,"first":4,"last":4}`
+    expect send("laptop", "autocode x") == `{"added":3,"already":0,"first":5,"last":7}`
   })
 }
 
