@@ -19,7 +19,7 @@ pub fn study_after(lines: [Str]) -> Study {
   study
 }
 
-pub fn Study.send(edit self, coder: Str, line: Str) -> Text {
+pub fn Study.send(edit self, coder: Str, line: [u8]) -> Text {
   @respond(coder, line) catch Rejection(refusal) { json.encode(refusal) }
 }
 
@@ -39,7 +39,7 @@ pub fn Study.column(edit self, coder: Str, line: Str, field: Str) -> Text {
   reply.at("items").items().map(item => "{item.at(field).json().replace("\"", "")}").join(" ")
 }
 
-fn Study.respond(edit self, coder: Str, line: Str) -> Text {
+fn Study.respond(edit self, coder: Str, line: [u8]) -> Text {
   edit session = @sessions.get_or_insert(coder, Session { coder })
   match protocol.parse(line) {
     :read(request) => session.keep(reads.run(@state, session, request))
