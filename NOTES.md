@@ -48,7 +48,9 @@
 - Two names in TOKENS that this makes the same are one coder, with one draft.
 - Sending the same label again returns the first one's number. A label's number is never reused.
 - A query that names an unknown theme or interview, or a coder with no labels, is refused.
-- A query's pages stay as they were when it ran. A refused query leaves the previous one in place.
+- A query's pages stay as they were when it ran.
+- A refused request stops `autocode` if its first whole words are `query` or `draft query`, with or
+  without quotes. One that misspells those, such as `qeury bank`, doesn't.
 - A page ends early once it passes 1 MiB. A quotation is never shortened.
 - A page of `find` passes its `limit` when its last places start at the same character, as can happen
   in a run of flags. `next` is a position, so it can't point between them.

@@ -93,7 +93,7 @@ PAGE is any of `from N`, `limit N` (20 by default, 200 at most) and `context N` 
 default). For the following page, pass the reply's `next` as `from`, until it's null. Places from
 `find` that start at the same character share a page, even if that takes it past `limit`.
 
-A refusal is `{"error":…,"message":…}`, and changes nothing. The error is `bad_request`,
+A refusal is `{"error":…,"message":…}`, and saves nothing. The error is `bad_request`,
 `not_signed_in`, `not_found`, `not_yours`, `exists`, `conflict`, `too_large`, `not_saved` or `busy`.
 After `unconfirmed`, or no reply, a write may or may not have happened, and may still be on its way
 to the disk.
@@ -174,6 +174,10 @@ already have that very label. It replies `{"added":2,"already":1,"first":3,"last
 and `last` are the new labels' numbers, or null if there are none. `unlabel 3 to 4` takes them back.
 The query stays in place. It's refused as `conflict` after a `draft query`, and as `too_large` if the
 new labels would pass the study's limit.
+
+Once a request that begins with `query` or `draft query` is refused, for any reason, `autocode` on that
+connection is `conflict` until a `query` is accepted. `quotes` still pages through the earlier one. If
+none has been accepted at all, both are `not_found`.
 
 `agreement`, `draft agreement` and `compare` only measure an interview if each of the two coders has a
 label there that `autocode` didn't add. **One such label makes the whole interview count as read** by

@@ -6,7 +6,7 @@ import ./corpus { Corpus }
 import ./labels { Label, LabelId }
 import ./names { Name }
 import ./pages { Paging, add_page }
-import ./protocol { Read, Scheme, View }
+import ./protocol { Read, Request, Scheme, View }
 import ./queries { Hits, Query }
 import ./rejection { Rejection }
 import ./reports
@@ -15,13 +15,23 @@ import ./state { State }
 
 // What a query found, and in which scheme. The hits stay as they are while others go on labeling,
 // so that paging never skips or repeats one.
-pub data Results { scheme: Scheme, hits: Frozen<List<Hits>> }
+pub data Results {
+  scheme: Scheme,
+  hits: Frozen<List<Hits>>,
+  is_stale: Bool = false,  // Whether another query has been sent since.
+}
 
-// What a connection remembers. `results` are from its last query.
+// What a connection remembers. `results` are from the last query that was accepted.
 pub data Session { coder: Name, results: Results? = none }
 
 // `results` are for the session to keep, if the request was a query.
 pub data Answer { reply: Text, results: Results? = none }
+
+// A query makes the results stale as soon as it arrives, so they stay so however it's refused.
+pub fn Session.receive(edit self, line: [u8]) -> Request {
+  if protocol.is_query(line) and edit @results is some(results) { results.is_stale = true }
+  protocol.parse(line)
+}
 
 // Returns the reply.
 pub fn Session.keep(edit self, take answer: Answer) -> Text {

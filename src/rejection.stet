@@ -1,4 +1,4 @@
-// Why a request was refused. A refused request changes nothing.
+// Why a request was refused. A refused request saves nothing.
 import json { Json }
 
 pub type Reason =

@@ -1,7 +1,6 @@
 // A study for tests to send requests to, as talk.stet does but without a network or a disk.
 import json
 import server/saved_state
-import ./protocol
 import ./reads { Session }
 import ./rejection { Rejection }
 import ./state { State }
@@ -41,7 +40,7 @@ pub fn Study.column(edit self, coder: Str, line: Str, field: Str) -> Text {
 
 fn Study.respond(edit self, coder: Str, line: [u8]) -> Text {
   edit session = @sessions.get_or_insert(coder, Session { coder })
-  match protocol.parse(line) {
+  match session.receive(line) {
     :read(request) => session.keep(reads.run(@state, session, request))
     :write(write) => {
       var after = copy @state, tx = saved_state.fake_tx(coder, Moment.epoch())

@@ -8,7 +8,6 @@ import server/auth
 import server/config
 import server/listener
 import server/rules
-import ./protocol
 import ./reads { Session }
 import ./rejection { Rejection }
 import ./sign_in { coder_of, sign_in }
@@ -50,7 +49,7 @@ pub fn handle_connection(edit connection: listener.Connection, tokens: config.To
 }
 
 fn respond(edit session: Session, user: auth.VerifiedUser, line: [u8]) -> Text {
-  match protocol.parse(line) {
+  match session.receive(line) {
     :read(request) => {
       snapshot = database.state()
 

@@ -32,7 +32,16 @@ pub fn split(line: [u8]) -> Words {
   Words { rest: words }
 }
 
-fn first_word_size(text: Str) -> Int {
+// Returns the rest of the line if this is its first word, however malformed the rest is.
+pub fn strip_first(line: [u8], word: Str) -> [u8]? {
+  rest = line[line.skip(0, spaces)..]
+  if rest.is_empty() { return none }
+  size = first_word_size(rest) catch _ { return none }
+  first = parse_word(try rest[..size].utf8()) catch _ { return none }
+  if first == :bare(word) or first == :quoted(word) { rest[size..] } else { none }
+}
+
+fn first_word_size(text: [u8]) -> Int {
   if text[0] is '(' | ')' { return 1 }
   if text[0] != '"' { return text.find_in(word_ends) else text.size }
 

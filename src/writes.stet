@@ -9,7 +9,7 @@ import ./reads { Results }
 import ./rejection { Rejection }
 import ./state { State }
 
-// Returns the reply. `results` are from the connection's last query.
+// Returns the reply. `results` are from the connection's last accepted query.
 pub fn run(edit state: State, coder: Name, results: Results?, write: Write) -> Text {
   match write {
     :add_theme(name) => {
@@ -32,6 +32,10 @@ pub fn run(edit state: State, coder: Name, results: Results?, write: Write) -> T
     }
     :autocode(theme) => {
       found = results else fail Rejection(:not_found, "run a query first")
+      if found.is_stale {
+        fail Rejection(:conflict, "the last query was refused, so run one again")
+      }
+
       if found.scheme is :draft {
         fail Rejection(:conflict, "the last query was of your draft, and labels aren't private")
       }

@@ -68,6 +68,9 @@ test "autocode needs a query of the adopted scheme, and a theme even if it found
 
   study.ok("sara", "query trust")
   expect study.refusal("sara", "draft query turst") == "not_found"
+  expect study.refusal("sara", "autocode turst") == "conflict"
+
+  study.ok("sara", "query trust")
   expect study.refusal("sara", "autocode turst") == "not_found"
   expect study.send("sara", "autocode trust") == `{"added":0,"already":0,"first":null,"last":null}`
 }
