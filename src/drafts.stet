@@ -171,7 +171,10 @@ pub fn Draft.apply(self, edit book: Codebook) {
   began = @began_at() else return
   late = book.labels.filter((_, label) => label.changed_at > began)
   var reshapes = List<Step>()
-  for _, step in @steps {
+  for index in 0..@steps.size {
+    invariant reshapes == reshapes_in(@steps.values()[..index])
+
+    step = @steps.value_at(index)
     step.apply(edit book, step.disputed_labels(late, @coder, reshapes))
     if step.action is not :assign(_, _) { reshapes.push(step) }
   }
@@ -331,11 +334,11 @@ pub spec fn Draft.defaults(
   theme: Name,
   id: LabelId,
 ) -> Bool {
-  @began_at() is not none
+  @began_at() is some(began)
     and drafted.labels.get(id) is some(label)
     and label.themes.size > 1
     and label.themes.has(theme)
-    and (not @began_before(label.changed_at)
+    and (label.changed_at <= began
       or (label.changed_by == @coder
         and adopted.labels.get(id) is some(was)
         and any had in was.themes { @origins_of(theme).has(had) }))
@@ -345,8 +348,8 @@ pub spec fn Draft.count_defaults(self, adopted: Codebook, drafted: Codebook, the
   drafted.labels.keys().count(id => @defaults(adopted, drafted, theme, id))
 }
 
-// Returns the labels to which `commit otherwise` gives the theme. `drafted` is what
-// the draft makes of `adopted`.
+// Returns the labels to which `commit otherwise` gives the theme. `drafted` is what the draft makes
+// of `adopted`.
 pub fn Draft.labels_to_default(
   self,
   adopted: Codebook,
@@ -354,7 +357,6 @@ pub fn Draft.labels_to_default(
   theme: Name,
 ) -> List<LabelId> {
   claim every id: LabelId { result.has(id) == @defaults(adopted, drafted, theme, id) }
-
   claim result.size == @count_defaults(adopted, drafted, theme)
 
   began = @began_at() else return []
@@ -432,7 +434,23 @@ fn origins_of(theme: Name, reshapes: [Step]) -> Set<Name> {
     }
 
     leads_there = step.action.targets().any(target => origins.has(target))
-    for source in step.action.retired_themes() {
+    prove reshapes[index..][1..] == reshapes[index + 1..]
+    prove every origin: Name {
+      leads_to(reshapes[index..], origin, theme)
+        == if step.action.retires(origin) { leads_there } else { origins.has(origin) }
+    }
+
+    retired = step.action.retired_themes()
+    for done, source in retired {
+      invariant every origin: Name {
+        origins.has(origin)
+          == if retired[..done].has(origin) {
+            leads_there
+          } else {
+            leads_to(reshapes[index + 1..], origin, theme)
+          }
+      }
+
       if leads_there { origins.add(source) } else { origins.swap_remove(source) }
     }
   }

@@ -139,7 +139,23 @@ fn commits_ignore_other_drafts(
   second = outcome(() => writes.run(edit other, coder, results, write))
   prove identical(first, second)
   prove if first is :replied(_) {
+    book is :replied((adopted, _)) and every id: LabelId {
+      one.has_saved(old one, coder, id, adopted.labels.get(id))
+        and other.has_saved(old other, coder, id, adopted.labels.get(id))
+    }
+  }
+
+  prove if first is :replied(_) { one.revision == other.revision }
+  prove if first is :replied(_) {
     every id: LabelId { one.labels.row(id) == other.labels.row(id) }
+  }
+
+  prove if first is :replied(_) {
+    every name: Name { one.themes.row(name) == other.themes.row(name) }
+  }
+
+  prove if first is :replied(_) {
+    every name: Name { one.retirements.row(name) == other.retirements.row(name) }
   }
 
   prove if first is :replied(_) { one.has_rows_of(other, coder) }
@@ -147,6 +163,7 @@ fn commits_ignore_other_drafts(
 }
 
 proof fn drafts_are_identical(one: Draft, other: Draft) {
+  require one.coder == other.coder, one.beginning == other.beginning
   require every number: Int { identical(one.steps.get(number), other.steps.get(number)) }
   require one.steps.keys().strictly_sorted((a, b) => a < b)
   require other.steps.keys().strictly_sorted((a, b) => a < b)

@@ -566,10 +566,22 @@ pub fn State.undo(edit self, coder: Name, number: Int, cascades: Bool) -> List<I
 
 // Returns the number of steps that it had.
 pub fn State.discard_draft(edit self, coder: Name) -> Size {
+  claim identical(self, State { ..old self, steps: @steps, beginnings: @beginnings })
+  claim @has_ended_draft(old self, coder)
+
   numbers = @draft(coder).steps.keys()
   @remove_steps(coder, numbers)
   @beginnings.remove(coder)
   numbers.size
+}
+
+spec fn State.has_ended_draft(self, before: State, coder: Name) -> Bool {
+  (every key: (Name, Int) {
+    identical(@steps.row(key), if key.0 == coder { none } else { before.steps.row(key) })
+  })
+    and every name: Name {
+      @beginnings.row(name) == if name == coder { none } else { before.beginnings.row(name) }
+    }
 }
 
 fn State.remove_steps(edit self, coder: Name, numbers: [Int]) {
@@ -656,6 +668,8 @@ pub fn State.commit(edit self, coder: Name, pooling: [Name], otherwise: Name?) -
     every theme in shown.themes { (old self).admits(theme, coder) }
   }
 
+  claim if succeeds { @has_retired(old self, coder, own.retired_themes()) }
+
   // **It swallows no new theme.** A name that the draft made up is still free, or else is listed.
   claim if succeeds {
     every _, step in own.steps {
@@ -664,11 +678,7 @@ pub fn State.commit(edit self, coder: Name, pooling: [Name], otherwise: Name?) -
   }
 
   // It ends this coder's draft, and no other.
-  claim if succeeds {
-    every key: (Name, Int) {
-      identical(@steps.row(key), if key.0 == coder { none } else { (old @steps).row(key) })
-    }
-  }
+  claim if succeeds { @has_ended_draft(old self, coder) }
 
   // **It reports what needs a decision,** and nothing that it alone has changed.
   claim if succeeds {
@@ -751,14 +761,7 @@ fn State.save_scheme(edit self, coder: Name, retired: [Name], scheme: Set<Name>)
       == (scheme.has(theme) or ((old @themes).row(theme) is not none and not retired.has(theme)))
   }
 
-  claim every theme: Name {
-    @retirements.row(theme)
-      == if (old @themes).row(theme) is not none and retired.has(theme) {
-        some(Retirement { coder, revision: @revision })
-      } else {
-        (old @retirements).row(theme)
-      }
-  }
+  claim @has_retired(old self, coder, retired)
 
   for done, theme in retired {
     invariant every each: Name {
@@ -772,4 +775,15 @@ fn State.save_scheme(edit self, coder: Name, retired: [Name], scheme: Set<Name>)
   }
 
   for theme in scheme { @themes.put(theme, Theme {}) }
+}
+
+spec fn State.has_retired(self, before: State, coder: Name, retired: [Name]) -> Bool {
+  every theme: Name {
+    @retirements.row(theme)
+      == if before.themes.row(theme) is not none and retired.has(theme) {
+        some(Retirement { coder, revision: @revision })
+      } else {
+        before.retirements.row(theme)
+      }
+  }
 }
