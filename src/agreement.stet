@@ -23,10 +23,7 @@ pub data Agreement { interviews: Size, tallies: Map<Name, Tally> }
 pub fn measure(book: Codebook, coders: Coders, lengths: Map<Name, Int>) -> Agreement {
   book.check_coder(coders.first)
   book.check_coder(coders.second)
-  shared = book.by_interview().filter(((_, labels)) => {
-    has_read(coders.first, labels) and has_read(coders.second, labels)
-  })
-
+  shared = read_by_both(book, coders)
   length =
     shared.sum(((interview, _)) => lengths.get(interview) else panic("a label's interview exists"))
   var tallies = Map.of(book.themes.keys().sorted(), theme => (theme, Tally { neither: length }))
@@ -38,6 +35,27 @@ pub fn measure(book: Codebook, coders: Coders, lengths: Map<Name, Int>) -> Agree
   }
 
   Agreement { interviews: shared.size, tallies }
+}
+
+// Returns each of those interviews with all of its labels.
+fn read_by_both(book: Codebook, coders: Coders) -> List<(Name, List<Label>)> {
+  // **Only labels that were made by hand decide which interviews are measured.**
+  claim every name: Name {
+    (any group in result { group.0 == name })
+      == (has_coded(book, coders.first, name) and has_coded(book, coders.second, name))
+  }
+
+  claim every group in result { group.1 == book.labels_in(group.0) }
+
+  book.by_interview().filter(((_, labels)) => {
+    has_read(coders.first, labels) and has_read(coders.second, labels)
+  })
+}
+
+spec fn has_coded(book: Codebook, coder: Name, interview: Name) -> Bool {
+  any _, label in book.labels {
+    label.coder == coder and label.interview == interview and not label.is_autocoded
+  }
 }
 
 // Goes by one interview's labels. `autocode` adds them to interviews that nobody has opened.

@@ -130,6 +130,30 @@ pub spec fn Draft.settles(self, id: LabelId, label: Label) -> Bool {
   any index in 0..@steps.size { @settles_at(index, id, label) }
 }
 
+// Whether, in the first `count` steps, the last decision on this adopted label stands and chose
+// this theme, which isn't then merged or split.
+pub spec fn Draft.ends_on(self, count: Int, id: LabelId, label: Label, theme: Name) -> Bool {
+  any index in 0..count {
+    @settles_at(index, id, label)
+      and @steps.value_at(index).action is :assign(chosen, _)
+      and chosen == theme
+      and every later in index + 1..min(count, @steps.size) {
+        not @steps.value_at(later).action.decides(id)
+          and not @steps.value_at(later).action.retires(theme)
+      }
+  }
+}
+
+pub spec fn Draft.shows_decisions(self, count: Int, adopted: Codebook, drafted: Codebook) -> Bool {
+  every id, was in adopted.labels {
+    every theme: Name {
+      if @ends_on(count, id, was, theme) {
+        drafted.labels.get(id) is some(now) and now.themes == [theme]
+      }
+    }
+  }
+}
+
 pub fn Draft.retired_themes(self) -> List<Name> {
   claim every theme: Name { result.has(theme) == @retires(theme) }
 
@@ -167,12 +191,16 @@ pub fn Draft.apply(self, edit book: Codebook) {
     }
   }
 
+  // **A decision that stands isn't lost.**
+  claim if succeeds { @shows_decisions(@steps.size, old book, book) }
+
   // A decision is judged by the adopted label, and not by what earlier decisions made of it.
   began = @began_at() else return
   late = book.labels.filter((_, label) => label.changed_at > began)
   var reshapes = List<Step>()
   for index in 0..@steps.size {
     invariant reshapes == reshapes_in(@steps.values()[..index])
+    invariant @shows_decisions(index, old book, book)
 
     step = @steps.value_at(index)
     step.apply(edit book, step.disputed_labels(late, @coder, reshapes))
@@ -225,6 +253,14 @@ pub fn Step.apply(self, edit book: Codebook, disputed: Set<LabelId> = Set()) {
     }
   }
 
+  claim if succeeds {
+    every id, was in old book.labels {
+      if was.themes is [theme] and not @action.decides(id) and not @action.retires(theme) {
+        book.labels.get(id) is some(now) and now.themes == [theme]
+      }
+    }
+  }
+
   // A decision settles each of its labels that isn't disputed, and touches no other label.
   claim if succeeds and @action is :assign(theme, ids) {
     every id, was in old book.labels {
@@ -253,6 +289,7 @@ pub fn Step.apply(self, edit book: Codebook, disputed: Set<LabelId> = Set()) {
     :merge(sources, target) => {
       reshape(edit book, sources, [target])
       proof codebook.merge_pools_characters(book, old book, sources, Set.of(sources), target)
+      proof codebook.merge_keeps_assignments(book, old book, Set.of(sources), target)
       proof codebook.reshape_spares_others(
         book,
         old book,

@@ -29,6 +29,8 @@ pub data Answer { reply: Text, results: Results? = none }
 
 // A query makes the results stale as soon as it arrives, so they stay so however it's refused.
 pub fn Session.receive(edit self, line: [u8]) -> Request {
+  claim if protocol.is_query(line) { @results is not some(last) or last.is_stale }
+
   if protocol.is_query(line) and edit @results is some(results) { results.is_stale = true }
   protocol.parse(line)
 }

@@ -85,6 +85,23 @@ pub proof fn merge_pools_characters(
   }
 }
 
+// A merge may list its result among its sources.
+pub proof fn merge_keeps_assignments(
+  book: Codebook,
+  before: Codebook,
+  gone: Set<Name>,
+  target: Name,
+) {
+  require book.is_reshaped(before, gone, [target])
+  claim every id, was in before.labels {
+    if was.themes is [theme] and (theme == target or not gone.has(theme)) {
+      book.labels.get(id) is some(now) and now.themes == [theme]
+    }
+  } by {
+    if book.labels.get(id) is some(now) { has_only(now, was.themes[0]) }
+  }
+}
+
 // A theme gains no characters from a split, even if it's one of the parts.
 pub proof fn reshape_spares_others(
   book: Codebook,

@@ -485,6 +485,10 @@ pub fn State.draft_codebook(self, coder: Name) -> Codebook {
     }
   }
 
+  claim if succeeds {
+    @draft(coder).shows_decisions(@draft(coder).steps.size, @codebook(), result)
+  }
+
   // It's refused if a step names a theme that has been marked as retired since.
   claim if succeeds {
     every _, step in @draft(coder).steps {
@@ -556,6 +560,13 @@ pub fn State.add_step(edit self, coder: Name, action: Action) -> Int {
 
 // Returns the numbers of the steps that were removed.
 pub fn State.undo(edit self, coder: Name, number: Int, cascades: Bool) -> List<Int> {
+  // **It never moves the draft's beginning,** even if it removes every step.
+  claim if succeeds {
+    every revision: Revision {
+      @draft(coder).began_before(revision) == (old self).draft(coder).began_before(revision)
+    }
+  }
+
   draft = @draft(coder)
   undone = draft.steps_to_undo(number, cascades)
   revision = draft.began_at() else panic("it has a step to undo")
@@ -646,6 +657,17 @@ pub fn State.commit(edit self, coder: Name, pooling: [Name], otherwise: Name?) -
       @labels.row(id) is some(now)
         and (every theme in now.themes { label.themes.has(theme) })
         and (label.themes.size > 1 or now.themes == label.themes)
+    }
+  }
+
+  // **A decision that stands is adopted,** whatever `otherwise` says.
+  claim if succeeds {
+    every id, was in before.labels {
+      every theme: Name {
+        if own.ends_on(own.steps.size, id, was, theme) {
+          @labels.row(id) is some(now) and now.themes == [theme]
+        }
+      }
     }
   }
 

@@ -11,6 +11,14 @@ import ./state { State }
 
 // Returns the reply. `results` are from the connection's last accepted query.
 pub fn run(edit state: State, coder: Name, results: Results?, write: Write) -> Text {
+  // **`autocode` only labels the passages of a fresh query** of the adopted scheme.
+  claim before State.add_labels(_, _, hits, _) {
+    results is some(last)
+      and not last.is_stale
+      and last.scheme is :adopted
+      and hits == last.hits.value
+  }
+
   match write {
     :add_theme(name) => {
       state.add_theme(name)
