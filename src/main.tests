@@ -229,6 +229,7 @@ test "whatever fails, any other write that's confirmed is kept, and one that's r
       "label one 11 17 trust",
       "unlabel 1",
       "draft assign kin 1",
+      "undo 1",
       "discard",
     )
     reply = simulate(() => send("sara", request))
@@ -404,6 +405,20 @@ test "a label that races a commit with otherwise is either reported or refused" 
     } else {
       expect committed == `{"changed":4,"awaiting_review":1,"needs_decision":[4],"defaulted":2}`
     }
+  })
+}
+
+test "a draft's decisions are adopted whether a racing rename lands before or after them" {
+  with_server(() => {
+    prepare_three_labels()
+    all_ok("sara", ["draft split trust into kin state other", "commit", "draft assign kin 1"])
+    all_ok("sara", ["draft assign state 2 3"])
+    all_ok("omid", ["draft merge other into misc"])
+    replies = simulate(only: [], () => tasks.map(["sara", "omid"], coder => send(coder, "commit")))
+    expect replies[0] == `{"changed":3,"awaiting_review":0,"needs_decision":[]}`
+    expect replies[1].starts_with(`{"changed"`)
+    expect json.parse(send("omid", "labels")).at("items").list(f: item => item.at("theme").text())
+      == ["kin", "state", "state"]
   })
 }
 

@@ -118,6 +118,30 @@ def check_largest_default(sara):
     assert [item["labels"] for item in sara.ok("themes")["items"]] == [997] + [0] * 8 + [LABELS - 997]
 
 
+def check_largest_late_change(sara, omid):
+    """Omid's rename changes every label after Sara's draft has decided it."""
+    parts = " ".join(f"part{number}" for number in range(10))
+    for line in [f"draft merge {parts} into t", f"draft split t into {parts}", "commit"]:
+        sara.ok(line)
+    names = ["part0"] + [f"name{number}" for number in range(100)]
+    for source, target in zip(names, names[1:]):
+        sara.ok(f"draft merge {source} into {target}")
+    first = sara.ok("labels limit 1")["items"][0]["label"]
+    for start in range(first, first + LABELS, 500):
+        sara.ok("draft assign name99 " + " ".join(str(start + number) for number in range(500)))
+    for line in ["draft merge part9 into misc", "commit"]:
+        omid.ok(line)
+    report = sara.timed("commit otherwise misc")
+    assert report == {"changed": LABELS, "awaiting_review": 0, "needs_decision": [], "defaulted": 0}
+    assert sara.timed("agreement sara sara")["interviews"] == 0  # Every label was autocoded.
+
+
+def check_longest_refused_query(sara):
+    sara.ok("query word b")
+    assert sara.send('query word "' + "a" * ((8 << 20) - 20))["error"] == "bad_request"
+    assert sara.send("autocode misc")["error"] == "conflict"
+
+
 def add_labels(count, workers=50):
     """Each coder labels every tenth character of one interview, Omid two characters later."""
 
@@ -200,6 +224,8 @@ def main():
         sara = Client("sara")
         check_largest_autocode(sara)
         check_largest_default(sara)
+        check_largest_late_change(sara, Client("omid"))
+        check_longest_refused_query(sara)
         check_five_phrases(sara)
     finally:
         server.kill()
