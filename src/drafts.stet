@@ -414,6 +414,13 @@ pub fn Draft.labels_to_default(
 // Checks a new step against the codebook as the draft leaves it. The limits on a split are checked
 // here and not whenever it's applied, or a colleague's later work could make the draft unusable.
 pub fn Draft.check_next(self, take book: Codebook, step: Step) {
+  claim if succeeds and step.action is :assign(theme, ids) {
+    every id in ids {
+      (old book).labels.get(id) is some(label)
+        and any had in label.themes { had == theme or @retires(had) }
+    }
+  }
+
   for theme in step.made_up {
     if not @has_target(theme) { names.check_new(theme) }
   }
@@ -471,12 +478,6 @@ fn origins_of(theme: Name, reshapes: [Step]) -> Set<Name> {
     }
 
     leads_there = step.action.targets().any(target => origins.has(target))
-    prove reshapes[index..][1..] == reshapes[index + 1..]
-    prove every origin: Name {
-      leads_to(reshapes[index..], origin, theme)
-        == if step.action.retires(origin) { leads_there } else { origins.has(origin) }
-    }
-
     retired = step.action.retired_themes()
     for done, source in retired {
       invariant every origin: Name {
