@@ -1,9 +1,11 @@
 # Notes
 
 ## Open questions
-- **Should `commit otherwise` also decide what a colleague labeled meanwhile?** The ticket makes no
-  exception, but rule 6 outranks it. So a label that someone else made or changed since the draft
-  began goes on waiting, and is in `needs_decision`. `assign` then settles it.
+- **Should a decision stand on a label that's back in review because of a dispute?** Sara's draft gives
+  a label `personal`, and Omid's gives it `other`. She also sends `assign personal`, so his commit
+  reports the label and leaves it awaiting both. It now meets both of the ticket's conditions, so her
+  commit makes it `personal`, and only he was told that they disagreed. Rules 6 and 18 are taken as met
+  by that one report. To tell her too, a label would have to save why it awaits review.
 
 ## Rules that must always hold
 1. Every quotation is an exact stretch of the original, and never cuts through a character.
@@ -45,7 +47,8 @@
 - A name with a hidden mark can be a merge's result or a split's part if the adopted scheme has it, or
   if an earlier release saved it as one in my own draft. Once a commit retires it, it's new again, and
   is refused. Coders' names aren't checked for such marks.
-- Two names in TOKENS that this makes the same are one coder, with one draft.
+- A name may have a soft hyphen or a no-break space, and U+06C0 differs from U+0647 U+0654.
+- Two names in TOKENS that are the same once normalized are one coder, with one draft.
 - Sending the same label again returns the first one's number. A label's number is never reused.
 - A query that names an unknown theme or interview, or a coder with no labels, is refused.
 - A query's pages stay as they were when it ran.
@@ -55,7 +58,7 @@
 - A page of `find` passes its `limit` when its last places start at the same character, as can happen
   in a run of flags. `next` is a position, so it can't point between them.
 - In folding, white space is Unicode's White_Space. For `word`, a letter is of category L, and a digit
-  of Nd.
+  of Nd. A non-joiner doesn't end a word, so `word` misses a stem whose suffix follows one.
 - A phrase's non-joiner is inside a word unless, once the phrase is folded, its place is first, last
   or beside a space. Several in one place count as one.
 - `autocode` labels the passages as they were when the query ran. It checks the query, then the theme,
@@ -64,9 +67,12 @@
 - The ends of a range for `unlabel` are numbers from 0 to 2^63 - 1.
 - A label that awaits review counts toward no theme. Counts and queries say how many there are, and
   agreement leaves out the characters that they could still change, as `undecided`.
-- Any coder may commit, and may decide another's passage after a split. Agreement then reflects one
-  person's decisions, so for a figure to publish each coder should review her own after the commit.
+- Any coder may commit, and may decide another's passage after a split, even by `otherwise`. Agreement
+  then reflects one person's decisions, so for a figure to publish each coder should review her own
+  after the commit.
 - A label can only be assigned to one of the themes that it awaits. The first decision stands.
+- To correct one decision in a draft, I have to undo its whole step. A new step's number is one more
+  than the last remaining step's, so it can be that of an undone one.
 - Each coder has one draft, which is saved and is the same on all of her connections. It's applied to
   the labels as they are now, so it shows other people's new labels too.
 - A merge's result or a split's part may be a theme that exists. Their labels are then pooled.
@@ -78,7 +84,8 @@
 - A draft may bring back a name that it retires, as by renaming a split's part. A label that's sent
   just after the commit then gets the name's new meaning without review.
 - A label needs a decision if it was made or changed since the draft began, and awaits review after
-  the commit. A new label on a merged theme just follows the merge.
+  the commit. A new label on a merged theme just follows the merge, and so does one that a colleague has
+  since merged into that theme.
 - A decision that no longer stands can leave its label more than ten choices. My draft can then accept
   the later decision. If that ruled mine out, repeating mine is refused until the commit has reported it.
 - `otherwise` does assign a label that changed since my draft began if I made the last change, unless

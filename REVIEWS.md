@@ -1,5 +1,8 @@
 # Reviews
 
+The owner has settled every question below. The first review's 1, 2, 6 and the second half of 5, and
+the second review's 1, were faults and are mended. The rest stay as they're described.
+
 ## 2027-01-08, of e5f5ba5
 **No bug found.** All of this was tried on the built server, over sockets:
 - 19,500 paged `find`, `text` and `word` searches on odd Persian and English text, against a separate

@@ -126,3 +126,12 @@ test "only the merges and splits before a decision say whether it stands" {
   expect study.send("sara", "commit").ends_with(`"needs_decision":[2]}`)
   expect study.column("sara", "labels", "theme") == "kin null institutional"
 }
+
+// This is the open question in NOTES.md.
+test "a decision stands on a label that another commit has put back in review" {
+  var study = study_with_decisions()
+  study.ok("omid", "draft assign other 1")
+  study.ok("sara", "assign personal 1")
+  expect study.send("omid", "commit").ends_with(`"needs_decision":[1]}`)
+  expect study.send("sara", "commit") == `{"changed":3,"awaiting_review":0,"needs_decision":[]}`
+}
