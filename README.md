@@ -200,13 +200,12 @@ at every other character of the largest study makes 33 million, which takes abou
 The proofs assume that Stet's store works, and say nothing of a request that panics or of how long one
 takes. Several rules share these gaps, which are only tested:
 - Parsing a request, and writing its reply.
-- That a write is given what you typed, such as its range, its theme or its `otherwise`, and that
-  `autocode` is given the last query's passages.
+- That a write is given what you typed, such as its range, its theme or its `otherwise`.
 - That the draft that you see and commit is the result of running its steps.
 
 The server notes when each label was made or its themes last changed, and by whom. Below, a label is
-*late* if that was after the draft's earliest remaining step. So undoing that step can make a
-colleague's label no longer late.
+*late* if that was after the draft began. A decision *stands* if its label hasn't changed since that
+step, or meets the two conditions above.
 
 **Proved:**
 - **Quotations.** A quotation, alone or with its context, is one unbroken stretch of the original's
@@ -225,6 +224,12 @@ colleague's label no longer late.
   such labels, under the next numbers, and changes no other. `added` is exact, and repeating it adds
   nothing. Skipping your labels when just some passages have one, the order of the numbers, and the
   rest of the reply are only tested.
+- **Refused queries.** A line that's recognized as a query marks the earlier results as stale, and
+  `autocode` never labels stale results or a draft's. Recognizing such a line, and that the connection
+  keeps the mark, are only tested.
+- **Interviews in agreement.** Those that are picked to be measured are just the ones where each coder
+  has a label that isn't marked as autocoded, and `autocode` marks each label that it adds. That `label`
+  marks none, and the figures themselves, are only tested.
 - **Removing a range.** If `unlabel FIRST to LAST` is accepted, every label in the range was yours
   and is gone, and no other has changed. Its count is only tested.
 - **Merges.** A merged theme has exactly the characters of its sources and its own, for each coder.
@@ -233,8 +238,11 @@ colleague's label no longer late.
 - **Splits.** A split leaves each of the theme's labels awaiting review among all of the parts, and
   changes no other theme's characters.
 - **Drafts.** A draft's steps run once each, in order, and never lose or move a label. A `draft assign`
-  step settles each of its labels that hasn't changed since that step, and touches no other. A label
-  that no step settles keeps each theme that the draft doesn't merge or split.
+  step touches only its own labels. If the draft's last decision on a label stands, and that theme isn't
+  then merged or split, the label is shown and committed with it, whatever `otherwise` says. A label on
+  which no decision stands keeps each theme that the draft doesn't merge or split. That it also gains
+  the theme that you chose is only tested.
+- **Undoing.** `undo` never changes which labels are late.
 - **Outdated drafts.** A draft can't be viewed or committed if the server has a note that a theme in
   one of its steps has since left the scheme. That the note stays, even if the name is brought back, is
   only tested.
@@ -244,21 +252,20 @@ colleague's label no longer late.
 - **Naming the rest.** `otherwise` only gives a label a theme that was among its choices. It assigns
   every label that awaits its theme and isn't late, and `defaulted` is exact. It changes no label that
   the draft leaves assigned, and no late one that someone else changed last. What it does with a late
-  one that you changed last is only tested, and it can override your earlier `draft assign` there.
+  one that you changed last, and that the draft leaves waiting, is only tested.
 - **Clashes.** A commit is refused if the scheme now has a name that the draft made up, unless that name
   is listed after `pooling`.
-- **Decisions.** `assign` only accepts a theme that each of its labels has or awaits, and changes no
-  other label. It settles each of them, unless one's last change is dated in the future, which no write
-  can cause. `draft assign` also only accepts a theme that the label has or awaits. Where the draft
-  merges or splits one of that label's themes, this is only tested.
+- **Decisions.** `assign` only accepts a theme that each of its labels has or awaits. It settles each
+  of them, and changes no other label. `draft assign` also only accepts a theme that the label has or
+  awaits. Where the draft merges or splits one of that label's themes, this is only tested.
 - **Privacy.** Adding a step, `undo` and `discard` change nothing but the coder's own draft. Whatever
   the other coders' drafts hold, each request gets the same reply or refusal, and saves the same
   rows. That a connection acts as the coder who signed in on it is only tested.
 
 **Proved for every command, and checked again on every write,** which isn't saved otherwise:
 - An interview never changes.
-- A label is on a passage of an interview, keeps its coder and its passage, and has themes that are
-  in the scheme. Its number is never reused.
+- A label is on a passage of an interview, keeps its coder, its passage and how it was added, and has
+  themes that are in the scheme. Its number is never reused.
 - Only its coder can add or remove a label. A commit or a decision never removes one.
 - The server notes a change to a label, and whose it is, just when the label is made or its themes
   change. It also notes when a theme leaves the scheme, and when each step was made.
@@ -267,15 +274,16 @@ colleague's label no longer late.
   coder's draft already had that name. Spotting such a mark is only tested.
 - Only its coder can change a draft, and adding a step changes nothing that others see.
 
-**Only tested:** everything else, including that a valid request is accepted, sign-in, agreement,
-`compare`, paging, which steps `undo` removes, the limits, races, and that a write is whole
+**Only tested:** everything else, including that a valid request is accepted, sign-in, agreement's
+figures, `compare`, paging, which steps `undo` removes, the limits, races, and that a write is whole
 and survives a crash.
 - Three coders work at random on three interviews, and the replies to their writes, their labels,
   queries, counts and agreement are compared with a plain model (src/plain.tests, src/model.tests).
 - Random phrases and texts, full of marks, ligatures and non-joiners, are compared with a plain search
   (src/spelling.tests, src/phrases.tests).
-- While a colleague labels and decides at random, a draft has to stay usable, and its commit has to
-  report any label on which they disagree (src/meanwhile.tests).
+- While a colleague labels and decides at random, a draft has to stay usable. Its commit has to adopt
+  the decisions that stand, and report those that were ruled out. Whatever is undone, `otherwise` has to
+  spare the colleague's work (src/meanwhile.tests).
 - Two studies that differ only in one coder's draft have to give the others the same replies
   (src/privacy.tests).
 - test/largest.py runs the built server with the most text and labels that it allows.
