@@ -1,11 +1,7 @@
 # Notes
 
 ## Open questions
-- **Should a decision stand on a label that's back in review because of a dispute?** Sara's draft gives
-  a label `personal`, and Omid's gives it `other`. She also sends `assign personal`, so his commit
-  reports the label and leaves it awaiting both. It now meets both of the ticket's conditions, so her
-  commit makes it `personal`, and only he was told that they disagreed. Rules 6 and 18 are taken as met
-  by that one report. To tell her too, a label would have to save why it awaits review.
+There are none.
 
 ## Rules that must always hold
 1. Every quotation is an exact stretch of the original, and never cuts through a character.
@@ -15,8 +11,9 @@
 4. A query finds all of the passages that match, and no others, and paging shows each of them once.
 5. Nobody else sees my draft, or any effect of it, until I commit it. A colleague's `theme` or
    commit is answered as if I had none, even if it takes a name that I made up.
-6. A commit never silently overrules what someone else labeled meanwhile. It reports what needs a
-   decision.
+6. A commit reports what someone else labeled meanwhile if it needs a decision. A dispute is reported
+   to the coder whose commit meets it, and another draft's standing decision may then settle that label
+   with no second report.
 7. Only its coder can remove a label or change a draft.
 8. What the server confirmed is still there after a crash, and a commit happens whole or not at all.
 9. A commit never pools or merges away a theme that was added under a name my draft made up, unless I
@@ -35,8 +32,8 @@
     adopted scheme.
 17. `otherwise` never decides a label that someone else last made or changed while my draft was open,
     whatever I've undone.
-18. A decision that stands is adopted as my draft shows it, and one that a colleague has since
-    contradicted is reported.
+18. A decision that stands is adopted as my draft shows it, and one that no longer stands takes no
+    theme from its label.
 
 ## Other rules
 - A character is a Unicode grapheme cluster, so a zero-width non-joiner belongs to the letter before

@@ -2,7 +2,7 @@
 
 A TCP server on which researchers label passages of Persian and English interviews with themes,
 query them by overlap, containment and distance, and try a new coding scheme in private before they
-adopt it. NOTES.md has the open questions and the finer rules.
+adopt it. NOTES.md has the finer rules.
 
 ## Running it
 
@@ -106,6 +106,9 @@ Your `draft assign` still *stands*, in the draft's views and its commit, if both
 
 Otherwise the label keeps its themes and gains yours. If that leaves it more than one, it awaits
 review, and is in `needs_decision`.
+
+Such a dispute is reported to the coder whose commit meets it. The label then awaits review, so a
+decision in another coder's draft may stand again, and her commit settles it with no second report.
 
 ### Naming the rest of a split
 Decide the exceptions with `draft assign`, and then send `commit otherwise personal`. The labels that

@@ -127,8 +127,7 @@ test "only the merges and splits before a decision say whether it stands" {
   expect study.column("sara", "labels", "theme") == "kin null institutional"
 }
 
-// This is the open question in NOTES.md.
-test "a decision stands on a label that another commit has put back in review" {
+test "a dispute is reported to the commit that meets it, and a standing decision then settles it" {
   var study = study_with_decisions()
   study.ok("omid", "draft assign other 1")
   study.ok("sara", "assign personal 1")
