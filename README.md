@@ -281,9 +281,10 @@ step, or meets the two conditions above.
 figures, `compare`, paging, which steps `undo` removes, the limits, races, and that a write is whole
 and survives a crash.
 - Three coders work at random on three interviews, and the replies to their writes, their labels,
-  queries, counts and agreement are compared with a plain model (src/plain.tests, src/model.tests).
+  queries, counts and agreement are compared with a plain model (src/writes_against_model.tests,
+  src/reads_against_model.tests).
 - Random phrases and texts, full of marks, ligatures and non-joiners, are compared with a plain search
-  (src/spelling.tests, src/phrases.tests).
+  (src/phrases.tests).
 - While a colleague labels and decides at random, a draft has to stay usable. Its commit has to adopt
   the decisions that stand, and report those that were ruled out. Whatever is undone, `otherwise` has to
   spare the colleague's work (src/meanwhile.tests).

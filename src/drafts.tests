@@ -1,4 +1,4 @@
-import ./study { Study, study_after }
+import ./helpers/study { Study, study_after }
 
 // Sara made labels 1 and 2 on trust and 3 on faith, and Omid made label 4 on trust.
 fn new_study() -> Study {

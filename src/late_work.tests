@@ -1,5 +1,5 @@
 // What a draft and its commit make of labels that were made or changed while it was open.
-import ./study { Study, study_after }
+import ./helpers/study { Study, study_after }
 
 const split = "draft split trust into personal institutional"
 

@@ -2,7 +2,7 @@
 // replies alone, since a model of the rules would share the rules' mistakes.
 import json
 import sim
-import ./study { Study, study_after }
+import ./helpers/study { Study, study_after }
 
 // There are few labels, so that the coders often decide the same one.
 fn new_study() -> Study {

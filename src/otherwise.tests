@@ -1,5 +1,5 @@
 // `commit otherwise THEME`. Its restarts, races and faults are in main.tests.
-import ./study { Study, study_after }
+import ./helpers/study { Study, study_after }
 
 const split = "draft split trust into personal institutional"
 

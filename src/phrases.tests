@@ -1,6 +1,6 @@
 import sim
 import ./interviews { Interview }
-import ./spelling
+import ./helpers/model_search
 
 // These expand, vanish, change places under NFKD, or join their neighbors' characters.
 const pieces: List<Text> = [
@@ -23,14 +23,14 @@ test "a phrase covers just the characters that the plain search finds" {
     folded = folding.fold_interview(Interview(text))
     for _ in 0..20 {
       (typed, is_word) = (random_text(alphabet, 5), Sim.below(2) == 0)
-      if spelling.folds_to_nothing(typed) {
+      if model_search.folds_to_nothing(typed) {
         expect Phrase(typed, is_word) fails Rejection { error: :bad_request, .. }
         continue
       }
 
       spans = Phrase(typed, is_word).passages_in(folded).spans
       found = spans.flat_map(span => List.filled_by(span.end - span.start, at => span.start + at))
-      expected = spelling.search(text, typed, is_word).keys().sorted()
+      expected = model_search.search(text, typed, is_word).keys().sorted()
       expect (text, typed, found) == (text, typed, expected)
     }
   })

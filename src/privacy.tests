@@ -1,9 +1,9 @@
 // Omid and Sarah send the same requests to two studies, which differ only in Sara's draft. Every
 // reply has to be the same, byte for byte, whether or not it's a refusal.
 import sim
-import ./plain { Request }
-import ./study { Study, study_after }
-import ./teamwork { Team, coders, interviews, random_request, theme_names }
+import ./helpers/model_study { Request }
+import ./helpers/study { Study, study_after }
+import ./helpers/teams { Team, coders, interviews, random_request, theme_names }
 
 // Often it names a theme that's only in Sara's draft, or one that her draft has retired.
 fn random_read() -> Text {
@@ -30,14 +30,14 @@ fn random_read() -> Text {
 }
 
 // A write that would suit one of the coders' drafts, though not always the sender's.
-fn random_write(team: Team) -> Request { random_request(team.plain, sim.one_of(coders)) }
+fn random_write(team: Team) -> Request { random_request(team.model, sim.one_of(coders)) }
 
 test "no reply to another coder depends on Sara's draft" {
   simulate(() => {
     var team = Team()
     var without_draft = copy team.study
     for _ in 0..50 {
-      request = random_request(team.plain, "sara")
+      request = random_request(team.model, "sara")
       match request {
         :step(_) | :undo(_, _) | :discard => _ = team.send("sara", request)
         :commit(_, _) => {}

@@ -1,5 +1,5 @@
 import json
-import ./study { Study, study_after }
+import ./helpers/study { Study, study_after }
 
 // In interview one, trust is 0-12, 20-24 and 30-34, and family is 2-4, 10-14 and 26-28.
 // In interview two, trust is 0-4.

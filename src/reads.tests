@@ -1,6 +1,6 @@
 import sim
 import unicode
-import ./study { Study, study_after }
+import ./helpers/study { Study, study_after }
 
 test "an interview is read back exactly, with context" {
   var study = study_after([])

@@ -1,4 +1,4 @@
-import ./study { Study, study_after }
+import ./helpers/study { Study, study_after }
 
 // Both coders have labeled interview one, and only Sara has begun interview two.
 fn new_study() -> Study {

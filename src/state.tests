@@ -1,6 +1,6 @@
 // These tests break each rule in `State.rules` on purpose, or start from data that an earlier
 // release saved. The commands can do neither.
-import ./study { Study, study_with }
+import ./helpers/study { Study, study_with }
 
 const span = Span { start: 0, end: 2 }
 

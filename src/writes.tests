@@ -1,5 +1,5 @@
 import sim
-import ./study { Study, study_after }
+import ./helpers/study { Study, study_after }
 
 fn new_study() -> Study {
   study_after([`interview one "I trust my mother"`, `interview two "به مادرم"`, "theme trust"])

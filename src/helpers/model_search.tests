@@ -1,5 +1,5 @@
-// A slow, plain search for a query's phrase. It's written from README.md, and calls none of the
-// server's code.
+// A slow model of the search for a query's phrase. It's written from README.md, and calls none of
+// the server's code.
 import unicode
 
 // Each of the first is read as the one at its position in the second.

@@ -1,10 +1,10 @@
 // A study for tests to send requests to, as talk.stet does but without a network or a disk.
 import json
 import server/saved_state
-import ./reads { Session }
-import ./rejection { Rejection }
-import ./state { State }
-import ./writes
+import ../reads { Session }
+import ../rejection { Rejection }
+import ../state { State }
+import ../writes
 
 // Each coder has one session.
 pub type Study { state: State = State.new(), sessions: Map<Text, Session> = Map() }

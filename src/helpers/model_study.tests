@@ -1,4 +1,4 @@
-// A slow, plain study, which says what each write should do. It's written from README.md and
+// A slow model of a study, which says what each write should do. It's written from README.md and
 // NOTES.md, and calls none of the server's code. In place of revisions, each draft and each of its
 // steps lists what has happened since it was made.
 import json
@@ -62,7 +62,7 @@ data Step {
   retired_since: Set<Text> = Set(),
 }
 
-pub type Plain {
+pub type Model {
   pub readonly adopted: Scheme = Scheme {},
   retired: Set<Text> = Set(),
   labels_made: Int = 0,
@@ -71,10 +71,10 @@ pub type Plain {
   changed_during_draft: Map<Text, Set<Int>> = Map(),
 }
 
-pub fn Plain.new() -> Plain { Plain {} }
+pub fn Model.new() -> Model { Model {} }
 
 // Returns the reply, or for a refusal just its error. A new label's reply leaves out its text.
-pub fn Plain.send(edit self, coder: Str, request: Request) -> Text {
+pub fn Model.send(edit self, coder: Str, request: Request) -> Text {
   var after = copy self
   reply = after.run(coder, request) catch Refusal(refusal) { return refusal.error }
   for id, mark in after.adopted.marks {
@@ -86,7 +86,7 @@ pub fn Plain.send(edit self, coder: Str, request: Request) -> Text {
 }
 
 // The scheme as this coder's draft leaves it.
-pub fn Plain.drafted(self, coder: Str) -> Scheme {
+pub fn Model.drafted(self, coder: Str) -> Scheme {
   var scheme = @adopted, undecided = @adopted
   for step in @steps_of(coder) {
     if step.retired_since.has_any(Set.of(step.action.names())) {
@@ -109,13 +109,13 @@ pub fn Plain.drafted(self, coder: Str) -> Scheme {
 }
 
 // The scheme as just the merges and splits of this coder's draft leave it.
-fn Plain.reshaped(self, coder: Str) -> Scheme {
+fn Model.reshaped(self, coder: Str) -> Scheme {
   var undecided = copy self
   undecided.steps.retain(step => step.action is not :assign(_, _))
   undecided.drafted(coder)
 }
 
-fn Plain.run(edit self, coder: Str, request: Request) -> Text {
+fn Model.run(edit self, coder: Str, request: Request) -> Text {
   match request {
     :theme(name) => {
       if not @adopted.themes.add(name) { fail Refusal { error: "exists" } }
@@ -151,7 +151,7 @@ fn Plain.run(edit self, coder: Str, request: Request) -> Text {
   }
 }
 
-fn Plain.add(edit self, mark: Mark) -> Int {
+fn Model.add(edit self, mark: Mark) -> Int {
   for id, other in @adopted.marks {
     if other == mark { return id }
   }
@@ -161,7 +161,7 @@ fn Plain.add(edit self, mark: Mark) -> Int {
   @labels_made
 }
 
-fn Plain.autocode(edit self, coder: Str, theme: Text, passages: [(Text, Int, Int)]) -> Text {
+fn Model.autocode(edit self, coder: Str, theme: Text, passages: [(Text, Int, Int)]) -> Text {
   @check_not_retired(theme)
   @adopted.check_themes([theme])
   var ids = List<Int>()
@@ -179,7 +179,7 @@ fn Plain.autocode(edit self, coder: Str, theme: Text, passages: [(Text, Int, Int
     .finish()
 }
 
-fn Plain.remove_range(edit self, coder: Str, first: Int, last: Int) -> Int {
+fn Model.remove_range(edit self, coder: Str, first: Int, last: Int) -> Int {
   if first > last { fail Refusal { error: "bad_request" } }
   removed = @adopted.marks.filter_map((id, mark) => if first <= id <= last { mark } else { none })
   if removed.any(mark => mark.coder != coder) { fail Refusal { error: "not_yours" } }
@@ -189,7 +189,7 @@ fn Plain.remove_range(edit self, coder: Str, first: Int, last: Int) -> Int {
 }
 
 // Returns whether that changed the label.
-fn Plain.save(edit self, id: Int, mark: Mark) -> Bool {
+fn Model.save(edit self, id: Int, mark: Mark) -> Bool {
   if @adopted.marks.get(id) == mark { return false }
   @adopted.marks[id] = mark
   for edit step in @steps { step.changed_since.add(id) }
@@ -197,7 +197,7 @@ fn Plain.save(edit self, id: Int, mark: Mark) -> Bool {
   true
 }
 
-fn Plain.add_step(edit self, coder: Str, action: Action) -> Int {
+fn Model.add_step(edit self, coder: Str, action: Action) -> Int {
   is_senseless = match action {
     :merge(sources, target) => Set.of(sources).size < sources.size or sources == [target]
     :split(source, parts) => Set.of(parts + [source]).size <= parts.size
@@ -221,7 +221,7 @@ fn Plain.add_step(edit self, coder: Str, action: Action) -> Int {
   number
 }
 
-fn Plain.undo(edit self, coder: Str, number: Int, cascades: Bool) -> List<Int> {
+fn Model.undo(edit self, coder: Str, number: Int, cascades: Bool) -> List<Int> {
   steps = @steps_of(coder)
   first = steps.first_where(step => step.number == number) else fail Refusal { error: "not_found" }
   var undone: List<Step> = [first]
@@ -238,14 +238,14 @@ fn Plain.undo(edit self, coder: Str, number: Int, cascades: Bool) -> List<Int> {
   undone.map(step => step.number)
 }
 
-fn Plain.discard(edit self, coder: Str) -> Int {
+fn Model.discard(edit self, coder: Str) -> Int {
   count = @steps_of(coder).size
   @steps.retain(step => step.coder != coder)
   _ = @changed_during_draft.swap_remove(coder)
   count
 }
 
-fn Plain.commit(edit self, coder: Str, pooling: [Text], otherwise: Text?) -> Text {
+fn Model.commit(edit self, coder: Str, pooling: [Text], otherwise: Text?) -> Text {
   steps = @steps_of(coder)
   if steps.is_empty() { fail Refusal { error: "not_found" } }
   late = @changed_during_draft[coder]
@@ -294,9 +294,9 @@ fn Plain.commit(edit self, coder: Str, pooling: [Text], otherwise: Text?) -> Tex
   if otherwise is none { reply.finish() } else { reply.put("defaulted", defaulted).finish() }
 }
 
-fn Plain.steps_of(self, coder: Str) -> List<Step> { @steps.filter(step => step.coder == coder) }
+fn Model.steps_of(self, coder: Str) -> List<Step> { @steps.filter(step => step.coder == coder) }
 
-fn Plain.check_not_retired(self, theme: Text) {
+fn Model.check_not_retired(self, theme: Text) {
   if @retired.has(theme) and not @adopted.themes.has(theme) { fail Refusal { error: "conflict" } }
 }
 

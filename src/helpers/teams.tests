@@ -1,7 +1,7 @@
-// Several coders work at random, on both the server's study and the plain one.
+// Several coders work at random, on both the server's study and the model of it.
 import json
 import sim
-import ./plain { Mark, Plain, Request, Scheme }
+import ./model_study { Mark, Model, Request, Scheme }
 import ./study { Study, study_after }
 
 // One name begins with another, since the drafts are stored under them.
@@ -18,7 +18,7 @@ pub fn character_at(at: Int) -> Text {
 
 pub fn text_of(length: Int) -> Text { List.filled_by(length, at => character_at(at)).join("") }
 
-pub data Team { study: Study, plain: Plain = Plain.new() }
+pub data Team { study: Study, model: Model = Model.new() }
 
 // Starts with three themes and a few labels.
 pub fn Team.new() -> Team {
@@ -42,20 +42,20 @@ pub fn Team.send(edit self, coder: Str, request: Request) -> ignorable Text {
     if reply.cut_text(`,"text":`) is (start, some(_)) { start + "}" } else { reply }
   }
 
-  expect (request.line(), gist) == (request.line(), @plain.send(coder, request))
+  expect (request.line(), gist) == (request.line(), @model.send(coder, request))
   reply
 }
 
 pub fn random_coder() -> Text { coders[[0, 0, 1, 1, 2][Sim.below(5)]] }
 
 // It usually names real labels and their themes, so that few requests are refused.
-pub fn random_request(plain: Plain, coder: Str) -> Request {
-  drafted = plain.drafted(coder) catch _ {
+pub fn random_request(model: Model, coder: Str) -> Request {
+  drafted = model.drafted(coder) catch _ {
     if Sim.below(2) == 0 { return :undo(1 + Sim.below(3), true) }
-    plain.adopted
+    model.adopted
   }
 
-  (theme, ids) = random_choice(plain.adopted)
+  (theme, ids) = random_choice(model.adopted)
   (draft_theme, draft_ids) = random_choice(drafted)
   (name, other_name) = (sim.one_of(theme_names), sim.one_of(theme_names))
   match Sim.below(27) {
@@ -125,23 +125,4 @@ pub fn check_scheme(edit study: Study, coder: Str, prefix: Str, scheme: Scheme) 
   var awaiting = copy scheme.marks
   awaiting.retain((_, mark) => mark.themes.size > 1 and mark.interview == interview)
   expect listed_marks(edit study, coder, "{prefix} review in {interview}") == awaiting
-}
-
-test "each write has the plain study's reply, and its effect on the labels and the drafts" {
-  simulate(() => {
-    var team = Team()
-    for _ in 0..60 {
-      coder = random_coder()
-      team.send(coder, random_request(team.plain, coder))
-
-      viewer = random_coder()
-      check_scheme(edit team.study, viewer, "", team.plain.adopted)
-      drafted = team.plain.drafted(viewer) catch _ {
-        expect team.study.refusal(viewer, "draft labels") == "conflict"
-        continue
-      }
-
-      check_scheme(edit team.study, viewer, "draft", drafted)
-    }
-  })
 }

@@ -1,11 +1,11 @@
-// Compares the server with a slow model that looks at one character at a time. The model is
-// written from README.md, and calls none of the server's code.
+// Compares queries, counts and agreement with a slow model that looks at one character at a time.
+// The model is written from README.md, and calls none of the server's code.
 import json
 import sim
-import ./plain { Scheme }
-import ./spelling
-import ./study { Study, study_after }
-import ./teamwork { Team, character_at, interviews, random_coder }
+import ./helpers/model_study { Scheme }
+import ./helpers/model_search
+import ./helpers/study { Study, study_after }
+import ./helpers/teams { Team, character_at, interviews, random_coder }
 
 const length = 24
 const coders: List<Text> = ["sara", "omid"]
@@ -86,7 +86,7 @@ fn assigned(scheme: Scheme, interview: Str, theme: Text, coder: Text?) -> Set<In
   })
 }
 
-fn characters_of(scheme: Scheme, is_wanted: fn(plain.Mark) -> Bool) -> Set<Int> {
+fn characters_of(scheme: Scheme, is_wanted: fn(model_study.Mark) -> Bool) -> Set<Int> {
   var characters = Set<Int>()
   for _, mark in scheme.marks {
     if is_wanted(mark) {
@@ -162,7 +162,7 @@ fn random_phrase() -> Asked {
     text: "{kind} {json.quote(phrase)}",
     awaiting: Set(),
     found: interviews.map(
-      ((_, size)) => spelling.search(teamwork.text_of(size), phrase, kind == "word")
+      ((_, size)) => model_search.search(teams.text_of(size), phrase, kind == "word")
     ),
   }
 }
@@ -207,11 +207,11 @@ fn all_quotations(edit study: Study) -> List<(Text, Int, Text)> {
 fn work_at_random(edit team: Team) -> (Text, Scheme) {
   for _ in 0..Sim.below(3) * 10 {
     coder = random_coder()
-    team.send(coder, teamwork.random_request(team.plain, coder))
+    team.send(coder, teams.random_request(team.model, coder))
   }
 
-  if Sim.below(2) == 0 { return ("", team.plain.adopted) }
-  ("draft", team.plain.drafted("sara") catch _ { return ("", team.plain.adopted) })
+  if Sim.below(2) == 0 { return ("", team.model.adopted) }
+  ("draft", team.model.drafted("sara") catch _ { return ("", team.model.adopted) })
 }
 
 test "a query's totals and pages have exactly the passages that the model finds" {
@@ -242,15 +242,15 @@ test "autocode labels what its query found, and those labels then act as any oth
   simulate(() => {
     var team = Team()
     for _ in 0..3 {
-      query = random_query(team.plain.adopted, Sim.below(3))
+      query = random_query(team.model.adopted, Sim.below(3))
       coder = random_coder()
       team.study.ok(coder, "query {query.text}")
       (prefix, scheme) = work_at_random(edit team)
-      teamwork.check_scheme(edit team.study, "sara", prefix, scheme)
+      teams.check_scheme(edit team.study, "sara", prefix, scheme)
 
-      theme = sim.one_of(team.plain.adopted.themes.keys() + ["a", "f"])
+      theme = sim.one_of(team.model.adopted.themes.keys() + ["a", "f"])
       for _ in 0..2 { team.send(coder, :autocode(theme, query.passages())) }
-      teamwork.check_scheme(edit team.study, coder, "", team.plain.adopted)
+      teams.check_scheme(edit team.study, coder, "", team.model.adopted)
     }
   })
 }
@@ -288,7 +288,7 @@ test "a comparison has just the themes whose figures the draft changes" {
   simulate(() => {
     var team = Team()
     _ = work_at_random(edit team)
-    _ = team.plain.drafted("sara") catch _ { return }
+    _ = team.model.drafted("sara") catch _ { return }
     (adopted, drafted) =
       (rows_of(edit team.study, "themes"), rows_of(edit team.study, "draft themes"))
     expected = json.object()
@@ -333,7 +333,7 @@ fn has_begun(scheme: Scheme, coder: Str, interview: Str) -> Bool {
 }
 
 fn autocode_at_random(edit team: Team, theme: Text) {
-  (coder, query) = (random_coder(), random_query(team.plain.adopted, Sim.below(2)))
+  (coder, query) = (random_coder(), random_query(team.model.adopted, Sim.below(2)))
   team.study.ok(coder, "query {query.text}")
   team.send(coder, :autocode(theme, query.passages()))
 }
@@ -417,12 +417,12 @@ test "autocode changes neither the interviews that are measured nor another them
     for _ in 0..4 {
       before = json.parse(team.study.send("sara", "agreement sara omid"))
       measured = before.at("interviews").opt_int() else return  // One of them has no labels.
-      theme = sim.one_of(team.plain.adopted.themes.keys())
+      theme = sim.one_of(team.model.adopted.themes.keys())
       autocode_at_random(edit team, theme)
 
       after = json.parse(team.study.send("sara", "agreement sara omid"))
       expect after.at("interviews").int() == measured
-      for index in 0..team.plain.adopted.themes.size {
+      for index in 0..team.model.adopted.themes.size {
         (was, now) = (before.at("items").item(index), after.at("items").item(index))
         if was.at("theme").text() != theme { expect now.json() == was.json() }
       }
