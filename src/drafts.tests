@@ -36,9 +36,7 @@ test "a split's labels await review until they're assigned" {
 
 test "nobody else can see a draft" {
   var study = new_study()
-  for request in ["draft split trust into kin state", "draft assign kin 1 4"] {
-    study.ok("sara", request)
-  }
+  study.all_ok("sara", ["draft split trust into kin state", "draft assign kin 1 4"])
 
   var untouched = new_study()
   for request in [
@@ -101,10 +99,6 @@ test "a draft has at most 100 merges and splits" {
 }
 
 // ## Committing
-
-fn Study.all_ok(edit self, coder: Str, lines: [Str]) {
-  for line in lines { @ok(coder, line) }
-}
 
 test "a commit adopts what the draft showed, and reports the labeling that it hadn't decided" {
   var study = new_study()

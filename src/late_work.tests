@@ -1,20 +1,6 @@
 // What a draft and its commit make of labels that were made or changed while it was open.
-import ./helpers/study { Study, study_after }
-
-const split = "draft split trust into personal institutional"
-
-// Sara made labels 1 and 3 on trust, and Omid made label 2. She has then sent these requests.
-fn trust_study(lines: [Str]) -> Study {
-  var study = study_after([
-    `interview m "I trust my mother. I trust no bank. I trust the state. I trust you."`,
-    "theme trust",
-    "label m 0 17 trust",
-  ])
-  study.ok("omid", "label m 19 34 trust")
-  study.ok("sara", "label m 36 53 trust")
-  for line in lines { study.ok("sara", line) }
-  study
-}
+import ./helpers/samples { split_trust, trust_study }
+import ./helpers/study { Study }
 
 // ## When a draft began
 
@@ -24,7 +10,7 @@ const defaults_all = `{"changed":4,"awaiting_review":0,"needs_decision":[],"defa
 test "a colleague's label is still reported once the step before it is undone" {
   var study = trust_study(["theme famly", "draft merge famly into family"])
   study.ok("omid", "label m 55 66 trust")
-  for line in [split, "undo 1"] { study.ok("sara", line) }
+  study.all_ok("sara", [split_trust, "undo 1"])
   expect study.send("sara", "commit otherwise personal") == reports_fourth
 }
 
@@ -33,19 +19,19 @@ test "discard ends a draft, even one that has no steps left" {
   study.ok("omid", "label m 55 66 trust")
   study.ok("sara", "undo 1")
   expect study.send("sara", "discard") == `{"discarded":0}`
-  study.ok("sara", split)
+  study.ok("sara", split_trust)
   expect study.send("sara", "commit otherwise personal") == defaults_all
 }
 
 test "a commit ends a draft in which a step was undone, and a refused request begins none" {
   var study =
-    trust_study([split, "undo 1", "theme famly", "draft merge famly into family", "commit"])
+    trust_study([split_trust, "undo 1", "theme famly", "draft merge famly into family", "commit"])
   for line in ["undo 1", "draft merge nothing into family"] {
     expect study.refusal("sara", line) == "not_found"
   }
 
   study.ok("omid", "label m 55 66 trust")
-  study.ok("sara", split)
+  study.ok("sara", split_trust)
   expect study.send("sara", "commit otherwise personal") == defaults_all
 }
 
@@ -97,7 +83,7 @@ fn study_with_decisions() -> Study {
 
 test "decisions stand after a colleague renames a choice that they didn't take" {
   var study = study_with_decisions()
-  for line in ["draft merge other into misc", "commit"] { study.ok("omid", line) }
+  study.all_ok("omid", ["draft merge other into misc", "commit"])
   expect study.send("sara", "commit") == `{"changed":3,"awaiting_review":0,"needs_decision":[]}`
   expect study.column("sara", "labels", "theme") == "personal institutional institutional"
 }
@@ -105,9 +91,7 @@ test "decisions stand after a colleague renames a choice that they didn't take" 
 test "a decision that a colleague has ruled out is reported, even if the draft has it twice" {
   var study = study_with_decisions()
   if each(false, true) { study.ok("sara", "draft assign institutional 2 3") }
-  for line in ["assign other 2", "draft split other into misc unsure", "commit"] {
-    study.ok("omid", line)
-  }
+  study.all_ok("omid", ["assign other 2", "draft split other into misc unsure", "commit"])
 
   expect study.send("sara", "commit") == `{"changed":3,"awaiting_review":1,"needs_decision":[2]}`
   expect study.column("sara", "review", "awaiting_review") == "[misc,unsure,institutional]"
@@ -115,13 +99,9 @@ test "a decision that a colleague has ruled out is reported, even if the draft h
 
 test "only the merges and splits before a decision say whether it stands" {
   var study = study_with_decisions()
-  for line in ["assign other 2", "draft split other into misc unsure", "commit"] {
-    study.ok("omid", line)
-  }
+  study.all_ok("omid", ["assign other 2", "draft split other into misc unsure", "commit"])
 
-  for line in ["draft merge misc into institutional", "draft merge personal into kin"] {
-    study.ok("sara", line)
-  }
+  study.all_ok("sara", ["draft merge misc into institutional", "draft merge personal into kin"])
 
   expect study.send("sara", "commit").ends_with(`"needs_decision":[2]}`)
   expect study.column("sara", "labels", "theme") == "kin null institutional"

@@ -2,6 +2,7 @@
 import json
 import tasks
 import server/scenarios { checkpoint, power_loss, send_sigterm, set_disk_fault, start, write_bytes }
+import ./helpers/samples { split_trust, three_labels }
 
 with scenarios
 
@@ -99,14 +100,12 @@ test "a shutdown doesn't wait for an idle client" {
 
 // Sara has labeled "trust" in one interview, and has a draft that splits that theme.
 fn prepare_split() {
-  for request in [
+  all_ok("sara", [
     `interview one "I trust my mother"`,
     "theme trust",
     "label one 2 7 trust",
     "draft split trust into kin state",
-  ] {
-    expect not send("sara", request).starts_with(`{"error"`)
-  }
+  ])
 }
 
 test "a draft outlasts a restart, and belongs to its coder on any connection" {
@@ -243,14 +242,12 @@ test "whatever fails, any other write that's confirmed is kept, and one that's r
 test "after a restart, a commit still knows what happened since its draft began" {
   with_server(() => {
     prepare_split()
-    for request in [
+    all_ok("omid", [
       "label one 11 17 trust",
       "label one 0 1 trust",
       "unlabel 3",
       "draft merge trust into faith",
-    ] {
-      expect not send("omid", request).starts_with(`{"error"`)
-    }
+    ])
 
     power_loss()
     start([])
@@ -299,26 +296,21 @@ test "a line over the limit is refused, and none of it is run" {
 
 // ## Giving the rest of a split one theme
 
+fn prepare_three_labels() {
+  for (coder, request) in three_labels { all_ok(coder, [request]) }
+}
+
 // Sara's draft splits trust, and decides the last of its three labels.
 fn prepare_exception() {
-  for (coder, request) in [
-    ("sara", `interview m "I trust my mother. I trust my sister. I don't trust the bank."`),
-    ("sara", "theme trust"),
-    ("sara", "label m 0 17 trust"),
-    ("omid", "label m 19 36 trust"),
-    ("sara", "label m 38 60 trust"),
-    ("sara", "draft split trust into personal institutional"),
-    ("sara", "draft assign institutional 3"),
-  ] {
-    expect not send(coder, request).starts_with(`{"error"`)
-  }
+  prepare_three_labels()
+  all_ok("sara", [split_trust, "draft assign institutional 3"])
 }
 
 const defaults_two = `{"changed":3,"awaiting_review":0,"needs_decision":[],"defaulted":2}`
 
 // The replies to `themes`, `review` and `draft` once that has been committed.
 const after_defaults: List<Text> = [
-  `{"items":[{"theme":"institutional","labels":1,"passages":1,"characters":22,"awaiting_review":0},{"theme":"personal","labels":2,"passages":2,"characters":34,"awaiting_review":0}]}`,
+  `{"items":[{"theme":"institutional","labels":1,"passages":1,"characters":17,"awaiting_review":0},{"theme":"personal","labels":2,"passages":2,"characters":32,"awaiting_review":0}]}`,
   `{"items":[],"next":null}`,
   `{"items":[]}`,
 ]
@@ -350,16 +342,6 @@ test "after a restart, otherwise still knows who labeled meanwhile" {
   })
 }
 
-fn prepare_three_labels() {
-  all_ok("sara", [
-    `interview m "I trust my mother. I trust no bank. I trust the state. I trust you."`,
-    "theme trust",
-    "label m 0 17 trust",
-  ])
-  all_ok("omid", ["label m 19 34 trust"])
-  all_ok("sara", ["label m 36 53 trust"])
-}
-
 test "a draft whose steps are all undone keeps its beginning, even through a restart" {
   with_server(() => {
     prepare_three_labels()
@@ -371,7 +353,7 @@ test "a draft whose steps are all undone keeps its beginning, even through a res
     connect("laptop", "sara")
     expect send("laptop", "draft") == `{"items":[]}`
     expect is_error(send("laptop", "commit"), "not_found")
-    expect send("laptop", "draft split trust into personal institutional") == `{"step":1}`
+    expect send("laptop", split_trust) == `{"step":1}`
     expect send("laptop", "commit otherwise personal")
       == `{"changed":4,"awaiting_review":1,"needs_decision":[4],"defaulted":3}`
   })
@@ -396,7 +378,7 @@ test "a label that races a commit with otherwise is either reported or refused" 
     (committed, labeled) = simulate(only: [], () => {
       tasks.all(
         () => send("sara", "commit otherwise personal"),
-        () => send("omid", "label m 38 60 trust"),
+        () => send("omid", "label m 36 53 trust"),
       )
     })
 

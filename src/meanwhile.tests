@@ -39,7 +39,7 @@ fn split_request(theme: Str, parts: Size) -> Text {
 test "a commit that would recode a label keeps what the label had, and reports it" {
   simulate(() => {
     var study = new_study()
-    for request in [split_request("t", 2), "commit"] { study.ok("sara", request) }
+    study.all_ok("sara", [split_request("t", 2), "commit"])
     for _ in 0..12 {
       theme = study.random_theme("sara", "draft")
       match Sim.below(10) {
@@ -65,7 +65,7 @@ test "a commit that would recode a label keeps what the label had, and reports i
 test "otherwise only picks among a label's choices, and hides nothing that a colleague did" {
   simulate(() => {
     var study = new_study()
-    for request in [split_request("t", 2), "commit"] { study.ok("sara", request) }
+    study.all_ok("sara", [split_request("t", 2), "commit"])
     study.decide_at_random("sara", "draft")
     for turn in 0..Sim.below(8) {
       (drafted, adopted) = (study.random_theme("sara", "draft"), study.random_theme("omid", ""))
@@ -95,7 +95,7 @@ test "otherwise only picks among a label's choices, and hides nothing that a col
 test "whatever is undone, otherwise spares just what a colleague did while the draft was open" {
   simulate(() => {
     var study = new_study(), is_open = false, his = Set<Int>()
-    for request in [split_request("t", 2), "commit"] { study.ok("sara", request) }
+    study.all_ok("sara", [split_request("t", 2), "commit"])
     for turn in 0..Sim.below(16) {
       (drafted, adopted) = (study.random_theme("sara", "draft"), study.random_theme("omid", ""))
       before = study.choices("omid", "")
@@ -134,7 +134,7 @@ test "whatever is undone, otherwise spares just what a colleague did while the d
 test "a decision is adopted unless it's been ruled out or a colleague has settled its label" {
   simulate(() => {
     var study = new_study(), chosen = Map<Int, Text>(), settled_by_omid = Set<Int>()
-    for request in [split_request("t", 4), "commit"] { study.ok("sara", request) }
+    study.all_ok("sara", [split_request("t", 4), "commit"])
     study.ok("sara", split_request("t0", 2))
     for id in [1, 2] {
       chosen[id] = sim.one_of(study.choices("sara", "draft")[id])
@@ -206,7 +206,7 @@ test "a commit leaves alone each theme that was added after its draft, unless it
         ["theme own", "draft merge own into {name}", "commit"]
       }
 
-      for request in requests { study.ok("omid", request) }
+      study.all_ok("omid", requests)
       if Sim.below(3) > 0 { study.ok("omid", "label one {at} 50 {name}") }
     }
 
@@ -257,7 +257,7 @@ test "whatever themes a colleague adds, a draft can be viewed, and committed jus
       var study = copy nearly_full
       study.ok("sara", split_request("t", parts))
       for number in 0..added { study.ok("omid", "theme late{number}") }
-      for request in ["draft review", "draft assign t0 1"] { study.ok("sara", request) }
+      study.all_ok("sara", ["draft review", "draft assign t0 1"])
       if 996 + parts + added <= 1_000 {
         study.ok("sara", "commit")
       } else {

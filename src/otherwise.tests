@@ -1,36 +1,21 @@
 // `commit otherwise THEME`. Its restarts, races and faults are in main.tests.
-import ./helpers/study { Study, study_after }
-
-const split = "draft split trust into personal institutional"
-
-// Sara made labels 1 and 3 on trust, and Omid made label 2. She has then sent these requests.
-fn trust_study(lines: [Str]) -> Study {
-  var study = study_after([
-    `interview m "I trust my mother. I trust my sister. I don't trust the bank."`,
-    "theme trust",
-    "label m 0 17 trust",
-  ])
-  study.ok("omid", "label m 19 36 trust")
-  study.ok("sara", "label m 38 60 trust")
-  for line in lines { study.ok("sara", line) }
-  study
-}
+import ./helpers/samples { split_trust, trust_study }
 
 test "otherwise can't decide what an earlier commit left, without a draft" {
-  var study = trust_study([split, "draft assign institutional 3"])
+  var study = trust_study([split_trust, "draft assign institutional 3"])
   expect study.send("sara", "commit") == `{"changed":3,"awaiting_review":2,"needs_decision":[]}`
   expect study.refusal("sara", "commit otherwise personal") == "not_found"
   expect study.column("sara", "review", "label") == "1 2"
 }
 
 test "with any draft, otherwise also decides what an earlier commit left" {
-  var study = trust_study([split, "commit", "draft assign institutional 3"])
+  var study = trust_study([split_trust, "commit", "draft assign institutional 3"])
   expect study.send("sara", "commit otherwise personal")
     == `{"changed":3,"awaiting_review":0,"needs_decision":[],"defaulted":2}`
 }
 
 test "otherwise takes one theme of the draft's scheme and comes last, or nothing is committed" {
-  var study = trust_study([split])
+  var study = trust_study([split_trust])
   for (line, reason) in [
     ("commit otherwise trust", "not_found"),
     ("commit otherwise nothing", "not_found"),
@@ -53,7 +38,7 @@ test "labels that don't have that choice go on waiting" {
   var study = trust_study([
     "theme family",
     "label m 11 17 family",
-    split,
+    split_trust,
     "draft split family into parents siblings",
   ])
   expect study.send("sara", "commit otherwise personal")
@@ -62,13 +47,13 @@ test "labels that don't have that choice go on waiting" {
 }
 
 test "otherwise may assign no label" {
-  var study = trust_study(["theme money", split])
+  var study = trust_study(["theme money", split_trust])
   expect study.send("sara", "commit otherwise money")
     == `{"changed":3,"awaiting_review":3,"needs_decision":[],"defaulted":0}`
 }
 
 test "a clash refuses the commit before its theme is looked up" {
-  var study = trust_study([split])
+  var study = trust_study([split_trust])
   study.ok("omid", "theme personal")
   for theme in ["personal", "nothing"] {
     expect study.refusal("sara", "commit otherwise {theme}") == "conflict"
@@ -79,16 +64,16 @@ test "a clash refuses the commit before its theme is looked up" {
 }
 
 test "too many themes, or a retired one, refuse the commit before its theme is looked up" {
-  var study = trust_study([split])
+  var study = trust_study([split_trust])
   for number in 0..999 { study.ok("omid", "theme t{number}") }
   expect study.refusal("sara", "commit otherwise nothing") == "too_large"
-  for line in ["draft merge trust into t0", "commit"] { study.ok("omid", line) }
+  study.all_ok("omid", ["draft merge trust into t0", "commit"])
   expect study.refusal("sara", "commit otherwise nothing") == "conflict"
 }
 
 test "a label that ends with the theme that it had is defaulted, but not changed" {
   var study =
-    trust_study([split, "draft assign institutional 3", "draft merge personal into trust"])
+    trust_study([split_trust, "draft assign institutional 3", "draft merge personal into trust"])
   expect study.refusal("sara", "commit otherwise personal") == "not_found"
   expect study.send("sara", "commit otherwise trust")
     == `{"changed":1,"awaiting_review":0,"needs_decision":[],"defaulted":2}`
@@ -104,8 +89,8 @@ test "after pooling, a theme named otherwise needs quotes" {
 // ## Labels that were made or changed since the draft began
 
 test "a colleague's new label is reported, and the coder's own is assigned" {
-  var study = trust_study([split, "label m 2 7 trust"])
-  study.ok("omid", "label m 38 60 trust")
+  var study = trust_study([split_trust, "label m 2 7 trust"])
+  study.ok("omid", "label m 36 53 trust")
   expect study.send("sara", "commit otherwise personal")
     == `{"changed":5,"awaiting_review":1,"needs_decision":[5],"defaulted":4}`
   study.ok("omid", "assign institutional 5")
@@ -113,7 +98,7 @@ test "a colleague's new label is reported, and the coder's own is assigned" {
 
 test "a colleague's contrary decision is reported, whoever's label it is" {
   id = each(1, 2)
-  var study = trust_study([split, "commit", "draft assign personal {id}"])
+  var study = trust_study([split_trust, "commit", "draft assign personal {id}"])
   study.ok("omid", "assign institutional {id}")
   expect study.send("sara", "commit otherwise {each("personal", "institutional")}")
     == "\{\"changed\":3,\"awaiting_review\":1,\"needs_decision\":[{id}],\"defaulted\":2}"
@@ -121,33 +106,39 @@ test "a colleague's contrary decision is reported, whoever's label it is" {
 }
 
 test "what counts is who changed the label, and not who made it" {
-  var study =
-    trust_study([split, "commit", "draft split personal into kin friends", "assign personal 2"])
+  var study = trust_study([
+    split_trust,
+    "commit",
+    "draft split personal into kin friends",
+    "assign personal 2",
+  ])
   study.ok("omid", "assign personal 1")
   expect study.send("sara", "commit otherwise kin")
     == `{"changed":3,"awaiting_review":1,"needs_decision":[1],"defaulted":2}`
 }
 
 test "a label that a colleague merged into the split theme is reported" {
-  var study = trust_study(["theme family", "label m 11 17 family", split])
-  for line in ["draft merge family into trust", "commit"] { study.ok("omid", line) }
+  var study = trust_study(["theme family", "label m 11 17 family", split_trust])
+  study.all_ok("omid", ["draft merge family into trust", "commit"])
   expect study.send("sara", "commit otherwise personal")
     == `{"changed":4,"awaiting_review":1,"needs_decision":[4],"defaulted":3}`
 }
 
 test "a colleague's contrary decision isn't overruled once the coder has refined it" {
-  var study = trust_study([split, "commit", "draft assign personal 3"])
-  for line in ["assign institutional 3", "draft split institutional into bank state", "commit"] {
-    study.ok("omid", line)
-  }
+  var study = trust_study([split_trust, "commit", "draft assign personal 3"])
+  study.all_ok("omid", [
+    "assign institutional 3",
+    "draft split institutional into bank state",
+    "commit",
+  ])
 
-  for line in ["assign bank 3", "assign personal 1 2"] { study.ok("sara", line) }
+  study.all_ok("sara", ["assign bank 3", "assign personal 1 2"])
   expect study.send("sara", "commit otherwise personal")
     == `{"changed":1,"awaiting_review":1,"needs_decision":[3],"defaulted":0}`
 }
 
 test "another draft's earlier decision doesn't overrule what otherwise assigned" {
-  var study = trust_study([split, "commit", "draft assign institutional 3"])
+  var study = trust_study([split_trust, "commit", "draft assign institutional 3"])
   study.ok("omid", "draft assign institutional 2")
   study.ok("sara", "commit otherwise personal")
   expect study.send("omid", "commit") == `{"changed":1,"awaiting_review":1,"needs_decision":[2]}`

@@ -60,7 +60,7 @@ test "no reply to another coder depends on Sara's draft" {
 // Sends Sara's steps to one of two like studies, and then Omid's requests to both.
 fn expect_hidden(study: Study, steps: [Text], requests: [Str]) {
   var with_draft = copy study, without_draft = copy study
-  for step in steps { with_draft.ok("sara", step) }
+  with_draft.all_ok("sara", steps)
   for line in requests {
     expect with_draft.send("omid", line) == without_draft.send("omid", line)
   }

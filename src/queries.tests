@@ -99,7 +99,7 @@ test "a query only warns of the waiting labels that its `by` and `in` admit" {
     "draft split trust into personal institutional",
     "draft assign personal 1",
   ])
-  for line in [`interview n "I trust nobody."`, "label n 0 14 trust"] { study.ok("omid", line) }
+  study.all_ok("omid", [`interview n "I trust nobody."`, "label n 0 14 trust"])
   expect study.send("sara", "commit") == `{"changed":2,"awaiting_review":1,"needs_decision":[2]}`
   for (query, awaiting) in [
     ("personal in m", 0),
@@ -209,7 +209,7 @@ test "matches that overlap make one passage" {
 
 test "phrases combine with themes, and search interviews that have no labels" {
   var study = english_study()
-  for line in ["label e 15 38 trust", `interview a "No trust."`] { study.ok("sara", line) }
+  study.all_ok("sara", ["label e 15 38 trust", `interview a "No trust."`])
   expect study.send("sara", "{each("", "draft")} query word trust excluding trust")
     == `{"passages":2,"characters":10,"interviews":2,"awaiting_review":0}`
   expect hits(edit study, "word trust excluding trust") == "a:3-8 e:0-5"
@@ -219,7 +219,7 @@ test "phrases combine with themes, and search interviews that have no labels" {
 test "a phrase can't be blank or have a coder, and a theme with its keyword's name needs quotes" {
   var study = english_study()
   keyword = each("word", "text")
-  for line in ["theme {keyword}", "label e 0 5 {keyword}"] { study.ok("sara", line) }
+  study.all_ok("sara", ["theme {keyword}", "label e 0 5 {keyword}"])
   expect hits(edit study, json.quote(keyword)) == "e:0-5"
   for rest in ["", `""`, `"\u064e "`, `"\u200c"`, "trust by sara", "(trust)"] {
     expect study.refusal("sara", "query {keyword} {rest}") == "bad_request"

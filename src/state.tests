@@ -206,7 +206,7 @@ test "a saved twin can be labeled with, queried and merged away, but not brought
     expect study.refusal("omid", line) == "exists"
   }
 
-  for line in ["draft merge {twin} into اعتماد", "commit"] { study.ok("omid", line) }
+  study.all_ok("omid", ["draft merge {twin} into اعتماد", "commit"])
   expect study.column("omid", "labels", "theme") == "اعتماد"
   for line in ["theme {twin}", "draft merge trust into {twin}"] {
     expect study.refusal("omid", line) == "bad_request"
@@ -225,7 +225,5 @@ test "a name that's saved in a draft keeps working there, and is new to everyone
     expect study.refusal("omid", line) == "bad_request"
   }
 
-  for line in [`draft merge a into "b\u200e"`, "commit", `label "\ufeffm" 0 1 "b\u200e"`] {
-    study.ok("sara", line)
-  }
+  study.all_ok("sara", [`draft merge a into "b\u200e"`, "commit", `label "\ufeffm" 0 1 "b\u200e"`])
 }

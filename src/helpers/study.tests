@@ -14,7 +14,7 @@ pub fn study_with(take state: State) -> Study { Study { state } }
 // Returns a study in which Sara has sent these requests.
 pub fn study_after(lines: [Str]) -> Study {
   var study = Study {}
-  for line in lines { study.ok("sara", line) }
+  study.all_ok("sara", lines)
   study
 }
 
@@ -25,6 +25,10 @@ pub fn Study.send(edit self, coder: Str, line: [u8]) -> Text {
 // Sends a request that has to succeed.
 pub fn Study.ok(edit self, coder: Str, line: Str) {
   expect not @send(coder, line).starts_with(`{"error"`)
+}
+
+pub fn Study.all_ok(edit self, coder: Str, lines: [Str]) {
+  for line in lines { @ok(coder, line) }
 }
 
 // Sends a request that has to be refused, and returns why.
