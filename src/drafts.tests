@@ -1,3 +1,4 @@
+import ./helpers/samples { split_trust, trust_study }
 import ./helpers/study { Study, study_after }
 
 // Sara made labels 1 and 2 on trust and 3 on faith, and Omid made label 4 on trust.
@@ -238,6 +239,38 @@ test "labels that were merged into a theme meanwhile need a decision when it's s
   expect study.send("sara", "commit").ends_with(`"needs_decision":[3]}`)
 }
 
+test "a merge carries along the labels that a colleague has since merged into its source" {
+  var study = trust_study(["theme doubt"])
+  study.ok("omid", "label m 55 66 doubt")
+  study.ok("sara", "draft merge trust into confidence")
+  study.all_ok("omid", ["draft merge doubt into trust", "commit"])
+  expect study.send("sara", "commit") == `{"changed":4,"awaiting_review":0,"needs_decision":[]}`
+  expect study.column("sara", "labels", "theme") == "confidence confidence confidence confidence"
+}
+
+test "once two themes have swapped names, a repeated label is a new one with the new meaning" {
+  var study = trust_study([
+    "theme doubt",
+    "draft merge trust into t",
+    "draft merge doubt into trust",
+    "draft merge t into doubt",
+    "commit",
+  ])
+  expect study.send("omid", "label m 19 34 trust") == `{"label":4,"text":"I trust no bank"}`
+  expect study.column("sara", "labels", "theme") == "doubt doubt doubt trust"
+}
+
+test "a colleague's rename of a theme that a draft names stops it until the step is undone" {
+  var study = trust_study([split_trust])
+  study.all_ok("omid", ["theme personal", "draft merge personal into private", "commit"])
+  for line in ["commit", "commit pooling personal"] {
+    expect study.refusal("sara", line) == "conflict"
+  }
+
+  study.all_ok("sara", ["undo 1", "draft split trust into private institutional"])
+  expect study.send("sara", "commit") == `{"changed":3,"awaiting_review":3,"needs_decision":[]}`
+}
+
 test "a draft can't be used once a theme that it names is retired, even if the name comes back" {
   var study = new_study()
   study.ok("sara", each("draft split trust into kin state", "draft merge faith into trust"))
@@ -251,7 +284,7 @@ test "a draft can't be used once a theme that it names is retired, even if the n
 
 // ## Names that a draft made up
 
-fn Study.split_trust(edit self) {
+fn Study.draft_split(edit self) {
   @all_ok("sara", [
     `interview m "I trust my mother. I don't trust the bank. I keep a diary."`,
     "theme trust",
@@ -263,7 +296,7 @@ fn Study.split_trust(edit self) {
 
 fn study_with_split() -> Study {
   var study = study_after([])
-  study.split_trust()
+  study.draft_split()
   study
 }
 
@@ -314,7 +347,7 @@ test "a name clashes however it was added, and a commit has to list every one th
 test "a theme that was there before the step doesn't clash" {
   var study = study_after([])
   study.ok("omid", "theme personal")
-  study.split_trust()
+  study.draft_split()
   expect study.send("sara", "commit") == adopts_one
 }
 
@@ -344,6 +377,14 @@ test "undoing a choice puts its labels back in review" {
   expect study.refusal("omid", "undo 2") == "not_found"
   expect study.send("sara", "undo 2") == `{"undone":[2]}`
   expect study.column("sara", "draft review", "label") == "1 4"
+}
+
+test "one decision is corrected by undoing its whole step, whose number is then used again" {
+  var study = trust_study([split_trust, "draft assign personal 1 2 3"])
+  expect study.refusal("sara", "draft assign institutional 3") == "conflict"
+  study.ok("sara", "undo 2")
+  expect study.send("sara", "draft assign institutional 3") == `{"step":2}`
+  expect study.column("sara", "draft review", "label") == "1 2"
 }
 
 test "the steps that build on a split go with it, but only when that's asked for" {

@@ -52,6 +52,23 @@ test "otherwise may assign no label" {
     == `{"changed":3,"awaiting_review":3,"needs_decision":[],"defaulted":0}`
 }
 
+test "otherwise can make two coders agree, and no assign can then change what it chose" {
+  var study = trust_study([])
+  study.all_ok("omid", ["label m 0 17 trust", "label m 36 53 trust"])
+  study.all_ok("sara", ["label m 19 34 trust", split_trust])
+  expect study.send("sara", "commit otherwise personal")
+    == `{"changed":6,"awaiting_review":0,"needs_decision":[],"defaulted":6}`
+
+  agreement = "agreement sara omid"
+  expect study.column("sara", agreement, "theme") == "institutional personal"
+  expect study.column("sara", agreement, "both") == "0 49"
+  expect study.column("sara", agreement, "neither") == "67 18"
+  expect study.column("sara", agreement, "kappa") == "null 1"
+  for line in ["assign institutional 3", "draft assign institutional 3"] {
+    expect study.refusal("sara", line) == "conflict"
+  }
+}
+
 test "a clash refuses the commit before its theme is looked up" {
   var study = trust_study([split_trust])
   study.ok("omid", "theme personal")

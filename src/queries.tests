@@ -1,4 +1,5 @@
 import json
+import ./helpers/samples { trust_study }
 import ./helpers/study { Study, study_after }
 
 // In interview one, trust is 0-12, 20-24 and 30-34, and family is 2-4, 10-14 and 26-28.
@@ -199,6 +200,14 @@ test "the text may have a space for a phrase's non-joiner, and nowhere else" {
   expect hits(edit study, `word "می روم"`) == "r:14-20"
   expect hits(edit study, "text مادر") == "r:36-40"
   expect hits(edit study, "word مادر") == ""
+}
+
+test "a non-joiner doesn't end a word, so only `text` finds a stem before each kind of suffix" {
+  var study =
+    trust_study([`interview a "کتاب\u200cها"`, `interview b "کتاب ها"`, `interview c "کتابها"`])
+  expect hits(edit study, "word کتاب") == "b:0-4"
+  expect study.send("sara", "query text کتاب")
+    == `{"passages":3,"characters":12,"interviews":3,"awaiting_review":0}`
 }
 
 test "matches that overlap make one passage" {

@@ -1,4 +1,5 @@
 import sim
+import ./helpers/samples { trust_study }
 import ./helpers/study { Study, study_after }
 
 fn new_study() -> Study {
@@ -75,6 +76,12 @@ test "autocode needs a query of the adopted scheme, and a theme even if it found
   expect study.send("sara", "autocode trust") == `{"added":0,"already":0,"first":null,"last":null}`
 }
 
+test "after a line that misspells `query`, autocode still uses the earlier one" {
+  var study = trust_study(["theme x", "query trust"])
+  expect study.refusal("sara", "qeury word bank") == "bad_request"
+  expect study.send("sara", "autocode x") == `{"added":3,"already":0,"first":4,"last":6}`
+}
+
 test "autocode only labels what the last query sent has found, however a query goes wrong" {
   queries: List<Text> = ["query", " \tquery", `"query"`, `"\u0071uery"`]
   draft_queries: List<Text> = ["draft query", "draft \t query", `"draft""query"`]
@@ -141,6 +148,18 @@ test "a new name can't hide a mark, and the refusal gives its code point" {
     reply = study.send("sara", line)
     expect reply.starts_with(`{"error":"bad_request"`) and reply.contains(code_point)
   }
+}
+
+test "a name may have a soft hyphen or a no-break space inside it, and either spelling of ۀ" {
+  var study = trust_study([
+    `theme "tr\u00adust"`,
+    `theme "a b"`,
+    `theme "a\u00a0b"`,
+    `theme "خان\u06c0"`,
+    `theme "خان\u0647\u0654"`,
+  ])
+  expect json.parse(study.send("sara", "themes")).at("items").items().count() == 6
+  expect study.refusal("sara", `theme "trust\u00a0"`) == "exists"
 }
 
 const hidden_marks: List<Int> = [
