@@ -20,6 +20,9 @@ pub type Action =
   | split(source: Name, parts: List<Name>)
   | assign(theme: Name, labels: List<LabelId>)
 
+// A *reshape* is a merge or a split, and the other steps are *decisions*.
+fn Action.is_reshape(self) -> Bool { self is not :assign(_, _) }
+
 pub fn Action.themes(self) -> List<Name> {
   match self {
     :merge(sources, target) => sources + [target]
@@ -80,13 +83,17 @@ spec fn leads_to(steps: [Step], origin: Name, theme: Name) -> Bool {
   }
 }
 
+spec fn label_leads_to(steps: [Step], label: Label, theme: Name) -> Bool {
+  any had in label.themes { leads_to(steps, had, theme) }
+}
+
 // Whether this step's decision stands on an adopted label. `reshapes` are the merges and splits
 // before it in the coder's draft.
 spec fn Step.stands_on(self, label: Label, coder: Name, reshapes: [Step]) -> Bool {
   label.changed_at <= @made_at
     or ((label.themes.size > 1 or label.changed_by == coder)
       and @action is :assign(theme, _)
-      and any had in label.themes { leads_to(reshapes, had, theme) })
+      and label_leads_to(reshapes, label, theme))
 }
 
 pub data Draft {
@@ -95,6 +102,8 @@ pub data Draft {
   beginning: Revision?,   // `undo` notes this, since the steps that are left may not show it.
 }
 
+spec fn Draft.has_begun(self) -> Bool { @beginning is not none or not @steps.is_empty() }
+
 pub spec fn Draft.began_before(self, revision: Revision) -> Bool {
   (@beginning is some(began) and began < revision)
     or any _, step in @steps { step.made_at < revision }
@@ -102,6 +111,7 @@ pub spec fn Draft.began_before(self, revision: Revision) -> Bool {
 
 // It's none if the coder has no draft.
 pub fn Draft.began_at(self) -> Revision? {
+  claim (result is not none) == @has_begun()
   claim every revision: Revision {
     @began_before(revision) == (result is some(began) and began < revision)
   }
@@ -116,7 +126,7 @@ pub spec fn Draft.retires(self, theme: Name) -> Bool {
 }
 
 spec fn reshapes_in(steps: [Step]) -> [Step] {
-  steps.filter(step => step.action is not :assign(_, _))
+  steps.filter(step => step.action is :merge(_, _) | :split(_, _))
 }
 
 // Whether the step at this index decides this adopted label, and its decision stands.
@@ -158,6 +168,12 @@ pub fn Draft.retired_themes(self) -> List<Name> {
   claim every theme: Name { result.has(theme) == @retires(theme) }
 
   @steps.values().flat_map(step => step.action.retired_themes())
+}
+
+fn Draft.reshapes(self) -> List<Step> {
+  claim result == reshapes_in(@steps.values())
+
+  @steps.filter_map((_, step) => if step.action.is_reshape() { step } else { none })
 }
 
 pub fn Draft.has_target(self, theme: Name) -> Bool {
@@ -204,7 +220,7 @@ pub fn Draft.apply(self, edit book: Codebook) {
 
     step = @steps.value_at(index)
     step.apply(edit book, step.disputed_labels(late, @coder, reshapes))
-    if step.action is not :assign(_, _) { reshapes.push(step) }
+    if step.action.is_reshape() { reshapes.push(step) }
   }
 }
 
@@ -229,7 +245,7 @@ fn Step.disputed_labels(
   Set.of(changed.filter(id => {
     label = adopted[id]
     is_settled_by_colleague = not label.is_awaiting_review() and label.changed_by != coder
-    is_settled_by_colleague or not label.themes.any(had => origins.has(had))
+    is_settled_by_colleague or not origins.include(label)
   }))
 }
 
@@ -371,14 +387,14 @@ pub spec fn Draft.defaults(
   theme: Name,
   id: LabelId,
 ) -> Bool {
-  @began_at() is some(began)
+  @has_begun()
     and drafted.labels.get(id) is some(label)
     and label.themes.size > 1
     and label.themes.has(theme)
-    and (label.changed_at <= began
+    and (not @began_before(label.changed_at)
       or (label.changed_by == @coder
         and adopted.labels.get(id) is some(was)
-        and any had in was.themes { @origins_of(theme).has(had) }))
+        and label_leads_to(reshapes_in(@steps.values()), was, theme)))
 }
 
 pub spec fn Draft.count_defaults(self, adopted: Codebook, drafted: Codebook, theme: Name) -> Int {
@@ -397,7 +413,7 @@ pub fn Draft.labels_to_default(
   claim result.size == @count_defaults(adopted, drafted, theme)
 
   began = @began_at() else return []
-  origins = @origins_of(theme)
+  origins = origins_of(theme, @reshapes())
   drafted.labels.keys().filter(id => {
     label = drafted.labels[id]
     if not label.is_awaiting_review() or not label.themes.has(theme) { return false }
@@ -407,7 +423,7 @@ pub fn Draft.labels_to_default(
     label.changed_at <= began
       or (label.changed_by == @coder
         and adopted.labels.get(id) is some(was)
-        and was.themes.any(had => origins.has(had)))
+        and origins.include(was))
   })
 }
 
@@ -425,8 +441,8 @@ pub fn Draft.check_next(self, take book: Codebook, step: Step) {
     if not @has_target(theme) { names.check_new(theme) }
   }
 
-  reshapes = @steps.count((_, each) => each.action is not :assign(_, _))
-  if @steps.size >= max_steps or (reshapes >= max_reshapes and step.action is not :assign(_, _)) {
+  reshapes = @steps.count((_, each) => each.action.is_reshape())
+  if @steps.size >= max_steps or (reshapes >= max_reshapes and step.action.is_reshape()) {
     fail Rejection(
       :too_large,
       "a draft can have {max_steps} steps, and {max_reshapes} merges and splits",
@@ -448,10 +464,11 @@ fn Draft.check_decision(self, adopted: Codebook, theme: Name, ids: [LabelId]) {
   @apply(edit drafted)
   check_choice(drafted, theme, ids)
 
-  origins = @origins_of(theme)
+  origins = origins_of(theme, @reshapes())
+  prove every origin in origins.themes { origin == theme or @retires(origin) }
   for id in ids {
     label = adopted.labels.get(id) else panic("a draft adds no label")
-    if not label.themes.any(had => origins.has(had)) {
+    if not origins.include(label) {
       fail Rejection(
         :conflict,
         "label {id} has since become {label.themes.join(" or ")}, so commit and then review it",
@@ -460,16 +477,21 @@ fn Draft.check_decision(self, adopted: Codebook, theme: Name, ids: [LabelId]) {
   }
 }
 
-// Returns the adopted themes whose labels the merges and splits leave with this theme, or awaiting
-// it.
-fn Draft.origins_of(self, theme: Name) -> Set<Name> {
-  claim every origin in result { origin == theme or @retires(origin) }
+// The adopted themes that lead to one theme of a draft. Finding them takes a pass over the merges
+// and splits, which is made once for all of the labels.
+type Origins { themes: Set<Name> }
 
-  origins_of(theme, @steps.filter((_, step) => step.action is not :assign(_, _)).values())
-}
+// Whether the merges and splits leave this adopted label with that theme, or awaiting it.
+fn Origins.include(self, label: Label) -> Bool { label.themes.any(had => @themes.has(had)) }
 
-fn origins_of(theme: Name, reshapes: [Step]) -> Set<Name> {
-  claim every origin: Name { result.has(origin) == leads_to(reshapes, origin, theme) }
+fn origins_of(theme: Name, reshapes: [Step]) -> Origins {
+  claim every origin: Name {
+    result.themes.has(origin) == leads_to(reshapes, origin, theme)
+  }
+
+  claim every origin in result.themes {
+    origin == theme or any step in reshapes { step.action.retires(origin) }
+  }
 
   var origins = Set.of([theme])
   for index, step in reverse reshapes {
@@ -493,7 +515,7 @@ fn origins_of(theme: Name, reshapes: [Step]) -> Set<Name> {
     }
   }
 
-  origins
+  Origins { themes: origins }
 }
 
 // Returns the numbers of this step and of those that have to go with it.
@@ -517,7 +539,7 @@ fn Draft.dependents(self, undone: Int) -> List<Int> {
   for number, step in @steps {
     is_dependent = step.action.themes().any(theme => unsettled.has(theme))
     if is_dependent { dependents.push(number) }
-    if (is_dependent or number == undone) and step.action is not :assign(_, _) {
+    if (is_dependent or number == undone) and step.action.is_reshape() {
       unsettled.extend(step.action.themes())
     }
   }
