@@ -87,9 +87,9 @@ spec fn label_leads_to(steps: [Step], label: Label, theme: Name) -> Bool {
   any had in label.themes { leads_to(steps, had, theme) }
 }
 
-// Whether this step's decision stands on an adopted label. `reshapes` are the merges and splits
-// before it in the coder's draft.
-spec fn Step.stands_on(self, label: Label, coder: Name, reshapes: [Step]) -> Bool {
+// Whether the adopted label hasn't changed since this step, or has only changed in a way that lets
+// its decision stand. `reshapes` are the merges and splits before it in the coder's draft.
+spec fn Step.is_undisputed_on(self, label: Label, coder: Name, reshapes: [Step]) -> Bool {
   label.changed_at <= @made_at
     or ((label.themes.size > 1 or label.changed_by == coder)
       and @action is :assign(theme, _)
@@ -130,21 +130,27 @@ spec fn reshapes_in(steps: [Step]) -> [Step] {
 }
 
 // Whether the step at this index decides this adopted label, and its decision stands.
-spec fn Draft.settles_at(self, index: Int, id: LabelId, label: Label) -> Bool {
+spec fn Draft.decision_stands_at(self, index: Int, id: LabelId, label: Label) -> Bool {
   @steps.values().get(index) is some(step)
     and step.action.decides(id)
-    and step.stands_on(label, @coder, reshapes_in(@steps.values()[..index]))
+    and step.is_undisputed_on(label, @coder, reshapes_in(@steps.values()[..index]))
 }
 
-pub spec fn Draft.settles(self, id: LabelId, label: Label) -> Bool {
-  any index in 0..@steps.size { @settles_at(index, id, label) }
+pub spec fn Draft.any_decision_stands(self, id: LabelId, label: Label) -> Bool {
+  any index in 0..@steps.size { @decision_stands_at(index, id, label) }
 }
 
 // Whether, in the first `count` steps, the last decision on this adopted label stands and chose
 // this theme, which isn't then merged or split.
-pub spec fn Draft.ends_on(self, count: Int, id: LabelId, label: Label, theme: Name) -> Bool {
+pub spec fn Draft.has_final_choice(
+  self,
+  count: Int,
+  id: LabelId,
+  label: Label,
+  theme: Name,
+) -> Bool {
   any index in 0..count {
-    @settles_at(index, id, label)
+    @decision_stands_at(index, id, label)
       and @steps.value_at(index).action is :assign(chosen, _)
       and chosen == theme
       and every later in index + 1..min(count, @steps.size) {
@@ -154,10 +160,16 @@ pub spec fn Draft.ends_on(self, count: Int, id: LabelId, label: Label, theme: Na
   }
 }
 
-pub spec fn Draft.shows_decisions(self, count: Int, adopted: Codebook, drafted: Codebook) -> Bool {
+// Whether `drafted` gives each label the final choice of the first `count` steps, if it has one.
+pub spec fn Draft.shows_final_choices(
+  self,
+  count: Int,
+  adopted: Codebook,
+  drafted: Codebook,
+) -> Bool {
   every id, was in adopted.labels {
     every theme: Name {
-      if @ends_on(count, id, was, theme) {
+      if @has_final_choice(count, id, was, theme) {
         drafted.labels.get(id) is some(now) and now.themes == [theme]
       }
     }
@@ -200,7 +212,7 @@ pub fn Draft.apply(self, edit book: Codebook) {
   // theme that isn't merged or split.
   claim if succeeds {
     every id, was in old book.labels {
-      if not @settles(id, was) {
+      if not @any_decision_stands(id, was) {
         book.labels.get(id) is some(now)
           and every theme in was.themes { now.themes.has(theme) or @retires(theme) }
       }
@@ -208,7 +220,7 @@ pub fn Draft.apply(self, edit book: Codebook) {
   }
 
   // **A decision that stands isn't lost.**
-  claim if succeeds { @shows_decisions(@steps.size, old book, book) }
+  claim if succeeds { @shows_final_choices(@steps.size, old book, book) }
 
   // A decision is judged by the adopted label, and not by what earlier decisions made of it.
   began = @began_at() else return
@@ -216,7 +228,7 @@ pub fn Draft.apply(self, edit book: Codebook) {
   var reshapes = List<Step>()
   for index in 0..@steps.size {
     invariant reshapes == reshapes_in(@steps.values()[..index])
-    invariant @shows_decisions(index, old book, book)
+    invariant @shows_final_choices(index, old book, book)
 
     step = @steps.value_at(index)
     step.apply(edit book, step.disputed_labels(late, @coder, reshapes))
@@ -235,7 +247,7 @@ fn Step.disputed_labels(
     result.has(id)
       == (@action.decides(id)
         and adopted.get(id) is some(label)
-        and not @stands_on(label, coder, reshapes))
+        and not @is_undisputed_on(label, coder, reshapes))
   }
 
   :assign(theme, ids) = @action else return Set()

@@ -478,7 +478,7 @@ pub fn State.draft_codebook(self, coder: Name) -> Codebook {
   // keeps each theme that the draft doesn't merge or split.
   claim if succeeds {
     every id, was in @codebook().labels {
-      if not @draft(coder).settles(id, was) {
+      if not @draft(coder).any_decision_stands(id, was) {
         result.labels.get(id) is some(now)
           and every theme in was.themes { now.themes.has(theme) or @draft(coder).retires(theme) }
       }
@@ -486,7 +486,7 @@ pub fn State.draft_codebook(self, coder: Name) -> Codebook {
   }
 
   claim if succeeds {
-    @draft(coder).shows_decisions(@draft(coder).steps.size, @codebook(), result)
+    @draft(coder).shows_final_choices(@draft(coder).steps.size, @codebook(), result)
   }
 
   // It's refused if a step names a theme that has been marked as retired since.
@@ -664,7 +664,7 @@ pub fn State.commit(edit self, coder: Name, pooling: [Name], otherwise: Name?) -
   claim if succeeds {
     every id, was in before.labels {
       every theme: Name {
-        if own.ends_on(own.steps.size, id, was, theme) {
+        if own.has_final_choice(own.steps.size, id, was, theme) {
           @labels.row(id) is some(now) and now.themes == [theme]
         }
       }
