@@ -1,19 +1,13 @@
 // A draft is a list of steps, and not a copy of the labels. It's applied to the adopted labels
 // whenever it's looked at, so it always shows what a commit would adopt at that moment.
-import json
+part drafts/late_labels, drafts/limits, drafts/otherwise, drafts/undoing
+
 import ./codebook { Codebook }
 import ./labels { Label, LabelId, Revision }
 import ./names { Name }
 import ./rejection { Rejection }
 
-pub const max_themes = 1_000
-pub const max_choices = 10  // The most themes that a new split can leave a label to choose among.
-const max_steps = 10_000
-const max_reshapes = 100  // Each merge or split takes a pass over the labels.
-
-// A label that's made after a draft's splits awaits all of their parts, however many there are.
-// This bounds the memory that such labels take, and the size of a commit.
-const max_choices_in_all = 2_000_000
+// ## Steps
 
 pub type Action =
   | merge(sources: List<Name>, target: Name)
@@ -72,29 +66,7 @@ pub data Step {
   made_up: List<Name> = [],  // Its targets that the adopted scheme then lacked.
 }
 
-// Whether the merges and splits among these steps leave a label of one theme with the other, or
-// awaiting it.
-spec fn leads_to(steps: [Step], origin: Name, theme: Name) -> Bool {
-  first = steps.first() else return origin == theme
-  if first.action.retires(origin) {
-    any target in first.action.targets() { leads_to(steps[1..], target, theme) }
-  } else {
-    leads_to(steps[1..], origin, theme)
-  }
-}
-
-spec fn label_leads_to(steps: [Step], label: Label, theme: Name) -> Bool {
-  any had in label.themes { leads_to(steps, had, theme) }
-}
-
-// Whether the adopted label hasn't changed since this step, or has only changed in a way that lets
-// its decision stand. `reshapes` are the merges and splits before it in the coder's draft.
-spec fn Step.is_undisputed_on(self, label: Label, coder: Name, reshapes: [Step]) -> Bool {
-  label.changed_at <= @made_at
-    or ((label.themes.size > 1 or label.changed_by == coder)
-      and @action is :assign(theme, _)
-      and label_leads_to(reshapes, label, theme))
-}
+// ## Drafts
 
 pub data Draft {
   coder: Name,
@@ -102,78 +74,8 @@ pub data Draft {
   beginning: Revision?,   // `undo` notes this, since the steps that are left may not show it.
 }
 
-spec fn Draft.has_begun(self) -> Bool { @beginning is not none or not @steps.is_empty() }
-
-pub spec fn Draft.began_before(self, revision: Revision) -> Bool {
-  (@beginning is some(began) and began < revision)
-    or any _, step in @steps { step.made_at < revision }
-}
-
-// It's none if the coder has no draft.
-pub fn Draft.began_at(self) -> Revision? {
-  claim (result is not none) == @has_begun()
-  claim every revision: Revision {
-    @began_before(revision) == (result is some(began) and began < revision)
-  }
-
-  var times = @steps.map((_, step) => step.made_at)
-  if @beginning is some(began) { times.push(began) }
-  times.min()
-}
-
 pub spec fn Draft.retires(self, theme: Name) -> Bool {
   any _, step in @steps { step.action.retires(theme) }
-}
-
-spec fn reshapes_in(steps: [Step]) -> [Step] {
-  steps.filter(step => step.action is :merge(_, _) | :split(_, _))
-}
-
-// Whether the step at this index decides this adopted label, and its decision stands.
-spec fn Draft.decision_stands_at(self, index: Int, id: LabelId, label: Label) -> Bool {
-  @steps.values().get(index) is some(step)
-    and step.action.decides(id)
-    and step.is_undisputed_on(label, @coder, reshapes_in(@steps.values()[..index]))
-}
-
-pub spec fn Draft.any_decision_stands(self, id: LabelId, label: Label) -> Bool {
-  any index in 0..@steps.size { @decision_stands_at(index, id, label) }
-}
-
-// Whether, in the first `count` steps, the last decision on this adopted label stands and chose
-// this theme, which isn't then merged or split.
-pub spec fn Draft.has_final_choice(
-  self,
-  count: Int,
-  id: LabelId,
-  label: Label,
-  theme: Name,
-) -> Bool {
-  any index in 0..count {
-    @decision_stands_at(index, id, label)
-      and @steps.value_at(index).action is :assign(chosen, _)
-      and chosen == theme
-      and every later in index + 1..min(count, @steps.size) {
-        not @steps.value_at(later).action.decides(id)
-          and not @steps.value_at(later).action.retires(theme)
-      }
-  }
-}
-
-// Whether `drafted` gives each label the final choice of the first `count` steps, if it has one.
-pub spec fn Draft.shows_final_choices(
-  self,
-  count: Int,
-  adopted: Codebook,
-  drafted: Codebook,
-) -> Bool {
-  every id, was in adopted.labels {
-    every theme: Name {
-      if @has_final_choice(count, id, was, theme) {
-        drafted.labels.get(id) is some(now) and now.themes == [theme]
-      }
-    }
-  }
 }
 
 pub fn Draft.retired_themes(self) -> List<Name> {
@@ -182,15 +84,11 @@ pub fn Draft.retired_themes(self) -> List<Name> {
   @steps.values().flat_map(step => step.action.retired_themes())
 }
 
-fn Draft.reshapes(self) -> List<Step> {
-  claim result == reshapes_in(@steps.values())
-
-  @steps.filter_map((_, step) => if step.action.is_reshape() { step } else { none })
-}
-
 pub fn Draft.has_target(self, theme: Name) -> Bool {
   @steps.any((_, step) => step.action.targets().has(theme))
 }
+
+// ## Running the steps
 
 pub fn Draft.apply(self, edit book: Codebook) {
   // It applies each step once, in order.
@@ -234,31 +132,6 @@ pub fn Draft.apply(self, edit book: Codebook) {
     step.apply(edit book, step.disputed_labels(late, @coder, reshapes))
     if step.action.is_reshape() { reshapes.push(step) }
   }
-}
-
-// Returns those of the adopted labels on which this step's decision no longer stands.
-fn Step.disputed_labels(
-  self,
-  adopted: Map<LabelId, Label>,
-  coder: Name,
-  reshapes: [Step],
-) -> Set<LabelId> {
-  claim every id: LabelId {
-    result.has(id)
-      == (@action.decides(id)
-        and adopted.get(id) is some(label)
-        and not @is_undisputed_on(label, coder, reshapes))
-  }
-
-  :assign(theme, ids) = @action else return Set()
-  changed = ids.filter(id => adopted.get(id) is some(label) and label.changed_at > @made_at)
-  if changed.is_empty() { return Set() }
-  origins = origins_of(theme, reshapes)
-  Set.of(changed.filter(id => {
-    label = adopted[id]
-    is_settled_by_colleague = not label.is_awaiting_review() and label.changed_by != coder
-    is_settled_by_colleague or not origins.include(label)
-  }))
 }
 
 // If this fails, discard the codebook.
@@ -342,102 +215,7 @@ fn reshape(edit book: Codebook, sources: [Name], targets: [Name]) {
   book.reshape(Set.of(sources), targets)
 }
 
-fn check_choices_fit(book: Codebook) {
-  var choices = 0
-  for _, label in book.labels { choices += label.themes.size }
-  if choices > max_choices_in_all {
-    fail Rejection(
-      :too_large,
-      "a draft's splits can leave the labels {max_choices_in_all} choices in all",
-    )
-  }
-}
-
-pub fn check_themes_fit(book: Codebook) {
-  if book.themes.size > max_themes {
-    fail Rejection(:too_large, "a scheme can have {max_themes} themes")
-  }
-}
-
-// Late work can leave a label with more choices, so this only looks at the labels that are split.
-fn check_room_to_split(book: Codebook, source: Name, parts: [Name]) {
-  for id, label in book.labels {
-    if not label.themes.has(source) { continue }
-    others = label.themes.count(theme => theme != source and not parts.has(theme))
-    if others + parts.size > max_choices {
-      fail Rejection(
-        :too_large,
-        "label {id} would await a choice among over {max_choices} themes, so assign it first",
-      )
-    }
-  }
-}
-
-// Returns the labels that were made or changed since the draft began, and that it leaves awaiting
-// review. `book` is the codebook after the draft.
-pub fn Draft.needing_decision(self, book: Codebook) -> List<LabelId> {
-  claim every id: LabelId {
-    result.has(id)
-      == (book.labels.get(id) is some(label)
-        and label.themes.size != 1
-        and @began_before(label.changed_at))
-  }
-
-  began = @began_at() else return []
-  book.labels.filter_map((id, label) => if label.is_awaiting_review() and label.changed_at > began {
-    id
-  } else {
-    none
-  })
-}
-
-// Whether `commit otherwise` gives the label this theme.
-pub spec fn Draft.defaults(
-  self,
-  adopted: Codebook,
-  drafted: Codebook,
-  theme: Name,
-  id: LabelId,
-) -> Bool {
-  @has_begun()
-    and drafted.labels.get(id) is some(label)
-    and label.themes.size > 1
-    and label.themes.has(theme)
-    and (not @began_before(label.changed_at)
-      or (label.changed_by == @coder
-        and adopted.labels.get(id) is some(was)
-        and label_leads_to(reshapes_in(@steps.values()), was, theme)))
-}
-
-pub spec fn Draft.count_defaults(self, adopted: Codebook, drafted: Codebook, theme: Name) -> Int {
-  drafted.labels.keys().count(id => @defaults(adopted, drafted, theme, id))
-}
-
-// Returns the labels to which `commit otherwise` gives the theme. `drafted` is what the draft makes
-// of `adopted`.
-pub fn Draft.labels_to_default(
-  self,
-  adopted: Codebook,
-  drafted: Codebook,
-  theme: Name,
-) -> List<LabelId> {
-  claim every id: LabelId { result.has(id) == @defaults(adopted, drafted, theme, id) }
-  claim result.size == @count_defaults(adopted, drafted, theme)
-
-  began = @began_at() else return []
-  origins = origins_of(theme, @reshapes())
-  drafted.labels.keys().filter(id => {
-    label = drafted.labels[id]
-    if not label.is_awaiting_review() or not label.themes.has(theme) { return false }
-
-    // A colleague's later work is left for the commit to report. So is a later decision of the
-    // coder's own that this theme would overrule, as in `check_decision`.
-    label.changed_at <= began
-      or (label.changed_by == @coder
-        and adopted.labels.get(id) is some(was)
-        and origins.include(was))
-  })
-}
+// ## Checking a new step
 
 // Checks a new step against the codebook as the draft leaves it. The limits on a split are checked
 // here and not whenever it's applied, or a colleague's later work could make the draft unusable.
@@ -453,110 +231,13 @@ pub fn Draft.check_next(self, take book: Codebook, step: Step) {
     if not @has_target(theme) { names.check_new(theme) }
   }
 
-  reshapes = @steps.count((_, each) => each.action.is_reshape())
-  if @steps.size >= max_steps or (reshapes >= max_reshapes and step.action.is_reshape()) {
-    fail Rejection(
-      :too_large,
-      "a draft can have {max_steps} steps, and {max_reshapes} merges and splits",
-    )
-  }
-
+  @check_room_for(step.action)
   if step.action is :assign(theme, ids) { return @check_decision(book, theme, ids) }
   @apply(edit book)
   :split(source, parts) = step.action else return step.apply(edit book)
   check_room_to_split(book, source, parts)
   step.apply(edit book)
   check_themes_fit(book)
-}
-
-// A label may await a theme only because this draft chose it before someone else decided otherwise.
-// Choosing it again would overrule them, so that's left for the commit to report.
-fn Draft.check_decision(self, adopted: Codebook, theme: Name, ids: [LabelId]) {
-  var drafted = copy adopted
-  @apply(edit drafted)
-  check_choice(drafted, theme, ids)
-
-  origins = origins_of(theme, @reshapes())
-  prove every origin in origins.themes { origin == theme or @retires(origin) }
-  for id in ids {
-    label = adopted.labels.get(id) else panic("a draft adds no label")
-    if not origins.include(label) {
-      fail Rejection(
-        :conflict,
-        "label {id} has since become {label.themes.join(" or ")}, so commit and then review it",
-      )
-    }
-  }
-}
-
-// The adopted themes that lead to one theme of a draft. Finding them takes a pass over the merges
-// and splits, which is made once for all of the labels.
-type Origins { themes: Set<Name> }
-
-// Whether the merges and splits leave this adopted label with that theme, or awaiting it.
-fn Origins.include(self, label: Label) -> Bool { label.themes.any(had => @themes.has(had)) }
-
-fn origins_of(theme: Name, reshapes: [Step]) -> Origins {
-  claim every origin: Name {
-    result.themes.has(origin) == leads_to(reshapes, origin, theme)
-  }
-
-  claim every origin in result.themes {
-    origin == theme or any step in reshapes { step.action.retires(origin) }
-  }
-
-  var origins = Set.of([theme])
-  for index, step in reverse reshapes {
-    invariant every origin: Name {
-      origins.has(origin) == leads_to(reshapes[index..], origin, theme)
-    }
-
-    leads_there = step.action.targets().any(target => origins.has(target))
-    retired = step.action.retired_themes()
-    for done, source in retired {
-      invariant every origin: Name {
-        origins.has(origin)
-          == if retired[..done].has(origin) {
-            leads_there
-          } else {
-            leads_to(reshapes[index + 1..], origin, theme)
-          }
-      }
-
-      if leads_there { origins.add(source) } else { origins.swap_remove(source) }
-    }
-  }
-
-  Origins { themes: origins }
-}
-
-// Returns the numbers of this step and of those that have to go with it.
-pub fn Draft.steps_to_undo(self, number: Int, cascades: Bool) -> List<Int> {
-  if not @steps.has(number) { fail Rejection(:not_found, "there's no step {number}") }
-  dependents = @dependents(number)
-  if not dependents.is_empty() and not cascades {
-    fail Rejection(
-      :conflict,
-      "steps {dependents} build on step {number}; to undo them too, add cascade",
-    )
-  }
-
-  [number] + dependents
-}
-
-// Returns the later steps that may rely on this one, because they share a theme with a merge or a
-// split that would be undone.
-fn Draft.dependents(self, undone: Int) -> List<Int> {
-  var dependents = List<Int>(), unsettled = Set<Name>()
-  for number, step in @steps {
-    is_dependent = step.action.themes().any(theme => unsettled.has(theme))
-    if is_dependent { dependents.push(number) }
-    if (is_dependent or number == undone) and step.action.is_reshape() {
-      unsettled.extend(step.action.themes())
-    }
-  }
-
-  dependents
 }
 
 // A label can only be assigned to a theme that it awaits, so nobody can recode a colleague's work.
@@ -576,17 +257,4 @@ pub fn check_choice(book: Codebook, theme: Name, ids: [LabelId]) {
       )
     }
   }
-}
-
-pub fn Draft.describe(self) -> Text {
-  items = @steps.map((number, step) => {
-    item = json.object().put("step", number)
-    match step.action {
-      :merge(sources, target) => item.put("merge", sources).put("into", target).finish()
-      :split(source, parts) => item.put("split", source).put("into", parts).finish()
-      :assign(theme, ids) => item.put("assign", theme).put("labels", ids).finish()
-    }
-  })
-
-  json.object().raw_list("items", items).finish()
 }

@@ -3,6 +3,7 @@ import json
 import ./agreement { Coders }
 import ./codebook { Codebook }
 import ./corpus { Corpus }
+import ./drafts { Draft }
 import ./labels { Label, LabelId }
 import ./names { Name }
 import ./pages { Paging, add_page }
@@ -63,7 +64,7 @@ pub fn run(state: State, session: Session, request: Read) -> Answer {
       add_quotation(json.object(), texts, interview, span, context).finish()
     :find(interview, phrase, paging) => find(texts, interview, phrase, paging)
     :quotes(paging) => list_hits(texts, session, paging)
-    :steps => state.draft(session.coder).describe()
+    :steps => list_steps(state.draft(session.coder))
     :compare(coders) => reports.compare(
       summarize(texts, state.codebook(), coders),
       summarize(texts, state.draft_codebook(session.coder), coders),
@@ -101,6 +102,19 @@ fn summarize(texts: Corpus, book: Codebook, coders: Coders?) -> reports.Summary 
 fn list_interviews(texts: Corpus) -> Text {
   items = texts.all().map(row => {
     json.object().put("interview", row.key()).put("characters", row.value().length()).finish()
+  })
+
+  json.object().raw_list("items", items).finish()
+}
+
+fn list_steps(draft: Draft) -> Text {
+  items = draft.steps.map((number, step) => {
+    item = json.object().put("step", number)
+    match step.action {
+      :merge(sources, target) => item.put("merge", sources).put("into", target).finish()
+      :split(source, parts) => item.put("split", source).put("into", parts).finish()
+      :assign(theme, ids) => item.put("assign", theme).put("labels", ids).finish()
+    }
   })
 
   json.object().raw_list("items", items).finish()
