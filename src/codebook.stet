@@ -6,6 +6,8 @@ import ./names { Name }
 import ./passages { Passages }
 import ./rejection { Rejection }
 
+const max_themes = 1_000
+
 pub type Codebook { pub readonly themes: Set<Name>, pub readonly labels: Map<LabelId, Label> }
   // **No label is stranded.** Its theme, or each one that it awaits a choice among, is in the
   // scheme.
@@ -20,6 +22,12 @@ pub fn Codebook.new(take themes: Set<Name>, take labels: Map<LabelId, Label>) ->
 }
 
 // ## Changing the scheme
+
+pub fn check_themes_fit(count: Size) {
+  if count > max_themes {
+    fail Rejection(:too_large, "a scheme can have {max_themes} themes")
+  }
+}
 
 // Replaces the sources with the targets, which may be new themes or existing ones. A merge has one
 // target, and a split has one source.

@@ -237,7 +237,7 @@ pub fn Draft.check_next(self, take book: Codebook, step: Step) {
   :split(source, parts) = step.action else return step.apply(edit book)
   check_room_to_split(book, source, parts)
   step.apply(edit book)
-  check_themes_fit(book)
+  codebook.check_themes_fit(book.themes.size)
 }
 
 // A label can only be assigned to a theme that it awaits, so nobody can recode a colleague's work.

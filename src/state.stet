@@ -6,7 +6,7 @@ import server/saved_state
 import server/store
 import ./codebook { Codebook }
 import ./corpus { Corpus }
-import ./drafts { Action, Draft, Step, max_themes }
+import ./drafts { Action, Draft, Step }
 import ./interviews { Interview }
 import ./labels { Label, LabelId, Revision }
 import ./names { Name }
@@ -95,10 +95,7 @@ pub fn State.add_interview(edit self, name: Name, take interview: Interview) {
 pub fn State.add_theme(edit self, name: Name) {
   if @themes.has(name) { fail Rejection(:exists, "there's already a theme {name}") }
   names.check_new(name)
-  if @themes.size() >= max_themes {
-    fail Rejection(:too_large, "a scheme can have {max_themes} themes")
-  }
-
+  codebook.check_themes_fit(@themes.size() + 1)
   @themes.insert(name, Theme {})
 }
 
@@ -753,7 +750,7 @@ fn State.codebook_to_commit(self, coder: Name, otherwise: Name?) -> (Codebook, S
   }
 
   var book = @draft_codebook(coder)
-  drafts.check_themes_fit(book)
+  codebook.check_themes_fit(book.themes.size)
   theme = otherwise else return (book, none)
   book.check_theme(theme)
   ids = @draft(coder).labels_to_default(@codebook(), book, theme)

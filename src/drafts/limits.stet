@@ -1,7 +1,6 @@
 // How large a draft, and what it makes of the labels, may grow.
 part of drafts
 
-pub const max_themes = 1_000
 pub const max_choices = 10  // The most themes that a new split can leave a label to choose among.
 const max_steps = 10_000
 const max_reshapes = 100  // Each merge or split takes a pass over the labels.
@@ -42,11 +41,5 @@ fn check_choices_fit(book: Codebook) {
       :too_large,
       "a draft's splits can leave the labels {max_choices_in_all} choices in all",
     )
-  }
-}
-
-pub fn check_themes_fit(book: Codebook) {
-  if book.themes.size > max_themes {
-    fail Rejection(:too_large, "a scheme can have {max_themes} themes")
   }
 }
