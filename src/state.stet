@@ -130,7 +130,7 @@ pub fn State.add_label(
 pub data Coding { added: Size, already: Size, first: LabelId?, last: LabelId? }
 
 // Labels each of a query's passages, unless the coder already has that label.
-pub fn State.add_labels(edit self, coder: Name, found: [Hits], theme: Name) -> Coding {
+pub fn State.autocode(edit self, coder: Name, found: [Hits], theme: Name) -> Coding {
   // **Every passage has the coder's label with that theme.**
   claim if succeeds { are_labeled(@labels, coder, found, theme) }
 
@@ -140,29 +140,14 @@ pub fn State.add_labels(edit self, coder: Name, found: [Hits], theme: Name) -> C
   }
 
   // **It touches no other label.** The new ones have the next numbers, and are on those passages.
-  claim if succeeds { @labels_made == old @labels_made + result.added }
-  claim every id: LabelId {
-    if old @labels_made < id <= @labels_made {
-      (old @labels).row(id) is none
-        and @labels.row(id) is some(label)
-        and label.coder == coder
-        and label.themes == [theme]
-        and label.is_autocoded
-        and queries.is_listed(found, label.interview, label.span)
-    } else {
-      identical(@labels.row(id), (old @labels).row(id))
-    }
+  spec new_places = places_to_label(old @labels, old @interviews, coder, found, theme)
+  claim if succeeds {
+    @has_inserted(old self, coder, new_places, theme, is_autocoded: true)
+      and result.added == new_places.size
+      and every place in new_places { queries.is_listed(found, place.0, place.1) }
   }
 
-  claim if succeeds {
-    @has_inserted(
-      old self,
-      coder,
-      places_to_label(old @labels, @interviews, coder, found, theme),
-      theme,
-      is_autocoded: true,
-    )
-  }
+  claim if fails { identical(self, old self) }
 
   @check_theme(theme)
   places = places_to_label(@labels, @interviews, coder, found, theme)
@@ -261,6 +246,8 @@ fn State.insert_labels(
   }
 }
 
+// Whether the next numbers are this coder's new labels on those places, in order, and every other
+// label is as it was.
 spec fn State.has_inserted(
   self,
   before: State,

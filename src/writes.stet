@@ -12,7 +12,7 @@ import ./state { State }
 // Returns the reply. `results` are from the connection's last accepted query.
 pub fn run(edit state: State, coder: Name, results: Results?, write: Write) -> Text {
   // **`autocode` only labels the passages of a fresh query** of the adopted scheme.
-  claim before State.add_labels(_, _, hits, _) {
+  claim before State.autocode(_, _, hits, _) {
     results is some(last)
       and not last.is_stale
       and last.scheme is :adopted
@@ -48,7 +48,7 @@ pub fn run(edit state: State, coder: Name, results: Results?, write: Write) -> T
         fail Rejection(:conflict, "the last query was of your draft, and labels aren't private")
       }
 
-      coding = state.add_labels(coder, found.hits.value, theme)
+      coding = state.autocode(coder, found.hits.value, theme)
       json.object()
         .put("added", coding.added)
         .put("already", coding.already)
