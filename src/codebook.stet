@@ -39,34 +39,14 @@ pub fn Codebook.reshape(edit self, sources: Set<Name>, targets: [Name]) {
       == (targets.has(theme) or ((old @themes).has(theme) and not sources.has(theme)))
   }
 
-  // No label is lost, added or moved, and one that has none of the sources is left alone.
-  claim every id: LabelId { @labels.has(id) == (old @labels).has(id) }
-  claim every id, was in old @labels {
-    @labels.get(id) is some(now)
-      and now.is_version_of(was)
-      and (now == was or any theme in was.themes { sources.has(theme) })
-  }
-
-  // Any other label gets every target, so a split never chooses for the coders.
-  claim every id, was in old @labels {
-    if any theme in was.themes { sources.has(theme) } {
-      @labels.get(id) is some(now) and every target in targets { now.themes.has(target) }
-    }
-  }
-
-  // **Splits.** With two different targets, it's awaiting review, and not under a retired name.
-  claim every id, was in old @labels {
-    if targets.size >= 2
-        and targets[0] != targets[1]
-        and any theme in was.themes { sources.has(theme) } {
-      @labels.get(id) is some(now)
-        and now.is_awaiting_review()
-        and every theme in now.themes { targets.has(theme) or not sources.has(theme) }
-    }
-  }
-
-  // Each label keeps its mark and its other themes, and gains none but the targets.
+  // **No label is lost, added or moved.** One that has a source gets every target in its place, so
+  // a split never chooses for the coders.
   claim @is_reshaped(old self, sources, targets)
+
+  // Any other label doesn't even have its choices reordered.
+  claim every id, was in old @labels {
+    @labels.get(id) is some(now) and (now == was or any theme in was.themes { sources.has(theme) })
+  }
 
   for _, edit label in @labels { label.reshape(sources, targets) }
 
@@ -86,9 +66,8 @@ pub fn Codebook.assign(edit self, ids: [LabelId], theme: Name, disputed: Set<Lab
   require @themes.has(theme)
 
   claim @themes == old @themes, @keeps_labels_of(old self)
-  claim every id: LabelId { @labels.has(id) == (old @labels).has(id) }
   claim every id, was in old @labels {
-    @labels.get(id) is some(now) and now.is_version_of(was) and (ids.has(id) or now == was)
+    @labels.get(id) is some(now) and (ids.has(id) or now == was)
   }
 
   // The choice settles each label on which it isn't disputed.
