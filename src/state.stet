@@ -611,8 +611,9 @@ pub fn State.commit(edit self, coder: Name, pooling: [Name], otherwise: Name?) -
   spec shown = (old self).draft_codebook(coder)
   spec adopted = (old self).codebook_to_commit(coder, otherwise).0
 
-  // **A commit loses no label.** Each has the themes that the draft showed, unless `otherwise`
-  // decides it, and so has the scheme.
+  // ## The labels
+
+  // **A commit loses no label,** and notes a change on just those whose themes it changes.
   claim if succeeds {
     every id: LabelId {
       shown.labels.has(id) == ((old @labels).row(id) is not none)
@@ -620,29 +621,8 @@ pub fn State.commit(edit self, coder: Name, pooling: [Name], otherwise: Name?) -
     }
   }
 
+  // A plain commit adopts exactly what the draft showed.
   claim if succeeds and otherwise is none { identical(adopted, shown) and result.defaulted is none }
-  claim if succeeds and otherwise is some(theme) {
-    every id, label in shown.labels {
-      @labels.row(id) is some(now)
-        and now.themes
-          == if own.defaults(before, shown, theme, id) { [theme] } else { label.themes }
-    }
-  }
-
-  claim if succeeds and otherwise is some(theme) {
-    shown.themes.has(theme)
-      and result.defaulted is some(count)
-      and count == own.count_defaults(before, shown, theme)
-  }
-
-  // **`otherwise` only picks among a label's choices,** so one that's assigned stays as it is.
-  claim if succeeds {
-    every id, label in shown.labels {
-      @labels.row(id) is some(now)
-        and (every theme in now.themes { label.themes.has(theme) })
-        and (label.themes.size > 1 or now.themes == label.themes)
-    }
-  }
 
   // **A decision that stands is adopted,** whatever `otherwise` says.
   claim if succeeds {
@@ -652,6 +632,26 @@ pub fn State.commit(edit self, coder: Name, pooling: [Name], otherwise: Name?) -
           @labels.row(id) is some(now) and now.themes == [theme]
         }
       }
+    }
+  }
+
+  // ## What `otherwise` assigns
+
+  // It assigns just the labels that `Draft.defaults` describes, and the rest are as shown.
+  claim if succeeds and otherwise is some(theme) {
+    every id, label in shown.labels {
+      @labels.row(id) is some(now)
+        and now.themes
+          == if own.defaults(before, shown, theme, id) { [theme] } else { label.themes }
+    }
+  }
+
+  // **It only picks among a label's choices,** so one that's assigned stays as it is.
+  claim if succeeds {
+    every id, label in shown.labels {
+      @labels.row(id) is some(now)
+        and (every theme in now.themes { label.themes.has(theme) })
+        and (label.themes.size > 1 or now.themes == label.themes)
     }
   }
 
@@ -666,15 +666,17 @@ pub fn State.commit(edit self, coder: Name, pooling: [Name], otherwise: Name?) -
     }
   }
 
+  // ## The scheme and the draft
+
+  // The scheme is the one that the draft showed.
   claim if succeeds {
     every theme: Name { (@themes.row(theme) is not none) == shown.themes.has(theme) }
   }
 
+  // None of its names brings in a hidden mark, unless the draft already had that name.
   claim if succeeds {
     every theme in shown.themes { (old self).admits(theme, coder) }
   }
-
-  claim if succeeds { @has_retired(old self, coder, own.retired_themes()) }
 
   // **It swallows no new theme.** A name that the draft made up is still free, or else is listed.
   claim if succeeds {
@@ -683,8 +685,13 @@ pub fn State.commit(edit self, coder: Name, pooling: [Name], otherwise: Name?) -
     }
   }
 
+  // It notes which adopted themes it retires, so that other drafts can tell.
+  claim if succeeds { @has_retired(old self, coder, own.retired_themes()) }
+
   // It ends this coder's draft, and no other.
   claim if succeeds { @has_ended_draft(old self, coder) }
+
+  // ## The reply
 
   // **It reports what needs a decision,** and nothing that it alone has changed.
   claim if succeeds {
@@ -696,9 +703,17 @@ pub fn State.commit(edit self, coder: Name, pooling: [Name], otherwise: Name?) -
     }
   }
 
+  // The counts are exact.
   claim if succeeds {
     result.changed == (old self).count_changes(adopted.labels.entry_list())
       and result.awaiting_review == adopted.labels.count((_, label) => label.themes.size > 1)
+  }
+
+  // So is `defaulted`, whose theme is in the scheme.
+  claim if succeeds and otherwise is some(theme) {
+    shown.themes.has(theme)
+      and result.defaulted is some(count)
+      and count == own.count_defaults(before, shown, theme)
   }
 
   draft = @draft(coder)
