@@ -1,9 +1,9 @@
 // Proves that no reply depends on another coder's draft. Nothing calls this code.
 part of state
 
-import ./protocol { Read, Write }
-import ./reads { Results, Session }
-import ./writes
+import ../protocol { Read, Write }
+import ../reads { Results, Session }
+import ../writes
 
 type Outcome<T> = replied(T) | refused(Rejection)
 
