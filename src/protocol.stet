@@ -54,11 +54,6 @@ pub fn parse(line: [u8]) -> Request {
   request
 }
 
-// Whether the line begins with `query` or `draft query`, even if it can't be parsed.
-pub fn is_query(line: [u8]) -> Bool {
-  words.strip_first(words.strip_first(line, "draft") else line, "query") is not none
-}
-
 fn parse_command(edit input: Words) -> Request {
   command = input.text("a command")
   match command {

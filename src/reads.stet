@@ -7,41 +7,12 @@ import ./drafts { Draft }
 import ./labels { Label, LabelId }
 import ./names { Name }
 import ./pages { Paging, add_page }
-import ./protocol { Read, Request, Scheme, View }
+import ./protocol { Read, Scheme, View }
 import ./queries { Hits, Query }
-import ./rejection { Rejection }
 import ./reports
+import ./sessions { Answer, Results, Session }
 import ./spans { Position, Span }
 import ./state { State }
-
-// What a query found, and in which scheme. The hits stay as they are while others go on labeling,
-// so that paging never skips or repeats one.
-pub data Results {
-  scheme: Scheme,
-  hits: Frozen<List<Hits>>,
-  is_stale: Bool = false,  // Whether another query has been sent since.
-}
-
-// What a connection remembers. `results` are from the last query that was accepted.
-pub data Session { coder: Name, results: Results? = none }
-
-// `results` are for the session to keep, if the request was a query.
-pub data Answer { reply: Text, results: Results? = none }
-
-// A query makes the results stale as soon as it arrives, so they stay so however it's refused.
-pub fn Session.receive(edit self, line: [u8]) -> Request {
-  claim if protocol.is_query(line) { @results is not some(last) or last.is_stale }
-
-  if protocol.is_query(line) and edit @results is some(results) { results.is_stale = true }
-  protocol.parse(line)
-}
-
-// Returns the reply.
-pub fn Session.keep(edit self, take answer: Answer) -> Text {
-  Answer { reply, results } = take answer
-  if results is not none { @results = results }
-  reply
-}
 
 // Only this function is given the State, which keeps other coders' drafts out of the rest's reach.
 pub fn run(state: State, session: Session, request: Read) -> Answer {
@@ -172,14 +143,14 @@ fn run_query(texts: Corpus, scheme: Scheme, book: Codebook, query: Query) -> Ans
     .put("characters", hits.sum(each => each.passages.characters()))
     .put("interviews", hits.size)
     .put("awaiting_review", query.awaiting_review(book))
-  Answer { reply: reply.finish(), results: Results { scheme, hits: Frozen.of(hits) } }
+  Answer { reply: reply.finish(), results: Results(scheme, hits) }
 }
 
 fn list_hits(texts: Corpus, session: Session, paging: Paging) -> Text {
-  results = session.results else fail Rejection(:not_found, "run a query first")
+  hits = sessions.hits_to_quote(session.results)
   add_page(
     json.object(),
-    hits_from(results.hits.value, paging.from, paging.limit + 1),
+    hits_from(hits.value, paging.from, paging.limit + 1),
     paging,
     index => paging.from + index,
     ((name, span)) => add_quotation(json.object(), texts, name, span, paging.context).finish(),

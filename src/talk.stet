@@ -8,8 +8,9 @@ import server/auth
 import server/config
 import server/listener
 import server/rules
-import ./reads { Session }
+import ./reads
 import ./rejection { Rejection }
+import ./sessions { Session }
 import ./sign_in { coder_of, sign_in }
 import ./state { database }
 import ./writes

@@ -5,18 +5,14 @@ import ./corpus
 import ./interviews { Interview }
 import ./names { Name }
 import ./protocol { Write }
-import ./reads { Results }
-import ./rejection { Rejection }
+import ./sessions { Results }
 import ./state { State }
 
 // Returns the reply. `results` are from the connection's last accepted query.
 pub fn run(edit state: State, coder: Name, results: Results?, write: Write) -> Text {
   // **`autocode` only labels the passages of a fresh query** of the adopted scheme.
   claim before State.autocode(_, _, hits, _) {
-    results is some(last)
-      and not last.is_stale
-      and last.scheme is :adopted
-      and hits == last.hits.value
+    results is some(last) and last.may_be_autocoded() and hits == last.hits.value
   }
 
   match write {
@@ -39,16 +35,8 @@ pub fn run(edit state: State, coder: Name, results: Results?, write: Write) -> T
       json.object().put("label", id).put("text", quotation.text).finish()
     }
     :autocode(theme) => {
-      found = results else fail Rejection(:not_found, "run a query first")
-      if found.is_stale {
-        fail Rejection(:conflict, "the last query was refused, so run one again")
-      }
-
-      if found.scheme is :draft {
-        fail Rejection(:conflict, "the last query was of your draft, and labels aren't private")
-      }
-
-      coding = state.autocode(coder, found.hits.value, theme)
+      hits = sessions.hits_to_autocode(results)
+      coding = state.autocode(coder, hits.value, theme)
       json.object()
         .put("added", coding.added)
         .put("already", coding.already)

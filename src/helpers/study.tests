@@ -1,8 +1,9 @@
 // A study for tests to send requests to, as talk.stet does but without a network or a disk.
 import json
 import server/saved_state
-import ../reads { Session }
+import ../reads
 import ../rejection { Rejection }
+import ../sessions { Session }
 import ../state { State }
 import ../writes
 

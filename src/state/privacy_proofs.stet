@@ -2,7 +2,8 @@
 part of state
 
 import ../protocol { Read, Write }
-import ../reads { Results, Session }
+import ../reads
+import ../sessions { Results, Session }
 import ../writes
 
 type Outcome<T> = replied(T) | refused(Rejection)
