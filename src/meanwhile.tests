@@ -11,15 +11,6 @@ fn new_study() -> Study {
   study
 }
 
-// Returns each label's theme, or the themes that it awaits. `prefix` is "draft" or empty.
-fn Study.choices(edit self, coder: Str, prefix: Str) -> Map<Int, List<Text>> {
-  page = json.parse(@send(coder, "{prefix} labels limit 200 context 0"))
-  Map.of_pairs(page.at("items").list(f: item => {
-    awaited = item.at("awaiting_review").opt_list(f: theme => theme.text())
-    (item.at("label").int(), awaited else [item.at("theme").text()])
-  }))
-}
-
 // Chooses one of the themes that a label is shown with. The server may refuse it.
 fn Study.decide_at_random(edit self, coder: Str, prefix: Str) {
   choices = @choices(coder, prefix)

@@ -57,19 +57,10 @@ fn places_of(phrase: [Char], text: Str) -> List<(Int, Int, Text)> {
   places.keys().sorted()
 }
 
-// Follows `next` to the last page.
 fn all_places(edit study: Study, request: Str) -> List<(Int, Int, Text)> {
-  var places = List<(Int, Int, Text)>(), from = 0
-  loop {
-    page = json.parse(study.send("sara", "{request} from {from}"))
-    for item in page.at("items").items() {
-      places.push((item.at("start").int(), item.at("end").int(), item.at("text").text()))
-    }
-
-    next = page.at("next").opt_int() else return places
-    expect next > from
-    from = next
-  }
+  study.all_pages("sara", request, item => {
+    (item.at("start").int(), item.at("end").int(), item.at("text").text())
+  })
 }
 
 fn spell(points: [Char]) -> Text { points.map(point => "{point}").join("") }

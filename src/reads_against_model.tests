@@ -189,19 +189,6 @@ fn combine(left: Set<Int>, operator: Str, right: Set<Int>) -> Set<Int> {
   }
 }
 
-// Pages through the last query's quotations, and returns each one's interview, start and text.
-fn all_quotations(edit study: Study) -> List<(Text, Int, Text)> {
-  var found = List<(Text, Int, Text)>(), from = 0
-  loop {
-    page = json.parse(study.send("sara", "quotes from {from} limit 2"))
-    for item in page.at("items").items() {
-      found.push((item.at("interview").text(), item.at("start").int(), item.at("text").text()))
-    }
-
-    from = page.at("next").opt_int() else return found
-  }
-}
-
 // Has the coders work for a while, or not at all. Returns one of the schemes that Sara can then
 // see, and the word that asks for it.
 fn work_at_random(edit team: Team) -> (Text, Scheme) {
@@ -233,7 +220,11 @@ test "a query's totals and pages have exactly the passages that the model finds"
         .put("interviews", query.found.count(characters => not characters.is_empty()))
         .put("awaiting_review", query.awaiting.size)
       expect team.study.send("sara", "{prefix} query {query.text}") == totals.finish()
-      expect all_quotations(edit team.study) == expected
+      quotations = team.study.all_pages("sara", "quotes limit 2", item => {
+        (item.at("interview").text(), item.at("start").int(), item.at("text").text())
+      })
+
+      expect quotations == expected
     }
   })
 }

@@ -43,6 +43,51 @@ pub fn Study.column(edit self, coder: Str, line: Str, field: Str) -> Text {
   reply.at("items").items().map(item => "{item.at(field).json().replace("\"", "")}").join(" ")
 }
 
+// Follows `next` to the last page, and returns what `parse` makes of each item.
+pub fn Study.all_pages<T: Owned>(
+  edit self,
+  coder: Str,
+  line: Str,
+  parse: fn(json.Node) -> T fails json.Error,
+) -> List<T> {
+  var items = List<T>(), from = 0
+  loop {
+    page = json.parse(@send(coder, "{line} from {from}"))
+    for item in page.at("items").items() { items.push(parse(item)) }
+    next = page.at("next").opt_int() else return items
+    expect next > from
+    from = next
+  }
+}
+
+// A label as a reply lists it. With several themes, it awaits review.
+pub data Listed { coder: Text, interview: Text, start: Int, end: Int, themes: List<Text> }
+
+// Pages through `labels` or `review`, in which each label has to come once, and in order.
+pub fn Study.listed(edit self, coder: Str, line: Str) -> Map<Int, Listed> {
+  labels = @all_pages(coder, "{line} context 0", item => {
+    choices = item.at("awaiting_review").opt_list(min_items: 2, f: theme => theme.text())
+    (
+      item.at("label").int(),
+      Listed {
+        coder: item.at("coder").text(),
+        interview: item.at("interview").text(),
+        start: item.at("start").int(),
+        end: item.at("end").int(),
+        themes: choices else [item.at("theme").text()],
+      },
+    )
+  })
+
+  for index in 1..labels.size { expect labels[index - 1].0 < labels[index].0 }
+  Map.of_pairs(labels)
+}
+
+// Returns each label's theme, or the themes that it awaits. `prefix` is "draft" or empty.
+pub fn Study.choices(edit self, coder: Str, prefix: Str) -> Map<Int, List<Text>> {
+  Map.of_pairs(@listed(coder, "{prefix} labels").map((id, label) => (id, label.themes)))
+}
+
 fn Study.respond(edit self, coder: Str, line: [u8]) -> Text {
   edit session = @sessions.get_or_insert(coder, Session { coder })
   match session.receive(line) {

@@ -2,7 +2,7 @@
 import json
 import sim
 import ./model_study { Mark, Model, Request, Scheme }
-import ./study { Study, study_after }
+import ./study { Listed, Study, study_after }
 
 // One name begins with another, since the drafts are stored under them.
 pub const coders: List<Text> = ["sara", "omid", "sarah"]
@@ -94,26 +94,12 @@ fn random_choice(scheme: Scheme) -> (Text, List<Int>) {
   (theme, [id] + others.filter(_ => Sim.below(3) == 0))
 }
 
-// Pages through a list of labels, each of which has to come once, and in order.
+// The labels that a request lists, in the model's form. The limit makes for several pages.
 fn listed_marks(edit study: Study, coder: Str, request: Str) -> Map<Int, Mark> {
-  var marks = Map<Int, Mark>(), from = 0
-  loop {
-    page = json.parse(study.send(coder, "{request} from {from} limit 7 context 0"))
-    for item in page.at("items").items() {
-      choices = item.at("awaiting_review").opt_list(min_items: 2, f: theme => theme.text())
-      id = item.at("label").int()
-      expect marks.all((earlier, _) => earlier < id)
-      marks[id] = Mark {
-        coder: item.at("coder").text(),
-        interview: item.at("interview").text(),
-        start: item.at("start").int(),
-        end: item.at("end").int(),
-        themes: Set.of(choices else [item.at("theme").text()]),
-      }
-    }
-
-    from = page.at("next").opt_int() else return marks
-  }
+  Map.of_pairs(study.listed(coder, "{request} limit 7").map((id, label) => {
+    Listed { coder: maker, interview, start, end, themes } = label
+    (id, Mark { coder: maker, interview, start, end, themes: Set.of(themes) })
+  }))
 }
 
 // `prefix` is "draft" for the coder's draft, and empty for the adopted scheme.
