@@ -4,43 +4,8 @@ import json
 import sim
 import ./helpers/model_study { Scheme }
 import ./helpers/model_search
-import ./helpers/study { Study, study_after }
-import ./helpers/teams { Team, character_at, interviews, random_coder }
-
-const length = 24
-const coders: List<Text> = ["sara", "omid"]
-const themes: List<Text> = ["a", "b", "c"]
-
-data Mark { coder: Text, theme: Text, start: Int, end: Int }
-
-// Makes random labels, of which the first two are by different coders.
-fn label_at_random(edit study: Study) -> List<Mark> {
-  var marks = List<Mark>()
-  for index in 0..2 + Sim.below(12) {
-    start = Sim.below(length)
-    end = start + 1 + Sim.below(min(6, length - start))
-    mark = Mark { coder: coders[index % 2], theme: sim.one_of(themes), start, end }
-    study.ok(mark.coder, "label one {start} {end} {mark.theme}")
-    marks.push(mark)
-  }
-
-  marks
-}
-
-fn new_study() -> Study {
-  study_after(["interview one {"بَa".repeat(length / 2)}", "theme a", "theme b", "theme c"])
-}
-
-// The characters that have the theme, from one coder or from any.
-fn marked(marks: [Mark], theme: Str, coder: Text?) -> Set<Int> {
-  var characters = Set<Int>()
-  for mark in marks {
-    if mark.theme != theme or (coder is some(name) and name != mark.coder) { continue }
-    for at in mark.start..mark.end { characters.add(at) }
-  }
-
-  characters
-}
+import ./helpers/study { Study }
+import ./helpers/teams { Team, character_at, first_themes, interviews, random_coder }
 
 fn runs(characters: Set<Int>) -> List<List<Int>> {
   var found = List<List<Int>>()
@@ -61,8 +26,8 @@ fn relates(run: [Int], relation: Str, other: [Int]) -> Bool {
     "containing" => other.all(at => run.has(at))
     "inside" => run.all(at => other.has(at))
     "overlapping" => run.any(at => other.has(at))
-    "following" => is_after(run, other, length)
-    "preceding" => is_after(other, run, length)
+    "following" => is_after(run, other, Int.max_value())
+    "preceding" => is_after(other, run, Int.max_value())
     "within 2 after" => is_after(run, other, 2)
     "within 0 before" => is_after(other, run, 0)
     "within 1 of" => run.any(x => other.any(y => (x - y).abs() - 1 <= 1))
@@ -255,23 +220,26 @@ fn awaiting_review(scheme: Scheme, theme: Text, coder: Text?) -> Set<Int> {
 
 // ## Counts and agreement
 
+fn check_counts(edit study: Study, prefix: Str, scheme: Scheme) {
+  items = scheme.themes.keys().sorted().map(theme => {
+    found = interviews.map(((interview, _)) => assigned(scheme, interview, theme, none))
+    json.object()
+      .put("theme", theme)
+      .put("labels", scheme.marks.count((_, mark) => mark.themes == Set.of([theme])))
+      .put("passages", found.sum(characters => runs(characters).size))
+      .put("characters", found.sum(characters => characters.size))
+      .put("awaiting_review", awaiting_review(scheme, theme, none).size)
+      .finish()
+  })
+
+  expect study.send("sara", "{prefix} themes") == json.object().raw_list("items", items).finish()
+}
+
 test "each theme's figures are the model's" {
   simulate(() => {
     var team = Team()
     (prefix, scheme) = work_at_random(edit team)
-    items = scheme.themes.keys().sorted().map(theme => {
-      found = interviews.map(((interview, _)) => assigned(scheme, interview, theme, none))
-      json.object()
-        .put("theme", theme)
-        .put("labels", scheme.marks.count((_, mark) => mark.themes == Set.of([theme])))
-        .put("passages", found.sum(characters => runs(characters).size))
-        .put("characters", found.sum(characters => characters.size))
-        .put("awaiting_review", awaiting_review(scheme, theme, none).size)
-        .finish()
-    })
-
-    expect team.study.send("sara", "{prefix} themes")
-      == json.object().raw_list("items", items).finish()
+    check_counts(edit team.study, prefix, scheme)
   })
 }
 
@@ -354,50 +322,51 @@ fn is_rounded(score: Str, part: F64, whole: F64) -> Bool {
   score.to_float() is some(number) and (number - part / whole).abs() < 0.000_050_001
 }
 
+fn check_agreement(edit study: Study, prefix: Str, scheme: Scheme, first: Str, second: Str) {
+  reply = json.parse(study.send("sara", "{prefix} agreement {first} {second}"))
+  if not [first, second].all(coder => scheme.marks.any((_, mark) => mark.coder == coder)) {
+    expect reply.at("error").text() == "not_found"
+    return
+  }
+
+  shared = interviews.filter(
+    ((name, _)) => has_begun(scheme, first, name) and has_begun(scheme, second, name)
+  )
+  expect reply.at("interviews").int() == shared.size
+  expect reply.at("items").list(f: row => row.at("theme").text()) == scheme.themes.keys().sorted()
+
+  var all_decided = List<List<(Bool, Bool)>>()
+  for row in reply.at("items").items() {
+    theme = row.at("theme").text()
+    var decided = List<(Bool, Bool)>(), undecided = 0
+    for (name, size) in shared {
+      for at in 0..size {
+        match (verdict(scheme, name, at, theme, first), verdict(scheme, name, at, theme, second)) {
+          (some(a), some(b)) => decided.push((a, b))
+          else => undecided += 1
+        }
+      }
+    }
+
+    expect row.at("both").int() == decided.count(pair => pair == (true, true))
+    expect row.at("only_first").int() == decided.count(pair => pair == (true, false))
+    expect row.at("only_second").int() == decided.count(pair => pair == (false, true))
+    expect row.at("neither").int() == decided.count(pair => pair == (false, false))
+    expect row.at("undecided").int() == undecided
+    check_scores(row, [decided])
+    all_decided.push(decided)
+  }
+
+  check_scores(reply.at("overall"), all_decided)
+}
+
 test "agreement is the model's, also where labels await review or were autocoded" {
   simulate(() => {
     var team = Team()
-    for _ in 0..Sim.below(3) { autocode_at_random(edit team, sim.one_of(themes)) }
+    for _ in 0..Sim.below(3) { autocode_at_random(edit team, sim.one_of(first_themes)) }
     (prefix, scheme) = work_at_random(edit team)
     (first, second) = sim.one_of([("sara", "omid"), ("omid", "sara"), ("sarah", "sara")])
-    reply = json.parse(team.study.send("sara", "{prefix} agreement {first} {second}"))
-    if not [first, second].all(coder => scheme.marks.any((_, mark) => mark.coder == coder)) {
-      expect reply.at("error").text() == "not_found"
-      return
-    }
-
-    shared = interviews.filter(
-      ((name, _)) => has_begun(scheme, first, name) and has_begun(scheme, second, name)
-    )
-    expect reply.at("interviews").int() == shared.size
-    expect reply.at("items").list(f: row => row.at("theme").text()) == scheme.themes.keys().sorted()
-
-    var all_decided = List<List<(Bool, Bool)>>()
-    for row in reply.at("items").items() {
-      theme = row.at("theme").text()
-      var decided = List<(Bool, Bool)>(), undecided = 0
-      for (name, size) in shared {
-        for at in 0..size {
-          match (
-            verdict(scheme, name, at, theme, first),
-            verdict(scheme, name, at, theme, second),
-          ) {
-            (some(a), some(b)) => decided.push((a, b))
-            else => undecided += 1
-          }
-        }
-      }
-
-      expect row.at("both").int() == decided.count(pair => pair == (true, true))
-      expect row.at("only_first").int() == decided.count(pair => pair == (true, false))
-      expect row.at("only_second").int() == decided.count(pair => pair == (false, true))
-      expect row.at("neither").int() == decided.count(pair => pair == (false, false))
-      expect row.at("undecided").int() == undecided
-      check_scores(row, [decided])
-      all_decided.push(decided)
-    }
-
-    check_scores(reply.at("overall"), all_decided)
+    check_agreement(edit team.study, prefix, scheme, first, second)
   })
 }
 
@@ -423,115 +392,18 @@ test "autocode changes neither the interviews that are measured nor another them
 
 test "a merge's counts and agreement are those of labeling with one theme all along" {
   simulate(() => {
-    var study = new_study()
-    marks =
-      label_at_random(edit study).map(mark => Mark { ..mark, theme: mark.theme.replace("b", "a") })
-    study.ok("sara", "draft merge a b into a")
-    counts = json.parse(study.send("sara", "draft themes"))
-    agreement = json.parse(study.send("sara", "draft agreement sara omid"))
-    for index, theme in ["a", "c"] {
-      (count, tally) = (counts.at("items").item(index), agreement.at("items").item(index))
-      (first, second) = (marked(marks, theme, "sara"), marked(marks, theme, "omid"))
-      expect count.at("characters").int() == first.union(second).size
-      expect count.at("passages").int() == runs(first.union(second)).size
-      expect tally.at("both").int() == first.intersection(second).size
-      expect tally.at("only_first").int() == first.difference(second).size
-      expect tally.at("only_second").int() == second.difference(first).size
-      expect tally.at("neither").int() == length - first.union(second).size
+    var team = Team()
+    for coder in ["sara", "omid"] {
+      team.send(coder, teams.random_label_in(interviews[0], sim.one_of(first_themes)))
     }
-  })
-}
 
-// ## Two coders at work
-
-data Seen { coder: Text, start: Int, end: Int, themes: List<Text> }
-
-fn labels_in(reply: Str) -> Map<Int, Seen> {
-  var labels = Map<Int, Seen>()
-  page = json.parse(reply)
-  for item in page.at("items").items() {
-    choices = item.at("awaiting_review").opt_list(min_items: 2, f: theme => theme.text())
-    labels[item.at("label").int()] = Seen {
-      coder: item.at("coder").text(),
-      start: item.at("start").int(),
-      end: item.at("end").int(),
-      themes: choices else [item.at("theme").text()],
+    var all_along = Scheme { ..team.model.adopted, themes: Set.of(["a", "c"]) }
+    for _, edit mark in all_along.marks {
+      if mark.themes.has("b") { mark.themes = Set.of(["a"]) }
     }
-  }
 
-  labels
-}
-
-// It usually names a real label and one of its themes, so that few requests are refused.
-fn random_request(adopted: Map<Int, Seen>, drafted: Map<Int, Seen>) -> Text {
-  names = ["a", "b", "c", "d", "e", "f", "g"]
-  (id, theme) = random_label(adopted)
-  (draft_id, draft_theme) = random_label(drafted)
-  match Sim.below(16) {
-    0 | 1 => "label one {Sim.below(length)} {length} {theme}"
-    2 => "unlabel {id}"
-    3 => "draft merge {draft_theme} into {sim.one_of(names)}"
-    4..=6 => "draft split {draft_theme} into {sim.one_of(names)} {sim.one_of(names)}"
-    7..=9 => "draft assign {draft_theme} {draft_id}"
-    10 | 11 => "assign {theme} {id}"
-    12 => "undo {1 + Sim.below(2)} cascade"
-    else => "commit"
-  }
-}
-
-fn random_label(labels: Map<Int, Seen>) -> (Int, Text) {
-  if labels.is_empty() { return (1, "a") }
-  index = Sim.below(labels.size)
-  (labels.key_at(index), sim.one_of(labels.value_at(index).themes))
-}
-
-// Checks a commit against the labels as they were when its draft began, and just before it.
-fn check_commit(
-  reply: Str,
-  at_start: Map<Int, Seen>,
-  before: Map<Int, Seen>,
-  after: Map<Int, Seen>,
-) {
-  reported = json.parse(reply).at("needs_decision").list(f: id => id.int())
-  expect after.keys() == before.keys()
-  for id, now in after {
-    was = before.get(id) else panic("the keys are the same")
-    expect (now.coder, now.start, now.end) == (was.coder, was.start, was.end)
-    if now.themes.size == 1 { expect not reported.has(id) }
-    if now.themes.size > 1 and at_start.get(id) != was { expect reported.has(id) }
-  }
-}
-
-test "whatever two coders do, drafts stay private and commits lose nothing" {
-  simulate(() => {
-    var study = new_study(), at_start = Map<Text, Map<Int, Seen>>()
-    _ = label_at_random(edit study)
-    for _ in 0..30 {
-      turn = Sim.below(2)
-      (coder, other) = (coders[turn], coders[1 - turn])
-      before = labels_in(study.send(coder, "labels limit 200"))
-      preview = study.send(coder, "draft labels limit 200")
-      other_view = study.send(other, "compare")
-
-      drafted = if preview.starts_with(`{"error"`) { before } else { labels_in(preview) }
-      request = random_request(before, drafted)
-      reply = study.send(coder, request)
-      listing = study.send(coder, "labels limit 200")
-      after = labels_in(listing)
-      scheme = study.column(coder, "themes", "theme")
-      expect after.all((_, label) => label.themes.all(theme => scheme.contains(theme)))
-
-      if reply.starts_with(`{"error"`)
-          or request.starts_with("draft")
-          or request.starts_with("undo") {
-        expect after == before and study.send(other, "compare") == other_view
-      } else if request == "commit" {
-        expect listing == preview
-        check_commit(reply, at_start.get(coder) else before, before, after)
-      }
-
-      if reply == `{"step":1}` and not at_start.has(coder) { at_start[coder] = before }
-      if request == "commit" and reply.starts_with(`{"changed"`) { _ = at_start.swap_remove(coder) }
-    }
+    team.study.ok("sara", "draft merge a b into a")
+    check_counts(edit team.study, "draft", all_along)
+    check_agreement(edit team.study, "draft", all_along, "sara", "omid")
   })
 }

@@ -7,6 +7,7 @@ import ./study { Listed, Study, study_after }
 // One name begins with another, since the drafts are stored under them.
 pub const coders: List<Text> = ["sara", "omid", "sarah"]
 pub const theme_names: List<Text> = ["a", "b", "c", "d", "e", "f"]
+pub const first_themes: List<Text> = ["a", "b", "c"]
 
 // The interviews and their lengths, in the order of their names.
 pub const interviews: List<(Text, Int)> = [("one", 24), ("three", 6), ("two", 12)]
@@ -20,16 +21,16 @@ pub fn text_of(length: Int) -> Text { List.filled_by(length, at => character_at(
 
 pub data Team { study: Study, model: Model = Model.new() }
 
-// Starts with three themes and a few labels.
+// Starts with `first_themes` and a few labels.
 pub fn Team.new() -> Team {
   var team = Team { study: study_after([]) }
   for (name, length) in interviews.reversed() {
     team.study.ok("sara", "interview {name} {json.quote(text_of(length))}")
   }
 
-  for theme in theme_names[..3] { team.send("sara", :theme(theme)) }
+  for theme in first_themes { team.send("sara", :theme(theme)) }
   for _ in 0..2 + Sim.below(12) {
-    team.send(random_coder(), random_label(sim.one_of(theme_names[..3])))
+    team.send(random_coder(), random_label(sim.one_of(first_themes)))
   }
 
   team
@@ -77,7 +78,11 @@ pub fn random_request(model: Model, coder: Str) -> Request {
 }
 
 fn random_label(theme: Text) -> Request {
-  (interview, length) = interviews[[0, 0, 1, 2][Sim.below(4)]]
+  random_label_in(interviews[[0, 0, 1, 2][Sim.below(4)]], theme)
+}
+
+pub fn random_label_in(sized_interview: (Text, Int), theme: Text) -> Request {
+  (interview, length) = sized_interview
   start = Sim.below(length)
   :label(interview, start, start + 1 + Sim.below(min(6, length - start)), theme)
 }
