@@ -106,8 +106,8 @@ pub fn Draft.apply(self, edit book: Codebook) {
     every theme in book.themes { (old book.themes).has(theme) or @has_target(theme) }
   }
 
-  // **Nobody is overruled unseen.** Unless a step's decision on a label stands, it keeps each
-  // theme that isn't merged or split.
+  // **Only a decision that stands can rule a theme out.** Any other label keeps each theme that
+  // isn't merged or split.
   claim if succeeds {
     every id, was in old book.labels {
       if not @any_decision_stands(id, was) {

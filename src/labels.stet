@@ -58,7 +58,8 @@ pub fn Label.is_version_of(self, other: Label) -> Bool {
     and @is_autocoded == other.is_autocoded
 }
 
-pub fn Label.has_mark_of(self, other: Label) -> Bool {
+// Whether the two were last changed at the same revision, by the same coder.
+pub fn Label.has_last_change_of(self, other: Label) -> Bool {
   @changed_at == other.changed_at and @changed_by == other.changed_by
 }
 
@@ -83,7 +84,7 @@ pub fn Label.reshape(edit self, sources: Set<Name>, targets: [Name]) {
   require not targets.is_empty()
 
   spec is_affected = any theme in old @themes { sources.has(theme) }
-  claim @is_version_of(old self), @has_mark_of(old self)
+  claim @is_version_of(old self), @has_last_change_of(old self)
   claim if not is_affected { self == old self }
   claim if is_affected {
     every theme: Name {
@@ -99,10 +100,10 @@ pub fn Label.reshape(edit self, sources: Set<Name>, targets: [Name]) {
 
 // Applies a choice of theme. It's disputed if a later change to the label keeps it from standing.
 pub fn Label.assign(edit self, theme: Name, is_disputed: Bool) {
-  claim @is_version_of(old self), @has_mark_of(old self)
+  claim @is_version_of(old self), @has_last_change_of(old self)
   claim if not is_disputed { @is_assigned_to(theme) }
 
-  // **Nobody is overruled unseen.** If the choice is disputed, the label keeps all of its themes.
+  // **A disputed choice rules nothing out.** The label keeps all of its themes, and gains this one.
   claim if is_disputed {
     every other: Name {
       @themes.has(other) == (other == theme or (old @themes).has(other))

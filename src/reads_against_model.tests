@@ -2,7 +2,7 @@
 // The model is written from README.md, and calls none of the server's code.
 import json
 import sim
-import ./helpers/model_study { Scheme }
+import ./helpers/model_study { Label, Scheme }
 import ./helpers/model_search
 import ./helpers/study { Study }
 import ./helpers/teams { Team, character_at, first_themes, interviews, random_coder }
@@ -44,18 +44,18 @@ const relations: List<Text> = [
 
 // The characters of one interview that have the theme, from one coder or from any.
 fn assigned(scheme: Scheme, interview: Str, theme: Text, coder: Text?) -> Set<Int> {
-  characters_of(scheme, mark => {
-    mark.interview == interview
-      and mark.themes == Set.of([theme])
-      and (coder is none or coder == mark.coder)
+  characters_of(scheme, label => {
+    label.interview == interview
+      and label.themes == Set.of([theme])
+      and (coder is none or coder == label.coder)
   })
 }
 
-fn characters_of(scheme: Scheme, is_wanted: fn(model_study.Mark) -> Bool) -> Set<Int> {
+fn characters_of(scheme: Scheme, is_wanted: fn(Label) -> Bool) -> Set<Int> {
   var characters = Set<Int>()
-  for _, mark in scheme.marks {
-    if is_wanted(mark) {
-      characters.extend(List.filled_by(mark.end - mark.start, i => mark.start + i))
+  for _, label in scheme.labels {
+    if is_wanted(label) {
+      characters.extend(List.filled_by(label.end - label.start, i => label.start + i))
     }
   }
 
@@ -87,7 +87,7 @@ fn random_query(scheme: Scheme, depth: Int) -> Asked {
     only = Sim.below(interviews.size)
     found = List.filled_by(interviews.size, i => if i == only { left.found[i] } else { Set<Int>() })
     awaiting =
-      Set.of(left.awaiting.keys().filter(id => scheme.marks[id].interview == interviews[only].0))
+      Set.of(left.awaiting.keys().filter(id => scheme.labels[id].interview == interviews[only].0))
     return Asked { text: "{left.text} in {interviews[only].0}", awaiting, found }
   }
 
@@ -112,8 +112,8 @@ fn random_query(scheme: Scheme, depth: Int) -> Asked {
 
 fn random_term(scheme: Scheme) -> Asked {
   theme = sim.one_of(scheme.themes.keys())
-  has_coder = not scheme.marks.is_empty() and Sim.below(2) == 0
-  coder = if has_coder { some(sim.one_of(scheme.marks.values()).coder) } else { none }
+  has_coder = not scheme.labels.is_empty() and Sim.below(2) == 0
+  coder = if has_coder { some(sim.one_of(scheme.labels.values()).coder) } else { none }
   Asked {
     text: if coder is some(name) { "{theme} by {name}" } else { theme },
     awaiting: awaiting_review(scheme, theme, coder),
@@ -212,9 +212,9 @@ test "autocode labels what its query found, and those labels then act as any oth
 }
 
 fn awaiting_review(scheme: Scheme, theme: Text, coder: Text?) -> Set<Int> {
-  Set.of(scheme.marks.keys().filter(id => {
-    mark = scheme.marks[id]
-    mark.themes.size > 1 and mark.themes.has(theme) and (coder is none or coder == mark.coder)
+  Set.of(scheme.labels.keys().filter(id => {
+    label = scheme.labels[id]
+    label.themes.size > 1 and label.themes.has(theme) and (coder is none or coder == label.coder)
   }))
 }
 
@@ -225,7 +225,7 @@ fn check_counts(edit study: Study, prefix: Str, scheme: Scheme) {
     found = interviews.map(((interview, _)) => assigned(scheme, interview, theme, none))
     json.object()
       .put("theme", theme)
-      .put("labels", scheme.marks.count((_, mark) => mark.themes == Set.of([theme])))
+      .put("labels", scheme.labels.count((_, label) => label.themes == Set.of([theme])))
       .put("passages", found.sum(characters => runs(characters).size))
       .put("characters", found.sum(characters => characters.size))
       .put("awaiting_review", awaiting_review(scheme, theme, none).size)
@@ -269,16 +269,16 @@ fn rows_of(edit study: Study, request: Str) -> List<Text> {
 
 // Whether the coder gave the character this theme, or none if a review could still go either way.
 fn verdict(scheme: Scheme, interview: Str, at: Int, theme: Text, coder: Str) -> Bool? {
-  marks = scheme.marks.values().filter(mark => {
-    mark.coder == coder
-      and mark.interview == interview
-      and mark.start <= at < mark.end
-      and mark.themes.has(theme)
+  labels = scheme.labels.values().filter(label => {
+    label.coder == coder
+      and label.interview == interview
+      and label.start <= at < label.end
+      and label.themes.has(theme)
   })
 
-  if marks.is_empty() {
+  if labels.is_empty() {
     false
-  } else if marks.any(mark => mark.themes.size == 1) {
+  } else if labels.any(label => label.themes.size == 1) {
     true
   } else {
     none
@@ -286,8 +286,8 @@ fn verdict(scheme: Scheme, interview: Str, at: Int, theme: Text, coder: Str) -> 
 }
 
 fn has_begun(scheme: Scheme, coder: Str, interview: Str) -> Bool {
-  scheme.marks.any((id, mark) => {
-    mark.coder == coder and mark.interview == interview and not scheme.autocoded.has(id)
+  scheme.labels.any((id, label) => {
+    label.coder == coder and label.interview == interview and not scheme.autocoded.has(id)
   })
 }
 
@@ -324,7 +324,7 @@ fn is_rounded(score: Str, part: F64, whole: F64) -> Bool {
 
 fn check_agreement(edit study: Study, prefix: Str, scheme: Scheme, first: Str, second: Str) {
   reply = json.parse(study.send("sara", "{prefix} agreement {first} {second}"))
-  if not [first, second].all(coder => scheme.marks.any((_, mark) => mark.coder == coder)) {
+  if not [first, second].all(coder => scheme.labels.any((_, label) => label.coder == coder)) {
     expect reply.at("error").text() == "not_found"
     return
   }
@@ -398,8 +398,8 @@ test "a merge's counts and agreement are those of labeling with one theme all al
     }
 
     var all_along = Scheme { ..team.model.adopted, themes: Set.of(["a", "c"]) }
-    for _, edit mark in all_along.marks {
-      if mark.themes.has("b") { mark.themes = Set.of(["a"]) }
+    for _, edit label in all_along.labels {
+      if label.themes.has("b") { label.themes = Set.of(["a"]) }
     }
 
     team.study.ok("sara", "draft merge a b into a")

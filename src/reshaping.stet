@@ -34,11 +34,12 @@ pub spec fn Codebook.differs_only_in(self, before: Codebook, named: [Name]) -> B
   }
 }
 
-// Whether it has the same labels, each in the same place and with the same mark.
+// Whether it has the same labels, which may differ only in their themes. Each keeps its coder, its
+// passage, how it was added, and the note of when and by whom it was last changed.
 pub spec fn Codebook.keeps_labels_of(self, before: Codebook) -> Bool {
   (every id: LabelId { @labels.has(id) == before.labels.has(id) })
     and every id, was in before.labels {
-      @labels.get(id) is some(now) and now.is_version_of(was) and now.has_mark_of(was)
+      @labels.get(id) is some(now) and now.is_version_of(was) and now.has_last_change_of(was)
     }
 }
 

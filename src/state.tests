@@ -97,25 +97,25 @@ test "a label's number can't be made available again" {
   expect breaks("never reused", state => state.put_label(2, "sara", span, "faith"))
 }
 
-test "a label can't change without being marked, or be marked without changing" {
+test "a label can't change without being noted, or be noted without changing" {
   changed_at = each(1, 3)  // One is too early for revision 2, and the other too late.
-  expect breaks("marked as changed", state => {
+  expect breaks("noted as changed", state => {
     state.revision = 2
     state.labels.put(1, Label("sara", "one", span, "faith", changed_at))
   })
 
-  expect breaks("marked as changed", state => state.put_label(1, "sara", span, "trust"))
-  expect breaks("marked as changed", state => { state.revision = 0 })
+  expect breaks("noted as changed", state => state.put_label(1, "sara", span, "trust"))
+  expect breaks("noted as changed", state => { state.revision = 0 })
 }
 
 test "a label's change can't be put down to another coder" {
   user = each("sara", "omid")
   broken = broken_rule(user, state => state.put_label(1, "sara", span, "faith"))
-  expect if user == "sara" { broken is none } else { broken?.contains("marked as changed") == true }
+  expect if user == "sara" { broken is none } else { broken?.contains("noted as changed") == true }
 }
 
-test "a theme can't leave the scheme without being marked" {
-  expect breaks("marked as retired", state => state.themes.remove("faith"))
+test "a theme can't leave the scheme without being noted" {
+  expect breaks("noted as retired", state => state.themes.remove("faith"))
 }
 
 test "a step can't seem to be newer than it is" {

@@ -4,11 +4,11 @@
 import json
 
 // With several themes, it awaits review.
-pub data Mark { coder: Text, interview: Text, start: Int, end: Int, themes: Set<Text> }
+pub data Label { coder: Text, interview: Text, start: Int, end: Int, themes: Set<Text> }
 
 pub data Scheme {
   themes: Set<Text> = Set(),
-  marks: Map<Int, Mark> = Map(),
+  labels: Map<Int, Label> = Map(),
   autocoded: Set<Int> = Set(),
 }
 
@@ -77,8 +77,8 @@ pub fn Model.new() -> Model { Model {} }
 pub fn Model.send(edit self, coder: Str, request: Request) -> Text {
   var after = copy self
   reply = after.run(coder, request) catch Refusal(refusal) { return refusal.error }
-  for id, mark in after.adopted.marks {
-    if @adopted.marks.get(id) != mark { after.last_changed_by[id] = coder }
+  for id, label in after.adopted.labels {
+    if @adopted.labels.get(id) != label { after.last_changed_by[id] = coder }
   }
 
   self = after
@@ -96,12 +96,12 @@ pub fn Model.drafted(self, coder: Str) -> Scheme {
     scheme.reshape(step.action)
     undecided.reshape(step.action)
     :assign(theme, ids) = step.action else continue
-    for id, edit mark in scheme.marks {
+    for id, edit label in scheme.labels {
       if not ids.has(id) { continue }
-      still_stands = (@adopted.marks[id].themes.size > 1 or @last_changed_by[id] == coder)
-        and undecided.marks[id].themes.has(theme)
-      if still_stands or not step.changed_since.has(id) { mark.themes = Set() }
-      mark.themes.add(theme)
+      still_stands = (@adopted.labels[id].themes.size > 1 or @last_changed_by[id] == coder)
+        and undecided.labels[id].themes.has(theme)
+      if still_stands or not step.changed_since.has(id) { label.themes = Set() }
+      label.themes.add(theme)
     }
   }
 
@@ -124,13 +124,13 @@ fn Model.run(edit self, coder: Str, request: Request) -> Text {
     :label(interview, start, end, theme) => {
       @check_not_retired(theme)
       @adopted.check_themes([theme])
-      id = @add(Mark { coder, interview, start, end, themes: Set.of([theme]) })
+      id = @add(Label { coder, interview, start, end, themes: Set.of([theme]) })
       json.object().put("label", id).finish()
     }
     :autocode(theme, passages) => @autocode(coder, theme, passages)
     :unlabel(id) => {
-      if @adopted.mark(id).coder != coder { fail Refusal { error: "not_yours" } }
-      @adopted.marks.retain((each, _) => each != id)
+      if @adopted.label(id).coder != coder { fail Refusal { error: "not_yours" } }
+      @adopted.labels.retain((each, _) => each != id)
       json.object().put("removed", id).finish()
     }
     :unlabel_range(first, last) =>
@@ -139,7 +139,7 @@ fn Model.run(edit self, coder: Str, request: Request) -> Text {
       @check_not_retired(theme)
       @adopted.check_choice(theme, ids)
       for id in ids {
-        _ = @save(id, Mark { ..@adopted.mark(id), themes: Set.of([theme]) })
+        _ = @save(id, Label { ..@adopted.label(id), themes: Set.of([theme]) })
       }
 
       json.object().put("assigned", ids).finish()
@@ -151,13 +151,13 @@ fn Model.run(edit self, coder: Str, request: Request) -> Text {
   }
 }
 
-fn Model.add(edit self, mark: Mark) -> Int {
-  for id, other in @adopted.marks {
-    if other == mark { return id }
+fn Model.add(edit self, label: Label) -> Int {
+  for id, other in @adopted.labels {
+    if other == label { return id }
   }
 
   @labels_made += 1
-  _ = @save(@labels_made, mark)
+  _ = @save(@labels_made, label)
   @labels_made
 }
 
@@ -166,8 +166,8 @@ fn Model.autocode(edit self, coder: Str, theme: Text, passages: [(Text, Int, Int
   @adopted.check_themes([theme])
   var ids = List<Int>()
   for (interview, start, end) in passages {
-    mark = Mark { coder, interview, start, end, themes: Set.of([theme]) }
-    if not @adopted.marks.values().has(mark) { ids.push(@add(mark)) }
+    label = Label { coder, interview, start, end, themes: Set.of([theme]) }
+    if not @adopted.labels.values().has(label) { ids.push(@add(label)) }
   }
 
   @adopted.autocoded.extend(ids)
@@ -181,17 +181,18 @@ fn Model.autocode(edit self, coder: Str, theme: Text, passages: [(Text, Int, Int
 
 fn Model.remove_range(edit self, coder: Str, first: Int, last: Int) -> Int {
   if first > last { fail Refusal { error: "bad_request" } }
-  removed = @adopted.marks.filter_map((id, mark) => if first <= id <= last { mark } else { none })
-  if removed.any(mark => mark.coder != coder) { fail Refusal { error: "not_yours" } }
+  removed =
+    @adopted.labels.filter_map((id, label) => if first <= id <= last { label } else { none })
+  if removed.any(label => label.coder != coder) { fail Refusal { error: "not_yours" } }
   if removed.is_empty() { fail Refusal { error: "not_found" } }
-  @adopted.marks.retain((id, _) => id < first or id > last)
+  @adopted.labels.retain((id, _) => id < first or id > last)
   removed.size
 }
 
 // Returns whether that changed the label.
-fn Model.save(edit self, id: Int, mark: Mark) -> Bool {
-  if @adopted.marks.get(id) == mark { return false }
-  @adopted.marks[id] = mark
+fn Model.save(edit self, id: Int, label: Label) -> Bool {
+  if @adopted.labels.get(id) == label { return false }
+  @adopted.labels[id] = label
   for edit step in @steps { step.changed_since.add(id) }
   for _, edit changed in @changed_during_draft { changed.add(id) }
   true
@@ -261,11 +262,11 @@ fn Model.commit(edit self, coder: Str, pooling: [Text], otherwise: Text?) -> Tex
   if otherwise is some(theme) {
     scheme.check_themes([theme])
     reshaped = @reshaped(coder)
-    for id, edit mark in scheme.marks {
-      is_held_back =
-        late.has(id) and (@last_changed_by[id] != coder or not reshaped.marks[id].themes.has(theme))
-      if mark.themes.size > 1 and mark.themes.has(theme) and not is_held_back {
-        mark.themes = Set.of([theme])
+    for id, edit label in scheme.labels {
+      is_held_back = late.has(id)
+        and (@last_changed_by[id] != coder or not reshaped.labels[id].themes.has(theme))
+      if label.themes.size > 1 and label.themes.has(theme) and not is_held_back {
+        label.themes = Set.of([theme])
         defaulted += 1
       }
     }
@@ -281,12 +282,12 @@ fn Model.commit(edit self, coder: Str, pooling: [Text], otherwise: Text?) -> Tex
   }
 
   var changed = 0
-  for id, mark in scheme.marks {
-    if @save(id, mark) { changed += 1 }
+  for id, label in scheme.labels {
+    if @save(id, label) { changed += 1 }
   }
 
   @adopted.themes = scheme.themes
-  awaiting = scheme.marks.filter_map((id, mark) => if mark.themes.size > 1 { id } else { none })
+  awaiting = scheme.labels.filter_map((id, label) => if label.themes.size > 1 { id } else { none })
   reply = json.object()
     .put("changed", changed)
     .put("awaiting_review", awaiting.size)
@@ -334,12 +335,12 @@ fn Scheme.reshape(edit self, action: Action) {
 fn Scheme.replace(edit self, sources: [Text], targets: [Text]) {
   (gone, come) = (Set.of(sources), Set.of(targets))
   @themes = @themes.difference(gone).union(come)
-  for _, edit mark in @marks {
-    if mark.themes.has_any(gone) { mark.themes = mark.themes.difference(gone).union(come) }
+  for _, edit label in @labels {
+    if label.themes.has_any(gone) { label.themes = label.themes.difference(gone).union(come) }
   }
 }
 
-fn Scheme.mark(self, id: Int) -> Mark { @marks.get(id) else fail Refusal { error: "not_found" } }
+fn Scheme.label(self, id: Int) -> Label { @labels.get(id) else fail Refusal { error: "not_found" } }
 
 fn Scheme.check_themes(self, themes: [Text]) {
   if not @themes.has_all(Set.of(themes)) { fail Refusal { error: "not_found" } }
@@ -348,6 +349,6 @@ fn Scheme.check_themes(self, themes: [Text]) {
 fn Scheme.check_choice(self, theme: Text, ids: [Int]) {
   @check_themes([theme])
   for id in ids {
-    if not @mark(id).themes.has(theme) { fail Refusal { error: "conflict" } }
+    if not @label(id).themes.has(theme) { fail Refusal { error: "conflict" } }
   }
 }

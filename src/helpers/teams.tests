@@ -1,7 +1,7 @@
 // Several coders work at random, on both the server's study and the model of it.
 import json
 import sim
-import ./model_study { Mark, Model, Request, Scheme }
+import ./model_study { Label, Model, Request, Scheme }
 import ./study { Listed, Study, study_after }
 
 // One name begins with another, since the drafts are stored under them.
@@ -89,31 +89,31 @@ pub fn random_label_in(sized_interview: (Text, Int), theme: Text) -> Request {
 
 // Returns a theme, and some labels that usually have it.
 fn random_choice(scheme: Scheme) -> (Text, List<Int>) {
-  if scheme.marks.is_empty() or Sim.below(10) == 0 {
+  if scheme.labels.is_empty() or Sim.below(10) == 0 {
     return (sim.one_of(theme_names), [1 + Sim.below(9), 1 + Sim.below(20)])
   }
 
-  id = sim.one_of(scheme.marks.keys())
-  theme = sim.one_of(scheme.marks[id].themes.keys())
-  others = scheme.marks.keys().filter(each => scheme.marks[each].themes.has(theme))
+  id = sim.one_of(scheme.labels.keys())
+  theme = sim.one_of(scheme.labels[id].themes.keys())
+  others = scheme.labels.keys().filter(each => scheme.labels[each].themes.has(theme))
   (theme, [id] + others.filter(_ => Sim.below(3) == 0))
 }
 
 // The labels that a request lists, in the model's form. The limit makes for several pages.
-fn listed_marks(edit study: Study, coder: Str, request: Str) -> Map<Int, Mark> {
+fn listed_labels(edit study: Study, coder: Str, request: Str) -> Map<Int, Label> {
   Map.of_pairs(study.listed(coder, "{request} limit 7").map((id, label) => {
     Listed { coder: maker, interview, start, end, themes } = label
-    (id, Mark { coder: maker, interview, start, end, themes: Set.of(themes) })
+    (id, Label { coder: maker, interview, start, end, themes: Set.of(themes) })
   }))
 }
 
 // `prefix` is "draft" for the coder's draft, and empty for the adopted scheme.
 pub fn check_scheme(edit study: Study, coder: Str, prefix: Str, scheme: Scheme) {
   expect study.column(coder, "{prefix} themes", "theme") == scheme.themes.keys().sorted().join(" ")
-  expect listed_marks(edit study, coder, "{prefix} labels") == scheme.marks
+  expect listed_labels(edit study, coder, "{prefix} labels") == scheme.labels
 
   (interview, _) = sim.one_of(interviews)
-  var awaiting = copy scheme.marks
-  awaiting.retain((_, mark) => mark.themes.size > 1 and mark.interview == interview)
-  expect listed_marks(edit study, coder, "{prefix} review in {interview}") == awaiting
+  var awaiting = copy scheme.labels
+  awaiting.retain((_, label) => label.themes.size > 1 and label.interview == interview)
+  expect listed_labels(edit study, coder, "{prefix} review in {interview}") == awaiting
 }

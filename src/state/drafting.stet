@@ -47,8 +47,8 @@ fn check_retirements(draft: Draft, retirements: store.Table<Name, Retirement>) {
 pub fn State.draft_codebook(self, coder: Name) -> Codebook {
   claim if succeeds { result.keeps_labels_of(@codebook()) }
 
-  // **Nobody is overruled unseen.** Unless one of the draft's decisions on a label stands, it
-  // keeps each theme that the draft doesn't merge or split.
+  // **Only a decision that stands can rule a theme out.** Any other label keeps each theme that the
+  // draft doesn't merge or split.
   claim if succeeds {
     every id, was in @codebook().labels {
       if not @draft(coder).any_decision_stands(id, was) {
@@ -62,7 +62,7 @@ pub fn State.draft_codebook(self, coder: Name) -> Codebook {
     @draft(coder).shows_final_choices(@draft(coder).steps.size, @codebook(), result)
   }
 
-  // It's refused if a step names a theme that has been marked as retired since.
+  // It's refused if a step names a theme that has been noted as retired since.
   claim if succeeds {
     every _, step in @draft(coder).steps {
       every theme in step.action.themes() {

@@ -118,7 +118,7 @@ fn check_room(labels: Labels, count: Size) {
   }
 }
 
-// Gives the new labels the next numbers, and marks them with a new revision.
+// Gives the new labels the next numbers, as one new revision.
 fn State.insert_labels(
   edit self,
   coder: Name,
@@ -259,10 +259,11 @@ pub fn State.assign(edit self, coder: Name, theme: Name, ids: [LabelId]) {
 }
 
 // Saves the labels as a new revision, and returns how many have different themes. Only those are
-// marked as changed, since the mark stops other drafts' decisions on a label from settling it.
+// noted as changed, since that makes a label late for every open draft, whose decisions on it may
+// then no longer stand.
 fn State.save_labels(edit self, coder: Name, book: Codebook) -> Size {
   proved require every id, label in book.labels {
-    @labels.row(id) is some(was) and label.is_version_of(was) and label.has_mark_of(was)
+    @labels.row(id) is some(was) and label.is_version_of(was) and label.has_last_change_of(was)
   }
 
   claim identical(self, State { ..old self, labels: @labels, revision: @revision })
@@ -299,7 +300,7 @@ spec fn State.count_changes(self, labels: [MapEntry<LabelId, Label>]) -> Int {
   labels.count(entry => @labels.row(entry.key) is some(was) and not entry.value.has_themes_of(was))
 }
 
-// Whether the row has the wanted themes, and is marked as changed just if they're different. If
+// Whether the row has the wanted themes, and is noted as changed just if they're different. If
 // nothing is wanted, it has to be as it was.
 spec fn State.has_saved(self, before: State, coder: Name, id: LabelId, wanted: Label?) -> Bool {
   label = wanted else return identical(@labels.row(id), before.labels.row(id))

@@ -95,26 +95,26 @@ pub State is saved_state.Stored {
 
     // ## What a draft relies on, to tell what has happened since it began
 
-    changes_are_marked = after.revision >= before.revision
+    changes_are_noted = after.revision >= before.revision
       and after.labels.all_changes(before.labels, (_, was, now) => match (was, now) {
-        (some(a), some(b)) if a.has_themes_of(b) => a.has_mark_of(b)
+        (some(a), some(b)) if a.has_themes_of(b) => a.has_last_change_of(b)
         (_, some(label)) =>
           before.revision < label.changed_at <= after.revision and label.changed_by == author
         (_, none) => true
       })
 
-    kept_changes_are_marked =
-      tx.keeps_rule("a label is marked as changed just when its themes change", changes_are_marked)
-    proved require kept_changes_are_marked
+    kept_changes_are_noted =
+      tx.keeps_rule("a label is noted as changed just when its themes change", changes_are_noted)
+    proved require kept_changes_are_noted
 
-    retirements_are_marked = after.themes.all_changes(before.themes, (theme, _, now) => {
+    retirements_are_noted = after.themes.all_changes(before.themes, (theme, _, now) => {
       now is not none
         or (after.retirements.get(theme) is some(retired) and retired.revision > before.revision)
     })
 
-    kept_retirements_are_marked =
-      tx.keeps_rule("a theme that leaves the scheme is marked as retired", retirements_are_marked)
-    proved require kept_retirements_are_marked
+    kept_retirements_are_noted =
+      tx.keeps_rule("a theme that leaves the scheme is noted as retired", retirements_are_noted)
+    proved require kept_retirements_are_noted
 
     steps_are_dated = after.steps.all_changes(before.steps, (_, was, now) => {
       now is not some(step) or (was is none and step.made_at == before.revision)
