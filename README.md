@@ -287,7 +287,7 @@ and survives a crash.
   (src/phrases.tests).
 - While a colleague labels and decides at random, a draft has to stay usable. Its commit has to adopt
   the decisions that stand, and report those that were ruled out. Whatever is undone, `otherwise` has to
-  spare the colleague's work (src/meanwhile.tests).
+  spare the colleague's work (src/drafts/late_labels.tests).
 - Two studies that differ only in one coder's draft have to give the others the same replies
   (src/privacy.tests).
 - test/largest.py runs the built server with the most text and labels that it allows.

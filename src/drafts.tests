@@ -1,22 +1,8 @@
-import ./helpers/samples { split_trust, trust_study }
+import ./helpers/samples { split_trust, trust_and_faith_study, trust_study }
 import ./helpers/study { Study, study_after }
 
-// Sara made labels 1 and 2 on trust and 3 on faith, and Omid made label 4 on trust.
-fn new_study() -> Study {
-  var study = study_after([
-    "interview one {"a".repeat(100)}",
-    "theme trust",
-    "theme faith",
-    "label one 0 10 trust",
-    "label one 20 30 trust",
-    "label one 25 40 faith",
-  ])
-  study.ok("omid", "label one 0 10 trust")
-  study
-}
-
 test "a draft's merge counts overlapping passages once" {
-  var study = new_study()
+  var study = trust_and_faith_study()
   expect study.send("sara", "draft merge trust faith into belief") == `{"step":1}`
   expect study.column("sara", "draft themes", "theme") == "belief"
   expect study.send("sara", "draft query belief")
@@ -25,7 +11,7 @@ test "a draft's merge counts overlapping passages once" {
 }
 
 test "a split's labels await review until they're assigned" {
-  var study = new_study()
+  var study = trust_and_faith_study()
   study.ok("sara", "draft split trust into kin state")
   expect study.column("sara", "draft review", "label") == "1 2 4"
   study.ok("sara", "draft assign kin 1 4")
@@ -36,10 +22,10 @@ test "a split's labels await review until they're assigned" {
 }
 
 test "nobody else can see a draft" {
-  var study = new_study()
+  var study = trust_and_faith_study()
   study.all_ok("sara", ["draft split trust into kin state", "draft assign kin 1 4"])
 
-  var untouched = new_study()
+  var untouched = trust_and_faith_study()
   for request in [
     "draft", "draft themes", "draft labels", "review", "draft query kin", "theme kin", "discard",
   ] {
@@ -50,14 +36,14 @@ test "nobody else can see a draft" {
 }
 
 test "discarding a draft brings back the adopted scheme" {
-  var study = new_study()
+  var study = trust_and_faith_study()
   study.ok("sara", "draft merge trust into faith")
   expect study.send("sara", "discard") == `{"discarded":1}`
   expect study.send("sara", "draft themes") == study.send("sara", "themes")
 }
 
 test "a step that makes no sense is refused, and isn't kept" {
-  var study = new_study()
+  var study = trust_and_faith_study()
   study.ok("sara", "draft split trust into kin state")
   for (line, reason) in [
     ("merge kin state into both", "bad_request"),
@@ -83,7 +69,7 @@ test "a step that makes no sense is refused, and isn't kept" {
 }
 
 test "a split can leave a label ten choices, and a part that it already awaits counts once" {
-  var study = new_study()
+  var study = trust_and_faith_study()
   study.ok("sara", "draft split trust into kin state")
   study.ok(
     "sara",
@@ -102,7 +88,7 @@ test "a draft has at most 100 merges and splits" {
 // ## Committing
 
 test "a commit adopts what the draft showed, and reports the labeling that it hadn't decided" {
-  var study = new_study()
+  var study = trust_and_faith_study()
   study.all_ok("sara", [
     "draft split trust into kin state",
     "draft assign kin 1 4",
@@ -119,61 +105,22 @@ test "a commit adopts what the draft showed, and reports the labeling that it ha
 }
 
 test "a label on a theme that has just been split is refused" {
-  var study = new_study()
+  var study = trust_and_faith_study()
   study.all_ok("sara", ["draft split trust into kin state", "commit"])
   expect study.send("omid", "label one 50 60 trust")
     == `{"error":"conflict","message":"sara has merged or split trust"}`
 }
 
 test "the first decision on a label stands, and a refused one decides none of its labels" {
-  var study = new_study()
+  var study = trust_and_faith_study()
   study.all_ok("sara", ["draft split trust into kin state", "commit"])
   expect study.send("omid", "assign kin 4") == `{"assigned":[4]}`
   expect study.refusal("sara", "assign state 1 4") == "conflict"
   expect study.column("sara", "review", "label") == "1 2"
 }
 
-test "a draft's decision doesn't overrule one that was made meanwhile" {
-  var study = new_study()
-  study.all_ok("sara", ["draft split trust into kin state", "commit", "draft assign kin 1 2 4"])
-  study.all_ok("omid", ["assign state 4", "assign kin 2"])
-  expect study.send("sara", "commit") == `{"changed":2,"awaiting_review":1,"needs_decision":[4]}`
-  expect study.column("sara", "review", "awaiting_review") == "[state,kin]"
-}
-
-test "repeating a draft's decision doesn't overrule one that was made meanwhile" {
-  var study = new_study()
-  study.all_ok("sara", ["draft split trust into kin state", "commit", "draft assign kin 4"])
-  study.ok("omid", "assign state 4")
-  expect study.refusal("sara", each("draft assign kin 4", "draft assign kin 1 4")) == "conflict"
-  expect study.send("sara", "commit").ends_with(`"needs_decision":[4]}`)
-  study.ok("sara", "assign kin 4")
-}
-
-test "a draft can accept a decision that was made meanwhile, even if the themes have swapped names" {
-  var study = new_study()
-  study.all_ok("sara", ["draft split trust into kin state", "commit", "draft assign kin 4"])
-  study.ok("omid", "assign state 4")
-  study.all_ok("sara", [
-    "draft merge kin into spare",
-    "draft merge state into kin",
-    "draft merge spare into state",
-  ])
-  expect study.refusal("sara", "draft assign state 4") == "conflict"
-  study.ok("sara", "draft assign kin 4")
-  expect study.send("sara", "commit").ends_with(`"needs_decision":[]}`)
-}
-
-test "a draft can repeat its decision if the label has changed, but still awaits that theme" {
-  var study = new_study()
-  study.all_ok("sara", ["draft split trust into kin state", "commit", "draft assign kin 4"])
-  study.all_ok("omid", ["draft merge state into nation", "commit"])
-  study.all_ok("sara", ["draft assign kin 4", "commit"])
-  expect study.column("sara", "labels from 4", "theme") == "kin"
-}
-
 test "a label that a late decision leaves with 11 choices only holds up a split of one of them" {
-  var study = new_study()
+  var study = trust_and_faith_study()
   study.all_ok("sara", ["draft split trust into kin state", "commit", "draft assign kin 1"])
   study.all_ok("omid", [
     "assign state 1",
@@ -189,7 +136,7 @@ test "a label that a late decision leaves with 11 choices only holds up a split 
 }
 
 test "a late label that two splits leave with 11 choices can be decided, or else is reported" {
-  var study = new_study()
+  var study = trust_and_faith_study()
   study.all_ok("sara", [
     "draft split trust into a b c d e f",
     "draft assign a 1 2 4",
@@ -214,38 +161,12 @@ test "a draft that a colleague's themes take past 1,000 can be committed once it
   study.ok("sara", "commit")
 }
 
-test "a commit that only reorders a label's choices doesn't undo a colleague's decision on it" {
-  var study = new_study()
-  study.all_ok("sara", ["draft split trust into kin state", "commit", "draft assign kin 1"])
-  study.ok("omid", "draft merge kin faith into kin")
-  preview = study.send("omid", "draft labels")
-  expect study.send("omid", "commit") == `{"changed":1,"awaiting_review":3,"needs_decision":[]}`
-  expect study.send("omid", "labels") == preview
-  expect study.send("sara", "commit") == `{"changed":1,"awaiting_review":2,"needs_decision":[]}`
-}
-
 test "two drafts about different themes can both be committed" {
-  var study = new_study()
+  var study = trust_and_faith_study()
   study.ok("sara", "draft split trust into kin state")
   study.all_ok("omid", ["draft merge faith into belief", "commit"])
   expect study.send("sara", "commit") == `{"changed":3,"awaiting_review":3,"needs_decision":[]}`
   expect study.column("sara", "themes", "theme") == "belief kin state"
-}
-
-test "labels that were merged into a theme meanwhile need a decision when it's split" {
-  var study = new_study()
-  study.ok("sara", "draft split trust into kin state")
-  study.all_ok("omid", ["draft merge faith trust into trust", "commit"])
-  expect study.send("sara", "commit").ends_with(`"needs_decision":[3]}`)
-}
-
-test "a merge carries along the labels that a colleague has since merged into its source" {
-  var study = trust_study(["theme doubt"])
-  study.ok("omid", "label m 55 66 doubt")
-  study.ok("sara", "draft merge trust into confidence")
-  study.all_ok("omid", ["draft merge doubt into trust", "commit"])
-  expect study.send("sara", "commit") == `{"changed":4,"awaiting_review":0,"needs_decision":[]}`
-  expect study.column("sara", "labels", "theme") == "confidence confidence confidence confidence"
 }
 
 test "once two themes have swapped names, a repeated label is a new one with the new meaning" {
@@ -272,7 +193,7 @@ test "a colleague's rename of a theme that a draft names stops it until the step
 }
 
 test "a draft can't be used once a theme that it names is retired, even if the name comes back" {
-  var study = new_study()
+  var study = trust_and_faith_study()
   study.ok("sara", each("draft split trust into kin state", "draft merge faith into trust"))
   study.all_ok("omid", ["draft merge trust into reliance", "commit", "theme trust"])
   for request in ["commit", "draft themes", "draft merge faith into belief"] {
@@ -368,7 +289,7 @@ test "a clash is named even if the draft also has a theme that's been retired" {
 // ## Undoing
 
 test "undoing a choice puts its labels back in review" {
-  var study = new_study()
+  var study = trust_and_faith_study()
   study.all_ok("sara", [
     "draft split trust into kin state",
     "draft assign kin 1",
@@ -388,7 +309,7 @@ test "one decision is corrected by undoing its whole step, whose number is then 
 }
 
 test "the steps that build on a split go with it, but only when that's asked for" {
-  var study = new_study()
+  var study = trust_and_faith_study()
   study.all_ok("sara", [
     "draft split trust into kin state",
     "draft merge faith into belief",
@@ -401,7 +322,7 @@ test "the steps that build on a split go with it, but only when that's asked for
 }
 
 test "undoing a step that conflicts with a commit saves the rest of the draft" {
-  var study = new_study()
+  var study = trust_and_faith_study()
   study.all_ok("sara", [
     "draft merge faith into belief",
     "draft split trust into kin state",

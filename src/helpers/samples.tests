@@ -20,3 +20,32 @@ pub fn trust_study(lines: [Str]) -> Study {
   study.all_ok("sara", lines)
   study
 }
+
+// Sara made labels 1 and 2 on trust and 3 on faith, and Omid made label 4 on trust.
+pub fn trust_and_faith_study() -> Study {
+  var study = study_after([
+    "interview one {"a".repeat(100)}",
+    "theme trust",
+    "theme faith",
+    "label one 0 10 trust",
+    "label one 20 30 trust",
+    "label one 25 40 faith",
+  ])
+  study.ok("omid", "label one 0 10 trust")
+  study
+}
+
+// ## For random tests
+
+// Sara and Omid each have one label on t. There are few, so that the coders often decide the same
+// one.
+pub fn two_label_study() -> Study {
+  var study = study_after(["interview one {"a".repeat(100)}", "theme t", "label one 0 1 t"])
+  study.ok("omid", "label one 0 2 t")
+  study
+}
+
+// A new theme's name begins with that of the theme that it came from.
+pub fn split_request(theme: Str, parts: Size) -> Text {
+  "draft split {theme} into {List.filled_by(parts, part => "{theme}{part}").join(" ")}"
+}

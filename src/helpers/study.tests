@@ -1,5 +1,6 @@
 // A study for tests to send requests to, as talk.stet does but without a network or a disk.
 import json
+import sim
 import server/saved_state
 import ../reads
 import ../rejection { Rejection }
@@ -86,6 +87,18 @@ pub fn Study.listed(edit self, coder: Str, line: Str) -> Map<Int, Listed> {
 // Returns each label's theme, or the themes that it awaits. `prefix` is "draft" or empty.
 pub fn Study.choices(edit self, coder: Str, prefix: Str) -> Map<Int, List<Text>> {
   Map.of_pairs(@listed(coder, "{prefix} labels").map((id, label) => (id, label.themes)))
+}
+
+// Chooses one of the themes that a label is shown with. The server may refuse it.
+pub fn Study.decide_at_random(edit self, coder: Str, prefix: Str) {
+  choices = @choices(coder, prefix)
+  id = sim.one_of(choices.keys())
+  _ = @send(coder, "{prefix} assign {sim.one_of(choices[id])} {id}")
+}
+
+// Returns one of the themes that some label is shown with.
+pub fn Study.random_theme(edit self, coder: Str, prefix: Str) -> Text {
+  sim.one_of(sim.one_of(@choices(coder, prefix).values()))
 }
 
 fn Study.respond(edit self, coder: Str, line: [u8]) -> Text {

@@ -1,5 +1,6 @@
-// `commit otherwise THEME`. Its restarts, races and faults are in main.tests.
-import ./helpers/samples { split_trust, trust_study }
+// `commit otherwise THEME`. What it does with late labels is in late_labels.tests, and its
+// restarts, races and faults are in main.tests.
+import ../helpers/samples { split_trust, trust_study }
 
 test "otherwise can't decide what an earlier commit left, without a draft" {
   var study = trust_study([split_trust, "draft assign institutional 3"])
@@ -101,62 +102,4 @@ test "after pooling, a theme named otherwise needs quotes" {
   expect study.refusal("sara", "commit pooling otherwise") == "bad_request"
   expect study.send("sara", `commit pooling "otherwise" otherwise otherwise`)
     == `{"changed":3,"awaiting_review":0,"needs_decision":[],"defaulted":3}`
-}
-
-// ## Labels that were made or changed since the draft began
-
-test "a colleague's new label is reported, and the coder's own is assigned" {
-  var study = trust_study([split_trust, "label m 2 7 trust"])
-  study.ok("omid", "label m 36 53 trust")
-  expect study.send("sara", "commit otherwise personal")
-    == `{"changed":5,"awaiting_review":1,"needs_decision":[5],"defaulted":4}`
-  study.ok("omid", "assign institutional 5")
-}
-
-test "a colleague's contrary decision is reported, whoever's label it is" {
-  id = each(1, 2)
-  var study = trust_study([split_trust, "commit", "draft assign personal {id}"])
-  study.ok("omid", "assign institutional {id}")
-  expect study.send("sara", "commit otherwise {each("personal", "institutional")}")
-    == "\{\"changed\":3,\"awaiting_review\":1,\"needs_decision\":[{id}],\"defaulted\":2}"
-  expect study.column("sara", "review", "awaiting_review") == "[institutional,personal]"
-}
-
-test "what counts is who changed the label, and not who made it" {
-  var study = trust_study([
-    split_trust,
-    "commit",
-    "draft split personal into kin friends",
-    "assign personal 2",
-  ])
-  study.ok("omid", "assign personal 1")
-  expect study.send("sara", "commit otherwise kin")
-    == `{"changed":3,"awaiting_review":1,"needs_decision":[1],"defaulted":2}`
-}
-
-test "a label that a colleague merged into the split theme is reported" {
-  var study = trust_study(["theme family", "label m 11 17 family", split_trust])
-  study.all_ok("omid", ["draft merge family into trust", "commit"])
-  expect study.send("sara", "commit otherwise personal")
-    == `{"changed":4,"awaiting_review":1,"needs_decision":[4],"defaulted":3}`
-}
-
-test "a colleague's contrary decision isn't overruled once the coder has refined it" {
-  var study = trust_study([split_trust, "commit", "draft assign personal 3"])
-  study.all_ok("omid", [
-    "assign institutional 3",
-    "draft split institutional into bank state",
-    "commit",
-  ])
-
-  study.all_ok("sara", ["assign bank 3", "assign personal 1 2"])
-  expect study.send("sara", "commit otherwise personal")
-    == `{"changed":1,"awaiting_review":1,"needs_decision":[3],"defaulted":0}`
-}
-
-test "another draft's earlier decision doesn't overrule what otherwise assigned" {
-  var study = trust_study([split_trust, "commit", "draft assign institutional 3"])
-  study.ok("omid", "draft assign institutional 2")
-  study.ok("sara", "commit otherwise personal")
-  expect study.send("omid", "commit") == `{"changed":1,"awaiting_review":1,"needs_decision":[2]}`
 }
