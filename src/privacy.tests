@@ -2,6 +2,7 @@
 // reply has to be the same, byte for byte, whether or not it's a refusal.
 import sim
 import ./helpers/model_study { Request }
+import ./helpers/samples { trust_and_faith_study }
 import ./helpers/study { Study, study_after }
 import ./helpers/teams { Team, coders, interviews, random_request, theme_names }
 
@@ -55,6 +56,20 @@ test "no reply to another coder depends on Sara's draft" {
       }
     }
   })
+}
+
+test "nobody else can see a draft" {
+  var study = trust_and_faith_study()
+  study.all_ok("sara", ["draft split trust into kin state", "draft assign kin 1 4"])
+
+  var untouched = trust_and_faith_study()
+  for request in [
+    "draft", "draft themes", "draft labels", "review", "draft query kin", "theme kin", "discard",
+  ] {
+    expect study.send("omid", request) == untouched.send("omid", request)
+  }
+
+  expect study.column("sara", "draft", "step") == "1 2"
 }
 
 // Sends Sara's steps to one of two like studies, and then Omid's requests to both.

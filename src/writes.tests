@@ -1,5 +1,5 @@
 import sim
-import ./helpers/samples { trust_study }
+import ./helpers/samples { trust_and_faith_study, trust_study }
 import ./helpers/study { Study, study_after }
 
 fn new_study() -> Study {
@@ -57,6 +57,14 @@ test "a range of labels is removed whole or not at all, and its gaps are skipped
   for range in ["0 to 1", "3 to {Int.max_value()}"] {
     expect study.send("sara", "unlabel {range}") == `{"labels_removed":1}`
   }
+}
+
+test "the first decision on a label stands, and a refused one decides none of its labels" {
+  var study = trust_and_faith_study()
+  study.all_ok("sara", ["draft split trust into kin state", "commit"])
+  expect study.send("omid", "assign kin 4") == `{"assigned":[4]}`
+  expect study.refusal("sara", "assign state 1 4") == "conflict"
+  expect study.column("sara", "review", "label") == "1 2"
 }
 
 test "autocode needs a query of the adopted scheme, and a theme even if it found nothing" {
