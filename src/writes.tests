@@ -1,13 +1,11 @@
 import sim
-import ./helpers/samples { trust_and_faith_study, trust_study }
+import ./helpers/samples { trust_and_faith_study, trust_study, unlabeled_study }
 import ./helpers/study { Study, study_after }
 
-fn new_study() -> Study {
-  study_after([`interview one "I trust my mother"`, `interview two "به مادرم"`, "theme trust"])
-}
+// ## Labels
 
 test "labels are listed in the order that they were made" {
-  var study = new_study()
+  var study = unlabeled_study()
   expect study.send("sara", "label two 3 8 trust") == `{"label":1,"text":"مادرم"}`
   expect study.send("omid", "label one 2 7 trust") == `{"label":2,"text":"trust"}`
   expect study.column("sara", "labels", "coder") == "sara omid"
@@ -18,13 +16,13 @@ test "labels are listed in the order that they were made" {
 }
 
 test "repeating a label doesn't make a second one" {
-  var study = new_study()
+  var study = unlabeled_study()
   for coder in ["sara", "omid", "sara"] { study.ok(coder, "label one 2 7 trust") }
   expect study.column("sara", "labels", "coder") == "sara omid"
 }
 
 test "only its coder can remove a label, and its number isn't used again" {
-  var study = new_study()
+  var study = unlabeled_study()
   study.ok("sara", "label one 2 7 trust")
   expect study.refusal("omid", "unlabel 1") == "not_yours"
   expect study.send("sara", "unlabel 1") == `{"removed":1}`
@@ -33,7 +31,7 @@ test "only its coder can remove a label, and its number isn't used again" {
 }
 
 test "a range of labels is removed whole or not at all, and its gaps are skipped" {
-  var study = new_study()
+  var study = unlabeled_study()
   for start, coder in ["sara", "omid", "sara", "sara", "sara", "sara"] {
     study.ok(coder, "label one {start} 9 trust")
   }
@@ -67,76 +65,15 @@ test "the first decision on a label stands, and a refused one decides none of it
   expect study.column("sara", "review", "label") == "1 2"
 }
 
-test "autocode needs a query of the adopted scheme, and a theme even if it found nothing" {
-  var study = new_study()
-  study.ok("omid", "query trust")
-  expect study.refusal("sara", "autocode trust") == "not_found"
-  study.ok("sara", "draft query trust")
-  expect study.refusal("sara", "query turst") == "not_found"
-  expect study.refusal("sara", "autocode trust") == "conflict"
-
-  study.ok("sara", "query trust")
-  expect study.refusal("sara", "draft query turst") == "not_found"
-  expect study.refusal("sara", "autocode turst") == "conflict"
-
-  study.ok("sara", "query trust")
-  expect study.refusal("sara", "autocode turst") == "not_found"
-  expect study.send("sara", "autocode trust") == `{"added":0,"already":0,"first":null,"last":null}`
-}
-
-test "after a line that misspells `query`, autocode still uses the earlier one" {
-  var study = trust_study(["theme x", "query trust"])
-  expect study.refusal("sara", "qeury word bank") == "bad_request"
-  expect study.send("sara", "autocode x") == `{"added":3,"already":0,"first":4,"last":6}`
-}
-
-test "autocode only labels what the last query sent has found, however a query goes wrong" {
-  queries: List<Text> = ["query", " \tquery", `"query"`, `"\u0071uery"`]
-  draft_queries: List<Text> = ["draft query", "draft \t query", `"draft""query"`]
-  others: List<Text> = ["", "draft", "quotes", "querying", "theme query", "draft draft query"]
-  endings: List<List<u8>> = [
-    "",
-    " word trust",
-    "(word mother)",
-    " wrod trust",
-    " nothing",
-    " trust by nobody",
-    " trust in nowhere",
-    " (word trust",
-    ` word "trust`,
-    `"trust`,
-    ` word "\x"`,
-    " trust or".repeat(600),
-  ].map(ending => copy ending.bytes) + [concat([" word ", [u8(0xff)]])]
-  simulate(() => {
-    var study = new_study(), refusal: Text? = "not_found"
-    for turn in 0..8 {
-      start = sim.one_of(sim.one_of([queries, queries, draft_queries, others]))
-      ending = endings[if Sim.below(2) == 0 { 1 + Sim.below(2) } else { Sim.below(endings.size) }]
-      is_accepted = not study.send("sara", concat([start, ending])).starts_with(`{"error"`)
-      if is_accepted and queries.has(start) {
-        refusal = none
-      } else if not others.has(start) and (is_accepted or refusal is none) {
-        refusal = "conflict"
-      }
-
-      study.ok("sara", "theme t{turn}")
-      reply = json.parse(study.send("sara", "autocode t{turn}"))
-      expect reply.at("error").opt_text() == refusal
-      study.ok("omid", "query t{turn}")
-      expect study.column("omid", "quotes", "text")
-        == if refusal is none { study.column("sara", "quotes", "text") } else { "" }
-    }
-  })
-}
-
 test "a label needs a real passage and a real theme" {
-  var study = new_study()
+  var study = unlabeled_study()
   expect study.refusal("sara", "label two 3 9 trust") == "bad_request"
   expect study.refusal("sara", "label three 0 1 trust") == "not_found"
   expect study.refusal("sara", "label one 0 1 turst") == "not_found"
   expect study.refusal("sara", "labels in three") == "not_found"
 }
+
+// ## Names
 
 test "a new name can't hide a mark, and the refusal gives its code point" {
   var study =
@@ -200,7 +137,7 @@ test "each way to make a name takes it just if its only marks are non-joiners be
       "draft merge trust into {json.quote(name)}",
       "draft split trust into kin {json.quote(name)}",
     ])
-    var study = new_study()
+    var study = unlabeled_study()
     if is_plain {
       study.ok("sara", line)
     } else {
@@ -208,6 +145,8 @@ test "each way to make a name takes it just if its only marks are non-joiners be
     }
   })
 }
+
+// ## Limits
 
 test "a scheme has at most 1,000 themes" {
   var study = study_after([])

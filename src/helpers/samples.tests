@@ -1,6 +1,10 @@
 // The small studies that the tests of several modules start from.
 import ./study { Study, study_after }
 
+pub fn unlabeled_study() -> Study {
+  study_after([`interview one "I trust my mother"`, `interview two "به مادرم"`, "theme trust"])
+}
+
 // Sara makes labels 1 and 3 on trust, and Omid makes label 2. Nobody labels "I trust you", which is
 // at 55 to 66.
 pub const three_labels: List<(Text, Text)> = [
