@@ -32,6 +32,50 @@ fn all_ok(connection: Str, requests: [Str]) {
   for request in requests { expect not send(connection, request).starts_with(`{"error"`) }
 }
 
+// ## Studies to start from
+
+// Sara has labeled "trust" in one interview, and has a draft that splits that theme.
+fn prepare_split() {
+  all_ok("sara", [
+    `interview one "I trust my mother"`,
+    "theme trust",
+    "label one 2 7 trust",
+    "draft split trust into kin state",
+  ])
+}
+
+fn prepare_three_labels() {
+  for (coder, request) in three_labels { all_ok(coder, [request]) }
+}
+
+// Sara's draft splits trust, and decides the last of its three labels.
+fn prepare_exception() {
+  prepare_three_labels()
+  all_ok("sara", [split_trust, "draft assign institutional 3"])
+}
+
+const defaults_two = `{"changed":3,"awaiting_review":0,"needs_decision":[],"defaulted":2}`
+
+// The replies to `themes`, `review` and `draft` once that has been committed.
+const after_defaults: List<Text> = [
+  `{"items":[{"theme":"institutional","labels":1,"passages":1,"characters":17,"awaiting_review":0},{"theme":"personal","labels":2,"passages":2,"characters":32,"awaiting_review":0}]}`,
+  `{"items":[],"next":null}`,
+  `{"items":[]}`,
+]
+
+fn split_as_seen_on(connection: Str) -> List<Text> {
+  ["themes", "review", "draft"].map(request => send(connection, request))
+}
+
+// The interview has "trust" at 0, 23 and 45.
+fn prepare_search() {
+  interview = `interview e "Trust is hard.\nI don\u2019t trust  the bank. I distrust it.\r\nMy mother\u2019s caf\u00e9."`
+  expect send("sara", interview) == `{"interview":"e","characters":72}`
+  expect send("sara", "theme trust") == `{"theme":"trust"}`
+}
+
+// ## Connections
+
 test "without a valid token, the connection is closed and nothing runs" {
   with_server(() => {
     first_line = each("theme a", "login", "login ", "login sara", "")
@@ -59,31 +103,23 @@ test "a coder whose name in TOKENS has an Arabic yeh owns her work under the Per
   })
 }
 
+test "a connection acts as the coder who signed in on it" {
+  with_server(() => {
+    prepare_split()
+    expect is_error(send("omid", "unlabel 1"), "not_yours")
+    expect is_error(send("omid", "commit"), "not_found")
+    expect send("omid", "discard") == `{"discarded":0}`
+    expect send("omid", "draft themes") == send("omid", "themes")
+    expect send("sara", "discard") == `{"discarded":1}`
+  })
+}
+
 test "a connection can still write after a day's work" {
   with_server(() => {
     for hour in 0..24 {
       expect not write_bytes("sara", "", 1h).is_closed()
       expect send("sara", "theme t{hour}") == "\{\"theme\":\"t{hour}\"}"
     }
-  })
-}
-
-test "a confirmed theme survives a power failure" {
-  with_server(() => {
-    expect send("sara", "theme اعتماد") == `{"theme":"اعتماد"}`
-    power_loss()
-    start([])
-    connect("after", "sara")
-    expect is_error(send("after", "theme اعتماد"), "exists")
-  })
-}
-
-test "a write that can't be saved says so, and can be repeated" {
-  with_server(() => {
-    set_disk_fault(:full)
-    expect is_error(send("sara", "theme trust"), "not_saved")
-    set_disk_fault(:ok)
-    expect send("sara", "theme trust") == `{"theme":"trust"}`
   })
 }
 
@@ -98,27 +134,14 @@ test "a shutdown doesn't wait for an idle client" {
   })
 }
 
-// Sara has labeled "trust" in one interview, and has a draft that splits that theme.
-fn prepare_split() {
-  all_ok("sara", [
-    `interview one "I trust my mother"`,
-    "theme trust",
-    "label one 2 7 trust",
-    "draft split trust into kin state",
-  ])
-}
-
-test "a draft outlasts a restart, and belongs to its coder on any connection" {
+test "a line over the limit is refused, and none of it is run" {
   with_server(() => {
-    prepare_split()
-    power_loss()
-    start([])
-    connect("laptop", "sara")
-    connect("office", "omid")
-    expect send("office", "draft") == `{"items":[]}`
-    expect send("laptop", "draft review").contains(`"awaiting_review":["kin","state"]`)
+    expect is_error(send("sara", "theme a{" ".repeat(8 << 20)}"), "too_large")
+    expect send("omid", "themes") == `{"items":[]}`
   })
 }
+
+// ## Each connection's last query
 
 test "each connection pages through its own query" {
   with_server(() => {
@@ -131,111 +154,66 @@ test "each connection pages through its own query" {
   })
 }
 
-test "a label that races a commit is either reported or refused" {
+test "after a refused query, autocode waits for one that's accepted on that connection" {
   with_server(() => {
-    prepare_split()
-    (committed, labeled) = simulate(only: [], () => {
-      tasks.all(() => send("sara", "commit"), () => send("omid", "label one 11 17 trust"))
-    })
+    prepare_three_labels()
+    all_ok("sara", ["theme x"])
+    expect is_error(send("sara", "query wrod bank"), "bad_request")
+    expect is_error(send("sara", "autocode x"), "not_found")
 
-    if is_error(labeled, "conflict") {
-      expect committed == `{"changed":1,"awaiting_review":1,"needs_decision":[]}`
-    } else {
-      expect labeled == `{"label":2,"text":"mother"}`
-      expect committed == `{"changed":2,"awaiting_review":2,"needs_decision":[2]}`
+    connect("laptop", "sara")
+    for connection in ["sara", "laptop"] { all_ok(connection, ["query trust"]) }
+    refused = each("query wrod bank", `query word "bank`, "query nothing", "draft query nothing")
+    expect send("sara", refused).starts_with(`{"error"`)
+    for _ in 0..2 {
+      expect is_error(send("sara", "autocode x"), "conflict")
+      expect send("sara", "quotes").count(`"text":"I trust`) == 3
     }
+
+    all_ok("sara", ["query word bank"])
+    expect send("sara", "autocode x") == `{"added":1,"already":0,"first":4,"last":4}`
+    expect send("laptop", "autocode x") == `{"added":3,"already":0,"first":5,"last":7}`
   })
 }
 
-test "when a new theme races a commit that made up its name, one of them is refused" {
+test "a commit reports the labels that a colleague autocoded meanwhile" {
   with_server(() => {
-    prepare_split()
-    (committed, added) = simulate(only: [], () => {
-      tasks.all(() => send("sara", "commit"), () => send("omid", "theme kin"))
-    })
-
-    expect is_error(committed, "conflict") != is_error(added, "exists")
+    prepare_search()
+    _ = send("omid", "draft split trust into personal institutional")
+    _ = send("omid", "draft query word trust")
+    expect is_error(send("omid", "autocode trust"), "conflict")
+    _ = send("sara", "query word trust as paragraphs")
+    expect send("sara", "autocode trust") == `{"added":2,"already":0,"first":1,"last":2}`
+    expect send("omid", "commit") == `{"changed":2,"awaiting_review":2,"needs_decision":[1,2]}`
+    expect is_error(send("sara", "autocode trust"), "conflict")
+    expect is_error(send("sara", "autocode nothing"), "not_found")
+    expect send("sara", "query word trust").ends_with(`"awaiting_review":0}`)
+    expect send("sara", "query personal as paragraphs containing word bank")
+      .ends_with(`"awaiting_review":2}`)
   })
 }
 
-test "when two coders split the same theme at once, only one commit succeeds" {
+// ## Restarts
+
+test "a confirmed theme survives a power failure" {
   with_server(() => {
-    prepare_split()
-    expect send("omid", "draft split trust into near far") == `{"step":1}`
-    replies = simulate(only: [], () => tasks.map(["sara", "omid"], coder => send(coder, "commit")))
-    expect replies.count(reply => is_error(reply, "conflict")) == 1
-    winner = if is_error(replies[0], "conflict") { `["near","far"]` } else { `["kin","state"]` }
-    expect send("sara", "review").contains(winner)
-  })
-}
-
-test "when two coders decide the same label at once, one is told" {
-  with_server(() => {
-    prepare_split()
-    _ = send("sara", "commit")
-    (first, second) = simulate(only: [], () => {
-      tasks.all(() => send("sara", "assign kin 1"), () => send("omid", "assign state 1"))
-    })
-
-    expect is_error(first, "conflict") != is_error(second, "conflict")
-    winner = if is_error(first, "conflict") { "state" } else { "kin" }
-    expect send("sara", "labels").contains("\"theme\":\"{winner}\"")
-  })
-}
-
-fn expect_whole_commit(commit: fn() -> Text) {
-  prepare_split()
-  (old_labels, new_labels) = (send("sara", "labels"), send("sara", "draft labels"))
-  old_draft = send("sara", "draft")
-  reply = commit()
-
-  // A commit that got no reply may still be on its way to the disk, and land between the two reads.
-  if reply.is_empty() { scenarios.wait(10s) }
-  connect("after", "sara")
-  outcome = (send("after", "labels"), send("after", "draft"))
-  was_saved = outcome == (new_labels, `{"items":[]}`)
-  was_dropped = outcome == (old_labels, old_draft)
-  expect was_saved or (was_dropped and not reply.starts_with(`{"changed"`))
-}
-
-// This runs many times, each with a different fault inside `simulate`: a crash, a power loss, a
-// full disk or a failed sync, at each write and sync in turn.
-test "whatever fails, a commit happens whole or not at all, and a confirmed one is kept" {
-  with_server(() => expect_whole_commit(() => simulate(() => send("sara", "commit"))))
-}
-
-test "a commit is whole if its connection is reset during a slow flush" {
-  with_server(
-    () => expect_whole_commit(
-      () => simulate(
-        replay: "random_fault(step, 1), random_fault(step, 2), random_fault(step, 5), order(3341913824), dice(567043)",
-        () => send("sara", "commit"),
-      )
-    )
-  )
-}
-
-fn everything_on(connection: Str) -> List<Text> {
-  ["interviews", "themes", "labels", "draft"].map(request => send(connection, request))
-}
-
-test "whatever fails, any other write that's confirmed is kept, and one that's refused isn't" {
-  with_server(() => {
-    prepare_split()
-    before = everything_on("sara")
-    request = each(
-      "interview two text",
-      "label one 11 17 trust",
-      "unlabel 1",
-      "draft assign kin 1",
-      "undo 1",
-      "discard",
-    )
-    reply = simulate(() => send("sara", request))
-
+    expect send("sara", "theme اعتماد") == `{"theme":"اعتماد"}`
+    power_loss()
+    start([])
     connect("after", "sara")
-    if reply.is_empty() or is_error(reply, "unconfirmed") { return }
-    expect (everything_on("after") == before) == is_error(reply, "not_saved")
+    expect is_error(send("after", "theme اعتماد"), "exists")
+  })
+}
+
+test "a draft outlasts a restart, and belongs to its coder on any connection" {
+  with_server(() => {
+    prepare_split()
+    power_loss()
+    start([])
+    connect("laptop", "sara")
+    connect("office", "omid")
+    expect send("office", "draft") == `{"items":[]}`
+    expect send("laptop", "draft review").contains(`"awaiting_review":["kin","state"]`)
   })
 }
 
@@ -276,47 +254,21 @@ test "after a restart, a commit still knows which names its draft made up" {
   })
 }
 
-test "a connection acts as the coder who signed in on it" {
+test "a draft whose steps are all undone keeps its beginning, even through a restart" {
   with_server(() => {
-    prepare_split()
-    expect is_error(send("omid", "unlabel 1"), "not_yours")
-    expect is_error(send("omid", "commit"), "not_found")
-    expect send("omid", "discard") == `{"discarded":0}`
-    expect send("omid", "draft themes") == send("omid", "themes")
-    expect send("sara", "discard") == `{"discarded":1}`
+    prepare_three_labels()
+    all_ok("sara", ["draft split trust into persnal institutional"])
+    all_ok("omid", ["label m 55 66 trust"])
+    all_ok("sara", ["undo 1"])
+    power_loss()
+    start([])
+    connect("laptop", "sara")
+    expect send("laptop", "draft") == `{"items":[]}`
+    expect is_error(send("laptop", "commit"), "not_found")
+    expect send("laptop", split_trust) == `{"step":1}`
+    expect send("laptop", "commit otherwise personal")
+      == `{"changed":4,"awaiting_review":1,"needs_decision":[4],"defaulted":3}`
   })
-}
-
-test "a line over the limit is refused, and none of it is run" {
-  with_server(() => {
-    expect is_error(send("sara", "theme a{" ".repeat(8 << 20)}"), "too_large")
-    expect send("omid", "themes") == `{"items":[]}`
-  })
-}
-
-// ## Giving the rest of a split one theme
-
-fn prepare_three_labels() {
-  for (coder, request) in three_labels { all_ok(coder, [request]) }
-}
-
-// Sara's draft splits trust, and decides the last of its three labels.
-fn prepare_exception() {
-  prepare_three_labels()
-  all_ok("sara", [split_trust, "draft assign institutional 3"])
-}
-
-const defaults_two = `{"changed":3,"awaiting_review":0,"needs_decision":[],"defaulted":2}`
-
-// The replies to `themes`, `review` and `draft` once that has been committed.
-const after_defaults: List<Text> = [
-  `{"items":[{"theme":"institutional","labels":1,"passages":1,"characters":17,"awaiting_review":0},{"theme":"personal","labels":2,"passages":2,"characters":32,"awaiting_review":0}]}`,
-  `{"items":[],"next":null}`,
-  `{"items":[]}`,
-]
-
-fn split_as_seen_on(connection: Str) -> List<Text> {
-  ["themes", "review", "draft"].map(request => send(connection, request))
 }
 
 test "what otherwise assigned outlasts a restart" {
@@ -340,77 +292,6 @@ test "after a restart, otherwise still knows who labeled meanwhile" {
     expect send("laptop", "commit otherwise personal")
       == `{"changed":5,"awaiting_review":1,"needs_decision":[5],"defaulted":3}`
   })
-}
-
-test "a draft whose steps are all undone keeps its beginning, even through a restart" {
-  with_server(() => {
-    prepare_three_labels()
-    all_ok("sara", ["draft split trust into persnal institutional"])
-    all_ok("omid", ["label m 55 66 trust"])
-    all_ok("sara", ["undo 1"])
-    power_loss()
-    start([])
-    connect("laptop", "sara")
-    expect send("laptop", "draft") == `{"items":[]}`
-    expect is_error(send("laptop", "commit"), "not_found")
-    expect send("laptop", split_trust) == `{"step":1}`
-    expect send("laptop", "commit otherwise personal")
-      == `{"changed":4,"awaiting_review":1,"needs_decision":[4],"defaulted":3}`
-  })
-}
-
-test "whatever fails, a commit and what its otherwise assigns happen together or not at all" {
-  with_server(() => {
-    prepare_exception()
-    before = split_as_seen_on("sara")
-    reply = simulate(() => send("sara", "commit otherwise personal"))
-    if reply.is_empty() { scenarios.wait(10s) }  // It may still be on its way to the disk.
-    connect("after", "sara")
-    seen = split_as_seen_on("after")
-    expect (seen == after_defaults and not is_error(reply, "not_saved"))
-      or (seen == before and reply != defaults_two)
-  })
-}
-
-test "a label that races a commit with otherwise is either reported or refused" {
-  with_server(() => {
-    prepare_exception()
-    (committed, labeled) = simulate(only: [], () => {
-      tasks.all(
-        () => send("sara", "commit otherwise personal"),
-        () => send("omid", "label m 36 53 trust"),
-      )
-    })
-
-    if is_error(labeled, "conflict") {
-      expect committed == defaults_two
-    } else {
-      expect committed == `{"changed":4,"awaiting_review":1,"needs_decision":[4],"defaulted":2}`
-    }
-  })
-}
-
-test "a draft's decisions are adopted whether a racing rename lands before or after them" {
-  with_server(() => {
-    prepare_three_labels()
-    all_ok("sara", ["draft split trust into kin state other", "commit", "draft assign kin 1"])
-    all_ok("sara", ["draft assign state 2 3"])
-    all_ok("omid", ["draft merge other into misc"])
-    replies = simulate(only: [], () => tasks.map(["sara", "omid"], coder => send(coder, "commit")))
-    expect replies[0] == `{"changed":3,"awaiting_review":0,"needs_decision":[]}`
-    expect replies[1].starts_with(`{"changed"`)
-    expect json.parse(send("omid", "labels")).at("items").list(f: item => item.at("theme").text())
-      == ["kin", "state", "state"]
-  })
-}
-
-// ## Coding what a query finds
-
-// The interview has "trust" at 0, 23 and 45.
-fn prepare_search() {
-  interview = `interview e "Trust is hard.\nI don\u2019t trust  the bank. I distrust it.\r\nMy mother\u2019s caf\u00e9."`
-  expect send("sara", interview) == `{"interview":"e","characters":72}`
-  expect send("sara", "theme trust") == `{"theme":"trust"}`
 }
 
 test "autocode skips only my own labels, outlasts a restart, and can be taken back" {
@@ -474,42 +355,89 @@ test "autocode doesn't make an interview count as read, even if its label is sen
   })
 }
 
-test "after a refused query, autocode waits for one that's accepted on that connection" {
+// ## Races
+
+test "a label that races a commit is either reported or refused" {
   with_server(() => {
-    prepare_three_labels()
-    all_ok("sara", ["theme x"])
-    expect is_error(send("sara", "query wrod bank"), "bad_request")
-    expect is_error(send("sara", "autocode x"), "not_found")
+    prepare_split()
+    (committed, labeled) = simulate(only: [], () => {
+      tasks.all(() => send("sara", "commit"), () => send("omid", "label one 11 17 trust"))
+    })
 
-    connect("laptop", "sara")
-    for connection in ["sara", "laptop"] { all_ok(connection, ["query trust"]) }
-    refused = each("query wrod bank", `query word "bank`, "query nothing", "draft query nothing")
-    expect send("sara", refused).starts_with(`{"error"`)
-    for _ in 0..2 {
-      expect is_error(send("sara", "autocode x"), "conflict")
-      expect send("sara", "quotes").count(`"text":"I trust`) == 3
+    if is_error(labeled, "conflict") {
+      expect committed == `{"changed":1,"awaiting_review":1,"needs_decision":[]}`
+    } else {
+      expect labeled == `{"label":2,"text":"mother"}`
+      expect committed == `{"changed":2,"awaiting_review":2,"needs_decision":[2]}`
     }
-
-    all_ok("sara", ["query word bank"])
-    expect send("sara", "autocode x") == `{"added":1,"already":0,"first":4,"last":4}`
-    expect send("laptop", "autocode x") == `{"added":3,"already":0,"first":5,"last":7}`
   })
 }
 
-test "a commit reports the labels that a colleague autocoded meanwhile" {
+test "a label that races a commit with otherwise is either reported or refused" {
   with_server(() => {
-    prepare_search()
-    _ = send("omid", "draft split trust into personal institutional")
-    _ = send("omid", "draft query word trust")
-    expect is_error(send("omid", "autocode trust"), "conflict")
-    _ = send("sara", "query word trust as paragraphs")
-    expect send("sara", "autocode trust") == `{"added":2,"already":0,"first":1,"last":2}`
-    expect send("omid", "commit") == `{"changed":2,"awaiting_review":2,"needs_decision":[1,2]}`
-    expect is_error(send("sara", "autocode trust"), "conflict")
-    expect is_error(send("sara", "autocode nothing"), "not_found")
-    expect send("sara", "query word trust").ends_with(`"awaiting_review":0}`)
-    expect send("sara", "query personal as paragraphs containing word bank")
-      .ends_with(`"awaiting_review":2}`)
+    prepare_exception()
+    (committed, labeled) = simulate(only: [], () => {
+      tasks.all(
+        () => send("sara", "commit otherwise personal"),
+        () => send("omid", "label m 36 53 trust"),
+      )
+    })
+
+    if is_error(labeled, "conflict") {
+      expect committed == defaults_two
+    } else {
+      expect committed == `{"changed":4,"awaiting_review":1,"needs_decision":[4],"defaulted":2}`
+    }
+  })
+}
+
+test "when a new theme races a commit that made up its name, one of them is refused" {
+  with_server(() => {
+    prepare_split()
+    (committed, added) = simulate(only: [], () => {
+      tasks.all(() => send("sara", "commit"), () => send("omid", "theme kin"))
+    })
+
+    expect is_error(committed, "conflict") != is_error(added, "exists")
+  })
+}
+
+test "when two coders split the same theme at once, only one commit succeeds" {
+  with_server(() => {
+    prepare_split()
+    expect send("omid", "draft split trust into near far") == `{"step":1}`
+    replies = simulate(only: [], () => tasks.map(["sara", "omid"], coder => send(coder, "commit")))
+    expect replies.count(reply => is_error(reply, "conflict")) == 1
+    winner = if is_error(replies[0], "conflict") { `["near","far"]` } else { `["kin","state"]` }
+    expect send("sara", "review").contains(winner)
+  })
+}
+
+test "when two coders decide the same label at once, one is told" {
+  with_server(() => {
+    prepare_split()
+    _ = send("sara", "commit")
+    (first, second) = simulate(only: [], () => {
+      tasks.all(() => send("sara", "assign kin 1"), () => send("omid", "assign state 1"))
+    })
+
+    expect is_error(first, "conflict") != is_error(second, "conflict")
+    winner = if is_error(first, "conflict") { "state" } else { "kin" }
+    expect send("sara", "labels").contains("\"theme\":\"{winner}\"")
+  })
+}
+
+test "a draft's decisions are adopted whether a racing rename lands before or after them" {
+  with_server(() => {
+    prepare_three_labels()
+    all_ok("sara", ["draft split trust into kin state other", "commit", "draft assign kin 1"])
+    all_ok("sara", ["draft assign state 2 3"])
+    all_ok("omid", ["draft merge other into misc"])
+    replies = simulate(only: [], () => tasks.map(["sara", "omid"], coder => send(coder, "commit")))
+    expect replies[0] == `{"changed":3,"awaiting_review":0,"needs_decision":[]}`
+    expect replies[1].starts_with(`{"changed"`)
+    expect json.parse(send("omid", "labels")).at("items").list(f: item => item.at("theme").text())
+      == ["kin", "state", "state"]
   })
 }
 
@@ -542,6 +470,86 @@ test "an autocode that races a commit is either reported whole or refused" {
     } else {
       expect committed == `{"changed":3,"awaiting_review":3,"needs_decision":[1,2,3]}`
     }
+  })
+}
+
+// ## Faults
+
+test "a write that can't be saved says so, and can be repeated" {
+  with_server(() => {
+    set_disk_fault(:full)
+    expect is_error(send("sara", "theme trust"), "not_saved")
+    set_disk_fault(:ok)
+    expect send("sara", "theme trust") == `{"theme":"trust"}`
+  })
+}
+
+fn expect_whole_commit(commit: fn() -> Text) {
+  prepare_split()
+  (old_labels, new_labels) = (send("sara", "labels"), send("sara", "draft labels"))
+  old_draft = send("sara", "draft")
+  reply = commit()
+
+  // A commit that got no reply may still be on its way to the disk, and land between the two reads.
+  if reply.is_empty() { scenarios.wait(10s) }
+  connect("after", "sara")
+  outcome = (send("after", "labels"), send("after", "draft"))
+  was_saved = outcome == (new_labels, `{"items":[]}`)
+  was_dropped = outcome == (old_labels, old_draft)
+  expect was_saved or (was_dropped and not reply.starts_with(`{"changed"`))
+}
+
+// This runs many times, each with a different fault inside `simulate`: a crash, a power loss, a
+// full disk or a failed sync, at each write and sync in turn.
+test "whatever fails, a commit happens whole or not at all, and a confirmed one is kept" {
+  with_server(() => expect_whole_commit(() => simulate(() => send("sara", "commit"))))
+}
+
+test "a commit is whole if its connection is reset during a slow flush" {
+  with_server(
+    () => expect_whole_commit(
+      () => simulate(
+        replay: "random_fault(step, 1), random_fault(step, 2), random_fault(step, 5), order(3341913824), dice(567043)",
+        () => send("sara", "commit"),
+      )
+    )
+  )
+}
+
+test "whatever fails, a commit and what its otherwise assigns happen together or not at all" {
+  with_server(() => {
+    prepare_exception()
+    before = split_as_seen_on("sara")
+    reply = simulate(() => send("sara", "commit otherwise personal"))
+    if reply.is_empty() { scenarios.wait(10s) }  // It may still be on its way to the disk.
+    connect("after", "sara")
+    seen = split_as_seen_on("after")
+    expect (seen == after_defaults and not is_error(reply, "not_saved"))
+      or (seen == before and reply != defaults_two)
+  })
+}
+
+fn everything_on(connection: Str) -> List<Text> {
+  ["interviews", "themes", "labels", "draft"].map(request => send(connection, request))
+}
+
+test "whatever fails, any other write that's confirmed is kept, and one that's refused isn't" {
+  with_server(() => {
+    prepare_split()
+    before = everything_on("sara")
+    request = each(
+      "interview two text",
+      "label one 11 17 trust",
+      "unlabel 1",
+      "draft assign kin 1",
+      "undo 1",
+      "discard",
+    )
+    reply = simulate(() => send("sara", request))
+
+    connect("after", "sara")
+    if reply.is_empty() or is_error(reply, "unconfirmed") { return }
+    expect (everything_on("after") == before) == is_error(reply, "not_saved")
   })
 }
 
