@@ -220,6 +220,10 @@ fn reshape(edit book: Codebook, sources: [Name], targets: [Name]) {
 // Checks a new step against the codebook as the draft leaves it. The limits on a split are checked
 // here and not whenever it's applied, or a colleague's later work could make the draft unusable.
 pub fn Draft.check_next(self, take book: Codebook, step: Step) {
+  claim if succeeds {
+    every theme in step.made_up { @has_target(theme) or names.hidden_mark(theme) is none }
+  }
+
   claim if succeeds and step.action is :assign(theme, ids) {
     every id in ids {
       (old book).labels.get(id) is some(label)

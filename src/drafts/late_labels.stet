@@ -194,6 +194,13 @@ fn Step.disputed_labels(
 // A label may await a theme only because this draft chose it before someone else decided otherwise.
 // Choosing it again would overrule them, so that's left for the commit to report.
 fn Draft.check_decision(self, adopted: Codebook, theme: Name, ids: [LabelId]) {
+  claim if succeeds {
+    every id in ids {
+      adopted.labels.get(id) is some(label)
+        and label_leads_to(reshapes_in(@steps.values()), label, theme)
+    }
+  }
+
   var drafted = copy adopted
   @apply(edit drafted)
   check_choice(drafted, theme, ids)
