@@ -202,6 +202,8 @@ pub fn Step.apply(self, edit book: Codebook, disputed: Set<LabelId> = Set()) {
     :split(source, parts) => {
       reshape(edit book, [source], parts)
       check_choices_fit(book)
+
+      // Its labels all await review, so they give no characters to any of the parts.
       proof if are_parts_of(parts, source) {
         codebook.reshape_spares_others(book, old book, Set.of([source]), parts, [source])
       }
