@@ -1,56 +1,167 @@
 # Interview coding query server
 
-A TCP server on which researchers label passages of Persian and English interviews with themes,
-query them by overlap, containment and distance, and try a new coding scheme in private before they
-adopt it. NOTES.md has the finer rules.
+Researchers *code* interviews by labeling their passages with themes. This server keeps one study's
+Persian and English interviews and their labels, for a few coders who work on them at the same time.
+It finds the passages that contain, overlap, follow or exclude other themes, and quotes them with
+their context.
 
-## Running it
+Its main job is to let you try a new coding scheme before you adopt it. You merge or split themes in
+a private *draft*, and compare its counts, and how well two coders agree, with those of the adopted
+scheme. When you *commit* the draft, the server tells you which labels were made or changed meanwhile
+and still need a decision.
 
-    stet build
-    export TOKENS="sara:$(openssl rand -hex 16),omid:$(openssl rand -hex 16)"
-    echo "$TOKENS"
-    tmp/main --listen 127.0.0.1:7070 --data data
+## Trying it
+Paste these commands into bash, in this folder. The first ones build the server, make a secret token
+for each of two coders, and start it on a throwaway study.
 
-Give each coder her token, and keep TOKENS for the next start. Traffic isn't encrypted, so reach the
-server from another machine through an SSH tunnel. Everything is saved in the data folder.
+```bash
+stet build
+SARA=$(openssl rand -hex 16)
+OMID=$(openssl rand -hex 16)
+TOKENS="sara:$SARA,omid:$OMID" tmp/main --listen 127.0.0.1:7070 --data "$(mktemp -d)" &
+```
 
-**An interview can't be withdrawn** or changed, so remove identifying details before you add one.
+Wait until it prints `listening on 127.0.0.1:7070`. You can connect with any client that sends lines,
+as in `nc 127.0.0.1 7070`, and type `login` and a token as your first line. This function does that
+with bash alone. It connects, signs in, sends each line that it's given, and prints each reply.
 
-Connect with any client that sends lines, such as netcat. Sara and Omid each have a connection here,
-which began with `login TOKEN`:
+```bash
+send_as() {
+  { echo "login $1"; cat; } | while IFS= read -r request; do
+    printf '%s\n' "$request" >&3
+    IFS= read -r reply <&3 && printf '%s\n' "$reply"
+  done 3<>/dev/tcp/127.0.0.1/7070
+}
+```
 
-    sara> interview mina "به مادرم اعتماد دارم. I don't trust the bank."
-    {"interview":"mina","characters":45}
-    sara> theme trust
-    {"theme":"trust"}
-    sara> theme family
-    {"theme":"family"}
-    sara> find mina مادرم context 3
-    {"items":[{"interview":"mina","start":3,"end":8,"before":"به ","text":"مادرم","after":" اع"}],"next":null}
-    sara> label mina 3 8 family
-    {"label":1,"text":"مادرم"}
-    sara> label mina 0 20 trust
-    {"label":2,"text":"به مادرم اعتماد دارم"}
-    sara> query trust containing family
-    {"passages":1,"characters":20,"interviews":1,"awaiting_review":0}
-    sara> quotes context 9
-    {"items":[{"interview":"mina","start":0,"end":20,"before":"","text":"به مادرم اعتماد دارم","after":". I don't"}],"next":null}
-    sara> draft split trust into personal institutional
-    {"step":1}
-    sara> draft assign personal 2
-    {"step":2}
-    omid> label mina 22 44 trust
-    {"label":3,"text":"I don't trust the bank"}
-    sara> commit
-    {"changed":2,"awaiting_review":1,"needs_decision":[3]}
-    omid> review context 0
-    {"items":[{"label":3,"coder":"omid","awaiting_review":["personal","institutional"],"interview":"mina","start":22,"end":44,"before":"","text":"I don't trust the bank","after":""}],"next":null}
-    omid> assign institutional 3
-    {"assigned":[3]}
+**Label an interview.** Sara adds an interview and two themes, and labels two passages. A passage is
+given by its start and end, which `find` can look up. Omid labels the same passages, but gives the
+first one another theme. He then asks for the passages on trust that mention a bank.
+
+```bash
+send_as "$SARA" <<'END'
+interview mina "به مادرم اعتماد دارم. I don't trust the bank. We moved here when I was nine."
+theme trust
+theme reliance
+label mina 0 20 trust
+find mina "I don't trust the bank" context 0
+label mina 22 44 trust
+END
+send_as "$OMID" <<'END'
+label mina 0 20 reliance
+label mina 22 44 trust
+query trust containing word bank
+quotes context 10
+END
+```
+```json
+{"coder":"sara"}
+{"interview":"mina","characters":76}
+{"theme":"trust"}
+{"theme":"reliance"}
+{"label":1,"text":"به مادرم اعتماد دارم"}
+{"items":[{"interview":"mina","start":22,"end":44,"before":"","text":"I don't trust the bank","after":""}],"next":null}
+{"label":2,"text":"I don't trust the bank"}
+{"coder":"omid"}
+{"label":3,"text":"به مادرم اعتماد دارم"}
+{"label":4,"text":"I don't trust the bank"}
+{"passages":1,"characters":22,"interviews":1,"awaiting_review":0}
+{"items":[{"interview":"mina","start":22,"end":44,"before":"ماد دارم. ","text":"I don't trust the bank","after":". We moved"}],"next":null}
+```
+
+**Try a scheme.** Sara wonders whether `reliance` is just `trust`. She merges the two in her draft,
+which Omid can't see, and asks what that would change.
+
+```bash
+send_as "$SARA" <<'END'
+draft merge reliance into trust
+compare sara omid
+END
+```
+```json
+{"coder":"sara"}
+{"step":1}
+{"adopted":{"overall":{"kappa":0.3298,"overlap":0.3548},"themes":[{"theme":"reliance","labels":1,"passages":1,"characters":20,"awaiting_review":0,"agreement":{"kappa":0,"overlap":0}},{"theme":"trust","labels":3,"passages":2,"characters":42,"awaiting_review":0,"agreement":{"kappa":0.496,"overlap":0.5238}}]},"draft":{"overall":{"kappa":1,"overlap":1},"themes":[{"theme":"trust","labels":4,"passages":2,"characters":42,"awaiting_review":0,"agreement":{"kappa":1,"overlap":1}}]}}
+```
+
+**Adopt it.** The merge would raise their overall agreement, measured by Cohen's kappa, from 0.3298
+to 1. So she commits it, where `discard` would have dropped it.
+
+```bash
+send_as "$SARA" <<'END'
+commit
+END
+```
+```json
+{"coder":"sara"}
+{"changed":1,"awaiting_review":0,"needs_decision":[]}
+```
+
+**Split a theme.** A split leaves each of the theme's labels *awaiting review* until someone assigns
+it to one of the parts. Sara assigns all four in her draft, but Omid adds a fifth before she commits.
+Her commit reports it in `needs_decision`, and she then decides it.
+
+```bash
+send_as "$SARA" <<'END'
+draft split trust into personal institutional
+draft assign personal 1 3
+draft assign institutional 2 4
+END
+send_as "$OMID" <<'END'
+label mina 30 44 trust
+END
+send_as "$SARA" <<'END'
+commit
+review context 0
+assign institutional 5
+END
+```
+```json
+{"coder":"sara"}
+{"step":1}
+{"step":2}
+{"step":3}
+{"coder":"omid"}
+{"label":5,"text":"trust the bank"}
+{"coder":"sara"}
+{"changed":5,"awaiting_review":1,"needs_decision":[5]}
+{"items":[{"label":5,"coder":"omid","awaiting_review":["personal","institutional"],"interview":"mina","start":30,"end":44,"before":"","text":"trust the bank","after":""}],"next":null}
+{"assigned":[5]}
+```
+
+When you've finished, stop the server.
+
+```bash
+kill $!
+```
+
+## Running a real study
+Start the server in the same way, but give `--data` a folder that you'll keep, since everything is
+saved there. Give each coder her own token, and keep TOKENS for the next start. Traffic isn't
+encrypted, so reach the server from another machine through an SSH tunnel.
+
+These things may surprise you:
+- **The data folder needs a backup,** above all before an upgrade, since an earlier release may not
+  open it afterwards. Stop the server, and copy the whole folder.
+- **An interview can't be withdrawn** or changed, so remove identifying details before you add one.
+- **`commit otherwise` can make coders agree.** It gives the rest of a split one theme, on everyone's
+  labels, so two coders can get a kappa of 1 though one of them chose nothing. It also decides what
+  earlier splits left waiting. Any coder may commit, or decide another's label, so for a figure to
+  publish, send a plain `commit` and have each coder review her own.
+- **`assign` can't change an assigned label,** and nor can `draft assign`. Its coder has to remove it
+  and label the passage again. If only your draft has assigned it, undo that whole step.
+- **A colleague's rename can stop your draft.** Once she commits a rename, a merge or a split of a
+  theme that one of your steps names, you can't view, add to or commit the draft until you undo that
+  step.
+- **`word` doesn't end at a non-joiner,** so `word کتاب` misses a plural that's typed with one. Use
+  `text کتاب` to find a Persian word with its suffixes.
+- **`themes` can take 1 GB of memory** when 100,000 labels in one interview each await ten long names,
+  and more if they have more choices or longer names.
 
 ## The protocol
 A request is one line of UTF-8 words, and its reply is one line of JSON. Write a word as a JSON
-string if it has spaces, quotes or parentheses, or could be taken for a keyword.
+string if it has spaces, quotes or parentheses, or could be taken for a keyword. NOTES.md has the finer
+rules.
 
 Positions count characters as a reader sees them, from 0, and a passage includes START but not END.
 A letter with its vowel marks is one character, so get positions from `find`, and not from the
@@ -71,7 +182,7 @@ length of a string in your own program.
 | `query QUERY`, `quotes [PAGE]` | Runs a query, and pages through this connection's last one |
 | `autocode THEME` | Gives you a label on each passage of this connection's last query |
 | `themes` | Counts each theme's labels, passages and characters |
-| `agreement CODER CODER` | Gives Cohen's kappa and the overlap, for each theme and pooled |
+| `agreement CODER CODER` | Gives Cohen's kappa and the overlap, measured by character, for each theme and pooled |
 | `draft merge THEME… into THEME` | Merges themes in your draft. With one, it renames it |
 | `draft split THEME into THEME THEME…` | Splits a theme in your draft, so that its labels await review |
 | `draft` and then `assign`, `labels`, `review`, `query`, `themes` or `agreement` | Does that in your draft, instead of the adopted scheme |
@@ -129,7 +240,8 @@ interview, merge's result or split's part is refused as `bad_request`, with the 
 U+061C, U+200B to U+200F, U+202A to U+202E, U+2060 to U+2069, U+FEFF, or U+0649 (which looks like ی).
 A non-joiner, U+200C, is allowed inside a word: not first, last, or beside a space or another one.
 Names that are already saved keep working. Other lookalikes remain possible, such as a Cyrillic а for
-a Latin a. If two themes turn out to be twins, merge them.
+a Latin a, a soft hyphen or a no-break space inside a name, or U+06C0 for U+0647 U+0654. If two themes
+turn out to be twins, merge them.
 
 ### Queries
 A theme's *passages* are the unbroken runs of characters that have it, so labels that overlap or
@@ -200,94 +312,106 @@ A query's passages have no limit, and a connection keeps all of its last query's
 at every other character of the largest study makes 33 million, which takes about 1 GB.
 
 ## What's proved, and what's tested
-The proofs assume that Stet's store works, and say nothing of a request that panics or of how long one
-takes. Several rules share these gaps, which are only tested:
-- Parsing a request, and writing its reply.
-- That a write is given what you typed, such as its range, its theme or its `otherwise`.
-- That the draft that you see and commit is the result of running its steps.
+What's *proved* has been shown by Stet's prover to hold for every input. What's *only tested* has been
+tried on chosen and random cases. To check both, run `stet prove --thorough` and then
+`stet test --thorough --scripts`.
 
-The server notes when each label was made or its themes last changed, and by whom. Below, a label is
-*late* if that was after the draft began. A decision *stands* if its label hasn't changed since that
-step, or meets the two conditions above.
+### The three main rules
+1. **Every quotation is an exact stretch of the original, and never cuts through a character.** It's
+   proved that a quotation, alone or with its context, is one unbroken stretch of the interview, which
+   starts and ends where the server has recorded a boundary between characters. Finding those
+   boundaries is only tested.
+2. **Overlapping passages with the same theme count each character once.** It's proved that each of
+   the four figures that `themes` works out for a theme is exact, however many labels overlap.
+3. **Splitting a theme leaves every affected passage assigned or awaiting review.** It's proved that a
+   split leaves each of the theme's labels awaiting review among all of the parts, and changes no other
+   theme's characters. It's also proved that no draft or commit loses a label or moves it.
 
-**Proved:**
-- **Quotations.** A quotation, alone or with its context, is one unbroken stretch of the original's
-  bytes, which starts and ends at the interview's saved character boundaries. Finding those
-  boundaries is only tested.
-- **Finding a phrase.** Each place is the whole characters that a match touches, and comes once, in
-  order. None is missed before the search stops for a full page. Making pages of them is only tested.
-- **Counts.** The four figures that `themes` works out for each theme are exact over all of the
-  interviews, and count each character once however many labels overlap on it.
-- **Queries.** A whole query finds exactly the passages described above, each once and in order, in
-  the scheme that was asked for. Its totals, its pages and spotting a line break are only tested.
-- **Phrases in queries.** Given the folded text and phrase, `text` and `word` find every match and no
-  other. Folding, tracing it back to the original's characters, and spotting a letter or a digit are
-  only tested.
-- **Coding the results.** After `autocode`, each passage has your label with that theme. It adds only
-  such labels, under the next numbers, and changes no other. `added` is exact, and repeating it adds
-  nothing. Skipping your labels when just some passages have one, the order of the numbers, and the
-  rest of the reply are only tested.
-- **Refused queries.** A line that's recognized as a query marks the earlier results as stale, and
-  `autocode` never labels stale results or a draft's. Recognizing such a line, and that the connection
-  keeps the mark, are only tested.
-- **Interviews in agreement.** Those that are picked to be measured are just the ones where each coder
-  has a label that isn't marked as autocoded, and `autocode` marks each label that it adds. That `label`
-  marks none, and the figures themselves, are only tested.
-- **Removing a range.** If `unlabel FIRST to LAST` is accepted, every label in the range was yours
-  and is gone, and no other has changed. Its count is only tested.
-- **Merges.** A merged theme has exactly the characters of its sources and its own, for each coder.
-  That includes any label that awaited a choice among just those themes. No other theme's characters
-  change.
-- **Splits.** A split leaves each of the theme's labels awaiting review among all of the parts, and
-  changes no other theme's characters.
-- **Drafts.** A draft's steps run once each, in order, and never lose or move a label. A `draft assign`
-  step touches only its own labels. If the draft's last decision on a label stands, and that theme isn't
-  then merged or split, the label is shown and committed with it, whatever `otherwise` says. A label on
-  which no decision stands keeps each theme that the draft doesn't merge or split. That it also gains
-  the theme that you chose is only tested.
-- **Undoing.** `undo` never changes which labels are late.
-- **Outdated drafts.** A draft can't be viewed or committed if the server has a note that a theme in
-  one of its steps has since left the scheme. That the note stays, even if the name is brought back, is
-  only tested.
-- **Commits.** A commit saves exactly the labels and the scheme that the draft shows, apart from what
-  `otherwise` assigns, and ends that draft and no other. `changed` and `awaiting_review` are exact.
-  `needs_decision` has exactly the late labels that now await review.
-- **Naming the rest.** `otherwise` only gives a label a theme that was among its choices. It assigns
-  every label that awaits its theme and isn't late, and `defaulted` is exact. It changes no label that
-  the draft leaves assigned, and no late one that someone else changed last. What it does with a late
-  one that you changed last, and that the draft leaves waiting, is only tested.
-- **Clashes.** A commit is refused if the scheme now has a name that the draft made up, unless that name
-  is listed after `pooling`.
-- **Decisions.** `assign` only accepts a theme that each of its labels has or awaits. It settles each
-  of them, and changes no other label. `draft assign` also only accepts a theme that the label has or
-  awaits. Where the draft merges or splits one of that label's themes, this is only tested.
-- **Privacy.** Adding a step, `undo` and `discard` change nothing but the coder's own draft. Whatever
-  the other coders' drafts hold, each request gets the same reply or refusal, and saves the same
-  rows. That a connection acts as the coder who signed in on it is only tested.
+### Where every proof stops
+The proofs assume that Stet's storage library works. They say nothing of a request that's cut short by
+an internal error, or of how long one takes. These links in the chain are only tested:
+- The server understands the line that you typed, and spells out its answer correctly in the reply.
+- A command that changes the study acts on what you typed, such as its range or its theme.
+- The draft that you see and commit is the result of running its steps.
 
-**Proved for every command, and checked again on every write,** which isn't saved otherwise:
+### What else is proved
+Below, a label is *late* if it was made, or its themes changed, after your draft began. A draft's
+decision *stands* if its label hasn't changed since, or meets the two conditions under "When a label
+changes after your draft decided it".
+
+**Searching**
+- A query finds exactly the passages that the table of queries describes, each once and in order, in
+  the scheme that you asked for. Its totals, its pages and spotting a line break are only tested.
+- Once the text and the phrase are folded, `text` and `word` find every match and no other. Folding,
+  tracing a match back to the original, and spotting a letter or a digit are only tested.
+- `find` gives each place once, in order, as the whole characters that the match touches. It misses
+  none before it stops for a full page. Making pages of them is only tested.
+
+**Labeling**
+- After `autocode`, each passage has your label with that theme. It adds only such labels, under the
+  next numbers, and changes no other. `added` is exact, and repeating it adds nothing. Skipping your
+  labels when just some passages have one, the order of the numbers, and the rest of the reply are only
+  tested.
+- `autocode` never labels the results of a draft's query, or results that the server has noted as out
+  of date, which it does as soon as it recognizes another query. Recognizing one, and keeping that note
+  until the next request, are only tested.
+- Agreement picks just the interviews in which each coder has a label that isn't noted as autocoded,
+  and `autocode` notes each label that it adds. That `label` notes none is only tested.
+- If `unlabel FIRST to LAST` is accepted, every label in the range was yours and is gone, and no other
+  has changed. Its count is only tested.
+- `assign` only accepts a theme that each of its labels has or awaits. It settles each of them, and
+  changes no other label.
+
+**Drafts**
+- Adding a step, `undo` and `discard` change nothing but your own draft. Whatever other coders' drafts
+  hold, your request gets the same reply and saves the same things. That a connection acts as the coder
+  who signed in on it is only tested.
+- A draft's steps run once each, in order.
+- A merged theme has exactly the characters of its sources and its own, for each coder. That includes
+  any label that awaited a choice among just those themes. No other theme's characters change.
+- `draft assign` touches only the labels that it names, and only accepts a theme that each has or
+  awaits. Where the draft merges or splits one of a label's themes, that last part is only tested.
+- If your draft's last decision on a label stands, and you don't then merge or split that theme, the
+  label is shown and committed with it, whatever `otherwise` says.
+- A label on which no decision stands keeps each theme that the draft doesn't merge or split. That it
+  also gains the theme that you chose is only tested.
+- `undo` never changes which labels are late.
+- A draft can't be viewed or committed if the server has noted that a theme in one of its steps has
+  since left the scheme. That the note stays, even if the name is brought back, is only tested.
+
+**Commits**
+- A commit saves exactly the labels and the scheme that the draft shows, apart from what `otherwise`
+  assigns. It ends that draft and no other.
+- `needs_decision` has exactly the late labels that now await review, and `changed`, `awaiting_review`
+  and `defaulted` are exact.
+- `otherwise` only gives a label a theme that was among its choices, and assigns every label that
+  awaits that theme and isn't late. It changes no label that the draft leaves assigned, and no late one
+  that someone else changed last. It assigns a late one that you changed last just if your merges and
+  splits alone would leave it with that choice.
+- A commit is refused if the scheme now has a name that the draft made up, unless you list that name
+  after `pooling`.
+
+**Every change.** These are proved of every command, and checked again before anything is saved.
 - An interview never changes.
 - A label is on a passage of an interview, keeps its coder, its passage and how it was added, and has
   themes that are in the scheme. Its number is never reused.
 - Only its coder can add or remove a label. A commit or a decision never removes one.
-- The server notes a change to a label, and whose it is, just when the label is made or its themes
-  change. It also notes when a theme leaves the scheme, and when each step was made.
-- A new step notes exactly the names that it makes up.
+- Only its coder can change a draft, and adding a step changes nothing that others see.
+- The server notes when each label was made or its themes last changed, and by whom. It also notes when
+  a theme leaves the scheme, when each step was made, and exactly which names that step made up.
 - A new interview, theme, merge's result or split's part has no hidden mark, unless the scheme or its
   coder's draft already had that name. Spotting such a mark is only tested.
-- Only its coder can change a draft, and adding a step changes nothing that others see.
 
-**Only tested:** everything else, including that a valid request is accepted, sign-in, agreement's
-figures, `compare`, paging, which steps `undo` removes, the limits, races, and that a write is whole
-and survives a crash.
-- Three coders work at random on three interviews, and the replies to their writes, their labels,
-  queries, counts and agreement are compared with a plain model (src/writes_against_model.tests,
-  src/reads_against_model.tests).
-- Random phrases and texts, full of marks, ligatures and non-joiners, are compared with a plain search
-  (src/phrases.tests).
+### What's only tested
+Everything else is only tested. That includes signing in, accepting a valid request, agreement's
+figures, `compare`, paging, which steps `undo` removes, and the limits.
+- Three coders work at random, and their replies, labels, queries, counts and agreement are compared
+  with those of a slow, simple model.
+- Random phrases and texts, full of vowel marks, ligatures and non-joiners, are compared with a simple
+  search.
 - While a colleague labels and decides at random, a draft has to stay usable. Its commit has to adopt
-  the decisions that stand, and report those that were ruled out. Whatever is undone, `otherwise` has to
-  spare the colleague's work (src/drafts/late_labels.tests).
-- Two studies that differ only in one coder's draft have to give the others the same replies
-  (src/privacy.tests).
-- test/largest.py runs the built server with the most text and labels that it allows.
+  the decisions that stand, and report those that were ruled out.
+- Two studies that differ only in one coder's draft have to give the others the same replies.
+- Coders race each other, and the power and the disk fail, on a simulated machine. Each write has to
+  happen whole or not at all, and one that was confirmed has to be kept.
+- The built server is run with the most text and labels that it allows, and on the example above.
