@@ -228,7 +228,9 @@ earlier split, and the others go on waiting. The reply describes the result, and
 those labels: `{"changed":3,"awaiting_review":0,"needs_decision":[],"defaulted":2}`.
 
 **A label that someone else made or changed since your draft began isn't assigned this way,** since
-you may not have seen it. It's in `needs_decision`, as after any commit, and `assign` settles it.
+you may not have seen it. It's in `needs_decision`, as after any commit, and `assign` settles it. A
+label that you yourself changed last is assigned, unless it awaits that theme only because your draft
+chose it before that change.
 
 The theme has to be in the scheme that the draft leaves, or it's `not_found`, though whatever else
 would refuse the commit comes first. In the list after `pooling`, a theme named `otherwise` needs
